@@ -1,0 +1,115 @@
+// Which containers have to come off the ship at a port, why, and in what order.
+import ./ports { Mark }
+import ./ship { Bay, Slot }
+import ./stacking { Container, is_over, is_sound }
+
+// A container is due at this port, or it's over one that is, or it's only on the lid above one.
+pub type Reason = due | overstow(blocked: Int) | hatch(blocked: Int)
+
+pub data Removal { box: Container, reason: Reason }
+
+// These restate the rules for the claims, and share nothing with the code that they check.
+pub spec fn stands_over(a: Slot, b: Slot) -> Bool {
+  are_apart = (a.span == :fore and b.span == :aft) or (a.span == :aft and b.span == :fore)
+  a.bay == b.bay and a.row == b.row and a.level == b.level and a.tier > b.tier and not are_apart
+}
+
+pub spec fn shuts_in(bays: [Bay], a: Slot, b: Slot) -> Bool {
+  if a.bay != b.bay or a.bay >= bays.size { return false }
+  split = bays[a.bay].split
+  a.level == :deck and b.level == :hold and (a.row < split) == (b.row < split)
+}
+
+pub spec fn is_in_way(bays: [Bay], a: Slot, b: Slot) -> Bool {
+  stands_over(a, b) or shuts_in(bays, a, b)
+}
+
+pub spec fn must_lift(bays: [Bay], aboard: [Container], port: Mark, box: Container) -> Bool {
+  box.port == port or any due in aboard { due.port == port and is_in_way(bays, box.slot, due.slot) }
+}
+
+fn is_on_lid_over(bays: [Bay], upper: Slot, lower: Slot) -> Bool {
+  if upper.level != :deck or lower.level != :hold or upper.bay != lower.bay { return false }
+  bay = bays[upper.bay]
+  bay.side_of(upper.row) == bay.side_of(lower.row)
+}
+
+// Returns none if the container can stay where it is.
+pub fn reason_to_lift(bays: [Bay], aboard: [Container], port: Mark, box: Container) -> Reason? {
+  require box.slot.bay < bays.size
+  claim (result is not none) == must_lift(bays, aboard, port, box)
+  claim (result is some(:due)) == (box.port == port)
+  claim if result is some(:overstow(number)) {
+    any due in aboard {
+      due.number == number and due.port == port and stands_over(box.slot, due.slot)
+    }
+  }
+
+  claim if result is some(:hatch(number)) {
+    any due in aboard {
+      due.number == number and due.port == port and shuts_in(bays, box.slot, due.slot)
+    }
+  }
+
+  claim if result is some(:hatch(_)) {
+    every due in aboard { not (due.port == port and stands_over(box.slot, due.slot)) }
+  }
+
+  if box.port == port { return :due }
+  if aboard.first_where(due => due.port == port and is_over(box.slot, due.slot)) is some(buried) {
+    return :overstow(buried.number)
+  }
+
+  shut_in =
+    try aboard.first_where(due => due.port == port and is_on_lid_over(bays, box.slot, due.slot))
+  :hatch(shut_in.number)
+}
+
+// The crane clears the deck and then the holds, each from the bow and from the top down.
+fn turn_to_lift(slot: Slot) -> Int {
+  stage = if slot.level == :deck { 0 } else { 1 }
+  (stage * ship.max_bays + slot.bay) * ship.max_tiers - slot.tier
+}
+
+pub fn removals(bays: [Bay], aboard: [Container], port: Mark) -> List<Removal> {
+  proved require is_sound(bays, aboard)
+
+  // Each container that's due or in the way is lifted once, and no other is.
+  claim is_permutation(
+    result.map(it => it.box),
+    aboard.filter(box => must_lift(bays, aboard, port, box)),
+  )
+  claim every removal in result {
+    reason_to_lift(bays, aboard, port, removal.box) == removal.reason
+  }
+
+  // Nobody is told to lift a container before one that's on top of it, or on its lid.
+  claim every later in 0..result.size {
+    every earlier in 0..later {
+      not is_in_way(bays, result[later].box.slot, result[earlier].box.slot)
+    }
+  }
+
+  var found = List<Removal>()
+  for box in aboard {
+    if reason_to_lift(bays, aboard, port, box) is some(reason) {
+      found.push(Removal { box, reason })
+    }
+  }
+
+  found.sort_by(removal => turn_to_lift(removal.box.slot))
+  found
+}
+
+// Nor is anybody told to lift a container from under one that stays aboard.
+pub proof fn nothing_is_left_in_the_way(
+  bays: [Bay],
+  aboard: [Container],
+  port: Mark,
+  lifted: Container,
+  other: Container,
+) {
+  require is_sound(bays, aboard) and aboard.has(lifted) and aboard.has(other)
+  require must_lift(bays, aboard, port, lifted) and is_in_way(bays, other.slot, lifted.slot)
+  claim must_lift(bays, aboard, port, other)
+}
