@@ -1,4 +1,5 @@
 // Short ways to write ships and cargo in tests.
+import random
 import ./ports { Mark }
 import ./ship { Bay, Length, Level, Slot, Span }
 import ./stow { Stow }
@@ -14,5 +15,24 @@ pub fn stow_of(bays: [Bay], cargo: [(Slot, Mark)]) -> Stow {
   var built = Stow(roomy)
   expect built.rearrange(bays, [])
   for (slot, port) in cargo { expect built.place(slot, port, 10) }
+  built
+}
+
+// A ship of any shape, with up to `attempts` containers for the first four marks.
+pub fn random_stow(seed: u32, attempts: Int) -> Stow {
+  var rng = random.new(seed), bays = List<Bay>()
+  for _ in 0..=rng.below(3) {
+    rows = 1 + rng.below(4)
+    (hold_tiers, deck_tiers) = (1 + rng.below(3), 1 + rng.below(3))
+    bays.push(Bay { rows, hold_tiers, deck_tiers, split: rng.below(rows) })
+  }
+
+  var built = stow_of(bays, [])
+  for _ in 0..attempts {
+    open = built.open_slots(if rng.below(3) == 0 { :long } else { :short })
+    if open.is_empty() { continue }
+    expect built.place(open[rng.below(open.size)], Mark.all[rng.below(4)], 2 + rng.below(31))
+  }
+
   built
 }

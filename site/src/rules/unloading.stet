@@ -101,7 +101,25 @@ pub fn removals(bays: [Bay], aboard: [Container], port: Mark) -> List<Removal> {
   found
 }
 
-// Nor is anybody told to lift a container from under one that stays aboard.
+// What's left is still a cargo that could be built.
+pub fn left_aboard(bays: [Bay], aboard: [Container], port: Mark) -> List<Container> {
+  proved require is_sound(bays, aboard)
+  claim result == aboard.filter(box => not must_lift(bays, aboard, port, box))
+  claim is_sound(bays, result)
+
+  left = aboard.filter(box => reason_to_lift(bays, aboard, port, box) is none)
+  prove every upper in left {
+    every lower in aboard {
+      if stands_over(upper.slot, lower.slot) { left.has(lower) }
+    }
+  }
+
+  prove every box in left { stacking.is_supported(box.slot, left) }
+  prove every a in left { left.count(b => b.number == a.number) == 1 }
+  left
+}
+
+// Nobody is told to lift a container from under one that stays aboard.
 pub proof fn nothing_is_left_in_the_way(
   bays: [Bay],
   aboard: [Container],

@@ -1,0 +1,119 @@
+// A plain model of a student at the table, who follows the printed rules. It knows nothing of what
+// blocks what: it has piles of card, and can only take the top off one or add to it.
+import ./ports { Mark }
+import ./ship { Bay, Level, Slot, Span }
+import ./stacking { Container }
+import ./stow { Stow }
+
+// A long container is in the piles at both ends.
+data Stack { bay: Int, row: Int, level: Level, lid: Int, height: Int, ends: List<List<Container>> }
+
+pub data Tabletop { stacks: List<Stack> }
+
+pub data Worked {
+  discharged: List<Int> = [],
+  shifted: List<Int> = [],
+  lids: Int = 0,
+  extra_lifts: Int = 0,
+}
+
+fn ends_of(box: Container) -> List<Int> {
+  match box.slot.span {
+    :fore => [0]
+    :aft => [1]
+    :whole => [0, 1]
+  }
+}
+
+fn Stack.put(edit self, box: Container) -> Bool {
+  ends = ends_of(box)
+  tier = @ends[ends[0]].size
+  if tier >= @height or ends.any(end => @ends[end].size != tier) { return false }
+  slot = Slot { bay: @bay, row: @row, level: @level, tier, span: box.slot.span }
+  for end in ends { @ends[end].push(Container { ..box, slot }) }
+  true
+}
+
+fn Stack.dig_for(edit self, is_wanted: fn(Container) -> Bool) -> List<Container> {
+  var dug = List<Container>()
+  for end in 0..2 {
+    while @ends[end].any(box => is_wanted(box)) {
+      top = copy @ends[end][@ends[end].size - 1]
+      for other in ends_of(top) { expect @ends[other].pop() == top }
+      dug.push(top)
+    }
+  }
+
+  dug
+}
+
+pub fn Tabletop.new(cargo: Stow) -> Tabletop {
+  var model = Tabletop { stacks: [] }
+  for bay, shape in cargo.bays {
+    for row in 0..shape.rows {
+      lid = 2 * bay + (if row < shape.split { 0 } else { 1 })
+      for (level, height) in [(Level.hold, shape.hold_tiers), (Level.deck, shape.deck_tiers)] {
+        model.stacks.push(Stack { bay, row, level, lid, height, ends: [[], []] })
+      }
+    }
+  }
+
+  for box in cargo.boxes.sorted_by(it => it.slot.tier) { expect model.put_back(box) }
+  model
+}
+
+fn Tabletop.put_back(edit self, box: Container) -> Bool {
+  for edit stack in @stacks {
+    if stack.bay == box.slot.bay and stack.row == box.slot.row and stack.level == box.slot.level {
+      return stack.put(box)
+    }
+  }
+
+  false
+}
+
+fn Tabletop.put_on_deck(edit self, box: Container) -> Bool {
+  for edit stack in @stacks {
+    if stack.level == :deck and stack.put(box) { return true }
+  }
+
+  false
+}
+
+pub fn Tabletop.work(edit self, port: Mark) -> Worked {
+  var lids = Set<Int>(), quay = List<Container>(), tilting = List<Container>()
+  for stack in @stacks {
+    if stack.level == :hold and stack.ends.any(pile => pile.any(box => box.port == port)) {
+      lids.add(stack.lid)
+    }
+  }
+
+  for edit stack in @stacks {
+    must_clear = stack.level == :deck and lids.has(stack.lid)
+    quay.append(stack.dig_for(box => must_clear or box.port == port))
+  }
+
+  var worked = Worked { lids: lids.size }
+  for box in reverse quay {
+    if box.port == port {
+      worked.discharged.push(box.number)
+      continue
+    }
+
+    worked.shifted.push(box.number)
+    worked.extra_lifts += 1
+    if @put_back(box) { worked.extra_lifts += 1 } else { tilting.push(box) }
+  }
+
+  for box in tilting.sorted_by(it => it.number) {
+    if @put_on_deck(box) { worked.extra_lifts += 1 }
+  }
+
+  worked
+}
+
+pub fn Tabletop.boxes(self) -> List<Container> {
+  @stacks
+    .flat_map(stack => stack.ends[0] + stack.ends[1].filter(box => box.slot.span == :aft))
+    .sorted_by(box => box.number)
+}

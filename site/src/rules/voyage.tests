@@ -1,0 +1,73 @@
+import ./helpers { at, random_stow, roomy, stow_of }
+import ./tabletop { Tabletop }
+
+const route: List<Port> = Mark.all[..4].map(mark => Port { mark, name: "" })
+
+test "a container on a lid is shifted each time that the lid is opened" {
+  calls = sail(
+    stow_of(
+      [roomy],
+      [
+        (at(:hold, 0, 0, :whole), :disc),
+        (at(:hold, 1, 0, :whole), :triangle),
+        (at(:deck, 2, 0, :whole), :square),
+      ],
+    ),
+    route,
+  )
+  expect calls.map(call => call.extra_lifts()) == [2, 2, 0, 0]
+  expect calls.map(call => Int(call.opened.size)) == [1, 1, 0, 0]
+}
+
+test "shifted containers settle in their own stack, in the same order" {
+  calls = sail(
+    stow_of(
+      [roomy],
+      [
+        (at(:hold, 1, 0, :whole), :disc),
+        (at(:hold, 1, 1, :whole), :triangle),
+        (at(:hold, 1, 2, :whole), :square),
+      ],
+    ),
+    route,
+  )
+  expect calls[0].departing.map(box => box.slot)
+    == [at(:hold, 1, 0, :whole), at(:hold, 1, 1, :whole)]
+  expect calls.map(call => call.extra_lifts()) == [4, 2, 0, 0]
+}
+
+test "a long container that would tilt goes on deck, or stays ashore if that's full" {
+  narrow = Bay { rows: 1, hold_tiers: 3, deck_tiers: 1 }
+  calls = sail(
+    stow_of(
+      [narrow],
+      [
+        (at(:hold, 0, 0, :fore), :disc),
+        (at(:hold, 0, 0, :aft), :triangle),
+        (at(:hold, 0, 1, :whole), :square),
+        (at(:hold, 0, 2, :whole), :square),
+      ],
+    ),
+    route,
+  )
+  expect calls[0].reloading.moved.map(box => (box.number, box.slot))
+    == [(3, at(:deck, 0, 0, :whole))]
+  expect calls[0].reloading.stranded.map(box => box.number) == [4]
+  expect calls.map(call => call.extra_lifts()) == [3, 2, 0, 0]
+}
+
+fn numbers(boxes: [Container]) -> List<Int> { boxes.map(box => box.number).sorted() }
+
+test "the voyage agrees with a student who unloads the model by hand" (seed: u32) {
+  cargo = random_stow(seed, 10 + seed % 40)
+  var model = Tabletop(cargo)
+  for call in sail(cargo, route) {
+    worked = model.work(call.port.mark)
+    expect numbers(call.discharged()) == worked.discharged.sorted()
+    expect numbers(call.shifts().map(it => it.box)) == worked.shifted.sorted()
+    expect call.opened.size == worked.lids and call.extra_lifts() == worked.extra_lifts
+    expect call.departing.sorted_by(box => box.number) == model.boxes()
+  }
+
+  expect model.boxes().is_empty()
+}
