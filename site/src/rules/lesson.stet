@@ -1,0 +1,97 @@
+// Everything that the instructor designs.
+import crc
+import json { Json }
+import unicode
+import ./ports { Mark, Name, Port }
+import ./stacking { Container }
+import ./stow { Stow }
+
+pub const max_title_length = 48
+pub const max_brief_length = 400
+
+pub type Title = Text where it.char_count() <= max_title_length
+pub type Brief = Text where it.char_count() <= max_brief_length
+
+// `home` is where the ship is loaded, and `route` has the ports where she's unloaded, in order.
+pub type Lesson {
+  pub title: Title,
+  pub brief: Brief,
+  pub home: Name,
+  pub readonly route: List<Port>,
+  pub readonly stow: Stow,
+}
+  claim is_route_for(@route, @stow.boxes)
+
+pub Lesson is Json
+
+// The ship calls at each port once, and at every port that she has cargo for.
+fn is_route_for(route: [Port], boxes: [Container]) -> Bool {
+  not route.is_empty()
+    and route.all(port => route.count(other => other.mark == port.mark) == 1)
+    and boxes.all(box => route.any(port => port.mark == box.port))
+}
+
+pub fn Lesson.of(title: Title, brief: Brief, home: Name, route: [Port], stow: Stow) -> Lesson? {
+  if not is_route_for(route, stow.boxes) { return none }
+  Lesson { title, brief, home, route, stow }
+}
+
+// A route and a cargo that don't go together are refused, and change nothing.
+fn Lesson.replan(edit self, take route: List<Port>, take stow: Stow) {
+  self = Lesson.of(@title, @brief, @home, route, stow) else return
+}
+
+pub fn Lesson.change_route(edit self, change: fn(edit List<Port>)) {
+  var route = @route
+  change(edit route)
+  @replan(route, @stow)
+}
+
+pub fn Lesson.change_stow(edit self, change: fn(edit Stow)) {
+  var stow = @stow
+  change(edit stow)
+  @replan(@route, stow)
+}
+
+pub fn Lesson.add_port(edit self) {
+  mark = Mark.all.first_where(it => not @route.any(port => port.mark == it)) else return
+  @change_route(route => route.push(Port { mark, name: "" }))
+}
+
+pub fn Lesson.rename_port(edit self, mark: Mark, name: Name) {
+  @replan(@route.map(port => if port.mark == mark { Port { mark, name } } else { port }), @stow)
+}
+
+// The port that would get this one's cargo: the next, or else the one before.
+pub fn Lesson.heir_to(self, mark: Mark) -> Port? {
+  at = try @route.find_where(port => port.mark == mark)
+  @route.get(if at + 1 < @route.size { at + 1 } else { at - 1 })
+}
+
+pub fn Lesson.remove_port(edit self, mark: Mark) {
+  heir = @heir_to(mark) else return
+  orphans = @stow.boxes.filter(box => box.port == mark)
+  var stow = @stow
+  stow.revise(orphans.map(box => Container { ..box, port: heir.mark }))
+  @replan(@route.filter(port => port.mark != mark), stow)
+}
+
+pub fn Lesson.port_name(self, mark: Mark) -> Text {
+  (@route.first_where(port => port.mark == mark) else Port { mark, name: "" }).label()
+}
+
+pub fn Lesson.heading(self) -> Text { or_else(@title, "An Untitled Lesson") }
+
+pub fn Lesson.home_name(self) -> Text { or_else(@home, "the home port") }
+
+fn or_else(typed: Str, fallback: Str) -> Text {
+  text = unicode.trim(typed)
+  if text.is_empty() { fallback } else { text }
+}
+
+// A checksum of the ship, her cargo and her route. It's printed on every sheet, so that an answer
+// sheet can be matched to card that was printed on another day.
+pub fn Lesson.edition(self) -> Text {
+  design = json.encode(@route) + json.encode(@stow)
+  (crc.crc32(0, design) & 0xff_ffff).hex(6).upper_ascii()
+}

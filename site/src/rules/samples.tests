@@ -1,0 +1,13 @@
+import ./voyage
+
+fn extra_lifts(shown: Lesson) -> List<Int> {
+  voyage.sail(shown.stow, shown.route).map(call => call.extra_lifts())
+}
+
+test "each sample has the trap that its brief describes" {
+  expect extra_lifts(buried_box) == [4, 0]
+  expect extra_lifts(under_the_hatch) == [8, 2, 0, 0]
+  expect extra_lifts(odd_pair) == [2, 2, 0]
+  expect extra_lifts(clean_stow) == [0, 0, 0]
+  expect extra_lifts(empty_ship) == [0, 0]
+}
