@@ -1,0 +1,18 @@
+// The sizes of paper, in tenths of a millimetre.
+import ./shapes { Area, area, is_inside }
+
+pub table Paper | label: Str  | width: Int | height: Int {
+  a4            | "A4"        | 2100       | 2970
+  letter        | "US Letter" | 2159       | 2794
+  a3            | "A3"        | 2970       | 4200
+}
+
+pub const margin = 100
+pub const heading_height = 130
+
+// Where pieces may go, which is inside the margins and under the sheet's heading.
+pub fn Paper.room(self) -> Area {
+  claim is_inside(result, area(100, 100, @width - 200, @height - 200))
+
+  area(margin, margin + heading_height, @width - 2 * margin, @height - 2 * margin - heading_height)
+}
