@@ -1,4 +1,6 @@
 @import "stet/look";
+@import "./styles/plans.css";
+@import "./styles/chapters.css";
 
 @palette { color: #8c2f1f; gray: warm }
 

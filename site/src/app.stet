@@ -1,16 +1,29 @@
-import ./figures/ship_picture { ShipPicture }
-import ./rules/samples
+import icons { Icon }
+import widgets/toasts
+import ./chapters/ship_chapter { ShipChapter }
+import ./state/desk
 
 view Page() {
-  stow = samples.under_the_hatch.stow
-
   <main class="book light">
-    <header class="masthead">
-      <hgroup>
-        <h1>"Cut " <i>"and"</i> " Fold Container Ship"</h1>
-        <p>"A practical course in stowage, with models to be made in card"</p>
-      </hgroup>
-    </header>
-    <figure class="plate"><ShipPicture bays={stow.bays} aboard={stow.boxes}/></figure>
+    <Masthead/>
+    <ShipChapter/>
+    <toasts.ToastList/>
   </main>
+}
+
+view Masthead() {
+  <header class="masthead">
+    <hgroup>
+      <h1>"Cut " <i>"and"</i> " Fold Container Ship"</h1>
+      <p>"A practical course in stowage, with models to be made in card"</p>
+    </hgroup>
+    <div class="row">
+      <button class="ghost" disabled={not desk.can_undo} on.click={desk.undo_change()}>
+        <Icon name={icons.undo_2}/>"Undo"
+      </button>
+      <button class="ghost" disabled={not desk.can_redo} on.click={desk.redo_change()}>
+        <Icon name={icons.redo_2}/>"Redo"
+      </button>
+    </div>
+  </header>
 }

@@ -1,0 +1,20 @@
+/* Each chapter has a column of text and controls, beside its plates. */
+.spread { display: grid; grid-template-columns: 19rem minmax(0, 1fr); gap: 1.8rem; margin-top: 1.2rem; }
+.margin, .plates { display: flex; flex-direction: column; gap: 1rem; min-width: 0; }
+.margin { padding-right: 1.6rem; border-right: 1px solid var(--border); }
+.margin section { display: grid; gap: 0.55rem; }
+.margin p { margin: 0; line-height: 1.35; }
+.spread h2 { margin: 0; border-bottom: 1px solid var(--ink); color: var(--rubric); font-size: 1.15rem; }
+
+.opening::first-letter { padding-right: 0.35rem; color: var(--rubric); initial-letter: 2; }
+
+@media screen and (max-width: 56rem) {
+  .spread { grid-template-columns: minmax(0, 1fr); }
+  .margin { padding: 0; border: 0; }
+}
+
+/* The ship */
+.bay-controls { display: grid; gap: 0.25rem; width: 11.5rem; margin: 0.5rem auto 0; }
+.stepper { display: grid; grid-template-columns: 1fr auto 1.6rem auto; align-items: center; }
+.stepper b { text-align: center; }
+figcaption button { margin-left: 0.6rem; font-style: normal; }
