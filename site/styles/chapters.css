@@ -18,3 +18,6 @@
 .stepper { display: grid; grid-template-columns: 1fr auto 1.6rem auto; align-items: center; }
 .stepper b { text-align: center; }
 figcaption button { margin-left: 0.6rem; font-style: normal; }
+.route li { padding: 0; border: 0; background: var(--paper); box-shadow: none; }
+.port-row { display: flex; flex: 1; gap: 0.4rem; align-items: center; min-width: 0; }
+.port-row input { flex: 1; min-width: 0; width: 0; }

@@ -5,6 +5,7 @@ import ../figures/ship_picture { ShipPicture }
 import ../rules/ship { Bay, max_bays, max_rows, max_tiers }
 import ../rules/stow { Stow }
 import ../state/desk
+import ./route_editor { RouteEditor }
 
 pub view ShipChapter() {
   <div class="spread">
@@ -13,6 +14,7 @@ pub view ShipChapter() {
         "Shape a small ship, load her with a trap or two, and print her in card for your class to "
         "unload by hand. Each bay is as long as one long container, or two short ones."
       </p>
+      <RouteEditor/>
     </div>
     <div class="plates">
       <figure>
