@@ -14,7 +14,8 @@
   --card: #fbf5e4;
   --popover: #fbf5e4;
   --muted: #ece0c2;
-  --accent: #ece0c2;
+  --accent: #e2d2a9;
+  --secondary: #e8dab6;
   --muted-foreground: #64543d;
   --border: #c6b48c;
   --input: #82704f;
@@ -49,6 +50,10 @@ h1, h2, h3 { font-variant: small-caps; font-weight: 500; letter-spacing: 0.05em;
 h1 { font-size: clamp(1.4rem, 4vw, 2.3rem); line-height: 1.1; }
 h1 i { color: var(--rubric); font-variant: normal; letter-spacing: 0; }
 .masthead p { margin: 0; font-style: italic; }
+
+.contents { display: flex; gap: 0 clamp(0.2rem, 3vw, 3rem); justify-content: safe center; border-bottom: 1px solid var(--ink); }
+.contents [role=tab] { font-size: clamp(0.8rem, 2.4vw, 1.2rem); font-variant: small-caps; }
+.contents [role=tab][aria-selected=true] { color: var(--rubric); }
 
 /* Figures */
 figure { margin: 0; }

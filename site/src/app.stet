@@ -1,12 +1,36 @@
 import icons { Icon }
+import widgets/tabs
 import widgets/toasts
+import ./chapters/cargo_chapter { CargoChapter }
 import ./chapters/ship_chapter { ShipChapter }
 import ./state/desk
+
+table Chapter | title: Str {
+  ship        | "I. The Ship"
+  cargo       | "II. The Cargo"
+}
+
+var chapter = Chapter.ship
 
 view Page() {
   <main class="book light">
     <Masthead/>
-    <ShipChapter/>
+    <tabs.Tabs
+      id="chapters"
+      class="contents"
+      aria-label="Chapters"
+      items={Chapter.all}
+      selected={@chapter}
+      on.select={@chapter = value}
+    >
+      view label(item) { {item.title} }
+    </tabs.Tabs>
+    <tabs.Panel id="chapters">
+      match @chapter {
+        :ship => <ShipChapter/>
+        :cargo => <CargoChapter/>
+      }
+    </tabs.Panel>
     <toasts.ToastList/>
   </main>
 }

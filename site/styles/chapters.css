@@ -21,3 +21,16 @@ figcaption button { margin-left: 0.6rem; font-style: normal; }
 .route li { padding: 0; border: 0; background: var(--paper); box-shadow: none; }
 .port-row { display: flex; flex: 1; gap: 0.4rem; align-items: center; min-width: 0; }
 .port-row input { flex: 1; min-width: 0; width: 0; }
+
+/* The cargo */
+.hint { color: var(--muted-foreground); font-size: 0.95rem; font-style: italic; }
+.choices { display: grid; grid-template-columns: repeat(2, minmax(0, 1fr)); gap: 0.3rem; }
+.choices .port-name { width: 100%; overflow: hidden; text-align: start; text-overflow: ellipsis; }
+.choices [aria-pressed=true] { border-color: var(--ink); background: var(--ink); color: var(--paper); }
+.margin ul:not(.route) { margin: 0; padding-left: 1.1rem; font-size: 0.95rem; line-height: 1.3; }
+.margin h3 { margin: 0 0 0.2rem; font-size: 1.05rem; }
+
+.tile.open-slot { border: 1px dashed var(--rubric); background: #fffaf0aa; color: var(--rubric); }
+button.tile { cursor: pointer; }
+button.tile:hover { box-shadow: inset 0 0 0 1px var(--ink); }
+.tile[aria-pressed=true] { z-index: 1; outline: 3px solid var(--rubric); }

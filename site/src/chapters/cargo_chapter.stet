@@ -1,0 +1,63 @@
+// Chapter II, where the ship is loaded and the traps are set.
+import ../figures/marks { PortName }
+import ../figures/ship_picture { ShipPicture }
+import ../rules/wording
+import ../state/desk
+import ../state/loading
+import ./cargo_controls { NextContainer, SelectedContainer }
+import ./cargo_plan { CargoPlan }
+
+pub view CargoChapter() {
+  <div class="spread">
+    <div class="margin">
+      if loading.selected is some(box) { <SelectedContainer box={box}/> } else { <NextContainer/> }
+      <Traps/>
+    </div>
+    <div class="plates">
+      <figure>
+        <ShipPicture bays={desk.bays} aboard={desk.boxes}/>
+        <figcaption>
+          <b>"Fig. 3. "</b>
+          "She leaves {desk.current.home_name()} with {desk.boxes.size.with_noun("container", "containers")}, "
+          "weighing {desk.current.stow.tonnes().with_commas()} tonnes."
+        </figcaption>
+      </figure>
+      <figure>
+        <CargoPlan/>
+        <figcaption>
+          <b>"Fig. 4. "</b>
+          "Each stack from the side, bow to the left. A dagger † marks a container that will be in the way."
+        </figcaption>
+      </figure>
+    </div>
+  </div>
+}
+
+view Traps() {
+  live total = desk.calls.sum(call => call.extra_lifts())
+
+  <section class="traps">
+    <h2>"Traps in This Stow"</h2>
+    <p role="status">"The voyage costs " <b>{wording.extra_lifts(@total)}</b> "."</p>
+    if @total == 0 {
+      <p class="hint">
+        "To set a trap, put a container for a later port over one for an earlier port, or on its lid."
+      </p>
+    }
+    for call in desk.calls.filter(it => it.extra_lifts() > 0) key call.port.mark {
+      <div>
+        <h3><PortName port={call.port}/></h3>
+        <ul>
+          for shift in call.shifts() key shift.box.number {
+            <li>"No. {shift.box.number} {wording.why_lifted(call, shift)}."</li>
+          }
+          for box in call.reloading.stranded {
+            <li class="danger">
+              "No. {box.number} then has no level place, and is left on the quay."
+            </li>
+          }
+        </ul>
+      </div>
+    }
+  </section>
+}

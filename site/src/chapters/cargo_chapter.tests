@@ -1,0 +1,64 @@
+import test_tabs { BrowserTab, css, open_tab }
+
+with test_tabs
+
+fn open_cargo() -> BrowserTab {
+  tab = open_tab("/")
+  tab.click("II. The Cargo")
+  tab
+}
+
+test "the traps are listed, and their containers are flagged" {
+  tab = open_cargo()
+  expect tab.is_visible("The voyage costs 10 extra lifts.")
+  expect tab.texts(css(".flagged b")) == ["15", "16", "18", "17", "21"]
+  expect tab.texts(css(".traps h3")) == ["Rotterdam", "Lisbon"]
+  expect tab.texts(css(".traps li"))[3..]
+    == ["No. 17 is on lid 2P, which must come off for No. 11.", "No. 21 stands over No. 20."]
+}
+
+test "a container is loaded as chosen, and is counted at each port that opens its lid" {
+  tab = open_cargo()
+  tab.click("Short, 20 ft")
+  tab.click("Piraeus")
+  tab.type("Weight in tonnes", "5")
+  expect not tab.is_visible("Load bay 1, row 1, deck tier 2, aft")
+  tab.click("Load bay 3, row 2, deck tier 1, aft")
+  expect tab.attribute("No. 26, for Piraeus", "title")
+    == "5 tonnes, in bay 3, row 2, deck tier 1, aft"
+  expect tab.is_visible("The voyage costs 14 extra lifts.")
+  expect tab.is_visible("Fig. 3. She leaves Felixstowe with 26 containers, weighing 452 tonnes.")
+}
+
+test "giving a buried container another port springs its trap" {
+  tab = open_cargo()
+  tab.click("No. 20, for Lisbon")
+  expect tab.is_disabled("Take it off")
+  tab.click("Piraeus")
+  expect tab.is_visible("The voyage costs 8 extra lifts.")
+}
+
+test "a selected container tells its story, and can be moved, swapped and taken off" {
+  tab = open_cargo()
+  tab.click("No. 21, for Piraeus")
+  expect tab.texts(css(".story li"))
+    == ["Shifted at Lisbon: it stands over No. 20.", "Landed at Piraeus."]
+  tab.type("Swap with", "No. 20, for Lisbon")
+  expect tab.texts(css(".story li")) == ["Landed at Piraeus."] and tab.value("Swap with") == ""
+  tab.click("No. 11, for Rotterdam")
+  tab.click("Move to bay 3, row 2, deck tier 1")
+  expect tab.is_visible("The voyage costs no extra lifts.")
+  tab.click("No. 11, for Rotterdam")
+  tab.click("Take it off")
+  expect tab.count(css(".aboard")) == 24 and tab.is_visible("The Next Container")
+}
+
+test "if the chosen port is removed, containers are loaded for the first one" {
+  tab = open_cargo()
+  tab.click("Genoa")
+  tab.click("I. The Ship")
+  tab.click("Remove Genoa")
+  tab.click("II. The Cargo")
+  tab.click("Load bay 3, row 2, deck tier 1")
+  expect tab.is_visible("No. 26, for Rotterdam")
+}

@@ -1,0 +1,100 @@
+// The controls for the next container to load, and for one that's selected.
+import ../figures/marks { PortName }
+import ../rules/ports { Mark }
+import ../rules/ship { Length }
+import ../rules/stacking { Container, Tonnes, max_tonnes, min_tonnes }
+import ../rules/wording
+import ../state/desk
+import ../state/loading
+
+pub view NextContainer() {
+  <section>
+    <h2>"The Next Container"</h2>
+    <div class="choices" role="group" aria-label="Length">
+      for length in Length.all {
+        <button aria-pressed={length == loading.length} on.click={loading.choose_length(length)}>
+          if length == :short { "Short, 20 ft" } else { "Long, 40 ft" }
+        </button>
+      }
+    </div>
+    <PortChoice chosen={loading.port} on.choose={loading.choose_port(value)}/>
+    <Weight tonnes={loading.tonnes} on.choose={loading.choose_tonnes(value)}/>
+    <p class="hint">
+      if loading.open_slots.is_empty() {
+        "There is no place left for a {loading.length.name} container. "
+      } else {
+        "Press a + on the plan to load it, or press a container to change that. "
+      }
+      "A long one may stand on two short ones, but a short one never stands on a long."
+    </p>
+  </section>
+}
+
+pub view SelectedContainer(box: Container) {
+  live cover = desk.current.stow.topmost_over(box)
+  live partners =
+    desk.boxes.filter(it => it != box and it.length() == box.length()).sorted_by(it => it.number)
+
+  <section class="selected">
+    <h2>"Container No. {box.number}"</h2>
+    <ul class="story">
+      for i, line in wording.story(desk.calls, box.number) key i { <li>{line}</li> }
+    </ul>
+    <PortChoice chosen={box.port} on.choose={loading.revise(Container { ..box, port: value })}/>
+    <Weight
+      tonnes={box.tonnes}
+      on.choose={loading.revise(Container { ..box, tonnes: value }, field: "weight {box.number}")}
+    />
+    <select
+      aria-label="Swap with"
+      key={box.slot}
+      on.change={loading.swap_with(value.to_int() else return)}
+    >
+      <option value="">"Swap it with…"</option>
+      for other in @partners {
+        <option value={other.number}>
+          "No. {other.number}, for {desk.current.port_name(other.port)}"
+        </option>
+      }
+    </select>
+    <p class="hint">
+      if @cover is some(upper) {
+        "No. {upper.number} stands over it, so it can be swapped but not moved or taken off."
+      } else if loading.open_slots.is_empty() {
+        "There is no free place to move it to."
+      } else {
+        "Press an arrow on the plan to move it there."
+      }
+    </p>
+    <div class="choices">
+      <button disabled={@cover is not none} on.click={loading.remove_selected()}>
+        "Take it off"
+      </button>
+      <button class="primary" on.click={loading.select(none)}>"Done"</button>
+    </div>
+  </section>
+}
+
+view PortChoice(chosen: Mark, on.choose: Mark) {
+  <div class="choices" role="group" aria-label="Port">
+    for port in desk.current.route {
+      <button aria-pressed={port.mark == chosen} on.click={on.choose(port.mark)}>
+        <PortName port={port}/>
+      </button>
+    }
+  </div>
+}
+
+view Weight(tonnes: Tonnes, on.choose: Tonnes) {
+  <label>
+    "{tonnes} tonnes"
+    <input
+      type="range"
+      aria-label="Weight in tonnes"
+      min={min_tonnes}
+      max={max_tonnes}
+      value={tonnes}
+      on.input={on.choose(value)}
+    />
+  </label>
+}

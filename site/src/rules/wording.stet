@@ -1,0 +1,43 @@
+// Puts a voyage into words, in the same way on the screen and on paper.
+import ./stacking { Container }
+import ./unloading { Removal }
+import ./voyage { Call }
+
+pub fn why_lifted(call: Call, removal: Removal) -> Text {
+  match removal.reason {
+    :due => "is for {call.port.label()}"
+    :overstow(blocked) => "stands over No. {blocked}"
+    :hatch(blocked) => {
+      lid = call.opened.first_where(hold => hold.serves(removal.box.slot))
+        else panic("its lid is shut")
+      "is on lid {lid.name()}, which must come off for No. {blocked}"
+    }
+  }
+}
+
+// A sentence for each thing that happens to one container.
+pub fn story(calls: [Call], number: Int) -> List<Text> {
+  var lines = List<Text>()
+  for call in calls {
+    removal = call.removals.first_where(it => it.box.number == number) else continue
+    lines.push(match removal.reason {
+      :due => "Landed at {call.port.label()}."
+      else => "Shifted at {call.port.label()}: it {why_lifted(call, removal)}."
+    })
+
+    if call.reloading.stranded.any(box => box.number == number) {
+      lines.push("Left on the quay there, for want of a level place.")
+    }
+  }
+
+  lines
+}
+
+pub fn number_list(boxes: [Container]) -> Text {
+  if boxes.is_empty() { return "none" }
+  boxes.map(box => box.number).sorted().map(number => "{number}").join(", ")
+}
+
+pub fn extra_lifts(count: Int) -> Text {
+  if count == 0 { "no extra lifts" } else { count.with_noun("extra lift", "extra lifts") }
+}
