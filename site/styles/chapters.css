@@ -34,3 +34,16 @@ figcaption button { margin-left: 0.6rem; font-style: normal; }
 button.tile { cursor: pointer; }
 button.tile:hover { box-shadow: inset 0 0 0 1px var(--ink); }
 .tile[aria-pressed=true] { z-index: 1; outline: 3px solid var(--rubric); }
+.cargo-plan { user-select: none; }
+
+.tile.carried {
+  position: fixed;
+  z-index: 5;
+  width: 45px;
+  height: 38px;
+  box-shadow: 0 4px 10px #2d241966;
+  pointer-events: none;
+  translate: -50% -50%;
+}
+
+.tile.carried.long { width: 90px; }

@@ -62,3 +62,27 @@ test "if the chosen port is removed, containers are loaded for the first one" {
   tab.click("Load bay 3, row 2, deck tier 1")
   expect tab.is_visible("No. 26, for Rotterdam")
 }
+
+test "dragging moves or swaps a container, but never pulls one from under another" {
+  tab = open_cargo()
+  tab.resize(1360, 900)
+  tab.drag("No. 20, for Lisbon", "Load bay 3, row 2, hold tier 1")
+  expect tab.is_disabled("Undo") and tab.is_visible("Container No. 20")
+  tab.drag("No. 20, for Lisbon", "No. 21, for Piraeus")
+  expect tab.is_visible("The voyage costs 8 extra lifts.")
+  tab.click("Done")
+  tab.drag("No. 11, for Rotterdam", "Load bay 3, row 2, deck tier 1")
+  expect tab.is_visible("The voyage costs no extra lifts.") and tab.count(css(".aboard")) == 25
+}
+
+test "Escape calls off a drag" {
+  tab = open_cargo()
+  tab.resize(1360, 900)
+  tab.point_at("No. 11, for Rotterdam", 10.0, 10.0)
+  tab.pointer_down()
+  tab.point_at("Load bay 3, row 2, deck tier 1", 10.0, 10.0)
+  expect tab.count(css(".carried")) == 1
+  tab.press("escape")
+  tab.pointer_up()
+  expect tab.count(css(".carried")) == 0 and tab.is_disabled("Undo")
+}

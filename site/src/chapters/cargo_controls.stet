@@ -23,7 +23,7 @@ pub view NextContainer() {
       if loading.open_slots.is_empty() {
         "There is no place left for a {loading.length.name} container. "
       } else {
-        "Press a + on the plan to load it, or press a container to change that. "
+        "Press a + on the plan to load it. Press a container to change it, or drag it elsewhere. "
       }
       "A long one may stand on two short ones, but a short one never stands on a long."
     </p>

@@ -1,4 +1,6 @@
 // The plan on which containers are loaded, chosen and moved.
+import page
+import extra/sortable/dragging
 import ../figures/bay_plan { BayPlans, TileFace }
 import ../rules/ship { Slot }
 import ../rules/stacking { Container }
@@ -11,17 +13,58 @@ fn id_of(slot: Slot) -> HtmlName {
   "slot-{slot.bay}-{slot.row}-{slot.level.name}-{slot.tier}-{slot.span.name}"
 }
 
+fn is_under(pointer: dragging.Point, slot: Slot) -> Bool {
+  cell = page.rect("#{id_of(slot)}") else return false
+  cell.x <= pointer.x < cell.x + cell.width and cell.y <= pointer.y < cell.y + cell.height
+}
+
 pub view CargoPlan() {
-  <div class="cargo-plan">
+  live drag = dragging.drag<Int>(
+    on.lift: loading.select(value),
+    on.follow: {},
+    on.drop: drop(),
+    on.cancel: loading.select(none),
+  )
+
+  // A container that's dropped on a free place moves there, and one dropped on another swaps.
+  fn drop() {
+    if loading.selected is none { return }
+    pointer = copy @drag.pointer
+    if loading.open_slots.first_where(it => is_under(pointer, it)) is some(slot) {
+      loading.fill(slot)
+    } else if desk.boxes.first_where(it => is_under(pointer, it.slot)) is some(other) {
+      loading.swap_with(other.number)
+    }
+  }
+
+  task call_off_by_escape {
+    run while @drag.is_lifted
+
+    await Window.wait_for_key("Escape")
+    @drag.stop()
+    loading.select(none)
+  }
+
+  <div class="cargo-plan" on.touchmove={if @drag.is_lifted { event.prevent_default() }}>
     <BayPlans bays={desk.bays}>
       view cell(slot) {
         if desk.boxes.first_where(it => it.slot == slot) is some(box) {
-          <BoxButton box={box}/>
+          <BoxButton box={box} on.pointerdown={@drag.begin(box.number, event.handle)}/>
         } else if loading.open_slots.has(slot) {
           <OpenSlot slot={slot}/>
         }
       }
     </BayPlans>
+    if @drag.is_lifted and loading.selected is some(box) {
+      <div
+        class="tile carried {box.length().name}"
+        style.background-color={box.port.tint}
+        style.left="{@drag.pointer.x}px"
+        style.top="{@drag.pointer.y}px"
+      >
+        <TileFace box={box}/>
+      </div>
+    }
   </div>
 }
 
