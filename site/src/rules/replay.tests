@@ -1,0 +1,30 @@
+import ./helpers { random_stow }
+import ./ports { Mark, Port }
+import ./ship { Slot }
+
+fn expect_reachable(scene: Scene, slot: Slot) {
+  expect scene.open.any(hold => hold.serves(slot)) == (slot.level == :hold)
+}
+
+test "every lift could be made by hand, and together they do the port's work" (seed: u32) {
+  cargo = random_stow(seed, 10 + seed % 20)
+  for call in voyage.sail(cargo, Mark.all[..4].map(mark => Port { mark, name: "" })) {
+    var scene = scene_after(call, [])
+    for lift in lifts(call) {
+      match lift {
+        :land(box) | :restow(box) | :move(box) => expect_reachable(scene, box.slot)
+        :shift(removal) => expect_reachable(scene, removal.box.slot)
+        :open(hold) | :shut(hold) => {
+          expect not scene.aboard.any(box => box.slot.level == :deck and hold.serves(box.slot))
+        }
+      }
+
+      scene.apply(lift)
+      expect stacking.is_sound(cargo.bays, scene.aboard) and describe(call, lift).ends_with(".")
+    }
+
+    expect Set.of(scene.aboard) == Set.of(call.departing) and scene.open.is_empty()
+    expect Set.of(scene.waiting) == Set.of(call.reloading.stranded)
+    expect scene.landed == call.discharged()
+  }
+}
