@@ -3,11 +3,13 @@ import widgets/tabs
 import widgets/toasts
 import ./chapters/cargo_chapter { CargoChapter }
 import ./chapters/ship_chapter { ShipChapter }
+import ./chapters/voyage_chapter { VoyageChapter }
 import ./state/desk
 
 table Chapter | title: Str {
   ship        | "I. The Ship"
   cargo       | "II. The Cargo"
+  voyage      | "III. The Voyage"
 }
 
 var chapter = Chapter.ship
@@ -29,6 +31,7 @@ view Page() {
       match @chapter {
         :ship => <ShipChapter/>
         :cargo => <CargoChapter/>
+        :voyage => <VoyageChapter/>
       }
     </tabs.Panel>
     <toasts.ToastList/>

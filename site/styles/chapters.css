@@ -47,3 +47,16 @@ button.tile:hover { box-shadow: inset 0 0 0 1px var(--ink); }
 }
 
 .tile.carried.long { width: 90px; }
+
+/* The voyage */
+.transport { display: grid; grid-template-columns: 3fr 4fr 4fr; gap: 0.3rem; }
+.transport button { padding-inline: 0.3rem; }
+.tally b { color: var(--rubric); font-size: 1.5rem; }
+.narration { min-height: 1.5em; font-size: 1.1rem; }
+.call { display: flex; gap: 0.5rem; align-items: baseline; justify-content: space-between; border-bottom: 1px dotted var(--input); }
+.call[aria-pressed=true] { font-weight: bold; }
+.lifts { margin: 0; padding-left: 2em; font-size: 0.9em; line-height: 1.25; }
+.lifts li { margin: 0; padding: 0.12em 0; }
+.lifts button { display: inline-block; line-height: inherit; vertical-align: top; }
+.lifts .extra { color: var(--rubric); }
+.lifts .latest { background: var(--accent); }

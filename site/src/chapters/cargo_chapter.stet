@@ -52,9 +52,7 @@ view Traps() {
             <li>"No. {shift.box.number} {wording.why_lifted(call, shift)}."</li>
           }
           for box in call.reloading.stranded {
-            <li class="danger">
-              "No. {box.number} then has no level place, and is left on the quay."
-            </li>
+            <li class="danger">{wording.stranded(box)}</li>
           }
         </ul>
       </div>

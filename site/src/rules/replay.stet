@@ -54,11 +54,13 @@ pub fn describe(call: Call, lift: Lift) -> Text {
   }
 }
 
+// A hold is `open` from when its lid is hoisted until that's back, and `lids` are on the quay.
 pub data Scene {
   aboard: List<Container>,
   landed: List<Container> = [],
   waiting: List<Container> = [],
   open: List<Hold> = [],
+  lids: List<Hold> = [],
 }
 
 pub fn scene_after(call: Call, done: [Lift]) -> Scene {
@@ -72,8 +74,8 @@ pub fn Scene.apply(edit self, lift: Lift) {
   match lift {
     :land(box) => @landed.push(box)
     :shift(removal) => @waiting.push(removal.box)
-    :open(hold) => @open.push(hold)
-    :shut(_) => {}
+    :open(hold) => @lids.push(hold)
+    :shut(hold) => @open.retain(it => it != hold)
     :restow(box) | :move(box) => @aboard.push(box)
   }
 }
@@ -83,8 +85,8 @@ pub fn Scene.pick_up(edit self, lift: Lift) {
   match lift {
     :land(box) => @aboard.retain(it => it != box)
     :shift(removal) => @aboard.retain(it => it != removal.box)
-    :open(_) => {}
-    :shut(hold) => @open.retain(it => it != hold)
+    :open(hold) => @open.push(hold)
+    :shut(hold) => @lids.retain(it => it != hold)
     :restow(box) | :move(box) => @waiting.retain(it => it.number != box.number)
   }
 }

@@ -33,6 +33,10 @@ pub fn story(calls: [Call], number: Int) -> List<Text> {
   lines
 }
 
+pub fn stranded(box: Container) -> Text {
+  "No. {box.number} then has no level place, and is left on the quay."
+}
+
 pub fn number_list(boxes: [Container]) -> Text {
   if boxes.is_empty() { return "none" }
   boxes.map(box => box.number).sorted().map(number => "{number}").join(", ")
