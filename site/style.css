@@ -19,6 +19,9 @@
   --muted-foreground: #64543d;
   --border: #c6b48c;
   --input: #82704f;
+  --primary-text: #8c2f1f;
+  --sidebar: #f5ecd5;
+  --tint-1: #ece0c2;
   --radius: 2px;
   --font-size: 17px;
   --font-sans: "Iowan Old Style", "Palatino Linotype", Palatino, "Book Antiqua", "Liberation Serif", serif;

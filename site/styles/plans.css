@@ -53,6 +53,8 @@
 .tile svg { width: 0.75em; height: 0.75em; }
 .tile small { flex-basis: 100%; color: inherit; font-size: 0.75em; line-height: 1; text-align: center; }
 
+.tile.due { box-shadow: inset 0 0 0 2px var(--ink); }
+
 .tile.flagged::after {
   content: "†";
   position: absolute;

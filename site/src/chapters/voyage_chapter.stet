@@ -66,8 +66,9 @@ view Itinerary(run: player, calls: [Call]) {
         <PortName port={call.port}/>
         <small>{wording.extra_lifts(call.extra_lifts())}</small>
       </button>
-      if index == run.port { <LiftList run={run}/> }
     }
+    <h2>"Lifts at {run.call.port.label()}"</h2>
+    <LiftList run={run}/>
   </section>
 }
 
