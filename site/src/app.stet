@@ -2,6 +2,7 @@ import icons { Icon }
 import widgets/tabs
 import widgets/toasts
 import ./chapters/cargo_chapter { CargoChapter }
+import ./chapters/model_chapter { ModelChapter }
 import ./chapters/ship_chapter { ShipChapter }
 import ./chapters/voyage_chapter { VoyageChapter }
 import ./state/desk
@@ -10,6 +11,7 @@ table Chapter | title: Str {
   ship        | "I. The Ship"
   cargo       | "II. The Cargo"
   voyage      | "III. The Voyage"
+  model       | "IV. The Model"
 }
 
 var chapter = Chapter.ship
@@ -32,6 +34,7 @@ view Page() {
         :ship => <ShipChapter/>
         :cargo => <CargoChapter/>
         :voyage => <VoyageChapter/>
+        :model => <ModelChapter/>
       }
     </tabs.Panel>
     <toasts.ToastList/>

@@ -1,0 +1,70 @@
+import test_tabs { BoundingBox, BrowserTab, css, open_tab, role }
+
+with test_tabs
+
+const pixels_per_mm = 96.0 / 25.4
+
+fn open_model() -> BrowserTab {
+  tab = open_tab("/")
+  tab.click("IV. The Model")
+  tab
+}
+
+test "each container is printed once, with its mark, its weight and its port" {
+  tab = open_model()
+  expect tab.texts(css(".sheets [data-face=cover]")).sorted()
+    == List.filled_by(25, i => "Base of No. {i + 1}").sorted()
+  side = ".sheets [data-piece='No. 21'] [data-face=lower]"
+  expect tab.texts(css("{side} text")) == ["21", "13 t", "Piraeus"]
+  expect tab.count(css("{side} [data-mark=diamond]")) == 1
+  expect tab.is_visible("4 holds, 4 lids and 25 containers. A long one folds to 81 × 16 × 17 mm.")
+  expect tab.texts(css(".sheets [data-piece='Lid 2S'] [data-face=middle]"))
+    == ["← bow · Lid 2S · row 3"]
+}
+
+test "nothing is offered for printing while a piece is too large" {
+  tab = open_tab("/")
+  tab.click("More hold tiers in bay 3")
+  tab.click("IV. The Model")
+  tab.type("Scale", "1:100")
+  expect tab.has_text(role(:alert), "Hold 3 is too large for A4 at 1:100.")
+  expect tab.count(css(".card-sheet")) == 0 and tab.count(css(".margin .primary")) == 0
+  tab.type("Paper", "A3")
+  expect tab.count(css(".sheets [data-piece]")) == 33 and tab.count(css(".margin .primary")) == 1
+}
+
+test "the chosen sheet is kept within the sheets that there are" {
+  tab = open_model()
+  tab.click("Show sheet 7")
+  expect tab.has_text(css(".enlarged"), "Sheet 7 of 7 · Scale 1:150")
+  tab.type("Paper", "A3")
+  count = tab.count(css(".sheets svg"))
+  expect count < 7 and tab.has_text(css(".enlarged"), "Sheet {count} of {count}")
+}
+
+// A bounding box includes the thickness of its lines, so this measures the panels, which have none.
+fn long_side_in_mm(tab: BrowserTab, piece: Str) -> F64 {
+  top = tab.bounding_box(css(".sheets [data-piece='{piece}'] > polygon:first-child"))
+  (max(top.width, top.height) / pixels_per_mm * 10.0).round() / 10.0
+}
+
+test "in print, the pieces are true to scale, apart, and inside the margins" {
+  tab = open_model()
+  tab.resize(1360, 900)
+  tab.type("Paper", each("A4", "US Letter"))
+  tab.set_printing(true)
+  expect ["No. 1", "No. 3", "Hold 1", "Lid 1"].map(it => long_side_in_mm(tab, it))
+    == [40.3, 81.2, 83.2, 84.2]
+
+  margin = 9.99 * pixels_per_mm
+  for index, page in tab.bounding_boxes(css(".sheets svg")) {
+    on_page = ".sheets > :nth-child({index + 1})"
+    for it in tab.bounding_boxes(css("{on_page} polygon")) {
+      expect it.x >= page.x + margin and it.x + it.width <= page.x + page.width - margin
+      expect it.y >= page.y + margin and it.y + it.height <= page.y + page.height - margin / 2.0
+    }
+
+    drawn = tab.bounding_boxes(css("{on_page} [data-piece]"))
+    expect not drawn.is_empty() and drawn.all(a => drawn.count(b => a.overlaps(b)) == 1)
+  }
+}

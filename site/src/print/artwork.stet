@@ -1,0 +1,86 @@
+// What's printed on each panel. Every panel is drawn upright, and centred on the origin.
+import ../card/net { Face, sill }
+import ../figures/marks { Symbol }
+import ../rules/ship { Hold }
+import ../rules/stacking { Container }
+
+// This is drawn for a container that's 100 high, and then scaled.
+pub view ContainerArt(box: Container, port_name: Str, face: Face, width: Int, height: Int) {
+  room = 100 * width / height
+
+  <g transform="scale({F64(height) / 100.0})">
+    if face is :left | :right {
+      <Symbol mark={box.port} x={0} y={-21} size={38}/>
+      <text y="38" font-size="42" font-weight="bold">{box.number}</text>
+    } else if face == :cover {
+      <text y="8" font-size="24" font-style="italic">"Base of No. {box.number}"</text>
+    } else {
+      <path
+        d="M-112-16H{8 - room / 2}M112-16H{room / 2 - 8}"
+        stroke={box.port.ink}
+        stroke-width="46"
+        stroke-dasharray="1.5 12"
+      />
+      <Symbol mark={box.port} x={-82} y={-16} size={42}/>
+      <text x="-14" y="2" font-size="52" font-weight="bold">{box.number}</text>
+      <text x="68" y="-2" font-size="38">"{box.tonnes} t"</text>
+      <FittedName name={port_name} room={room - 20}/>
+    }
+  </g>
+}
+
+// The name is given an exact length, so that it stays on its panel whatever its letters or font.
+view FittedName(name: Str, room: Int) {
+  natural = name.chars.list().sum(letter => if Int(letter) < 0x1100 { 16 } else { 30 })
+
+  <text y="36" font-size="30" textLength={min(natural, room)} lengthAdjust="spacingAndGlyphs">
+    {name}
+  </text>
+}
+
+// A lid is seen from above with the bow to the left, so its first row is at the bottom.
+pub view LidArt(hold: Hold, face: Face, width: Int, height: Int) {
+  if face == :middle {
+    for index in 0..hold.rows {
+      bottom = height / 2 - index * height / hold.rows
+      if index > 0 {
+        <path d="M{30 - width / 2} {bottom}h{width - 60}" stroke="#fff" stroke-width="8"/>
+      }
+      <text y={bottom - height / hold.rows / 2 + 14} font-size="42">
+        "← bow · Lid {hold.name()} · row {hold.first_row + index + 1}"
+      </text>
+    }
+  } else {
+    <text y="10" font-size="32">"Lid {hold.name()}"</text>
+  }
+}
+
+// A hold is seen from below with the bow to the left, so its port side is the upper panel.
+pub view HoldArt(hold: Hold, face: Face, width: Int, height: Int) {
+  baseline = height / 2 - sill / 3
+
+  match face {
+    :upper | :lower => {
+      <text y={baseline} font-size="38">
+        if face == :upper {
+          "← bow · Hold {hold.name()} · port side"
+        } else {
+          "starboard · Hold {hold.name()} · bow →"
+        }
+      </text>
+    }
+    :left | :right => {
+      <text y="-12" font-size="36" font-weight="bold">
+        "{hold.name()} {if face == :left { "fore" } else { "aft" }}"
+      </text>
+      for index in 0..hold.rows {
+        // Someone who looks at the fore end has the port side on their right.
+        from_port = (2 * index + 1) * width / (2 * hold.rows) - width / 2
+        <text x={if face == :left { -from_port } else { from_port }} y={baseline} font-size="34">
+          "row {hold.first_row + index + 1}"
+        </text>
+      }
+    }
+    else => <text y="14" font-size="44" font-style="italic">"Underside of hold {hold.name()}"</text>
+  }
+}
