@@ -60,3 +60,7 @@ button.tile:hover { box-shadow: inset 0 0 0 1px var(--ink); }
 .lifts button { display: inline-block; line-height: inherit; vertical-align: top; }
 .lifts .extra { color: var(--rubric); }
 .lifts .latest { background: var(--accent); }
+
+/* The model */
+.folding { width: 100%; max-height: 20rem; border: 1px solid var(--ink); background: var(--card); }
+.folding .edge { stroke: var(--ink); stroke-linejoin: round; vector-effect: non-scaling-stroke; }

@@ -11,6 +11,7 @@ pub fn area(x: Int, y: Int, width: Int, height: Int) -> Area { Area { x, y, widt
 
 pub fn Area.right(self) -> Int { @x + @width }
 pub fn Area.bottom(self) -> Int { @y + @height }
+pub fn Area.centre(self) -> Point { Point { x: @x + @width / 2, y: @y + @height / 2 } }
 
 pub spec fn is_inside(inner: Area, outer: Area) -> Bool {
   outer.x <= inner.x

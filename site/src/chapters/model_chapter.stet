@@ -10,6 +10,7 @@ import ../rules/ship
 import ../rules/stow { Stow }
 import ../state/desk
 import ../state/press { Setup }
+import ./folding_guide { FoldingGuide }
 
 type Layout = packed(List<Sheet>) | too_large(Piece)
 
@@ -36,6 +37,7 @@ pub view ModelChapter() {
           "cut the solid ones, and glue the tabs inside."
         </p>
       </section>
+      <FoldingGuide/>
     </div>
     <div class="plates">
       match @layout {
@@ -81,7 +83,7 @@ view Measurements() {
 
 // The small copies are the ones that are printed, at their full size.
 view Sheets(sheets: [Sheet]) {
-  var wanted = 0
+  var wanted: Int = sheets.find_where(it => it.placements[0].piece is :container(_)) else 0
   live shown = min(@wanted, sheets.size - 1)
 
   <div class="proofs">

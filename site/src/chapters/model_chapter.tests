@@ -68,3 +68,14 @@ test "in print, the pieces are true to scale, apart, and inside the margins" {
     expect not drawn.is_empty() and drawn.all(a => drawn.count(b => a.overlaps(b)) == 1)
   }
 }
+
+test "a folded piece shows its fore end and its port side" {
+  tab = open_model()
+  tab.type("Fold it", "0")
+  expect tab.count(css(".folding [data-face]")) == 13
+  tab.type("Fold it", "100")
+  expect tab.count(css(".folding [data-mark=diamond]")) == 3
+  tab.type("Piece", "Hold 1")
+  expect tab.texts(css(".folding [data-face]:not([data-face=tab]) text")).sorted()
+    == ["1 fore", "row 1", "row 2", "← bow · Hold 1 · port side"]
+}

@@ -1,7 +1,7 @@
 // Draws the parts of a net, with their colour, their lettering and the lines to cut and fold.
 import ../card/net { Face, Net, Part }
 import ../card/pieces { Piece }
-import ../card/shapes { Line }
+import ../card/shapes { Line, Point }
 import ./artwork { ContainerArt, HoldArt, LidArt }
 
 // How far a panel's lettering is turned, to be upright on a piece whose middle panel is its top.
@@ -24,9 +24,12 @@ fn path_of(lines: [Line]) -> Text {
   lines.map(it => "M{it.from.x} {it.from.y} {it.to.x} {it.to.y}").join("")
 }
 
+pub fn points_of(flat: Net, part: Part) -> Text {
+  part.outline(flat.form).map(it => "{it.x},{it.y}").join(" ")
+}
+
 pub view Panel(piece: Piece, flat: Net, part: Part, port_name: Str) {
-  points = part.outline(flat.form).map(it => "{it.x},{it.y}").join(" ")
-  (x, y) = (part.area.x + part.area.width / 2, part.area.y + part.area.height / 2)
+  Point { x, y } = part.area.centre()
   is_sideways = part.hinge?.edge is some(:left | :right)
   (width, height) = part.area.measure_from(if is_sideways { :left } else { :top })
 
@@ -37,7 +40,7 @@ pub view Panel(piece: Piece, flat: Net, part: Part, port_name: Str) {
     turn_of(part.face) + (if piece is :hold(_) and part.face != :middle { 180 } else { 0 })
   }
 
-  <polygon points={points} fill={colour_of(piece, part.face)}/>
+  <polygon points={points_of(flat, part)} fill={colour_of(piece, part.face)}/>
   <g data-face={part.face.name} transform="translate({x} {y}) rotate({turn})" text-anchor="middle">
     if part.face == :tab {
       <text y="7" font-size="22" font-style="italic" opacity="0.6">"glue"</text>
