@@ -2,6 +2,7 @@
 @import "./styles/book.css";
 @import "./styles/plans.css";
 @import "./styles/chapters.css";
+@import "./styles/handouts.css";
 @import "./styles/print.css";
 
 @palette { color: #8c2f1f; gray: warm }

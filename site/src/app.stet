@@ -3,6 +3,7 @@ import widgets/tabs
 import widgets/toasts
 import ./chapters/cargo_chapter { CargoChapter }
 import ./chapters/model_chapter { ModelChapter }
+import ./chapters/papers_chapter { PapersChapter }
 import ./chapters/ship_chapter { ShipChapter }
 import ./chapters/voyage_chapter { VoyageChapter }
 import ./state/desk
@@ -12,6 +13,7 @@ table Chapter | title: Str {
   cargo       | "II. The Cargo"
   voyage      | "III. The Voyage"
   model       | "IV. The Model"
+  papers      | "V. The Papers"
 }
 
 var chapter = Chapter.ship
@@ -35,6 +37,7 @@ view Page() {
         :cargo => <CargoChapter/>
         :voyage => <VoyageChapter/>
         :model => <ModelChapter/>
+        :papers => <PapersChapter/>
       }
     </tabs.Panel>
     <toasts.ToastList/>

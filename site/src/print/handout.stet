@@ -1,0 +1,12 @@
+// The frame that the loading plan and the answer sheet share.
+import ../rules/lesson { Lesson }
+
+pub view Handout(lesson: Lesson, kind: Str, children: view()) {
+  <article class="handout">
+    <header>
+      <h2>{lesson.heading()}</h2>
+      <p><b>{kind}</b>" · Edition {lesson.edition()}"</p>
+    </header>
+    children()
+  </article>
+}

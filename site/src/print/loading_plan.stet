@@ -1,0 +1,94 @@
+// What the students are given. Nothing here comes from the voyage, so it can't give an answer away.
+import ../figures/bay_plan { BayPlans, Tile }
+import ../figures/marks { Flag, PortName }
+import ../rules/lesson { Lesson }
+import ./handout { Handout }
+
+pub view LoadingPlan(lesson: Lesson) {
+  <Handout lesson={lesson} kind="Loading plan">
+    if not lesson.brief.is_blank() { <p class="brief">"{lesson.brief}"</p> }
+    <p class="rotation">
+      "From {lesson.home_name()}"
+      for port in lesson.route { " → " <PortName port={port}/> }
+    </p>
+    <BayPlans bays={lesson.stow.bays}>
+      view cell(slot) { <Tile boxes={lesson.stow.boxes} slot={slot}/> }
+    </BayPlans>
+    <p class="hint">
+      "Each stack is seen from the side, fore end to the left. Bays count from the bow, rows from "
+      "the port side, and tiers from the bottom. No stack may be higher than is drawn here."
+    </p>
+    <Rules/>
+    <Worksheet lesson={lesson}/>
+    <CargoList lesson={lesson}/>
+  </Handout>
+}
+
+view Rules() {
+  <section class="unbroken">
+    <h3>"At Each Port"</h3>
+    <ol>
+      <li>
+        "Land every container that bears the port’s mark. Nothing can be lifted from under another."
+      </li>
+      <li>
+        "To reach a hold, first clear everything from its lid. Move nothing that you needn’t."
+      </li>
+      <li>
+        "Put the others back in their own stacks, at the same end and in the same order, as low as they’ll go."
+      </li>
+      <li>
+        "If a long one wouldn’t sit level, keep it till last. Then, lowest number first, put it on "
+        "the first deck stack that is level and has room, going by bay and then by row. If there is "
+        "none, it stays ashore."
+      </li>
+      <li>
+        "Each lift of another port’s container, off or on, is one extra lift. Lids don’t count."
+      </li>
+    </ol>
+  </section>
+}
+
+view Worksheet(lesson: Lesson) {
+  <section class="unbroken">
+    <h3>"Your Tally"</h3>
+    <table class="worksheet">
+      <thead>
+        <tr>
+          <th>"Port"</th><th>"Lids opened"</th><th>"Containers shifted"</th><th>"Extra lifts"</th>
+        </tr>
+      </thead>
+      <tbody>
+        for port in lesson.route {
+          <tr><td><PortName port={port}/></td><td></td><td></td><td></td></tr>
+        }
+      </tbody>
+    </table>
+  </section>
+}
+
+view CargoList(lesson: Lesson) {
+  boxes = lesson.stow.boxes
+
+  <section class="cargo-list">
+    <h3>
+      "Cargo: {boxes.size.with_noun("container", "containers")}, {lesson.stow.tonnes().with_commas()} tonnes"
+    </h3>
+    <table>
+      <thead>
+        <tr><th>"No."</th><th>"For"</th><th>"Length"</th><th>"Weight"</th><th>"Load in"</th></tr>
+      </thead>
+      <tbody>
+        for box in boxes.sorted_by(it => it.number) {
+          <tr>
+            <td>{box.number}</td>
+            <td><Flag mark={box.port}/>" {lesson.port_name(box.port)}"</td>
+            <td>{box.length().name}</td>
+            <td>"{box.tonnes} t"</td>
+            <td>{box.slot.describe()}</td>
+          </tr>
+        }
+      </tbody>
+    </table>
+  </section>
+}
