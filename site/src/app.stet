@@ -1,4 +1,4 @@
-import icons { Icon }
+import widgets/dialog
 import widgets/tabs
 import widgets/toasts
 import ./chapters/cargo_chapter { CargoChapter }
@@ -6,7 +6,7 @@ import ./chapters/model_chapter { ModelChapter }
 import ./chapters/papers_chapter { PapersChapter }
 import ./chapters/ship_chapter { ShipChapter }
 import ./chapters/voyage_chapter { VoyageChapter }
-import ./state/desk
+import ./masthead { Masthead }
 
 table Chapter | title: Str {
   ship        | "I. The Ship"
@@ -41,22 +41,6 @@ view Page() {
       }
     </tabs.Panel>
     <toasts.ToastList/>
+    <dialog.ConfirmDialog/>
   </main>
-}
-
-view Masthead() {
-  <header class="masthead">
-    <hgroup>
-      <h1>"Cut " <i>"and"</i> " Fold Container Ship"</h1>
-      <p>"A practical course in stowage, with models to be made in card"</p>
-    </hgroup>
-    <div class="row">
-      <button class="ghost" disabled={not desk.can_undo} on.click={desk.undo_change()}>
-        <Icon name={icons.undo_2}/>"Undo"
-      </button>
-      <button class="ghost" disabled={not desk.can_redo} on.click={desk.redo_change()}>
-        <Icon name={icons.redo_2}/>"Redo"
-      </button>
-    </div>
-  </header>
 }

@@ -3,9 +3,9 @@
 import icons { Icon }
 import ../print/answer_sheet { AnswerSheet }
 import ../print/loading_plan { LoadingPlan }
-import ../rules/lesson { Brief, Title, max_brief_length, max_title_length }
 import ../state/desk
 import ../state/press
+import ./lesson_words { LessonWords }
 import ./model_chapter { PaperChoice }
 
 table Document | label: Str {
@@ -45,32 +45,4 @@ pub view PapersChapter() {
       }
     </div>
   </div>
-}
-
-fn retitle(typed: Str) {
-  title = Title.of(typed) else return
-  desk.change(it => it.title = copy title, field: "title")
-}
-
-fn rebrief(typed: Str) {
-  brief = Brief.of(typed) else return
-  desk.change(it => it.brief = copy brief, field: "brief")
-}
-
-view LessonWords() {
-  <section>
-    <h2>"The Lesson"</h2>
-    <label>
-      "Title"
-      <input value="{desk.current.title}" maxlength={max_title_length} on.input={retitle(value)}/>
-    </label>
-    <label>
-      "A word to the students"
-      <textarea
-        value="{desk.current.brief}"
-        maxlength={max_brief_length}
-        on.input={rebrief(value)}
-      ></textarea>
-    </label>
-  </section>
 }

@@ -3,6 +3,7 @@ import test_tabs { BrowserTab, css, open_tab }
 import ../rules/helpers { at, stow_of }
 import ../rules/samples
 import ../rules/ship { Bay }
+import ../rules/lesson
 
 with test_tabs
 

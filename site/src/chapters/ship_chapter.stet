@@ -5,6 +5,7 @@ import ../figures/ship_picture { ShipPicture }
 import ../rules/ship { Bay, max_bays, max_rows, max_tiers }
 import ../rules/stow { Stow }
 import ../state/desk
+import ./lesson_words { LessonWords }
 import ./route_editor { RouteEditor }
 
 pub view ShipChapter() {
@@ -15,6 +16,7 @@ pub view ShipChapter() {
         "unload by hand. Each bay is as long as one long container, or two short ones."
       </p>
       <RouteEditor/>
+      <LessonWords/>
     </div>
     <div class="plates">
       <figure>

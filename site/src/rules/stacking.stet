@@ -8,7 +8,10 @@ pub const max_tonnes = 32
 
 pub type Tonnes = Int where min_tonnes <= it <= max_tonnes
 
-pub data Container { key number: Int, port: Mark, tonnes: Tonnes, slot: Slot }
+// The end of a printed container has room for three digits.
+pub type Number = Int where 1 <= it <= 999
+
+pub data Container { key number: Number, port: Mark, tonnes: Tonnes, slot: Slot }
 
 Container is Json
 

@@ -17,6 +17,7 @@ pub live current = @saved.value
 pub live bays = @current.stow.bays
 pub live boxes = @current.stow.boxes
 pub live calls = voyage.sail(@current.stow, @current.route)
+pub live is_unreadable = @saved.is_unreadable
 pub live can_undo = @history.can_undo()
 pub live can_redo = @history.can_redo()
 

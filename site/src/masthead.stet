@@ -1,0 +1,91 @@
+// The book's title, and the buttons that act on the whole lesson.
+import browser
+import icons { Icon }
+import json
+import uploads
+import widgets/dialog
+import widgets/menus
+import widgets/toasts
+import ./rules/lesson { Lesson }
+import ./rules/samples
+import ./state/desk
+
+// The lesson that was last saved to a file, and so can safely be replaced.
+var on_file: Lesson? = none
+
+action switch_to(next: Lesson) {
+  skip if running
+
+  is_kept = samples.all.has(desk.current) or @on_file == desk.current
+  detail = "It hasn’t been saved to a file. Undo brings it back only until you leave this page."
+  if is_kept
+      or await dialog.confirm("Replace “{desk.current.heading()}”?", detail, accept: "Replace") {
+    desk.change(it => it = copy next)
+  }
+}
+
+fn save_file() {
+  Files.download(File([json.encode(desk.current)], "{desk.current.heading()}.json"))
+  @on_file = desk.current
+}
+
+action open_file(file: File) {
+  queue if running
+
+  text = await Files.read_text(file) else ""
+  opened = json.try_decode<Lesson>(text) else {
+    toasts.show("That file isn’t a lesson that this page can build.", kind: :error)
+    return
+  }
+
+  switch_to(opened)
+}
+
+pub view Masthead() {
+  <header class="masthead">
+    <hgroup>
+      <h1>"Cut " <i>"and"</i> " Fold Container Ship"</h1>
+      <p>"A practical course in stowage, with models to be made in card"</p>
+    </hgroup>
+    <div class="row">
+      <menus.Menu>
+        view label() { <Icon name={icons.book_open}/>"Lessons" }
+        for sample in samples.all key sample.heading() {
+          <menus.MenuItem on.click={switch_to(sample)}>{sample.heading()}</menus.MenuItem>
+        }
+      </menus.Menu>
+      <uploads.FileButton
+        class="ghost"
+        accept=".json"
+        multiple={false}
+        on.files={for file in value { open_file(file) }}
+      >
+        "Open…"
+      </uploads.FileButton>
+      <button class="ghost" on.click={save_file()}>"Save a copy"</button>
+      <button
+        class="ghost icon"
+        aria-label="Undo"
+        title="Undo"
+        disabled={not desk.can_undo}
+        on.click={desk.undo_change()}
+      >
+        <Icon name={icons.undo_2}/>
+      </button>
+      <button
+        class="ghost icon"
+        aria-label="Redo"
+        title="Redo"
+        disabled={not desk.can_redo}
+        on.click={desk.redo_change()}
+      >
+        <Icon name={icons.redo_2}/>
+      </button>
+    </div>
+    if desk.is_unreadable {
+      <p class="alert warning" role="alert">
+        "The lesson in this browser couldn’t be read, so here is a sample."
+      </p>
+    }
+  </header>
+}

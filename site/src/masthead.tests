@@ -1,0 +1,56 @@
+import test_tabs { css, open_tab, role }
+
+with test_tabs
+
+test "a sample replaces another at once, but asks before it replaces new work" {
+  tab = open_tab("/")
+  tab.click("Lessons")
+  tab.click("The Buried Box")
+  expect tab.count(css(".aboard")) == 7
+  tab.type("Title", "Week 3")
+  for (answer, title) in [("Cancel", "Week 3"), ("Replace", "An Empty Ship")] {
+    tab.click("Lessons")
+    tab.click("An Empty Ship")
+    tab.click(answer)
+    expect tab.value("Title") == title
+  }
+
+  tab.click("Undo")
+  expect tab.value("Title") == "Week 3"
+}
+
+test "a saved copy opens on another computer" {
+  home = open_tab("/")
+  home.click("Remove bay 1")
+  home.click("Save a copy")
+  file = home.downloads()[0]
+  college = open_tab("/", browser: "college")
+  college.add_file(file.name, "application/json", file.body)
+  college.type(css("input[type=file]"), "Under the Hatch.json")
+  expect college.count(css(".aboard")) == 17
+}
+
+test "a file whose cargo couldn't be built is refused" {
+  (sound, damaged) = each(
+    (`"tier":0`, `"tier":2`),
+    (`"port":"disc"`, `"port":"star"`),
+    (`"number":2`, `"number":1`),
+    (`"number":2`, `"number":12345`),
+  )
+  tab = open_tab("/")
+  tab.add_file(
+    "bad.json",
+    "application/json",
+    json.encode(samples.buried_box).replace(sound, damaged),
+  )
+  tab.type(css("input[type=file]"), "bad.json")
+  expect tab.is_visible("That file isn’t a lesson that this page can build.")
+    and tab.is_disabled("Undo")
+}
+
+test "a lesson that can't be read from storage is reported" {
+  tab = open_tab("/")
+  tab.store(:local, "lesson", "[]")
+  tab.reload()
+  expect tab.has_text(role(:alert), "couldn’t be read") and tab.count(css(".aboard")) == 25
+}
