@@ -6,6 +6,7 @@ import ../state/desk
 import ../state/loading
 import ./cargo_controls { NextContainer, SelectedContainer }
 import ./cargo_plan { CargoPlan }
+import ./manifest { Manifest }
 
 pub view CargoChapter() {
   <div class="spread">
@@ -29,6 +30,7 @@ pub view CargoChapter() {
           "Each stack from the side, bow to the left. A dagger † marks a container that will be in the way."
         </figcaption>
       </figure>
+      <Manifest/>
     </div>
   </div>
 }

@@ -86,3 +86,14 @@ test "Escape calls off a drag" {
   tab.pointer_up()
   expect tab.count(css(".carried")) == 0 and tab.is_disabled("Undo")
 }
+
+test "the manifest can be sorted by weight" {
+  tab = open_cargo()
+  tab.click(css(".manifest th button", text: "Tonnes"))
+  cells = tab.texts(css(".manifest td")).filter(it => it != "")
+  expect cells[..18].chunks(6).map(row => row.join(" | ")) == [
+    "24 | Rotterdam | short | 6 | bay 3, row 1, deck tier 1, fore | 0",
+    "8 | Rotterdam | long | 7 | bay 1, row 2, deck tier 2 | 0",
+    "18 | Lisbon | long | 8 | bay 2, row 2, deck tier 2 | 1",
+  ]
+}
