@@ -1,4 +1,5 @@
 import widgets/dialog
+import widgets/shortcuts
 import widgets/tabs
 import widgets/toasts
 import ./chapters/cargo_chapter { CargoChapter }
@@ -7,6 +8,8 @@ import ./chapters/papers_chapter { PapersChapter }
 import ./chapters/ship_chapter { ShipChapter }
 import ./chapters/voyage_chapter { VoyageChapter }
 import ./masthead { Masthead }
+import ./state/desk
+import ./state/loading
 
 table Chapter | title: Str {
   ship        | "I. The Ship"
@@ -18,8 +21,35 @@ table Chapter | title: Str {
 
 var chapter = Chapter.ship
 
+type Command = undo | redo | deselect | remove
+
+var listener = shortcuts.Listener()
+
+fn commands() -> List<shortcuts.Command<Command>> {
+  var found: List<shortcuts.Command<Command>> = [
+    shortcuts.Command { id: Command.undo, label: "Undo", keys: "mod+z" },
+    shortcuts.Command { id: Command.redo, label: "Redo", keys: "mod+shift+z" },
+  ]
+
+  if @chapter == :cargo and loading.selected is not none {
+    found.push(shortcuts.Command { id: Command.deselect, label: "Done", keys: "escape" })
+    found.push(shortcuts.Command { id: Command.remove, label: "Take it off", keys: "delete" })
+  }
+
+  found
+}
+
+fn obey(command: Command) {
+  match command {
+    :undo => desk.undo_change()
+    :redo => desk.redo_change()
+    :deselect => loading.select(none)
+    :remove => loading.remove_selected()
+  }
+}
+
 view Page() {
-  <main class="book light">
+  <main class="book light" on.keydown={obey(@listener.press(event, commands()) else return)}>
     <Masthead/>
     <tabs.Tabs
       id="chapters"

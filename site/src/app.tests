@@ -22,3 +22,38 @@ test "work goes on when the browser's storage is full" {
   tab.click("Add a bay")
   expect tab.count(css(".bay")) == 4
 }
+
+test "the keys act on a selected container only while it can be seen" {
+  tab = open_tab("/")
+  tab.click("II. The Cargo")
+  tab.click("No. 8, for Rotterdam")
+  tab.click("I. The Ship")
+  tab.press("delete")
+  expect tab.count(css(".aboard")) == 25
+  tab.click("II. The Cargo")
+  tab.press("delete")
+  expect tab.count(css(".aboard")) == 24
+  tab.press("ctrl+z")
+  tab.click("No. 8, for Rotterdam")
+  tab.press("escape")
+  expect tab.is_visible("The Next Container")
+}
+
+test "every chapter fits a phone, with cargo or without" {
+  tab = open_tab("/")
+  tab.resize(390, 800)
+  tab.click("Lessons")
+  tab.click(css("[role=menuitem]", text: each("Under the Hatch", "An Empty Ship")))
+  tab.click("More rows in bay 2")
+  for shown in Chapter.all {
+    tab.click(shown.title)
+    expect not tab.overflows_horizontally(css("html"))
+  }
+}
+
+test "no chapter breaks under random use" {
+  tab = open_tab("/")
+  tab.set_frame_rate(4)
+  tab.click(Chapter.all[each(0..5)].title)
+  tab.run_random_steps(60)
+}
