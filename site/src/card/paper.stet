@@ -8,11 +8,14 @@ pub table Paper | label: Str  | width: Int | height: Int {
 }
 
 pub const margin = 100
-pub const heading_height = 130
+const heading_height = 130
+
+// A cut line is centred on the edge of its piece, so this keeps even its ink out of the margin.
+const inset = margin + 2
 
 // Where pieces may go, which is inside the margins and under the sheet's heading.
 pub fn Paper.room(self) -> Area {
   claim is_inside(result, area(100, 100, @width - 200, @height - 200))
 
-  area(margin, margin + heading_height, @width - 2 * margin, @height - 2 * margin - heading_height)
+  area(inset, inset + heading_height, @width - 2 * inset, @height - 2 * inset - heading_height)
 }

@@ -79,3 +79,18 @@ test "a folded piece shows its fore end and its port side" {
   expect tab.texts(css(".folding [data-face]:not([data-face=tab]) text")).sorted()
     == ["1 fore", "row 1", "row 2", "← bow · Hold 1 · port side"]
 }
+
+test "a number that could be read upside down has a full stop" {
+  tab = open_model()
+  expect tab.texts(css(".sheets [data-piece='No. 9'] [data-face=left]")) == ["9."]
+}
+
+test "the widest name stays on its panel at the smallest scale" {
+  tab = open_tab("/")
+  tab.type("Name of the diamond port", "W".repeat(18))
+  tab.click("IV. The Model")
+  tab.type("Scale", "1:200")
+  tab.set_printing(true)
+  name = tab.bounding_box(css(".sheets [data-piece='No. 1'] [data-face=middle] text:last-child"))
+  expect max(name.width, name.height) / pixels_per_mm < long_side_in_mm(tab, "No. 1")
+}

@@ -8,10 +8,17 @@ import ../rules/stacking { Container }
 pub view ContainerArt(box: Container, port_name: Str, face: Face, width: Int, height: Int) {
   room = 100 * width / height
 
+  // A full stop tells 6 from 9 on a container that's lying loose on the table.
+  number = if "{box.number}".bytes.all(digit => digit is '6' | '8' | '9') {
+    "{box.number}."
+  } else {
+    "{box.number}"
+  }
+
   <g transform="scale({F64(height) / 100.0})">
     if face is :left | :right {
       <Symbol mark={box.port} x={0} y={-21} size={38}/>
-      <text y="38" font-size="42" font-weight="bold">{box.number}</text>
+      <text y="38" font-size="42" font-weight="bold">{number}</text>
     } else if face == :cover {
       <text y="8" font-size="24" font-style="italic">"Base of No. {box.number}"</text>
     } else {
@@ -22,7 +29,7 @@ pub view ContainerArt(box: Container, port_name: Str, face: Face, width: Int, he
         stroke-dasharray="1.5 12"
       />
       <Symbol mark={box.port} x={-82} y={-16} size={42}/>
-      <text x="-14" y="2" font-size="52" font-weight="bold">{box.number}</text>
+      <text x="-14" y="2" font-size="52" font-weight="bold">{number}</text>
       <text x="68" y="-2" font-size="38">"{box.tonnes} t"</text>
       <FittedName name={port_name} room={room - 20}/>
     }
