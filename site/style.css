@@ -8,7 +8,7 @@
 @palette { color: #8c2f1f; gray: warm }
 
 /* Paper and ink. The page is a book, so it stays light whatever the device prefers. */
-:root {
+.book {
   --paper: #f5ecd5;
   --ink: #2d2419;
   --rubric: #8c2f1f;
@@ -23,8 +23,10 @@
   --border: #c6b48c;
   --input: #82704f;
   --primary-text: #8c2f1f;
-  --sidebar: #f5ecd5;
-  --tint-1: #ece0c2;
+  color: var(--ink);
+}
+
+:root {
   --radius: 2px;
   --font-size: 17px;
   --font-sans: "Iowan Old Style", "Palatino Linotype", Palatino, "Book Antiqua", "Liberation Serif", serif;

@@ -25,9 +25,14 @@ h1 { font-size: clamp(1.4rem, 4vw, 2.3rem); line-height: 1.1; }
 h1 i { color: var(--rubric); font-variant: normal; letter-spacing: 0; }
 .masthead p { margin: 0; font-style: italic; }
 
-.contents { display: flex; gap: 0 clamp(0.2rem, 3vw, 3rem); justify-content: safe center; border-bottom: 1px solid var(--ink); }
-.contents [role=tab] { font-size: clamp(0.8rem, 2.4vw, 1.2rem); font-variant: small-caps; }
+.contents { display: flex; flex-wrap: wrap; gap: 0 clamp(0.2rem, 3vw, 3rem); justify-content: safe center; border-bottom: 1px solid var(--ink); }
+.contents [role=tab] { font-size: clamp(1rem, 2.4vw, 1.2rem); font-variant: small-caps; }
 .contents [role=tab][aria-selected=true] { color: var(--rubric); }
+
+@media screen and (max-width: 30rem) {
+  .masthead .row { gap: 0; }
+  .masthead .row > button { padding-inline: 0.5rem; }
+}
 
 /* Figures */
 figure { margin: 0; }

@@ -10,7 +10,10 @@
 
 @media screen and (max-width: 56rem) {
   .spread { grid-template-columns: minmax(0, 1fr); }
-  .margin { padding: 0; border: 0; }
+
+  /* The plates come straight after the controls that change them. */
+  .margin { display: contents; }
+  .margin > :not(:first-child) { order: 1; }
 }
 
 /* The ship */
@@ -18,13 +21,14 @@
 .stepper { display: grid; grid-template-columns: 1fr auto 1.6rem auto; align-items: center; }
 .stepper b { text-align: center; }
 figcaption button { margin-left: 0.6rem; font-style: normal; }
-.route li { padding: 0; border: 0; background: var(--paper); box-shadow: none; }
+.route li { padding: 0; border: 0; background: none; box-shadow: none; }
 .port-row { display: flex; flex: 1; gap: 0.4rem; align-items: center; min-width: 0; }
 .port-row input { flex: 1; min-width: 0; width: 0; }
 
 /* The cargo */
 .hint { color: var(--muted-foreground); font-size: 0.95rem; font-style: italic; }
 .choices { display: grid; grid-template-columns: repeat(2, minmax(0, 1fr)); gap: 0.3rem; }
+.choices > button { padding-inline: 0.5rem; }
 .choices .port-name { width: 100%; overflow: hidden; text-align: start; text-overflow: ellipsis; }
 .choices [aria-pressed=true] { border-color: var(--ink); background: var(--ink); color: var(--paper); }
 .margin ul:not(.route) { margin: 0; padding-left: 1.1rem; font-size: 0.95rem; line-height: 1.3; }
@@ -35,6 +39,8 @@ button.tile { cursor: pointer; }
 button.tile:hover { box-shadow: inset 0 0 0 1px var(--ink); }
 .tile[aria-pressed=true] { z-index: 1; outline: 3px solid var(--rubric); }
 .cargo-plan { user-select: none; }
+.manifest :is(th, td) { padding-block: 0.3rem; background: var(--card); }
+.manifest :is(th, td):last-child { padding-right: 1rem; }
 
 .tile.carried {
   position: fixed;
@@ -54,6 +60,7 @@ button.tile:hover { box-shadow: inset 0 0 0 1px var(--ink); }
 .tally b { color: var(--rubric); font-size: 1.5rem; }
 .narration { min-height: 1.5em; font-size: 1.1rem; }
 .call { display: flex; gap: 0.5rem; align-items: baseline; justify-content: space-between; border-bottom: 1px dotted var(--input); }
+.call small { white-space: nowrap; }
 .call[aria-pressed=true] { font-weight: bold; }
 .lifts { margin: 0; padding-left: 2em; font-size: 0.9em; line-height: 1.25; }
 .lifts li { margin: 0; padding: 0.12em 0; }

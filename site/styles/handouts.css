@@ -7,7 +7,8 @@
 .handout .hint { font-size: 0.9em; }
 .handout ol { margin: 0; padding-left: 1.6em; }
 .handout li { margin: 0 0 0.1em; }
-.handout .bay-plans { font-size: 11.5px; }
+.handout .bay-plans { font-size: 12.5px; }
+.handout .ship-picture { margin-top: 0.6em; background: none; }
 .handout :is(.bay, .unbroken, .cargo-list, tr, li) { break-inside: avoid; }
 
 .handout table { width: 100%; border-collapse: collapse; font-size: 0.95em; }

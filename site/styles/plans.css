@@ -3,6 +3,10 @@
 .bay h3 { margin: 0 0 0.4em; font-size: 1.05em; text-align: center; }
 .holds { display: flex; gap: 0.25em; justify-content: center; }
 
+/* A bay with fewer deck tiers is lowered, so that all the lids are level. */
+.lowered-1 { padding-top: 2.35em; }
+.lowered-2 { padding-top: 4.7em; }
+
 .stacks { display: flex; gap: 0.3em; padding: 0 0.2em; border: 0.14em solid transparent; border-top: 0; }
 .stacks.in-deck { border-bottom: 0; }
 .stacks.in-hold { padding-top: 0.25em; border-color: var(--ink); background: #8a6d351f; }
@@ -50,6 +54,7 @@
   line-height: 1;
 }
 
+.tile b { font-size: 0.95em; }
 .tile svg { width: 0.75em; height: 0.75em; }
 .tile small { flex-basis: 100%; color: inherit; font-size: 0.75em; line-height: 1; text-align: center; }
 

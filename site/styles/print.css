@@ -11,6 +11,10 @@
   .sheets > [aria-pressed=true] { outline: 2px solid var(--rubric); outline-offset: 2px; }
 }
 
+@media screen and (width > 40rem) {
+  .proofs > .enlarged { position: sticky; top: 1rem; }
+}
+
 @media screen and (max-width: 40rem) {
   .proofs { grid-template-columns: minmax(0, 1fr); }
 }

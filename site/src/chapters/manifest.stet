@@ -21,12 +21,12 @@ fn entry_for(box: Container) -> Entry {
 
 pub view Manifest() {
   live columns = [
-    data_table.column("number", "No."),
-    data_table.column("port", "For"),
-    data_table.column("length", "Length"),
-    data_table.column("tonnes", "Tonnes"),
-    data_table.column("place", "Loaded in"),
-    data_table.column("shifts", "Times shifted"),
+    data_table.column("number", "No.", width: 70),
+    data_table.column("port", "For", width: 190),
+    data_table.column("length", "Length", width: 100),
+    data_table.column("tonnes", "Tonnes", width: 100),
+    data_table.column("place", "Loaded in", width: 280),
+    data_table.column("shifts", "Times shifted", width: 140),
   ]
   live entries = desk.boxes.map(box => entry_for(box))
   live table = data_table.table(

@@ -6,11 +6,13 @@ import ./marks { Symbol }
 
 // `cell` draws whatever is in a slot, and `footer` whatever goes under a bay.
 pub view BayPlans(bays: [Bay], open: [Hold] = [], cell: view(Slot), footer: view(Size)) {
+  live tallest = bays.map(bay => Int(bay.deck_tiers)).max() else 0
+
   <div class="bay-plans">
     for index, bay in bays key index {
       <section class="bay" aria-label="Bay {index + 1}">
         <h3>"Bay {index + 1}"</h3>
-        <div class="holds">
+        <div class="holds lowered-{@tallest - bay.deck_tiers}">
           for hold in bay.holds(index) key hold.side {
             <div>
               <Stacks hold={hold} level={:deck} tiers={bay.deck_tiers} cell={cell}/>

@@ -70,8 +70,10 @@ pub helper player(calls: [Call]) {
 
     loop {
       advance()
-      if @is_at_end { @is_playing = false }
+      if @is_at_end { break }
       await sleep(1400ms)
     }
+
+    @is_playing = false
   }
 }
