@@ -94,3 +94,14 @@ test "the widest name stays on its panel at the smallest scale" {
   name = tab.bounding_box(css(".sheets [data-piece='No. 1'] [data-face=middle] text:last-child"))
   expect max(name.width, name.height) / pixels_per_mm < long_side_in_mm(tab, "No. 1")
 }
+
+// The port side is the nearer one, which is lower on the screen.
+test "once folded, a hold and its lid both have row 1 on the port side" {
+  tab = open_model()
+  tab.type("Fold it", "100")
+  for (piece, prefix) in [("Hold 1", ""), ("Lid 1", "← bow · Lid 1 · ")] {
+    tab.type("Piece", piece)
+    rows = [1, 2].map(row => tab.bounding_box(css(".folding text", text: "{prefix}row {row}")))
+    expect rows[0].y > rows[1].y
+  }
+}

@@ -29,3 +29,13 @@ test "the plan shows each stack from the top down" {
   expect tab.texts(css("[aria-label='Bay 2'] .in-deck b")) == ["15", "16", "18", "17", "19"]
   expect tab.texts(css("[aria-label='Bay 2'] .in-hold b")) == ["11", "9", "10", "12", "14", "13"]
 }
+
+test "both figures draw a long container across the two short ones under it" {
+  tab = open_tab("/")
+  for figure in [".aboard", ".tile b"] {
+    drawn = [1, 2, 3].map(number => tab.bounding_box(css(figure, text: "{number}")))
+    middles = drawn.map(it => it.x + it.width / 2.0)
+    expect middles[0] < middles[2] < middles[1]
+    expect drawn[2].y < drawn[0].y and drawn[0].y == drawn[1].y
+  }
+}
