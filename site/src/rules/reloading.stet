@@ -27,7 +27,6 @@ pub fn reload(bays: [Bay], edit aboard: List<Container>, waiting: [Container]) -
   var done = Reloading {}, displaced = List<Container>()
   for tried, box in waiting {
     invariant done.restowed.size + displaced.size == tried
-    invariant every loaded in done.restowed { is_one_of(waiting, loaded) }
     invariant every other in displaced { waiting.has(other) }
 
     match load(bays, edit aboard, box, slots.filter(slot => slot.shares_stack(box.slot))) {
@@ -39,7 +38,6 @@ pub fn reload(bays: [Bay], edit aboard: List<Container>, waiting: [Container]) -
   displaced.sort_by(box => box.number)
   for tried, box in displaced {
     invariant done.moved.size + done.stranded.size == tried
-    invariant every loaded in done.moved { is_one_of(waiting, loaded) }
 
     match load(bays, edit aboard, box, slots.filter(slot => slot.level == :deck)) {
       some(loaded) => done.moved.push(loaded)

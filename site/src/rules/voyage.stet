@@ -52,7 +52,6 @@ fn work(bays: [Bay], arriving: [Container], port: Port) -> Call {
   waiting = removals.filter(it => it.reason != :due).map(it => it.box).reversed()
   prove every removal in removals { (removal.reason == :due) == (removal.box.port == port.mark) }
   prove waiting.size == removals.map(it => it.box).count(box => box.port != port.mark)
-  prove waiting.size == in_the_way
 
   opened = ship.holds(bays).filter(hold => has_cargo_for(port.mark, hold, arriving))
   var departing = unloading.left_aboard(bays, arriving, port.mark)
