@@ -36,7 +36,8 @@ const server = createServer((request, reply) => {
     const type = name.endsWith("js") ? "text/javascript" : "text/html";
     reply.writeHead(error ? 404 : 200, { "content-type": type }).end(body);
   });
-}).listen(process.env.PORT, "127.0.0.1");
+}).listen(0, "127.0.0.1");
+await once(server, "listening");
 
 const profile = mkdtempSync(join(tmpdir(), "print-"));
 const browser = spawn(
@@ -77,7 +78,7 @@ async function poll(expression) {
 }
 
 async function openChapter(index) {
-  await send("Page.navigate", { url: `http://127.0.0.1:${process.env.PORT}/` });
+  await send("Page.navigate", { url: `http://127.0.0.1:${server.address().port}/` });
   await poll(`document.querySelectorAll("[role=tab]").length`);
   await poll(`document.querySelectorAll("[role=tab]")[${index}].click(), true`);
 }
