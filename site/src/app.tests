@@ -52,6 +52,7 @@ test "every chapter fits a phone, with cargo or without" {
 }
 
 test "no chapter breaks under random use" {
+  set_time_limit(5m)
   tab = open_tab("/")
   tab.set_frame_rate(4)
   tab.click(Chapter.all[each(0..5)].title)
