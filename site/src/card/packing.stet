@@ -1,5 +1,5 @@
 // Lays the pieces out on sheets. The largest go first, each in the first gap that takes it.
-import ../rules/ship { Hold }
+import ../rules/ship { Hold, is_hold_of }
 import ../rules/stacking { Container }
 import ../rules/stow { Stow }
 import ./paper { Paper }
@@ -48,6 +48,13 @@ pub fn pack(stow: Stow, scale: Scale, paper: Paper) -> List<Sheet> {
   claim if succeeds {
     every box: Container {
       copies(result, :container(box)) == (if stow.boxes.has(box) { 1 } else { 0 })
+    }
+  }
+
+  // Each of the ship's holds is printed exactly once, and no other is.
+  claim if succeeds {
+    every hold: Hold {
+      copies(result, :hold(hold)) == Int(is_hold_of(stow.bays, hold))
     }
   }
 

@@ -1,5 +1,5 @@
 // The things that have to be cut out to build a ship and its cargo.
-import ../rules/ship { Hold }
+import ../rules/ship { Hold, is_hold_of }
 import ../rules/stacking { Container }
 import ../rules/stow { Stow }
 import ./net { Form, Net }
@@ -14,11 +14,20 @@ pub fn pieces_of(stow: Stow) -> List<Piece> {
   }
 
   claim every hold: Hold {
+    result.count(it => it == :hold(hold)) == Int(is_hold_of(stow.bays, hold))
+  }
+
+  claim every hold: Hold {
     result.count(it => it == :lid(hold)) == result.count(it => it == :hold(hold))
   }
 
   var found = List<Piece>()
-  for hold in ship.holds(stow.bays) {
+  holds = ship.holds(stow.bays)
+  for done, hold in holds {
+    invariant every other: Hold {
+      found.count(it => it == :hold(other)) == holds[..done].count(it => it == other)
+    }
+
     found.push(:hold(hold))
     found.push(:lid(hold))
   }

@@ -68,9 +68,31 @@ pub fn Bay.holds(self, bay: Int) -> List<Hold> {
   ]
 }
 
+// A hold is a whole bay, or what's on one side of the bay's split.
+pub spec fn is_hold_of(bays: [Bay], hold: Hold) -> Bool {
+  bay = bays.get(hold.bay) else return false
+  (from, to) = (hold.first_row, hold.first_row + hold.rows)
+  hold.tiers == bay.hold_tiers and match hold.side {
+    :both => bay.split == 0 and from == 0 and to == bay.rows
+    :port => bay.split > 0 and from == 0 and to == bay.split
+    :starboard => bay.split > 0 and from == bay.split and to == bay.rows
+  }
+}
+
 pub fn holds(bays: [Bay]) -> List<Hold> {
+  claim every hold: Hold {
+    result.count(it => it == hold) == Int(is_hold_of(bays, hold))
+  }
+
   var found = List<Hold>()
-  for index, bay in bays { found.append(bay.holds(index)) }
+  for index, bay in bays {
+    invariant every hold: Hold {
+      found.count(it => it == hold) == Int(hold.bay < index and is_hold_of(bays, hold))
+    }
+
+    found.append(bay.holds(index))
+  }
+
   found
 }
 
