@@ -1,7 +1,7 @@
 // The flat shapes that fold up into pieces. Each is a cross of five panels, with a glue tab at each
 // corner. A container has a sixth panel that closes it, and a hold has finger notches.
 import ./scale { Solid, tab_depth }
-import ./shapes { Area, Edge, Line, Point, area, is_inside, overlap }
+import ./shapes { Area, Edge, Line, Point, area, is_inside, is_within, overlap }
 
 // Panels are named for where they lie on the sheet.
 pub type Face = middle | upper | lower | left | right | cover | tab
@@ -24,15 +24,41 @@ pub fn bounds(solid: Solid, form: Form) -> Area {
   area(0, 0, solid.length + 2 * solid.height, solid.width + 2 * solid.height + cover)
 }
 
-pub fn unfold(solid: Solid, form: Form) -> Net {
-  // A net keeps to the room that it asks for, and no card is needed for two parts of it.
-  claim result.bounds == bounds(solid, form)
-  claim every part in result.parts { is_inside(part.area, result.bounds) }
-  claim every later in 0..result.parts.size {
-    every earlier in 0..later {
-      not overlap(result.parts[earlier].area, result.parts[later].area)
+// The net has just one panel for this face, and it's of this size.
+spec fn has_panel(flat: Net, face: Face, width: Int, height: Int) -> Bool {
+  flat.parts.count(part => part.face == face) == 1 and every part in flat.parts {
+    if part.face == face { part.area.width == width and part.area.height == height }
+  }
+}
+
+// Each face of the solid has a panel of its size, but only a closed net has the sixth.
+pub spec fn is_net_of(flat: Net, solid: Solid) -> Bool {
+  Solid { length, width, height } = solid
+  has_panel(flat, :middle, length, width)
+    and has_panel(flat, :upper, length, height)
+    and has_panel(flat, :lower, length, height)
+    and has_panel(flat, :left, height, width)
+    and has_panel(flat, :right, height, width)
+    and if flat.form == :closed {
+      has_panel(flat, :cover, length, width)
+    } else {
+      every part in flat.parts { part.face != :cover }
+    }
+}
+
+// A net keeps to the room that it asks for, and no card is needed for two parts of it.
+pub spec fn is_laid_flat(flat: Net) -> Bool {
+  every later in 0..flat.parts.size {
+    is_inside(flat.parts[later].area, flat.bounds) and every earlier in 0..later {
+      not overlap(flat.parts[earlier].area, flat.parts[later].area)
     }
   }
+}
+
+pub fn unfold(solid: Solid, form: Form) -> Net {
+  claim result.form == form and result.bounds == bounds(solid, form)
+  claim is_net_of(result, solid)
+  claim is_laid_flat(result)
 
   Solid { length, width, height } = solid
   middle = area(height, height, length, width)
@@ -64,6 +90,11 @@ pub fn unfold(solid: Solid, form: Form) -> Net {
 
 // The corners of a part, starting with the two on its hinge.
 pub fn Part.outline(self, form: Form) -> List<Point> {
+  spec least = if form == :notched and @face is :upper | :lower { sill } else { 0 }
+  claim if @area.width >= least and @area.height >= least {
+    every corner in result { is_within(corner, @area) }
+  }
+
   edge = @hinge?.edge else :top
   (span, depth) = @area.measure_from(edge)
   taper = if @face == :tab { min(30, span / 4) } else { 0 }

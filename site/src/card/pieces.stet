@@ -2,9 +2,9 @@
 import ../rules/ship { Hold, is_hold_of }
 import ../rules/stacking { Container }
 import ../rules/stow { Stow }
-import ./net { Form, Net }
+import ./net { Form, Net, is_laid_flat, is_net_of }
 import ./scale { Scale, Solid }
-import ./shapes { Area }
+import ./shapes { Area, is_within }
 
 pub type Piece = hold(Hold) | lid(Hold) | container(Container)
 
@@ -45,6 +45,8 @@ pub fn pieces_of(stow: Stow) -> List<Piece> {
 }
 
 pub fn Piece.solid(self, scale: Scale) -> Solid {
+  claim never panics
+
   match self {
     :hold(hold) => scale.hold(hold)
     :lid(hold) => scale.lid(hold)
@@ -63,7 +65,12 @@ fn Piece.form(self) -> Form {
 pub fn Piece.bounds(self, scale: Scale) -> Area { net.bounds(@solid(scale), @form()) }
 
 pub fn Piece.net(self, scale: Scale) -> Net {
-  claim result.bounds == @bounds(scale)
+  claim is_net_of(result, @solid(scale))
+  claim (result.form == :closed) == (self is :container(_))
+
+  // The net starts at the origin, which a sheet moves to the corner of the room that was packed.
+  claim result.bounds == @bounds(scale) and result.bounds.x == 0 and result.bounds.y == 0
+  claim is_laid_flat(result)
 
   net.unfold(@solid(scale), @form())
 }
@@ -73,5 +80,55 @@ pub fn Piece.label(self) -> Text {
     :hold(hold) => "Hold {hold.name()}"
     :lid(hold) => "Lid {hold.name()}"
     :container(box) => "No. {box.number}"
+  }
+}
+
+// The lemmas below are about `Piece.solid`, which `Piece.net` ties to the panels that are printed.
+
+spec fn is_to_scale(tenths: Int, real_millimetres: Int, scale: Scale) -> Bool {
+  tenths * scale.ratio <= 10 * real_millimetres < (tenths + 1) * scale.ratio
+}
+
+// Every container is a real one at the chosen scale, to within a tenth of a millimetre.
+pub proof fn a_container_is_to_scale(scale: Scale, box: Container) {
+  spec solid = Piece.container(box).solid(scale)
+  claim is_to_scale(solid.length, if box.slot.span == :whole { 12_192 } else { 6058 }, scale)
+  claim is_to_scale(solid.width, 2438, scale) and is_to_scale(solid.height, 2591, scale)
+}
+
+// End to end, two short containers are within a millimetre of a long one, and never longer.
+pub proof fn two_short_fit_under_a_long(scale: Scale, lower: Container, upper: Container) {
+  require lower.slot.span != :whole and upper.slot.span == :whole
+
+  spec short = Piece.container(lower).solid(scale)
+  spec long = Piece.container(upper).solid(scale)
+  claim long.length - 10 <= 2 * short.length <= long.length
+  claim short.width == long.width and short.height == long.height
+}
+
+// A hold has room for a full load, with at most five millimetres to spare each way.
+pub proof fn a_full_hold_takes_its_cargo(scale: Scale, hold: Hold, long: Container) {
+  require long.slot.span == :whole
+
+  spec box = Piece.container(long).solid(scale)
+  spec tray = Piece.hold(hold).solid(scale)
+  claim 0 < tray.length - box.length <= 50
+  claim 0 < tray.width - hold.rows * box.width <= 50
+  claim 0 < tray.height - hold.tiers * box.height <= 50
+}
+
+// A lid is larger than its hold by at most two millimetres, and its skirt clears the table.
+pub proof fn a_lid_covers_its_hold(scale: Scale, hold: Hold) {
+  spec tray = Piece.hold(hold).solid(scale)
+  spec lid = Piece.lid(hold).solid(scale)
+  claim tray.length < lid.length <= tray.length + 20 and tray.width < lid.width <= tray.width + 20
+  claim lid.height < tray.height
+}
+
+// Tabs are tapered and walls are notched, but no corner that's drawn leaves its part's rectangle.
+pub proof fn outlines_keep_to_their_rectangles(scale: Scale, piece: Piece) {
+  spec flat = piece.net(scale)
+  claim every part in flat.parts {
+    every corner in part.outline(flat.form) { is_within(corner, part.area) }
   }
 }

@@ -43,28 +43,5 @@ pub fn Scale.lid(self, hold: Hold) -> Solid {
   Solid { length: tray.length + play, width: tray.width + play, height: lid_skirt }
 }
 
-// End to end, two short containers are within a millimetre of a long one, and never longer.
-pub proof fn two_short_fit_under_a_long(scale: Scale) {
-  spec short = scale.container(:short)
-  spec long = scale.container(:long)
-  claim long.length - 10 <= 2 * short.length <= long.length
-  claim short.width == long.width and short.height == long.height
-}
-
-pub proof fn a_full_hold_takes_its_cargo(scale: Scale, hold: Hold) {
-  spec box = scale.container(:long)
-  spec tray = scale.hold(hold)
-  claim tray.length > box.length
-  claim tray.width > hold.rows * box.width and tray.height > hold.tiers * box.height
-}
-
-// A lid is larger than its hold by at most two millimetres, and its skirt clears the table.
-pub proof fn a_lid_covers_its_hold(scale: Scale, hold: Hold) {
-  spec tray = scale.hold(hold)
-  spec lid = scale.lid(hold)
-  claim tray.length < lid.length <= tray.length + 20 and tray.width < lid.width <= tray.width + 20
-  claim lid.height < tray.height
-}
-
 expect Scale.huge.container(:long) == Solid { length: 1219, width: 243, height: 259 }
 expect Scale.small.container(:short) == Solid { length: 302, width: 121, height: 129 }

@@ -20,6 +20,10 @@ pub spec fn is_inside(inner: Area, outer: Area) -> Bool {
     and inner.y + inner.height <= outer.y + outer.height
 }
 
+pub spec fn is_within(point: Point, outer: Area) -> Bool {
+  outer.x <= point.x <= outer.x + outer.width and outer.y <= point.y <= outer.y + outer.height
+}
+
 pub spec fn overlap(a: Area, b: Area) -> Bool {
   a.x < b.x + b.width and b.x < a.x + a.width and a.y < b.y + b.height and b.y < a.y + a.height
 }
