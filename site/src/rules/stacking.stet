@@ -17,6 +17,15 @@ Container is Json
 
 pub fn Container.length(self) -> Length { @slot.span.length }
 
+// Whether these are one container, wherever each is stowed. It keeps to its own end of a bay.
+pub spec fn is_same(a: Container, b: Container) -> Bool {
+  a.number == b.number and a.port == b.port and a.tonnes == b.tonnes and a.slot.span == b.slot.span
+}
+
+pub spec fn times_in(boxes: [Container], box: Container) -> Int {
+  boxes.count(other => is_same(other, box))
+}
+
 // Whether both slots can be filled. They mustn't overlap, and a short container can't be over a
 // long one, which has no corner posts in its middle.
 pub fn are_compatible(a: Slot, b: Slot) -> Bool {
