@@ -22,6 +22,7 @@ pub fn reload(bays: [Bay], edit aboard: List<Container>, waiting: [Container]) -
   claim aboard == old aboard + result.restowed + result.moved
   claim result.restowed.size + result.moved.size + result.stranded.size == waiting.size
   claim every loaded in result.restowed + result.moved { is_one_of(waiting, loaded) }
+  claim every box in result.stranded { waiting.has(box) }
 
   // No container is lost, doubled or changed, and none comes from nowhere.
   claim every box: Container {

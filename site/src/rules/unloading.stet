@@ -1,7 +1,7 @@
 // Which containers have to come off the ship at a port, why, and in what order.
 import ./ports { Mark }
 import ./ship { Bay, Slot }
-import ./stacking { Container, is_over, is_sound }
+import ./stacking { Container, is_over, is_sound, times_in }
 
 // A container is due at this port, or it's over one that is, or it's only on the lid above one.
 pub type Reason = due | overstow(blocked: Int) | hatch(blocked: Int)
@@ -28,6 +28,46 @@ pub spec fn must_lift(bays: [Bay], aboard: [Container], port: Mark, box: Contain
   box.port == port or any due in aboard { due.port == port and is_in_way(bays, box.slot, due.slot) }
 }
 
+// Each container that's due or in the way is lifted once, and no other is.
+pub spec fn are_just_those_needed(
+  bays: [Bay],
+  aboard: [Container],
+  port: Mark,
+  lifted: [Removal],
+) -> Bool {
+  is_permutation(lifted.map(it => it.box), aboard.filter(box => must_lift(bays, aboard, port, box)))
+}
+
+// A container is said to be lifted just for a lid only if it stands over nothing that's due.
+pub spec fn is_true_reason(
+  bays: [Bay],
+  aboard: [Container],
+  port: Mark,
+  box: Container,
+  reason: Reason,
+) -> Bool {
+  match reason {
+    :due => box.port == port
+    :overstow(number) => box.port != port and any due in aboard {
+      due.number == number and due.port == port and stands_over(box.slot, due.slot)
+    }
+    :hatch(number) => box.port != port
+      and (every due in aboard { not (due.port == port and stands_over(box.slot, due.slot)) })
+      and any due in aboard {
+        due.number == number and due.port == port and shuts_in(bays, box.slot, due.slot)
+      }
+  }
+}
+
+// Nobody is told to lift a container before one that's on top of it, or on its lid.
+pub spec fn is_top_down(bays: [Bay], lifted: [Removal]) -> Bool {
+  every later in 0..lifted.size {
+    every earlier in 0..later {
+      not is_in_way(bays, lifted[later].box.slot, lifted[earlier].box.slot)
+    }
+  }
+}
+
 fn is_on_lid_over(bays: [Bay], upper: Slot, lower: Slot) -> Bool {
   if upper.level != :deck or lower.level != :hold or upper.bay != lower.bay { return false }
   bay = bays[upper.bay]
@@ -38,22 +78,7 @@ fn is_on_lid_over(bays: [Bay], upper: Slot, lower: Slot) -> Bool {
 pub fn reason_to_lift(bays: [Bay], aboard: [Container], port: Mark, box: Container) -> Reason? {
   require box.slot.bay < bays.size
   claim (result is not none) == must_lift(bays, aboard, port, box)
-  claim (result is some(:due)) == (box.port == port)
-  claim if result is some(:overstow(number)) {
-    any due in aboard {
-      due.number == number and due.port == port and stands_over(box.slot, due.slot)
-    }
-  }
-
-  claim if result is some(:hatch(number)) {
-    any due in aboard {
-      due.number == number and due.port == port and shuts_in(bays, box.slot, due.slot)
-    }
-  }
-
-  claim if result is some(:hatch(_)) {
-    every due in aboard { not (due.port == port and stands_over(box.slot, due.slot)) }
-  }
+  claim if result is some(reason) { is_true_reason(bays, aboard, port, box, reason) }
 
   if box.port == port { return :due }
   if aboard.first_where(due => due.port == port and is_over(box.slot, due.slot)) is some(buried) {
@@ -73,25 +98,15 @@ fn turn_to_lift(slot: Slot) -> Int {
 
 pub fn removals(bays: [Bay], aboard: [Container], port: Mark) -> List<Removal> {
   proved require is_sound(bays, aboard)
-
-  // Each container that's due or in the way is lifted once, and no other is.
-  claim is_permutation(
-    result.map(it => it.box),
-    aboard.filter(box => must_lift(bays, aboard, port, box)),
-  )
-  claim every removal in result {
-    reason_to_lift(bays, aboard, port, removal.box) == removal.reason
-  }
-
-  // Nobody is told to lift a container before one that's on top of it, or on its lid.
-  claim every later in 0..result.size {
-    every earlier in 0..later {
-      not is_in_way(bays, result[later].box.slot, result[earlier].box.slot)
-    }
-  }
+  claim are_just_those_needed(bays, aboard, port, result)
+  claim every it in result { is_true_reason(bays, aboard, port, it.box, it.reason) }
+  claim is_top_down(bays, result)
 
   var found = List<Removal>()
-  for box in aboard {
+  for done, box in aboard {
+    invariant found.map(it => it.box)
+      == aboard[..done].filter(it => must_lift(bays, aboard, port, it))
+
     if reason_to_lift(bays, aboard, port, box) is some(reason) {
       found.push(Removal { box, reason })
     }
@@ -130,4 +145,25 @@ pub proof fn nothing_is_left_in_the_way(
   require is_sound(bays, aboard) and aboard.has(lifted) and aboard.has(other)
   require must_lift(bays, aboard, port, lifted) and is_in_way(bays, other.slot, lifted.slot)
   claim must_lift(bays, aboard, port, other)
+}
+
+pub proof fn each_is_landed_shifted_or_left(
+  bays: [Bay],
+  aboard: [Container],
+  port: Mark,
+  lifted: [Removal],
+) {
+  require are_just_those_needed(bays, aboard, port, lifted)
+
+  spec landed = lifted.filter(it => it.reason == :due).map(it => it.box)
+  spec shifted = lifted.filter(it => it.reason != :due).map(it => it.box)
+  spec left = aboard.filter(box => not must_lift(bays, aboard, port, box))
+  spec needed = aboard.filter(box => must_lift(bays, aboard, port, box))
+  claim every box: Container {
+    times_in(landed, box) + times_in(shifted, box) + times_in(left, box) == times_in(aboard, box)
+  } by {
+    prove times_in(landed, box) + times_in(shifted, box) == times_in(lifted.map(it => it.box), box)
+    prove times_in(lifted.map(it => it.box), box) == times_in(needed, box)
+    prove times_in(needed, box) + times_in(left, box) == times_in(aboard, box)
+  }
 }

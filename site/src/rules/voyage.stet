@@ -1,10 +1,10 @@
 // Works the ship's cargo at each port in turn.
 import ./ports { Mark, Port }
 import ./reloading { Reloading }
-import ./ship { Bay, Hold }
+import ./ship { Bay, Hold, is_hold_of }
 import ./stacking { Container, is_sound, times_in }
 import ./stow { Stow }
-import ./unloading { Removal, must_lift }
+import ./unloading { Removal, are_just_those_needed, is_top_down, is_true_reason, must_lift }
 
 // All that happens at one port.
 pub data Call {
@@ -14,6 +14,56 @@ pub data Call {
   opened: List<Hold>,
   reloading: Reloading,
   departing: List<Container>,
+}
+
+spec fn unloads_rightly(bays: [Bay], call: Call) -> Bool {
+  opaque
+
+  are_just_those_needed(bays, call.arriving, call.port.mark, call.removals)
+    and is_top_down(bays, call.removals)
+    and every it in call.removals {
+      is_true_reason(bays, call.arriving, call.port.mark, it.box, it.reason)
+    }
+}
+
+// No container is landed at the wrong port, or carried past its own.
+spec fn lands_what_is_due(call: Call) -> Bool {
+  (every box in call.discharged() { box.port == call.port.mark })
+    and (every box in call.reloading.stranded { box.port != call.port.mark })
+    and every box in call.departing { box.port != call.port.mark }
+}
+
+spec fn has_cargo_due(call: Call, hold: Hold) -> Bool {
+  any box in call.arriving {
+    box.port == call.port.mark
+      and box.slot.level == :hold
+      and box.slot.bay == hold.bay
+      and 0 <= box.slot.row - hold.first_row < hold.rows
+  }
+}
+
+// Each hold that has cargo for this port is opened once, and no other is.
+spec fn opens_just_what_it_must(bays: [Bay], call: Call) -> Bool {
+  opaque
+
+  every hold: Hold {
+    call.opened.count(it => it == hold) == Int(is_hold_of(bays, hold) and has_cargo_due(call, hold))
+  }
+}
+
+// Each container that's in the way costs two extra lifts, or one if it can't be put back.
+spec fn counts_every_extra_lift(bays: [Bay], call: Call) -> Bool {
+  opaque
+
+  (aboard, here) = (call.arriving, call.port.mark)
+  in_the_way = aboard.count(box => box.port != here and must_lift(bays, aboard, here, box))
+  call.extra_lifts() == 2 * in_the_way - call.reloading.stranded.size
+}
+
+spec fn loses_nothing(call: Call) -> Bool {
+  every box: Container {
+    times_ashore(call, box) + times_in(call.departing, box) == times_in(call.arriving, box)
+  }
 }
 
 spec fn times_ashore(call: Call, box: Container) -> Int {
@@ -26,6 +76,13 @@ pub fn sail(stow: Stow, route: [Port]) -> List<Call> {
   // The voyage starts with the instructor's cargo, and each port gets what the last one left.
   claim if not result.is_empty() { result[0].arriving == stow.boxes }
   claim every i in 1..result.size { result[i].arriving == result[i - 1].departing }
+
+  claim every call in result { unloads_rightly(stow.bays, call) }
+  claim every call in result { lands_what_is_due(call) }
+  claim every call in result { opens_just_what_it_must(stow.bays, call) }
+  claim every call in result { counts_every_extra_lift(stow.bays, call) }
+  claim every call in result { loses_nothing(call) }
+  claim every call in result { is_sound(stow.bays, call.departing) }
 
   // Over the voyage, each container is landed or reported ashore exactly once, just as it was
   // loaded.
@@ -57,6 +114,7 @@ pub fn sail(stow: Stow, route: [Port]) -> List<Call> {
     calls.push(call)
   }
 
+  prove every box in stow.boxes { times_in(stow.boxes, box) == 1 }
   calls
 }
 
@@ -64,42 +122,21 @@ fn work(bays: [Bay], arriving: [Container], port: Port) -> Call {
   proved require is_sound(bays, arriving)
   claim result.port == port and result.arriving == arriving
   claim is_sound(bays, result.departing)
-
-  // No container is carried past its port.
-  claim every box in result.departing { box.port != port.mark }
-
-  claim every box: Container {
-    times_ashore(result, box) + times_in(result.departing, box) == times_in(arriving, box)
-  }
-
-  // Each container that's in the way costs two extra lifts, or one if it can't be put back.
-  spec in_the_way =
-    arriving.count(box => box.port != port.mark and must_lift(bays, arriving, port.mark, box))
-  claim result.extra_lifts() == 2 * in_the_way - result.reloading.stranded.size
+  claim unloads_rightly(bays, result)
+  claim lands_what_is_due(result)
+  claim opens_just_what_it_must(bays, result)
+  claim counts_every_extra_lift(bays, result)
+  claim loses_nothing(result)
 
   removals = unloading.removals(bays, arriving, port.mark)
   waiting = removals.filter(it => it.reason != :due).map(it => it.box).reversed()
   prove every removal in removals { (removal.reason == :due) == (removal.box.port == port.mark) }
+  prove every box in waiting { box.port != port.mark }
   prove waiting.size == removals.map(it => it.box).count(box => box.port != port.mark)
 
   opened = ship.holds(bays).filter(hold => has_cargo_for(port.mark, hold, arriving))
   var departing = unloading.left_aboard(bays, arriving, port.mark)
-  prove every box: Container {
-    times_in(removals.filter(it => it.reason == :due).map(it => it.box), box)
-        + times_in(waiting, box)
-        + times_in(departing, box)
-      == times_in(arriving, box)
-  } by {
-    prove times_in(removals.filter(it => it.reason == :due).map(it => it.box), box)
-        + times_in(waiting, box)
-      == times_in(removals.map(it => it.box), box)
-    prove times_in(removals.map(it => it.box), box)
-      == times_in(arriving.filter(it => must_lift(bays, arriving, port.mark, it)), box)
-    prove times_in(arriving.filter(it => must_lift(bays, arriving, port.mark, it)), box)
-        + times_in(departing, box)
-      == times_in(arriving, box)
-  }
-
+  proof unloading.each_is_landed_shifted_or_left(bays, arriving, port.mark, removals)
   done = reloading.reload(bays, edit departing, waiting)
   Call { port, arriving, removals, opened, reloading: done, departing }
 }
