@@ -121,17 +121,64 @@ pub fn Slot.describe(self) -> Text {
   "bay {@bay + 1}, row {@row + 1}, {@level.name} tier {@tier + 1}{end}"
 }
 
+// Whether the slot comes before this row, going by bay and then by row.
+pub spec fn is_ahead(slot: Slot, bay: Int, row: Int) -> Bool {
+  slot.bay < bay or (slot.bay == bay and slot.row < row)
+}
+
+pub spec fn is_from_the_bow(listed: [Slot]) -> Bool {
+  every later in 0..listed.size {
+    every earlier in 0..later {
+      not is_ahead(listed[later], listed[earlier].bay, listed[earlier].row)
+    }
+  }
+}
+
 // Every slot of the ship: from the bow, then from the port side, then from the bottom.
 pub fn slots(bays: [Bay]) -> List<Slot> {
+  claim every slot: Slot {
+    if slot.is_within(bays) { result.has(slot) }
+  }
+
+  claim is_from_the_bow(result)
+
   var found = List<Slot>()
   for index, bay in bays {
-    for row in 0..bay.rows {
-      for level in Level.all {
-        for tier in 0..bay.tiers(level) {
-          found.append(Span.all.map(span => Slot { bay: index, row, level, tier, span }))
-        }
-      }
+    invariant every slot: Slot {
+      if slot.is_within(bays) and slot.bay < index { found.has(slot) }
     }
+
+    invariant is_from_the_bow(found) and every slot in found { slot.bay < index }
+
+    for row in 0..bay.rows {
+      invariant every slot: Slot {
+        if slot.is_within(bays) and is_ahead(slot, index, row) { found.has(slot) }
+      }
+
+      invariant is_from_the_bow(found) and every slot in found { is_ahead(slot, index, row) }
+
+      found.append(stack(index, row, :hold, bay.hold_tiers))
+      found.append(stack(index, row, :deck, bay.deck_tiers))
+    }
+  }
+
+  found
+}
+
+fn stack(bay: BayIndex, row: RowIndex, level: Level, tiers: Tiers) -> List<Slot> {
+  claim every slot: Slot {
+    result.has(slot)
+      == (slot.bay == bay and slot.row == row and slot.level == level and slot.tier < tiers)
+  }
+
+  var found = List<Slot>()
+  for tier in 0..tiers {
+    invariant every slot: Slot {
+      found.has(slot)
+        == (slot.bay == bay and slot.row == row and slot.level == level and slot.tier < tier)
+    }
+
+    found.append(Span.all.map(span => Slot { bay, row, level, tier, span }))
   }
 
   found
