@@ -1,7 +1,10 @@
 // Where shifted containers go once a port's cargo is out. Students are given this same rule, which
 // leaves them no choice, so that their model agrees with the answer sheet at the next port.
-import ./ship { Bay, Slot }
-import ./stacking { Container, is_open, is_sound, times_in }
+import ./ship { Bay, Slot, is_ahead, is_from_the_bow }
+import ./stacking { Container, is_open, is_same, is_sound, times_in }
+import ./unloading { stands_over }
+
+part reloading_rules
 
 // A long container can't go back if only one of the two short ones under it has left. It's moved
 // to the deck, or stranded ashore if there's no room. Those that are loaded have their new slots.
@@ -11,67 +14,204 @@ pub data Reloading {
   stranded: List<Container> = [],
 }
 
-pub spec fn is_one_of(boxes: [Container], loaded: Container) -> Bool {
-  any box in boxes { stacking.is_same(box, loaded) }
+// They're two containers, and `second` didn't stand under `first`.
+pub spec fn goes_before(first: Container, second: Container) -> Bool {
+  (a, b) = (first.slot, second.slot)
+  first.number != second.number
+    and (not a.is_in_line(b) or (a.tier < b.tier and (b.span == :whole or a.span != :whole)))
 }
 
-// `waiting` is in the order that the containers are to be tried, which is from the bottom up.
+// The waiting containers came off the top of this cargo, and are listed from the bottom up.
+pub spec fn is_queue_for(bays: [Bay], aboard: [Container], waiting: [Container]) -> Bool {
+  every later in 0..waiting.size {
+    waiting[later].slot.is_within(bays)
+      and (every box in aboard { goes_before(box, waiting[later]) })
+      and every earlier in 0..later { goes_before(waiting[earlier], waiting[later]) }
+  }
+}
+
 pub fn reload(bays: [Bay], edit aboard: List<Container>, waiting: [Container]) -> Reloading {
-  proved require is_sound(bays, aboard)
+  proved require is_sound(bays, aboard) and is_queue_for(bays, aboard, waiting)
   claim is_sound(bays, aboard)
   claim aboard == old aboard + result.restowed + result.moved
-  claim result.restowed.size + result.moved.size + result.stranded.size == waiting.size
-  claim every loaded in result.restowed + result.moved { is_one_of(waiting, loaded) }
-  claim every box in result.stranded { waiting.has(box) }
+  claim keeps_to_own_stacks(bays, aboard, waiting, result)
+  claim keeps_order(waiting, result.restowed)
+  claim fills_deck_in_turn(bays, aboard, result.moved, result.stranded)
 
   // No container is lost, doubled or changed, and none comes from nowhere.
+  claim result.restowed.size + result.moved.size + result.stranded.size == waiting.size
   claim every box: Container {
     times_in(result.restowed, box) + times_in(result.moved, box) + times_in(result.stranded, box)
       == times_in(waiting, box)
   }
 
+  (restowed, displaced) = restow(bays, edit aboard, waiting)
+  (moved, stranded) = move_to_deck(bays, edit aboard, displaced.sorted_by(box => box.number))
+  Reloading { restowed, moved, stranded }
+}
+
+// Returns the containers that went back in their own stacks, and then those that couldn't.
+fn restow(
+  bays: [Bay],
+  edit aboard: List<Container>,
+  waiting: [Container],
+) -> (List<Container>, List<Container>) {
+  proved require is_sound(bays, aboard) and is_queue_for(bays, aboard, waiting)
+  claim is_sound(bays, aboard) and aboard == old aboard + result.0
+  claim is_shared_out(waiting, result.0, result.1)
+  claim every box in result.0 { is_in_own_stack(waiting, box) }
+  claim every box in result.1 { waiting.has(box) and takes_no_long(bays, aboard, box.slot) }
+  claim are_long_and_ashore(aboard, result.1)
+  claim keeps_order(waiting, result.0)
+
   slots = ship.slots(bays)
-  var done = Reloading {}, displaced = List<Container>()
+  var restowed = List<Container>(), displaced = List<Container>()
   for tried, box in waiting {
-    invariant done.restowed.size + displaced.size == tried
-    invariant every other in displaced { waiting.has(other) }
-    invariant every other: Container {
-      times_in(done.restowed, other) + times_in(displaced, other)
-        == times_in(waiting[..tried], other)
+    invariant is_shared_out(waiting[..tried], restowed, displaced)
+    invariant every later in tried..waiting.size {
+      (every other in aboard { goes_before(other, waiting[later]) })
+        and every other in displaced { goes_before(other, waiting[later]) }
     }
 
-    match load(bays, edit aboard, box, slots.filter(slot => slot.shares_stack(box.slot))) {
-      some(loaded) => done.restowed.push(loaded)
+    invariant every other in restowed { is_in_own_stack(waiting[..tried], other) }
+    invariant keeps_order(waiting, restowed)
+    invariant every other in displaced {
+      waiting.has(other) and takes_no_long(bays, aboard, other.slot)
+    }
+
+    invariant are_long_and_ashore(aboard, displaced)
+
+    match place_in_own_stack(bays, slots, aboard, box) {
+      some(slot) => restowed.push(load(bays, edit aboard, box, slot))
       none => displaced.push(box)
     }
   }
 
-  displaced.sort_by(box => box.number)
+  (restowed, displaced)
+}
+
+spec fn is_shared_out(all: [Container], loaded: [Container], ashore: [Container]) -> Bool {
+  loaded.size + ashore.size == all.size and every box: Container {
+    times_in(loaded, box) + times_in(ashore, box) == times_in(all, box)
+  }
+}
+
+spec fn are_long_and_ashore(aboard: [Container], boxes: [Container]) -> Bool {
+  every later in 0..boxes.size {
+    boxes[later].slot.span == :whole
+      and (every other in aboard { other.number != boxes[later].number })
+      and every earlier in 0..later { boxes[earlier].number != boxes[later].number }
+  }
+}
+
+spec fn has_rising_numbers(boxes: [Container]) -> Bool {
+  every later in 0..boxes.size {
+    every earlier in 0..later { boxes[earlier].number < boxes[later].number }
+  }
+}
+
+// Returns the containers that went on deck, and then those that stay ashore.
+fn move_to_deck(
+  bays: [Bay],
+  edit aboard: List<Container>,
+  displaced: [Container],
+) -> (List<Container>, List<Container>) {
+  proved require is_sound(bays, aboard)
+  proved require are_long_and_ashore(aboard, displaced) and has_rising_numbers(displaced)
+  claim is_sound(bays, aboard) and aboard == old aboard + result.0
+  claim is_shared_out(displaced, result.0, result.1)
+  claim every box in result.0 {
+    any it in displaced { is_same(it, box) }
+  }
+
+  claim every box in result.1 { displaced.has(box) }
+  claim fills_deck_in_turn(bays, aboard, result.0, result.1)
+  claim every stack: Slot {
+    if takes_no_long(bays, old aboard, stack) { takes_no_long(bays, aboard, stack) }
+  }
+
+  slots = ship.slots(bays)
+  var moved = List<Container>(), stranded = List<Container>()
   for tried, box in displaced {
-    invariant done.moved.size + done.stranded.size == tried
-    invariant every other: Container {
-      times_in(done.moved, other) + times_in(done.stranded, other)
-        == times_in(displaced[..tried], other)
+    invariant is_shared_out(displaced[..tried], moved, stranded)
+    invariant every later in tried..displaced.size {
+      (every other in aboard { other.number != displaced[later].number })
+        and every other in moved { other.number < displaced[later].number }
     }
 
-    match load(bays, edit aboard, box, slots.filter(slot => slot.level == :deck)) {
-      some(loaded) => done.moved.push(loaded)
-      none => done.stranded.push(box)
+    invariant fills_deck_in_turn(bays, aboard, moved, stranded)
+
+    match place_on_deck(bays, slots, aboard) {
+      some(slot) => moved.push(load(bays, edit aboard, box, slot))
+      none => stranded.push(box)
     }
   }
 
-  done
+  (moved, stranded)
 }
 
-// Puts the container in the first of these slots that will take it.
-fn load(bays: [Bay], edit aboard: List<Container>, box: Container, choices: [Slot]) -> Container? {
-  proved require is_sound(bays, aboard)
-  claim is_sound(bays, aboard)
-  claim if result is some(loaded) { aboard == old aboard + [loaded] } else { aboard == old aboard }
-  claim if result is some(loaded) { loaded == Container { ..box, slot: loaded.slot } }
+fn place_in_own_stack(bays: [Bay], slots: [Slot], aboard: [Container], box: Container) -> Slot? {
+  proved require every slot: Slot {
+    if slot.is_within(bays) { slots.has(slot) }
+  }
 
-  if aboard.any(other => other.number == box.number) { panic("the container is already aboard") }
-  slot = try choices.first_where(it => it.span == box.slot.span and is_open(it, bays, aboard))
+  proved require box.slot.is_within(bays) and every other in aboard { goes_before(other, box) }
+  claim if result is some(slot) {
+    is_open(slot, bays, aboard)
+      and slot.shares_stack(box.slot)
+      and slot.span == box.slot.span
+      and slot.tier <= box.slot.tier
+  } else {
+    box.slot.span == :whole and takes_no_long(bays, aboard, box.slot)
+  }
+
+  proof a_short_one_has_a_place(bays, aboard, box)
+  slots.first_where(
+    it => it.shares_stack(box.slot) and it.span == box.slot.span and is_open(it, bays, aboard)
+  )
+}
+
+proof fn a_short_one_has_a_place(bays: [Bay], aboard: [Container], box: Container) {
+  require box.slot.is_within(bays) and every other in aboard { goes_before(other, box) }
+  claim box.slot.span == :whole
+    or is_open(Slot { ..box.slot, tier: 0 }, bays, aboard)
+    or is_open(Slot { ..box.slot, tier: 1 }, bays, aboard)
+    or is_open(Slot { ..box.slot, tier: 2 }, bays, aboard)
+}
+
+fn place_on_deck(bays: [Bay], slots: [Slot], aboard: [Container]) -> Slot? {
+  proved require every slot: Slot {
+    if slot.is_within(bays) { slots.has(slot) }
+  }
+
+  proved require is_from_the_bow(slots)
+  claim if result is some(slot) {
+    is_open(slot, bays, aboard)
+      and slot.span == :whole
+      and is_first_on_deck(bays, aboard, slot)
+      and not takes_no_long(bays, aboard, slot)
+  } else {
+    is_deck_full(bays, aboard)
+  }
+
+  slots.first_where(it => it.level == :deck and it.span == :whole and is_open(it, bays, aboard))
+}
+
+fn load(bays: [Bay], edit aboard: List<Container>, box: Container, slot: Slot) -> Container {
+  proved require is_sound(bays, aboard) and is_open(slot, bays, aboard)
+  proved require every other in aboard { other.number != box.number }
+  claim result == Container { ..box, slot } and aboard == old aboard + [result]
+  claim is_sound(bays, aboard)
+  claim every other in aboard { not stands_over(other.slot, slot) }
+
+  // Only a short container can make a stack level.
+  claim every stack: Slot {
+    if takes_no_long(bays, old aboard, stack)
+        and (slot.span == :whole or not slot.shares_stack(stack)) {
+      takes_no_long(bays, aboard, stack)
+    }
+  }
+
   loaded = Container { ..box, slot }
   aboard.push(loaded)
   loaded

@@ -1,6 +1,8 @@
 // Works the ship's cargo at each port in turn.
 import ./ports { Mark, Port }
-import ./reloading { Reloading }
+import ./reloading {
+  Reloading, fills_deck_in_turn, goes_before, is_queue_for, keeps_order, keeps_to_own_stacks,
+}
 import ./ship { Bay, Hold, is_hold_of }
 import ./stacking { Container, is_sound, times_in }
 import ./stow { Stow }
@@ -60,6 +62,17 @@ spec fn counts_every_extra_lift(bays: [Bay], call: Call) -> Bool {
   call.extra_lifts() == 2 * in_the_way - call.reloading.stranded.size
 }
 
+spec fn reloads_by_the_rules(bays: [Bay], call: Call) -> Bool {
+  opaque
+
+  (shifted, done) = (call.shifts().map(it => it.box).reversed(), call.reloading)
+  left = call.arriving.filter(box => not must_lift(bays, call.arriving, call.port.mark, box))
+  call.departing == left + done.restowed + done.moved
+    and keeps_to_own_stacks(bays, call.departing, shifted, done)
+    and keeps_order(shifted, done.restowed)
+    and fills_deck_in_turn(bays, call.departing, done.moved, done.stranded)
+}
+
 spec fn loses_nothing(call: Call) -> Bool {
   every box: Container {
     times_ashore(call, box) + times_in(call.departing, box) == times_in(call.arriving, box)
@@ -81,6 +94,7 @@ pub fn sail(stow: Stow, route: [Port]) -> List<Call> {
   claim every call in result { lands_what_is_due(call) }
   claim every call in result { opens_just_what_it_must(stow.bays, call) }
   claim every call in result { counts_every_extra_lift(stow.bays, call) }
+  claim every call in result { reloads_by_the_rules(stow.bays, call) }
   claim every call in result { loses_nothing(call) }
   claim every call in result { is_sound(stow.bays, call.departing) }
 
@@ -127,6 +141,7 @@ fn work(bays: [Bay], arriving: [Container], port: Port) -> Call {
   claim opens_just_what_it_must(bays, result)
   claim counts_every_extra_lift(bays, result)
   claim loses_nothing(result)
+  claim reloads_by_the_rules(bays, result)
 
   removals = unloading.removals(bays, arriving, port.mark)
   waiting = removals.filter(it => it.reason != :due).map(it => it.box).reversed()
@@ -137,8 +152,45 @@ fn work(bays: [Bay], arriving: [Container], port: Port) -> Call {
   opened = ship.holds(bays).filter(hold => has_cargo_for(port.mark, hold, arriving))
   var departing = unloading.left_aboard(bays, arriving, port.mark)
   proof unloading.each_is_landed_shifted_or_left(bays, arriving, port.mark, removals)
+  proof shifted_ones_form_a_queue(bays, arriving, port.mark, removals, departing, waiting)
   done = reloading.reload(bays, edit departing, waiting)
   Call { port, arriving, removals, opened, reloading: done, departing }
+}
+
+proof fn shifted_ones_form_a_queue(
+  bays: [Bay],
+  aboard: [Container],
+  port: Mark,
+  lifted: [Removal],
+  left: [Container],
+  waiting: [Container],
+) {
+  require is_sound(bays, aboard)
+  require are_just_those_needed(bays, aboard, port, lifted) and is_top_down(bays, lifted)
+  require left == aboard.filter(box => not must_lift(bays, aboard, port, box))
+  require waiting == lifted.filter(it => it.reason != :due).map(it => it.box).reversed()
+  claim is_queue_for(bays, left, waiting)
+
+  spec boxes = lifted.map(it => it.box)
+  prove every box in boxes { aboard.has(box) and must_lift(bays, aboard, port, box) }
+  prove every box in boxes { boxes.count(it => it.number == box.number) <= 1 }
+  prove every later in 0..boxes.size {
+    every earlier in 0..later { boxes[later].number != boxes[earlier].number }
+  }
+
+  prove every later in 0..lifted.size {
+    every earlier in 0..later { goes_before(lifted[later].box, lifted[earlier].box) }
+  }
+
+  spec shifts = lifted.filter(it => it.reason != :due)
+  prove every later in 0..shifts.size {
+    every earlier in 0..later { goes_before(shifts[later].box, shifts[earlier].box) }
+  }
+
+  prove every box in waiting { boxes.has(box) }
+  prove every box in boxes {
+    every other in left { goes_before(other, box) }
+  }
 }
 
 fn has_cargo_for(port: Mark, hold: Hold, aboard: [Container]) -> Bool {
