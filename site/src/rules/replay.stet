@@ -1,9 +1,11 @@
 // A port's work as single lifts of the crane, and what the ship and the quay hold between them.
-import ./ship { Hold }
+import ./ship { Hold, Level, Slot }
 import ./stacking { Container }
-import ./unloading { Removal }
+import ./unloading { Removal, is_deck_first }
 import ./voyage { Call }
 import ./wording
+
+part replay_rules
 
 pub type Lift =
   | land(Container)
@@ -15,31 +17,64 @@ pub type Lift =
 
 pub fn Lift.is_extra(self) -> Bool { self is :shift(_) | :restow(_) | :move(_) }
 
-spec fn extras(listed: [Lift]) -> Int { listed.count(lift => lift.is_extra()) }
-
 // The deck is cleared before any lid comes off, and the lids go back before anything stands on
 // them.
 pub fn lifts(call: Call) -> List<Lift> {
   // The answer sheet lists these, so it shows just as many extra lifts as it counts.
   claim extras(result) == call.extra_lifts()
 
-  var deck = List<Lift>(), below = List<Lift>(), after = List<Lift>()
-  for done, removal in call.removals {
-    invariant extras(deck) + extras(below) == call.removals[..done].count(it => it.reason != :due)
+  // They're all of the port's work and nothing else, with the removals in their proper order.
+  claim is_whole_job(call, result)
+  claim result.size
+    == call.removals.size
+      + 2 * call.opened.size
+      + call.reloading.restowed.size
+      + call.reloading.moved.size
+  claim result.filter_map(taken_off) == call.removals
+  claim is_in_stages(result)
 
-    lift = if removal.reason == :due { Lift.land(removal.box) } else { Lift.shift(removal) }
-    if removal.box.slot.level == :deck { deck.push(lift) } else { below.push(lift) }
+  // Nobody is told to reach through a lid, to move one that's loaded, or to stand a container on
+  // one that's ashore.
+  claim every at in 0..result.size { lids_allow(call, result[..at], result[at]) } by {
+    stages_suit_the_lids(call, result, at)
   }
 
-  for done, box in call.reloading.restowed {
-    invariant extras(deck) + extras(below) + extras(after) == call.shifts().size + done
-
-    if box.slot.level == :deck { after.push(:restow(box)) } else { below.push(:restow(box)) }
-  }
-
+  deck = lifts_off(call.removals, :deck)
   opening = call.opened.map(hold => Lift.open(hold))
+  below = lifts_off(call.removals, :hold)
+  back_below = lifts_back(call.reloading.restowed, :hold)
   shutting = call.opened.reversed().map(hold => Lift.shut(hold))
-  deck + opening + below + shutting + after + call.reloading.moved.map(box => Lift.move(box))
+  back_on_deck = lifts_back(call.reloading.restowed, :deck)
+  moves = call.reloading.moved.map(box => Lift.move(box))
+  prove is_stage(call, deck, 0)
+  prove is_stage(call, opening, 1)
+  prove is_stage(call, below, 2)
+  prove is_stage(call, back_below, 3)
+  prove is_stage(call, shutting, 4)
+  prove is_stage(call, back_on_deck, 5)
+  prove is_stage(call, moves, 6)
+  prove extras(deck) + extras(below) == call.shifts().size
+  prove deck.size + below.size == call.removals.size
+  prove back_below.size + back_on_deck.size == call.reloading.restowed.size
+  prove extras(opening) == 0 and extras(shutting) == 0 and extras(moves) == moves.size
+  proof deck_then_holds(call.removals)
+  proof stages_join(call, deck, opening, below, back_below, shutting, back_on_deck, moves)
+  deck + opening + below + back_below + shutting + back_on_deck + moves
+}
+
+fn lifts_off(removals: [Removal], level: Level) -> List<Lift> {
+  claim result.filter_map(taken_off) == removals.filter(it => it.box.slot.level == level)
+  claim extras(result) == removals.count(it => it.box.slot.level == level and it.reason != :due)
+
+  removals
+    .filter(it => it.box.slot.level == level)
+    .map(it => if it.reason == :due { Lift.land(it.box) } else { Lift.shift(it) })
+}
+
+fn lifts_back(boxes: [Container], level: Level) -> List<Lift> {
+  claim extras(result) == result.size
+
+  boxes.filter(box => box.slot.level == level).map(box => Lift.restow(box))
 }
 
 pub fn describe(call: Call, lift: Lift) -> Text {

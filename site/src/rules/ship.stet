@@ -84,10 +84,22 @@ pub fn holds(bays: [Bay]) -> List<Hold> {
     result.count(it => it == hold) == Int(is_hold_of(bays, hold))
   }
 
+  claim every slot: Slot {
+    if slot.is_within(bays) {
+      any hold in result { hold.serves(slot) }
+    }
+  }
+
   var found = List<Hold>()
   for index, bay in bays {
     invariant every hold: Hold {
       found.count(it => it == hold) == Int(hold.bay < index and is_hold_of(bays, hold))
+    }
+
+    invariant every slot: Slot {
+      if slot.is_within(bays) and slot.bay < index {
+        any hold in found { hold.serves(slot) }
+      }
     }
 
     found.append(bay.holds(index))

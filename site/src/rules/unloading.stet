@@ -68,6 +68,14 @@ pub spec fn is_top_down(bays: [Bay], lifted: [Removal]) -> Bool {
   }
 }
 
+pub spec fn is_deck_first(lifted: [Removal]) -> Bool {
+  every later in 0..lifted.size {
+    every earlier in 0..later {
+      lifted[earlier].box.slot.level == :deck or lifted[later].box.slot.level == :hold
+    }
+  }
+}
+
 fn is_on_lid_over(bays: [Bay], upper: Slot, lower: Slot) -> Bool {
   if upper.level != :deck or lower.level != :hold or upper.bay != lower.bay { return false }
   bay = bays[upper.bay]
@@ -100,7 +108,7 @@ pub fn removals(bays: [Bay], aboard: [Container], port: Mark) -> List<Removal> {
   proved require is_sound(bays, aboard)
   claim are_just_those_needed(bays, aboard, port, result)
   claim every it in result { is_true_reason(bays, aboard, port, it.box, it.reason) }
-  claim is_top_down(bays, result)
+  claim is_top_down(bays, result) and is_deck_first(result)
 
   var found = List<Removal>()
   for done, box in aboard {

@@ -3,19 +3,41 @@ import ./ports { Mark, Port }
 import ./reloading {
   Reloading, fills_deck_in_turn, goes_before, is_queue_for, keeps_order, keeps_to_own_stacks,
 }
-import ./ship { Bay, Hold, is_hold_of }
+import ./ship { Bay, Hold, Slot, is_hold_of }
 import ./stacking { Container, is_sound, times_in }
 import ./stow { Stow }
-import ./unloading { Removal, are_just_those_needed, is_top_down, is_true_reason, must_lift }
+import ./unloading {
+  Removal, are_just_those_needed, is_deck_first, is_top_down, is_true_reason, must_lift,
+}
 
 // All that happens at one port.
-pub data Call {
-  port: Port,
-  arriving: List<Container>,
-  removals: List<Removal>,
-  opened: List<Hold>,
-  reloading: Reloading,
-  departing: List<Container>,
+pub type Call {
+  pub readonly port: Port,
+  pub readonly arriving: List<Container>,
+  pub readonly removals: List<Removal>,
+  pub readonly opened: List<Hold>,
+  pub readonly reloading: Reloading,
+  pub readonly departing: List<Container>,
+}
+  // `replay.lifts` relies on these to put the lids' lifts in the right places.
+  claim is_deck_first(@removals)
+  claim clears_lids(@arriving, @removals, @opened)
+  claim every it in @removals { is_reachable(@opened, it.box.slot) }
+  claim every box in @reloading.restowed { is_reachable(@opened, box.slot) }
+  claim every box in @reloading.moved { box.slot.level == :deck }
+
+spec fn is_reachable(opened: [Hold], slot: Slot) -> Bool {
+  slot.level == :deck or any hold in opened { hold.serves(slot) }
+}
+
+spec fn clears_lids(aboard: [Container], lifted: [Removal], opened: [Hold]) -> Bool {
+  every hold in opened {
+    every box in aboard {
+      if box.slot.level == :deck and hold.serves(box.slot) {
+        any it in lifted { it.box == box }
+      }
+    }
+  }
 }
 
 spec fn unloads_rightly(bays: [Bay], call: Call) -> Bool {
@@ -35,9 +57,9 @@ spec fn lands_what_is_due(call: Call) -> Bool {
     and every box in call.departing { box.port != call.port.mark }
 }
 
-spec fn has_cargo_due(call: Call, hold: Hold) -> Bool {
-  any box in call.arriving {
-    box.port == call.port.mark
+spec fn has_cargo_due(aboard: [Container], port: Mark, hold: Hold) -> Bool {
+  any box in aboard {
+    box.port == port
       and box.slot.level == :hold
       and box.slot.bay == hold.bay
       and 0 <= box.slot.row - hold.first_row < hold.rows
@@ -49,7 +71,8 @@ spec fn opens_just_what_it_must(bays: [Bay], call: Call) -> Bool {
   opaque
 
   every hold: Hold {
-    call.opened.count(it => it == hold) == Int(is_hold_of(bays, hold) and has_cargo_due(call, hold))
+    call.opened.count(it => it == hold)
+      == Int(is_hold_of(bays, hold) and has_cargo_due(call.arriving, call.port.mark, hold))
   }
 }
 
@@ -149,7 +172,9 @@ fn work(bays: [Bay], arriving: [Container], port: Port) -> Call {
   prove every box in waiting { box.port != port.mark }
   prove waiting.size == removals.map(it => it.box).count(box => box.port != port.mark)
 
-  opened = ship.holds(bays).filter(hold => has_cargo_for(port.mark, hold, arriving))
+  opened = holds_to_open(bays, arriving, port.mark)
+  proof lids_match_removals(bays, arriving, port.mark, removals, opened)
+  prove every box in waiting { is_reachable(opened, box.slot) }
   var departing = unloading.left_aboard(bays, arriving, port.mark)
   proof unloading.each_is_landed_shifted_or_left(bays, arriving, port.mark, removals)
   proof shifted_ones_form_a_queue(bays, arriving, port.mark, removals, departing, waiting)
@@ -191,6 +216,43 @@ proof fn shifted_ones_form_a_queue(
   prove every box in boxes {
     every other in left { goes_before(other, box) }
   }
+}
+
+spec fn are_lids_for(bays: [Bay], aboard: [Container], port: Mark, opened: [Hold]) -> Bool {
+  opaque
+
+  every box in aboard {
+    if must_lift(bays, aboard, port, box) {
+      is_reachable(opened, box.slot)
+    } else {
+      box.slot.level == :hold or every hold in opened { not hold.serves(box.slot) }
+    }
+  }
+}
+
+proof fn lids_match_removals(
+  bays: [Bay],
+  aboard: [Container],
+  port: Mark,
+  lifted: [Removal],
+  opened: [Hold],
+) {
+  require are_just_those_needed(bays, aboard, port, lifted)
+    and are_lids_for(bays, aboard, port, opened)
+  claim clears_lids(aboard, lifted, opened)
+  claim every it in lifted { is_reachable(opened, it.box.slot) }
+}
+
+fn holds_to_open(bays: [Bay], aboard: [Container], port: Mark) -> List<Hold> {
+  proved require every box in aboard { box.slot.is_within(bays) }
+  claim every hold: Hold {
+    result.count(it => it == hold)
+      == Int(is_hold_of(bays, hold) and has_cargo_due(aboard, port, hold))
+  }
+
+  claim are_lids_for(bays, aboard, port, result)
+
+  ship.holds(bays).filter(hold => has_cargo_for(port, hold, aboard))
 }
 
 fn has_cargo_for(port: Mark, hold: Hold, aboard: [Container]) -> Bool {

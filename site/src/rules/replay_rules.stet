@@ -1,0 +1,163 @@
+// What `lifts` claims, and the proof that a student could follow it without a lid being in the way.
+part of replay
+
+spec fn extras(listed: [Lift]) -> Int { listed.count(lift => lift.is_extra()) }
+
+spec fn taken_off(lift: Lift) -> Removal? {
+  match lift {
+    :land(box) => Removal { box, reason: :due }
+    :shift(removal) => removal
+    else => none
+  }
+}
+
+spec fn is_called_for(call: Call, lift: Lift) -> Bool {
+  match lift {
+    :land(box) => call.removals.has(Removal { box, reason: :due })
+    :shift(removal) => removal.reason != :due and call.removals.has(removal)
+    :open(hold) | :shut(hold) => call.opened.has(hold)
+    :restow(box) => call.reloading.restowed.has(box)
+    :move(box) => call.reloading.moved.has(box)
+  }
+}
+
+spec fn is_whole_job(call: Call, listed: [Lift]) -> Bool {
+  opaque
+
+  every lift: Lift { listed.has(lift) == is_called_for(call, lift) }
+}
+
+spec fn stage(lift: Lift) -> Int {
+  match lift {
+    :land(box) => if box.slot.level == :deck { 0 } else { 2 }
+    :shift(removal) => if removal.box.slot.level == :deck { 0 } else { 2 }
+    :open(_) => 1
+    :restow(box) => if box.slot.level == :hold { 3 } else { 5 }
+    :shut(_) => 4
+    :move(_) => 6
+  }
+}
+
+spec fn is_in_stages(listed: [Lift]) -> Bool {
+  opaque
+
+  every later in 0..listed.size {
+    every earlier in 0..later { stage(listed[earlier]) <= stage(listed[later]) }
+  }
+}
+
+spec fn is_lid_off(done: [Lift], hold: Hold) -> Bool {
+  done.has(:open(hold)) and not done.has(:shut(hold))
+}
+
+// A slot in a hold needs its lid to be off, and one on deck needs it to be on.
+spec fn can_reach(call: Call, done: [Lift], slot: Slot) -> Bool {
+  (slot.level == :hold) == any hold in call.opened { hold.serves(slot) and is_lid_off(done, hold) }
+}
+
+// All that arrived on the lid has come off, and nothing has been put on deck since.
+spec fn is_lid_clear(call: Call, done: [Lift], hold: Hold) -> Bool {
+  (every lift in done {
+    if lift is :restow(box) | :move(box) { box.slot.level == :hold }
+  })
+    and every box in call.arriving {
+      if box.slot.level == :deck and hold.serves(box.slot) {
+        any lift in done { taken_off(lift) is some(removal) and removal.box == box }
+      }
+    }
+}
+
+spec fn lids_allow(call: Call, done: [Lift], next: Lift) -> Bool {
+  match next {
+    :land(box) | :restow(box) | :move(box) => can_reach(call, done, box.slot)
+    :shift(removal) => can_reach(call, done, removal.box.slot)
+    :open(hold) => is_lid_clear(call, done, hold)
+    :shut(hold) => is_lid_clear(call, done, hold) and done.has(:open(hold))
+  }
+}
+
+spec fn is_stage(call: Call, listed: [Lift], number: Int) -> Bool {
+  opaque
+
+  every lift: Lift {
+    listed.has(lift) == (is_called_for(call, lift) and stage(lift) == number)
+  }
+}
+
+proof fn deck_then_holds(lifted: [Removal]) {
+  require is_deck_first(lifted)
+  claim lifted.filter(it => it.box.slot.level == :deck)
+      + lifted.filter(it => it.box.slot.level == :hold)
+    == lifted
+
+  if not lifted.is_empty() { deck_then_holds(lifted[..lifted.size - 1]) }
+}
+
+proof fn removals_join(a: [Lift], b: [Lift]) {
+  claim (a + b).filter_map(taken_off) == a.filter_map(taken_off) + b.filter_map(taken_off)
+}
+
+proof fn takes_nothing_off(call: Call, before: [Lift], next: [Lift], number: Int) {
+  require is_stage(call, next, number) and number != 0 and number != 2
+  claim (before + next).filter_map(taken_off) == before.filter_map(taken_off)
+
+  removals_join(before, next)
+  prove every lift in next { taken_off(lift) is none }
+  prove next.filter_map(taken_off).is_empty()
+}
+
+proof fn stages_join(
+  call: Call,
+  a: [Lift],
+  b: [Lift],
+  c: [Lift],
+  d: [Lift],
+  e: [Lift],
+  f: [Lift],
+  g: [Lift],
+) {
+  require is_stage(call, a, 0) and is_stage(call, b, 1) and is_stage(call, c, 2)
+  require is_stage(call, d, 3) and is_stage(call, e, 4) and is_stage(call, f, 5)
+  require is_stage(call, g, 6)
+  claim is_whole_job(call, a + b + c + d + e + f + g)
+  claim is_in_stages(a + b + c + d + e + f + g)
+  claim (a + b + c + d + e + f + g).filter_map(taken_off)
+      == a.filter_map(taken_off) + c.filter_map(taken_off) by {
+    takes_nothing_off(call, a, b, 1)
+    removals_join(a + b, c)
+    takes_nothing_off(call, a + b + c, d, 3)
+    takes_nothing_off(call, a + b + c + d, e, 4)
+    takes_nothing_off(call, a + b + c + d + e, f, 5)
+    takes_nothing_off(call, a + b + c + d + e + f, g, 6)
+  }
+
+  prove is_in_stages(a + b)
+  prove is_in_stages(a + b + c)
+  prove is_in_stages(a + b + c + d)
+  prove is_in_stages(a + b + c + d + e)
+  prove is_in_stages(a + b + c + d + e + f)
+}
+
+proof fn stages_suit_the_lids(call: Call, listed: [Lift], at: Int) {
+  require is_whole_job(call, listed)
+  require is_in_stages(listed) and 0 <= at < listed.size
+  claim lids_allow(call, listed[..at], listed[at])
+
+  spec done = listed[..at]
+  prove is_called_for(call, listed[at])
+  prove every lift in done { stage(lift) <= stage(listed[at]) }
+  prove every lift: Lift {
+    if is_called_for(call, lift) and stage(lift) < stage(listed[at]) { done.has(lift) }
+  }
+
+  prove every hold in call.opened {
+    (stage(listed[at]) <= 1 or done.has(:open(hold)))
+      and (stage(listed[at]) <= 4 or done.has(:shut(hold)))
+  }
+
+  prove every it in call.removals {
+    if it.box.slot.level == :deck and stage(listed[at]) > 0 {
+      done.has(:land(it.box)) or done.has(:shift(it))
+    }
+  }
+}
