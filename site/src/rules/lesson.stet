@@ -5,6 +5,7 @@ import unicode
 import ./ports { Mark, Name, Port }
 import ./stacking { Container }
 import ./stow { Stow }
+import ./voyage { times_ashore }
 
 pub const max_title_length = 48
 pub const max_brief_length = 400
@@ -29,6 +30,13 @@ fn is_route_for(route: [Port], boxes: [Container]) -> Bool {
   not route.is_empty()
     and route.all(port => route.count(other => other.mark == port.mark) == 1)
     and boxes.all(box => route.any(port => port.mark == box.port))
+}
+
+// So a lesson's voyage accounts for all of its cargo.
+pub proof fn all_cargo_goes_ashore(lesson: Lesson) {
+  claim if voyage.sail(lesson.stow, lesson.route) returns calls {
+    every box in lesson.stow.boxes { calls.sum(call => times_ashore(call, box)) == 1 }
+  }
 }
 
 pub fn Lesson.of(title: Title, brief: Brief, home: Name, route: [Port], stow: Stow) -> Lesson? {

@@ -1,7 +1,7 @@
 // Containers, and how they may be stacked.
 import json { Json }
 import ./ports { Mark }
-import ./ship { Bay, Length, Slot }
+import ./ship { Bay, Length, Slot, Span }
 
 pub const min_tonnes = 2
 pub const max_tonnes = 32
@@ -65,4 +65,61 @@ pub fn is_sound(bays: [Bay], boxes: [Container]) -> Bool {
     and boxes.all(box => is_supported(box.slot, boxes))
     and boxes.all(a => boxes.count(b => b.number == a.number) == 1)
     and boxes.all(a => boxes.all(b => a == b or are_compatible(a.slot, b.slot)))
+}
+
+// The code and its claims both use `is_sound`, so the lemmas below say what it means without it.
+// They cut each tier of a stack into a fore half and an aft half.
+spec fn fills(slot: Slot, half: Slot) -> Bool {
+  (slot.bay, slot.row, slot.level, slot.tier) == (half.bay, half.row, half.level, half.tier)
+    and half.span != :whole
+    and (slot.span == :whole or slot.span == half.span)
+}
+
+pub proof fn sound_cargo_is_in_the_ship(bays: [Bay], boxes: [Container], box: Container) {
+  require is_sound(bays, boxes) and boxes.has(box)
+  claim bays.get(box.slot.bay) is some(bay)
+    and box.slot.row < bay.rows
+    and box.slot.tier < (if box.slot.level == :hold { bay.hold_tiers } else { bay.deck_tiers })
+}
+
+pub proof fn sound_cargo_shares_no_place_or_number(
+  bays: [Bay],
+  boxes: [Container],
+  i: Size,
+  j: Size,
+) {
+  require is_sound(bays, boxes) and i < j < boxes.size
+  claim boxes[i].number != boxes[j].number
+  claim every half: Slot {
+    not (fills(boxes[i].slot, half) and fills(boxes[j].slot, half))
+  }
+}
+
+// Nothing floats or overhangs, and a short container never stands on a long one.
+pub proof fn sound_cargo_is_held_up(bays: [Bay], boxes: [Container], upper: Container, half: Slot) {
+  require is_sound(bays, boxes) and boxes.has(upper) and fills(upper.slot, half) and half.tier > 0
+  claim any lower in boxes {
+    fills(lower.slot, Slot { ..half, tier: half.tier - 1 })
+      and (upper.slot.span == :whole or lower.slot.span != :whole)
+  }
+}
+
+// Nor is too much refused: a long container can go on any stack that's level and has room.
+pub proof fn a_level_stack_takes_a_long(bays: [Bay], boxes: [Container], slot: Slot) {
+  require slot.span == :whole and slot.bay < bays.size
+
+  spec bay = bays[slot.bay]
+  spec has_room = slot.row < bay.rows
+    and slot.tier < (if slot.level == :hold { bay.hold_tiers } else { bay.deck_tiers })
+  spec is_on_top = every box in boxes {
+    if (box.slot.bay, box.slot.row, box.slot.level) == (slot.bay, slot.row, slot.level) {
+      box.slot.tier < slot.tier
+    }
+  }
+
+  spec is_level = slot.tier == 0 or every span in [Span.fore, Span.aft] {
+    any box in boxes { fills(box.slot, Slot { ..slot, tier: slot.tier - 1, span }) }
+  }
+
+  claim if has_room and is_on_top and is_level { is_open(slot, bays, boxes) }
 }

@@ -102,7 +102,7 @@ spec fn loses_nothing(call: Call) -> Bool {
   }
 }
 
-spec fn times_ashore(call: Call, box: Container) -> Int {
+pub spec fn times_ashore(call: Call, box: Container) -> Int {
   times_in(call.discharged(), box) + times_in(call.reloading.stranded, box)
 }
 
