@@ -1,6 +1,7 @@
 // Short ways to write ships and cargo in tests.
 import random
-import ./ports { Mark }
+import ./lesson { Lesson }
+import ./ports { Mark, Port }
 import ./ship { Bay, Length, Level, Slot, Span }
 import ./stow { Stow }
 
@@ -35,4 +36,11 @@ pub fn random_stow(seed: u32, attempts: Int) -> Stow {
   }
 
   built
+}
+
+// Its ports are named after their marks, as in "disc town", and come in any order.
+pub fn random_lesson(seed: u32, attempts: Int) -> Lesson {
+  var rng = random.new(seed), route = Mark.all[..4].map(mark => Port { mark, name: "{mark.name} town" })
+  rng.shuffle(edit route)
+  Lesson.of("Week 3", "", "Leith", route, random_stow(seed, attempts)) else panic("a port is missing")
 }

@@ -1,0 +1,135 @@
+import json
+import test_tabs { BoundingBox, BrowserTab, css, open_tab }
+import ../rules/helpers { random_lesson }
+import ../rules/samples
+
+with test_tabs
+
+const pixels_per_mm = 96.0 / 25.4
+
+fn open_card(shown: Lesson) -> BrowserTab {
+  tab = open_tab("/")
+  tab.store(:local, "lesson", json.encode(shown))
+  tab.click("IV. The Model")
+  tab
+}
+
+fn print_card(shown: Lesson, ratio: Int, paper_name: Str) -> BrowserTab {
+  tab = open_card(shown)
+  tab.resize(1360, 900)
+  tab.type("Scale", "1:{ratio}")
+  tab.type("Paper", paper_name)
+  tab.set_printing(true)
+  tab
+}
+
+fn tenths(pixels: F64) -> Int {
+  (pixels / pixels_per_mm * 10.0).round().to_int() else panic("not a number")
+}
+
+// A piece may be turned, so the shorter side comes first.
+fn sides(a: Int, b: Int) -> (Int, Int) { (min(a, b), max(a, b)) }
+
+// A bounding box includes the thickness of its lines, so this measures the panels, which have none.
+fn expect_size(tab: BrowserTab, piece: Str, size: (Int, Int, Int)) {
+  (l, w, h) = size
+  var expected: List<(Int, Int)> = [sides(l, w), sides(l, h), sides(l, h), sides(w, h), sides(w, h)]
+  if piece.starts_with("No.") { expected.push(sides(l, w)) }
+  panels =
+    tab.bounding_boxes(css(".sheets [data-piece='{piece}'] > polygon:has(+ :not([data-face=tab]))"))
+  expect panels.map(it => sides(tenths(it.width), tenths(it.height))) == expected
+}
+
+test "at each scale, every kind of piece is printed at its size, and the bar at 50 mm" {
+  // In tenths of a millimetre, worked by hand. Hold 1 has two rows and three tiers.
+  (ratio, short, long, hold, lid) = each(
+    (100, (605, 243, 259), (1219, 243, 259), (1239, 516, 817), (1249, 526, 60)),
+    (125, (484, 195, 207), (975, 195, 207), (995, 420, 661), (1005, 430, 60)),
+    (150, (403, 162, 172), (812, 162, 172), (832, 354, 556), (842, 364, 60)),
+    (200, (302, 121, 129), (609, 121, 129), (629, 272, 427), (639, 282, 60)),
+  )
+  tab = print_card(samples.buried_box, ratio, "A3")
+  for number in 1..=7 {
+    expect_size(tab, "No. {number}", if number is 4 | 5 { short } else { long })
+  }
+
+  expect_size(tab, "Hold 1", hold)
+  expect_size(tab, "Lid 1", lid)
+  for sheet in tab.texts(css(".sheets svg")) {
+    expect sheet.contains("Scale 1:{ratio} ") and sheet.contains("This bar must measure 50 mm")
+  }
+
+  for bar in tab.bounding_boxes(css(".sheets .ruler")) { expect tenths(bar.width) == 500 }
+}
+
+// The pieces and the bar are at least 10 mm from the edges of paper of this size, and clear of each
+// other and of the heading.
+fn expect_tidy(tab: BrowserTab, width: Int, height: Int) {
+  for index, page in tab.bounding_boxes(css(".sheets svg")) {
+    on_page = ".sheets > :nth-child({index + 1})"
+    heading = tab.bounding_boxes(css("{on_page} svg > :not([data-piece]) text"))
+    drawn = tab.bounding_boxes(css("{on_page} :is([data-piece], .ruler)"))
+    for it in drawn {
+      expect tenths(it.x - page.x) >= 100 and tenths(it.x + it.width - page.x) <= width - 100
+      expect tenths(it.y - page.y) >= 100 and tenths(it.y + it.height - page.y) <= height - 100
+      expect (drawn + heading).filter(other => other.overlaps(it)) == [it]
+    }
+  }
+}
+
+test "at each scale and on each paper, nothing overlaps or crosses a margin" {
+  set_time_limit(5m)
+  (name, width, height) = each(("A4", 2100, 2970), ("US Letter", 2159, 2794), ("A3", 2970, 4200))
+  tab = print_card(samples.clean_stow, each(100, 125, 150, 200), name)
+  expect tab.count(css(".sheets [data-piece]")) == 12 + 3 + 3
+  expect_tidy(tab, width, height)
+}
+
+test "the widest title keeps clear of the bar" {
+  var shown = copy samples.buried_box
+  shown.title = each("W", "船", "g").repeat(each(30, 48))
+  expect_tidy(print_card(shown, 150, "A4"), 2100, 2970)
+}
+
+test "each container bears its own number, port and weight, on every side" {
+  shown = random_lesson(each(1, 2, 3, 4), 12)
+  tab = open_card(shown)
+  expect tab.count(css(".sheets [data-piece^='No.']")) == shown.stow.boxes.size
+  for box in shown.stow.boxes {
+    piece = ".sheets [data-piece='No. {box.number}']"
+    number = if box.number is 6 | 8 | 9 { "{box.number}." } else { "{box.number}" }
+    side: List<Text> = [number, "{box.tonnes} t", "{box.port.name} town"]
+    expect tab.texts(css("{piece} > :not([data-face=tab]) text"))
+      == side + side + side + [number, number, "Base of No. {box.number}"]
+    expect tab.count(css("{piece} [data-mark={box.port.name}]")) == 5
+  }
+}
+
+// A line is written as its two ends, such as "0,60 60,60", whichever way it was drawn.
+fn line(from: Text, to: Text) -> Text { [from, to].sorted().join(" ") }
+
+fn lines_of(tab: BrowserTab, path: Str) -> List<Text> {
+  var found = List<Text>()
+  for stroke in (tab.attribute(css(path), "d") else panic("no path")).split('M') {
+    [x1, y1, x2, y2] = stroke.words().list() else continue
+    found.push(line("{x1},{y1}", "{x2},{y2}"))
+  }
+
+  found.sorted()
+}
+
+test "a piece is folded where two parts meet, and cut along every other side" {
+  tab = open_card(samples.buried_box)
+  piece = ".sheets [data-piece='{each("No. 1", "No. 4", "Hold 1", "Lid 1")}']"
+  var edges = List<Text>()
+  for part in 1..=tab.count(css("{piece} > polygon")) {
+    points =
+      tab.attribute(css("{piece} > polygon:nth-of-type({part})"), "points") else panic("no points")
+    corners = points.words().list()
+    for i, corner in corners { edges.push(line(corner, corners[(i + 1) % corners.size])) }
+  }
+
+  (cuts, folds) = (lines_of(tab, "{piece} .cut"), lines_of(tab, "{piece} .fold"))
+  expect cuts == edges.filter(edge => edges.count(it => it == edge) == 1).sorted()
+  expect (cuts + folds + folds).sorted() == edges.sorted() and folds.size >= 8
+}
