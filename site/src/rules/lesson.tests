@@ -1,4 +1,6 @@
+import ./helpers { at, stow_of }
 import ./samples
+import ./ship { Bay, Slot }
 
 test "a removed port's cargo goes to the next port, or to the one before the last" {
   var changed = copy samples.odd_pair
@@ -32,4 +34,63 @@ test "the edition follows the cargo and the route, but not the title" {
   reversed = changed.edition()
   changed.change_stow(stow => stow.remove(7))
   expect Set.of([samples.buried_box.edition(), reversed, changed.edition()]).size == 3
+}
+
+fn edition_of(route: [Port], bays: [Bay], boxes: [Container]) -> Text {
+  var cargo = stow_of(bays, [])
+  expect cargo.rearrange(bays, boxes)
+  (Lesson.of("", "", "", route, cargo) else panic("a port is missing")).edition()
+}
+
+test "changing any one thing about a bay, a container or a port of call changes the edition" {
+  (oban, wick) = (Port { mark: :disc, name: "Oban" }, Port { mark: :star, name: "Wick" })
+  bay = Bay { rows: 3, hold_tiers: 2, deck_tiers: 2 }
+  box = Container { number: 1, port: :disc, tonnes: 10, slot: at(:hold, 0, 0, :whole) }
+  var codes = List<Text>()
+  codes.push(edition_of([oban, wick], [bay, bay], [box]))
+  codes.push(edition_of([oban, wick], [bay, bay, bay], [box]))
+  for other in [
+    Bay { ..bay, split: 1 },
+    Bay { ..bay, split: 2 },
+    Bay { ..bay, rows: 4 },
+    Bay { ..bay, hold_tiers: 3 },
+    Bay { ..bay, deck_tiers: 3 },
+  ] {
+    codes.push(edition_of([oban, wick], [other, bay], [box]))
+    codes.push(edition_of([oban, wick], [bay, other], [box]))
+  }
+
+  for other in [
+    Container { ..box, number: 2 },
+    Container { ..box, port: :star },
+    Container { ..box, tonnes: 11 },
+    Container { ..box, slot: Slot { ..box.slot, bay: 1 } },
+    Container { ..box, slot: Slot { ..box.slot, row: 1 } },
+    Container { ..box, slot: Slot { ..box.slot, level: :deck } },
+    Container { ..box, slot: Slot { ..box.slot, span: :fore } },
+    Container { ..box, slot: Slot { ..box.slot, span: :aft } },
+  ] {
+    codes.push(edition_of([oban, wick], [bay, bay], [other]))
+  }
+
+  upper = Container { ..box, number: 2, slot: Slot { ..box.slot, tier: 1 } }
+  swapped = [Container { ..box, slot: upper.slot }, Container { ..upper, slot: box.slot }]
+  codes.push(edition_of([oban, wick], [bay, bay], [box, upper]))
+  codes.push(edition_of([oban, wick], [bay, bay], swapped))
+  codes.push(edition_of([oban], [bay, bay], [box]))
+  codes.push(edition_of([wick, oban], [bay, bay], [box]))
+  codes.push(edition_of([oban, Port { ..wick, name: "Ayr" }], [bay, bay], [box]))
+  codes.push(edition_of([oban, Port { ..wick, mark: :cross }], [bay, bay], [box]))
+  expect Set.of(codes).size == codes.size
+}
+
+// If this fails, card that's already been printed no longer matches a new answer sheet.
+test "a saved lesson keeps its edition" {
+  saved = """
+    \{"title":"","brief":"","home":"Leith","route":[\{"mark":"disc","name":"Oban"}],
+    "stow":\{"bays":[\{"rows":2,"hold_tiers":1,"deck_tiers":1,"split":1}],
+    "boxes":[\{"number":1,"port":"disc","tonnes":9,
+    "slot":\{"bay":0,"row":1,"level":"hold","tier":0,"span":"aft"}}]}}
+    """
+  expect json.decode<Lesson>(saved).edition() == "E49FD9"
 }
