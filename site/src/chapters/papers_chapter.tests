@@ -1,9 +1,10 @@
 import json
 import test_tabs { BrowserTab, css, open_tab }
-import ../rules/helpers { at, stow_of }
+import ../rules/helpers { at, random_lesson, stow_of }
 import ../rules/samples
 import ../rules/ship { Bay }
 import ../rules/lesson
+import ../rules/tabletop { Tabletop }
 
 with test_tabs
 
@@ -77,5 +78,102 @@ test "the title and the edition are the same on all three printouts" {
     expect printed.all(
       it => it.contains("Week 3") and it.contains("Edition {samples.buried_box.edition()}")
     )
+  }
+}
+
+// At its first port this needs every rule. Four long containers lose their footing, in an order
+// that isn't that of their numbers, and the deck has room for three.
+fn every_rule() -> lesson.Lesson {
+  cargo = stow_of(
+    [Bay { rows: 2, hold_tiers: 3, deck_tiers: 1 }, Bay { rows: 1, hold_tiers: 3, deck_tiers: 2 }],
+    [
+      (at(:hold, 0, 0, :fore), :disc),
+      (at(:hold, 0, 0, :aft), :triangle),
+      (at(:hold, 0, 1, :whole), :triangle),
+      (at(:hold, 0, 2, :whole), :triangle),
+      (at(:hold, 0, 0, :fore, bay: 1), :disc),
+      (at(:hold, 0, 0, :aft, bay: 1), :triangle),
+      (at(:hold, 0, 1, :whole, bay: 1), :triangle),
+      (at(:hold, 0, 2, :whole, bay: 1), :triangle),
+      (at(:hold, 1, 0, :aft), :disc),
+      (at(:hold, 1, 1, :aft), :triangle),
+      (at(:hold, 1, 2, :aft), :triangle),
+      (at(:deck, 0, 0, :whole, bay: 1), :triangle),
+    ],
+  )
+  var shown = copy samples.buried_box
+  shown.change_stow(it => it = copy cargo)
+  shown
+}
+
+// No proof can read English. So if you reword a rule, work this lesson again by the new words.
+test "the printed rules, followed by hand, give the printed answers" {
+  tab = open_papers(every_rule())
+  expect tab.texts(css(".handout ol > li")) == [
+    "Land every container that bears the port’s mark. Nothing can be lifted from under another.",
+    "To reach a hold, first clear everything from its lid. Move nothing that you needn’t.",
+    "Put the others back in their own stacks, at the same end and in the same order, as low as they’ll go.",
+    "If a long one wouldn’t sit level, keep it till last. Then, lowest number first, put it on "
+      + "the first deck stack that is level and has room, going by bay and then by row. If there "
+      + "is none, it stays ashore.",
+    "Each lift of another port’s container, off or on, is one extra lift. Lids don’t count.",
+  ]
+
+  tab.click("Answer sheet")
+  expect tab.texts(css(".handout section:first-of-type :is(h3, li, p)")) == [
+    "Kirkwall: 13 extra lifts",
+    "Lift No. 12 off: it is on lid 2, which must come off for No. 5.",
+    "Take off lid 1.",
+    "Take off lid 2.",
+    "Lift No. 4 off: it stands over No. 1.",
+    "Lift No. 11 off: it stands over No. 9.",
+    "Lift No. 3 off: it stands over No. 1.",
+    "Lift No. 10 off: it stands over No. 9.",
+    "Land No. 1, from bay 1, row 1, hold tier 1, fore.",
+    "Land No. 9, from bay 1, row 2, hold tier 1, aft.",
+    "Lift No. 8 off: it stands over No. 5.",
+    "Lift No. 7 off: it stands over No. 5.",
+    "Land No. 5, from bay 2, row 1, hold tier 1, fore.",
+    "Put No. 10 back, in bay 1, row 2, hold tier 1, aft.",
+    "Put No. 11 back, in bay 1, row 2, hold tier 2, aft.",
+    "Put lid 2 back.",
+    "Put lid 1 back.",
+    "Put No. 12 back, in bay 2, row 1, deck tier 1.",
+    "Move No. 3 to bay 1, row 1, deck tier 1, as its own stack is no longer level.",
+    "Move No. 4 to bay 1, row 2, deck tier 1, as its own stack is no longer level.",
+    "Move No. 7 to bay 2, row 1, deck tier 2, as its own stack is no longer level.",
+    "No. 8 then has no level place, and is left on the quay.",
+  ]
+}
+
+fn numbers_in(cell: Str) -> List<Int> {
+  cell.split(',').list().filter_map(it => it.trim().to_int())
+}
+
+test "the plan lists all of the cargo, and the answer sheet agrees with a student who unloads it" {
+  shown = random_lesson(each(1, 2, 3, 4, 5, 6), 30)
+  tab = open_papers(shown)
+  expect tab.texts(css(".rotation .port-name")) == shown.route.map(port => "{port.name}")
+  listed = tab.texts(css(".cargo-list tbody tr"))
+  expect listed.size == shown.stow.boxes.size
+  for box in shown.stow.boxes {
+    slot = box.slot
+    (length, end) = if slot.span == :whole { ("long", "") } else { ("short", ", {slot.span.name}") }
+    place = "bay {slot.bay + 1}, row {slot.row + 1}, {slot.level.name} tier {slot.tier + 1}{end}"
+    expect listed[box.number - 1]
+      == "{box.number} {box.port.name} town {length} {box.tonnes} t {place}"
+  }
+
+  tab.click("Answer sheet")
+  var student = Tabletop(shown.stow)
+  for index, port in shown.route {
+    worked = student.work(port.mark)
+    [name, landed, lids, on_top, on_lid, extra] =
+      tab.texts(css(".summary tr:nth-child({index + 1}) td")) else panic("a row has six cells")
+    expect name == port.name and numbers_in(landed) == worked.discharged.sorted()
+    expect (if lids == "none" { 0 } else { lids.words().list().size }) == worked.lids
+    expect (numbers_in(on_top) + numbers_in(on_lid)).sorted() == worked.shifted.sorted()
+    expect extra == "{worked.extra_lifts}"
+    expect tab.count(css(".handout section:nth-of-type({index + 1}) .extra")) == worked.extra_lifts
   }
 }
