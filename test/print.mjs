@@ -1,6 +1,7 @@
 #!/usr/bin/env node
 // Prints the largest possible ship from the built site to PDF, since only a real printout shows how
-// the browser breaks pages. Each sheet of card has to come out as one page of the chosen size.
+// the browser breaks pages. Each sheet of card has to come out as one page of the chosen size,
+// and not be shrunk or shifted on it.
 import assert from "node:assert/strict";
 import { spawn } from "node:child_process";
 import { once } from "node:events";
@@ -8,8 +9,9 @@ import { mkdtempSync, readFile, rmSync } from "node:fs";
 import { createServer } from "node:http";
 import { tmpdir } from "node:os";
 import { join } from "node:path";
+import { inflateSync } from "node:zlib";
 
-const papersInMm = { a4: [210, 297], letter: [216, 279], a3: [297, 420] };
+const papersInMm = { a4: [210, 297], letter: [215.9, 279.4], a3: [297, 420] };
 
 function largestLesson() {
   const marks = ["disc", "triangle", "square", "diamond", "star", "cross"];
@@ -85,10 +87,55 @@ async function openChapter(index) {
 
 const store = (key, value) => poll(`localStorage.${key} = ${JSON.stringify(JSON.stringify(value))}`);
 
-async function printedPagesInMm() {
-  const { data } = await send("Page.printToPDF", { preferCSSPageSize: true });
-  const pages = atob(data).matchAll(/\/MediaBox \[0 0 ([\d.]+) ([\d.]+)\]/g);
+const printToPdf = async () => atob((await send("Page.printToPDF", { preferCSSPageSize: true })).data);
+
+function pagesInMm(pdf) {
+  const pages = pdf.matchAll(/\/MediaBox \[0 0 ([\d.]+) ([\d.]+)\]/g);
   return [...pages].map((page) => page.slice(1).map((points) => Math.round((points * 25.4) / 72)));
+}
+
+// The PDF's drawing commands, for each page.
+function drawingsOf(pdf) {
+  return [...pdf.matchAll(/\/Contents (\d+) 0 R/g)].map(([, id]) => {
+    const start = pdf.indexOf("stream\n", pdf.indexOf(`\n${id} 0 obj`)) + "stream\n".length;
+    const packed = Buffer.from(pdf.slice(start, pdf.indexOf("\nendstream", start)), "latin1");
+    return inflateSync(packed).toString("latin1");
+  });
+}
+
+// The corners of each solid line, in millimetres from the paper's corner. Chromium writes dashes as
+// filled shapes, so dashed lines aren't among these.
+function strokesOf(drawing) {
+  const strokes = [];
+  const saved = [];
+  let place = (...point) => point.map((points) => (points * 25.4) / 72);
+  let corners = [];
+  for (const line of drawing.split("\n")) {
+    const words = line.trim().split(" ");
+    const command = words.pop();
+    const [a, b, c, d, e, f] = words.map(Number);
+    const outer = place;
+    if (command === "q") saved.push(place);
+    if (command === "Q") place = saved.pop();
+    if (command === "cm") place = (x, y) => outer(a * x + c * y + e, b * x + d * y + f);
+    if (command === "m" || command === "l") corners.push(place(a, b));
+    if (command === "S") strokes.push(corners);
+    if (["S", "f", "f*", "n"].includes(command)) corners = [];
+  }
+
+  return strokes;
+}
+
+// Checks a sheet's bar and margins, and returns the outlines that are to be cut.
+function checkedOutlines(drawing, [width, height]) {
+  const [bar, ...others] = strokesOf(drawing);
+  const ticks = bar.map(([x]) => x);
+  assert.equal((Math.max(...ticks) - Math.min(...ticks)).toFixed(1), "50.0");
+  for (const [x, y] of [bar, ...others].flat()) {
+    assert.ok(Math.min(x, y, width - x, height - y) >= 10, `a line is in the margin, at ${x}, ${y}`);
+  }
+
+  return others.filter((corners) => corners.length > 2);
 }
 
 try {
@@ -96,16 +143,21 @@ try {
   ({ sessionId } = await send("Target.attachToTarget", { targetId, flatten: true }));
   await openChapter(0);
   await store("lesson", largestLesson());
-  for (const [paper, size] of Object.entries(papersInMm)) {
+  for (const [paper, exactSize] of Object.entries(papersInMm)) {
+    const size = exactSize.map(Math.round);
     await store("press", { paper });
     await openChapter(3);
     const sheets = await poll(`document.querySelectorAll(".sheets svg").length`);
     assert.equal(await poll(`document.querySelectorAll(".sheets [data-piece]").length`), 192 + 8);
-    assert.deepEqual(await printedPagesInMm(), Array(sheets).fill(size));
+    const card = await printToPdf();
+    assert.deepEqual(pagesInMm(card), Array(sheets).fill(size));
+    const drawings = drawingsOf(card);
+    assert.equal(drawings.length, sheets);
+    assert.equal(drawings.flatMap((drawing) => checkedOutlines(drawing, exactSize)).length, 192 + 8);
 
     await openChapter(4);
     await poll(`document.querySelectorAll(".handout").length`);
-    assert.deepEqual((await printedPagesInMm())[0], size);
+    assert.deepEqual(pagesInMm(await printToPdf())[0], size);
     console.log(`${paper}: ${sheets} sheets`);
   }
 } finally {
