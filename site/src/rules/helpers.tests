@@ -40,7 +40,9 @@ pub fn random_stow(seed: u32, attempts: Int) -> Stow {
 
 // Its ports are named after their marks, as in "disc town", and come in any order.
 pub fn random_lesson(seed: u32, attempts: Int) -> Lesson {
-  var rng = random.new(seed), route = Mark.all[..4].map(mark => Port { mark, name: "{mark.name} town" })
+  var rng = random.new(seed)
+  var route = Mark.all[..4].map(mark => Port { mark, name: "{mark.name} town" })
   rng.shuffle(edit route)
-  Lesson.of("Week 3", "", "Leith", route, random_stow(seed, attempts)) else panic("a port is missing")
+  Lesson.of("Week 3", "", "Leith", route, random_stow(seed, attempts))
+    else panic("a port is missing")
 }

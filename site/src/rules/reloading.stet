@@ -79,8 +79,6 @@ fn restow(
       waiting.has(other) and takes_no_long(bays, aboard, other.slot)
     }
 
-    invariant are_long_and_ashore(aboard, displaced)
-
     match place_in_own_stack(bays, slots, aboard, box) {
       some(slot) => restowed.push(load(bays, edit aboard, box, slot))
       none => displaced.push(box)
@@ -134,11 +132,8 @@ fn move_to_deck(
   var moved = List<Container>(), stranded = List<Container>()
   for tried, box in displaced {
     invariant is_shared_out(displaced[..tried], moved, stranded)
-    invariant every later in tried..displaced.size {
-      (every other in aboard { other.number != displaced[later].number })
-        and every other in moved { other.number < displaced[later].number }
-    }
 
+    // A stack that one long container passed over won't take a later one either.
     invariant fills_deck_in_turn(bays, aboard, moved, stranded)
 
     match place_on_deck(bays, slots, aboard) {

@@ -93,17 +93,11 @@ proof fn deck_then_holds(lifted: [Removal]) {
   if not lifted.is_empty() { deck_then_holds(lifted[..lifted.size - 1]) }
 }
 
-proof fn removals_join(a: [Lift], b: [Lift]) {
-  claim (a + b).filter_map(taken_off) == a.filter_map(taken_off) + b.filter_map(taken_off)
-}
-
 proof fn takes_nothing_off(call: Call, before: [Lift], next: [Lift], number: Int) {
   require is_stage(call, next, number) and number != 0 and number != 2
   claim (before + next).filter_map(taken_off) == before.filter_map(taken_off)
 
-  removals_join(before, next)
   prove every lift in next { taken_off(lift) is none }
-  prove next.filter_map(taken_off).is_empty()
 }
 
 proof fn stages_join(
@@ -123,19 +117,9 @@ proof fn stages_join(
   claim is_in_stages(a + b + c + d + e + f + g)
   claim (a + b + c + d + e + f + g).filter_map(taken_off)
       == a.filter_map(taken_off) + c.filter_map(taken_off) by {
-    takes_nothing_off(call, a, b, 1)
-    removals_join(a + b, c)
     takes_nothing_off(call, a + b + c, d, 3)
-    takes_nothing_off(call, a + b + c + d, e, 4)
     takes_nothing_off(call, a + b + c + d + e, f, 5)
-    takes_nothing_off(call, a + b + c + d + e + f, g, 6)
   }
-
-  prove is_in_stages(a + b)
-  prove is_in_stages(a + b + c)
-  prove is_in_stages(a + b + c + d)
-  prove is_in_stages(a + b + c + d + e)
-  prove is_in_stages(a + b + c + d + e + f)
 }
 
 proof fn stages_suit_the_lids(call: Call, listed: [Lift], at: Int) {
@@ -145,14 +129,8 @@ proof fn stages_suit_the_lids(call: Call, listed: [Lift], at: Int) {
 
   spec done = listed[..at]
   prove is_called_for(call, listed[at])
-  prove every lift in done { stage(lift) <= stage(listed[at]) }
   prove every lift: Lift {
     if is_called_for(call, lift) and stage(lift) < stage(listed[at]) { done.has(lift) }
-  }
-
-  prove every hold in call.opened {
-    (stage(listed[at]) <= 1 or done.has(:open(hold)))
-      and (stage(listed[at]) <= 4 or done.has(:shut(hold)))
   }
 
   prove every it in call.removals {

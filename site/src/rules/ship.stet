@@ -156,12 +156,6 @@ pub fn slots(bays: [Bay]) -> List<Slot> {
 
   var found = List<Slot>()
   for index, bay in bays {
-    invariant every slot: Slot {
-      if slot.is_within(bays) and slot.bay < index { found.has(slot) }
-    }
-
-    invariant is_from_the_bow(found) and every slot in found { slot.bay < index }
-
     for row in 0..bay.rows {
       invariant every slot: Slot {
         if slot.is_within(bays) and is_ahead(slot, index, row) { found.has(slot) }
@@ -185,11 +179,6 @@ fn stack(bay: BayIndex, row: RowIndex, level: Level, tiers: Tiers) -> List<Slot>
 
   var found = List<Slot>()
   for tier in 0..tiers {
-    invariant every slot: Slot {
-      found.has(slot)
-        == (slot.bay == bay and slot.row == row and slot.level == level and slot.tier < tier)
-    }
-
     found.append(Span.all.map(span => Slot { bay, row, level, tier, span }))
   }
 

@@ -171,7 +171,6 @@ pub proof fn each_is_landed_shifted_or_left(
     times_in(landed, box) + times_in(shifted, box) + times_in(left, box) == times_in(aboard, box)
   } by {
     prove times_in(landed, box) + times_in(shifted, box) == times_in(lifted.map(it => it.box), box)
-    prove times_in(lifted.map(it => it.box), box) == times_in(needed, box)
     prove times_in(needed, box) + times_in(left, box) == times_in(aboard, box)
   }
 }
