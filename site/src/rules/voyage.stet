@@ -10,6 +10,8 @@ import ./unloading {
   Removal, are_just_those_needed, is_deck_first, is_top_down, is_true_reason, must_lift,
 }
 
+part voyage_rules
+
 // All that happens at one port.
 pub type Call {
   pub readonly port: Port,
@@ -25,86 +27,6 @@ pub type Call {
   claim every it in @removals { is_reachable(@opened, it.box.slot) }
   claim every box in @reloading.restowed { is_reachable(@opened, box.slot) }
   claim every box in @reloading.moved { box.slot.level == :deck }
-
-spec fn is_reachable(opened: [Hold], slot: Slot) -> Bool {
-  slot.level == :deck or any hold in opened { hold.serves(slot) }
-}
-
-spec fn clears_lids(aboard: [Container], lifted: [Removal], opened: [Hold]) -> Bool {
-  every hold in opened {
-    every box in aboard {
-      if box.slot.level == :deck and hold.serves(box.slot) {
-        any it in lifted { it.box == box }
-      }
-    }
-  }
-}
-
-spec fn unloads_rightly(bays: [Bay], call: Call) -> Bool {
-  opaque
-
-  are_just_those_needed(bays, call.arriving, call.port.mark, call.removals)
-    and is_top_down(bays, call.removals)
-    and every it in call.removals {
-      is_true_reason(bays, call.arriving, call.port.mark, it.box, it.reason)
-    }
-}
-
-// No container is landed at the wrong port, or carried past its own.
-spec fn lands_what_is_due(call: Call) -> Bool {
-  (every box in call.discharged() { box.port == call.port.mark })
-    and (every box in call.reloading.stranded { box.port != call.port.mark })
-    and every box in call.departing { box.port != call.port.mark }
-}
-
-spec fn has_cargo_due(aboard: [Container], port: Mark, hold: Hold) -> Bool {
-  any box in aboard {
-    box.port == port
-      and box.slot.level == :hold
-      and box.slot.bay == hold.bay
-      and 0 <= box.slot.row - hold.first_row < hold.rows
-  }
-}
-
-// Each hold that has cargo for this port is opened once, and no other is.
-spec fn opens_just_what_it_must(bays: [Bay], call: Call) -> Bool {
-  opaque
-
-  every hold: Hold {
-    call.opened.count(it => it == hold)
-      == Int(is_hold_of(bays, hold) and has_cargo_due(call.arriving, call.port.mark, hold))
-  }
-}
-
-// Each container that's in the way costs two extra lifts, or one if it can't be put back.
-spec fn counts_every_extra_lift(bays: [Bay], call: Call) -> Bool {
-  opaque
-
-  (aboard, here) = (call.arriving, call.port.mark)
-  in_the_way = aboard.count(box => box.port != here and must_lift(bays, aboard, here, box))
-  call.extra_lifts() == 2 * in_the_way - call.reloading.stranded.size
-}
-
-spec fn reloads_by_the_rules(bays: [Bay], call: Call) -> Bool {
-  opaque
-
-  (shifted, done) = (call.shifts().map(it => it.box).reversed(), call.reloading)
-  left = call.arriving.filter(box => not must_lift(bays, call.arriving, call.port.mark, box))
-  call.departing == left + done.restowed + done.moved
-    and keeps_to_own_stacks(bays, call.departing, shifted, done)
-    and keeps_order(shifted, done.restowed)
-    and fills_deck_in_turn(bays, call.departing, done.moved, done.stranded)
-}
-
-spec fn loses_nothing(call: Call) -> Bool {
-  every box: Container {
-    times_ashore(call, box) + times_in(call.departing, box) == times_in(call.arriving, box)
-  }
-}
-
-pub spec fn times_ashore(call: Call, box: Container) -> Int {
-  times_in(call.discharged(), box) + times_in(call.reloading.stranded, box)
-}
 
 pub fn sail(stow: Stow, route: [Port]) -> List<Call> {
   claim result.map(call => call.port) == route
@@ -180,67 +102,6 @@ fn work(bays: [Bay], arriving: [Container], port: Port) -> Call {
   proof shifted_ones_form_a_queue(bays, arriving, port.mark, removals, departing, waiting)
   done = reloading.reload(bays, edit departing, waiting)
   Call { port, arriving, removals, opened, reloading: done, departing }
-}
-
-proof fn shifted_ones_form_a_queue(
-  bays: [Bay],
-  aboard: [Container],
-  port: Mark,
-  lifted: [Removal],
-  left: [Container],
-  waiting: [Container],
-) {
-  require is_sound(bays, aboard)
-  require are_just_those_needed(bays, aboard, port, lifted) and is_top_down(bays, lifted)
-  require left == aboard.filter(box => not must_lift(bays, aboard, port, box))
-  require waiting == lifted.filter(it => it.reason != :due).map(it => it.box).reversed()
-  claim is_queue_for(bays, left, waiting)
-
-  spec boxes = lifted.map(it => it.box)
-  prove every box in boxes { aboard.has(box) and must_lift(bays, aboard, port, box) }
-  prove every box in boxes { boxes.count(it => it.number == box.number) <= 1 }
-  prove every later in 0..boxes.size {
-    every earlier in 0..later { boxes[later].number != boxes[earlier].number }
-  }
-
-  prove every later in 0..lifted.size {
-    every earlier in 0..later { goes_before(lifted[later].box, lifted[earlier].box) }
-  }
-
-  spec shifts = lifted.filter(it => it.reason != :due)
-  prove every later in 0..shifts.size {
-    every earlier in 0..later { goes_before(shifts[later].box, shifts[earlier].box) }
-  }
-
-  prove every box in waiting { boxes.has(box) }
-  prove every box in boxes {
-    every other in left { goes_before(other, box) }
-  }
-}
-
-spec fn are_lids_for(bays: [Bay], aboard: [Container], port: Mark, opened: [Hold]) -> Bool {
-  opaque
-
-  every box in aboard {
-    if must_lift(bays, aboard, port, box) {
-      is_reachable(opened, box.slot)
-    } else {
-      box.slot.level == :hold or every hold in opened { not hold.serves(box.slot) }
-    }
-  }
-}
-
-proof fn lids_match_removals(
-  bays: [Bay],
-  aboard: [Container],
-  port: Mark,
-  lifted: [Removal],
-  opened: [Hold],
-) {
-  require are_just_those_needed(bays, aboard, port, lifted)
-    and are_lids_for(bays, aboard, port, opened)
-  claim clears_lids(aboard, lifted, opened)
-  claim every it in lifted { is_reachable(opened, it.box.slot) }
 }
 
 fn holds_to_open(bays: [Bay], aboard: [Container], port: Mark) -> List<Hold> {
