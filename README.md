@@ -30,25 +30,32 @@ All cargo is loaded at the start. Weights are printed and added up, but don't li
 
 ## What's proved
 
-These are about the values that the page draws from. The drawing itself is only tested.
+These are about the values that the page draws from: what `sail`, `lifts`, `pack` and `Piece.net` return. The proofs stop there. They don't cover what a view passes to those functions, what it draws or says, or a call that panics.
 
-- **One scale.** Two short containers are as long as a long one, or up to a millimetre less. A hold is larger than a full load, and its lid is larger than it by at most two millimetres.
-- **Each container prints exactly once,** with its number, port and weight, and no other does. Each printed hold has a lid. That every hold is printed is only tested.
-- **No piece overlaps another or crosses the 10 mm margin.** Each gets a rectangle the size of its net, and the rectangles of its panels and tabs are inside that and apart. Any ship fits any of the papers at 1:150 and 1:200.
-- **The answers match the cargo.** The voyage starts with the lesson's containers, and each port gets what the last one left. At a port, just those come off that are due, over one that's due, or on the lid above one. Each comes off once, for a true reason, and never from under another. None is carried past its port.
-- **Every extra lift is counted and listed:** two for each container that's in the way, less one for each that stays ashore. What sails on is still properly stacked. Where a shifted container goes, and whether it stays ashore, is only tested.
+- **One scale.** A container is a real one at the chosen scale, to a tenth of a millimetre. Two short ones are as long as a long one, or up to a millimetre less. A hold is larger than a full load by at most five millimetres, and its lid is larger than it by at most two. Each piece's net has panels of just those sizes.
+- **Each piece prints exactly once:** every container, with its number, port and weight, and every hold and its lid. No other does.
+- **No piece overlaps another or crosses the 10 mm margin.** Each gets a rectangle the size of its net. The rectangles of its panels and tabs are inside that and apart, and their outlines keep to them. Any ship fits any of the papers at 1:150 and 1:200.
+- **The answers match the cargo.** The voyage starts with the lesson's containers, and each port gets what the last one left. At a port, just those come off that are due, over one that's due, or on the lid above one. Each comes off once, for a true reason, and never from under another. Just those lids come off that have cargo for the port under them.
+- **No container is lost or changed.** Over the voyage, each is landed at its own port or reported ashore at an earlier one, exactly once, with its number, port, weight and length. None is carried past its port.
+- **Shifted containers go back by the rules above.** Each returns to its own stack, at the same end and in the same order, unless it's long and has no level place there. Those take the first level deck stacks that have room, lowest number first, and stay ashore only if there's none. What sails on is still properly stacked.
+- **Every extra lift is counted and listed:** two for each container that's in the way, less one for each that stays ashore. The listed lifts are all of the port's work and nothing else. A lid moves only when it's clear, a hold is worked only while its lid is off, and the deck only while the lid is on.
+- **No code makes a lesson that can't be built or sailed.** Its cargo is bound for ports on the route, and is properly stacked: inside the ship, with no shared place or number, nothing unsupported, and no short container on a long one.
 
-It's checked on every change, and whenever a lesson is read, that the cargo is properly stacked and bound for ports on the route. It's proved that no code makes a lesson that would fail that check.
+## What's checked as it runs
+
+That last rule holds because it's checked on every change, and whenever a lesson is read. One that fails is refused. That an accepted change is the one the instructor asked for is only tested.
 
 ## What's only tested
 
-- Random voyages agree with a separate model of a student with piles of card. That covers where containers go back and how many lids come off. Replaying them shows that lids come off and go on at the right times.
-- Nets, folded in space, make their solids, with a tab for each seam.
-- Page tests read back the plans, tallies and answers, and measure the printed pieces in millimetres.
-- test/print.mjs prints the largest ship, of 192 containers, to PDF on each size of paper.
+- **The card as it's drawn.** In Chromium, each kind of piece and the 50 mm bar are measured at every scale, and margins and overlaps at every scale on every paper. Each container's lettering is read back, and so are the lines to cut and fold.
+- **The printout.** test/print.mjs prints the largest ship, of 192 containers, to PDF at 1:150 on each size of paper. In the PDF it checks the pages, the bar, the margins and the number of outlines.
+- **Folding.** Nets, folded in space, make their solids, with a tab for each seam.
+- **The words.** The loading plan's rules are compared word for word, beside the answers to a lesson that needs them all. Page tests read back the plans, tallies and answers.
+- **The order in which containers are put back,** and what the ship and the quay hold between lifts. Random voyages are replayed lift by lift. They also agree with a separate model of a student with piles of card, and so does the answer sheet.
+- **The edition code** changes with each part of a bay, a container or a port of call, and stays the same for a saved lesson. It leaves out the title, the brief, the home port's name, the scale and the paper. It's a checksum, so about one pair of designs in 17 million shares a code.
 
 ## The code
 
-In site/src, rules/ has the ship and the voyage, and card/ has the sizes, nets and packing. Neither has vars or views. state/ has what the page remembers, figures/ and print/ draw, and chapters/ has the screens.
+In site/src, rules/ has the ship and the voyage, and card/ has the sizes, nets and packing. Neither has vars or views. The files named `*_rules.stet` define what the claims say, and are never run. state/ has what the page remembers, figures/ and print/ draw, and chapters/ has the screens.
 
 The page uses Stet's look, tabs, menus, dialog, toasts, shortcuts, uploads, icons, undo, sortable, zoomable and data_table. It leaves two parts that might have fitted. The printed tables are plain ones, since paper needs every row and blank cells to write in, and has no use for data_table's sort buttons or scrolling. The few hover texts are `title`s, since widgets/tooltips also opens on the keyboard's focus, where it would cover the next containers on the plan.
