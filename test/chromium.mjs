@@ -28,7 +28,7 @@ export async function startChromium(profile) {
   const browser = spawn(
     process.env.CHROME_PATH ?? "chromium",
     ["--headless", "--no-sandbox", "--remote-debugging-pipe", `--user-data-dir=${profile}`],
-    { stdio: ["ignore", "ignore", "ignore", "pipe", "pipe"], timeout: 240_000 },
+    { stdio: ["ignore", "ignore", "ignore", "pipe", "pipe"], timeout: 240_000, detached: true },
   );
   const closed = once(browser, "close");
 
@@ -73,7 +73,13 @@ export async function startChromium(profile) {
     await closed;
   }
 
+  // Ends all of this browser's processes with no chance to save, as a flat battery would.
+  async function kill() {
+    process.kill(-browser.pid, "SIGKILL");
+    await closed;
+  }
+
   const { targetId } = await send("Target.createTarget", { url: "about:blank" });
   ({ sessionId } = await send("Target.attachToTarget", { targetId, flatten: true }));
-  return { send, poll, openChapter, quit };
+  return { send, poll, openChapter, quit, kill };
 }
