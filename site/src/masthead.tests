@@ -1,4 +1,4 @@
-import test_tabs { css, open_tab, role }
+import test_tabs { TabStorageArea, css, open_tab, role }
 
 with test_tabs
 
@@ -50,7 +50,17 @@ test "a file whose cargo couldn't be built is refused" {
 
 test "a lesson that can't be read from storage is reported" {
   tab = open_tab("/")
-  tab.store(:local, "lesson", "[]")
+  tab.store(each(TabStorageArea.unsent, TabStorageArea.local), "lesson", "[]")
   tab.reload()
   expect tab.has_text(role(:alert), "couldn’t be read") and tab.count(css(".aboard")) == 25
+}
+
+test "a lesson that an earlier version of the page kept is carried on" {
+  tab = open_tab("/")
+  tab.store(:local, "lesson", json.encode(samples.odd_pair))
+  tab.reload()
+  expect tab.value("Title") == "The Odd Pair"
+  tab.click("Add a bay")
+  tab.reload()
+  expect tab.value("Title") == "The Odd Pair" and tab.count(css(".bay")) == 3
 }

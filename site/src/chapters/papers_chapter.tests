@@ -10,7 +10,7 @@ with test_tabs
 
 fn open_papers(shown: lesson.Lesson) -> BrowserTab {
   tab = open_tab("/")
-  tab.store(:local, "lesson", json.encode(shown))
+  tab.store(:unsent, "lesson", json.encode(shown))
   tab.click("V. The Papers")
   tab
 }

@@ -9,7 +9,7 @@ const pixels_per_mm = 96.0 / 25.4
 
 fn open_card(shown: Lesson) -> BrowserTab {
   tab = open_tab("/")
-  tab.store(:local, "lesson", json.encode(shown))
+  tab.store(:unsent, "lesson", json.encode(shown))
   tab.click("IV. The Model")
   tab
 }

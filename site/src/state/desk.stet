@@ -11,13 +11,24 @@ var history = undo.History<Lesson>.new(max_steps: 200)
 // The field that made the last change, so that a run of typing is undone as one step.
 var last_field: Text? = none
 
-live saved = storage.slot("lesson", samples.under_the_hatch, on.outside_change: forget_history())
+// Of the browser's areas, only `:unsent` outlasts a crash.
+live saved = storage.slot(
+  "lesson",
+  samples.under_the_hatch,
+  area: :unsent,
+  on.outside_change: forget_history(),
+)
 
-pub live current = @saved.value
+// Earlier versions of the page kept the lesson here, and it stands in until the first change.
+// Copying it over as the page opens could overwrite a lesson that's still coming back from a crash.
+live earlier = storage.slot("lesson", samples.under_the_hatch)
+live has_moved = @saved.found is not none or @saved.is_unreadable
+
+pub live current = if @has_moved { @saved.value } else { @earlier.value }
 pub live bays = @current.stow.bays
 pub live boxes = @current.stow.boxes
 pub live calls = voyage.sail(@current.stow, @current.route)
-pub live is_unreadable = @saved.is_unreadable
+pub live is_unreadable = if @has_moved { @saved.is_unreadable } else { @earlier.is_unreadable }
 pub live can_undo = @history.can_undo()
 pub live can_redo = @history.can_redo()
 
