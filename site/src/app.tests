@@ -23,6 +23,21 @@ test "work goes on when the browser's storage is full" {
   expect tab.count(css(".bay")) == 4
 }
 
+test "the browser asks before the page is left, just while it has work that couldn't be saved" {
+  tab = open_tab("/")
+  tab.set_storage_full(true)
+  tab.click("Add a bay")
+  tab.set_storage_full(false)
+  tab.click("Add a port")
+  tab.reload()
+  expect tab.browser_messages() == [] and tab.count(css(".bay")) == 4
+  tab.set_storage_full(true)
+  tab.click("Add a port")
+  tab.click("Dismiss")
+  tab.reload()
+  expect tab.browser_messages() == ["Leave site?"]
+}
+
 test "the keys act on a selected container only while it can be seen" {
   tab = open_tab("/")
   tab.click("II. The Cargo")
