@@ -1,4 +1,5 @@
 // The lesson that's being worked on. It's saved in the browser, and every change can be undone.
+import router
 import storage
 import extra/undo
 import ../rules/lesson { Lesson }
@@ -31,6 +32,12 @@ pub live calls = voyage.sail(@current.stow, @current.route)
 pub live is_unreadable = if @has_moved { @saved.is_unreadable } else { @earlier.is_unreadable }
 pub live can_undo = @history.can_undo()
 pub live can_redo = @history.can_redo()
+
+task guard_unsaved_work {
+  run while @saved.has_failed
+
+  await router.ask_before_leaving("This browser couldn’t keep the lesson. Leave anyway?")
+}
 
 pub fn change(make_change: fn(edit Lesson), field: Text? = none) {
   var next = copy @current
