@@ -19,6 +19,16 @@ test "a sample replaces another at once, but asks before it replaces new work" {
   expect tab.value("Title") == "Week 3"
 }
 
+// A page isn't told when its download is cancelled or blocked.
+test "pressing Save a copy doesn't let a lesson be replaced unasked" {
+  tab = open_tab("/")
+  tab.type("Title", "Week 3")
+  tab.click("Save a copy")
+  tab.click("Lessons")
+  tab.click("An Empty Ship")
+  expect tab.is_visible("Replace “Week 3”?")
+}
+
 test "a saved copy opens on another computer" {
   home = open_tab("/")
   home.click("Remove bay 1")
