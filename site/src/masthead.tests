@@ -29,6 +29,27 @@ test "pressing Save a copy doesn't let a lesson be replaced unasked" {
   expect tab.is_visible("Replace “Week 3”?")
 }
 
+type Errand = save | reload | edit_and_undo | decline_sample | decline_file
+
+test "whatever else she does, her own lesson stays until she agrees to replace it" {
+  tab = open_tab("/")
+  tab.add_file("other.json", "application/json", json.encode(samples.odd_pair))
+  tab.type("Title", "Week 3")
+  first = Errand.all[each(0..5)]
+  for errand in Errand.all.flat_map(next => [first, next]) {
+    match errand {
+      :save => tab.click("Save a copy")
+      :reload => tab.reload()
+      :edit_and_undo => for button in ["Add a bay", "Undo"] { tab.click(button) }
+      :decline_sample => for button in ["Lessons", "An Empty Ship"] { tab.click(button) }
+      :decline_file => tab.type(css("input[type=file]"), "other.json")
+    }
+
+    if tab.is_visible("Cancel") { tab.click("Cancel") }
+    expect tab.value("Title") == "Week 3"
+  }
+}
+
 test "a saved copy opens on another computer" {
   home = open_tab("/")
   home.click("Remove bay 1")
