@@ -10,15 +10,12 @@ import ./rules/lesson { Lesson }
 import ./rules/samples
 import ./state/desk
 
-// The lesson that was last saved to a file, and so can safely be replaced.
-var on_file: Lesson? = none
-
+// This asks even after Save a copy, since the page can't tell whether that download was cancelled.
 action switch_to(next: Lesson) {
   skip if running
 
-  is_kept = samples.all.has(desk.current) or @on_file == desk.current
-  detail = "It hasn’t been saved to a file. Undo brings it back only until you leave this page."
-  if is_kept
+  detail = "Check that you’ve saved a copy. Undo brings it back only until you leave this page."
+  if samples.all.has(desk.current)
       or await dialog.confirm("Replace “{desk.current.heading()}”?", detail, accept: "Replace") {
     desk.change(it => it = copy next)
   }
@@ -26,7 +23,6 @@ action switch_to(next: Lesson) {
 
 fn save_file() {
   Files.download(File([json.encode(desk.current)], "{desk.current.heading()}.json"))
-  @on_file = desk.current
 }
 
 action open_file(file: File) {
