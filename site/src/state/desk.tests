@@ -10,3 +10,31 @@ test "Undo brings back a brief that was written earlier, and then typed over" {
   tab.click("Undo")
   expect tab.value("A word to the students") == "Mind the hatch."
 }
+
+test "each visit to a field is one step, for Undo and for Redo" {
+  (chapter, field) = each(
+    ("I. The Ship", "Title"),
+    ("I. The Ship", "She is loaded at"),
+    ("I. The Ship", "Name of the disc port"),
+    ("II. The Cargo", "Weight in tonnes"),
+    ("V. The Papers", "A word to the students"),
+  )
+  tab = open_tab("/")
+  tab.click(chapter)
+  if chapter == "II. The Cargo" { tab.click("No. 8, for Rotterdam") }
+  versions: List<Text> = [tab.value(field), "11", "22", "30"]
+  for typed in versions[1..] {
+    tab.type(field, typed)
+    if typed == "11" { tab.press("tab") } else { tab.click("Save a copy") }
+  }
+
+  for version in reverse versions[..3] {
+    tab.click("Undo")
+    expect tab.value(field) == version
+  }
+
+  for version in versions[1..] {
+    tab.click("Redo")
+    expect tab.value(field) == version
+  }
+}
