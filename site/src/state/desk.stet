@@ -52,20 +52,23 @@ pub fn change_stow(make_change: fn(edit Stow), field: Text? = none) {
   change(it => it.change_stow(make_change), field)
 }
 
+// The next change will be undone by itself, even if it's to the same field as the last.
+pub fn end_step() { @last_field = none }
+
 pub fn undo_change() {
   var shown = copy @current
   if @history.undo(edit shown) { @saved.set(shown) }
-  @last_field = none
+  end_step()
 }
 
 pub fn redo_change() {
   var shown = copy @current
   if @history.redo(edit shown) { @saved.set(shown) }
-  @last_field = none
+  end_step()
 }
 
 // Undo would otherwise erase what another tab has done.
 fn forget_history() {
   @history.clear()
-  @last_field = none
+  end_step()
 }
