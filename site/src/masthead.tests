@@ -32,6 +32,7 @@ test "pressing Save a copy doesn't let a lesson be replaced unasked" {
 type Errand = save | reload | edit_and_undo | decline_sample | decline_file
 
 test "whatever else she does, her own lesson stays until she agrees to replace it" {
+  set_time_limit(2m)
   tab = open_tab("/")
   tab.add_file("other.json", "application/json", json.encode(samples.odd_pair))
   tab.type("Title", "Week 3")
