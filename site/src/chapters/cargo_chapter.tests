@@ -75,6 +75,16 @@ test "dragging moves or swaps a container, but never pulls one from under anothe
   expect tab.is_visible("The voyage costs no extra lifts.") and tab.count(css(".aboard")) == 25
 }
 
+test "in a narrow window, a container that's only nudged stays where it is" {
+  tab = open_cargo()
+  tab.resize(800, 1200)
+  tab.point_at("No. 20, for Lisbon", 20.0, 25.0)
+  tab.pointer_down()
+  tab.point_at("No. 20, for Lisbon", 30.0, 25.0)
+  tab.pointer_up()
+  expect tab.attribute("No. 20, for Lisbon", "title") == "27 tonnes, in bay 3, row 1, hold tier 1"
+}
+
 test "Escape calls off a drag" {
   tab = open_cargo()
   tab.resize(1360, 900)
