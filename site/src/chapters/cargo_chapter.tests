@@ -85,6 +85,26 @@ test "in a narrow window, a container that's only nudged stays where it is" {
   expect tab.attribute("No. 20, for Lisbon", "title") == "27 tonnes, in bay 3, row 1, hold tier 1"
 }
 
+test "at any width, the plan keeps still while a container is carried" {
+  set_time_limit(2m)
+  tab = open_cargo()
+  tab.resize(each(390, 800, 1360), 2400)
+  for pressed in ["No. 8, for Rotterdam", "No. 17, for Genoa", "Long, 40 ft"] {
+    for carried in ["No. 16, for Genoa", "No. 20, for Lisbon"] {
+      tab.click(pressed)
+      before = tab.bounding_boxes(css(".tier"))
+      tab.point_at(carried, 10.0, 10.0)
+      tab.pointer_down()
+      tab.point_at(carried, 25.0, 10.0)
+      expect tab.count(css(".carried")) == 1 and tab.bounding_boxes(css(".tier")) == before
+      tab.pointer_up()
+      tab.press("escape")
+    }
+  }
+
+  expect tab.is_disabled("Undo")
+}
+
 test "Escape calls off a drag" {
   tab = open_cargo()
   tab.resize(1360, 900)
