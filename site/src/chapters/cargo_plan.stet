@@ -19,15 +19,26 @@ fn is_under(pointer: dragging.Point, slot: Slot) -> Bool {
 }
 
 pub view CargoPlan() {
+  // A carried container isn't selected until it's dropped. In a narrow window its controls are
+  // above the plan, and would push that from under the pointer.
+  var lifted_number = 0
   live drag = dragging.drag<Int>(
-    on.lift: loading.select(value),
+    on.lift: @lifted_number = value,
     on.follow: {},
     on.drop: drop(),
-    on.cancel: loading.select(none),
+    on.cancel: {},
   )
+  live carried = if @drag.is_lifted { desk.current.stow.find(@lifted_number) } else { none }
+  live in_hand = if @carried is none { loading.selected } else { @carried }
+  live open_slots = if @carried is some(box) {
+    desk.current.stow.moves_for(box)
+  } else {
+    loading.open_slots
+  }
 
   // A container that's dropped on a free place moves there, and one dropped on another swaps.
   fn drop() {
+    loading.select(@lifted_number)
     if loading.selected is none { return }
     pointer = copy @drag.pointer
     if loading.open_slots.first_where(it => is_under(pointer, it)) is some(slot) {
@@ -42,20 +53,23 @@ pub view CargoPlan() {
 
     await Window.wait_for_key("Escape")
     @drag.stop()
-    loading.select(none)
   }
 
   <div class="cargo-plan" on.touchmove={if @drag.is_lifted { event.prevent_default() }}>
     <BayPlans bays={desk.bays}>
       view cell(slot) {
         if desk.boxes.first_where(it => it.slot == slot) is some(box) {
-          <BoxButton box={box} on.pointerdown={@drag.begin(box.number, event.handle)}/>
-        } else if loading.open_slots.has(slot) {
-          <OpenSlot slot={slot}/>
+          <BoxButton
+            box={box}
+            is_selected={@in_hand == box}
+            on.pointerdown={@drag.begin(box.number, event.handle)}
+          />
+        } else if @open_slots.has(slot) {
+          <OpenSlot slot={slot} is_move={@in_hand is not none}/>
         }
       }
     </BayPlans>
-    if @drag.is_lifted and loading.selected is some(box) {
+    if @carried is some(box) {
       <div
         class="tile carried {box.length().name}"
         style.background-color={box.port.tint}
@@ -68,9 +82,7 @@ pub view CargoPlan() {
   </div>
 }
 
-view BoxButton(box: Container, ...button) {
-  live is_selected = loading.selected == box
-
+view BoxButton(box: Container, is_selected: Bool, ...button) {
   <button
     id={id_of(box.slot)}
     class="plain tile span-{box.slot.span.name}"
@@ -78,26 +90,24 @@ view BoxButton(box: Container, ...button) {
     style.background-color={box.port.tint}
     aria-label="No. {box.number}, for {desk.current.port_name(box.port)}"
     title="{box.tonnes} tonnes, in {box.slot.describe()}"
-    aria-pressed={@is_selected}
-    on.click={loading.select(if @is_selected { none } else { box.number })}
+    aria-pressed={is_selected}
+    on.click={loading.select(if is_selected { none } else { box.number })}
     ...
   >
     <TileFace box={box}/>
   </button>
 }
 
-view OpenSlot(slot: Slot) {
-  live is_move = loading.selected is not none
-
+view OpenSlot(slot: Slot, is_move: Bool) {
   <button
     id={id_of(slot)}
     class="plain tile open-slot span-{slot.span.name}"
-    aria-label="{if @is_move { "Move to" } else { "Load" }} {slot.describe()}"
+    aria-label="{if is_move { "Move to" } else { "Load" }} {slot.describe()}"
     on.click={
       loading.fill(slot)
       Window.focus("{id_of(slot)}")
     }
   >
-    if @is_move { "↓" } else { "+" }
+    if is_move { "↓" } else { "+" }
   </button>
 }
