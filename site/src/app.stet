@@ -49,7 +49,11 @@ fn obey(command: Command) {
 }
 
 view Page() {
-  <main class="book light" on.keydown={obey(@listener.press(event, commands()) else return)} on.focusin={desk.end_step()}>
+  <main
+    class="book light"
+    on.keydown={obey(@listener.press(event, commands()) else return)}
+    on.focusin={desk.end_step()}
+  >
     <Masthead/>
     <tabs.Tabs
       id="chapters"
