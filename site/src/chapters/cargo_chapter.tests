@@ -53,6 +53,15 @@ test "a selected container tells its story, and can be moved, swapped and taken 
   expect tab.count(css(".aboard")) == 24 and tab.is_visible("The Next Container")
 }
 
+test "arrowing down the list of containers to swap with doesn't swap with the first" {
+  tab = open_cargo()
+  tab.click("No. 21, for Piraeus")
+  tab.press_in("Swap with", "down")
+  tab.press("down")
+  expect tab.attribute("No. 21, for Piraeus", "title") == "13 tonnes, in bay 3, row 1, hold tier 2"
+  expect tab.value("Swap with") == "4"
+}
+
 test "if the chosen port is removed, containers are loaded for the first one" {
   tab = open_cargo()
   tab.click("Genoa")
