@@ -54,6 +54,31 @@ test "the keys act on a selected container only while it can be seen" {
   expect tab.is_visible("The Next Container")
 }
 
+test "any list can be looked through by its arrow keys, and leaves its chapter as it was" {
+  set_time_limit(2m)
+  tab = open_tab("/")
+  shown = Chapter.all[each(0..5)]
+  tab.click(shown.title)
+  if shown == :cargo { tab.click("No. 21, for Piraeus") }
+  lists: List<Text> = match shown {
+    :ship => ["Lids of bay 1", "Lids of bay 2", "Lids of bay 3"]
+    :cargo => ["Swap with"]
+    :voyage => []
+    :model => ["Paper", "Scale", "Piece"]
+    :papers => ["Paper"]
+  }
+
+  // The manifest has a list of its own, which is never shown.
+  expect tab.count(css("select:not(.manifest *)")) == lists.size
+  for list in lists {
+    (before, chosen) = (tab.texts(css(".spread")), tab.value(list))
+    tab.press_in(list, "down")
+    expect tab.is_focused(list)
+    if tab.value(list) != chosen { tab.press("up") }
+    expect tab.texts(css(".spread")) == before and tab.value(list) == chosen
+  }
+}
+
 test "every chapter fits a phone, with cargo or without" {
   tab = open_tab("/")
   tab.resize(390, 800)
