@@ -31,6 +31,7 @@ figcaption button { margin-left: 0.6rem; font-style: normal; }
 .choices > button { padding-inline: 0.5rem; }
 .choices .port-name { width: 100%; overflow: hidden; text-align: start; text-overflow: ellipsis; }
 .choices [aria-pressed=true] { border-color: var(--ink); background: var(--ink); color: var(--paper); }
+.swap { display: grid; grid-template-columns: minmax(0, 1fr) auto; gap: 0.3rem; }
 .margin ul:not(.route) { margin: 0; padding-left: 1.1rem; font-size: 0.95rem; line-height: 1.3; }
 .margin h3 { margin: 0 0 0.2rem; font-size: 1.05rem; }
 

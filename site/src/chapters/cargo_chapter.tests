@@ -44,6 +44,7 @@ test "a selected container tells its story, and can be moved, swapped and taken 
   expect tab.texts(css(".story li"))
     == ["Shifted at Lisbon: it stands over No. 20.", "Landed at Piraeus."]
   tab.type("Swap with", "No. 20, for Lisbon")
+  tab.click("Swap")
   expect tab.texts(css(".story li")) == ["Landed at Piraeus."] and tab.value("Swap with") == ""
   tab.click("No. 11, for Rotterdam")
   tab.click("Move to bay 3, row 2, deck tier 1")

@@ -32,8 +32,6 @@ pub view NextContainer() {
 
 pub view SelectedContainer(box: Container) {
   live cover = desk.current.stow.topmost_over(box)
-  live partners =
-    desk.boxes.filter(it => it != box and it.length() == box.length()).sorted_by(it => it.number)
 
   <section class="selected">
     <h2>"Container No. {box.number}"</h2>
@@ -45,18 +43,7 @@ pub view SelectedContainer(box: Container) {
       tonnes={box.tonnes}
       on.choose={loading.revise(Container { ..box, tonnes: value }, field: "weight {box.number}")}
     />
-    <select
-      aria-label="Swap with"
-      key={box.slot}
-      on.change={loading.swap_with(value.to_int() else return)}
-    >
-      <option value="">"Swap it with…"</option>
-      for other in @partners {
-        <option value={other.number}>
-          "No. {other.number}, for {desk.current.port_name(other.port)}"
-        </option>
-      }
-    </select>
+    <Swap key={box.slot} box={box}/>
     <p class="hint">
       if @cover is some(upper) {
         "No. {upper.number} stands over it, so it can be swapped but not moved or taken off."
@@ -73,6 +60,28 @@ pub view SelectedContainer(box: Container) {
       <button class="primary" on.click={loading.select(none)}>"Done"</button>
     </div>
   </section>
+}
+
+// An arrow key changes the list's choice at once, so the swap waits for a button.
+view Swap(box: Container) {
+  var wanted: Int? = none
+  live partners =
+    desk.boxes.filter(it => it != box and it.length() == box.length()).sorted_by(it => it.number)
+  live partner = @partners.first_where(it => @wanted == it.number)
+
+  <div class="swap">
+    <select aria-label="Swap with" value={edit @wanted}>
+      <option value="">"Swap it with…"</option>
+      for other in @partners {
+        <option value={other.number}>
+          "No. {other.number}, for {desk.current.port_name(other.port)}"
+        </option>
+      }
+    </select>
+    <button disabled={@partner is none} on.click={loading.swap_with(@partner?.number else return)}>
+      "Swap"
+    </button>
+  </div>
 }
 
 view PortChoice(chosen: Mark, on.choose: Mark) {
