@@ -36,6 +36,13 @@ test "the edition follows the cargo and the route, but not the title" {
   expect Set.of([samples.buried_box.edition(), reversed, changed.edition()]).size == 3
 }
 
+test "a container that's taken off and loaded again leaves the edition as it was" {
+  var changed = copy samples.under_the_hatch
+  changed.change_stow(stow => stow.remove(3))
+  changed.change_stow(stow => stow.place(at(:hold, 0, 1, :whole), :square, 18))
+  expect changed.edition() == "7296EF" and samples.under_the_hatch.edition() == "7296EF"
+}
+
 fn edition_of(route: [Port], bays: [Bay], boxes: [Container]) -> Text {
   var cargo = stow_of(bays, [])
   expect cargo.rearrange(bays, boxes)
