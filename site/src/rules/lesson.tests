@@ -1,4 +1,4 @@
-import ./helpers { at, stow_of }
+import ./helpers { at, random_lesson, stow_of }
 import ./samples
 import ./ship { Bay, Slot }
 
@@ -41,6 +41,22 @@ test "a container that's taken off and loaded again leaves the edition as it was
   changed.change_stow(stow => stow.remove(3))
   changed.change_stow(stow => stow.place(at(:hold, 0, 1, :whole), :square, 18))
   expect changed.edition() == "7296EF" and samples.under_the_hatch.edition() == "7296EF"
+}
+
+test "the edition is the same for the same cargo, whichever stack was loaded last" (seed: u32) {
+  original = random_lesson(seed, 12)
+  for chosen in original.stow.boxes {
+    stack = original.stow.boxes.filter(box => box.slot.shares_stack(chosen.slot))
+    var changed = copy original
+    for box in reverse stack { changed.change_stow(stow => stow.remove(box.number)) }
+    expect changed.stow.boxes.size == original.stow.boxes.size - stack.size
+    for box in stack {
+      changed.change_stow(stow => stow.place(box.slot, box.port, box.tonnes))
+    }
+
+    expect Set.of(changed.stow.boxes) == Set.of(original.stow.boxes)
+    expect changed.edition() == original.edition()
+  }
 }
 
 fn edition_of(route: [Port], bays: [Bay], boxes: [Container]) -> Text {
