@@ -48,11 +48,14 @@ pub fn Stow.moves_for(self, box: Container) -> List<Slot> {
   lifted.open_slots(box.length()).filter(slot => slot != box.slot)
 }
 
-// The new container gets the lowest number that's free.
+// The new container gets the lowest number that's free. It's listed by that number, so that the
+// edition code doesn't depend on the order of loading.
 pub fn Stow.place(edit self, slot: Slot, port: Mark, tonnes: Tonnes) -> ignorable Bool {
   var number = 1
   while @find(number) is not none { number += 1 }
-  @rearrange(@bays, @boxes + [Container { number, port, tonnes, slot }])
+  var boxes = @boxes
+  boxes.insert(number - 1, Container { number, port, tonnes, slot })
+  @rearrange(@bays, boxes)
 }
 
 pub fn Stow.remove(edit self, number: Int) -> ignorable Bool {

@@ -35,7 +35,7 @@ test "containers of different lengths can't be swapped" {
 test "a number that has been freed is used again" {
   var cargo = stow_of([roomy], [(at(:hold, 0, 0, :fore), :disc), (at(:hold, 0, 0, :aft), :disc)])
   expect cargo.remove(1) and cargo.place(at(:deck, 0, 0, :whole), :star, 10)
-  expect cargo.boxes.map(box => box.number) == [2, 1]
+  expect cargo.boxes.map(box => (box.number, box.port)) == [(1, :star), (2, :disc)]
 }
 
 test "any reshaping is accepted, and keeps just the containers that still fit" (bay: Bay) {
