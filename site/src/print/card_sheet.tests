@@ -91,6 +91,12 @@ test "the widest title keeps clear of the bar" {
   expect_tidy(print_card(shown, 150, "A4"), 2100, 2970)
 }
 
+test "a sheet says which paper it was laid out for" {
+  tab = open_card(samples.buried_box)
+  tab.type("Paper", "US Letter")
+  expect tab.has_text(css(".sheets > :nth-child(3)"), "Sheet 3 of 3 · Scale 1:150 · US Letter")
+}
+
 test "each container bears its own number, port and weight, on every side" {
   shown = random_lesson(each(1, 2, 3, 4), 12)
   tab = open_card(shown)
