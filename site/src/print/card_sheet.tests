@@ -97,6 +97,26 @@ test "a sheet says which paper it was laid out for" {
   expect tab.has_text(css(".sheets > :nth-child(3)"), "Sheet 3 of 3 · Scale 1:150 · US Letter")
 }
 
+test "sheets that have the same heading have the same pieces, at any scale and on any paper" {
+  set_time_limit(2m)
+  tab = open_card(samples.buried_box)
+  var printed = Map<List<Text>, List<Text>>()
+  for scale in Scale.all {
+    for size in Paper.all {
+      tab.type("Scale", "1:{scale.ratio}")
+      tab.type("Paper", size.label)
+      for number in 1..=tab.count(css(".sheets svg")) {
+        sheet = ".sheets > :nth-child({number}) svg"
+        heading = tab.texts(css("{sheet} > :not([data-piece])"))
+        drawn = tab.texts(css("{sheet} [data-face=middle]"))
+        expect printed.get_or_insert(heading, drawn) == drawn
+      }
+    }
+  }
+
+  expect printed.size > 12
+}
+
 test "each container bears its own number, port and weight, on every side" {
   shown = random_lesson(each(1, 2, 3, 4), 12)
   tab = open_card(shown)
