@@ -40,7 +40,7 @@ pub view CardSheet(lesson: Lesson, sheet: Sheet, title: Str, scale: Scale, paper
         {lesson.heading()}
       </text>
       <text y="84">
-        "{title} · Scale 1:{scale.ratio} · Edition {lesson.edition()} · Cut solid lines, fold dashed ones back"
+        "{title} · Scale 1:{scale.ratio} · {paper.label} · Edition {lesson.edition()} · Cut solid lines, fold dashed ones back"
       </text>
       <g transform="translate({paper.room().width - 502} 0)">
         <path class="ruler" d="M0 10v30h500v-30M100 20v20M200 20v20M300 20v20M400 20v20"/>
