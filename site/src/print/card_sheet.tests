@@ -62,16 +62,19 @@ test "at each scale, every kind of piece is printed at its size, and the bar at 
   for bar in tab.bounding_boxes(css(".sheets .ruler")) { expect tenths(bar.width) == 500 }
 }
 
-// The pieces and the bar are at least 10 mm from the edges of paper of this size, and clear of each
-// other and of the heading.
+// Everything is at least 10 mm from the edges of paper of this size. The pieces and the bar are
+// clear of each other and of the heading.
 fn expect_tidy(tab: BrowserTab, width: Int, height: Int) {
   for index, page in tab.bounding_boxes(css(".sheets svg")) {
     on_page = ".sheets > :nth-child({index + 1})"
     heading = tab.bounding_boxes(css("{on_page} svg > :not([data-piece]) text"))
     drawn = tab.bounding_boxes(css("{on_page} :is([data-piece], .ruler)"))
-    for it in drawn {
+    for it in drawn + heading {
       expect tenths(it.x - page.x) >= 100 and tenths(it.x + it.width - page.x) <= width - 100
       expect tenths(it.y - page.y) >= 100 and tenths(it.y + it.height - page.y) <= height - 100
+    }
+
+    for it in drawn {
       expect (drawn + heading).filter(other => other.overlaps(it)) == [it]
     }
   }
@@ -87,7 +90,7 @@ test "at each scale and on each paper, nothing overlaps or crosses a margin" {
 
 test "the widest title keeps clear of the bar" {
   var shown = copy samples.buried_box
-  shown.title = each("W", "船", "g").repeat(each(30, 48))
+  shown.title = each("W", "船", "g", "Ẳ").repeat(each(30, 48))
   expect_tidy(print_card(shown, 150, "A4"), 2100, 2970)
 }
 
