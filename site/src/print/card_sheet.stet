@@ -33,18 +33,19 @@ pub view CardSheet(lesson: Lesson, sheet: Sheet, title: Str, scale: Scale, paper
   >
     <g transform="translate({margin} {margin})" font-size="28">
       <text
-        y="36"
+        x="6"
+        y="48"
         font-size={if lesson.heading().char_count() > 30 { 28 } else { 42 }}
         font-weight="bold"
       >
         {lesson.heading()}
       </text>
-      <text y="84">
+      <text x="6" y="92">
         "{title} · Scale 1:{scale.ratio} · {paper.label} · Edition {lesson.edition()} · Cut solid lines, fold dashed ones back"
       </text>
       <g transform="translate({paper.room().width - 502} 0)">
         <path class="ruler" d="M0 10v30h500v-30M100 20v20M200 20v20M300 20v20M400 20v20"/>
-        <text x="250" y="84" text-anchor="middle">"This bar must measure 50 mm"</text>
+        <text x="250" y="92" text-anchor="middle">"This bar must measure 50 mm"</text>
       </g>
     </g>
     for placed in sheet.placements key placed.piece.label() {
