@@ -8,7 +8,7 @@
   .sheets { display: grid; grid-template-columns: repeat(auto-fill, minmax(5.5rem, 1fr)); gap: 0.7rem; }
   .card-sheet { width: 100%; height: auto; }
   .enlarged, .sheets > button { padding: 0; box-shadow: 0 1px 5px #2d241966; }
-  .sheets > [aria-pressed=true] { outline: 2px solid var(--rubric); outline-offset: 2px; }
+  .sheets > [aria-pressed=true] { box-shadow: 0 0 0 2px var(--ink); }
 }
 
 @media screen and (width > 40rem) {
