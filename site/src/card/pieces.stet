@@ -106,22 +106,22 @@ pub proof fn two_short_fit_under_a_long(scale: Scale, lower: Container, upper: C
   claim short.width == long.width and short.height == long.height
 }
 
-// A hold has room for a full load, with at most five millimetres to spare each way.
+// A hold has room for a full load, with one to five millimetres to spare each way.
 pub proof fn a_full_hold_takes_its_cargo(scale: Scale, hold: Hold, long: Container) {
   require long.slot.span == :whole
 
   spec box = Piece.container(long).solid(scale)
   spec tray = Piece.hold(hold).solid(scale)
-  claim 0 < tray.length - box.length <= 50
-  claim 0 < tray.width - hold.rows * box.width <= 50
-  claim 0 < tray.height - hold.tiers * box.height <= 50
+  claim 10 <= tray.length - box.length <= 50
+  claim 10 <= tray.width - hold.rows * box.width <= 50
+  claim 10 <= tray.height - hold.tiers * box.height <= 50
 }
 
-// A lid is larger than its hold by at most two millimetres, and its skirt clears the table.
+// A lid is larger than its hold by one to two millimetres, and its skirt clears the table.
 pub proof fn a_lid_covers_its_hold(scale: Scale, hold: Hold) {
   spec tray = Piece.hold(hold).solid(scale)
   spec lid = Piece.lid(hold).solid(scale)
-  claim tray.length < lid.length <= tray.length + 20 and tray.width < lid.width <= tray.width + 20
+  claim 10 <= lid.length - tray.length <= 20 and 10 <= lid.width - tray.width <= 20
   claim lid.height < tray.height
 }
 
