@@ -35,6 +35,20 @@ spec fn is_tidy(sheet: Sheet, scale: Scale, paper: Paper) -> Bool {
   }
 }
 
+// One way round or the other, the net leaves a millimetre beside the margins, and 13 for a heading.
+spec fn would_fit(piece: Piece, scale: Scale, paper: Paper) -> Bool {
+  Area { width, height, .. } = piece.bounds(scale)
+  (across, down) = (paper.width - 210, paper.height - 340)
+  (width <= across and height <= down) or (height <= across and width <= down)
+}
+
+spec fn is_piece_of(stow: Stow, piece: Piece) -> Bool {
+  match piece {
+    :hold(hold) | :lid(hold) => is_hold_of(stow.bays, hold)
+    :container(box) => stow.boxes.has(box)
+  }
+}
+
 spec fn copies(sheets: [Sheet], piece: Piece) -> Int {
   sheets.sum(sheet => sheet.placements.count(placed => placed.piece == piece))
 }
@@ -63,6 +77,11 @@ pub fn pack(stow: Stow, scale: Scale, paper: Paper) -> List<Sheet> {
     every hold: Hold { copies(result, :lid(hold)) == copies(result, :hold(hold)) }
   }
 
+  // Printing is refused only for a piece of this ship that's really too large.
+  claim if fails TooLarge { piece } {
+    is_piece_of(stow, piece) and not would_fit(piece, scale, paper)
+  }
+
   // Any ship can be printed at the two smaller scales.
   claim if scale.ratio >= 150 { never fails }
 
@@ -89,6 +108,7 @@ fn add(edit sheets: List<Sheet>, piece: Piece, scale: Scale, paper: Paper) {
     }
   }
 
+  claim if fails TooLarge { piece: named } { named == piece and not would_fit(piece, scale, paper) }
   claim if scale.ratio >= 150 { never fails }
 
   for at in 0..sheets.size {
