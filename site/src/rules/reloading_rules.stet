@@ -80,7 +80,9 @@ pub spec fn fills_deck_in_turn(
     is_first_on_deck(bays, departing, box.slot)
       and (every other in stranded { box.number < other.number })
       and every other in moved {
-        if is_ahead(box.slot, other.slot.bay, other.slot.row) { box.number < other.number }
+        if is_ahead(box.slot, other.slot.bay, other.slot.row) or stands_over(other.slot, box.slot) {
+          box.number < other.number
+        }
       }
   }
 }
