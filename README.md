@@ -8,7 +8,7 @@ A page for designing card models of a small container ship, so that stowage stud
 4. **The Model.** Print the holds, lids and containers on card, and see how each one folds.
 5. **The Papers.** Print the students' loading plan and, separately, the answer sheet.
 
-The lesson is kept in the browser. **Lessons** has samples, **Save a copy** writes a file, and Ctrl+Z undoes. Print at 100%, and measure the 50 mm bar on the first sheet. All three printouts bear an edition code, by which answers can be matched to card.
+The lesson is kept in the browser. **Lessons** has samples, **Save a copy** writes a file, and Ctrl+Z undoes, taking each visit to a field as one step. The page asks before it replaces any lesson but a sample, and before it's left with work that the browser couldn't store. Print at 100%, and measure the 50 mm bar on the first sheet. All three printouts bear an edition code, by which answers can be matched to card.
 
     stet run --watch                 # serves it at http://127.0.0.1:8080
     stet prove --thorough
@@ -16,6 +16,12 @@ The lesson is kept in the browser. **Lessons** has samples, **Save a copy** writ
     stet release                     # writes the site to site/dist
 
 It's written in Stet, whose pages are experimental. It has been tried only in Chromium, and printed only to PDF. Nobody has yet built it in real card, so the clearances, of a millimetre or two, are a judgement.
+
+## Questions for the owner
+
+1. **May a container be left ashore while a hold has room for it?** A long one that loses its footing is only offered the deck. If that's full, it never reaches its port, and it costs one extra lift and not two, so the worse stow can score better. It could go in an open hold instead, or the page could refuse to print such a lesson. The first would change the answers to some lessons that are already printed.
+2. **Does the model work in real card?** A lid has a millimetre to spare, which has to take two skirts and two tabs, so card over about 0.25 mm may jam. The finger notches are in a hold's sides, so a container in a full middle row may be hard to grip. Build Hold 3 of Under the Hatch, with its lid and a tier of cargo, before printing for a class.
+3. **Should a saved lesson keep its scale and paper?** They stay with the browser. To reprint one sheet on another computer, set both from that sheet's heading, since the edition code leaves them out.
 
 ## Where the brief was open
 
@@ -32,9 +38,9 @@ All cargo is loaded at the start. Weights are printed and added up, but don't li
 
 These are about the values that the page draws from: what `sail`, `lifts`, `pack` and `Piece.net` return. The proofs stop there. They don't cover what a view passes to those functions, what it draws or says, or a call that panics.
 
-- **One scale.** A container is a real one at the chosen scale, to a tenth of a millimetre. Two short ones are as long as a long one, or up to a millimetre less. A hold is larger than a full load by at most five millimetres, and its lid is larger than it by at most two. Each piece's net has panels of just those sizes.
+- **One scale.** A container is a real one at the chosen scale, to a tenth of a millimetre. Two short ones are as long as a long one, or up to a millimetre less. A hold is larger than a full load by one to five millimetres, and its lid is larger than it by one to two. Each piece's net has panels of just those sizes.
 - **Each piece prints exactly once:** every container, with its number, port and weight, and every hold and its lid. No other does.
-- **No piece overlaps another or crosses the 10 mm margin.** Each gets a rectangle the size of its net. The rectangles of its panels and tabs are inside that and apart, and their outlines keep to them. Any ship fits any of the papers at 1:150 and 1:200.
+- **No piece overlaps another or crosses the 10 mm margin.** Each gets a rectangle the size of its net. The rectangles of its panels and tabs are inside that and apart, and their outlines keep to them. Any ship fits any of the papers at 1:150 and 1:200. At the other scales, printing is refused only for a piece that doesn't fit under the heading either way round, with a millimetre to spare.
 - **The answers match the cargo.** The voyage starts with the lesson's containers, and each port gets what the last one left. At a port, just those come off that are due, over one that's due, or on the lid above one. Each comes off once, for a true reason, and never from under another. Just those lids come off that have cargo for the port under them.
 - **No container is lost or changed.** Over the voyage, each is landed at its own port or reported ashore at an earlier one, exactly once, with its number, port, weight and length. None is carried past its port.
 - **Shifted containers go back by the rules above.** Each returns to its own stack, at the same end and in the same order, unless it's long and has no level place there. Those take the first level deck stacks that have room, lowest number first, and stay ashore only if there's none. What sails on is still properly stacked.
@@ -47,12 +53,14 @@ That last rule holds because it's checked on every change, and whenever a lesson
 
 ## What's only tested
 
-- **The card as it's drawn.** In Chromium, each kind of piece and the 50 mm bar are measured at every scale, and margins and overlaps at every scale on every paper. Each container's lettering is read back, and so are the lines to cut and fold.
+- **The card as it's drawn.** In Chromium, each kind of piece and the 50 mm bar are measured at every scale, and margins and overlaps at every scale on every paper. Sheets with the same heading have the same pieces. Each container's lettering is read back, and so are the lines to cut and fold.
 - **The printout.** test/print.mjs prints the largest ship, of 192 containers, to PDF at 1:150 on each size of paper. In the PDF it checks the pages, the bar, the margins and the number of outlines.
 - **Folding.** Nets, folded in space, make their solids, with a tab for each seam.
 - **The words.** The loading plan's rules are compared word for word, beside the answers to a lesson that needs them all. Page tests read back the plans, tallies and answers.
 - **The order in which containers are put back,** and what the ship and the quay hold between lifts. Random voyages are replayed lift by lift. They also agree with a separate model of a student with piles of card, and so does the answer sheet.
-- **The edition code** changes with each part of a bay, a container or a port of call, and stays the same for a saved lesson. It leaves out the title, the brief, the home port's name, the scale and the paper. It's a checksum, so about one pair of designs in 17 million shares a code.
+- **The edition code** changes with each part of a bay, a container or a port of call, and stays the same for a saved lesson. It doesn't depend on the order of loading, unless the lesson was saved with its cargo out of numerical order. It leaves out the title, the brief, the home port's name, the scale and the paper. It's a checksum, so about one pair of designs in 17 million shares a code.
+- **Keeping her work.** test/crash.mjs kills the browser and finds the last change again. Page tests cover Undo in each kind of field, replacing a lesson, full storage and a second tab.
+- **The keyboard and dragging.** Each list can be looked through by its arrow keys, test/focus.mjs sees that controls show the focus, and the plan keeps still during a drag at three widths.
 
 ## The code
 
