@@ -46,3 +46,20 @@ pub fn random_lesson(seed: u32, attempts: Int) -> Lesson {
   Lesson.of("Week 3", "", "Leith", route, random_stow(seed, attempts))
     else panic("a port is missing")
 }
+
+// Oslo has the disc, and Riga the triangle.
+pub fn oslo_then_riga(bays: [Bay], cargo: [(Slot, Mark)]) -> Lesson {
+  route = [Port { mark: :disc, name: "Oslo" }, Port { mark: :triangle, name: "Riga" }]
+  Lesson.of("Week 3", "", "Leith", route, stow_of(bays, cargo)) else panic("a port is missing")
+}
+
+pub const low_deck = Bay { rows: 2, hold_tiers: 2, deck_tiers: 1 }
+
+// No. 3 loses its footing at the first port, and Nos. 4 and 5 fill the deck of `low_deck`.
+pub const tilting_cargo: List<(Slot, Mark)> = [
+  (at(:hold, 0, 0, :fore), :disc),
+  (at(:hold, 0, 0, :aft), :triangle),
+  (at(:hold, 0, 1, :whole), :triangle),
+  (at(:deck, 0, 0, :whole), :triangle),
+  (at(:deck, 1, 0, :whole), :triangle),
+]

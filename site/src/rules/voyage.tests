@@ -1,4 +1,4 @@
-import ./helpers { at, random_stow, roomy, stow_of }
+import ./helpers { at, low_deck, random_stow, roomy, stow_of, tilting_cargo }
 import ./tabletop { Tabletop }
 
 const route: List<Port> = Mark.all[..4].map(mark => Port { mark, name: "" })
@@ -57,6 +57,53 @@ test "a long container that would tilt goes on deck, or stays ashore if that's f
 }
 
 fn numbers(boxes: [Container]) -> List<Int> { boxes.map(box => box.number).sorted() }
+
+fn moves(call: Call) -> List<(Int, Slot)> {
+  call.reloading.moved.map(box => (box.number, box.slot))
+}
+
+test "with the deck full, a long container that would tilt goes in the open hold" {
+  calls = sail(stow_of([low_deck], tilting_cargo), route[..2])
+  expect moves(calls[0]) == [(3, at(:hold, 1, 0, :whole))]
+  expect calls.map(call => call.extra_lifts()) == [6, 0]
+  expect numbers(calls[1].discharged()) == [2, 3, 4, 5]
+}
+
+test "the deck comes before an open hold" {
+  calls = sail(stow_of([low_deck], tilting_cargo[..4]), route[..2])
+  expect moves(calls[0]) == [(3, at(:deck, 1, 0, :whole))]
+  expect calls.map(call => call.extra_lifts()) == [4, 0]
+}
+
+test "no lid comes off just to make room" {
+  calls = sail(stow_of([Bay { ..low_deck, split: 1 }], tilting_cargo), route[..2])
+  expect calls[0].opened.map(hold => hold.name()) == ["1P"]
+  expect numbers(calls[0].reloading.stranded) == [3]
+  expect calls.map(call => call.extra_lifts()) == [3, 0]
+}
+
+test "the lowest number gets the last place in a hold" {
+  more = [at(:hold, 0, 2, :whole), at(:hold, 1, 0, :whole), at(:hold, 1, 1, :whole)]
+  cargo = tilting_cargo + more.map(slot => (slot, Mark.triangle))
+  calls = sail(stow_of([Bay { ..low_deck, hold_tiers: 3 }], cargo), route[..2])
+  expect moves(calls[0]) == [(3, at(:hold, 1, 2, :whole))]
+  expect numbers(calls[0].reloading.stranded) == [6]
+  expect calls.map(call => call.extra_lifts()) == [7, 0]
+}
+
+test "a long container from the deck can go down into the hold" {
+  cargo: List<(Slot, Mark)> = [
+    (at(:deck, 0, 0, :fore), :disc),
+    (at(:deck, 0, 0, :aft), :triangle),
+    (at(:deck, 0, 1, :whole), :triangle),
+    (at(:hold, 0, 0, :whole), :disc),
+  ]
+  calls = sail(stow_of([Bay { rows: 1, hold_tiers: 1, deck_tiers: 2 }], cargo), route[..2])
+  expect moves(calls[0]) == [(3, at(:hold, 0, 0, :whole))]
+  expect calls.map(call => call.extra_lifts()) == [4, 0]
+  expect calls[1].opened.map(hold => hold.name()) == ["1"]
+  expect numbers(calls[1].discharged()) == [2, 3]
+}
 
 test "the voyage agrees with a student who unloads the model by hand" (seed: u32) {
   cargo = random_stow(seed, 10 + seed % 40)
