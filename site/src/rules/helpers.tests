@@ -19,22 +19,45 @@ pub fn stow_of(bays: [Bay], cargo: [(Slot, Mark)]) -> Stow {
   built
 }
 
-// A ship of any shape, with up to `attempts` containers for the first four marks.
-pub fn random_stow(seed: u32, attempts: Int) -> Stow {
-  var rng = random.new(seed), bays = List<Bay>()
+fn random_bays(edit rng: random.Rng) -> List<Bay> {
+  var bays = List<Bay>()
   for _ in 0..=rng.below(3) {
     rows = 1 + rng.below(4)
     (hold_tiers, deck_tiers) = (1 + rng.below(3), 1 + rng.below(3))
     bays.push(Bay { rows, hold_tiers, deck_tiers, split: rng.below(rows) })
   }
 
-  var built = stow_of(bays, [])
+  bays
+}
+
+// A ship of any shape, with up to `attempts` containers for the first four marks.
+pub fn random_stow(seed: u32, attempts: Int) -> Stow {
+  var rng = random.new(seed)
+  var built = stow_of(random_bays(edit rng), [])
   for _ in 0..attempts {
     open = built.open_slots(if rng.below(3) == 0 { :long } else { :short })
     if open.is_empty() { continue }
     expect built.place(open[rng.below(open.size)], Mark.all[rng.below(4)], 2 + rng.below(31))
   }
 
+  built
+}
+
+// Long containers stand on pairs of short ones, and the deck is nearly full. So at each port
+// several may lose their footing, and compete for the places that are left.
+pub fn crowded_stow(seed: u32) -> Stow {
+  var rng = random.new(seed)
+  var built = stow_of(random_bays(edit rng), [])
+  for slot in ship.slots(built.bays) {
+    if (slot.span == :whole) == (slot.tier > 0) and rng.below(8) > 0 {
+      built.place(slot, Mark.all[rng.below(4)], 10)
+    }
+  }
+
+  var numbers = built.boxes.map(box => box.number), boxes = copy built.boxes
+  rng.shuffle(edit numbers)
+  for index, number in numbers { boxes[index].number = number }
+  expect built.rearrange(built.bays, boxes)
   built
 }
 

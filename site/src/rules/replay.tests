@@ -1,4 +1,4 @@
-import ./helpers { random_stow }
+import ./helpers { crowded_stow, random_stow }
 import ./ports { Mark, Port }
 import ./ship { Slot }
 
@@ -7,7 +7,7 @@ fn expect_reachable(scene: Scene, slot: Slot) {
 }
 
 test "every lift could be made by hand, and together they do the port's work" (seed: u32) {
-  cargo = random_stow(seed, 10 + seed % 20)
+  cargo = each(random_stow(seed, 10 + seed % 20), crowded_stow(seed))
   for call in voyage.sail(cargo, Mark.all[..4].map(mark => Port { mark, name: "" })) {
     var scene = scene_after(call, [])
     for lift in lifts(call) {

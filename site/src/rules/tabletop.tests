@@ -72,9 +72,13 @@ fn Tabletop.put_back(edit self, box: Container) -> Bool {
   false
 }
 
-fn Tabletop.put_on_deck(edit self, box: Container) -> Bool {
+fn Tabletop.put_elsewhere(edit self, box: Container, open_lids: Set<Int>) -> Bool {
   for edit stack in @stacks {
     if stack.level == :deck and stack.put(box) { return true }
+  }
+
+  for edit stack in @stacks {
+    if stack.level == :hold and open_lids.has(stack.lid) and stack.put(box) { return true }
   }
 
   false
@@ -106,7 +110,7 @@ pub fn Tabletop.work(edit self, port: Mark) -> Worked {
   }
 
   for box in tilting.sorted_by(it => it.number) {
-    if @put_on_deck(box) { worked.extra_lifts += 1 }
+    if @put_elsewhere(box, lids) { worked.extra_lifts += 1 }
   }
 
   worked

@@ -4,7 +4,7 @@ import ./reloading {
   Reloading, fills_deck_in_turn, goes_before, is_queue_for, keeps_order, keeps_to_own_stacks,
 }
 import ./ship { Bay, Hold, Slot, is_hold_of }
-import ./stacking { Container, is_sound, times_in }
+import ./stacking { Container, is_open, is_sound, times_in }
 import ./stow { Stow }
 import ./unloading {
   Removal, are_just_those_needed, is_deck_first, is_top_down, is_true_reason, must_lift,
@@ -40,6 +40,7 @@ pub fn sail(stow: Stow, route: [Port]) -> List<Call> {
   claim every call in result { opens_just_what_it_must(stow.bays, call) }
   claim every call in result { counts_every_extra_lift(stow.bays, call) }
   claim every call in result { reloads_by_the_rules(stow.bays, call) }
+  claim every call in result { strands_only_for_want_of_room(stow.bays, call) }
   claim every call in result { loses_nothing(call) }
   claim every call in result { is_sound(stow.bays, call.departing) }
 
@@ -87,6 +88,7 @@ fn work(bays: [Bay], arriving: [Container], port: Port) -> Call {
   claim counts_every_extra_lift(bays, result)
   claim loses_nothing(result)
   claim reloads_by_the_rules(bays, result)
+  claim strands_only_for_want_of_room(bays, result)
 
   removals = unloading.removals(bays, arriving, port.mark)
   waiting = removals.filter(it => it.reason != :due).map(it => it.box).reversed()

@@ -1,4 +1,4 @@
-import ./helpers { at, low_deck, random_stow, roomy, stow_of, tilting_cargo }
+import ./helpers { at, crowded_stow, low_deck, random_stow, roomy, stow_of, tilting_cargo }
 import ./tabletop { Tabletop }
 
 const route: List<Port> = Mark.all[..4].map(mark => Port { mark, name: "" })
@@ -106,7 +106,7 @@ test "a long container from the deck can go down into the hold" {
 }
 
 test "the voyage agrees with a student who unloads the model by hand" (seed: u32) {
-  cargo = random_stow(seed, 10 + seed % 40)
+  cargo = each(random_stow(seed, 10 + seed % 40), crowded_stow(seed))
   var model = Tabletop(cargo)
   for call in sail(cargo, route) {
     worked = model.work(call.port.mark)

@@ -71,6 +71,19 @@ spec fn reloads_by_the_rules(bays: [Bay], call: Call) -> Bool {
     and fills_deck_in_turn(bays, call.departing, done.moved, done.stranded)
 }
 
+// She never sails without a container that could have stood on deck, or in a hold that was open.
+spec fn strands_only_for_want_of_room(bays: [Bay], call: Call) -> Bool {
+  opaque
+
+  every box in call.reloading.stranded {
+    every slot: Slot {
+      if slot.span.length == box.length() and is_open(slot, bays, call.departing) {
+        slot.level == :hold and every hold in call.opened { not hold.serves(slot) }
+      }
+    }
+  }
+}
+
 spec fn loses_nothing(call: Call) -> Bool {
   every box: Container {
     times_ashore(call, box) + times_in(call.departing, box) == times_in(call.arriving, box)
