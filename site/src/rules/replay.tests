@@ -1,3 +1,4 @@
+import crc
 import ./helpers { crowded_stow, random_stow }
 import ./ports { Mark, Port }
 import ./ship { Slot }
@@ -27,4 +28,22 @@ test "every lift could be made by hand, and together they do the port's work" (s
     expect Set.of(scene.waiting) == Set.of(call.reloading.stranded)
     expect scene.landed == call.discharged()
   }
+}
+
+// If this fails, an answer sheet that's already been printed no longer matches a new one.
+test "a voyage that finds room enough on deck keeps its answers, word for word" {
+  var printed = List<Text>()
+  for seed in 0..60 {
+    calls = voyage.sail(crowded_stow(u32(seed)), Mark.all[..4].map(mark => Port { mark, name: "" }))
+    is_deck_enough = calls.all(
+      call => call.reloading.stranded.is_empty()
+        and call.reloading.moved.all(box => box.slot.level == :deck)
+    )
+    if not is_deck_enough { continue }
+    for call in calls {
+      printed.append(lifts(call).map(lift => describe(call, lift)))
+    }
+  }
+
+  expect printed.size == 2425 and crc.crc32(0, printed.join("\n")) == 4016863370
 }
