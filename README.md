@@ -19,9 +19,8 @@ It's written in Stet, whose pages are experimental. It has been tried only in Ch
 
 ## Questions for the owner
 
-1. **May a container be left ashore while a hold has room for it?** A long one that loses its footing is only offered the deck. If that's full, it never reaches its port, and it costs one extra lift and not two, so the worse stow can score better. It could go in an open hold instead, or the page could refuse to print such a lesson. The first would change the answers to some lessons that are already printed.
-2. **Does the model work in real card?** A lid has a millimetre to spare, which has to take two skirts and two tabs, so card over about 0.25 mm may jam. The finger notches are in a hold's sides, so a container in a full middle row may be hard to grip. Build Hold 3 of Under the Hatch, with its lid and a tier of cargo, before printing for a class.
-3. **Should a saved lesson keep its scale and paper?** They stay with the browser. To reprint one sheet on another computer, set both from that sheet's heading, since the edition code leaves them out.
+1. **Does the model work in real card?** A lid has a millimetre to spare, which has to take two skirts and two tabs, so card over about 0.25 mm may jam. The finger notches are in a hold's sides, so a container in a full middle row may be hard to grip. Build Hold 3 of Under the Hatch, with its lid and a tier of cargo, before printing for a class.
+2. **Should a saved lesson keep its scale and paper?** They stay with the browser. To reprint one sheet on another computer, set both from that sheet's heading, since the edition code leaves them out.
 
 ## Where the brief was open
 
@@ -30,7 +29,7 @@ These rules are printed on the loading plan, apart from the first.
 - A long container may stand on two short ones, but a short one never stands on a long one.
 - Each lift of another port's container is one extra lift, so off and back on is two. Lids aren't counted.
 - A shifted container goes back in its own stack, as low as it will go.
-- If a long one would no longer sit level there, it goes on the first level deck stack that has room. If there's none, it stays ashore, and the instructor is warned.
+- If a long one would no longer sit level there, it goes on the first level deck stack that has room, or else in the first such stack of a hold opened at that port, before its lid goes back. Stacks are tried by bay and then by row, and the lowest number goes first. No lid comes off just to make room. If there's no such place, it stays ashore, and the instructor is warned.
 
 All cargo is loaded at the start. Weights are printed and added up, but don't limit the stacking. A piece that's too large for the paper is named, and no card is printed until the scale or the paper changes.
 
@@ -43,7 +42,7 @@ These are about the values that the page draws from: what `sail`, `lifts`, `pack
 - **No piece overlaps another or crosses the 10 mm margin.** Each gets a rectangle the size of its net. The rectangles of its panels and tabs are inside that and apart, and their outlines keep to them. Any ship fits any of the papers at 1:150 and 1:200. At the other scales, printing is refused only for a piece that doesn't fit under the heading either way round, with a millimetre to spare.
 - **The answers match the cargo.** The voyage starts with the lesson's containers, and each port gets what the last one left. At a port, just those come off that are due, over one that's due, or on the lid above one. Each comes off once, for a true reason, and never from under another. Just those lids come off that have cargo for the port under them.
 - **No container is lost or changed.** Over the voyage, each is landed at its own port or reported ashore at an earlier one, exactly once, with its number, port, weight and length. None is carried past its port.
-- **Shifted containers go back by the rules above.** Each returns to its own stack, at the same end and in the same order, unless it's long and has no level place there. Those take the first level deck stacks that have room, lowest number first, and stay ashore only if there's none. What sails on is still properly stacked.
+- **Shifted containers go back by the rules above.** Each returns to its own stack, at the same end and in the same order, unless it's long and has no level place there. Those take the first level stacks that have room, on deck and then in the holds opened at that port, lowest number first. None stays ashore while the deck or one of those holds has a level place for it. What sails on is still properly stacked.
 - **Every extra lift is counted and listed:** two for each container that's in the way, less one for each that stays ashore. The listed lifts are all of the port's work and nothing else. A lid moves only when it's clear, a hold is worked only while its lid is off, and the deck only while the lid is on.
 - **No code makes a lesson that can't be built or sailed.** Its cargo is bound for ports on the route, and is properly stacked: inside the ship, with no shared place or number, nothing unsupported, and no short container on a long one.
 

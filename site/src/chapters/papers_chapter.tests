@@ -1,6 +1,6 @@
 import json
 import test_tabs { BrowserTab, css, open_tab }
-import ../rules/helpers { at, random_lesson, stow_of }
+import ../rules/helpers { at, low_deck, oslo_then_riga, random_lesson, stow_of, tilting_cargo }
 import ../rules/samples
 import ../rules/ship { Bay }
 import ../rules/lesson
@@ -47,6 +47,23 @@ test "the answer sheet follows a long container to its new place" {
     "Lift No. 8 off: it is on lid 1, which must come off for No. 2.",
     "Put No. 8 back, in bay 1, row 1, deck tier 1.",
   ]
+}
+
+test "the answer sheet and the voyage load an open hold before its lid goes back" {
+  tab = open_papers(oslo_then_riga([low_deck], tilting_cargo))
+  reloading: List<Text> = [
+    "Move No. 3 to bay 1, row 2, hold tier 1, as its own stack is no longer level.",
+    "Put lid 1 back.",
+    "Put No. 5 back, in bay 1, row 2, deck tier 1.",
+    "Put No. 4 back, in bay 1, row 1, deck tier 1.",
+  ]
+  tab.click("Answer sheet")
+  expect tab.texts(css(".verdict")) == ["The voyage costs 6 extra lifts."]
+  expect tab.texts(css(".handout section:first-of-type li"))[5..] == reloading
+  tab.click("III. The Voyage")
+  expect tab.texts(css(".lifts li"))[5..] == reloading
+  tab.click(reloading[0])
+  expect tab.is_visible("Lid 1 off") and tab.texts(css(".remaining .tile b")) == ["2", "3"]
 }
 
 test "a container that's left ashore is reported, both in the answers and while loading" {

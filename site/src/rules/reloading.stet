@@ -1,13 +1,14 @@
 // Where shifted containers go once a port's cargo is out. Students are given this same rule, which
 // leaves them no choice, so that their model agrees with the answer sheet at the next port.
-import ./ship { Bay, Slot, is_ahead, is_from_the_bow }
+import ./ship { Bay, Hold, Slot, is_ahead, is_from_the_bow }
 import ./stacking { Container, is_open, is_same, is_sound, times_in }
 import ./unloading { stands_over }
 
 part reloading_rules
 
 // A long container can't go back if only one of the two short ones under it has left. It's moved
-// to the deck, or stranded ashore if there's no room. Those that are loaded have their new slots.
+// to the deck or else to an open hold, or stranded ashore if neither has room. Those that are
+// loaded have their new slots.
 pub data Reloading {
   restowed: List<Container> = [],
   moved: List<Container> = [],
@@ -30,13 +31,13 @@ pub spec fn is_queue_for(bays: [Bay], aboard: [Container], waiting: [Container])
   }
 }
 
-pub fn reload(bays: [Bay], edit aboard: List<Container>, waiting: [Container]) -> Reloading {
+pub fn reload(bays: [Bay], opened: [Hold], edit aboard: List<Container>, waiting: [Container]) -> Reloading {
   proved require is_sound(bays, aboard) and is_queue_for(bays, aboard, waiting)
   claim is_sound(bays, aboard)
   claim aboard == old aboard + result.restowed + result.moved
   claim keeps_to_own_stacks(bays, aboard, waiting, result)
   claim keeps_order(waiting, result.restowed)
-  claim fills_deck_in_turn(bays, aboard, result.moved, result.stranded)
+  claim fills_places_in_turn(bays, opened, aboard, result.moved, result.stranded)
 
   // No container is lost, doubled or changed, and none comes from nowhere.
   claim result.restowed.size + result.moved.size + result.stranded.size == waiting.size
@@ -46,7 +47,7 @@ pub fn reload(bays: [Bay], edit aboard: List<Container>, waiting: [Container]) -
   }
 
   (restowed, displaced) = restow(bays, edit aboard, waiting)
-  (moved, stranded) = move_to_deck(bays, edit aboard, displaced.sorted_by(box => box.number))
+  (moved, stranded) = move_elsewhere(bays, opened, edit aboard, displaced.sorted_by(box => box.number))
   Reloading { restowed, moved, stranded }
 }
 
@@ -108,9 +109,10 @@ spec fn has_rising_numbers(boxes: [Container]) -> Bool {
   }
 }
 
-// Returns the containers that went on deck, and then those that stay ashore.
-fn move_to_deck(
+// Returns the containers that went in other stacks, and then those that stay ashore.
+fn move_elsewhere(
   bays: [Bay],
+  opened: [Hold],
   edit aboard: List<Container>,
   displaced: [Container],
 ) -> (List<Container>, List<Container>) {
@@ -123,7 +125,7 @@ fn move_to_deck(
   }
 
   claim every box in result.1 { displaced.has(box) }
-  claim fills_deck_in_turn(bays, aboard, result.0, result.1)
+  claim fills_places_in_turn(bays, opened, aboard, result.0, result.1)
   claim every stack: Slot {
     if takes_no_long(bays, old aboard, stack) { takes_no_long(bays, aboard, stack) }
   }
@@ -134,9 +136,9 @@ fn move_to_deck(
     invariant is_shared_out(displaced[..tried], moved, stranded)
 
     // A stack that one long container passed over won't take a later one either.
-    invariant fills_deck_in_turn(bays, aboard, moved, stranded)
+    invariant fills_places_in_turn(bays, opened, aboard, moved, stranded)
 
-    match place_on_deck(bays, slots, aboard) {
+    match place_elsewhere(bays, opened, slots, aboard) {
       some(slot) => moved.push(load(bays, edit aboard, box, slot))
       none => stranded.push(box)
     }
@@ -174,7 +176,7 @@ proof fn a_short_one_has_a_place(bays: [Bay], aboard: [Container], box: Containe
     or is_open(Slot { ..box.slot, tier: 2 }, bays, aboard)
 }
 
-fn place_on_deck(bays: [Bay], slots: [Slot], aboard: [Container]) -> Slot? {
+fn place_elsewhere(bays: [Bay], opened: [Hold], slots: [Slot], aboard: [Container]) -> Slot? {
   proved require every slot: Slot {
     if slot.is_within(bays) { slots.has(slot) }
   }
@@ -183,13 +185,15 @@ fn place_on_deck(bays: [Bay], slots: [Slot], aboard: [Container]) -> Slot? {
   claim if result is some(slot) {
     is_open(slot, bays, aboard)
       and slot.span == :whole
-      and is_first_on_deck(bays, aboard, slot)
+      and is_first_place(bays, opened, aboard, slot)
       and not takes_no_long(bays, aboard, slot)
   } else {
-    is_deck_full(bays, aboard)
+    has_no_place(bays, opened, aboard)
   }
 
-  slots.first_where(it => it.level == :deck and it.span == :whole and is_open(it, bays, aboard))
+  free = slots.filter(it => it.span == :whole and is_open(it, bays, aboard))
+  if free.first_where(it => it.level == :deck) is some(on_deck) { return on_deck }
+  free.first_where(it => opened.any(hold => hold.serves(it)))
 }
 
 fn load(bays: [Bay], edit aboard: List<Container>, box: Container, slot: Slot) -> Container {

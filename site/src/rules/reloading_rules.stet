@@ -54,33 +54,43 @@ spec fn stood_over(waiting: [Container], upper: Int, lower: Int) -> Bool {
   }
 }
 
-spec fn is_first_on_deck(bays: [Bay], aboard: [Container], slot: Slot) -> Bool {
-  slot.level == :deck and every other: Slot {
-    if other.level == :deck and is_ahead(other, slot.bay, slot.row) {
+pub spec fn is_reachable(opened: [Hold], slot: Slot) -> Bool {
+  slot.level == :deck or any hold in opened { hold.serves(slot) }
+}
+
+// All of the deck is tried before any hold, and each by bay and then by row.
+spec fn is_tried_before(a: Slot, b: Slot) -> Bool {
+  if a.level == b.level { is_ahead(a, b.bay, b.row) } else { a.level == :deck }
+}
+
+spec fn is_first_place(bays: [Bay], opened: [Hold], aboard: [Container], slot: Slot) -> Bool {
+  is_reachable(opened, slot) and every other: Slot {
+    if is_reachable(opened, other) and is_tried_before(other, slot) {
       takes_no_long(bays, aboard, other)
     }
   }
 }
 
-spec fn is_deck_full(bays: [Bay], aboard: [Container]) -> Bool {
+spec fn has_no_place(bays: [Bay], opened: [Hold], aboard: [Container]) -> Bool {
   every slot: Slot {
-    if slot.level == :deck { takes_no_long(bays, aboard, slot) }
+    if is_reachable(opened, slot) { takes_no_long(bays, aboard, slot) }
   }
 }
 
-// Rule 4. Lowest number first, the rest take the first deck stack that's level and has room, and
-// stay ashore only if there's none.
-pub spec fn fills_deck_in_turn(
+// Rule 4. Lowest number first, the rest take the first stack that's level and has room, on deck or
+// else in a hold that was opened. They stay ashore only if there's none.
+pub spec fn fills_places_in_turn(
   bays: [Bay],
+  opened: [Hold],
   departing: [Container],
   moved: [Container],
   stranded: [Container],
 ) -> Bool {
-  (stranded.is_empty() or is_deck_full(bays, departing)) and every box in moved {
-    is_first_on_deck(bays, departing, box.slot)
+  (stranded.is_empty() or has_no_place(bays, opened, departing)) and every box in moved {
+    is_first_place(bays, opened, departing, box.slot)
       and (every other in stranded { box.number < other.number })
       and every other in moved {
-        if is_ahead(box.slot, other.slot.bay, other.slot.row) or stands_over(other.slot, box.slot) {
+        if is_tried_before(box.slot, other.slot) or stands_over(other.slot, box.slot) {
           box.number < other.number
         }
       }

@@ -43,23 +43,28 @@ pub fn lifts(call: Call) -> List<Lift> {
   opening = call.opened.map(hold => Lift.open(hold))
   below = lifts_off(call.removals, :hold)
   back_below = lifts_back(call.reloading.restowed, :hold)
+  moved_below = lifts_across(call.reloading.moved, :hold)
   shutting = call.opened.reversed().map(hold => Lift.shut(hold))
   back_on_deck = lifts_back(call.reloading.restowed, :deck)
-  moves = call.reloading.moved.map(box => Lift.move(box))
+  moved_on_deck = lifts_across(call.reloading.moved, :deck)
   prove is_stage(call, deck, 0)
   prove is_stage(call, opening, 1)
   prove is_stage(call, below, 2)
   prove is_stage(call, back_below, 3)
-  prove is_stage(call, shutting, 4)
-  prove is_stage(call, back_on_deck, 5)
-  prove is_stage(call, moves, 6)
+  prove is_stage(call, moved_below, 4)
+  prove is_stage(call, shutting, 5)
+  prove is_stage(call, back_on_deck, 6)
+  prove is_stage(call, moved_on_deck, 7)
   prove extras(deck) + extras(below) == call.shifts().size
   prove deck.size + below.size == call.removals.size
   prove back_below.size + back_on_deck.size == call.reloading.restowed.size
-  prove extras(opening) == 0 and extras(shutting) == 0 and extras(moves) == moves.size
+  prove moved_below.size + moved_on_deck.size == call.reloading.moved.size
+  prove extras(opening) == 0 and extras(shutting) == 0
   proof deck_then_holds(call.removals)
-  proof stages_join(call, deck, opening, below, back_below, shutting, back_on_deck, moves)
-  deck + opening + below + back_below + shutting + back_on_deck + moves
+  proof stages_join(
+    call, deck, opening, below, back_below, moved_below, shutting, back_on_deck, moved_on_deck,
+  )
+  deck + opening + below + back_below + moved_below + shutting + back_on_deck + moved_on_deck
 }
 
 fn lifts_off(removals: [Removal], level: Level) -> List<Lift> {
@@ -75,6 +80,12 @@ fn lifts_back(boxes: [Container], level: Level) -> List<Lift> {
   claim extras(result) == result.size
 
   boxes.filter(box => box.slot.level == level).map(box => Lift.restow(box))
+}
+
+fn lifts_across(boxes: [Container], level: Level) -> List<Lift> {
+  claim extras(result) == result.size
+
+  boxes.filter(box => box.slot.level == level).map(box => Lift.move(box))
 }
 
 pub fn describe(call: Call, lift: Lift) -> Text {

@@ -32,9 +32,9 @@ spec fn stage(lift: Lift) -> Int {
     :land(box) => if box.slot.level == :deck { 0 } else { 2 }
     :shift(removal) => if removal.box.slot.level == :deck { 0 } else { 2 }
     :open(_) => 1
-    :restow(box) => if box.slot.level == :hold { 3 } else { 5 }
-    :shut(_) => 4
-    :move(_) => 6
+    :restow(box) => if box.slot.level == :hold { 3 } else { 6 }
+    :move(box) => if box.slot.level == :hold { 4 } else { 7 }
+    :shut(_) => 5
   }
 }
 
@@ -109,16 +109,19 @@ proof fn stages_join(
   e: [Lift],
   f: [Lift],
   g: [Lift],
+  h: [Lift],
 ) {
   require is_stage(call, a, 0) and is_stage(call, b, 1) and is_stage(call, c, 2)
   require is_stage(call, d, 3) and is_stage(call, e, 4) and is_stage(call, f, 5)
-  require is_stage(call, g, 6)
-  claim is_whole_job(call, a + b + c + d + e + f + g)
-  claim is_in_stages(a + b + c + d + e + f + g)
-  claim (a + b + c + d + e + f + g).filter_map(taken_off)
+  require is_stage(call, g, 6) and is_stage(call, h, 7)
+  claim is_whole_job(call, a + b + c + d + e + f + g + h)
+  claim is_in_stages(a + b + c + d + e + f + g + h)
+  claim (a + b + c + d + e + f + g + h).filter_map(taken_off)
       == a.filter_map(taken_off) + c.filter_map(taken_off) by {
     takes_nothing_off(call, a + b + c, d, 3)
+    takes_nothing_off(call, a + b + c + d, e, 4)
     takes_nothing_off(call, a + b + c + d + e, f, 5)
+    takes_nothing_off(call, a + b + c + d + e + f, g, 6)
   }
 }
 

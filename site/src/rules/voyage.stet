@@ -1,7 +1,7 @@
 // Works the ship's cargo at each port in turn.
 import ./ports { Mark, Port }
 import ./reloading {
-  Reloading, fills_deck_in_turn, goes_before, is_queue_for, keeps_order, keeps_to_own_stacks,
+  Reloading, fills_places_in_turn, goes_before, is_queue_for, is_reachable, keeps_order, keeps_to_own_stacks,
 }
 import ./ship { Bay, Hold, Slot, is_hold_of }
 import ./stacking { Container, is_open, is_sound, times_in }
@@ -26,7 +26,7 @@ pub type Call {
   claim clears_lids(@arriving, @removals, @opened)
   claim every it in @removals { is_reachable(@opened, it.box.slot) }
   claim every box in @reloading.restowed { is_reachable(@opened, box.slot) }
-  claim every box in @reloading.moved { box.slot.level == :deck }
+  claim every box in @reloading.moved { is_reachable(@opened, box.slot) }
 
 pub fn sail(stow: Stow, route: [Port]) -> List<Call> {
   claim result.map(call => call.port) == route
@@ -102,7 +102,7 @@ fn work(bays: [Bay], arriving: [Container], port: Port) -> Call {
   var departing = unloading.left_aboard(bays, arriving, port.mark)
   proof unloading.each_is_landed_shifted_or_left(bays, arriving, port.mark, removals)
   proof shifted_ones_form_a_queue(bays, arriving, port.mark, removals, departing, waiting)
-  done = reloading.reload(bays, edit departing, waiting)
+  done = reloading.reload(bays, opened, edit departing, waiting)
   Call { port, arriving, removals, opened, reloading: done, departing }
 }
 

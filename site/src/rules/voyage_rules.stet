@@ -1,10 +1,6 @@
 // What `sail` claims of each call, and then the lemmas that `work` needs to prove it.
 part of voyage
 
-spec fn is_reachable(opened: [Hold], slot: Slot) -> Bool {
-  slot.level == :deck or any hold in opened { hold.serves(slot) }
-}
-
 spec fn clears_lids(aboard: [Container], lifted: [Removal], opened: [Hold]) -> Bool {
   every hold in opened {
     every box in aboard {
@@ -68,7 +64,7 @@ spec fn reloads_by_the_rules(bays: [Bay], call: Call) -> Bool {
   call.departing == left + done.restowed + done.moved
     and keeps_to_own_stacks(bays, call.departing, shifted, done)
     and keeps_order(shifted, done.restowed)
-    and fills_deck_in_turn(bays, call.departing, done.moved, done.stranded)
+    and fills_places_in_turn(bays, call.opened, call.departing, done.moved, done.stranded)
 }
 
 // She never sails without a container that could have stood on deck, or in a hold that was open.
