@@ -43,7 +43,7 @@ These are about the values that the page draws from: what `sail`, `lifts`, `pack
 - **The answers match the cargo.** The voyage starts with the lesson's containers, and each port gets what the last one left. At a port, just those come off that are due, over one that's due, or on the lid above one. Each comes off once, for a true reason, and never from under another. Just those lids come off that have cargo for the port under them.
 - **No container is lost or changed.** Over the voyage, each is landed at its own port or reported ashore at an earlier one, exactly once, with its number, port, weight and length. None is carried past its port.
 - **Shifted containers go back by the rules above.** Each returns to its own stack, at the same end and in the same order, unless it's long and has no level place there. Those take the first level stacks that have room, on deck and then in the holds opened at that port, lowest number first. None stays ashore while the deck or one of those holds has a level place for it. What sails on is still properly stacked.
-- **Every extra lift is counted and listed:** two for each container that's in the way, less one for each that stays ashore. The listed lifts are all of the port's work and nothing else. A lid moves only when it's clear, a hold is worked only while its lid is off, and the deck only while the lid is on.
+- **Every extra lift is counted and listed:** two for each container that's in the way, less one for each that stays ashore. The listed lifts are all of the port's work and nothing else. No lid comes off twice at one port. A lid moves only when it's clear, a hold is worked only while its lid is off, and the deck only while the lid is on.
 - **No code makes a lesson that can't be built or sailed.** Its cargo is bound for ports on the route, and is properly stacked: inside the ship, with no shared place or number, nothing unsupported, and no short container on a long one.
 
 ## What's checked as it runs

@@ -31,7 +31,12 @@ pub spec fn is_queue_for(bays: [Bay], aboard: [Container], waiting: [Container])
   }
 }
 
-pub fn reload(bays: [Bay], opened: [Hold], edit aboard: List<Container>, waiting: [Container]) -> Reloading {
+pub fn reload(
+  bays: [Bay],
+  opened: [Hold],
+  edit aboard: List<Container>,
+  waiting: [Container],
+) -> Reloading {
   proved require is_sound(bays, aboard) and is_queue_for(bays, aboard, waiting)
   claim is_sound(bays, aboard)
   claim aboard == old aboard + result.restowed + result.moved
@@ -47,7 +52,8 @@ pub fn reload(bays: [Bay], opened: [Hold], edit aboard: List<Container>, waiting
   }
 
   (restowed, displaced) = restow(bays, edit aboard, waiting)
-  (moved, stranded) = move_elsewhere(bays, opened, edit aboard, displaced.sorted_by(box => box.number))
+  (moved, stranded) =
+    move_elsewhere(bays, opened, edit aboard, displaced.sorted_by(box => box.number))
   Reloading { restowed, moved, stranded }
 }
 

@@ -33,6 +33,9 @@ pub fn lifts(call: Call) -> List<Lift> {
   claim result.filter_map(taken_off) == call.removals
   claim is_in_stages(result)
 
+  // No lid comes off twice.
+  claim every hold: Hold { times_opened(result, hold) <= 1 }
+
   // Nobody is told to reach through a lid, to move one that's loaded, or to stand a container on
   // one that's ashore.
   claim every at in 0..result.size { lids_allow(call, result[..at], result[at]) } by {
@@ -60,6 +63,10 @@ pub fn lifts(call: Call) -> List<Lift> {
   prove back_below.size + back_on_deck.size == call.reloading.restowed.size
   prove moved_below.size + moved_on_deck.size == call.reloading.moved.size
   prove extras(opening) == 0 and extras(shutting) == 0
+  prove every hold: Hold {
+    times_opened(opening, hold) == call.opened.count(it => it == hold)
+  }
+
   proof deck_then_holds(call.removals)
   proof stages_join(
     call, deck, opening, below, back_below, moved_below, shutting, back_on_deck, moved_on_deck,

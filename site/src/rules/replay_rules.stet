@@ -3,6 +3,10 @@ part of replay
 
 spec fn extras(listed: [Lift]) -> Int { listed.count(lift => lift.is_extra()) }
 
+spec fn times_opened(listed: [Lift], hold: Hold) -> Int {
+  listed.count(lift => lift == :open(hold))
+}
+
 spec fn taken_off(lift: Lift) -> Removal? {
   match lift {
     :land(box) => Removal { box, reason: :due }
@@ -116,6 +120,12 @@ proof fn stages_join(
   require is_stage(call, g, 6) and is_stage(call, h, 7)
   claim is_whole_job(call, a + b + c + d + e + f + g + h)
   claim is_in_stages(a + b + c + d + e + f + g + h)
+  claim every hold: Hold {
+    times_opened(a + b + c + d + e + f + g + h, hold) == times_opened(b, hold)
+  } by {
+    prove not a.has(:open(hold)) and not (c + d + e + f + g + h).has(:open(hold))
+  }
+
   claim (a + b + c + d + e + f + g + h).filter_map(taken_off)
       == a.filter_map(taken_off) + c.filter_map(taken_off) by {
     takes_nothing_off(call, a + b + c, d, 3)

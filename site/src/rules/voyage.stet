@@ -1,7 +1,8 @@
 // Works the ship's cargo at each port in turn.
 import ./ports { Mark, Port }
 import ./reloading {
-  Reloading, fills_places_in_turn, goes_before, is_queue_for, is_reachable, keeps_order, keeps_to_own_stacks,
+  Reloading, fills_places_in_turn, goes_before, is_queue_for, is_reachable, keeps_order,
+  keeps_to_own_stacks,
 }
 import ./ship { Bay, Hold, Slot, is_hold_of }
 import ./stacking { Container, is_open, is_sound, times_in }
@@ -23,6 +24,7 @@ pub type Call {
 }
   // `replay.lifts` relies on these to put the lids' lifts in the right places.
   claim is_deck_first(@removals)
+  claim every hold: Hold { @opened.count(it => it == hold) <= 1 }
   claim clears_lids(@arriving, @removals, @opened)
   claim every it in @removals { is_reachable(@opened, it.box.slot) }
   claim every box in @reloading.restowed { is_reachable(@opened, box.slot) }
