@@ -98,11 +98,16 @@ test "the title and the edition are the same on all three printouts" {
   }
 }
 
-// At its first port this needs every rule. Four long containers lose their footing, in an order
-// that isn't that of their numbers, and the deck has room for three.
+// At its first port this needs every rule. Five long containers lose their footing, in an order
+// that isn't that of their numbers. The deck has room for three, and the open holds for one. Hold
+// 3P is empty, but shut.
 fn every_rule() -> lesson.Lesson {
   cargo = stow_of(
-    [Bay { rows: 2, hold_tiers: 3, deck_tiers: 1 }, Bay { rows: 1, hold_tiers: 3, deck_tiers: 2 }],
+    [
+      Bay { rows: 2, hold_tiers: 3, deck_tiers: 1 },
+      Bay { rows: 1, hold_tiers: 3, deck_tiers: 2 },
+      Bay { rows: 2, hold_tiers: 1, deck_tiers: 2, split: 1 },
+    ],
     [
       (at(:hold, 0, 0, :fore), :disc),
       (at(:hold, 0, 0, :aft), :triangle),
@@ -116,6 +121,11 @@ fn every_rule() -> lesson.Lesson {
       (at(:hold, 1, 1, :aft), :triangle),
       (at(:hold, 1, 2, :aft), :triangle),
       (at(:deck, 0, 0, :whole, bay: 1), :triangle),
+      (at(:deck, 0, 0, :fore, bay: 2), :disc),
+      (at(:deck, 0, 0, :aft, bay: 2), :triangle),
+      (at(:deck, 0, 1, :whole, bay: 2), :triangle),
+      (at(:hold, 1, 0, :whole, bay: 2), :disc),
+      (at(:deck, 1, 0, :fore, bay: 2), :triangle),
     ],
   )
   var shown = copy samples.buried_box
@@ -130,18 +140,25 @@ test "the printed rules, followed by hand, give the printed answers" {
     "Land every container that bears the port’s mark. Nothing can be lifted from under another.",
     "To reach a hold, first clear everything from its lid. Move nothing that you needn’t.",
     "Put the others back in their own stacks, at the same end and in the same order, as low as they’ll go.",
-    "If a long one wouldn’t sit level, keep it till last. Then, lowest number first, put it on "
-      + "the first deck stack that is level and has room, going by bay and then by row. If there "
-      + "is none, it stays ashore.",
+    "If a long one wouldn’t sit level, let the others have their places first. Then, lowest "
+      + "number first, it goes on the first deck stack that is level and has room, going by bay and "
+      + "then by row. Failing that, it goes in the first such stack of a hold opened at this port. "
+      + "No lid comes off just to make room. If there is still no place, it stays ashore.",
+    "Settle where those long ones will go before you put the lids back, and load any that go in "
+      + "a hold while it is open.",
     "Each lift of another port’s container, off or on, is one extra lift. Lids don’t count.",
   ]
 
   tab.click("Answer sheet")
   expect tab.texts(css(".handout section:first-of-type :is(h3, li, p)")) == [
-    "Kirkwall: 13 extra lifts",
+    "Kirkwall: 17 extra lifts",
     "Lift No. 12 off: it is on lid 2, which must come off for No. 5.",
+    "Lift No. 15 off: it stands over No. 13.",
+    "Land No. 13, from bay 3, row 1, deck tier 1, fore.",
+    "Lift No. 17 off: it is on lid 3S, which must come off for No. 16.",
     "Take off lid 1.",
     "Take off lid 2.",
+    "Take off lid 3S.",
     "Lift No. 4 off: it stands over No. 1.",
     "Lift No. 11 off: it stands over No. 9.",
     "Lift No. 3 off: it stands over No. 1.",
@@ -151,15 +168,19 @@ test "the printed rules, followed by hand, give the printed answers" {
     "Lift No. 8 off: it stands over No. 5.",
     "Lift No. 7 off: it stands over No. 5.",
     "Land No. 5, from bay 2, row 1, hold tier 1, fore.",
+    "Land No. 16, from bay 3, row 2, hold tier 1.",
     "Put No. 10 back, in bay 1, row 2, hold tier 1, aft.",
     "Put No. 11 back, in bay 1, row 2, hold tier 2, aft.",
+    "Move No. 8 to bay 3, row 2, hold tier 1, as its own stack is no longer level.",
+    "Put lid 3S back.",
     "Put lid 2 back.",
     "Put lid 1 back.",
+    "Put No. 17 back, in bay 3, row 2, deck tier 1, fore.",
     "Put No. 12 back, in bay 2, row 1, deck tier 1.",
     "Move No. 3 to bay 1, row 1, deck tier 1, as its own stack is no longer level.",
     "Move No. 4 to bay 1, row 2, deck tier 1, as its own stack is no longer level.",
     "Move No. 7 to bay 2, row 1, deck tier 2, as its own stack is no longer level.",
-    "No. 8 then has no level place, and is left on the quay.",
+    "No. 15 then has no level place, and is left on the quay.",
   ]
 }
 

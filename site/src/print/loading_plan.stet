@@ -40,9 +40,14 @@ view Rules() {
         "Put the others back in their own stacks, at the same end and in the same order, as low as they’ll go."
       </li>
       <li>
-        "If a long one wouldn’t sit level, keep it till last. Then, lowest number first, put it on "
-        "the first deck stack that is level and has room, going by bay and then by row. If there is "
-        "none, it stays ashore."
+        "If a long one wouldn’t sit level, let the others have their places first. Then, lowest "
+        "number first, it goes on the first deck stack that is level and has room, going by bay and "
+        "then by row. Failing that, it goes in the first such stack of a hold opened at this port. "
+        "No lid comes off just to make room. If there is still no place, it stays ashore."
+      </li>
+      <li>
+        "Settle where those long ones will go before you put the lids back, and load any that go in "
+        "a hold while it is open."
       </li>
       <li>
         "Each lift of another port’s container, off or on, is one extra lift. Lids don’t count."
