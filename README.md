@@ -29,9 +29,9 @@ These rules are printed on the loading plan, apart from the first.
 - A long container may stand on two short ones, but a short one never stands on a long one.
 - Each lift of another port's container is one extra lift, so off and back on is two. Lids aren't counted.
 - A shifted container goes back in its own stack, as low as it will go.
-- If a long one would no longer sit level there, it goes on the first level deck stack that has room, or else in the first such stack of a hold opened at that port, before its lid goes back. Stacks are tried by bay and then by row, and the lowest number goes first. No lid comes off just to make room. If there's no such place, it stays ashore, and the instructor is warned.
+- If a long one would no longer sit level there, it goes on the first level deck stack that has room, or else in the first such stack of a hold opened at that port, before its lid goes back. Stacks are tried by bay and then by row, and the lowest number goes first. No lid comes off just to make room. If there's no such place, it stays ashore.
 
-All cargo is loaded at the start. Weights are printed and added up, but don't limit the stacking. A piece that's too large for the paper is named, and no card is printed until the scale or the paper changes.
+The sentence that gives the voyage's cost, in The Cargo and on the answer sheet, names every container that stays ashore. All cargo is loaded at the start. Weights are printed and added up, but don't limit the stacking. A piece that's too large for the paper is named, and no card is printed until the scale or the paper changes.
 
 ## What's proved
 

@@ -1,6 +1,7 @@
 // Chapter II, where the ship is loaded and the traps are set.
 import ../figures/marks { PortName }
 import ../figures/ship_picture { ShipPicture }
+import ../figures/voyage_cost { VoyageCost }
 import ../rules/wording
 import ../state/desk
 import ../state/loading
@@ -40,7 +41,7 @@ view Traps() {
 
   <section class="traps">
     <h2>"Traps in This Stow"</h2>
-    <p role="status">"The voyage costs " <b>{wording.extra_lifts(@total)}</b> "."</p>
+    <p role="status"><VoyageCost calls={desk.calls}/></p>
     if @total == 0 {
       <p class="hint">
         "To set a trap, put a container for a later port over one for an earlier port, or on its lid."

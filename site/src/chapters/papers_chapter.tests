@@ -80,9 +80,46 @@ test "a container that's left ashore is reported, both in the answers and while 
   tab = open_papers(stranding)
   for place in ["Answer sheet", "II. The Cargo"] {
     tab.click(place)
-    expect tab.is_visible("The voyage costs 1 extra lift.")
+    expect tab.is_visible("The voyage costs 1 extra lift, and No. 3 never reaches its port.")
     expect tab.is_visible("No. 3 then has no level place, and is left on the quay.")
   }
+}
+
+fn expect_cost(shown: lesson.Lesson, sentence: Str) {
+  tab = open_papers(shown)
+  tab.click("Answer sheet")
+  expect tab.texts(css(".verdict")) == [sentence]
+  tab.click("II. The Cargo")
+  expect tab.texts(css(".traps [role=status]")) == [sentence]
+}
+
+test "the voyage's cost names a container that's left beside a shut hold" {
+  expect_cost(
+    oslo_then_riga([Bay { ..low_deck, split: 1 }], tilting_cargo),
+    "The voyage costs 3 extra lifts, and No. 3 never reaches its port.",
+  )
+}
+
+test "the voyage's cost names those left ashore at every port, by number" {
+  // Nos. 6 and 7 are left at the first port, and No. 3 at the second.
+  cargo = stow_of(
+    [Bay { rows: 1, hold_tiers: 1, deck_tiers: 2 }, Bay { rows: 1, hold_tiers: 1, deck_tiers: 3 }],
+    [
+      (at(:deck, 0, 0, :fore), :triangle),
+      (at(:deck, 0, 0, :aft), :square),
+      (at(:deck, 0, 1, :whole), :square),
+      (at(:deck, 0, 0, :fore, bay: 1), :disc),
+      (at(:deck, 0, 0, :aft, bay: 1), :square),
+      (at(:deck, 0, 1, :whole, bay: 1), :square),
+      (at(:deck, 0, 2, :whole, bay: 1), :triangle),
+    ],
+  )
+  var shown = copy samples.odd_pair
+  shown.change_stow(it => it = copy cargo)
+  expect_cost(
+    shown,
+    "The voyage costs 3 extra lifts, and No. 3, No. 6 and No. 7 never reach their ports.",
+  )
 }
 
 test "the title and the edition are the same on all three printouts" {

@@ -1,5 +1,6 @@
 // What the instructor keeps: a tally for each port, and then every lift.
 import ../figures/marks { PortName }
+import ../figures/voyage_cost { VoyageCost }
 import ../rules/lesson { Lesson }
 import ../rules/replay
 import ../rules/voyage { Call }
@@ -10,9 +11,7 @@ pub view AnswerSheet(lesson: Lesson) {
   live calls = voyage.sail(lesson.stow, lesson.route)
 
   <Handout lesson={lesson} kind="Answer sheet">
-    <p class="verdict">
-      "The voyage costs " <b>{wording.extra_lifts(@calls.sum(call => call.extra_lifts()))}</b> "."
-    </p>
+    <p class="verdict"><VoyageCost calls={@calls}/></p>
     <Summary calls={@calls}/>
     <p class="hint">
       "These answers are for card marked Edition {lesson.edition()}. "

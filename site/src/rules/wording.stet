@@ -37,6 +37,15 @@ pub fn stranded(box: Container) -> Text {
   "No. {box.number} then has no level place, and is left on the quay."
 }
 
+// Names all that the voyage leaves ashore, or gives none if it delivers everything.
+pub fn undelivered(calls: [Call]) -> Text? {
+  ashore = calls.flat_map(call => call.reloading.stranded).sorted_by(box => box.number)
+  var names = ashore.map(box => "No. {box.number}")
+  last = try names.pop()
+  if names.is_empty() { return "{last} never reaches its port" }
+  "{names.join(", ")} and {last} never reach their ports"
+}
+
 pub fn number_list(boxes: [Container]) -> Text {
   if boxes.is_empty() { return "none" }
   boxes.map(box => box.number).sorted().map(number => "{number}").join(", ")
