@@ -1,0 +1,73 @@
+import random
+import test_tabs { BrowserTab, TabStorageArea, css, open_tab }
+
+with test_tabs
+
+const damaged: List<Text> = [
+  "",
+  "null",
+  "\{\"title\":\"Tromsø ⚓\",\r\n\t\"brief",
+  "\u{feff} [] \n",
+]
+
+type Event =
+  | damage
+  | damage_earlier
+  | change
+  | change_while_full
+  | undo
+  | reload
+  | decline
+  | discard
+
+fn press(tab: BrowserTab, notice: Int, label: Str) {
+  tab.click(css(".unread > :nth-child({notice + 1}) button", text: label))
+}
+
+// The text that each notice gives, from the top.
+fn download_all(tab: BrowserTab) -> List<Text> {
+  before = tab.downloads().size
+  for notice in 0..tab.count(css(".unread > *")) { press(tab, notice, "Download its text") }
+
+  // A browser starts only so many downloads a second.
+  test_tabs.wait(2s)
+  tab.downloads()[before..].map(file => Text(file.body.utf8() else panic("it isn't text")))
+}
+
+test "in every tab, just those unread texts are offered that she hasn't discarded" {
+  set_time_limit(2m)
+  var rng = random.new(each(0..12)), kept = Set<Text>()
+  tabs = [open_tab("/"), open_tab("/")]
+  for step in 0..20 {
+    tab = tabs[rng.below(2)]
+    offered = download_all(tab)
+    expect offered.sorted() == damaged.filter(text => kept.has(text)).sorted()
+    event = Event.all[rng.below(Event.all.size)]
+    match event {
+      :damage | :damage_earlier => {
+        area = if event == :damage { TabStorageArea.unsent } else { TabStorageArea.local }
+
+        // No page could stop the test itself from overwriting a text.
+        if tab.stored(area, "lesson") is some(there) and kept.has(there) { continue }
+        text = damaged[rng.below(damaged.size)]
+        tab.store(area, "lesson", text)
+        kept.add(text)
+      }
+      :change | :change_while_full => {
+        tab.set_storage_full(event == :change_while_full)
+        tab.type("Title", "Week {step}")
+        tab.set_storage_full(false)
+      }
+      :undo => if tab.is_enabled("Undo") { tab.click("Undo") }
+      :reload => tab.reload()
+      :decline | :discard => {
+        if offered.is_empty() { continue }
+        (notice, title) = (rng.below(offered.size), tab.value("Title"))
+        press(tab, notice, "Discard it…")
+        tab.click(if event == :discard { "Discard" } else { "Cancel" })
+        if event == :discard { _ = kept.swap_remove(offered[notice]) }
+        expect tab.value("Title") == title
+      }
+    }
+  }
+}
