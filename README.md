@@ -10,6 +10,8 @@ A page for designing card models of a small container ship, so that stowage stud
 
 The lesson is kept in the browser. **Lessons** has samples, **Save a copy** writes a file, and Ctrl+Z undoes, taking each visit to a field as one step. The page asks before it replaces any lesson but a sample, and before it's left with work that the browser couldn't store. Print at 100%, and measure the 50 mm bar on the first sheet. All three printouts bear an edition code, by which answers can be matched to card.
 
+If a stored lesson can't be read, the page shows a sample, and a notice offers the stored text for download, exactly as it was. The notice stays through changes, reloads and downloads, until the instructor discards the text and confirms that. Each such text has a notice of its own.
+
     stet run --watch                 # serves it at http://127.0.0.1:8080
     stet prove --thorough
     stet test --thorough --scripts   # needs Node 22.15 and Chromium
@@ -58,7 +60,7 @@ That last rule holds because it's checked on every change, and whenever a lesson
 - **The words.** The loading plan's rules are compared word for word, beside the answers to a lesson that needs them all. Page tests read back the plans, tallies and answers.
 - **The order in which containers are put back,** and what the ship and the quay hold between lifts. Random voyages are replayed lift by lift. They also agree with a separate model of a student with piles of card, and so does the answer sheet.
 - **The edition code** changes with each part of a bay, a container or a port of call, and stays the same for a saved lesson. It doesn't depend on the order of loading, unless the lesson was saved with its cargo out of numerical order. It leaves out the title, the brief, the home port's name, the scale and the paper. It's a checksum, so about one pair of designs in 17 million shares a code.
-- **Keeping her work.** test/crash.mjs kills the browser and finds the last change again. Page tests cover Undo in each kind of field, replacing a lesson, full storage and a second tab.
+- **Keeping her work.** test/crash.mjs kills the browser and finds the last change again. Page tests cover Undo in each kind of field, replacing a lesson, full storage and a second tab. Unread texts are downloaded and discarded in random sessions of two tabs, and test/unread.mjs discards one with Chromium's storage really full.
 - **The keyboard and dragging.** Each list can be looked through by its arrow keys, test/focus.mjs sees that controls show the focus, and the plan keeps still during a drag at three widths.
 
 ## The code

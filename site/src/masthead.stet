@@ -9,6 +9,7 @@ import widgets/toasts
 import ./rules/lesson { Lesson }
 import ./rules/samples
 import ./state/desk
+import ./state/unread
 
 // This asks even after Save a copy, since the page can't tell whether that download was cancelled.
 action switch_to(next: Lesson) {
@@ -78,10 +79,36 @@ pub view Masthead() {
         <Icon name={icons.redo_2}/>
       </button>
     </div>
-    if desk.is_unreadable {
-      <p class="alert warning" role="alert">
-        "The lesson in this browser couldn’t be read, so here is a sample."
-      </p>
+    if not unread.texts.is_empty() {
+      <div class="unread stack">
+        for text in unread.texts { <UnreadNotice text={text}/> }
+      </div>
     }
   </header>
+}
+
+view UnreadNotice(text: Str) {
+  // This asks even after a download, since that may have been cancelled.
+  action discard() {
+    skip if running
+
+    detail = "Check that you’ve downloaded it. Undo can’t bring it back."
+    if await dialog.confirm("Discard this text?", detail, accept: "Discard", is_destructive: true) {
+      desk.discard_unread(text)
+    }
+  }
+
+  <div class="alert warning" role="alert">
+    <p>
+      "A lesson in this browser couldn’t be read, so a sample took its place. "
+      "Its text is kept until you discard it."
+      <code>{text.first_bytes(200)}</code>
+    </p>
+    <div class="row">
+      <button on.click={Files.download(File([text], "Unreadable lesson.json"))}>
+        "Download its text"
+      </button>
+      <button class="ghost" on.click={discard()}>"Discard it…"</button>
+    </div>
+  </div>
 }

@@ -25,6 +25,11 @@ h1 { font-size: clamp(1.4rem, 4vw, 2.3rem); line-height: 1.1; }
 h1 i { color: var(--rubric); font-variant: normal; letter-spacing: 0; }
 .masthead p { margin: 0; font-style: italic; }
 
+.unread { width: 100%; --gap: 0.5rem; }
+.unread .alert { display: flex; flex-wrap: wrap; gap: 0.5rem 1.5rem; align-items: center; }
+.unread p { flex: 1 1 20rem; min-width: 0; }
+.unread code { display: block; overflow: hidden; padding: 0; background: none; font-style: normal; text-overflow: ellipsis; white-space: nowrap; }
+
 .contents { display: flex; flex-wrap: wrap; gap: 0 clamp(0.2rem, 3vw, 3rem); justify-content: safe center; border-bottom: 1px solid var(--ink); }
 .contents [role=tab] { font-size: clamp(1rem, 2.4vw, 1.2rem); font-variant: small-caps; }
 .contents [role=tab][aria-selected=true] { color: var(--rubric); }

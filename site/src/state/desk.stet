@@ -6,6 +6,7 @@ import ../rules/lesson { Lesson }
 import ../rules/samples
 import ../rules/stow { Stow }
 import ../rules/voyage
+import ./unread
 
 var history = undo.History<Lesson>.new(max_steps: 200)
 
@@ -29,7 +30,6 @@ pub live current = if @has_moved { @saved.value } else { @earlier.value }
 pub live bays = @current.stow.bays
 pub live boxes = @current.stow.boxes
 pub live calls = voyage.sail(@current.stow, @current.route)
-pub live is_unreadable = if @has_moved { @saved.is_unreadable } else { @earlier.is_unreadable }
 pub live can_undo = @history.can_undo()
 pub live can_redo = @history.can_redo()
 
@@ -39,13 +39,19 @@ task guard_unsaved_work {
   await router.ask_before_leaving("This browser couldn’t keep the lesson. Leave anyway?")
 }
 
+// A save may set aside an unreadable text that this tab never heard of.
+fn save(lesson: Lesson) {
+  @saved.set(lesson)
+  unread.search_again()
+}
+
 pub fn change(make_change: fn(edit Lesson), field: Text? = none) {
   var next = copy @current
   make_change(edit next)
   if next == @current { return }
   if field is none or field != @last_field { @history.record(@current) }
   @last_field = field
-  @saved.set(next)
+  save(next)
 }
 
 pub fn change_stow(make_change: fn(edit Stow), field: Text? = none) {
@@ -57,14 +63,22 @@ pub fn end_step() { @last_field = none }
 
 pub fn undo_change() {
   var shown = copy @current
-  if @history.undo(edit shown) { @saved.set(shown) }
+  if @history.undo(edit shown) { save(shown) }
   end_step()
 }
 
 pub fn redo_change() {
   var shown = copy @current
-  if @history.redo(edit shown) { @saved.set(shown) }
+  if @history.redo(edit shown) { save(shown) }
   end_step()
+}
+
+// If the text was still in the lesson's place, what's on the desk takes that place. Left empty, it
+// would give way to an earlier version's lesson.
+pub fn discard_unread(text: Str) {
+  (shown, was_in_place) = (copy @current, @saved.is_unreadable)
+  unread.discard(text)
+  if was_in_place { save(shown) }
 }
 
 // Undo would otherwise erase what another tab has done.

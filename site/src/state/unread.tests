@@ -1,5 +1,6 @@
 import random
-import test_tabs { BrowserTab, TabStorageArea, css, open_tab }
+import test_tabs { BrowserTab, TabStorageArea, css, open_tab, wait }
+import ../rules/samples
 
 with test_tabs
 
@@ -30,7 +31,7 @@ fn download_all(tab: BrowserTab) -> List<Text> {
   for notice in 0..tab.count(css(".unread > *")) { press(tab, notice, "Download its text") }
 
   // A browser starts only so many downloads a second.
-  test_tabs.wait(2s)
+  wait(2s)
   tab.downloads()[before..].map(file => Text(file.body.utf8() else panic("it isn't text")))
 }
 
@@ -70,4 +71,25 @@ test "in every tab, just those unread texts are offered that she hasn't discarde
       }
     }
   }
+}
+
+test "discarding a text leaves the lesson on the desk, whether or not that could be saved" {
+  tab = open_tab("/")
+  tab.store(:local, "lesson", json.encode(samples.odd_pair))
+  tab.store(:unsent, "lesson", "[]")
+  tab.set_storage_full(each(false, true))
+  title = each("Under the Hatch", "Week 4")
+  tab.type("Title", title)
+  tab.click("Discard it…")
+  tab.click("Discard")
+  expect tab.value("Title") == title and tab.count(css(".unread")) == 0
+}
+
+test "a tab that slept through the damage offers the text once it has saved over it" {
+  tab = open_tab("/")
+  tab.hide()
+  tab.store(:unsent, "lesson", "[]", is_heard: false)
+  tab.show()
+  tab.type("Title", "Week 4")
+  expect download_all(tab) == ["[]"]
 }
