@@ -1,4 +1,4 @@
-import ./helpers { at, random_lesson, stow_of }
+import ./helpers { at, low_deck, oslo_then_riga, random_lesson, stow_of, tilting_cargo }
 import ./samples
 import ./ship { Bay, Slot }
 
@@ -57,6 +57,19 @@ test "the edition is the same for the same cargo, whichever stack was loaded las
     expect Set.of(changed.stow.boxes) == Set.of(original.stow.boxes)
     expect changed.edition() == original.edition()
   }
+}
+
+// Opens a saved copy whose containers are listed like this.
+fn relisted(original: Lesson, boxes: List<Container>) -> Lesson {
+  file = json.encode(original).replace(json.encode(original.stow.boxes), json.encode(boxes))
+  expect file.contains(json.encode(boxes))
+  json.decode<Lesson>(file)
+}
+
+test "a file that lists its containers backwards has the same edition" {
+  original = oslo_then_riga([low_deck], tilting_cargo)
+  expect original.edition() == "83F5DC"
+  expect relisted(original, original.stow.boxes.reversed()).edition() == "83F5DC"
 }
 
 fn edition_of(route: [Port], bays: [Bay], boxes: [Container]) -> Text {
