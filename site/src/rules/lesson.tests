@@ -1,3 +1,4 @@
+import random
 import ./helpers { at, low_deck, oslo_then_riga, random_lesson, stow_of, tilting_cargo }
 import ./samples
 import ./ship { Bay, Slot }
@@ -70,6 +71,20 @@ test "a file that lists its containers backwards has the same edition" {
   original = oslo_then_riga([low_deck], tilting_cargo)
   expect original.edition() == "83F5DC"
   expect relisted(original, original.stow.boxes.reversed()).edition() == "83F5DC"
+}
+
+test "however a file lists its containers, it has the same edition and tallies" (seed: u32) {
+  original = random_lesson(seed, 20)
+  var rng = random.new(seed), boxes = copy original.stow.boxes
+  rng.shuffle(edit boxes)
+  opened = relisted(original, boxes)
+  expect opened.edition() == original.edition()
+
+  expected = voyage.sail(original.stow, original.route)
+  for index, call in voyage.sail(opened.stow, opened.route) {
+    expect call.extra_lifts() == expected[index].extra_lifts()
+    expect Set.of(call.departing) == Set.of(expected[index].departing)
+  }
 }
 
 fn edition_of(route: [Port], bays: [Bay], boxes: [Container]) -> Text {
