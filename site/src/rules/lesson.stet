@@ -3,6 +3,7 @@ import crc
 import json { Json }
 import unicode
 import ./ports { Mark, Name, Port }
+import ./ship { Bay }
 import ./stacking { Container }
 import ./stow { Stow }
 import ./voyage { times_ashore }
@@ -97,9 +98,15 @@ fn or_else(typed: Str, fallback: Str) -> Text {
   if text.is_empty() { fallback } else { text }
 }
 
+// A stow as the edition code sees it, with its containers in numerical order.
+data SortedStow { bays: List<Bay>, boxes: List<Container> }
+
+SortedStow is Json
+
 // A checksum of the ship, her cargo and her route. It's printed on every sheet, so that an answer
 // sheet can be matched to card that was printed on another day.
 pub fn Lesson.edition(self) -> Text {
-  design = json.encode(@route) + json.encode(@stow)
+  stow = SortedStow { bays: @stow.bays, boxes: @stow.boxes.sorted_by(box => box.number) }
+  design = json.encode(@route) + json.encode(stow)
   (crc.crc32(0, design) & 0xff_ffff).hex(6).upper_ascii()
 }

@@ -49,7 +49,7 @@ pub fn Stow.moves_for(self, box: Container) -> List<Slot> {
 }
 
 // The new container gets the lowest number that's free. It's listed by that number, so that the
-// edition code doesn't depend on the order of loading.
+// answer sheet doesn't depend on the order of loading.
 pub fn Stow.place(edit self, slot: Slot, port: Mark, tonnes: Tonnes) -> ignorable Bool {
   var number = 1
   while @find(number) is not none { number += 1 }
