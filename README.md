@@ -56,7 +56,7 @@ That last rule holds because it's checked on every change, and whenever a lesson
 
 - **The card as it's drawn.** In Chromium, each kind of piece and the 50 mm bar are measured at every scale, and margins and overlaps at every scale on every paper. Sheets with the same heading have the same pieces. Each container's lettering is read back, and so are the lines to cut and fold.
 - **The printout.** test/print.mjs prints the largest ship, of 192 containers, to PDF at 1:150 on each size of paper. In the PDF it checks the pages, the bar, the margins and the number of outlines.
-- **Folding.** Nets, folded in space, make their solids, with a tab for each seam.
+- **Folding.** Nets, folded in space, make their solids, with a tab for each seam. Every tab tapers at both ends.
 - **The words.** The loading plan's rules are compared word for word, beside the answers to a lesson that needs them all. Page tests read back the plans, tallies and answers.
 - **The order in which containers are put back,** and what the ship and the quay hold between lifts. Random voyages are replayed lift by lift. They also agree with a separate model of a student with piles of card, and so does the answer sheet.
 - **The edition code** changes with each part of a bay, a container or a port of call, and stays the same for a saved lesson. It doesn't depend on the order of loading, or on the order in which a file lists its containers. Nor do the tallies. A file's order can only break a tie on the answer sheet: which of two lifts is listed first, or which of two blocked containers is named. It leaves out the title, the brief, the home port's name, the scale and the paper. It's a checksum, so about one pair of designs in 17 million shares a code.

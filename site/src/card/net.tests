@@ -1,5 +1,7 @@
+import ../rules/samples
 import ../rules/ship { Hold, Length }
 import ./folding
+import ./pieces { pieces_of }
 import ./scale { Scale }
 
 // The least and the greatest coordinates of a part once it's folded: back from the fore end, across
@@ -55,6 +57,35 @@ fn expect_closed_cuts(flat: Net) {
   }
 }
 
+// The one cut that runs the same way as a tab's fold is its free edge. That stops short of the fold
+// at both ends, so that tabs fold in clear of each other.
+fn expect_tapered_tabs(flat: Net) {
+  tabs = flat.parts.filter(it => it.face == :tab)
+  expect tabs.size >= 4
+  for tab in tabs {
+    fold = tab.fold() else panic("a tab has no fold")
+    is_level = fold.from.y == fold.to.y
+    [free] = flat.cuts(tab)
+        .filter(it => if is_level { it.from.y == it.to.y } else { it.from.x == it.to.x })
+      else panic("a tab has one free edge")
+    (outer, inner) = (stretch(fold), stretch(free))
+    expect outer.0 < inner.0 < inner.1 < outer.1
+  }
+}
+
+// Where a level or an upright line begins and ends.
+fn stretch(line: Line) -> (Int, Int) {
+  Line { from, to } = line
+  (a, b) = if from.y == to.y { (from.x, to.x) } else { (from.y, to.y) }
+  (min(a, b), max(a, b))
+}
+
+test "in Under the Hatch, every glue tab is narrower at its free edge than at its fold" {
+  for at in Scale.all {
+    for piece in pieces_of(samples.under_the_hatch.stow) { expect_tapered_tabs(piece.net(at)) }
+  }
+}
+
 test "every net folds into its solid" (at: Scale, hold: Hold, length: Length) {
   pieces = [
     (at.container(length), Form.closed),
@@ -64,5 +95,6 @@ test "every net folds into its solid" (at: Scale, hold: Hold, length: Length) {
   for (solid, form) in pieces {
     expect_to_fold_up(solid, form)
     expect_closed_cuts(unfold(solid, form))
+    expect_tapered_tabs(unfold(solid, form))
   }
 }
