@@ -33,8 +33,8 @@ pub view ModelChapter() {
           </button>
         }
         <p class="hint">
-          "Print on one side of thin card, at 100% and not “fit to page”. Score the dashed lines, "
-          "cut the solid ones, and glue the tabs inside."
+          "Print on one side of card no thicker than 0.25 mm, at 100% and not “fit to page”. "
+          "Score the dashed lines, cut the solid ones, and glue the tabs inside."
         </p>
       </section>
       <FoldingGuide/>

@@ -22,6 +22,10 @@ test "each container is printed once, with its mark, its weight and its port" {
     == ["← bow · Lid 2S · row 3"]
 }
 
+test "the printing advice says how thick the card may be" {
+  expect open_model().has_text(css(".margin"), "card no thicker than 0.25 mm")
+}
+
 test "nothing is offered for printing while a piece is too large" {
   tab = open_tab("/")
   tab.click("More hold tiers in bay 3")
