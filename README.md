@@ -17,12 +17,7 @@ If a stored lesson can't be read, the page shows a sample, and a notice offers t
     stet test --thorough --scripts   # needs Node 22.15 and Chromium
     stet release                     # writes the site to site/dist
 
-It's written in Stet, whose pages are experimental. It has been tried only in Chromium, and printed only to PDF. Nobody has yet built it in real card, so the clearances, of a millimetre or two, are a judgement.
-
-## Questions for the owner
-
-1. **Does the model work in real card?** A lid has a millimetre to spare, which has to take two skirts and two tabs, so card over about 0.25 mm may jam. The finger notches are in a hold's sides, so a container in a full middle row may be hard to grip. Build Hold 3 of Under the Hatch, with its lid and a tier of cargo, before printing for a class.
-2. **Should a saved lesson keep its scale and paper?** They stay with the browser. To reprint one sheet on another computer, set both from that sheet's heading, since the edition code leaves them out.
+It's written in Stet, whose pages are experimental. It has been tried only in Chromium, and printed only to PDF. Nobody has yet built it in real card, so the clearances, of a millimetre or two, are a judgement. A lid may jam on thicker card, and a container in a full middle row may be hard to grip. Build Hold 3 of Under the Hatch, with its lid and a tier of cargo, before printing for a class.
 
 ## Where the brief was open
 
@@ -34,6 +29,8 @@ These rules are printed on the loading plan, apart from the first.
 - If a long one would no longer sit level there, it goes on the first level deck stack that has room, or else in the first such stack of a hold opened at that port, before its lid goes back. Stacks are tried by bay and then by row, and the lowest number goes first. No lid comes off just to make room. If there's no such place, it stays ashore.
 
 The sentence that gives the voyage's cost, in The Cargo and on the answer sheet, names every container that stays ashore. All cargo is loaded at the start. Weights are printed and added up, but don't limit the stacking. A piece that's too large for the paper is named, and no card is printed until the scale or the paper changes.
+
+The scale and the paper stay with the browser, and aren't saved with a lesson. To reprint one sheet on another computer, set both from that sheet's heading, since the edition code leaves them out.
 
 ## What's proved
 
