@@ -55,7 +55,7 @@ That last rule holds because it's checked on every change, and whenever a lesson
 - **The printout.** test/print.mjs prints the largest ship, of 192 containers, to PDF at 1:150 on each size of paper. In the PDF it checks the pages, the bar, the margins and the number of outlines.
 - **Folding.** Nets, folded in space, make their solids, with a tab for each seam. Every tab tapers at both ends.
 - **The words.** The loading plan's rules are compared word for word, beside the answers to a lesson that needs them all. Page tests read back the plans, tallies and answers.
-- **The order in which containers are put back,** and what the ship and the quay hold between lifts. Random voyages are replayed lift by lift. They also agree with a separate model of a student with piles of card, and so does the answer sheet.
+- **The order in which containers are put back,** and what the ship and the quay hold between lifts. Random voyages are replayed lift by lift. They also agree with a separate model of a student with piles of card, and so does the answer sheet. The answers to some voyages that find room enough on deck are pinned word for word.
 - **The edition code** changes with each part of a bay, a container or a port of call, and stays the same for a saved lesson. It doesn't depend on the order of loading, or on the order in which a file lists its containers. Nor do the tallies. A file's order can only break a tie on the answer sheet: which of two lifts is listed first, or which of two blocked containers is named. It leaves out the title, the brief, the home port's name, the scale and the paper. It's a checksum, so about one pair of designs in 17 million shares a code.
 - **Keeping her work.** test/crash.mjs kills the browser and finds the last change again. Page tests cover Undo in each kind of field, replacing a lesson, full storage and a second tab. Unread texts are downloaded and discarded in random sessions of two tabs, and test/unread.mjs discards one with Chromium's storage really full.
 - **The keyboard and dragging.** Each list can be looked through by its arrow keys, test/focus.mjs sees that controls show the focus, and the plan keeps still during a drag at three widths.
