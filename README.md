@@ -3,7 +3,7 @@
 A page for designing card models of a small container ship, so that stowage students can unload a voyage by hand. It has five chapters.
 
 1. **The Ship.** Shape up to four bays, give each one lid or two, and name up to six ports.
-2. **The Cargo.** Press a + to load a container, and press or drag one to change it. The traps are listed as you go.
+2. **The Cargo.** Choose where you're loading. Press a + to load a container, and press or drag one to change it. The traps are listed as you go.
 3. **The Voyage.** Step through every lift of the crane, or let it play.
 4. **The Model.** Print the holds, lids and containers on card, and see how each one folds.
 5. **The Papers.** Print the students' loading plan and, separately, the answer sheet.
@@ -28,9 +28,27 @@ These rules are printed on the loading plan, apart from the first.
 - A shifted container goes back in its own stack, as low as it will go.
 - If a long one would no longer sit level there, it goes on the first level deck stack that has room, or else in the first such stack of a hold opened at that port, before its lid goes back. Stacks are tried by bay and then by row, and the lowest number goes first. No lid comes off just to make room. If there's no such place, it stays ashore.
 
-The sentence that gives the voyage's cost, in The Cargo and on the answer sheet, names every container that stays ashore. All cargo is loaded at the start. Weights are printed and added up, but don't limit the stacking. A piece that's too large for the paper is named, and no card is printed until the scale or the paper changes.
+The sentence that gives the voyage's cost, in The Cargo and on the answer sheet, names every container that stays ashore or is shut out. Weights are printed and added up, but don't limit the stacking. A piece that's too large for the paper is named, and no card is printed until the scale or the paper changes.
 
 The scale and the paper stay with the browser, and aren't saved with a lesson. To reprint one sheet on another computer, set both from that sheet's heading, since the edition code leaves them out.
+
+## Later cargo
+
+Cargo can be loaded at any call but the last, for a port after it. A later container keeps its stack, its end and its turn in that stack, but no tier. A lesson has 300 containers at most. If it has later cargo, its loading plan gives these rules too.
+
+- A lid also comes off if the port has cargo planned for its hold.
+- Shifted containers get their places first, and a hold opened for loading counts as opened.
+- New cargo then goes in its stacks, in turn, as low as it will go, and at no extra lift. The holds are listed before the deck, each by bay and then by row.
+- One whose stack is full or uneven, or that's short and would stand on a long, is shut out. The rest are still tried.
+- A shifted long container that found no place then tries again.
+
+A change to earlier cargo, tiers or lids is never refused for later cargo's sake, and what it shuts out stays in the lesson. Later cargo goes with its row, its bay or its loading port, or when no port is left after that. An order of ports, or a file, that leaves a container bound for no later port is refused, and the container is named.
+
+These must always hold.
+
+- No container is aboard before its loading port. Each prints exactly once, and is landed at its port, left ashore or shut out, exactly once.
+- She leaves every port properly stacked, and every listed lift can be done by hand in that order.
+- A lesson with no later cargo keeps its edition code, card and answers.
 
 ## What's proved
 
