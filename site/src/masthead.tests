@@ -1,3 +1,4 @@
+import crc
 import test_tabs { TabStorageArea, css, open_tab, role }
 import ./rules/helpers { low_deck, oslo_then_riga, tilting_cargo }
 
@@ -115,4 +116,31 @@ test "a lesson that an earlier version of the page kept is carried on" {
   tab.click("Add a bay")
   tab.reload()
   expect tab.value("Title") == "The Odd Pair" and tab.count(css(".bay")) == 3
+}
+
+// Under the Hatch, as the page saved it before cargo could be loaded at the ports of call.
+const older_file: [u8] = embed "older_lesson.json"
+
+// If this fails, card and papers that have already been printed no longer match new ones.
+test "a lesson from before there was later cargo keeps its edition, card and papers" {
+  tab = open_tab("/")
+  tab.store(:unsent, "lesson", json.encode(samples.empty_ship))
+  if each(true, false) {
+    tab.store(:unsent, "lesson", older_file.utf8() else panic("it isn't text"))
+    tab.reload()
+  } else {
+    tab.add_file("older.json", "application/json", older_file)
+    tab.type(css("input[type=file]"), "older.json")
+  }
+
+  tab.click("IV. The Model")
+  var printed = tab.texts(css(".sheets svg"))
+  expect printed[6].contains("Sheet 7 of 7 · Scale 1:150 · A4 · Edition 7296EF")
+  for place in ["V. The Papers", "Answer sheet"] {
+    tab.click(place)
+    printed.append(tab.texts(css(".handout")))
+  }
+
+  expect tab.is_visible("The voyage costs 10 extra lifts.")
+  expect crc.crc32(0, printed.join("").words().list().join("")) == 3235145149
 }

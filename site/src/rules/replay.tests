@@ -47,3 +47,16 @@ test "a voyage that finds room enough on deck keeps its answers, word for word" 
 
   expect printed.size == 2425 and crc.crc32(0, printed.join("\n")) == 4016863370
 }
+
+test "any voyage with no later cargo keeps its answers, and leaves the same containers ashore" {
+  var printed = List<Text>()
+  for seed in 0..60 {
+    route = Mark.all[..4].map(mark => Port { mark, name: "" })
+    for call in voyage.sail(crowded_stow(u32(seed)), route) {
+      printed.append(lifts(call).map(lift => describe(call, lift)))
+      printed.append(call.reloading.stranded.map(wording.stranded))
+    }
+  }
+
+  expect printed.size == 4193 and crc.crc32(0, printed.join("\n")) == 3301582232
+}
