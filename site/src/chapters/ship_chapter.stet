@@ -45,9 +45,9 @@ pub view ShipChapter() {
 
 // Changes the ship, and says so if that cost her any cargo.
 fn refit(change: fn(edit Stow)) {
-  before = desk.boxes.size
+  before = desk.containers.size
   desk.change_stow(change)
-  lost = before - desk.boxes.size
+  lost = before - desk.containers.size
   if lost > 0 {
     toasts.show(
       "That took {lost.with_noun("container", "containers")} off the ship. You can undo it."

@@ -1,4 +1,6 @@
+import json
 import test_tabs { css, open_tab }
+import ../rules/helpers { at, baltic, low_deck, oslo, riga, stack }
 
 with test_tabs
 
@@ -38,4 +40,13 @@ test "both figures draw a long container across the two short ones under it" {
     expect middles[0] < middles[2] < middles[1]
     expect drawn[2].y < drawn[0].y and drawn[0].y == drawn[1].y
   }
+}
+
+test "losing a row counts its later cargo too" {
+  shown =
+    baltic([low_deck], [(at(:hold, 1, 0, :whole), riga)], [(oslo, stack(:deck, 1, :aft), riga)])
+  tab = open_tab("/")
+  tab.store(:unsent, "lesson", json.encode(shown))
+  tab.click("Fewer rows in bay 1")
+  expect tab.is_visible("That took 2 containers off the ship. You can undo it.")
 }

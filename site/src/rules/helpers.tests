@@ -2,7 +2,7 @@
 import random
 import ./lesson { Lesson }
 import ./ports { Mark, Port }
-import ./ship { Bay, Length, Level, Slot, Span }
+import ./ship { Bay, Length, Level, Place, Slot, Span }
 import ./stow { Stow }
 
 pub const roomy = Bay { rows: 3, hold_tiers: 3, deck_tiers: 3 }
@@ -14,7 +14,7 @@ pub fn at(level: Level, row: Int, tier: Int, span: Span, bay: Int = 0) -> Slot {
 // The containers are numbered from 1, in the order that they're given.
 pub fn stow_of(bays: [Bay], cargo: [(Slot, Mark)]) -> Stow {
   var built = Stow(roomy)
-  expect built.rearrange(bays, [])
+  expect built.rearrange(bays, [], [])
   for (slot, port) in cargo { expect built.place(slot, port, 10) }
   built
 }
@@ -57,7 +57,7 @@ pub fn crowded_stow(seed: u32) -> Stow {
   var numbers = built.boxes.map(box => box.number), boxes = copy built.boxes
   rng.shuffle(edit numbers)
   for index, number in numbers { boxes[index].number = number }
-  expect built.rearrange(built.bays, boxes)
+  expect built.rearrange(built.bays, boxes, [])
   built
 }
 
@@ -86,3 +86,27 @@ pub const tilting_cargo: List<(Slot, Mark)> = [
   (at(:deck, 0, 0, :whole), :triangle),
   (at(:deck, 1, 0, :whole), :triangle),
 ]
+
+pub const oslo = Mark.disc
+pub const riga = Mark.triangle
+pub const kiel = Mark.square
+pub const one_row = Bay { rows: 1, hold_tiers: 2, deck_tiers: 2 }
+
+pub fn stack(level: Level, row: Int, span: Span, bay: Int = 0) -> Place {
+  Place { bay, row, level, span }
+}
+
+// She sails from Leith to Oslo, Riga and Kiel. Each of `later` has its loading port, its place and
+// its own port, and they're numbered after `cargo`.
+pub fn baltic(bays: [Bay], cargo: [(Slot, Mark)], later: [(Mark, Place, Mark)]) -> Lesson {
+  var built = stow_of(bays, cargo)
+  for (from, place, port) in later { expect built.book(from, place, port, 10) }
+  route =
+    [(oslo, "Oslo"), (riga, "Riga"), (kiel, "Kiel")].map(((mark, name)) => Port { mark, name })
+  Lesson.of("Week 5", "", "Leith", route, built) else panic("a port is out of order")
+}
+
+// Oslo loads No. 2, for Kiel, over No. 1, for Riga.
+pub fn buried_at_oslo() -> Lesson {
+  baltic([one_row], [(at(:hold, 0, 0, :whole), riga)], [(oslo, stack(:hold, 0, :whole), kiel)])
+}

@@ -2,6 +2,7 @@
 import crc
 import json { Json }
 import unicode
+import ./booking { in_loading_order, with_turns }
 import ./ports { Mark, Name, Port }
 import ./ship { Bay }
 import ./stacking { Container }
@@ -14,7 +15,7 @@ pub const max_brief_length = 400
 pub type Title = Text where it.char_count() <= max_title_length
 pub type Brief = Text where it.char_count() <= max_brief_length
 
-// `home` is where the ship is loaded, and `route` has the ports where she's unloaded, in order.
+// `home` is where the ship is first loaded, and `route` has her ports of call, in order.
 pub type Lesson {
   pub title: Title,
   pub brief: Brief,
@@ -23,6 +24,7 @@ pub type Lesson {
   pub readonly stow: Stow,
 }
   claim is_route_for(@route, @stow.boxes)
+  claim @stow.later.all(it => it.suits(@route))
 
 pub Lesson is Json
 
@@ -42,6 +44,7 @@ pub proof fn all_cargo_goes_ashore(lesson: Lesson) {
 
 pub fn Lesson.of(title: Title, brief: Brief, home: Name, route: [Port], stow: Stow) -> Lesson? {
   if not is_route_for(route, stow.boxes) { return none }
+  if not stow.later.all(it => it.suits(route)) { return none }
   Lesson { title, brief, home, route, stow }
 }
 
@@ -107,6 +110,7 @@ SortedStow is Json
 // sheet can be matched to card that was printed on another day.
 pub fn Lesson.edition(self) -> Text {
   stow = SortedStow { bays: @stow.bays, boxes: @stow.boxes.sorted_by(box => box.number) }
-  design = json.encode(@route) + json.encode(stow)
+  var design = json.encode(@route) + json.encode(stow)
+  for it in with_turns(in_loading_order(@stow.later)) { design.add(json.encode(it)) }
   (crc.crc32(0, design) & 0xff_ffff).hex(6).upper_ascii()
 }

@@ -1,5 +1,8 @@
 import random
-import ./helpers { at, low_deck, oslo_then_riga, random_lesson, stow_of, tilting_cargo }
+import ./helpers {
+  at, baltic, kiel, low_deck, oslo, oslo_then_riga, random_lesson, riga, roomy, stack, stow_of,
+  tilting_cargo,
+}
 import ./samples
 import ./ship { Bay, Slot }
 
@@ -89,7 +92,7 @@ test "however a file lists its containers, it has the same edition and tallies" 
 
 fn edition_of(route: [Port], bays: [Bay], boxes: [Container]) -> Text {
   var cargo = stow_of(bays, [])
-  expect cargo.rearrange(bays, boxes)
+  expect cargo.rearrange(bays, boxes, [])
   (Lesson.of("", "", "", route, cargo) else panic("a port is missing")).edition()
 }
 
@@ -144,4 +147,47 @@ test "a saved lesson keeps its edition" {
     "slot":\{"bay":0,"row":1,"level":"hold","tier":0,"span":"aft"}}]}}
     """
   expect json.decode<Lesson>(saved).edition() == "E49FD9"
+}
+
+test "later cargo is refused unless it's bound for a later port" {
+  original = baltic([roomy], [], [])
+  var changed = copy original
+  (from, port) = each((oslo, oslo), (riga, oslo), (oslo, Mark.star), (Mark.star, kiel))
+  changed.change_stow(stow => stow.book(from, stack(:hold, 0, :whole), port, 10))
+  expect changed == original
+}
+
+test "changing any one thing about a later container changes the edition" {
+  original = baltic([roomy, roomy], [], [(oslo, stack(:hold, 0, :fore), kiel)])
+  var codes = Set.of([original.edition(), baltic([roomy, roomy], [], []).edition()])
+  for (before, after) in [
+    (`"number":1`, `"number":2`),
+    (`"from":"disc"`, `"from":"triangle"`),
+    (`"port":"square"`, `"port":"triangle"`),
+    (`"tonnes":10`, `"tonnes":11`),
+    (`"bay":0`, `"bay":1`),
+    (`"row":0`, `"row":1`),
+    (`"hold"`, `"deck"`),
+    (`"fore"`, `"aft"`),
+    (`"fore"`, `"whole"`),
+  ] {
+    expect codes.add(json.decode<Lesson>(json.encode(original).replace(before, after)).edition())
+  }
+}
+
+test "the edition follows the order of turns in a stack, but not how a file lists or numbers them" {
+  original = baltic([roomy], [], [(oslo, stack(:hold, 0, :whole), kiel); 3])
+  (text, later) = (json.encode(original), original.stow.later)
+  backwards = text.replace(json.encode(later), json.encode(later.reversed()))
+  for file in [
+    backwards,
+    backwards.replace(`"turn":2`, `"turn":1`),
+    text.replace(`"turn":2`, `"turn":9`),
+  ] {
+    opened = json.decode<Lesson>(file)
+    expect opened != original and opened.edition() == original.edition()
+    expect opened.stow.cargo_from(oslo) == original.stow.cargo_from(oslo)
+  }
+
+  expect json.decode<Lesson>(text.replace(`"turn":1`, `"turn":9`)).edition() != original.edition()
 }

@@ -24,7 +24,7 @@ fn deck(bay: Int, row: Int, items: [Item]) -> Pile { Pile { bay, row, level: :de
 // The first of `places` is where the ship is loaded.
 fn sample(title: Title, brief: Brief, places: [Name], bays: [Bay], piles: [Pile]) -> Lesson {
   var stow = Stow(bays[0])
-  stow.rearrange(bays, [])
+  stow.rearrange(bays, [], [])
   for pile in piles {
     for item in pile.items {
       slot = stow.open_slots(item.span.length).first_where(

@@ -36,11 +36,15 @@ pub type TierIndex = Int where 0 <= it < max_tiers
 
 pub data Slot { bay: BayIndex, row: RowIndex, level: Level, tier: TierIndex, span: Span }
 
+// A stack, and the end of it that a container takes, at whatever tier.
+pub data Place { bay: BayIndex, row: RowIndex, level: Level, span: Span }
+
 // The space under one lid.
 pub data Hold { bay: Int, side: Side, first_row: RowIndex, rows: Rows, tiers: Tiers }
 
 Bay is Json
 Slot is Json
+Place is Json
 
 pub fn Bay.tiers(self, level: Level) -> Tiers {
   if level == :hold { @hold_tiers } else { @deck_tiers }
@@ -131,6 +135,12 @@ pub fn Slot.is_in_line(self, other: Slot) -> Bool {
 pub fn Slot.describe(self) -> Text {
   end = if @span == :whole { "" } else { ", {@span.name}" }
   "bay {@bay + 1}, row {@row + 1}, {@level.name} tier {@tier + 1}{end}"
+}
+
+pub fn Slot.place(self) -> Place { Place { bay: @bay, row: @row, level: @level, span: @span } }
+
+pub fn Place.floor(self) -> Slot {
+  Slot { bay: @bay, row: @row, level: @level, tier: 0, span: @span }
 }
 
 // Whether the slot comes before this row, going by bay and then by row.

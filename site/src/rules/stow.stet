@@ -1,29 +1,63 @@
 // A ship with its cargo, and the changes that the instructor can make to it.
 import json { Json }
+import ./booking { Booking, in_loading_order, with_turns }
 import ./ports { Mark }
-import ./ship { Bay, Length, Slot }
+import ./ship { Bay, Length, Place, Slot }
 import ./stacking { Container, Tonnes, is_open, is_over, is_sound }
 
-pub type Stow { pub readonly bays: List<Bay>, pub readonly boxes: List<Container> }
-  where 1 <= bays.size <= ship.max_bays
+pub const max_containers = 300
+
+// `boxes` are aboard as she leaves home, and `later` are for the ports of call to load.
+pub type Stow {
+  pub readonly bays: List<Bay>,
+  pub readonly boxes: List<Container>,
+  pub readonly later: List<Booking> = [],
+} where 1 <= bays.size <= ship.max_bays
   claim is_sound(@bays, @boxes)
+  claim can_follow(@bays, @boxes, @later)
 
 pub Stow is Json
 
-pub fn Stow.new(bay: Bay) -> Stow { Stow { bays: [bay], boxes: [] } }
+// A later container needs only a row, and a number of its own. Whether it finds room is for the
+// voyage to say, so it never holds up a change to the tiers, the lids or where other cargo stands.
+fn can_follow(bays: [Bay], boxes: [Container], later: [Booking]) -> Bool {
+  boxes.size + later.size <= max_containers
+    and later.all(it => it.place.bay < bays.size and it.place.row < bays[it.place.bay].rows)
+    and later.all(a => later.count(b => b.number == a.number) == 1)
+    and later.all(it => boxes.all(box => box.number != it.number))
+}
+
+pub fn Stow.new(bay: Bay) -> Stow { Stow { bays: [bay], boxes: [], later: [] } }
 
 // Every change is proposed here. One that couldn't be built is refused, and changes nothing.
 pub fn Stow.rearrange(
   edit self,
   take bays: List<Bay>,
   take boxes: List<Container>,
+  take later: List<Booking>,
 ) -> ignorable Bool {
-  claim result == (1 <= bays.size <= ship.max_bays and is_sound(bays, boxes))
-  claim if result { @bays == bays and @boxes == boxes } else { identical(self, old self) }
+  claim result
+    == (1 <= bays.size <= ship.max_bays
+      and is_sound(bays, boxes)
+      and can_follow(bays, boxes, later))
+  claim if result {
+    @bays == bays and @boxes == boxes and @later == later
+  } else {
+    identical(self, old self)
+  }
 
   if not (1 <= bays.size <= ship.max_bays and is_sound(bays, boxes)) { return false }
-  self = Stow { bays, boxes }
+  if not can_follow(bays, boxes, later) { return false }
+  self = Stow { bays, boxes, later }
   true
+}
+
+// Every container of the lesson, wherever it's loaded.
+pub fn Stow.containers(self) -> List<Container> { @boxes + @later.map(it => it.container()) }
+
+// What a port of call has for her, in loading order.
+pub fn Stow.cargo_from(self, port: Mark) -> List<Container> {
+  in_loading_order(@later.filter(it => it.from == port)).map(it => it.container())
 }
 
 pub fn Stow.find(self, number: Int) -> Container? {
@@ -48,23 +82,46 @@ pub fn Stow.moves_for(self, box: Container) -> List<Slot> {
   lifted.open_slots(box.length()).filter(slot => slot != box.slot)
 }
 
-// The new container gets the lowest number that's free. It's listed by that number, so that the
-// answer sheet doesn't depend on the order of loading.
-pub fn Stow.place(edit self, slot: Slot, port: Mark, tonnes: Tonnes) -> ignorable Bool {
+fn Stow.lowest_free_number(self) -> Int {
+  taken = Set.of(@containers().map(box => Int(box.number)))
   var number = 1
-  while @find(number) is not none { number += 1 }
+  while taken.has(number) { number += 1 }
+  number
+}
+
+// The new container is listed by its number, so that the answer sheet doesn't depend on the order
+// of loading.
+pub fn Stow.place(edit self, slot: Slot, port: Mark, tonnes: Tonnes) -> ignorable Bool {
+  number = @lowest_free_number()
   var boxes = @boxes
-  boxes.insert(number - 1, Container { number, port, tonnes, slot })
-  @rearrange(@bays, boxes)
+  boxes.insert(@boxes.count(box => box.number < number), Container { number, port, tonnes, slot })
+  @rearrange(@bays, boxes, @later)
+}
+
+// The new container takes the last turn in its stack.
+pub fn Stow.book(
+  edit self,
+  from: Mark,
+  place: Place,
+  port: Mark,
+  tonnes: Tonnes,
+) -> ignorable Bool {
+  new = Booking { number: @lowest_free_number(), from, port, tonnes, place, turn: 0 }
+  @rearrange(@bays, @boxes, with_turns(in_loading_order(@later) + [new]))
 }
 
 pub fn Stow.remove(edit self, number: Int) -> ignorable Bool {
-  @rearrange(@bays, @boxes.filter(box => box.number != number))
+  @rearrange(
+    @bays,
+    @boxes.filter(box => box.number != number),
+    @later.filter(it => it.number != number),
+  )
 }
 
 // Puts each of these containers in place of the one that has its number.
 pub fn Stow.revise(edit self, revised: [Container]) -> ignorable Bool {
-  @rearrange(@bays, @boxes.map(box => revised.first_where(it => it.number == box.number) else box))
+  boxes = @boxes.map(box => revised.first_where(it => it.number == box.number) else box)
+  @rearrange(@bays, boxes, @later)
 }
 
 // Two containers of the same length change places, however deep they're buried.
@@ -75,16 +132,16 @@ pub fn Stow.swap(edit self, a: Container, b: Container) -> ignorable Bool {
 
 // The new bay goes at the stern, and is shaped like its neighbour.
 pub fn Stow.add_bay(edit self) -> ignorable Bool {
-  @rearrange(@bays + [@bays[@bays.size - 1]], @boxes)
+  @rearrange(@bays + [@bays[@bays.size - 1]], @boxes, @later)
 }
 
-// Containers that no longer fit are taken off.
+// Containers that no longer fit are taken off. A later one goes only if its row does.
 pub fn Stow.reshape_bay(edit self, index: Size, bay: Bay) -> ignorable Bool {
   if index >= @bays.size { return false }
   var bays = @bays
   bays[index] = bay
   kept = @boxes.filter(box => box.slot.is_within(bays))
-  @rearrange(bays, kept)
+  @rearrange(bays, kept, @later.filter(it => it.place.floor().is_within(bays)))
 }
 
 // The bay's containers go with it, and the bays behind it move up with theirs.
@@ -96,5 +153,10 @@ pub fn Stow.remove_bay(edit self, index: Size) -> ignorable Bool {
     if box.slot.bay > index { box.slot.bay -= 1 }
   }
 
-  @rearrange(bays, boxes)
+  var later = @later.filter(it => it.place.bay != index)
+  for edit it in later {
+    if it.place.bay > index { it.place.bay -= 1 }
+  }
+
+  @rearrange(bays, boxes, later)
 }

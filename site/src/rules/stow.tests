@@ -1,4 +1,4 @@
-import ./helpers { at, roomy, stow_of }
+import ./helpers { at, kiel, oslo, riga, roomy, stack, stow_of }
 
 test "a long container needs two short ones under it" {
   var cargo = stow_of([roomy], [(at(:hold, 0, 0, :fore), :disc)])
@@ -59,4 +59,69 @@ test "saved cargo that couldn't be built isn't read" {
   text = json.encode(stow_of([roomy], [(at(:hold, 0, 0, :whole), :disc)]))
   expect json.try_decode<Stow>(text) is not none
   expect json.try_decode<Stow>(text.replace(`"tier":0`, `"tier":1`)) is none
+}
+
+test "home cargo and later cargo share one run of numbers" {
+  var cargo = stow_of([roomy], [])
+  for _ in 0..2 { expect cargo.book(oslo, stack(:hold, 0, :whole), riga, 10) }
+  expect cargo.place(at(:hold, 0, 0, :whole), riga, 10)
+  expect cargo.remove(1) and cargo.place(at(:hold, 1, 0, :whole), riga, 10)
+  expect cargo.book(oslo, stack(:deck, 0, :whole), riga, 10)
+  expect cargo.containers().map(box => box.number) == [1, 3, 2, 4]
+}
+
+test "a port loads the holds before the deck, and each stack in turn whatever the numbers" {
+  var cargo = stow_of([roomy, roomy], [(at(:hold, 0, 0, :whole), oslo)])
+  for place in [
+    stack(:deck, 0, :whole),
+    stack(:hold, 0, :whole, bay: 1),
+    stack(:hold, 2, :aft),
+    stack(:hold, 1, :whole),
+  ] {
+    expect cargo.book(oslo, place, riga, 10)
+  }
+
+  expect cargo.book(riga, stack(:hold, 0, :whole), kiel, 10)
+  expect cargo.remove(1) and cargo.book(oslo, stack(:hold, 2, :fore), riga, 10)
+  expect cargo.cargo_from(oslo).map(box => box.number) == [5, 4, 1, 3, 2]
+}
+
+test "later cargo goes with its row, but outlasts any change to the tiers or lids" (bay: Bay) {
+  var cargo = stow_of([roomy], [])
+  for slot in ship.slots([roomy]) { expect cargo.book(oslo, slot.place(), riga, 10) }
+  kept = cargo.later.filter(it => it.place.row < bay.rows)
+  expect cargo.reshape_bay(0, bay) and cargo.later == kept
+}
+
+test "later cargo goes with its bay, or moves up with it" {
+  var cargo = stow_of([roomy, roomy, roomy], [])
+  for bay in 0..3 {
+    expect cargo.book(oslo, stack(:deck, 0, :aft, bay: bay), riga, 10)
+  }
+
+  expect cargo.remove_bay(1) and cargo.add_bay()
+  expect cargo.later.map(it => (it.number, it.place.bay)) == [(1, 0), (3, 1)]
+}
+
+test "no port takes a container past the three hundredth, and nor does a file" {
+  var cargo = stow_of([roomy], [(at(:hold, 0, 0, :whole), oslo)])
+  for _ in 0..299 { expect cargo.book(oslo, stack(:hold, 0, :whole), riga, 10) }
+  expect not cargo.book(riga, stack(:hold, 1, :whole), kiel, 10)
+  expect not cargo.place(at(:hold, 1, 0, :whole), riga, 10)
+
+  (text, extra) = (json.encode(cargo), json.encode(Booking { ..cargo.later[0], number: 301 }))
+  expect json.try_decode<Stow>(text) == cargo
+  expect json.try_decode<Stow>(text.replace(`"later":[`, `"later":[` + extra + ",")) is none
+}
+
+test "saved later cargo isn't read if it's outside the ship, or shares a number" {
+  var cargo = stow_of([roomy], [(at(:hold, 0, 0, :whole), oslo)])
+  for _ in 0..2 { expect cargo.book(oslo, stack(:hold, 2, :whole), riga, 10) }
+  (sound, damaged) = each(
+    (`"row":2`, `"row":3`),
+    (`"place":{"bay":0`, `"place":{"bay":1`),
+    (`"number":3`, `"number":1`),
+    (`"number":3`, `"number":2`),
+  )
+  expect json.try_decode<Stow>(json.encode(cargo).replace(sound, damaged)) is none
 }

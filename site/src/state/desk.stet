@@ -29,6 +29,7 @@ live has_moved = @saved.found is not none or @saved.is_unreadable
 pub live current = if @has_moved { @saved.value } else { @earlier.value }
 pub live bays = @current.stow.bays
 pub live boxes = @current.stow.boxes
+pub live containers = @current.stow.containers()
 pub live calls = voyage.sail(@current.stow, @current.route)
 pub live can_undo = @history.can_undo()
 pub live can_redo = @history.can_redo()

@@ -1,0 +1,50 @@
+// Cargo that's loaded at a port of call. Its tier depends on what's aboard by then.
+import json { Json }
+import ./ports { Mark, Port }
+import ./ship { Place }
+import ./stacking { Container, Number, Tonnes }
+
+// It's loaded at `from`, for `port`. Of those that a port has for one stack, the lowest `turn` goes
+// first.
+pub data Booking {
+  key number: Number,
+  from: Mark,
+  port: Mark,
+  tonnes: Tonnes,
+  place: Place,
+  turn: Int,
+}
+
+Booking is Json
+
+// The container as it's printed, and as it waits on the quay. Its tier means nothing yet.
+pub fn Booking.container(self) -> Container {
+  Container { number: @number, port: @port, tonnes: @tonnes, slot: @place.floor() }
+}
+
+// Whether she calls at its loading port, and at its own port after that.
+pub fn Booking.suits(self, route: [Port]) -> Bool {
+  loaded_at = route.find_where(port => port.mark == @from) else return false
+  landed_at = route.find_where(port => port.mark == @port) else return false
+  loaded_at < landed_at
+}
+
+// The holds are loaded before the deck, each by bay, then by row, and then in turn.
+pub fn in_loading_order(bookings: [Booking]) -> List<Booking> {
+  bookings.sorted_by(
+    it => (it.place.level == :deck, it.place.bay, it.place.row, it.turn, it.number)
+  )
+}
+
+// Gives them their turns in the order that they're listed here, and then lists them by number. So
+// one design is always written in one way.
+pub fn with_turns(queue: [Booking]) -> List<Booking> {
+  var done = List<Booking>()
+  for next in queue {
+    turn =
+      done.count(it => it.from == next.from and it.place.floor().shares_stack(next.place.floor()))
+    done.push(Booking { ..next, turn })
+  }
+
+  done.sorted_by(it => it.number)
+}
