@@ -8,6 +8,7 @@ import widgets/menus
 import widgets/toasts
 import ./rules/lesson { Lesson }
 import ./rules/samples
+import ./rules/wording
 import ./state/desk
 import ./state/unread
 
@@ -31,7 +32,12 @@ action open_file(file: File) {
 
   text = await Files.read_text(file) else ""
   opened = json.try_decode<Lesson>(text) else {
-    toasts.show("That file isn’t a lesson that this page can build.", kind: :error)
+    var refusal = "That file isn’t a lesson that this page can build."
+    if wording.say_of(lesson.misrouted_in(text), "is", "are") is some(subject) {
+      refusal.add(" {subject} bound for no later port.")
+    }
+
+    toasts.show(refusal, kind: :error)
     return
   }
 

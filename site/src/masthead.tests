@@ -1,6 +1,6 @@
 import crc
 import test_tabs { TabStorageArea, css, open_tab, role }
-import ./rules/helpers { low_deck, oslo_then_riga, tilting_cargo }
+import ./rules/helpers { buried_at_oslo, low_deck, oslo_then_riga, tilting_cargo }
 
 with test_tabs
 
@@ -80,6 +80,18 @@ test "a file whose cargo couldn't be built is refused" {
   tab.type(css("input[type=file]"), "bad.json")
   expect tab.is_visible("That file isn’t a lesson that this page can build.")
     and tab.is_disabled("Undo")
+}
+
+test "a file with cargo bound for no later port is refused, and her lesson stays" {
+  hers = json.encode(buried_at_oslo())
+  tab = open_tab("/")
+  tab.store(:unsent, "lesson", hers)
+  tab.add_file("bad.json", "application/json", hers.replace(`"port":"square"`, `"port":"disc"`))
+  tab.type(css("input[type=file]"), "bad.json")
+  expect tab.is_visible(
+    "That file isn’t a lesson that this page can build. No. 2 is bound for no later port."
+  )
+  expect tab.stored(:unsent, "lesson") == hers and not tab.is_visible("Replace")
 }
 
 test "a lesson that can't be read from storage is reported" {

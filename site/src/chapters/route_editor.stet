@@ -3,7 +3,10 @@ import icons { Icon }
 import extra/sortable { Sortable }
 import widgets/toasts
 import ../figures/marks { Flag }
+import ../rules/booking { Booking }
+import ../rules/lesson
 import ../rules/ports { Mark, Name, Port, max_name_length }
+import ../rules/wording
 import ../state/desk
 
 fn rename_home(typed: Str) {
@@ -23,11 +26,36 @@ fn add_port() {
 
 fn remove_port(port: Port) {
   heir = desk.current.heir_to(port.mark) else return
-  if desk.boxes.any(box => box.port == port.mark) {
+  before = copy desk.current.stow
+  desk.change(it => it.remove_port(port.mark))
+
+  kept = Set.of(desk.containers.map(box => box.number))
+  if before.containers().any(box => box.port == port.mark and kept.has(box.number)) {
     toasts.show("The cargo for {port.label()} now goes to {heir.label()}.")
   }
 
-  desk.change(it => it.remove_port(port.mark))
+  gone = before.later.filter(it => not kept.has(it.number))
+  report_taken_off(gone.filter(it => it.from == port.mark), "she no longer loads at {port.label()}")
+  report_taken_off(gone.filter(it => it.from != port.mark), "no port is left after {heir.label()}")
+}
+
+fn report_taken_off(gone: [Booking], why: Str) {
+  subject = wording.say_of(gone.map(it => it.container()), "was", "were") else return
+  toasts.show("{subject} taken off, as {why}. You can undo it.")
+}
+
+fn reorder(move: sortable.Move<Mark>) {
+  var route = copy desk.current.route
+  move.apply(edit route, port => port.mark)
+  misrouted = lesson.misrouted(desk.current.stow.later, route)
+  match wording.say_of(
+    misrouted,
+    "would be loaded after its port",
+    "would be loaded after their ports",
+  ) {
+    some(why) => toasts.show("She can’t call in that order: {why}.", kind: :error)
+    none => desk.change(it => it.change_route(ports => ports = copy route))
+  }
 }
 
 pub view RouteEditor() {
@@ -47,9 +75,7 @@ pub view RouteEditor() {
       name={port => port.label()}
       label="Ports of call"
       by_handle_only
-      on.move={desk.change(
-        it => it.change_route(ports => value.apply(edit ports, port => port.mark))
-      )}
+      on.move={reorder(value)}
     >
       view row(port) { <PortRow port={port}/> }
     </Sortable>

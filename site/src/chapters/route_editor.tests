@@ -1,4 +1,6 @@
-import test_tabs { css, open_tab }
+import json
+import test_tabs { BrowserTab, css, open_tab }
+import ../rules/helpers { baltic, buried_at_oslo, kiel, one_row, oslo, riga, stack }
 
 with test_tabs
 
@@ -26,4 +28,61 @@ test "the ports can be put in another order" {
   tab.press("down")
   tab.press("space")
   expect tab.value(css(".route li:first-child input")) == "Lisbon"
+}
+
+fn open_route(shown: lesson.Lesson) -> BrowserTab {
+  tab = open_tab("/")
+  tab.store(:unsent, "lesson", json.encode(shown))
+  tab
+}
+
+fn on_desk(tab: BrowserTab) -> lesson.Lesson {
+  json.decode<lesson.Lesson>(tab.stored(:unsent, "lesson") else panic("nothing is stored"))
+}
+
+fn destinations(tab: BrowserTab) -> List<(Int, Mark)> {
+  on_desk(tab).stow.containers().map(box => (box.number, box.port))
+}
+
+test "an order that puts a container's port before its loading is refused, and names it" {
+  tab = open_route(buried_at_oslo())
+  tab.press_in(css(".route li:last-child > button"), "space")
+  for key in ["up", "up", "space"] { tab.press(key) }
+  expect tab.is_visible("She can’t call in that order: No. 2 would be loaded after its port.")
+  expect tab.value(css(".route li:last-child input")) == "Kiel" and tab.is_disabled("Undo")
+  tab.press_in(css(".route li:last-child > button"), "space")
+  for key in ["up", "space"] { tab.press(key) }
+  expect on_desk(tab).route.map(port => port.mark) == [oslo, kiel, riga]
+}
+
+test "removing a port takes off what's loaded there, and one Undo brings both back" {
+  tab = open_route(buried_at_oslo())
+  tab.click("Remove Oslo")
+  expect tab.is_visible("No. 2 was taken off, as she no longer loads at Oslo. You can undo it.")
+  expect destinations(tab) == [(1, riga)]
+  tab.click("Undo")
+  expect on_desk(tab) == buried_at_oslo()
+}
+
+test "removing the last port passes later cargo back, until it has no later port" {
+  tab = open_route(buried_at_oslo())
+  tab.click("Remove Kiel")
+  expect tab.is_visible("The cargo for Kiel now goes to Riga.")
+  expect destinations(tab) == [(1, riga), (2, riga)]
+  tab.click("II. The Cargo")
+  expect tab.is_visible("The voyage costs no extra lifts.")
+  tab.click("I. The Ship")
+  tab.click("Remove Riga")
+  expect tab.is_visible("The cargo for Riga now goes to Oslo.")
+  expect tab.is_visible("No. 2 was taken off, as no port is left after Oslo. You can undo it.")
+  expect destinations(tab) == [(1, oslo)]
+}
+
+test "cargo isn't said to be passed on if all of it was taken off" {
+  tab = open_route(baltic([one_row], [], [(riga, stack(:hold, 0, :whole), kiel); 2]))
+  tab.click("Remove Kiel")
+  expect tab.is_visible(
+    "No. 1 and No. 2 were taken off, as no port is left after Riga. You can undo it."
+  )
+  expect not tab.is_visible("The cargo for Kiel now goes to Riga.")
 }

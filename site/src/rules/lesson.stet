@@ -2,7 +2,7 @@
 import crc
 import json { Json }
 import unicode
-import ./booking { in_loading_order, with_turns }
+import ./booking { Booking, in_loading_order, with_turns }
 import ./ports { Mark, Name, Port }
 import ./ship { Bay }
 import ./stacking { Container }
@@ -80,12 +80,32 @@ pub fn Lesson.heir_to(self, mark: Mark) -> Port? {
   @route.get(if at + 1 < @route.size { at + 1 } else { at - 1 })
 }
 
+// What's loaded there is taken off, and so is whatever is left with no later port.
 pub fn Lesson.remove_port(edit self, mark: Mark) {
-  heir = @heir_to(mark) else return
-  orphans = @stow.boxes.filter(box => box.port == mark)
+  heir = (@heir_to(mark) else return).mark
+  route = @route.filter(port => port.mark != mark)
+  boxes = @stow.boxes.map(it => if it.port == mark { Container { ..it, port: heir } } else { it })
+  later = @stow.later.map(it => if it.port == mark { Booking { ..it, port: heir } } else { it })
   var stow = @stow
-  stow.revise(orphans.map(box => Container { ..box, port: heir.mark }))
-  @replan(@route.filter(port => port.mark != mark), stow)
+  stow.rearrange(@stow.bays, boxes, later.filter(it => it.suits(route)))
+  @replan(route, stow)
+}
+
+// The later containers that this route would leave with no later port.
+pub fn misrouted(later: [Booking], route: [Port]) -> List<Container> {
+  later.filter(it => not it.suits(route)).map(it => it.container())
+}
+
+// Just enough of a file to say which containers it was refused for.
+data Draft { route: List<Port>, stow: DraftStow }
+data DraftStow { later: List<Booking> }
+
+Draft is Json
+DraftStow is Json
+
+pub fn misrouted_in(file: Str) -> List<Container> {
+  draft = json.try_decode<Draft>(file) else return []
+  misrouted(draft.stow.later, draft.route)
 }
 
 pub fn Lesson.port_name(self, mark: Mark) -> Text {

@@ -39,11 +39,16 @@ pub fn stranded(box: Container) -> Text {
 
 // Names all that the voyage leaves ashore, or gives none if it delivers everything.
 pub fn undelivered(calls: [Call]) -> Text? {
-  ashore = calls.flat_map(call => call.reloading.stranded).sorted_by(box => box.number)
-  var names = ashore.map(box => "No. {box.number}")
+  ashore = calls.flat_map(call => call.reloading.stranded)
+  say_of(ashore, "never reaches its port", "never reach their ports")
+}
+
+// Names the containers in numerical order, and goes on with the words for one or for several.
+pub fn say_of(boxes: [Container], one: Str, several: Str) -> Text? {
+  var names = boxes.sorted_by(box => box.number).map(box => "No. {box.number}")
   last = try names.pop()
-  if names.is_empty() { return "{last} never reaches its port" }
-  "{names.join(", ")} and {last} never reach their ports"
+  if names.is_empty() { return "{last} {one}" }
+  "{names.join(", ")} and {last} {several}"
 }
 
 pub fn number_list(boxes: [Container]) -> Text {
