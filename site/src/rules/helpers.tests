@@ -1,5 +1,6 @@
 // Short ways to write ships and cargo in tests.
 import random
+import ./booking
 import ./lesson { Lesson }
 import ./ports { Mark, Port }
 import ./ship { Bay, Length, Level, Place, Slot, Span }
@@ -61,6 +62,25 @@ pub fn crowded_stow(seed: u32) -> Stow {
   built
 }
 
+// Adds later cargo for a route through the first four marks, with no regard for whether it will
+// fit. Half of it takes the place of a container that's landed there, as she'd plan it.
+pub fn with_later_cargo(take built: Stow, seed: u32) -> Stow {
+  var rng = random.new(seed)
+  slots = ship.slots(built.bays)
+  for _ in 0..rng.below(24) {
+    from = rng.below(3)
+    vacated = built.boxes.filter(box => box.port == Mark.all[from]).map(box => box.slot)
+    choices = if vacated.is_empty() or rng.below(2) == 0 { slots } else { vacated }
+    (place, port) = (choices[rng.below(choices.size)].place(), from + 1 + rng.below(3 - from))
+    expect built.book(Mark.all[from], place, Mark.all[port], 2 + rng.below(31))
+  }
+
+  var queue = copy built.later
+  rng.shuffle(edit queue)
+  expect built.rearrange(built.bays, built.boxes, booking.with_turns(queue))
+  built
+}
+
 // Its ports are named after their marks, as in "disc town", and come in any order.
 pub fn random_lesson(seed: u32, attempts: Int) -> Lesson {
   var rng = random.new(seed)
@@ -109,4 +129,23 @@ pub fn baltic(bays: [Bay], cargo: [(Slot, Mark)], later: [(Mark, Place, Mark)]) 
 // Oslo loads No. 2, for Kiel, over No. 1, for Riga.
 pub fn buried_at_oslo() -> Lesson {
   baltic([one_row], [(at(:hold, 0, 0, :whole), riga)], [(oslo, stack(:hold, 0, :whole), kiel)])
+}
+
+// Oslo has to shift No. 3 and No. 2, and loads No. 4 in the hold and No. 5 on deck.
+pub fn busy_oslo() -> Lesson {
+  baltic(
+    [one_row],
+    [
+      (at(:hold, 0, 0, :whole), oslo),
+      (at(:hold, 0, 1, :whole), riga),
+      (at(:deck, 0, 0, :whole), kiel),
+    ],
+    [(oslo, stack(:hold, 0, :whole), kiel), (oslo, stack(:deck, 0, :whole), riga)],
+  )
+}
+
+// No. 3 loses its footing at Oslo, and takes the place that was meant for No. 7.
+pub fn shut_out_at_oslo() -> Lesson {
+  cargo = tilting_cargo + [(at(:hold, 1, 0, :whole), riga)]
+  baltic([Bay { ..low_deck, split: 1 }], cargo, [(oslo, stack(:hold, 1, :whole), riga)])
 }

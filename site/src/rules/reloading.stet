@@ -169,6 +169,10 @@ fn place_in_own_stack(bays: [Bay], slots: [Slot], aboard: [Container], box: Cont
   }
 
   proof a_short_one_has_a_place(bays, aboard, box)
+  lowest_place(bays, slots, aboard, box)
+}
+
+pub fn lowest_place(bays: [Bay], slots: [Slot], aboard: [Container], box: Container) -> Slot? {
   slots.first_where(
     it => it.shares_stack(box.slot) and it.span == box.slot.span and is_open(it, bays, aboard)
   )
@@ -202,7 +206,7 @@ fn place_elsewhere(bays: [Bay], opened: [Hold], slots: [Slot], aboard: [Containe
   free.first_where(it => opened.any(hold => hold.serves(it)))
 }
 
-fn load(bays: [Bay], edit aboard: List<Container>, box: Container, slot: Slot) -> Container {
+pub fn load(bays: [Bay], edit aboard: List<Container>, box: Container, slot: Slot) -> Container {
   proved require is_sound(bays, aboard) and is_open(slot, bays, aboard)
   proved require every other in aboard { other.number != box.number }
   claim result == Container { ..box, slot } and aboard == old aboard + [result]

@@ -1,5 +1,6 @@
 // A plain model of a student at the table, who follows the printed rules. It knows nothing of what
 // blocks what: it has piles of card, and can only take the top off one or add to it.
+import ./booking { Booking }
 import ./ports { Mark }
 import ./ship { Bay, Level, Slot, Span }
 import ./stacking { Container }
@@ -8,11 +9,13 @@ import ./stow { Stow }
 // A long container is in the piles at both ends.
 data Stack { bay: Int, row: Int, level: Level, lid: Int, height: Int, ends: List<List<Container>> }
 
-pub data Tabletop { stacks: List<Stack> }
+pub data Tabletop { stacks: List<Stack>, later: List<Booking> }
 
 pub data Worked {
   discharged: List<Int> = [],
   shifted: List<Int> = [],
+  loaded: List<Int> = [],
+  shut_out: List<(Int, Text)> = [],
   lids: Int = 0,
   extra_lifts: Int = 0,
 }
@@ -34,6 +37,29 @@ fn Stack.put(edit self, box: Container) -> Bool {
   true
 }
 
+fn Stack.objection_to(self, box: Container) -> Text? {
+  piles = ends_of(box).map(end => @ends[end])
+  if piles.all(pile => pile.size == @height) { return "full" }
+  if piles.any(pile => pile.size != piles[0].size) { return "uneven" }
+  if piles.size == 1 and piles[0].last() is some(top) and top.slot.span == :whole {
+    return "on_long"
+  }
+
+  none
+}
+
+fn Stack.new_cargo(self, later: [Booking], port: Mark) -> List<Container> {
+  var found = List<Container>()
+  for it in later.sorted_by(other => other.turn) {
+    if it.from == port and (it.place.bay, it.place.row, it.place.level) == (@bay, @row, @level) {
+      slot = Slot { bay: @bay, row: @row, level: @level, tier: 0, span: it.place.span }
+      found.push(Container { number: it.number, port: it.port, tonnes: it.tonnes, slot })
+    }
+  }
+
+  found
+}
+
 fn Stack.dig_for(edit self, is_wanted: fn(Container) -> Bool) -> List<Container> {
   var dug = List<Container>()
   for end in 0..2 {
@@ -48,7 +74,7 @@ fn Stack.dig_for(edit self, is_wanted: fn(Container) -> Bool) -> List<Container>
 }
 
 pub fn Tabletop.new(cargo: Stow) -> Tabletop {
-  var model = Tabletop { stacks: [] }
+  var model = Tabletop { stacks: [], later: cargo.later }
   for bay, shape in cargo.bays {
     for row in 0..shape.rows {
       lid = 2 * bay + (if row < shape.split { 0 } else { 1 })
@@ -87,7 +113,8 @@ fn Tabletop.put_elsewhere(edit self, box: Container, open_lids: Set<Int>) -> Boo
 pub fn Tabletop.work(edit self, port: Mark) -> Worked {
   var lids = Set<Int>(), quay = List<Container>(), tilting = List<Container>()
   for stack in @stacks {
-    if stack.level == :hold and stack.ends.any(pile => pile.any(box => box.port == port)) {
+    has_due = stack.ends.any(pile => pile.any(box => box.port == port))
+    if stack.level == :hold and (has_due or not stack.new_cargo(@later, port).is_empty()) {
       lids.add(stack.lid)
     }
   }
@@ -111,6 +138,17 @@ pub fn Tabletop.work(edit self, port: Mark) -> Worked {
 
   for box in tilting.sorted_by(it => it.number) {
     if @put_elsewhere(box, lids) { worked.extra_lifts += 1 }
+  }
+
+  for edit stack in @stacks {
+    for box in stack.new_cargo(@later, port) {
+      if stack.objection_to(box) is some(why) {
+        worked.shut_out.push((box.number, why))
+      } else {
+        expect stack.put(box)
+        worked.loaded.push(box.number)
+      }
+    }
   }
 
   worked

@@ -1,9 +1,11 @@
-// Which containers have to come off the ship at a port, why, and in what order.
+// Which containers have to come off the ship at a port, why, and in what order. Throughout,
+// `planned` is the cargo that the port has to load.
 import ./ports { Mark }
 import ./ship { Bay, Slot }
 import ./stacking { Container, is_over, is_sound, times_in }
 
-// A container is due at this port, or it's over one that is, or it's only on the lid above one.
+// A container is due at this port, or it's over one that is, or it's only on a lid that must come
+// off, for one that's due or one that's to be loaded.
 pub type Reason = due | overstow(blocked: Int) | hatch(blocked: Int)
 
 pub data Removal { box: Container, reason: Reason }
@@ -24,8 +26,16 @@ pub spec fn is_in_way(bays: [Bay], a: Slot, b: Slot) -> Bool {
   stands_over(a, b) or shuts_in(bays, a, b)
 }
 
-pub spec fn must_lift(bays: [Bay], aboard: [Container], port: Mark, box: Container) -> Bool {
-  box.port == port or any due in aboard { due.port == port and is_in_way(bays, box.slot, due.slot) }
+pub spec fn must_lift(
+  bays: [Bay],
+  aboard: [Container],
+  port: Mark,
+  planned: [Container],
+  box: Container,
+) -> Bool {
+  box.port == port
+    or (any due in aboard { due.port == port and is_in_way(bays, box.slot, due.slot) })
+    or any new in planned { shuts_in(bays, box.slot, new.slot) }
 }
 
 // Each container that's due or in the way is lifted once, and no other is.
@@ -33,16 +43,22 @@ pub spec fn are_just_those_needed(
   bays: [Bay],
   aboard: [Container],
   port: Mark,
+  planned: [Container],
   lifted: [Removal],
 ) -> Bool {
-  is_permutation(lifted.map(it => it.box), aboard.filter(box => must_lift(bays, aboard, port, box)))
+  is_permutation(
+    lifted.map(it => it.box),
+    aboard.filter(box => must_lift(bays, aboard, port, planned, box)),
+  )
 }
 
-// A container is said to be lifted just for a lid only if it stands over nothing that's due.
+// A container is said to be lifted just for a lid only if it stands over nothing that's due. New
+// cargo is named only if nothing under that lid is due.
 pub spec fn is_true_reason(
   bays: [Bay],
   aboard: [Container],
   port: Mark,
+  planned: [Container],
   box: Container,
   reason: Reason,
 ) -> Bool {
@@ -53,8 +69,12 @@ pub spec fn is_true_reason(
     }
     :hatch(number) => box.port != port
       and (every due in aboard { not (due.port == port and stands_over(box.slot, due.slot)) })
-      and any due in aboard {
-        due.number == number and due.port == port and shuts_in(bays, box.slot, due.slot)
+      and if any due in aboard { due.port == port and shuts_in(bays, box.slot, due.slot) } {
+        any due in aboard {
+          due.number == number and due.port == port and shuts_in(bays, box.slot, due.slot)
+        }
+      } else {
+        any new in planned { new.number == number and shuts_in(bays, box.slot, new.slot) }
       }
   }
 }
@@ -83,19 +103,25 @@ fn is_on_lid_over(bays: [Bay], upper: Slot, lower: Slot) -> Bool {
 }
 
 // Returns none if the container can stay where it is.
-pub fn reason_to_lift(bays: [Bay], aboard: [Container], port: Mark, box: Container) -> Reason? {
+pub fn reason_to_lift(
+  bays: [Bay],
+  aboard: [Container],
+  port: Mark,
+  planned: [Container],
+  box: Container,
+) -> Reason? {
   require box.slot.bay < bays.size
-  claim (result is not none) == must_lift(bays, aboard, port, box)
-  claim if result is some(reason) { is_true_reason(bays, aboard, port, box, reason) }
+  claim (result is not none) == must_lift(bays, aboard, port, planned, box)
+  claim if result is some(reason) { is_true_reason(bays, aboard, port, planned, box, reason) }
 
   if box.port == port { return :due }
   if aboard.first_where(due => due.port == port and is_over(box.slot, due.slot)) is some(buried) {
     return :overstow(buried.number)
   }
 
-  shut_in =
-    try aboard.first_where(due => due.port == port and is_on_lid_over(bays, box.slot, due.slot))
-  :hatch(shut_in.number)
+  below = aboard.first_where(due => due.port == port and is_on_lid_over(bays, box.slot, due.slot))
+    else try planned.first_where(new => is_on_lid_over(bays, box.slot, new.slot))
+  :hatch(below.number)
 }
 
 // The crane clears the deck and then the holds, each from the bow and from the top down.
@@ -104,18 +130,26 @@ fn turn_to_lift(slot: Slot) -> Int {
   (stage * ship.max_bays + slot.bay) * ship.max_tiers - slot.tier
 }
 
-pub fn removals(bays: [Bay], aboard: [Container], port: Mark) -> List<Removal> {
+pub fn removals(
+  bays: [Bay],
+  aboard: [Container],
+  port: Mark,
+  planned: [Container],
+) -> List<Removal> {
   proved require is_sound(bays, aboard)
-  claim are_just_those_needed(bays, aboard, port, result)
-  claim every it in result { is_true_reason(bays, aboard, port, it.box, it.reason) }
+  claim are_just_those_needed(bays, aboard, port, planned, result)
+  claim every it in result {
+    is_true_reason(bays, aboard, port, planned, it.box, it.reason)
+  }
+
   claim is_top_down(bays, result) and is_deck_first(result)
 
   var found = List<Removal>()
   for done, box in aboard {
     invariant found.map(it => it.box)
-      == aboard[..done].filter(it => must_lift(bays, aboard, port, it))
+      == aboard[..done].filter(it => must_lift(bays, aboard, port, planned, it))
 
-    if reason_to_lift(bays, aboard, port, box) is some(reason) {
+    if reason_to_lift(bays, aboard, port, planned, box) is some(reason) {
       found.push(Removal { box, reason })
     }
   }
@@ -125,12 +159,17 @@ pub fn removals(bays: [Bay], aboard: [Container], port: Mark) -> List<Removal> {
 }
 
 // What's left is still a cargo that could be built.
-pub fn left_aboard(bays: [Bay], aboard: [Container], port: Mark) -> List<Container> {
+pub fn left_aboard(
+  bays: [Bay],
+  aboard: [Container],
+  port: Mark,
+  planned: [Container],
+) -> List<Container> {
   proved require is_sound(bays, aboard)
-  claim result == aboard.filter(box => not must_lift(bays, aboard, port, box))
+  claim result == aboard.filter(box => not must_lift(bays, aboard, port, planned, box))
   claim is_sound(bays, result)
 
-  left = aboard.filter(box => reason_to_lift(bays, aboard, port, box) is none)
+  left = aboard.filter(box => reason_to_lift(bays, aboard, port, planned, box) is none)
   prove every upper in left {
     every lower in aboard {
       if stands_over(upper.slot, lower.slot) { left.has(lower) }
@@ -147,26 +186,29 @@ pub proof fn nothing_is_left_in_the_way(
   bays: [Bay],
   aboard: [Container],
   port: Mark,
+  planned: [Container],
   lifted: Container,
   other: Container,
 ) {
   require is_sound(bays, aboard) and aboard.has(lifted) and aboard.has(other)
-  require must_lift(bays, aboard, port, lifted) and is_in_way(bays, other.slot, lifted.slot)
-  claim must_lift(bays, aboard, port, other)
+  require must_lift(bays, aboard, port, planned, lifted)
+    and is_in_way(bays, other.slot, lifted.slot)
+  claim must_lift(bays, aboard, port, planned, other)
 }
 
 pub proof fn each_is_landed_shifted_or_left(
   bays: [Bay],
   aboard: [Container],
   port: Mark,
+  planned: [Container],
   lifted: [Removal],
 ) {
-  require are_just_those_needed(bays, aboard, port, lifted)
+  require are_just_those_needed(bays, aboard, port, planned, lifted)
 
   spec landed = lifted.filter(it => it.reason == :due).map(it => it.box)
   spec shifted = lifted.filter(it => it.reason != :due).map(it => it.box)
-  spec left = aboard.filter(box => not must_lift(bays, aboard, port, box))
-  spec needed = aboard.filter(box => must_lift(bays, aboard, port, box))
+  spec left = aboard.filter(box => not must_lift(bays, aboard, port, planned, box))
+  spec needed = aboard.filter(box => must_lift(bays, aboard, port, planned, box))
   claim every box: Container {
     times_in(landed, box) + times_in(shifted, box) + times_in(left, box) == times_in(aboard, box)
   } by {

@@ -1,4 +1,5 @@
 // Works the ship's cargo at each port in turn.
+import ./lading { Lading }
 import ./ports { Mark, Port }
 import ./reloading {
   Reloading, fills_places_in_turn, goes_before, is_queue_for, is_reachable, keeps_order,
@@ -13,13 +14,15 @@ import ./unloading {
 
 part voyage_rules
 
-// All that happens at one port.
+// All that happens at one port. `planned` is the new cargo that's waiting there, in loading order.
 pub type Call {
   pub readonly port: Port,
   pub readonly arriving: List<Container>,
+  pub readonly planned: List<Container>,
   pub readonly removals: List<Removal>,
   pub readonly opened: List<Hold>,
   pub readonly reloading: Reloading,
+  pub readonly ladings: List<Lading>,
   pub readonly departing: List<Container>,
 }
   // `replay.lifts` relies on these to put the lids' lifts in the right places.
@@ -71,7 +74,7 @@ pub fn sail(stow: Stow, route: [Port]) -> List<Call> {
       every passed in route[..index] { box.port != passed.mark }
     }
 
-    call = work(stow.bays, aboard, port)
+    call = work(stow.bays, aboard, port, stow.cargo_from(port.mark))
     aboard = call.departing
     calls.push(call)
   }
@@ -80,9 +83,9 @@ pub fn sail(stow: Stow, route: [Port]) -> List<Call> {
   calls
 }
 
-fn work(bays: [Bay], arriving: [Container], port: Port) -> Call {
+fn work(bays: [Bay], arriving: [Container], port: Port, planned: [Container]) -> Call {
   proved require is_sound(bays, arriving)
-  claim result.port == port and result.arriving == arriving
+  claim result.port == port and result.arriving == arriving and result.planned == planned
   claim is_sound(bays, result.departing)
   claim unloads_rightly(bays, result)
   claim lands_what_is_due(result)
@@ -92,36 +95,38 @@ fn work(bays: [Bay], arriving: [Container], port: Port) -> Call {
   claim reloads_by_the_rules(bays, result)
   claim strands_only_for_want_of_room(bays, result)
 
-  removals = unloading.removals(bays, arriving, port.mark)
+  removals = unloading.removals(bays, arriving, port.mark, planned)
   waiting = removals.filter(it => it.reason != :due).map(it => it.box).reversed()
   prove every removal in removals { (removal.reason == :due) == (removal.box.port == port.mark) }
   prove every box in waiting { box.port != port.mark }
   prove waiting.size == removals.map(it => it.box).count(box => box.port != port.mark)
 
-  opened = holds_to_open(bays, arriving, port.mark)
-  proof lids_match_removals(bays, arriving, port.mark, removals, opened)
+  opened = holds_to_open(bays, arriving, port.mark, planned)
+  proof lids_match_removals(bays, arriving, port.mark, planned, removals, opened)
   prove every box in waiting { is_reachable(opened, box.slot) }
-  var departing = unloading.left_aboard(bays, arriving, port.mark)
-  proof unloading.each_is_landed_shifted_or_left(bays, arriving, port.mark, removals)
-  proof shifted_ones_form_a_queue(bays, arriving, port.mark, removals, departing, waiting)
+  var departing = unloading.left_aboard(bays, arriving, port.mark, planned)
+  proof unloading.each_is_landed_shifted_or_left(bays, arriving, port.mark, planned, removals)
+  proof shifted_ones_form_a_queue(bays, arriving, port.mark, planned, removals, departing, waiting)
   done = reloading.reload(bays, opened, edit departing, waiting)
-  Call { port, arriving, removals, opened, reloading: done, departing }
+  ladings = lading.lade(bays, edit departing, planned)
+  Call { port, arriving, planned, removals, opened, reloading: done, ladings, departing }
 }
 
-fn holds_to_open(bays: [Bay], aboard: [Container], port: Mark) -> List<Hold> {
+fn holds_to_open(bays: [Bay], aboard: [Container], port: Mark, planned: [Container]) -> List<Hold> {
   proved require every box in aboard { box.slot.is_within(bays) }
   claim every hold: Hold {
     result.count(it => it == hold)
-      == Int(is_hold_of(bays, hold) and has_cargo_due(aboard, port, hold))
+      == Int(is_hold_of(bays, hold) and has_work(aboard, port, planned, hold))
   }
 
-  claim are_lids_for(bays, aboard, port, result)
+  claim are_lids_for(bays, aboard, port, planned, result)
 
-  ship.holds(bays).filter(hold => has_cargo_for(port, hold, aboard))
+  due = aboard.filter(box => box.port == port)
+  ship.holds(bays).filter(hold => has_any_of(hold, due) or has_any_of(hold, planned))
 }
 
-fn has_cargo_for(port: Mark, hold: Hold, aboard: [Container]) -> Bool {
-  aboard.any(box => box.port == port and box.slot.level == :hold and hold.serves(box.slot))
+fn has_any_of(hold: Hold, boxes: [Container]) -> Bool {
+  boxes.any(box => box.slot.level == :hold and hold.serves(box.slot))
 }
 
 pub fn Call.discharged(self) -> List<Container> {
@@ -130,7 +135,11 @@ pub fn Call.discharged(self) -> List<Container> {
 
 pub fn Call.shifts(self) -> List<Removal> { @removals.filter(it => it.reason != :due) }
 
-// Every lift of a container that isn't for this port, whether off the ship or back on.
+pub fn Call.loaded(self) -> List<Container> { lading.loaded(@ladings) }
+
+pub fn Call.shut_out(self) -> List<Lading> { @ladings.filter(it => it.fate != :loaded) }
+
+// Every lift of a container that arrived for another port, whether off the ship or back on.
 pub fn Call.extra_lifts(self) -> Int {
   @shifts().size + @reloading.restowed.size + @reloading.moved.size
 }

@@ -1,4 +1,8 @@
-import ./helpers { at, crowded_stow, low_deck, random_stow, roomy, stow_of, tilting_cargo }
+import ./helpers {
+  at, baltic, buried_at_oslo, busy_oslo, crowded_stow, kiel, low_deck, one_row, oslo, random_stow,
+  riga, roomy, shut_out_at_oslo, stack, stow_of, tilting_cargo, with_later_cargo,
+}
+import ./lesson { Lesson }
 import ./tabletop { Tabletop }
 
 const route: List<Port> = Mark.all[..4].map(mark => Port { mark, name: "" })
@@ -105,13 +109,72 @@ test "a long container from the deck can go down into the hold" {
   expect numbers(calls[1].discharged()) == [2, 3]
 }
 
+fn calls_of(shown: Lesson) -> List<Call> { sail(shown.stow, shown.route) }
+
+fn reasons(call: Call) -> List<(Int, unloading.Reason)> {
+  call.shifts().map(it => (it.box.number, it.reason))
+}
+
+fn fates(call: Call) -> List<(Int, lading.Fate)> {
+  call.ladings.map(it => (it.box.number, it.fate))
+}
+
+test "new cargo opens its lid and goes in at no cost, but buries what's there" {
+  calls = calls_of(buried_at_oslo())
+  expect calls[0].opened.map(hold => hold.name()) == ["1"]
+  expect calls[0].loaded().map(box => box.slot) == [at(:hold, 0, 1, :whole)]
+  expect reasons(calls[1]) == [(2, :overstow(1))]
+  expect calls.map(call => call.extra_lifts()) == [0, 2, 0]
+}
+
+test "what's on a lid is shifted for new cargo, at a port that lands nothing" {
+  var shown = buried_at_oslo()
+  shown.change_stow(stow => stow.place(at(:deck, 0, 0, :whole), riga, 10))
+  calls = calls_of(shown)
+  expect calls[0].discharged().is_empty() and reasons(calls[0]) == [(3, :hatch(2))]
+  expect calls.map(call => call.extra_lifts()) == [2, 2, 0]
+}
+
+test "a lid's reason names a container that's due there, before one that's to be loaded" {
+  calls = calls_of(busy_oslo())
+  expect reasons(calls[0]) == [(3, :hatch(1)), (2, :overstow(1))]
+  expect reasons(calls[1]) == [(3, :hatch(2)), (4, :overstow(2))]
+  expect calls.map(call => call.extra_lifts()) == [4, 4, 0]
+}
+
+test "a shifted container gets its place first, even in a hold that's opened for loading" {
+  calls = calls_of(shut_out_at_oslo())
+  expect calls[0].opened.map(hold => hold.name()) == ["1P", "1S"]
+  expect moves(calls[0]) == [(3, at(:hold, 1, 1, :whole))] and fates(calls[0]) == [(7, :full)]
+  expect calls.map(call => call.extra_lifts()) == [6, 0, 0]
+}
+
+test "each new container is judged in its turn, and those after a shut-out are still tried" {
+  spans: List<ship.Span> = [:fore, :whole, :aft, :whole, :aft, :whole, :whole, :fore]
+  calls = calls_of(baltic([roomy], [], spans.map(span => (oslo, stack(:deck, 0, span), kiel))))
+  expect fates(calls[0]).map(it => it.1)
+    == [:loaded, :uneven, :loaded, :loaded, :on_long, :loaded, :full, :full]
+  expect numbers(calls[2].discharged()) == [1, 3, 4, 6]
+}
+
+test "a lid comes off even for cargo that's then shut out" {
+  cargo = [(at(:hold, 0, 0, :whole), riga), (at(:deck, 0, 0, :whole), riga)]
+  calls = calls_of(baltic([one_row], cargo, [(oslo, stack(:hold, 0, :aft), riga)]))
+  expect fates(calls[0]) == [(3, :on_long)] and reasons(calls[0]) == [(2, :hatch(3))]
+  expect calls.map(call => call.extra_lifts()) == [2, 0, 0]
+}
+
 test "the voyage agrees with a student who unloads the model by hand" (seed: u32) {
-  cargo = each(random_stow(seed, 10 + seed % 40), crowded_stow(seed))
+  from_home = each(random_stow(seed, 10 + seed % 40), crowded_stow(seed))
+  cargo = each(from_home, with_later_cargo(from_home, seed))
   var model = Tabletop(cargo)
   for call in sail(cargo, route) {
     worked = model.work(call.port.mark)
     expect numbers(call.discharged()) == worked.discharged.sorted()
     expect numbers(call.shifts().map(it => it.box)) == worked.shifted.sorted()
+    expect numbers(call.loaded()) == worked.loaded.sorted()
+    expect call.shut_out().map(it => (Int(it.box.number), Text(it.fate.name))).sorted()
+      == worked.shut_out.sorted()
     expect call.opened.size == worked.lids and call.extra_lifts() == worked.extra_lifts
     expect call.departing.sorted_by(box => box.number) == model.boxes()
   }

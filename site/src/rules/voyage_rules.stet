@@ -14,10 +14,10 @@ spec fn clears_lids(aboard: [Container], lifted: [Removal], opened: [Hold]) -> B
 spec fn unloads_rightly(bays: [Bay], call: Call) -> Bool {
   opaque
 
-  are_just_those_needed(bays, call.arriving, call.port.mark, call.removals)
+  are_just_those_needed(bays, call.arriving, call.port.mark, call.planned, call.removals)
     and is_top_down(bays, call.removals)
     and every it in call.removals {
-      is_true_reason(bays, call.arriving, call.port.mark, it.box, it.reason)
+      is_true_reason(bays, call.arriving, call.port.mark, call.planned, it.box, it.reason)
     }
 }
 
@@ -28,22 +28,22 @@ spec fn lands_what_is_due(call: Call) -> Bool {
     and every box in call.departing { box.port != call.port.mark }
 }
 
-spec fn has_cargo_due(aboard: [Container], port: Mark, hold: Hold) -> Bool {
-  any box in aboard {
-    box.port == port
-      and box.slot.level == :hold
-      and box.slot.bay == hold.bay
-      and 0 <= box.slot.row - hold.first_row < hold.rows
-  }
+spec fn is_in_hold(slot: Slot, hold: Hold) -> Bool {
+  slot.level == :hold and slot.bay == hold.bay and 0 <= slot.row - hold.first_row < hold.rows
 }
 
-// Each hold that has cargo for this port is opened once, and no other is.
+spec fn has_work(aboard: [Container], port: Mark, planned: [Container], hold: Hold) -> Bool {
+  (any box in aboard { box.port == port and is_in_hold(box.slot, hold) })
+    or any box in planned { is_in_hold(box.slot, hold) }
+}
+
+// Each hold that has cargo for this port, or is to get some here, is opened once, and no other is.
 spec fn opens_just_what_it_must(bays: [Bay], call: Call) -> Bool {
   opaque
 
   every hold: Hold {
     call.opened.count(it => it == hold)
-      == Int(is_hold_of(bays, hold) and has_cargo_due(call.arriving, call.port.mark, hold))
+      == Int(is_hold_of(bays, hold) and has_work(call.arriving, call.port.mark, call.planned, hold))
   }
 }
 
@@ -52,7 +52,8 @@ spec fn counts_every_extra_lift(bays: [Bay], call: Call) -> Bool {
   opaque
 
   (aboard, here) = (call.arriving, call.port.mark)
-  in_the_way = aboard.count(box => box.port != here and must_lift(bays, aboard, here, box))
+  in_the_way =
+    aboard.count(box => box.port != here and must_lift(bays, aboard, here, call.planned, box))
   call.extra_lifts() == 2 * in_the_way - call.reloading.stranded.size
 }
 
@@ -60,7 +61,9 @@ spec fn reloads_by_the_rules(bays: [Bay], call: Call) -> Bool {
   opaque
 
   (shifted, done) = (call.shifts().map(it => it.box).reversed(), call.reloading)
-  left = call.arriving.filter(box => not must_lift(bays, call.arriving, call.port.mark, box))
+  left = call.arriving.filter(
+    box => not must_lift(bays, call.arriving, call.port.mark, call.planned, box)
+  )
   call.departing == left + done.restowed + done.moved
     and keeps_to_own_stacks(bays, call.departing, shifted, done)
     and keeps_order(shifted, done.restowed)
@@ -94,18 +97,22 @@ proof fn shifted_ones_form_a_queue(
   bays: [Bay],
   aboard: [Container],
   port: Mark,
+  planned: [Container],
   lifted: [Removal],
   left: [Container],
   waiting: [Container],
 ) {
   require is_sound(bays, aboard)
-  require are_just_those_needed(bays, aboard, port, lifted) and is_top_down(bays, lifted)
-  require left == aboard.filter(box => not must_lift(bays, aboard, port, box))
+  require are_just_those_needed(bays, aboard, port, planned, lifted) and is_top_down(bays, lifted)
+  require left == aboard.filter(box => not must_lift(bays, aboard, port, planned, box))
   require waiting == lifted.filter(it => it.reason != :due).map(it => it.box).reversed()
   claim is_queue_for(bays, left, waiting)
 
   spec boxes = lifted.map(it => it.box)
-  prove every box in boxes { aboard.has(box) and must_lift(bays, aboard, port, box) }
+  prove every box in boxes {
+    aboard.has(box) and must_lift(bays, aboard, port, planned, box)
+  }
+
   prove every box in boxes { boxes.count(it => it.number == box.number) <= 1 }
   prove every later in 0..boxes.size {
     every earlier in 0..later { boxes[later].number != boxes[earlier].number }
@@ -126,11 +133,17 @@ proof fn shifted_ones_form_a_queue(
   }
 }
 
-spec fn are_lids_for(bays: [Bay], aboard: [Container], port: Mark, opened: [Hold]) -> Bool {
+spec fn are_lids_for(
+  bays: [Bay],
+  aboard: [Container],
+  port: Mark,
+  planned: [Container],
+  opened: [Hold],
+) -> Bool {
   opaque
 
   every box in aboard {
-    if must_lift(bays, aboard, port, box) {
+    if must_lift(bays, aboard, port, planned, box) {
       is_reachable(opened, box.slot)
     } else {
       box.slot.level == :hold or every hold in opened { not hold.serves(box.slot) }
@@ -142,11 +155,12 @@ proof fn lids_match_removals(
   bays: [Bay],
   aboard: [Container],
   port: Mark,
+  planned: [Container],
   lifted: [Removal],
   opened: [Hold],
 ) {
-  require are_just_those_needed(bays, aboard, port, lifted)
-    and are_lids_for(bays, aboard, port, opened)
+  require are_just_those_needed(bays, aboard, port, planned, lifted)
+    and are_lids_for(bays, aboard, port, planned, opened)
   claim clears_lids(aboard, lifted, opened)
   claim every it in lifted { is_reachable(opened, it.box.slot) }
 }
