@@ -54,7 +54,7 @@ view Traps() {
           for shift in call.shifts() key shift.box.number {
             <li>"No. {shift.box.number} {wording.why_lifted(call, shift)}."</li>
           }
-          for box in call.reloading.stranded {
+          for box in call.stranded() {
             <li class="danger">{wording.stranded(box)}</li>
           }
         </ul>

@@ -64,6 +64,6 @@ view PortAnswers(call: Call) {
         <li class.extra={lift.is_extra()}>{replay.describe(call, lift)}</li>
       }
     </ol>
-    for box in call.reloading.stranded { <p>{wording.stranded(box)}</p> }
+    for box in call.stranded() { <p>{wording.stranded(box)}</p> }
   </section>
 }

@@ -149,3 +149,10 @@ pub fn shut_out_at_oslo() -> Lesson {
   cargo = tilting_cargo + [(at(:hold, 1, 0, :whole), riga)]
   baltic([Bay { ..low_deck, split: 1 }], cargo, [(oslo, stack(:hold, 1, :whole), riga)])
 }
+
+// No. 3 loses its footing at Oslo, and gets it back when No. 5 is loaded.
+pub fn levelled_at_oslo() -> Lesson {
+  baltic([Bay { ..one_row, deck_tiers: 1 }], tilting_cargo[..4], [
+    (oslo, stack(:hold, 0, :fore), riga),
+  ])
+}

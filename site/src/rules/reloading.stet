@@ -15,6 +15,8 @@ pub data Reloading {
   stranded: List<Container> = [],
 }
 
+pub fn Reloading.put_back(self) -> List<Container> { @restowed + @moved }
+
 // They're two containers, and `second` didn't stand under `first`.
 pub spec fn goes_before(first: Container, second: Container) -> Bool {
   (a, b) = (first.slot, second.slot)

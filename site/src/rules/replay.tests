@@ -25,7 +25,7 @@ test "every lift could be made by hand, and together they do the port's work" (s
     }
 
     expect Set.of(scene.aboard) == Set.of(call.departing) and scene.open.is_empty()
-    expect Set.of(scene.waiting) == Set.of(call.reloading.stranded)
+    expect Set.of(scene.waiting) == Set.of(call.stranded())
     expect scene.landed == call.discharged()
   }
 }
@@ -36,7 +36,7 @@ test "a voyage that finds room enough on deck keeps its answers, word for word" 
   for seed in 0..60 {
     calls = voyage.sail(crowded_stow(u32(seed)), Mark.all[..4].map(mark => Port { mark, name: "" }))
     is_deck_enough = calls.all(
-      call => call.reloading.stranded.is_empty()
+      call => call.stranded().is_empty()
         and call.reloading.moved.all(box => box.slot.level == :deck)
     )
     if not is_deck_enough { continue }
@@ -54,7 +54,7 @@ test "any voyage with no later cargo keeps its answers, and leaves the same cont
     route = Mark.all[..4].map(mark => Port { mark, name: "" })
     for call in voyage.sail(crowded_stow(u32(seed)), route) {
       printed.append(lifts(call).map(lift => describe(call, lift)))
-      printed.append(call.reloading.stranded.map(wording.stranded))
+      printed.append(call.stranded().map(wording.stranded))
     }
   }
 

@@ -110,8 +110,22 @@ fn Tabletop.put_elsewhere(edit self, box: Container, open_lids: Set<Int>) -> Boo
   false
 }
 
+// Returns those that are still on the quay, in the order that they were in.
+fn Tabletop.find_places(edit self, quay: [Container], open_lids: Set<Int>) -> List<Container> {
+  var tilting = List<Container>()
+  for box in quay {
+    if not @put_back(box) { tilting.push(box) }
+  }
+
+  for box in tilting.sorted_by(it => it.number) {
+    if @put_elsewhere(box, open_lids) { tilting.retain(it => it != box) }
+  }
+
+  tilting
+}
+
 pub fn Tabletop.work(edit self, port: Mark) -> Worked {
-  var lids = Set<Int>(), quay = List<Container>(), tilting = List<Container>()
+  var lids = Set<Int>(), quay = List<Container>(), shifted = List<Container>()
   for stack in @stacks {
     has_due = stack.ends.any(pile => pile.any(box => box.port == port))
     if stack.level == :hold and (has_due or not stack.new_cargo(@later, port).is_empty()) {
@@ -132,14 +146,10 @@ pub fn Tabletop.work(edit self, port: Mark) -> Worked {
     }
 
     worked.shifted.push(box.number)
-    worked.extra_lifts += 1
-    if @put_back(box) { worked.extra_lifts += 1 } else { tilting.push(box) }
+    shifted.push(box)
   }
 
-  for box in tilting.sorted_by(it => it.number) {
-    if @put_elsewhere(box, lids) { worked.extra_lifts += 1 }
-  }
-
+  placeless = @find_places(shifted, lids)
   for edit stack in @stacks {
     for box in stack.new_cargo(@later, port) {
       if stack.objection_to(box) is some(why) {
@@ -151,6 +161,7 @@ pub fn Tabletop.work(edit self, port: Mark) -> Worked {
     }
   }
 
+  worked.extra_lifts = 2 * shifted.size - @find_places(placeless, lids).size
   worked
 }
 

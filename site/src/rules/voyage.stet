@@ -15,6 +15,7 @@ import ./unloading {
 part voyage_rules
 
 // All that happens at one port. `planned` is the new cargo that's waiting there, in loading order.
+// Those that `reloading` strands have a `retry` once that's aboard.
 pub type Call {
   pub readonly port: Port,
   pub readonly arriving: List<Container>,
@@ -23,6 +24,7 @@ pub type Call {
   pub readonly opened: List<Hold>,
   pub readonly reloading: Reloading,
   pub readonly ladings: List<Lading>,
+  pub readonly retry: Reloading,
   pub readonly departing: List<Container>,
 }
   // `replay.lifts` relies on these to put the lids' lifts in the right places.
@@ -109,7 +111,9 @@ fn work(bays: [Bay], arriving: [Container], port: Port, planned: [Container]) ->
   proof shifted_ones_form_a_queue(bays, arriving, port.mark, planned, removals, departing, waiting)
   done = reloading.reload(bays, opened, edit departing, waiting)
   ladings = lading.lade(bays, edit departing, planned)
-  Call { port, arriving, planned, removals, opened, reloading: done, ladings, departing }
+  ashore = done.stranded.sorted_by(box => box.slot.tier)
+  retry = reloading.reload(bays, opened, edit departing, ashore)
+  Call { port, arriving, planned, removals, opened, reloading: done, ladings, retry, departing }
 }
 
 fn holds_to_open(bays: [Bay], aboard: [Container], port: Mark, planned: [Container]) -> List<Hold> {
@@ -135,11 +139,13 @@ pub fn Call.discharged(self) -> List<Container> {
 
 pub fn Call.shifts(self) -> List<Removal> { @removals.filter(it => it.reason != :due) }
 
+pub fn Call.stranded(self) -> List<Container> { @retry.stranded }
+
 pub fn Call.loaded(self) -> List<Container> { lading.loaded(@ladings) }
 
 pub fn Call.shut_out(self) -> List<Lading> { @ladings.filter(it => it.fate != :loaded) }
 
 // Every lift of a container that arrived for another port, whether off the ship or back on.
 pub fn Call.extra_lifts(self) -> Int {
-  @shifts().size + @reloading.restowed.size + @reloading.moved.size
+  @shifts().size + @reloading.put_back().size + @retry.put_back().size
 }

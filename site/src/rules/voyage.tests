@@ -1,6 +1,6 @@
 import ./helpers {
-  at, baltic, buried_at_oslo, busy_oslo, crowded_stow, kiel, low_deck, one_row, oslo, random_stow,
-  riga, roomy, shut_out_at_oslo, stack, stow_of, tilting_cargo, with_later_cargo,
+  at, baltic, buried_at_oslo, busy_oslo, crowded_stow, kiel, levelled_at_oslo, low_deck, one_row,
+  oslo, random_stow, riga, roomy, shut_out_at_oslo, stack, stow_of, tilting_cargo, with_later_cargo,
 }
 import ./lesson { Lesson }
 import ./tabletop { Tabletop }
@@ -56,7 +56,7 @@ test "a long container that would tilt goes on deck, or stays ashore if that's f
   )
   expect calls[0].reloading.moved.map(box => (box.number, box.slot))
     == [(3, at(:deck, 0, 0, :whole))]
-  expect calls[0].reloading.stranded.map(box => box.number) == [4]
+  expect calls[0].stranded().map(box => box.number) == [4]
   expect calls.map(call => call.extra_lifts()) == [3, 2, 0, 0]
 }
 
@@ -82,7 +82,7 @@ test "the deck comes before an open hold" {
 test "no lid comes off just to make room" {
   calls = sail(stow_of([Bay { ..low_deck, split: 1 }], tilting_cargo), route[..2])
   expect calls[0].opened.map(hold => hold.name()) == ["1P"]
-  expect numbers(calls[0].reloading.stranded) == [3]
+  expect numbers(calls[0].stranded()) == [3]
   expect calls.map(call => call.extra_lifts()) == [3, 0]
 }
 
@@ -91,7 +91,7 @@ test "the lowest number gets the last place in a hold" {
   cargo = tilting_cargo + more.map(slot => (slot, Mark.triangle))
   calls = sail(stow_of([Bay { ..low_deck, hold_tiers: 3 }], cargo), route[..2])
   expect moves(calls[0]) == [(3, at(:hold, 1, 2, :whole))]
-  expect numbers(calls[0].reloading.stranded) == [6]
+  expect numbers(calls[0].stranded()) == [6]
   expect calls.map(call => call.extra_lifts()) == [7, 0]
 }
 
@@ -162,6 +162,35 @@ test "a lid comes off even for cargo that's then shut out" {
   calls = calls_of(baltic([one_row], cargo, [(oslo, stack(:hold, 0, :aft), riga)]))
   expect fates(calls[0]) == [(3, :on_long)] and reasons(calls[0]) == [(2, :hatch(3))]
   expect calls.map(call => call.extra_lifts()) == [2, 0, 0]
+}
+
+test "a long container tries again once a new short one has levelled its stack" {
+  var shown = levelled_at_oslo()
+  calls = calls_of(shown)
+  expect calls[0].retry.restowed.map(box => (box.number, box.slot))
+    == [(3, at(:hold, 0, 1, :whole))]
+  expect calls.map(call => call.extra_lifts()) == [4, 0, 0]
+  expect numbers(calls[1].discharged()) == [2, 3, 4, 5]
+
+  shown.change_stow(stow => stow.remove(5))
+  expect numbers(calls_of(shown)[0].stranded()) == [3]
+  expect calls_of(shown).map(call => call.extra_lifts()) == [3, 0, 0]
+}
+
+test "on the second try too, their own stack comes first, in its order, and then the deck by number" {
+  // No. 4 stands under No. 3, and No. 5 keeps the deck uneven.
+  var shown = baltic(
+    [Bay { ..roomy, rows: 1 }],
+    tilting_cargo[..3] + [(at(:hold, 0, 2, :whole), riga), (at(:deck, 0, 0, :aft), riga)],
+    [(oslo, stack(:deck, 0, :fore), riga), (oslo, stack(:hold, 0, :fore), riga)],
+  )
+  (third, fourth) = (copy shown.stow.boxes[2], copy shown.stow.boxes[3])
+  shown.change_stow(stow => stow.swap(third, fourth))
+  expect calls_of(shown)[0].retry.put_back().map(box => (box.number, box.slot))
+    == [(4, at(:hold, 0, 1, :whole)), (3, at(:hold, 0, 2, :whole))]
+  shown.change_stow(stow => stow.remove(7))
+  expect calls_of(shown)[0].retry.put_back().map(box => (box.number, box.slot))
+    == [(3, at(:deck, 0, 1, :whole)), (4, at(:deck, 0, 2, :whole))]
 }
 
 test "the voyage agrees with a student who unloads the model by hand" (seed: u32) {

@@ -24,7 +24,7 @@ spec fn unloads_rightly(bays: [Bay], call: Call) -> Bool {
 // No container is landed at the wrong port, or carried past its own.
 spec fn lands_what_is_due(call: Call) -> Bool {
   (every box in call.discharged() { box.port == call.port.mark })
-    and (every box in call.reloading.stranded { box.port != call.port.mark })
+    and (every box in call.stranded() { box.port != call.port.mark })
     and every box in call.departing { box.port != call.port.mark }
 }
 
@@ -54,7 +54,7 @@ spec fn counts_every_extra_lift(bays: [Bay], call: Call) -> Bool {
   (aboard, here) = (call.arriving, call.port.mark)
   in_the_way =
     aboard.count(box => box.port != here and must_lift(bays, aboard, here, call.planned, box))
-  call.extra_lifts() == 2 * in_the_way - call.reloading.stranded.size
+  call.extra_lifts() == 2 * in_the_way - call.stranded().size
 }
 
 spec fn reloads_by_the_rules(bays: [Bay], call: Call) -> Bool {
@@ -74,7 +74,7 @@ spec fn reloads_by_the_rules(bays: [Bay], call: Call) -> Bool {
 spec fn strands_only_for_want_of_room(bays: [Bay], call: Call) -> Bool {
   opaque
 
-  every box in call.reloading.stranded {
+  every box in call.stranded() {
     every slot: Slot {
       if slot.span.length == box.length() and is_open(slot, bays, call.departing) {
         slot.level == :hold and every hold in call.opened { not hold.serves(slot) }
@@ -90,7 +90,7 @@ spec fn loses_nothing(call: Call) -> Bool {
 }
 
 pub spec fn times_ashore(call: Call, box: Container) -> Int {
-  times_in(call.discharged(), box) + times_in(call.reloading.stranded, box)
+  times_in(call.discharged(), box) + times_in(call.stranded(), box)
 }
 
 proof fn shifted_ones_form_a_queue(

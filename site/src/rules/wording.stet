@@ -25,7 +25,7 @@ pub fn story(calls: [Call], number: Int) -> List<Text> {
       else => "Shifted at {call.port.label()}: it {why_lifted(call, removal)}."
     })
 
-    if call.reloading.stranded.any(box => box.number == number) {
+    if call.stranded().any(box => box.number == number) {
       lines.push("Left on the quay there, for want of a level place.")
     }
   }
@@ -39,7 +39,7 @@ pub fn stranded(box: Container) -> Text {
 
 // Names all that the voyage leaves ashore, or gives none if it delivers everything.
 pub fn undelivered(calls: [Call]) -> Text? {
-  ashore = calls.flat_map(call => call.reloading.stranded)
+  ashore = calls.flat_map(call => call.stranded())
   say_of(ashore, "never reaches its port", "never reach their ports")
 }
 
