@@ -96,15 +96,16 @@ view Berth(run: player) {
   live finished = if @hoisted is none { run.done } else { run.done - 1 }
   live before = replay.scene_after(run.call, run.lifts[..@finished])
   live still = without_load(@before, @hoisted)
+  live has_new_cargo = desk.current.stow.has_later_cargo()
 
   <figure>
     <ShipPicture
       bays={desk.bays}
       aboard={@still.aboard}
       open={@still.open}
-      room_below={quay_height}
+      room_below={quay_height(@has_new_cargo)}
     >
-      <Quay bays={desk.bays} scene={@still}/>
+      <Quay bays={desk.bays} scene={@still} has_new_cargo={@has_new_cargo}/>
       if @hoisted is some(lift) {
         <Crane bays={desk.bays} before={@before} lift={lift} progress={run.progress}/>
       }
@@ -116,6 +117,9 @@ view Berth(run: player) {
       } else {
         "She has {run.call.discharged().size.with_noun("container", "containers")} to land, "
         "and {run.call.shifts().size} in the way."
+        if not run.call.planned.is_empty() {
+          " The port has {run.call.planned.size} for her to load."
+        }
       }
     </figcaption>
   </figure>
@@ -139,7 +143,7 @@ view Remaining(run: player) {
     </BayPlans>
     <figcaption>
       <b>"Fig. 6. "</b>
-      "What is aboard. Those ringed in black are for this port, and those with a dagger † are in their way."
+      "What is aboard. Those ringed in black are for this port, and those with a dagger † are in the way."
     </figcaption>
   </figure>
 }

@@ -1,4 +1,6 @@
+import json
 import test_tabs { BrowserTab, css, open_tab, wait }
+import ../rules/helpers { busy_oslo }
 
 with test_tabs
 
@@ -74,4 +76,19 @@ test "redoing a bay's removal while the crane swings starts the voyage again" {
   tab.click("Next lift")
   tab.click("Redo")
   expect tab.count(css(".aboard")) == 19
+}
+
+test "new cargo waits on the quay until the crane loads it" {
+  tab = open_voyage()
+  tab.store(:unsent, "lesson", json.encode(busy_oslo()))
+  expect tab.is_visible(
+    "Fig. 5. Oslo. She has 1 container to land, and 2 in the way. The port has 2 for her to load."
+  )
+  expect tab.texts(css(".new-cargo")) == ["5", "4"] and tab.count(css(".aboard")) == 3
+  tab.click("Put No. 2 back, in bay 1, row 1, hold tier 1.")
+  tab.click("Next lift")
+  expect tab.texts(css(".new-cargo")) == ["5"] and tab.texts(css(".crane")) == ["4"]
+  wait(2s)
+  expect tab.texts(css(".aboard")) == ["2", "4"] and tab.is_visible("New cargo on the quay: 1")
+  expect tab.is_visible("Extra lifts so far: 3")
 }

@@ -6,7 +6,12 @@ import ../rules/stacking { Container }
 import ./blocks { BoxBlock, LidBlock }
 import ./projection { Hull, drawn_length, hull_of, lid_corner, picture_width, slot_corner }
 
-pub const quay_height = 72
+const strip_height = 72
+
+// New cargo has a strip of its own, in front of the rest.
+pub fn quay_height(has_new_cargo: Bool) -> Int {
+  if has_new_cargo { 2 * strip_height } else { strip_height }
+}
 
 // Things ashore are drawn smaller, so that a whole port's cargo fits.
 const ashore_scale = 0.62
@@ -31,13 +36,19 @@ fn in_yard(hull: Hull, left: Int, yard: [Container], box: Container) -> Pose {
   ashore(hull, left + index % piles * yard_width / (piles - 1), index / piles * 18)
 }
 
+fn in_front(hull: Hull, yard: [Container], box: Container) -> Pose {
+  // The first to be loaded are on top.
+  behind = in_yard(hull, landed_left, yard.reversed(), box)
+  Pose { ..behind, y: behind.y + F64(strip_height) }
+}
+
 fn on_lid_pile(hull: Hull, pile: [Hold], hold: Hold) -> Pose {
   ashore(hull, lids_left, 5 * (pile.find(hold) else panic("the lid isn't ashore")))
 }
 
 fn Pose.transform(self) -> Text { "translate({@x} {@y}) scale({@scale})" }
 
-pub view Quay(bays: [Bay], scene: Scene) {
+pub view Quay(bays: [Bay], scene: Scene, has_new_cargo: Bool) {
   hull = hull_of(bays)
 
   <g
@@ -45,16 +56,22 @@ pub view Quay(bays: [Bay], scene: Scene) {
     font-size="15"
     font-style="italic"
   >
-    <rect x="-1" width={picture_width + 2} height={quay_height + 1} fill="#e6d8b4"/>
+    <rect x="-1" width={picture_width + 2} height={quay_height(has_new_cargo) + 1} fill="#e6d8b4"/>
     <path d="M0 3h{picture_width}" stroke="#b39f72" stroke-width="5" stroke-dasharray="30 2"/>
     <text x={landed_left} y="65">"Landed: {scene.landed.size}"</text>
     <text x={waiting_left} y="65">"Set aside: {scene.waiting.size}"</text>
     <text x={lids_left} y="65">"Lids off: {scene.lids.size}"</text>
+    if has_new_cargo {
+      <text x={landed_left} y={65 + strip_height}>"New cargo on the quay: {scene.new_cargo.size}"</text>
+    }
   </g>
   <Yard hull={hull} left={landed_left} yard={scene.landed}/>
   <Yard hull={hull} left={waiting_left} yard={scene.waiting}/>
   for hold in scene.lids key hold.name() {
     <g transform={on_lid_pile(hull, scene.lids, hold).transform()}><LidBlock hold={hold}/></g>
+  }
+  for box in scene.new_cargo.reversed() {
+    <g class="new-cargo" transform={in_front(hull, scene.new_cargo, box).transform()}><BoxBlock box={box}/></g>
   }
 }
 
@@ -78,6 +95,7 @@ fn journey(bays: [Bay], before: Scene, lift: Lift) -> (Pose, Pose) {
       (aboard(slot_corner(bays, it.box.slot)), in_yard(hull, waiting_left, after.waiting, it.box))
     :restow(box) | :move(box) =>
       (in_yard(hull, waiting_left, before.waiting, box), aboard(slot_corner(bays, box.slot)))
+    :load(box) => (in_front(hull, before.new_cargo, box), aboard(slot_corner(bays, box.slot)))
     :open(hold) => (aboard(lid_corner(bays, hold)), on_lid_pile(hull, after.lids, hold))
     :shut(hold) => (on_lid_pile(hull, before.lids, hold), aboard(lid_corner(bays, hold)))
   }
@@ -106,7 +124,7 @@ pub view Crane(bays: [Bay], before: Scene, lift: Lift, progress: F64) {
 
   <g class="crane" transform={hanging(@ends.0, @ends.1, @top, progress).transform()}>
     match lift {
-      :land(box) | :restow(box) | :move(box) => <SlungBox box={box}/>
+      :land(box) | :restow(box) | :move(box) | :load(box) => <SlungBox box={box}/>
       :shift(removal) => <SlungBox box={removal.box}/>
       :open(hold) | :shut(hold) => {
         <LidBlock hold={hold}/>

@@ -1,4 +1,5 @@
 // A port's work as single lifts of the crane, and what the ship and the quay hold between them.
+import ./reloading { Reloading }
 import ./ship { Hold, Level, Slot }
 import ./stacking { Container }
 import ./unloading { Removal, is_deck_first }
@@ -14,6 +15,7 @@ pub type Lift =
   | shut(Hold)
   | restow(Container)
   | move(Container)
+  | load(Container)
 
 pub fn Lift.is_extra(self) -> Bool { self is :shift(_) | :restow(_) | :move(_) }
 
@@ -25,11 +27,7 @@ pub fn lifts(call: Call) -> List<Lift> {
 
   // They're all of the port's work and nothing else, with the removals in their proper order.
   claim is_whole_job(call, result)
-  claim result.size
-    == call.removals.size
-      + 2 * call.opened.size
-      + call.reloading.restowed.size
-      + call.reloading.moved.size
+  claim result.size == call.removals.size + 2 * call.opened.size + call.put_aboard().size
   claim result.filter_map(taken_off) == call.removals
   claim is_in_stages(result)
 
@@ -45,33 +43,23 @@ pub fn lifts(call: Call) -> List<Lift> {
   deck = lifts_off(call.removals, :deck)
   opening = call.opened.map(hold => Lift.open(hold))
   below = lifts_off(call.removals, :hold)
-  back_below = lifts_back(call.reloading.restowed, :hold)
-  moved_below = lifts_across(call.reloading.moved, :hold)
+  into_holds = lifts_on(call, :hold)
   shutting = call.opened.reversed().map(hold => Lift.shut(hold))
-  back_on_deck = lifts_back(call.reloading.restowed, :deck)
-  moved_on_deck = lifts_across(call.reloading.moved, :deck)
+  onto_deck = lifts_on(call, :deck)
   prove is_stage(call, deck, 0)
   prove is_stage(call, opening, 1)
   prove is_stage(call, below, 2)
-  prove is_stage(call, back_below, 3)
-  prove is_stage(call, moved_below, 4)
-  prove is_stage(call, shutting, 5)
-  prove is_stage(call, back_on_deck, 6)
-  prove is_stage(call, moved_on_deck, 7)
+  prove is_stage(call, shutting, 4)
   prove extras(deck) + extras(below) == call.shifts().size
   prove deck.size + below.size == call.removals.size
-  prove back_below.size + back_on_deck.size == call.reloading.restowed.size
-  prove moved_below.size + moved_on_deck.size == call.reloading.moved.size
   prove extras(opening) == 0 and extras(shutting) == 0
   prove every hold: Hold {
     times_opened(opening, hold) == call.opened.count(it => it == hold)
   }
 
   proof deck_then_holds(call.removals)
-  proof stages_join(
-    call, deck, opening, below, back_below, moved_below, shutting, back_on_deck, moved_on_deck,
-  )
-  deck + opening + below + back_below + moved_below + shutting + back_on_deck + moved_on_deck
+  proof stages_join(call, deck, opening, below, into_holds, shutting, onto_deck)
+  deck + opening + below + into_holds + shutting + onto_deck
 }
 
 fn lifts_off(removals: [Removal], level: Level) -> List<Lift> {
@@ -83,16 +71,22 @@ fn lifts_off(removals: [Removal], level: Level) -> List<Lift> {
     .map(it => if it.reason == :due { Lift.land(it.box) } else { Lift.shift(it) })
 }
 
-fn lifts_back(boxes: [Container], level: Level) -> List<Lift> {
-  claim extras(result) == result.size
-
-  boxes.filter(box => box.slot.level == level).map(box => Lift.restow(box))
+// They go aboard in the order that their places were settled.
+fn lifts_on(call: Call, level: Level) -> List<Lift> {
+  lifts_back(call.reloading, level)
+    + on_level(call.loaded(), level).map(box => Lift.load(box))
+    + lifts_back(call.retry, level)
 }
 
-fn lifts_across(boxes: [Container], level: Level) -> List<Lift> {
+fn lifts_back(done: Reloading, level: Level) -> List<Lift> {
   claim extras(result) == result.size
 
-  boxes.filter(box => box.slot.level == level).map(box => Lift.move(box))
+  on_level(done.restowed, level).map(box => Lift.restow(box))
+    + on_level(done.moved, level).map(box => Lift.move(box))
+}
+
+fn on_level(boxes: [Container], level: Level) -> List<Container> {
+  boxes.filter(box => box.slot.level == level)
 }
 
 pub fn describe(call: Call, lift: Lift) -> Text {
@@ -104,6 +98,7 @@ pub fn describe(call: Call, lift: Lift) -> Text {
     :restow(box) => "Put No. {box.number} back, in {box.slot.describe()}."
     :move(box) =>
       "Move No. {box.number} to {box.slot.describe()}, as its own stack is no longer level."
+    :load(box) => "Load No. {box.number}, in {box.slot.describe()}."
   }
 }
 
@@ -112,12 +107,13 @@ pub data Scene {
   aboard: List<Container>,
   landed: List<Container> = [],
   waiting: List<Container> = [],
+  new_cargo: List<Container>,
   open: List<Hold> = [],
   lids: List<Hold> = [],
 }
 
 pub fn scene_after(call: Call, done: [Lift]) -> Scene {
-  var scene = Scene { aboard: call.arriving }
+  var scene = Scene { aboard: call.arriving, new_cargo: call.planned }
   for lift in done { scene.apply(lift) }
   scene
 }
@@ -129,7 +125,7 @@ pub fn Scene.apply(edit self, lift: Lift) {
     :shift(removal) => @waiting.push(removal.box)
     :open(hold) => @lids.push(hold)
     :shut(hold) => @open.retain(it => it != hold)
-    :restow(box) | :move(box) => @aboard.push(box)
+    :restow(box) | :move(box) | :load(box) => @aboard.push(box)
   }
 }
 
@@ -141,5 +137,6 @@ pub fn Scene.pick_up(edit self, lift: Lift) {
     :open(hold) => @open.push(hold)
     :shut(hold) => @lids.retain(it => it != hold)
     :restow(box) | :move(box) => @waiting.retain(it => it.number != box.number)
+    :load(box) => @new_cargo.retain(it => it.number != box.number)
   }
 }

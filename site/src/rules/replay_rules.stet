@@ -20,8 +20,9 @@ spec fn is_called_for(call: Call, lift: Lift) -> Bool {
     :land(box) => call.removals.has(Removal { box, reason: :due })
     :shift(removal) => removal.reason != :due and call.removals.has(removal)
     :open(hold) | :shut(hold) => call.opened.has(hold)
-    :restow(box) => call.reloading.restowed.has(box)
-    :move(box) => call.reloading.moved.has(box)
+    :restow(box) => call.reloading.restowed.has(box) or call.retry.restowed.has(box)
+    :move(box) => call.reloading.moved.has(box) or call.retry.moved.has(box)
+    :load(box) => call.loaded().has(box)
   }
 }
 
@@ -36,9 +37,8 @@ spec fn stage(lift: Lift) -> Int {
     :land(box) => if box.slot.level == :deck { 0 } else { 2 }
     :shift(removal) => if removal.box.slot.level == :deck { 0 } else { 2 }
     :open(_) => 1
-    :restow(box) => if box.slot.level == :hold { 3 } else { 6 }
-    :move(box) => if box.slot.level == :hold { 4 } else { 7 }
-    :shut(_) => 5
+    :restow(box) | :move(box) | :load(box) => if box.slot.level == :hold { 3 } else { 5 }
+    :shut(_) => 4
   }
 }
 
@@ -62,7 +62,7 @@ spec fn can_reach(call: Call, done: [Lift], slot: Slot) -> Bool {
 // All that arrived on the lid has come off, and nothing has been put on deck since.
 spec fn is_lid_clear(call: Call, done: [Lift], hold: Hold) -> Bool {
   (every lift in done {
-    if lift is :restow(box) | :move(box) { box.slot.level == :hold }
+    if lift is :restow(box) | :move(box) | :load(box) { box.slot.level == :hold }
   })
     and every box in call.arriving {
       if box.slot.level == :deck and hold.serves(box.slot) {
@@ -73,7 +73,7 @@ spec fn is_lid_clear(call: Call, done: [Lift], hold: Hold) -> Bool {
 
 spec fn lids_allow(call: Call, done: [Lift], next: Lift) -> Bool {
   match next {
-    :land(box) | :restow(box) | :move(box) => can_reach(call, done, box.slot)
+    :land(box) | :restow(box) | :move(box) | :load(box) => can_reach(call, done, box.slot)
     :shift(removal) => can_reach(call, done, removal.box.slot)
     :open(hold) => is_lid_clear(call, done, hold)
     :shut(hold) => is_lid_clear(call, done, hold) and done.has(:open(hold))
@@ -104,34 +104,22 @@ proof fn takes_nothing_off(call: Call, before: [Lift], next: [Lift], number: Int
   prove every lift in next { taken_off(lift) is none }
 }
 
-proof fn stages_join(
-  call: Call,
-  a: [Lift],
-  b: [Lift],
-  c: [Lift],
-  d: [Lift],
-  e: [Lift],
-  f: [Lift],
-  g: [Lift],
-  h: [Lift],
-) {
+proof fn stages_join(call: Call, a: [Lift], b: [Lift], c: [Lift], d: [Lift], e: [Lift], f: [Lift]) {
   require is_stage(call, a, 0) and is_stage(call, b, 1) and is_stage(call, c, 2)
   require is_stage(call, d, 3) and is_stage(call, e, 4) and is_stage(call, f, 5)
-  require is_stage(call, g, 6) and is_stage(call, h, 7)
-  claim is_whole_job(call, a + b + c + d + e + f + g + h)
-  claim is_in_stages(a + b + c + d + e + f + g + h)
+  claim is_whole_job(call, a + b + c + d + e + f)
+  claim is_in_stages(a + b + c + d + e + f)
   claim every hold: Hold {
-    times_opened(a + b + c + d + e + f + g + h, hold) == times_opened(b, hold)
+    times_opened(a + b + c + d + e + f, hold) == times_opened(b, hold)
   } by {
-    prove not a.has(:open(hold)) and not (c + d + e + f + g + h).has(:open(hold))
+    prove not a.has(:open(hold)) and not (c + d + e + f).has(:open(hold))
   }
 
-  claim (a + b + c + d + e + f + g + h).filter_map(taken_off)
+  claim (a + b + c + d + e + f).filter_map(taken_off)
       == a.filter_map(taken_off) + c.filter_map(taken_off) by {
     takes_nothing_off(call, a + b + c, d, 3)
     takes_nothing_off(call, a + b + c + d, e, 4)
     takes_nothing_off(call, a + b + c + d + e, f, 5)
-    takes_nothing_off(call, a + b + c + d + e + f, g, 6)
   }
 }
 

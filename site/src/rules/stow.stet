@@ -52,6 +52,8 @@ pub fn Stow.rearrange(
   true
 }
 
+pub fn Stow.has_later_cargo(self) -> Bool { not @later.is_empty() }
+
 // Every container of the lesson, wherever it's loaded.
 pub fn Stow.containers(self) -> List<Container> { @boxes + @later.map(it => it.container()) }
 

@@ -145,6 +145,11 @@ pub fn Call.loaded(self) -> List<Container> { lading.loaded(@ladings) }
 
 pub fn Call.shut_out(self) -> List<Lading> { @ladings.filter(it => it.fate != :loaded) }
 
+// All that goes aboard here, in the order that its places are settled.
+pub fn Call.put_aboard(self) -> List<Container> {
+  @reloading.put_back() + @loaded() + @retry.put_back()
+}
+
 // Every lift of a container that arrived for another port, whether off the ship or back on.
 pub fn Call.extra_lifts(self) -> Int {
   @shifts().size + @reloading.put_back().size + @retry.put_back().size
