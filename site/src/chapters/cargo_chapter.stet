@@ -47,16 +47,15 @@ view Traps() {
         "To set a trap, put a container for a later port over one for an earlier port, or on its lid."
       </p>
     }
-    for call in desk.calls.filter(it => it.extra_lifts() > 0) key call.port.mark {
+    for call in desk.calls.filter(it => it.extra_lifts() > 0 or not it.shut_out().is_empty())
+        key call.port.mark {
       <div>
         <h3><PortName port={call.port}/></h3>
         <ul>
           for shift in call.shifts() key shift.box.number {
             <li>"No. {shift.box.number} {wording.why_lifted(call, shift)}."</li>
           }
-          for box in call.stranded() {
-            <li class="danger">{wording.stranded(box)}</li>
-          }
+          for line in wording.left_behind(call) { <li class="danger">{line}</li> }
         </ul>
       </div>
     }

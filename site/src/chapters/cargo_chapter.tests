@@ -1,4 +1,7 @@
+import json
 import test_tabs { BrowserTab, css, open_tab }
+import ../rules/helpers { baltic, kiel, one_row, oslo, riga, stack, at }
+import ../rules/lesson { Lesson }
 
 with test_tabs
 
@@ -42,10 +45,11 @@ test "a selected container tells its story, and can be moved, swapped and taken 
   tab = open_cargo()
   tab.click("No. 21, for Piraeus")
   expect tab.texts(css(".story li"))
-    == ["Shifted at Lisbon: it stands over No. 20.", "Landed at Piraeus."]
+    == ["Loaded at Felixstowe.", "Shifted at Lisbon: it stands over No. 20.", "Landed at Piraeus."]
   tab.type("Swap with", "No. 20, for Lisbon")
   tab.click("Swap")
-  expect tab.texts(css(".story li")) == ["Landed at Piraeus."] and tab.value("Swap with") == ""
+  expect tab.texts(css(".story li")) == ["Loaded at Felixstowe.", "Landed at Piraeus."]
+    and tab.value("Swap with") == ""
   tab.click("No. 11, for Rotterdam")
   tab.click("Move to bay 3, row 2, deck tier 1")
   expect tab.is_visible("The voyage costs no extra lifts.")
@@ -131,9 +135,31 @@ test "the manifest can be sorted by weight" {
   tab = open_cargo()
   tab.click(css(".manifest th button", text: "Tonnes"))
   cells = tab.texts(css(".manifest td")).filter(it => it != "")
-  expect cells[..18].chunks(6).map(row => row.join(" | ")) == [
-    "24 | Rotterdam | short | 6 | bay 3, row 1, deck tier 1, fore | 0",
-    "8 | Rotterdam | long | 7 | bay 1, row 2, deck tier 2 | 0",
-    "18 | Lisbon | long | 8 | bay 2, row 2, deck tier 2 | 1",
+  expect cells[..21].chunks(7).map(row => row.join(" | ")) == [
+    "24 | Rotterdam | short | 6 | Felixstowe | bay 3, row 1, deck tier 1, fore | 0",
+    "8 | Rotterdam | long | 7 | Felixstowe | bay 1, row 2, deck tier 2 | 0",
+    "18 | Lisbon | long | 8 | Felixstowe | bay 2, row 2, deck tier 2 | 1",
   ]
+}
+
+fn open_lesson(shown: Lesson) -> BrowserTab {
+  tab = open_cargo()
+  tab.store(:unsent, "lesson", json.encode(shown))
+  tab
+}
+
+test "the manifest lists later cargo with its loading port, even if it's shut out" {
+  tab = open_lesson(
+    baltic(
+      [one_row],
+      [(at(:hold, 0, 0, :whole), riga)],
+      [(oslo, stack(:hold, 0, :aft), kiel), (riga, stack(:deck, 0, :whole), kiel)],
+    )
+  )
+  expect tab.texts(css(".manifest td")).filter(it => it != "").chunks(7).map(row => row.join(" | "))
+    == [
+      "1 | Riga | long | 10 | Leith | bay 1, row 1, hold tier 1 | 0",
+      "2 | Kiel | short | 10 | Oslo (shut out) | bay 1, row 1, hold, aft | 0",
+      "3 | Kiel | long | 10 | Riga | bay 1, row 1, deck | 0",
+    ]
 }

@@ -36,7 +36,7 @@ pub view SelectedContainer(box: Container) {
   <section class="selected">
     <h2>"Container No. {box.number}"</h2>
     <ul class="story">
-      for i, line in wording.story(desk.calls, box.number) key i { <li>{line}</li> }
+      for i, line in wording.story(desk.current, desk.calls, box.number) key i { <li>{line}</li> }
     </ul>
     <PortChoice chosen={box.port} on.choose={loading.revise(Container { ..box, port: value })}/>
     <Weight

@@ -4,17 +4,22 @@ import extra/data_table
 import ../rules/stacking { Container }
 import ../state/desk
 
-pub data Entry { number: Int, port: Text, length: Text, tonnes: Int, place: Text, shifts: Int }
+pub data Entry { number: Int, port: Text, length: Text, tonnes: Int, from: Text, place: Text, shifts: Int }
 
 pub Entry is fields.Fields
 
+live shut_out = desk.calls.flat_map(call => call.shut_out().map(it => it.box))
+
 fn entry_for(box: Container) -> Entry {
+  from = desk.current.stow.loading_port(box.number)
+  is_shut_out = @shut_out.has(box)
   Entry {
     number: box.number,
     port: desk.current.port_name(box.port),
     length: box.length().name,
     tonnes: box.tonnes,
-    place: box.slot.describe(),
+    from: desk.current.loading_port_name(from) + (if is_shut_out { " (shut out)" } else { "" }),
+    place: if from is none { box.slot.describe() } else { box.slot.place().describe() },
     shifts: desk.calls.count(call => call.shifts().any(it => it.box.number == box.number)),
   }
 }
@@ -22,13 +27,14 @@ fn entry_for(box: Container) -> Entry {
 pub view Manifest() {
   live columns = [
     data_table.column("number", "No.", width: 70),
-    data_table.column("port", "For", width: 190),
-    data_table.column("length", "Length", width: 100),
-    data_table.column("tonnes", "Tonnes", width: 100),
-    data_table.column("place", "Loaded in", width: 280),
+    data_table.column("port", "For", width: 150),
+    data_table.column("length", "Length", width: 90),
+    data_table.column("tonnes", "Tonnes", width: 90),
+    data_table.column("from", "Loaded at", width: 150),
+    data_table.column("place", "Loaded in", width: 250),
     data_table.column("shifts", "Times shifted", width: 140),
   ]
-  live entries = desk.boxes.map(box => entry_for(box))
+  live entries = desk.containers.map(box => entry_for(box))
   live table = data_table.table(
     @entries,
     it => "{it.number}",

@@ -1,8 +1,11 @@
 import json
 import test_tabs { BrowserTab, css, open_tab }
-import ../rules/helpers { at, low_deck, oslo_then_riga, random_lesson, stow_of, tilting_cargo }
+import ../rules/helpers {
+  at, baltic, busy_oslo, kiel, low_deck, oslo, oslo_then_riga, random_lesson, roomy,
+  shut_out_at_oslo, stack, stow_of, tilting_cargo,
+}
 import ../rules/samples
-import ../rules/ship { Bay }
+import ../rules/ship { Bay, Span }
 import ../rules/lesson
 import ../rules/tabletop { Tabletop }
 
@@ -251,4 +254,40 @@ test "the plan lists all of the cargo, and the answer sheet agrees with a studen
     expect extra == "{worked.extra_lifts}"
     expect tab.count(css(".handout section:nth-of-type({index + 1}) .extra")) == worked.extra_lifts
   }
+}
+
+fn summary(tab: BrowserTab) -> List<Text> {
+  tab.texts(css(".summary :is(th, td)")).chunks(8).map(row => row.join(" | "))
+}
+
+test "the answer sheet adds what's loaded at each port" {
+  tab = open_papers(busy_oslo())
+  tab.click("Answer sheet")
+  expect summary(tab) == [
+    "Port | Landed | Lids opened | Shifted from on top | Shifted just to open a lid | Loaded | Shut out | Extra lifts",
+    "Oslo | 1 | 1 | 2 | 3 | 4, 5 | none | 4",
+    "Riga | 2, 5 | 1 | 4 | 3 | none | none | 4",
+    "Kiel | 3, 4 | 1 | none | none | none | none | 0",
+  ]
+  expect tab.count(css(".extra")) == 8
+}
+
+test "the answers, the traps and the voyage say why each container is shut out" {
+  spans: List<Span> = [:fore, :whole, :aft, :whole, :aft, :whole, :whole]
+  tab = open_papers(baltic([roomy], [], spans.map(span => (oslo, stack(:deck, 0, span), kiel))))
+  tab.click("Answer sheet")
+  expect summary(tab)[1] == "Oslo | none | none | none | none | 1, 3, 4, 6 | 2, 5, 7 | 0"
+  for place in ["Answer sheet", "II. The Cargo", "III. The Voyage"] {
+    tab.click(place)
+    expect tab.is_visible("No. 2 is shut out: its stack is uneven when its turn comes.")
+    expect tab.is_visible("No. 5 is shut out: it is short, and would stand on a long one.")
+    expect tab.is_visible("No. 7 is shut out: its stack is full.")
+  }
+}
+
+test "the voyage's cost names a container that's shut out" {
+  expect_cost(
+    shut_out_at_oslo(),
+    "The voyage costs 6 extra lifts, and No. 7 never reaches its port.",
+  )
 }

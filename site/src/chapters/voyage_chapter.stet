@@ -83,7 +83,7 @@ view LiftList(run: player) {
     }
   </ol>
   if run.lifts.is_empty() { <p class="hint">"She has nothing to land here."</p> }
-  for box in run.call.stranded() { <p class="danger">{wording.stranded(box)}</p> }
+  for line in wording.left_behind(run.call) { <p class="danger">{line}</p> }
 }
 
 fn without_load(take scene: Scene, lift: Lift?) -> Scene {

@@ -12,7 +12,7 @@ pub view AnswerSheet(lesson: Lesson) {
 
   <Handout lesson={lesson} kind="Answer sheet">
     <p class="verdict"><VoyageCost calls={@calls}/></p>
-    <Summary calls={@calls}/>
+    <Summary calls={@calls} has_later_cargo={lesson.stow.has_later_cargo()}/>
     <p class="hint">
       "These answers are for card marked Edition {lesson.edition()}. "
       "Below, each extra lift is in bold, with a dagger. Students may work in another order."
@@ -21,7 +21,7 @@ pub view AnswerSheet(lesson: Lesson) {
   </Handout>
 }
 
-view Summary(calls: [Call]) {
+view Summary(calls: [Call], has_later_cargo: Bool) {
   <table class="summary">
     <thead>
       <tr>
@@ -30,6 +30,7 @@ view Summary(calls: [Call]) {
         <th>"Lids opened"</th>
         <th>"Shifted from on top"</th>
         <th>"Shifted just to open a lid"</th>
+        if has_later_cargo { <th>"Loaded"</th><th>"Shut out"</th> }
         <th>"Extra lifts"</th>
       </tr>
     </thead>
@@ -48,6 +49,10 @@ view Summary(calls: [Call]) {
           <td>
             {number_list(call.shifts().filter(it => it.reason is :hatch(_)).map(it => it.box))}
           </td>
+          if has_later_cargo {
+            <td>{number_list(call.loaded())}</td>
+            <td>{number_list(call.shut_out().map(it => it.box))}</td>
+          }
           <td><b>{call.extra_lifts()}</b></td>
         </tr>
       }
@@ -58,12 +63,12 @@ view Summary(calls: [Call]) {
 view PortAnswers(call: Call) {
   <section>
     <h3><PortName port={call.port}/>": {wording.extra_lifts(call.extra_lifts())}"</h3>
-    if call.removals.is_empty() { <p>"She has nothing to land here."</p> }
+    if call.discharged().is_empty() { <p>"She has nothing to land here."</p> }
     <ol class="answers">
       for index, lift in replay.lifts(call) key index {
         <li class.extra={lift.is_extra()}>{replay.describe(call, lift)}</li>
       }
     </ol>
-    for box in call.stranded() { <p>{wording.stranded(box)}</p> }
+    for line in wording.left_behind(call) { <p>{line}</p> }
   </section>
 }

@@ -116,6 +116,11 @@ pub fn Lesson.heading(self) -> Text { or_else(@title, "An Untitled Lesson") }
 
 pub fn Lesson.home_name(self) -> Text { or_else(@home, "the home port") }
 
+// Names a port of call, or the home port for none.
+pub fn Lesson.loading_port_name(self, from: Mark?) -> Text {
+  if from is some(mark) { @port_name(mark) } else { @home_name() }
+}
+
 fn or_else(typed: Str, fallback: Str) -> Text {
   text = unicode.trim(typed)
   if text.is_empty() { fallback } else { text }

@@ -143,6 +143,11 @@ pub fn Place.floor(self) -> Slot {
   Slot { bay: @bay, row: @row, level: @level, tier: 0, span: @span }
 }
 
+pub fn Place.describe(self) -> Text {
+  end = if @span == :whole { "" } else { ", {@span.name}" }
+  "bay {@bay + 1}, row {@row + 1}, {@level.name}{end}"
+}
+
 // Whether the slot comes before this row, going by bay and then by row.
 pub spec fn is_ahead(slot: Slot, bay: Int, row: Int) -> Bool {
   slot.bay < bay or (slot.bay == bay and slot.row < row)

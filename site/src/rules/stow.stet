@@ -57,6 +57,11 @@ pub fn Stow.has_later_cargo(self) -> Bool { not @later.is_empty() }
 // Every container of the lesson, wherever it's loaded.
 pub fn Stow.containers(self) -> List<Container> { @boxes + @later.map(it => it.container()) }
 
+// The port of call that loads this container, or none if it comes from home.
+pub fn Stow.loading_port(self, number: Int) -> Mark? {
+  @later.first_where(it => it.number == number)?.from
+}
+
 // What a port of call has for her, in loading order.
 pub fn Stow.cargo_from(self, port: Mark) -> List<Container> {
   in_loading_order(@later.filter(it => it.from == port)).map(it => it.container())

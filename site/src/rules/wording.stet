@@ -1,4 +1,6 @@
 // Puts a voyage into words, in the same way on the screen and on paper.
+import ./lading { Fate, Lading }
+import ./lesson { Lesson }
 import ./stacking { Container }
 import ./unloading { Removal }
 import ./voyage { Call }
@@ -15,10 +17,25 @@ pub fn why_lifted(call: Call, removal: Removal) -> Text {
   }
 }
 
+table describe(fate: Fate) -> Str {
+  :loaded => "it has a place"
+  :full => "its stack is full"
+  :uneven => "its stack is uneven when its turn comes"
+  :on_long => "it is short, and would stand on a long one"
+}
+
 // A sentence for each thing that happens to one container.
-pub fn story(calls: [Call], number: Int) -> List<Text> {
+pub fn story(lesson: Lesson, calls: [Call], number: Int) -> List<Text> {
   var lines = List<Text>()
+  if lesson.stow.loading_port(number) is none { lines.push("Loaded at {lesson.home_name()}.") }
   for call in calls {
+    if call.ladings.first_where(it => it.box.number == number) is some(tried) {
+      lines.push(match tried.fate {
+        :loaded => "Loaded at {call.port.label()}."
+        else => "To be loaded at {call.port.label()}, but shut out: {describe(tried.fate)}."
+      })
+    }
+
     removal = call.removals.first_where(it => it.box.number == number) else continue
     lines.push(match removal.reason {
       :due => "Landed at {call.port.label()}."
@@ -37,9 +54,16 @@ pub fn stranded(box: Container) -> Text {
   "No. {box.number} then has no level place, and is left on the quay."
 }
 
-// Names all that the voyage leaves ashore, or gives none if it delivers everything.
+pub fn shut_out(tried: Lading) -> Text { "No. {tried.box.number} is shut out: {describe(tried.fate)}." }
+
+// A sentence for each container that she should have sailed with, and didn't.
+pub fn left_behind(call: Call) -> List<Text> {
+  call.shut_out().map(shut_out) + call.stranded().map(stranded)
+}
+
+// Names all that the voyage leaves ashore or shuts out, or gives none if it delivers everything.
 pub fn undelivered(calls: [Call]) -> Text? {
-  ashore = calls.flat_map(call => call.stranded())
+  ashore = calls.flat_map(call => call.stranded() + call.shut_out().map(it => it.box))
   say_of(ashore, "never reaches its port", "never reach their ports")
 }
 
