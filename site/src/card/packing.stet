@@ -45,7 +45,7 @@ spec fn would_fit(piece: Piece, scale: Scale, paper: Paper) -> Bool {
 spec fn is_piece_of(stow: Stow, piece: Piece) -> Bool {
   match piece {
     :hold(hold) | :lid(hold) => is_hold_of(stow.bays, hold)
-    :container(box) => stow.boxes.has(box)
+    :container(box) => stow.containers().has(box)
   }
 }
 
@@ -58,10 +58,11 @@ pub fn pack(stow: Stow, scale: Scale, paper: Paper) -> List<Sheet> {
     every sheet in result { is_tidy(sheet, scale, paper) }
   }
 
-  // Each container aboard is printed exactly once, with its port and weight, and no other is.
+  // Each container is printed exactly once, with its port and weight, wherever it's loaded and even
+  // if it's shut out. No other is.
   claim if succeeds {
     every box: Container {
-      copies(result, :container(box)) == (if stow.boxes.has(box) { 1 } else { 0 })
+      copies(result, :container(box)) == (if stow.containers().has(box) { 1 } else { 0 })
     }
   }
 

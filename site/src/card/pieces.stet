@@ -10,7 +10,7 @@ pub type Piece = hold(Hold) | lid(Hold) | container(Container)
 
 pub fn pieces_of(stow: Stow) -> List<Piece> {
   claim every box: Container {
-    result.count(it => it == :container(box)) == (if stow.boxes.has(box) { 1 } else { 0 })
+    result.count(it => it == :container(box)) == (if stow.containers().has(box) { 1 } else { 0 })
   }
 
   claim every hold: Hold {
@@ -32,15 +32,16 @@ pub fn pieces_of(stow: Stow) -> List<Piece> {
     found.push(:lid(hold))
   }
 
-  for done, box in stow.boxes {
+  boxes = stow.containers()
+  for done, box in boxes {
     invariant every other: Container {
-      found.count(it => it == :container(other)) == stow.boxes[..done].count(it => it == other)
+      found.count(it => it == :container(other)) == boxes[..done].count(it => it == other)
     }
 
     found.push(:container(box))
   }
 
-  prove every box in stow.boxes { stow.boxes.count(it => it == box) == 1 }
+  prove every box in boxes { boxes.count(it => it == box) == 1 }
   found
 }
 

@@ -76,7 +76,7 @@ view Measurements() {
 
   <p>
     "{holds.with_noun("hold", "holds")}, {holds.with_noun("lid", "lids")} and "
-    "{desk.boxes.size.with_noun("container", "containers")}. "
+    "{desk.containers.size.with_noun("container", "containers")}. "
     "A long one folds to {millimetres.join(" × ")} mm."
   </p>
 }

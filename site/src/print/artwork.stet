@@ -4,8 +4,11 @@ import ../figures/marks { Symbol }
 import ../rules/ship { Hold }
 import ../rules/stacking { Container }
 
+// Only a later container says where it's from.
+pub data PortNames { to: Text, from: Text? }
+
 // This is drawn for a container that's 100 high, and then scaled.
-pub view ContainerArt(box: Container, port_name: Str, face: Face, width: Int, height: Int) {
+pub view ContainerArt(box: Container, ports: PortNames, face: Face, width: Int, height: Int) {
   room = 100 * width / height
 
   // A full stop tells 6 from 9 on a container that's lying loose on the table.
@@ -20,7 +23,10 @@ pub view ContainerArt(box: Container, port_name: Str, face: Face, width: Int, he
       <Symbol mark={box.port} x={0} y={-21} size={38}/>
       <text y="38" font-size="42" font-weight="bold">{number}</text>
     } else if face == :cover {
-      <text y="8" font-size="24" font-style="italic">"Base of No. {box.number}"</text>
+      <text y={if ports.from is none { 8 } else { -8 }} font-size="24" font-style="italic">
+        "Base of No. {box.number}"
+      </text>
+      if ports.from is some(name) { <FittedName name="Loaded at {name}" room={room - 20}/> }
     } else {
       <path
         d="M-112-16H{8 - room / 2}M112-16H{room / 2 - 8}"
@@ -31,7 +37,7 @@ pub view ContainerArt(box: Container, port_name: Str, face: Face, width: Int, he
       <Symbol mark={box.port} x={-82} y={-16} size={42}/>
       <text x="-14" y="2" font-size="52" font-weight="bold">{number}</text>
       <text x="68" y="-2" font-size="38">"{box.tonnes} t"</text>
-      <FittedName name={port_name} room={room - 20}/>
+      <FittedName name={ports.to} room={room - 20}/>
     }
   </g>
 }

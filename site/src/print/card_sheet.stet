@@ -5,10 +5,15 @@ import ../card/paper { Paper, margin }
 import ../card/pieces { Piece }
 import ../card/scale { Scale }
 import ../rules/lesson { Lesson }
+import ./artwork { PortNames }
 import ./panels { FlatPiece }
 
-pub fn port_name_on(piece: Piece, lesson: Lesson) -> Text {
-  if piece is :container(box) { lesson.port_name(box.port) } else { "" }
+pub fn port_names_on(piece: Piece, lesson: Lesson) -> PortNames {
+  :container(box) = piece else return PortNames { to: "", from: none }
+  PortNames {
+    to: lesson.port_name(box.port),
+    from: lesson.stow.loading_port(box.number).map(mark => lesson.port_name(mark)),
+  }
 }
 
 fn transform_of(placed: Placement) -> Text {
@@ -53,7 +58,7 @@ pub view CardSheet(lesson: Lesson, sheet: Sheet, title: Str, scale: Scale, paper
         <FlatPiece
           piece={placed.piece}
           flat={placed.piece.net(scale)}
-          port_name={port_name_on(placed.piece, lesson)}
+          ports={port_names_on(placed.piece, lesson)}
         />
       </g>
     }

@@ -1,6 +1,6 @@
 import json
 import test_tabs { BoundingBox, BrowserTab, css, open_tab }
-import ../rules/helpers { random_lesson }
+import ../rules/helpers { buried_at_oslo, levelled_at_oslo, oslo, random_lesson, shut_out_at_oslo }
 import ../rules/samples
 
 with test_tabs
@@ -132,6 +132,25 @@ test "each container bears its own number, port and weight, on every side" {
       == side + side + side + [number, number, "Base of No. {box.number}"]
     expect tab.count(css("{piece} [data-mark={box.port.name}]")) == 5
   }
+}
+
+test "a later container prints once, even if it's shut out, and its base names its loading port" {
+  (shown, count) = each((buried_at_oslo(), 2), (shut_out_at_oslo(), 7))
+  tab = open_card(shown)
+  expect tab.texts(css(".sheets [data-face=cover] text")).sorted()
+    == List.filled_by(count, i => "Base of No. {i + 1}") + ["Loaded at Oslo"]
+  expect tab.has_text(css(".sheets [data-piece='No. {count}'] [data-face=cover]"), "Loaded at Oslo")
+  expect tab.has_text(css(".margin"), "and {count} containers.")
+}
+
+test "the widest loading port stays on a short container's base" {
+  var shown = levelled_at_oslo()
+  shown.rename_port(oslo, "W".repeat(18))
+  tab = print_card(shown, 200, "A4")
+  base = tab.bounding_box(css(".sheets [data-piece='No. 5'] > :has(+ [data-face=cover])"))
+  words = tab.bounding_box(css(".sheets [data-piece='No. 5'] > [data-face=cover]"))
+  expect base.x < words.x and words.x + words.width < base.x + base.width
+  expect base.y < words.y and words.y + words.height < base.y + base.height
 }
 
 // A line is written as its two ends, such as "0,60 60,60", whichever way it was drawn.

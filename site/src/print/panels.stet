@@ -2,7 +2,7 @@
 import ../card/net { Face, Net, Part }
 import ../card/pieces { Piece }
 import ../card/shapes { Line, Point }
-import ./artwork { ContainerArt, HoldArt, LidArt }
+import ./artwork { ContainerArt, HoldArt, LidArt, PortNames }
 
 // How far a panel's lettering is turned, to be upright on a piece whose middle panel is its top.
 table turn_of(face: Face) -> Int {
@@ -28,7 +28,7 @@ pub fn points_of(flat: Net, part: Part) -> Text {
   part.outline(flat.form).map(it => "{it.x},{it.y}").join(" ")
 }
 
-pub view Panel(piece: Piece, flat: Net, part: Part, port_name: Str) {
+pub view Panel(piece: Piece, flat: Net, part: Part, ports: PortNames) {
   Point { x, y } = part.area.centre()
   is_sideways = part.hinge?.edge is some(:left | :right)
   (width, height) = part.area.measure_from(if is_sideways { :left } else { :top })
@@ -48,7 +48,7 @@ pub view Panel(piece: Piece, flat: Net, part: Part, port_name: Str) {
       match piece {
         :container(box) => <ContainerArt
           box={box}
-          port_name={port_name}
+          ports={ports}
           face={part.face}
           width={width}
           height={height}
@@ -60,9 +60,9 @@ pub view Panel(piece: Piece, flat: Net, part: Part, port_name: Str) {
   </g>
 }
 
-pub view FlatPiece(piece: Piece, flat: Net, port_name: Str) {
+pub view FlatPiece(piece: Piece, flat: Net, ports: PortNames) {
   for index, part in flat.parts key index {
-    <Panel piece={piece} flat={flat} part={part} port_name={port_name}/>
+    <Panel piece={piece} flat={flat} part={part} ports={ports}/>
   }
   <path class="fold" d={path_of(flat.parts.filter_map(part => part.fold()))}/>
   <path class="cut" d={path_of(flat.parts.flat_map(part => flat.cuts(part)))}/>
