@@ -1,8 +1,8 @@
 import json
 import test_tabs { BrowserTab, css, open_tab }
 import ../rules/helpers {
-  at, baltic, busy_oslo, kiel, low_deck, oslo, oslo_then_riga, random_lesson, roomy,
-  shut_out_at_oslo, stack, stow_of, tilting_cargo,
+  at, baltic, buried_at_oslo, busy_oslo, kiel, low_deck, oslo, oslo_then_riga, random_lesson, riga,
+  roomy, shut_out_at_oslo, stack, stow_of, tilting_cargo,
 }
 import ../rules/samples
 import ../rules/ship { Bay, Span }
@@ -290,4 +290,56 @@ test "the voyage's cost names a container that's shut out" {
     shut_out_at_oslo(),
     "The voyage costs 6 extra lifts, and No. 7 never reaches its port.",
   )
+}
+
+test "the loading plan gives a later container's stack, but no tier, picture or answer" {
+  (shown, at_home, row) = each(
+    (buried_at_oslo(), 1, "2 Kiel long 10 t bay 1, row 1, hold"),
+    (shut_out_at_oslo(), 6, "7 Riga long 10 t bay 1, row 2, hold"),
+  )
+  tab = open_papers(shown)
+  expect tab.texts(css(".cargo-list tbody tr"))[at_home..] == [row]
+  expect tab.count(css(".aboard")) == at_home and tab.count(css(".tile")) == at_home
+  expect tab.count(css(".flagged, .extra, .verdict")) == 0
+    and not tab.has_text(css(".handout"), "No. 7")
+}
+
+test "the loading plan lists each port's cargo in loading order" {
+  tab = open_papers(
+    baltic(
+      [roomy],
+      [(at(:deck, 0, 0, :whole), oslo), (at(:hold, 1, 0, :whole), oslo)],
+      [
+        (riga, stack(:hold, 0, :whole), kiel),
+        (oslo, stack(:deck, 0, :whole), riga),
+        (oslo, stack(:hold, 2, :aft), kiel),
+        (oslo, stack(:hold, 2, :fore), kiel),
+      ],
+    )
+  )
+  expect tab.texts(css(".cargo-list :is(h3, tbody tr)")) == [
+    "Cargo from Leith, in loading order: 2 containers, 20 tonnes",
+    "2 Oslo long 10 t bay 1, row 2, hold tier 1",
+    "1 Oslo long 10 t bay 1, row 1, deck tier 1",
+    "Cargo from Oslo, in loading order: 3 containers, 30 tonnes",
+    "5 Kiel short 10 t bay 1, row 3, hold, aft",
+    "6 Kiel short 10 t bay 1, row 3, hold, fore",
+    "4 Riga long 10 t bay 1, row 1, deck",
+    "Cargo from Riga, in loading order: 1 container, 10 tonnes",
+    "3 Kiel long 10 t bay 1, row 1, hold",
+  ]
+}
+
+test "the loading plan gives the rules for new cargo" {
+  expect open_papers(buried_at_oslo()).texts(css(".new-cargo-rules li")) == [
+    "Unload as above. A lid also comes off if this port has cargo listed for its hold, so clear that lid too.",
+    "Shifted containers get their places first, by the rules above. A hold opened for loading counts as opened.",
+    "Put the new cargo in its stacks, in the order listed, each as low as it will go. That is never an extra lift.",
+    "One is shut out if its stack is full, if it is long and wouldn’t sit level, or if it is short "
+      + "and would stand on a long one. It stays on the quay at no lift, though its lid has come "
+      + "off. Still try the rest.",
+    "A shifted long one that found no place now tries again by the rules above: its own stack, "
+      + "then the deck, then an opened hold. Only then does it stay ashore.",
+    "Settle all these places first, and finish each hold before its lid goes back.",
+  ]
 }

@@ -3,6 +3,9 @@ import ../figures/bay_plan { BayPlans, Tile }
 import ../figures/marks { Flag, PortName }
 import ../figures/ship_picture { ShipPicture }
 import ../rules/lesson { Lesson }
+import ../rules/ports { Mark }
+import ../rules/stacking { Container }
+import ../rules/stow { Stow }
 import ./handout { Handout }
 
 pub view LoadingPlan(lesson: Lesson) {
@@ -21,8 +24,13 @@ pub view LoadingPlan(lesson: Lesson) {
       "the port side, and tiers from the bottom. No stack may be higher than is drawn here."
     </p>
     <Rules/>
+    if lesson.stow.has_later_cargo() { <NewCargoRules/> }
     <Worksheet lesson={lesson}/>
-    <CargoList lesson={lesson}/>
+    <CargoList lesson={lesson} from={none} boxes={home_cargo(lesson.stow)}/>
+    for port in lesson.route {
+      boxes = lesson.stow.cargo_from(port.mark)
+      if not boxes.is_empty() { <CargoList lesson={lesson} from={port.mark} boxes={boxes}/> }
+    }
   </Handout>
 }
 
@@ -56,6 +64,36 @@ view Rules() {
   </section>
 }
 
+view NewCargoRules() {
+  <section class="unbroken new-cargo-rules">
+    <h3>"Where There Is New Cargo"</h3>
+    <ol>
+      <li>
+        "Unload as above. A lid also comes off if this port has cargo listed for its hold, so clear "
+        "that lid too."
+      </li>
+      <li>
+        "Shifted containers get their places first, by the rules above. A hold opened for loading "
+        "counts as opened."
+      </li>
+      <li>
+        "Put the new cargo in its stacks, in the order listed, each as low as it will go. That is "
+        "never an extra lift."
+      </li>
+      <li>
+        "One is shut out if its stack is full, if it is long and wouldn’t sit level, or if it is "
+        "short and would stand on a long one. It stays on the quay at no lift, though its lid has "
+        "come off. Still try the rest."
+      </li>
+      <li>
+        "A shifted long one that found no place now tries again by the rules above: its own stack, "
+        "then the deck, then an opened hold. Only then does it stay ashore."
+      </li>
+      <li>"Settle all these places first, and finish each hold before its lid goes back."</li>
+    </ol>
+  </section>
+}
+
 view Worksheet(lesson: Lesson) {
   <section class="unbroken">
     <h3>"Your Tally"</h3>
@@ -74,25 +112,33 @@ view Worksheet(lesson: Lesson) {
   </section>
 }
 
-view CargoList(lesson: Lesson) {
-  boxes = lesson.stow.boxes
+// It goes by number, unless there are other ports' lists for it to match.
+fn home_cargo(stow: Stow) -> List<Container> {
+  by_number = stow.boxes.sorted_by(it => it.number)
+  if not stow.has_later_cargo() { return by_number }
+  by_number.sorted_by(it => (it.slot.level == :deck, it.slot.bay, it.slot.row, it.slot.tier))
+}
 
+// The cargo that's loaded at a port of call, or at home for none.
+view CargoList(lesson: Lesson, from: Mark?, boxes: [Container]) {
   <section class="cargo-list">
     <h3>
-      "Cargo: {boxes.size.with_noun("container", "containers")}, {lesson.stow.tonnes().with_commas()} tonnes"
+      "Cargo"
+      if lesson.stow.has_later_cargo() { " from {lesson.loading_port_name(from)}, in loading order" }
+      ": {boxes.size.with_noun("container", "containers")}, {boxes.sum(box => box.tonnes).with_commas()} tonnes"
     </h3>
     <table>
       <thead>
         <tr><th>"No."</th><th>"For"</th><th>"Length"</th><th>"Weight"</th><th>"Load in"</th></tr>
       </thead>
       <tbody>
-        for box in boxes.sorted_by(it => it.number) {
+        for box in boxes {
           <tr>
             <td>{box.number}</td>
             <td><Flag mark={box.port}/>" {lesson.port_name(box.port)}"</td>
             <td>{box.length().name}</td>
             <td>"{box.tonnes} t"</td>
-            <td>{box.slot.describe()}</td>
+            <td>{if from is none { box.slot.describe() } else { box.slot.place().describe() }}</td>
           </tr>
         }
       </tbody>
