@@ -21,7 +21,7 @@ pub view CargoChapter() {
         <figcaption>
           <b>"Fig. 3. "</b>
           "She leaves {desk.current.home_name()} with {desk.boxes.size.with_noun("container", "containers")}, "
-          "weighing {desk.current.stow.tonnes().with_commas()} tonnes."
+          "weighing {loading.sailing.tonnes().with_commas()} tonnes."
         </figcaption>
       </figure>
       <figure>

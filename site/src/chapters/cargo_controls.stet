@@ -31,7 +31,7 @@ pub view NextContainer() {
 }
 
 pub view SelectedContainer(box: Container) {
-  live cover = desk.current.stow.topmost_over(box)
+  live cover = loading.sailing.topmost_over(box)
 
   <section class="selected">
     <h2>"Container No. {box.number}"</h2>

@@ -28,10 +28,10 @@ pub view CargoPlan() {
     on.drop: drop(),
     on.cancel: {},
   )
-  live carried = if @drag.is_lifted { desk.current.stow.find(@lifted_number) } else { none }
+  live carried = if @drag.is_lifted { loading.sailing.find(@lifted_number) } else { none }
   live in_hand = if @carried is none { loading.selected } else { @carried }
   live open_slots = if @carried is some(box) {
-    desk.current.stow.moves_for(box)
+    loading.sailing.moves_for(box)
   } else {
     loading.open_slots
   }

@@ -58,6 +58,10 @@ pub fn is_open(slot: Slot, bays: [Bay], boxes: [Container]) -> Bool {
     and is_supported(slot, boxes)
 }
 
+pub fn open_slots(bays: [Bay], boxes: [Container], length: Length) -> List<Slot> {
+  ship.slots(bays).filter(slot => slot.span.length == length and is_open(slot, bays, boxes))
+}
+
 // Whether the cargo could be built in card: every container is in the ship and supported, has a
 // number of its own, and is out of the way of the others.
 pub fn is_sound(bays: [Bay], boxes: [Container]) -> Bool {

@@ -67,26 +67,8 @@ pub fn Stow.cargo_from(self, port: Mark) -> List<Container> {
   in_loading_order(@later.filter(it => it.from == port)).map(it => it.container())
 }
 
-pub fn Stow.find(self, number: Int) -> Container? {
-  @boxes.first_where(box => box.number == number)
-}
-
-pub fn Stow.tonnes(self) -> Int { @boxes.sum(box => box.tonnes) }
-
-// The highest container that stands over this one.
-pub fn Stow.topmost_over(self, box: Container) -> Container? {
-  @boxes.filter(other => is_over(other.slot, box.slot)).max_by(other => other.slot.tier)
-}
-
 pub fn Stow.open_slots(self, length: Length) -> List<Slot> {
-  ship.slots(@bays).filter(slot => slot.span.length == length and is_open(slot, @bays, @boxes))
-}
-
-// The other slots that a container could be moved to. A buried one has none.
-pub fn Stow.moves_for(self, box: Container) -> List<Slot> {
-  var lifted = copy self
-  if not lifted.remove(box.number) { return [] }
-  lifted.open_slots(box.length()).filter(slot => slot != box.slot)
+  stacking.open_slots(@bays, @boxes, length)
 }
 
 fn Stow.lowest_free_number(self) -> Int {
@@ -125,16 +107,41 @@ pub fn Stow.remove(edit self, number: Int) -> ignorable Bool {
   )
 }
 
-// Puts each of these containers in place of the one that has its number.
-pub fn Stow.revise(edit self, revised: [Container]) -> ignorable Bool {
-  boxes = @boxes.map(box => revised.first_where(it => it.number == box.number) else box)
-  @rearrange(@bays, boxes, @later)
+pub fn Stow.relabel(edit self, number: Int, port: Mark, tonnes: Tonnes) -> ignorable Bool {
+  boxes = @boxes.map(it => if it.number == number { Container { ..it, port, tonnes } } else { it })
+  later = @later.map(it => if it.number == number { Booking { ..it, port, tonnes } } else { it })
+  @rearrange(@bays, boxes, later)
 }
 
-// Two containers of the same length change places, however deep they're buried.
+// A later container takes the last turn in the slot's stack.
+pub fn Stow.move(edit self, number: Int, slot: Slot) -> ignorable Bool {
+  boxes = @boxes.map(it => if it.number == number { Container { ..it, slot } } else { it })
+  var queue = in_loading_order(@later)
+  if queue.find_where(it => it.number == number) is some(at) {
+    moved = queue.remove(at)
+    queue.push(Booking { ..moved, place: slot.place() })
+  }
+
+  @rearrange(@bays, boxes, with_turns(queue))
+}
+
+// Two containers of the same length and loading port change places, however deep they're buried.
 pub fn Stow.swap(edit self, a: Container, b: Container) -> ignorable Bool {
-  a.length() == b.length()
-    and @revise([Container { ..a, slot: b.slot }, Container { ..b, slot: a.slot }])
+  if a.length() != b.length() or @loading_port(a.number) != @loading_port(b.number) { return false }
+  var boxes = @boxes, queue = in_loading_order(@later)
+  for edit box in boxes {
+    if box.number == a.number { box.slot = b.slot }
+    if box.number == b.number { box.slot = a.slot }
+  }
+
+  if queue.find_where(it => it.number == a.number) is some(i)
+      and queue.find_where(it => it.number == b.number) is some(j) {
+    queue[i].place = b.slot.place()
+    queue[j].place = a.slot.place()
+    queue.swap(i, j)
+  }
+
+  @rearrange(@bays, boxes, with_turns(queue))
 }
 
 // The new bay goes at the stern, and is shaped like its neighbour.

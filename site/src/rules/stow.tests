@@ -1,3 +1,4 @@
+import ./departure { Departure }
 import ./helpers { at, kiel, oslo, riga, roomy, stack, stow_of }
 
 test "a long container needs two short ones under it" {
@@ -20,8 +21,9 @@ test "a container can't stand on a longer one, in the air or outside the ship" {
 test "a buried container can be swapped, but not moved or removed" {
   var cargo = stow_of([roomy], [(at(:hold, 0, 0, :whole), :disc), (at(:hold, 0, 1, :whole), :star)])
   (lower, upper) = (cargo.boxes[0], cargo.boxes[1])
-  expect cargo.topmost_over(lower) == upper and cargo.topmost_over(upper) is none
-  expect cargo.moves_for(lower).is_empty() and cargo.moves_for(upper).size == 5
+  home = Departure(cargo, [])
+  expect home.topmost_over(lower) == upper and home.topmost_over(upper) is none
+  expect home.moves_for(lower).is_empty() and home.moves_for(upper).size == 5
   expect not cargo.remove(1)
   expect cargo.swap(lower, upper) and cargo.remove(1)
 }

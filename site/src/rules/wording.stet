@@ -18,9 +18,9 @@ pub fn why_lifted(call: Call, removal: Removal) -> Text {
 }
 
 table describe(fate: Fate) -> Str {
-  :loaded => "it has a place"
-  :full => "its stack is full"
-  :uneven => "its stack is uneven when its turn comes"
+  :loaded  => "it has a place"
+  :full    => "its stack is full"
+  :uneven  => "its stack is uneven when its turn comes"
   :on_long => "it is short, and would stand on a long one"
 }
 
@@ -54,7 +54,9 @@ pub fn stranded(box: Container) -> Text {
   "No. {box.number} then has no level place, and is left on the quay."
 }
 
-pub fn shut_out(tried: Lading) -> Text { "No. {tried.box.number} is shut out: {describe(tried.fate)}." }
+pub fn shut_out(tried: Lading) -> Text {
+  "No. {tried.box.number} is shut out: {describe(tried.fate)}."
+}
 
 // A sentence for each container that she should have sailed with, and didn't.
 pub fn left_behind(call: Call) -> List<Text> {
