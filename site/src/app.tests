@@ -62,7 +62,7 @@ test "any list can be looked through by its arrow keys, and leaves its chapter a
   if shown == :cargo { tab.click("No. 21, for Piraeus") }
   lists: List<Text> = match shown {
     :ship => ["Lids of bay 1", "Lids of bay 2", "Lids of bay 3"]
-    :cargo => ["Swap with"]
+    :cargo => ["Loading at", "Swap with"]
     :voyage => []
     :model => ["Paper", "Scale", "Piece"]
     :papers => ["Paper"]

@@ -40,6 +40,14 @@ button.tile { cursor: pointer; }
 button.tile:hover { box-shadow: inset 0 0 0 1px var(--ink); }
 .tile[aria-pressed=true] { z-index: 1; outline: 3px solid var(--rubric); }
 .cargo-plan { user-select: none; }
+.tile.earlier { border-color: #a39578; background-image: linear-gradient(#f0e9d8cc 0 0); color: var(--muted-foreground); }
+.aboard.earlier { stroke: #a39578; --ink: var(--muted-foreground); }
+.aboard.earlier > :first-child { fill: #ece4d0; }
+.shut-out { display: flex; flex-wrap: wrap; gap: 0.4em 1.2em; justify-content: center; margin-top: 0.8em; font-size: 16px; }
+.shut-out h3 { flex-basis: 100%; margin: 0; color: var(--rubric); font-size: 1.05em; text-align: center; }
+.shut-out i { font-size: 0.85em; }
+.shut-out .tile { width: 2.8em; height: 2.35em; margin-inline: auto; }
+.shut-out .span-whole { width: 5.6em; }
 .manifest :is(th, td) { padding-block: 0.3rem; background: var(--card); }
 .manifest :is(th, td):last-child { padding-right: 1rem; }
 

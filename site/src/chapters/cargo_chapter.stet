@@ -5,22 +5,33 @@ import ../figures/voyage_cost { VoyageCost }
 import ../rules/wording
 import ../state/desk
 import ../state/loading
-import ./cargo_controls { NextContainer, SelectedContainer }
+import ./cargo_controls { LoadingPortChoice, NextContainer, SelectedContainer }
 import ./cargo_plan { CargoPlan }
 import ./manifest { Manifest }
 
 pub view CargoChapter() {
   <div class="spread">
     <div class="margin">
-      if loading.selected is some(box) { <SelectedContainer box={box}/> } else { <NextContainer/> }
+      <div class="stack">
+        <LoadingPortChoice/>
+        if loading.selected is some(box) {
+          <SelectedContainer box={box}/>
+        } else {
+          <NextContainer/>
+        }
+      </div>
       <Traps/>
     </div>
     <div class="plates">
       <figure>
-        <ShipPicture bays={desk.bays} aboard={desk.boxes}/>
+        <ShipPicture
+          bays={desk.bays}
+          aboard={loading.sailing.aboard}
+          faded={loading.sailing.earlier_cargo()}
+        />
         <figcaption>
           <b>"Fig. 3. "</b>
-          "She leaves {desk.current.home_name()} with {desk.boxes.size.with_noun("container", "containers")}, "
+          "She leaves {desk.current.loading_port_name(loading.from)} with {loading.sailing.aboard.size.with_noun("container", "containers")}, "
           "weighing {loading.sailing.tonnes().with_commas()} tonnes."
         </figcaption>
       </figure>
@@ -29,6 +40,9 @@ pub view CargoChapter() {
         <figcaption>
           <b>"Fig. 4. "</b>
           "Each stack from the side, bow to the left. A dagger † marks a container that will be in the way."
+          if loading.from is not none {
+            " Earlier cargo is pale, and is changed at its own loading port."
+          }
         </figcaption>
       </figure>
       <Manifest/>

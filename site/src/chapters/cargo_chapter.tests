@@ -1,6 +1,9 @@
 import json
 import test_tabs { BrowserTab, css, open_tab }
-import ../rules/helpers { baltic, kiel, one_row, oslo, riga, stack, at }
+import ../rules/helpers {
+  baltic, buried_at_oslo, busy_oslo, levelled_at_oslo, shut_out_at_oslo, kiel, one_row, oslo, riga,
+  stack, at,
+}
 import ../rules/lesson { Lesson }
 
 with test_tabs
@@ -162,4 +165,139 @@ test "the manifest lists later cargo with its loading port, even if it's shut ou
       "2 | Kiel | short | 10 | Oslo (shut out) | bay 1, row 1, hold, aft | 0",
       "3 | Kiel | long | 10 | Riga | bay 1, row 1, deck | 0",
     ]
+}
+
+fn open_at_oslo(shown: Lesson) -> BrowserTab {
+  tab = open_lesson(shown)
+  tab.type("Loading at", "Oslo")
+  tab
+}
+
+test "at a port of call she's shown as she sails, and only its own cargo can be pressed" {
+  tab = open_at_oslo(busy_oslo())
+  expect tab.texts(css(".margin option")) == ["Leith", "Oslo", "Riga"]
+  expect tab.texts(css("[aria-label=Port] button")) == ["Riga", "Kiel"]
+  expect tab.is_visible("Fig. 3. She leaves Oslo with 4 containers, weighing 40 tonnes.")
+  expect tab.texts(css(".tile b")) == ["5", "3", "4", "2"]
+  expect tab.texts(css("button.tile b")) == ["5", "4"]
+    and tab.texts(css(".flagged b")) == ["3", "4"]
+  expect tab.texts(css(".tile.earlier b")) == ["3", "2"]
+    and tab.texts(css(".aboard.earlier")) == ["2", "3"]
+  tab.type("Loading at", "Leith")
+  expect tab.texts(css("button.tile b")) == ["3", "2", "1"] and tab.count(css(".earlier")) == 0
+}
+
+test "a port's cargo is placed, changed, moved and taken off, and each can be undone" {
+  tab = open_at_oslo(baltic([one_row], [(at(:hold, 0, 0, :whole), riga)], []))
+  tab.click("Load bay 1, row 1, hold tier 2")
+  tab.click("No. 2, for Riga")
+  tab.click(css("button", text: "Kiel"))
+  tab.type("Weight in tonnes", "7")
+  expect tab.texts(css(".story li"))
+    == ["Loaded at Oslo.", "Shifted at Riga: it stands over No. 1.", "Landed at Kiel."]
+  tab.click("Move to bay 1, row 1, deck tier 1")
+  expect tab.attribute("No. 2, for Kiel", "title") == "7 tonnes, in bay 1, row 1, deck tier 1"
+  tab.click("No. 2, for Kiel")
+  tab.click("Take it off")
+  expect tab.texts(css(".tile b")) == ["1"]
+  for _ in 0..4 { tab.click("Undo") }
+  expect tab.attribute("No. 2, for Riga", "title") == "18 tonnes, in bay 1, row 1, hold tier 2"
+}
+
+// The cost, the edition and the loading plan's numbers.
+fn printed(tab: BrowserTab) -> (List<Text>, List<Text>, List<Text>) {
+  tab.click("II. The Cargo")
+  cost = tab.texts(css(".traps [role=status] b"))
+  tab.click("V. The Papers")
+  (cost, tab.texts(css(".handout header p")), tab.texts(css(".cargo-list td:first-child")))
+}
+
+test "a swap changes the loading order, the cost and the edition, and all three are kept" {
+  tab = open_at_oslo(
+    baltic([one_row], [], [riga, kiel].map(port => (oslo, stack(:hold, 0, :whole), port)))
+  )
+  before = printed(tab)
+  expect before.0 == ["2 extra lifts"] and before.2 == ["1", "2"]
+  tab.click("II. The Cargo")
+  tab.click("No. 1, for Riga")
+  expect tab.is_disabled("Take it off") and tab.count(css(".open-slot")) == 0
+  tab.press("delete")
+  tab.type("Swap with", "No. 2, for Kiel")
+  tab.click("Swap")
+  after = printed(tab)
+  expect after.0 == ["no extra lifts"] and after.1 != before.1 and after.2 == ["2", "1"]
+
+  tab.click("Save a copy")
+  college = open_tab("/", browser: "college")
+  college.add_file("copy.json", "application/json", tab.downloads()[0].body)
+  college.type(css("input[type=file]"), "copy.json")
+  tab.reload()
+  expect printed(tab) == after and printed(college) == after
+}
+
+test "a change to earlier cargo can shut a container out, and changing it back loads it again" {
+  var shown = shut_out_at_oslo()
+  shown.change_stow(it => it.relabel(1, riga, 10))
+  tab = open_lesson(shown)
+  expect tab.is_visible("The voyage costs 2 extra lifts.")
+  for (port, cost, story) in [
+    (
+      "Oslo",
+      "6 extra lifts, and No. 7 never reaches its port",
+      "To be loaded at Oslo, but shut out: its stack is full.",
+    ),
+    ("Riga", "2 extra lifts", "Loaded at Oslo. Landed at Riga."),
+  ] {
+    tab.type("Loading at", "Leith")
+    tab.click(css("[aria-label^='No. 1,']"))
+    tab.click(css("button", text: port))
+    expect tab.is_visible("The voyage costs {cost}.")
+    tab.type("Loading at", "Oslo")
+    tab.click("No. 7, for Riga")
+    expect tab.texts(css(".story li")).join(" ") == story
+  }
+}
+
+test "a container that's shut out can be changed, swapped, moved and taken off" {
+  var shown = buried_at_oslo()
+  shown.change_stow(it => it.book(oslo, stack(:hold, 0, :whole), kiel, 10))
+  tab = open_at_oslo(shown)
+  tab.resize(1360, 1200)
+  tab.click("No. 3, for Kiel")
+  tab.click(css("button", text: "Riga"))
+  expect tab.attribute("No. 3, for Riga", "title") == "10 tonnes, shut out"
+  tab.drag("No. 2, for Kiel", "No. 3, for Riga")
+  expect tab.texts(css(".shut-out :is(b, i)")) == ["2", "bay 1, row 1, hold"]
+  tab.drag("No. 2, for Kiel", "Move to bay 1, row 1, deck tier 1")
+  expect tab.texts(css(".bay-plans .tile b")) == ["2", "3", "1"]
+    and tab.count(css(".shut-out")) == 0
+  tab.click("Undo")
+  tab.click("No. 2, for Kiel")
+  tab.click("Take it off")
+  expect tab.texts(css(".tile b")) == ["3", "1"]
+}
+
+test "a short container can be loaded under a long one that's ashore, and taken off again" {
+  tab = open_at_oslo(levelled_at_oslo())
+  tab.click("No. 5, for Riga")
+  tab.click("Take it off")
+  expect tab.is_visible("The voyage costs 3 extra lifts, and No. 3 never reaches its port.")
+  tab.click("Short, 20 ft")
+  tab.click("Load bay 1, row 1, hold tier 1, fore")
+  expect tab.is_visible("The voyage costs 4 extra lifts.")
+    and tab.texts(css(".tile b")) == ["4", "3", "5", "2"]
+}
+
+test "if the loading port is removed or becomes the last, she's loaded at home" {
+  tab = open_lesson(buried_at_oslo())
+  tab.type("Loading at", "Riga")
+  for button in ["I. The Ship", each("Remove Riga", "Remove Kiel"), "II. The Cargo"] {
+    tab.click(button)
+  }
+
+  expect tab.is_visible("Fig. 3. She leaves Leith with 1 container, weighing 10 tonnes.")
+  tab.click("Undo")
+  expect tab.has_text(css(".plates"), "She leaves Riga") and tab.value("Loading at") == "2"
+  tab.click("Redo")
+  expect tab.has_text(css(".plates"), "She leaves Leith") and tab.value("Loading at") == "0"
 }

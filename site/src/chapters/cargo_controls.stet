@@ -3,9 +3,22 @@ import ../figures/marks { PortName }
 import ../rules/ports { Mark }
 import ../rules/ship { Length }
 import ../rules/stacking { Container, Tonnes, max_tonnes, min_tonnes }
+import ../rules/stow { max_containers }
 import ../rules/wording
 import ../state/desk
 import ../state/loading
+
+pub view LoadingPortChoice() {
+  <label>
+    "Loading at"
+    <select value={loading.calls_made} on.change={loading.load_after(value)}>
+      <option value="0">{desk.current.home_name()}</option>
+      for index, mark in loading.loading_ports key index {
+        <option value={index + 1}>{desk.current.port_name(mark)}</option>
+      }
+    </select>
+  </label>
+}
 
 pub view NextContainer() {
   <section>
@@ -20,7 +33,9 @@ pub view NextContainer() {
     <PortChoice chosen={loading.port} on.choose={loading.choose_port(value)}/>
     <Weight tonnes={loading.tonnes} on.choose={loading.choose_tonnes(value)}/>
     <p class="hint">
-      if loading.open_slots.is_empty() {
+      if loading.is_at_limit {
+        "A lesson has {max_containers} containers at most. Take one off before you load another. "
+      } else if loading.open_slots.is_empty() {
         "There is no place left for a {loading.length.name} container. "
       } else {
         "Press a + on the plan to load it. Press a container to change it, or drag it elsewhere. "
@@ -66,7 +81,7 @@ pub view SelectedContainer(box: Container) {
 view Swap(box: Container) {
   var wanted: Int? = none
   live partners =
-    desk.boxes.filter(it => it != box and it.length() == box.length()).sorted_by(it => it.number)
+    loading.sailing.own_cargo().filter(it => it != box and it.length() == box.length()).sorted_by(it => it.number)
   live partner = @partners.first_where(it => @wanted == it.number)
 
   <div class="swap">
@@ -86,7 +101,7 @@ view Swap(box: Container) {
 
 view PortChoice(chosen: Mark, on.choose: Mark) {
   <div class="choices" role="group" aria-label="Port">
-    for port in desk.current.route {
+    for port in loading.ports_ahead {
       <button aria-pressed={port.mark == chosen} on.click={on.choose(port.mark)}>
         <PortName port={port}/>
       </button>

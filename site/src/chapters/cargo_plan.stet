@@ -1,20 +1,24 @@
 // The plan on which containers are loaded, chosen and moved.
 import page
 import extra/sortable/dragging
-import ../figures/bay_plan { BayPlans, TileFace }
+import ../figures/bay_plan { BayPlans, Tile, TileFace }
 import ../rules/ship { Slot }
 import ../rules/stacking { Container }
 import ../state/desk
 import ../state/loading
 
-live shifted = desk.calls.flat_map(call => call.shifts().map(it => it.box.number))
+live shifted = desk.calls[loading.calls_made..].flat_map(call => call.shifts().map(it => Int(it.box.number)))
 
 fn id_of(slot: Slot) -> HtmlName {
   "slot-{slot.bay}-{slot.row}-{slot.level.name}-{slot.tier}-{slot.span.name}"
 }
 
-fn is_under(pointer: dragging.Point, slot: Slot) -> Bool {
-  cell = page.rect("#{id_of(slot)}") else return false
+fn tile_id(box: Container) -> HtmlName {
+  if loading.sailing.shut_out.has(box) { "shut-out-{box.number}" } else { id_of(box.slot) }
+}
+
+fn is_under(pointer: dragging.Point, id: HtmlName) -> Bool {
+  cell = page.rect("#{id}") else return false
   cell.x <= pointer.x < cell.x + cell.width and cell.y <= pointer.y < cell.y + cell.height
 }
 
@@ -41,9 +45,9 @@ pub view CargoPlan() {
     loading.select(@lifted_number)
     if loading.selected is none { return }
     pointer = copy @drag.pointer
-    if loading.open_slots.first_where(it => is_under(pointer, it)) is some(slot) {
+    if loading.open_slots.first_where(it => is_under(pointer, id_of(it))) is some(slot) {
       loading.fill(slot)
-    } else if desk.boxes.first_where(it => is_under(pointer, it.slot)) is some(other) {
+    } else if loading.sailing.own_cargo().first_where(it => is_under(pointer, tile_id(it))) is some(other) {
       loading.swap_with(other.number)
     }
   }
@@ -58,17 +62,34 @@ pub view CargoPlan() {
   <div class="cargo-plan" on.touchmove={if @drag.is_lifted { event.prevent_default() }}>
     <BayPlans bays={desk.bays}>
       view cell(slot) {
-        if desk.boxes.first_where(it => it.slot == slot) is some(box) {
+        if loading.sailing.loaded.first_where(it => it.slot == slot) is some(box) {
           <BoxButton
             box={box}
             is_selected={@in_hand == box}
             on.pointerdown={@drag.begin(box.number, event.handle)}
           />
+        } else if loading.sailing.aboard.first_where(it => it.slot == slot) is some(box) {
+          <EarlierBox box={box}/>
         } else if @open_slots.has(slot) {
           <OpenSlot slot={slot} is_move={@in_hand is not none}/>
         }
       }
     </BayPlans>
+    if not loading.sailing.shut_out.is_empty() {
+      <section class="shut-out">
+        <h3>"Shut Out, on the Quay"</h3>
+        for box in loading.sailing.shut_out {
+          <div>
+            <BoxButton
+              box={box}
+              is_selected={@in_hand == box}
+              on.pointerdown={@drag.begin(box.number, event.handle)}
+            />
+            <i>{box.slot.place().describe()}</i>
+          </div>
+        }
+      </section>
+    }
     if @carried is some(box) {
       <div
         class="tile carried {box.length().name}"
@@ -83,19 +104,34 @@ pub view CargoPlan() {
 }
 
 view BoxButton(box: Container, is_selected: Bool, ...button) {
+  place = if loading.sailing.shut_out.has(box) { "shut out" } else { "in {box.slot.describe()}" }
+
   <button
-    id={id_of(box.slot)}
+    id={tile_id(box)}
     class="plain tile span-{box.slot.span.name}"
     class.flagged={@shifted.has(box.number)}
     style.background-color={box.port.tint}
     aria-label="No. {box.number}, for {desk.current.port_name(box.port)}"
-    title="{box.tonnes} tonnes, in {box.slot.describe()}"
+    title="{box.tonnes} tonnes, {place}"
     aria-pressed={is_selected}
     on.click={loading.select(if is_selected { none } else { box.number })}
     ...
   >
     <TileFace box={box}/>
   </button>
+}
+
+view EarlierBox(box: Container) {
+  from = desk.current.loading_port_name(desk.current.stow.loading_port(box.number))
+
+  <Tile
+    boxes={[box]}
+    slot={box.slot}
+    flagged={@shifted}
+    class="earlier"
+    role="img"
+    title="No. {box.number}, for {desk.current.port_name(box.port)}, loaded at {from}"
+  />
 }
 
 view OpenSlot(slot: Slot, is_move: Bool) {

@@ -10,6 +10,7 @@ pub view ShipPicture(
   bays: [Bay],
   aboard: [Container],
   open: [Hold] = [],
+  faded: [Container] = [],
   room_below: Int = 0,
   children: view(),
 ) {
@@ -31,6 +32,7 @@ pub view ShipPicture(
       <Interior hull={@shape} index={index} bay={bay}/>
       <Cargo
         bays={bays}
+        faded={faded}
         boxes={@boxes.filter(box => box.slot.level == :hold and box.slot.bay == index)}
       />
     }
@@ -39,15 +41,15 @@ pub view ShipPicture(
       corner = lid_corner(bays, hold)
       <g class="shut-lid" transform="translate({corner.x} {corner.y})"><LidBlock hold={hold}/></g>
     }
-    <Cargo bays={bays} boxes={@boxes.filter(box => box.slot.level == :deck)}/>
+    <Cargo bays={bays} faded={faded} boxes={@boxes.filter(box => box.slot.level == :deck)}/>
     <Deckhouse hull={@shape}/>
     children()
   </svg>
 }
 
-view Cargo(bays: [Bay], boxes: [Container]) {
+view Cargo(bays: [Bay], faded: [Container], boxes: [Container]) {
   for box in boxes {
     corner = slot_corner(bays, box.slot)
-    <g class="aboard" transform="translate({corner.x} {corner.y})"><BoxBlock box={box}/></g>
+    <g class="aboard" class.earlier={faded.has(box)} transform="translate({corner.x} {corner.y})"><BoxBlock box={box}/></g>
   }
 }
