@@ -83,7 +83,7 @@ test "every chapter fits a phone, with cargo or without" {
   tab = open_tab("/")
   tab.resize(390, 800)
   tab.click("Lessons")
-  tab.click(css("[role=menuitem]", text: each("Under the Hatch", "An Empty Ship")))
+  tab.click(css("[role=menuitem]", text: each("Under the Hatch", "New over Old", "An Empty Ship")))
   tab.click("More rows in bay 2")
   for shown in Chapter.all {
     tab.click(shown.title)
@@ -96,5 +96,15 @@ test "no chapter breaks under random use" {
   tab = open_tab("/")
   tab.set_frame_rate(4)
   tab.click(Chapter.all[each(0..5)].title)
+  tab.run_random_steps(60)
+}
+
+test "nor does one break when there's later cargo" {
+  set_time_limit(5m)
+  tab = open_tab("/")
+  tab.set_frame_rate(4)
+  for button in ["Lessons", "New over Old", "II. The Cargo"] { tab.click(button) }
+  tab.type("Loading at", "Antwerp")
+  tab.click(Chapter.all[each(0..3)].title)
   tab.run_random_steps(60)
 }

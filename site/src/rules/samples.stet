@@ -1,7 +1,7 @@
 // The lessons that come with the page.
 import ./lesson { Brief, Lesson, Title }
 import ./ports { Mark, Name, Port }
-import ./ship { Bay, Level, Span }
+import ./ship { Bay, Level, Place, Span }
 import ./stacking { Tonnes }
 import ./stow { Stow }
 
@@ -21,8 +21,15 @@ fn aft(call: Int, tonnes: Tonnes) -> Item { Item { ..long(call, tonnes), span: :
 fn hold(bay: Int, row: Int, items: [Item]) -> Pile { Pile { bay, row, level: :hold, items } }
 fn deck(bay: Int, row: Int, items: [Item]) -> Pile { Pile { bay, row, level: :deck, items } }
 
-// The first of `places` is where the ship is loaded.
-fn sample(title: Title, brief: Brief, places: [Name], bays: [Bay], piles: [Pile]) -> Lesson {
+// The first of `places` is her home. Each of the `later` piles is loaded at the call beside it.
+fn sample(
+  title: Title,
+  brief: Brief,
+  places: [Name],
+  bays: [Bay],
+  piles: [Pile],
+  later: [(Int, Pile)] = [],
+) -> Lesson {
   var stow = Stow(bays[0])
   stow.rearrange(bays, [], [])
   for pile in piles {
@@ -34,6 +41,13 @@ fn sample(title: Title, brief: Brief, places: [Name], bays: [Bay], piles: [Pile]
           and it.span == item.span
       )
       stow.place(slot else panic("a sample's pile can't be stacked"), item.port, item.tonnes)
+    }
+  }
+
+  for (call, pile) in later {
+    for item in pile.items {
+      place = Place { bay: pile.bay - 1, row: pile.row - 1, level: pile.level, span: item.span }
+      stow.book(Mark.all[call - 1], place, item.port, item.tonnes)
     }
   }
 
@@ -112,6 +126,25 @@ pub const clean_stow = sample(
   ],
 )
 
+pub const new_over_old = sample(
+  "New over Old",
+  "She leaves Hull with nothing in the way, but she loads as she goes. Which new containers cost extra lifts, and where would you have put them?",
+  ["Hull", "Antwerp", "Bilbao", "Porto"],
+  [Bay { rows: 2, hold_tiers: 2, deck_tiers: 2 }; 2],
+  [
+    hold(1, 1, [long(2, 27)]),
+    hold(1, 2, [fore(2, 21), aft(2, 19)]),
+    deck(1, 2, [long(1, 10)]),
+    hold(2, 1, [long(3, 29), long(3, 17)]),
+    deck(2, 1, [long(2, 12)]),
+  ],
+  later: [
+    (1, hold(1, 1, [long(3, 20)])),
+    (1, hold(2, 2, [fore(3, 23), aft(3, 22)])),
+    (2, deck(2, 2, [long(3, 8)])),
+  ],
+)
+
 pub const empty_ship = sample(
   "An Empty Ship",
   "",
@@ -120,4 +153,11 @@ pub const empty_ship = sample(
   [],
 )
 
-pub const all: List<Lesson> = [buried_box, under_the_hatch, odd_pair, clean_stow, empty_ship]
+pub const all: List<Lesson> = [
+  buried_box,
+  under_the_hatch,
+  odd_pair,
+  clean_stow,
+  new_over_old,
+  empty_ship,
+]
