@@ -22,9 +22,17 @@ function largestLesson() {
       bay: Math.floor(i / 48),
     },
   }));
+  const later = boxes.slice(0, 108).map(({ number, slot: { tier, ...place } }, i) => ({
+    number: 192 + number,
+    from: marks[i % 5],
+    port: "cross",
+    tonnes: 32,
+    place,
+    turn: tier,
+  }));
   const bays = Array(4).fill({ rows: 4, hold_tiers: 3, deck_tiers: 3 });
   const route = marks.map((mark) => ({ mark, name: "Wilhelmshaven West" }));
-  return { title: "The Largest Ship", brief: "", home: "Leith", route, stow: { bays, boxes } };
+  return { title: "The Largest Ship", brief: "", home: "Leith", route, stow: { bays, boxes, later } };
 }
 
 const { send, poll, openChapter, quit } = await startChromium(newProfile());
@@ -90,12 +98,12 @@ try {
     await store("press", { paper });
     await openChapter(3);
     const sheets = await poll(`document.querySelectorAll(".sheets svg").length`);
-    assert.equal(await poll(`document.querySelectorAll(".sheets [data-piece]").length`), 192 + 8);
+    assert.equal(await poll(`document.querySelectorAll(".sheets [data-piece]").length`), 300 + 8);
     const card = await printToPdf();
     assert.deepEqual(pagesInMm(card), Array(sheets).fill(size));
     const drawings = drawingsOf(card);
     assert.equal(drawings.length, sheets);
-    assert.equal(drawings.flatMap((drawing) => checkedOutlines(drawing, exactSize)).length, 192 + 8);
+    assert.equal(drawings.flatMap((drawing) => checkedOutlines(drawing, exactSize)).length, 300 + 8);
 
     await openChapter(4);
     await poll(`document.querySelectorAll(".handout").length`);

@@ -5,6 +5,7 @@ import ../rules/helpers {
   stack, at,
 }
 import ../rules/lesson { Lesson }
+import ../rules/ship { Bay }
 
 with test_tabs
 
@@ -300,4 +301,29 @@ test "if the loading port is removed or becomes the last, she's loaded at home" 
   expect tab.has_text(css(".plates"), "She leaves Riga") and tab.value("Loading at") == "2"
   tab.click("Redo")
   expect tab.has_text(css(".plates"), "She leaves Leith") and tab.value("Loading at") == "0"
+}
+
+test "the largest lesson prints its 300 containers once each, and says why it takes no more" {
+  set_time_limit(5m)
+  bays = [Bay { rows: 4, hold_tiers: 3, deck_tiers: 3 }; 4]
+  shorts = ship.slots(bays).filter(slot => slot.span != :whole)
+  tab = open_lesson(
+    baltic(
+      bays,
+      shorts.map(slot => (slot, oslo)),
+      shorts[..107].map(slot => (oslo, slot.place(), riga)),
+    )
+  )
+  tab.type("Loading at", "Oslo")
+  tab.click("Short, 20 ft")
+  tab.click("Load bay 3, row 1, deck tier 3, aft")
+  for port in ["Leith", "Oslo", "Riga"] {
+    tab.type("Loading at", port)
+    expect tab.has_text(css(".margin"), "A lesson has 300 containers at most.")
+    expect tab.count(css(".open-slot")) == 0
+  }
+
+  tab.click("IV. The Model")
+  expect tab.texts(css(".sheets [data-face=cover] text:first-child")).sorted()
+    == List.filled_by(300, i => "Base of No. {i + 1}").sorted()
 }
