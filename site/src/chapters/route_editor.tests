@@ -86,3 +86,12 @@ test "cargo isn't said to be passed on if all of it was taken off" {
   )
   expect not tab.is_visible("The cargo for Kiel now goes to Riga.")
 }
+
+test "the notice of a great deal of cargo taken off still fits the screen" {
+  tab = open_route(baltic([one_row], [], [(oslo, stack(:hold, 0, :whole), kiel); 108]))
+  tab.click("Remove Oslo")
+  expect tab.has_text(
+    css("body"),
+    "No. 19, No. 20 and 88 more were taken off, as she no longer loads at Oslo.",
+  )
+}

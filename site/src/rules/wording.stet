@@ -66,12 +66,28 @@ pub fn left_behind(call: Call) -> List<Text> {
 // Names all that the voyage leaves ashore or shuts out, or gives none if it delivers everything.
 pub fn undelivered(calls: [Call]) -> Text? {
   ashore = calls.flat_map(call => call.stranded() + call.shut_out().map(it => it.box))
-  say_of(ashore, "never reaches its port", "never reach their ports")
+  say(names_of(ashore), "never reaches its port", "never reach their ports")
 }
 
-// Names the containers in numerical order, and goes on with the words for one or for several.
+// A notice has room for only so many, and counts the rest.
+const most_named = 20
+
 pub fn say_of(boxes: [Container], one: Str, several: Str) -> Text? {
-  var names = boxes.sorted_by(box => box.number).map(box => "No. {box.number}")
+  var names = names_of(boxes)
+  if names.size > most_named {
+    names.truncate(most_named)
+    names.push("{boxes.size - most_named} more")
+  }
+
+  say(names, one, several)
+}
+
+fn names_of(boxes: [Container]) -> List<Text> {
+  boxes.sorted_by(box => box.number).map(box => "No. {box.number}")
+}
+
+// Joins the names, and goes on with the words for one or for several.
+fn say(take names: List<Text>, one: Str, several: Str) -> Text? {
   last = try names.pop()
   if names.is_empty() { return "{last} {one}" }
   "{names.join(", ")} and {last} {several}"
