@@ -48,7 +48,7 @@ button.tile:hover { box-shadow: inset 0 0 0 1px var(--ink); }
 .shut-out i { font-size: 0.85em; }
 .shut-out .tile { width: 2.8em; height: 2.35em; margin-inline: auto; }
 .shut-out .span-whole { width: 5.6em; }
-.manifest :is(th, td) { padding-block: 0.3rem; background: var(--card); }
+.manifest :is(th, td) { padding: 0.3rem 0.5rem; background: var(--card); overflow-wrap: anywhere; }
 .manifest :is(th, td):last-child { padding-right: 1rem; }
 
 .tile.carried {

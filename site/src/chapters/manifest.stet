@@ -27,11 +27,11 @@ fn entry_for(box: Container) -> Entry {
 pub view Manifest() {
   live columns = [
     data_table.column("number", "No.", width: 70),
-    data_table.column("port", "For", width: 150),
+    data_table.column("port", "For", width: 140, cell_class: "wrap"),
     data_table.column("length", "Length", width: 90),
     data_table.column("tonnes", "Tonnes", width: 90),
-    data_table.column("from", "Loaded at", width: 150),
-    data_table.column("place", "Loaded in", width: 250),
+    data_table.column("from", "Loaded at", width: 140, cell_class: "wrap"),
+    data_table.column("place", "Loaded in", width: 230, cell_class: "wrap"),
     data_table.column("shifts", "Times shifted", width: 140),
   ]
   live entries = desk.containers.map(box => entry_for(box))
