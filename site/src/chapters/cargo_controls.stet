@@ -80,8 +80,9 @@ pub view SelectedContainer(box: Container) {
 // An arrow key changes the list's choice at once, so the swap waits for a button.
 view Swap(box: Container) {
   var wanted: Int? = none
-  live partners =
-    loading.sailing.own_cargo().filter(it => it != box and it.length() == box.length()).sorted_by(it => it.number)
+  live partners = loading.sailing.own_cargo()
+    .filter(it => it != box and it.length() == box.length())
+    .sorted_by(it => it.number)
   live partner = @partners.first_where(it => @wanted == it.number)
 
   <div class="swap">

@@ -7,7 +7,8 @@ import ../rules/stacking { Container }
 import ../state/desk
 import ../state/loading
 
-live shifted = desk.calls[loading.calls_made..].flat_map(call => call.shifts().map(it => Int(it.box.number)))
+live shifted =
+  desk.calls[loading.calls_made..].flat_map(call => call.shifts().map(it => Int(it.box.number)))
 
 fn id_of(slot: Slot) -> HtmlName {
   "slot-{slot.bay}-{slot.row}-{slot.level.name}-{slot.tier}-{slot.span.name}"
@@ -47,7 +48,8 @@ pub view CargoPlan() {
     pointer = copy @drag.pointer
     if loading.open_slots.first_where(it => is_under(pointer, id_of(it))) is some(slot) {
       loading.fill(slot)
-    } else if loading.sailing.own_cargo().first_where(it => is_under(pointer, tile_id(it))) is some(other) {
+    } else if loading.sailing.own_cargo().first_where(it => is_under(pointer, tile_id(it)))
+        is some(other) {
       loading.swap_with(other.number)
     }
   }

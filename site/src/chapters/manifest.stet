@@ -4,7 +4,15 @@ import extra/data_table
 import ../rules/stacking { Container }
 import ../state/desk
 
-pub data Entry { number: Int, port: Text, length: Text, tonnes: Int, from: Text, place: Text, shifts: Int }
+pub data Entry {
+  number: Int,
+  port: Text,
+  length: Text,
+  tonnes: Int,
+  from: Text,
+  place: Text,
+  shifts: Int,
+}
 
 pub Entry is fields.Fields
 

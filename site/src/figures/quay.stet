@@ -62,7 +62,9 @@ pub view Quay(bays: [Bay], scene: Scene, has_new_cargo: Bool) {
     <text x={waiting_left} y="65">"Set aside: {scene.waiting.size}"</text>
     <text x={lids_left} y="65">"Lids off: {scene.lids.size}"</text>
     if has_new_cargo {
-      <text x={landed_left} y={65 + strip_height}>"New cargo on the quay: {scene.new_cargo.size}"</text>
+      <text x={landed_left} y={65 + strip_height}>
+        "New cargo on the quay: {scene.new_cargo.size}"
+      </text>
     }
   </g>
   <Yard hull={hull} left={landed_left} yard={scene.landed}/>
@@ -71,7 +73,9 @@ pub view Quay(bays: [Bay], scene: Scene, has_new_cargo: Bool) {
     <g transform={on_lid_pile(hull, scene.lids, hold).transform()}><LidBlock hold={hold}/></g>
   }
   for box in scene.new_cargo.reversed() {
-    <g class="new-cargo" transform={in_front(hull, scene.new_cargo, box).transform()}><BoxBlock box={box}/></g>
+    <g class="new-cargo" transform={in_front(hull, scene.new_cargo, box).transform()}>
+      <BoxBlock box={box}/>
+    </g>
   }
 }
 

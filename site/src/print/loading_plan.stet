@@ -29,7 +29,9 @@ pub view LoadingPlan(lesson: Lesson) {
     <CargoList lesson={lesson} from={none} boxes={home_cargo(lesson.stow)}/>
     for port in lesson.route {
       boxes = lesson.stow.cargo_from(port.mark)
-      if not boxes.is_empty() { <CargoList lesson={lesson} from={port.mark} boxes={boxes}/> }
+      if not boxes.is_empty() {
+        <CargoList lesson={lesson} from={port.mark} boxes={boxes}/>
+      }
     }
   </Handout>
 }
@@ -124,7 +126,9 @@ view CargoList(lesson: Lesson, from: Mark?, boxes: [Container]) {
   <section class="cargo-list">
     <h3>
       "Cargo"
-      if lesson.stow.has_later_cargo() { " from {lesson.loading_port_name(from)}, in loading order" }
+      if lesson.stow.has_later_cargo() {
+        " from {lesson.loading_port_name(from)}, in loading order"
+      }
       ": {boxes.size.with_noun("container", "containers")}, {boxes.sum(box => box.tonnes).with_commas()} tonnes"
     </h3>
     <table>
@@ -138,7 +142,9 @@ view CargoList(lesson: Lesson, from: Mark?, boxes: [Container]) {
             <td><Flag mark={box.port}/>" {lesson.port_name(box.port)}"</td>
             <td>{box.length().name}</td>
             <td>"{box.tonnes} t"</td>
-            <td>{if from is none { box.slot.describe() } else { box.slot.place().describe() }}</td>
+            <td>
+              {if from is none { box.slot.describe() } else { box.slot.place().describe() }}
+            </td>
           </tr>
         }
       </tbody>

@@ -24,7 +24,9 @@ pub fn Departure.new(stow: Stow, made: [Call]) -> Departure {
 // Only these can be changed here.
 pub fn Departure.own_cargo(self) -> List<Container> { @loaded + @shut_out }
 
-pub fn Departure.earlier_cargo(self) -> List<Container> { @aboard.filter(box => not @loaded.has(box)) }
+pub fn Departure.earlier_cargo(self) -> List<Container> {
+  @aboard.filter(box => not @loaded.has(box))
+}
 
 pub fn Departure.find(self, number: Int) -> Container? {
   @own_cargo().first_where(box => box.number == number)

@@ -24,11 +24,23 @@ pub spec fn goes_before(first: Container, second: Container) -> Bool {
     and (not a.is_in_line(b) or (a.tier < b.tier and (b.span == :whole or a.span != :whole)))
 }
 
-// The waiting containers came off the top of this cargo, and are listed from the bottom up.
+// Nothing has taken a short container's place. New cargo may have taken a long one's.
+pub spec fn leaves_room_for(aboard: Container, waiting: Container) -> Bool {
+  aboard.number != waiting.number and (waiting.slot.span == :whole or goes_before(aboard, waiting))
+}
+
+// From this position on, none is listed after one that stands over it.
+pub spec fn is_bottom_up(boxes: [Container], from: Size) -> Bool {
+  every later in from..boxes.size {
+    every earlier in 0..later { not stands_over(boxes[earlier].slot, boxes[later].slot) }
+  }
+}
+
+// The waiting containers came off the top of their stacks, and are listed from the bottom up.
 pub spec fn is_queue_for(bays: [Bay], aboard: [Container], waiting: [Container]) -> Bool {
   every later in 0..waiting.size {
     waiting[later].slot.is_within(bays)
-      and (every box in aboard { goes_before(box, waiting[later]) })
+      and (every box in aboard { leaves_room_for(box, waiting[later]) })
       and every earlier in 0..later { goes_before(waiting[earlier], waiting[later]) }
   }
 }
@@ -42,6 +54,7 @@ pub fn reload(
   proved require is_sound(bays, aboard) and is_queue_for(bays, aboard, waiting)
   claim is_sound(bays, aboard)
   claim aboard == old aboard + result.restowed + result.moved
+  claim is_bottom_up(aboard, old aboard.size)
   claim keeps_to_own_stacks(bays, aboard, waiting, result)
   claim keeps_order(waiting, result.restowed)
   claim fills_places_in_turn(bays, opened, aboard, result.moved, result.stranded)
@@ -67,6 +80,7 @@ fn restow(
 ) -> (List<Container>, List<Container>) {
   proved require is_sound(bays, aboard) and is_queue_for(bays, aboard, waiting)
   claim is_sound(bays, aboard) and aboard == old aboard + result.0
+  claim is_bottom_up(aboard, old aboard.size)
   claim is_shared_out(waiting, result.0, result.1)
   claim every box in result.0 { is_in_own_stack(waiting, box) }
   claim every box in result.1 { waiting.has(box) and takes_no_long(bays, aboard, box.slot) }
@@ -78,7 +92,7 @@ fn restow(
   for tried, box in waiting {
     invariant is_shared_out(waiting[..tried], restowed, displaced)
     invariant every later in tried..waiting.size {
-      (every other in aboard { goes_before(other, waiting[later]) })
+      (every other in aboard { leaves_room_for(other, waiting[later]) })
         and every other in displaced { goes_before(other, waiting[later]) }
     }
 
@@ -127,6 +141,7 @@ fn move_elsewhere(
   proved require is_sound(bays, aboard)
   proved require are_long_and_ashore(aboard, displaced) and has_rising_numbers(displaced)
   claim is_sound(bays, aboard) and aboard == old aboard + result.0
+  claim is_bottom_up(aboard, old aboard.size)
   claim is_shared_out(displaced, result.0, result.1)
   claim every box in result.0 {
     any it in displaced { is_same(it, box) }
@@ -160,12 +175,12 @@ fn place_in_own_stack(bays: [Bay], slots: [Slot], aboard: [Container], box: Cont
     if slot.is_within(bays) { slots.has(slot) }
   }
 
-  proved require box.slot.is_within(bays) and every other in aboard { goes_before(other, box) }
+  proved require box.slot.is_within(bays) and every other in aboard { leaves_room_for(other, box) }
   claim if result is some(slot) {
     is_open(slot, bays, aboard)
       and slot.shares_stack(box.slot)
       and slot.span == box.slot.span
-      and slot.tier <= box.slot.tier
+      and (slot.span == :whole or slot.tier <= box.slot.tier)
   } else {
     box.slot.span == :whole and takes_no_long(bays, aboard, box.slot)
   }
@@ -181,7 +196,7 @@ pub fn lowest_place(bays: [Bay], slots: [Slot], aboard: [Container], box: Contai
 }
 
 proof fn a_short_one_has_a_place(bays: [Bay], aboard: [Container], box: Container) {
-  require box.slot.is_within(bays) and every other in aboard { goes_before(other, box) }
+  require box.slot.is_within(bays) and every other in aboard { leaves_room_for(other, box) }
   claim box.slot.span == :whole
     or is_open(Slot { ..box.slot, tier: 0 }, bays, aboard)
     or is_open(Slot { ..box.slot, tier: 1 }, bays, aboard)

@@ -16,7 +16,9 @@ var selected_number: Int? = none
 pub live loading_ports = desk.current.route[..desk.current.route.size - 1].map(it => it.mark)
 
 // The wanted ports or the selected container may have gone since, as by an undo.
-pub live calls_made: Int = @loading_ports.find_where(it => @wanted_from == it).map(at => at + 1) else 0
+pub live calls_made: Int =
+  @loading_ports.find_where(it => @wanted_from == it).map(at => at + 1) else 0
+
 pub live from = @loading_ports[..@calls_made].last()
 pub live ports_ahead: List<Port> = desk.current.route[@calls_made..]
 pub live port = (@ports_ahead.first_where(it => it.mark == @wanted_port) else @ports_ahead[0]).mark
