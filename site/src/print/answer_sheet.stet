@@ -8,7 +8,7 @@ import ../rules/wording { number_list }
 import ./handout { Handout }
 
 pub view AnswerSheet(lesson: Lesson) {
-  live calls = voyage.sail(lesson.stow, lesson.route)
+  live calls = lesson.sail()
 
   <Handout lesson={lesson} kind="Answer sheet">
     <p class="verdict"><VoyageCost calls={@calls}/></p>

@@ -45,6 +45,13 @@ pub spec fn is_queue_for(bays: [Bay], aboard: [Container], waiting: [Container])
   }
 }
 
+// They're long ones that are ashore, and each remembers a slot of its own.
+pub spec fn can_try_again(bays: [Bay], aboard: [Container], stranded: [Container]) -> Bool {
+  are_long_and_ashore(aboard, stranded) and every a in stranded {
+    a.slot.is_within(bays) and every b in stranded { a.number == b.number or a.slot != b.slot }
+  }
+}
+
 pub fn reload(
   bays: [Bay],
   opened: [Hold],
@@ -58,6 +65,8 @@ pub fn reload(
   claim keeps_to_own_stacks(bays, aboard, waiting, result)
   claim keeps_order(waiting, result.restowed)
   claim fills_places_in_turn(bays, opened, aboard, result.moved, result.stranded)
+  claim can_try_again(bays, aboard, result.stranded)
+  claim every box in result.stranded { waiting.has(box) }
 
   // No container is lost, doubled or changed, and none comes from nowhere.
   claim result.restowed.size + result.moved.size + result.stranded.size == waiting.size
@@ -148,6 +157,7 @@ fn move_elsewhere(
   }
 
   claim every box in result.1 { displaced.has(box) }
+  claim are_long_and_ashore(aboard, result.1)
   claim fills_places_in_turn(bays, opened, aboard, result.0, result.1)
   claim every stack: Slot {
     if takes_no_long(bays, old aboard, stack) { takes_no_long(bays, aboard, stack) }

@@ -52,6 +52,11 @@ pub fn lifts(call: Call) -> List<Lift> {
   prove is_stage(call, shutting, 4)
   prove extras(deck) + extras(below) == call.shifts().size
   prove deck.size + below.size == call.removals.size
+  proof levels_add_up(call.reloading.restowed)
+  proof levels_add_up(call.reloading.moved)
+  proof levels_add_up(call.retry.restowed)
+  proof levels_add_up(call.retry.moved)
+  proof levels_add_up(call.loaded())
   prove extras(opening) == 0 and extras(shutting) == 0
   prove every hold: Hold {
     times_opened(opening, hold) == call.opened.count(it => it == hold)
@@ -73,13 +78,34 @@ fn lifts_off(removals: [Removal], level: Level) -> List<Lift> {
 
 // They go aboard in the order that their places were settled.
 fn lifts_on(call: Call, level: Level) -> List<Lift> {
-  lifts_back(call.reloading, level)
-    + on_level(call.loaded(), level).map(box => Lift.load(box))
-    + lifts_back(call.retry, level)
+  claim is_stage(call, result, if level == :hold { 3 } else { 5 })
+  claim result.size
+    == count_back(call.reloading, level)
+      + count_on(call.loaded(), level)
+      + count_back(call.retry, level)
+  claim extras(result) == count_back(call.reloading, level) + count_back(call.retry, level)
+
+  lifts_back(call.reloading, level) + lifts_in(call.loaded(), level) + lifts_back(call.retry, level)
+}
+
+fn lifts_in(loaded: [Container], level: Level) -> List<Lift> {
+  claim extras(result) == 0 and result.size == count_on(loaded, level)
+  claim every lift: Lift {
+    result.has(lift) == (lift is :load(box) and box.slot.level == level and loaded.has(box))
+  }
+
+  on_level(loaded, level).map(box => Lift.load(box))
 }
 
 fn lifts_back(done: Reloading, level: Level) -> List<Lift> {
-  claim extras(result) == result.size
+  claim extras(result) == result.size and result.size == count_back(done, level)
+  claim every lift: Lift {
+    result.has(lift) == match lift {
+      :restow(box) => box.slot.level == level and done.restowed.has(box)
+      :move(box) => box.slot.level == level and done.moved.has(box)
+      else => false
+    }
+  }
 
   on_level(done.restowed, level).map(box => Lift.restow(box))
     + on_level(done.moved, level).map(box => Lift.move(box))

@@ -3,6 +3,14 @@ part of replay
 
 spec fn extras(listed: [Lift]) -> Int { listed.count(lift => lift.is_extra()) }
 
+spec fn count_on(boxes: [Container], level: Level) -> Int {
+  boxes.count(box => box.slot.level == level)
+}
+
+spec fn count_back(done: Reloading, level: Level) -> Int {
+  count_on(done.restowed, level) + count_on(done.moved, level)
+}
+
 spec fn times_opened(listed: [Lift], hold: Hold) -> Int {
   listed.count(lift => lift == :open(hold))
 }
@@ -86,6 +94,10 @@ spec fn is_stage(call: Call, listed: [Lift], number: Int) -> Bool {
   every lift: Lift {
     listed.has(lift) == (is_called_for(call, lift) and stage(lift) == number)
   }
+}
+
+proof fn levels_add_up(boxes: [Container]) {
+  claim count_on(boxes, :hold) + count_on(boxes, :deck) == boxes.size
 }
 
 proof fn deck_then_holds(lifted: [Removal]) {

@@ -1,6 +1,7 @@
 // A ship with its cargo, and the changes that the instructor can make to it.
 import json { Json }
 import ./booking { Booking, in_loading_order, with_turns }
+import ./lading { is_new_cargo }
 import ./ports { Mark }
 import ./ship { Bay, Length, Place, Slot }
 import ./stacking { Container, Tonnes, is_open, is_over, is_sound }
@@ -64,7 +65,16 @@ pub fn Stow.loading_port(self, number: Int) -> Mark? {
 
 // What a port of call has for her, in loading order.
 pub fn Stow.cargo_from(self, port: Mark) -> List<Container> {
-  in_loading_order(@later.filter(it => it.from == port)).map(it => it.container())
+  claim is_permutation(result, @later.filter(it => it.from == port).map(it => it.container()))
+  claim is_new_cargo(@bays, [], result)
+
+  queue = in_loading_order(@later.filter(it => it.from == port))
+  prove every a in queue { queue.count(b => b.number == a.number) <= 1 }
+  prove every i in 0..queue.size {
+    every earlier in 0..i { queue[i].number != queue[earlier].number }
+  }
+
+  queue.map(it => it.container())
 }
 
 pub fn Stow.open_slots(self, length: Length) -> List<Slot> {
@@ -72,9 +82,9 @@ pub fn Stow.open_slots(self, length: Length) -> List<Slot> {
 }
 
 fn Stow.lowest_free_number(self) -> Int {
-  taken = Set.of(@containers().map(box => Int(box.number)))
+  taken = @containers()
   var number = 1
-  while taken.has(number) { number += 1 }
+  while taken.any(box => box.number == number) { number += 1 }
   number
 }
 

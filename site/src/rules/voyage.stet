@@ -1,12 +1,13 @@
 // Works the ship's cargo at each port in turn.
-import ./lading { Lading }
+import ./booking { Booking }
+import ./lading { Lading, is_loaded_in_turn, is_new_cargo, those_loaded }
 import ./ports { Mark, Port }
 import ./reloading {
-  Reloading, fills_places_in_turn, goes_before, is_queue_for, is_reachable, keeps_order,
-  keeps_to_own_stacks,
+  Reloading, can_try_again, is_bottom_up, leaves_room_for, fills_places_in_turn, goes_before,
+  is_queue_for, is_reachable, keeps_order, keeps_to_own_stacks,
 }
 import ./ship { Bay, Hold, Slot, is_hold_of }
-import ./stacking { Container, is_open, is_sound, times_in }
+import ./stacking { Container, is_open, is_same, is_sound, times_in }
 import ./stow { Stow }
 import ./unloading {
   Removal, are_just_those_needed, is_deck_first, is_top_down, is_true_reason, must_lift,
@@ -32,15 +33,20 @@ pub type Call {
   claim every hold: Hold { @opened.count(it => it == hold) <= 1 }
   claim clears_lids(@arriving, @removals, @opened)
   claim every it in @removals { is_reachable(@opened, it.box.slot) }
-  claim every box in @reloading.restowed { is_reachable(@opened, box.slot) }
-  claim every box in @reloading.moved { is_reachable(@opened, box.slot) }
+  claim can_be_put_back(@opened, @reloading) and can_be_put_back(@opened, @retry)
+  claim every it in @ladings { is_reachable(@opened, it.box.slot) }
 
 pub fn sail(stow: Stow, route: [Port]) -> List<Call> {
+  proved require loads_in_time(route, stow.later)
   claim result.map(call => call.port) == route
 
   // The voyage starts with the instructor's cargo, and each port gets what the last one left.
   claim if not result.is_empty() { result[0].arriving == stow.boxes }
   claim every i in 1..result.size { result[i].arriving == result[i - 1].departing }
+
+  // Each port has just its own new cargo, and none is aboard before its loading port.
+  claim every call in result { has_own_cargo(stow.later, call) }
+  claim every i in 0..result.size { has_none_early(stow.later, route[..i], result[i].arriving) }
 
   claim every call in result { unloads_rightly(stow.bays, call) }
   claim every call in result { lands_what_is_due(call) }
@@ -51,17 +57,24 @@ pub fn sail(stow: Stow, route: [Port]) -> List<Call> {
   claim every call in result { loses_nothing(call) }
   claim every call in result { is_sound(stow.bays, call.departing) }
 
-  // Over the voyage, each container is landed or reported ashore exactly once, just as it was
-  // loaded.
+  // Over the voyage, each container is landed, left ashore or shut out exactly once, just as it
+  // was planned.
   claim every box in stow.boxes {
     if any port in route { port.mark == box.port } {
       result.sum(call => times_ashore(call, box)) == 1
     }
   }
 
+  claim every it in stow.later {
+    if calls_at(route, it.from) and calls_at(route, it.port) {
+      result.sum(call => times_ashore(call, it.container())) == 1
+    }
+  }
+
   // No other container ever is.
   claim every box: Container {
-    result.sum(call => times_ashore(call, box)) <= times_in(stow.boxes, box)
+    result.sum(call => times_ashore(call, box))
+      <= times_in(stow.boxes, box) + times_booked(stow.later, route, box)
   }
 
   var calls = List<Call>(), aboard = copy stow.boxes
@@ -69,24 +82,42 @@ pub fn sail(stow: Stow, route: [Port]) -> List<Call> {
     invariant aboard == if calls.is_empty() { stow.boxes } else { calls[calls.size - 1].departing }
     invariant every box: Container {
       calls.sum(call => times_ashore(call, box)) + times_in(aboard, box)
-        == times_in(stow.boxes, box)
+        == times_in(stow.boxes, box) + times_booked(stow.later, route[..index], box)
     }
+
+    invariant has_none_early(stow.later, route[..index], aboard)
 
     invariant every box in aboard {
       every passed in route[..index] { box.port != passed.mark }
     }
 
-    call = work(stow.bays, aboard, port, stow.cargo_from(port.mark))
+    planned = stow.cargo_from(port.mark)
+    proof adds_own_cargo(stow.later, route, index, planned)
+    call = work(stow.bays, aboard, port, planned)
+    proof nothing_comes_from_nowhere(call)
     aboard = call.departing
     calls.push(call)
   }
 
   prove every box in stow.boxes { times_in(stow.boxes, box) == 1 }
+  prove every box in stow.boxes { times_booked(stow.later, route, box) == 0 }
+  prove every it in stow.later {
+    if calls_at(route, it.from) { times_booked(stow.later, route, it.container()) == 1 }
+  } by {
+    is_booked_once(stow.later, route, it)
+  }
+
+  prove every it in stow.later { times_in(stow.boxes, it.container()) == 0 }
+  prove every it in stow.later {
+    if calls_at(route, it.port) { times_in(aboard, it.container()) == 0 }
+  }
+
   calls
 }
 
 fn work(bays: [Bay], arriving: [Container], port: Port, planned: [Container]) -> Call {
-  proved require is_sound(bays, arriving)
+  proved require is_sound(bays, arriving) and is_new_cargo(bays, arriving, planned)
+  proved require every box in planned { box.port != port.mark }
   claim result.port == port and result.arriving == arriving and result.planned == planned
   claim is_sound(bays, result.departing)
   claim unloads_rightly(bays, result)
@@ -107,23 +138,78 @@ fn work(bays: [Bay], arriving: [Container], port: Port, planned: [Container]) ->
   proof lids_match_removals(bays, arriving, port.mark, planned, removals, opened)
   prove every box in waiting { is_reachable(opened, box.slot) }
   var departing = unloading.left_aboard(bays, arriving, port.mark, planned)
+  prove every box in departing { box.port != port.mark }
   proof unloading.each_is_landed_shifted_or_left(bays, arriving, port.mark, planned, removals)
   proof shifted_ones_form_a_queue(bays, arriving, port.mark, planned, removals, departing, waiting)
-  done = reloading.reload(bays, opened, edit departing, waiting)
-  ladings = lading.lade(bays, edit departing, planned)
-  ashore = done.stranded.sorted_by(box => box.slot.tier)
-  retry = reloading.reload(bays, opened, edit departing, ashore)
+  (done, ladings, retry) = load_up(bays, opened, edit departing, waiting, planned)
   Call { port, arriving, planned, removals, opened, reloading: done, ladings, retry, departing }
+}
+
+// The shifted containers go first, then the new cargo, and then any that had found no place.
+fn load_up(
+  bays: [Bay],
+  opened: [Hold],
+  edit aboard: List<Container>,
+  waiting: [Container],
+  planned: [Container],
+) -> (Reloading, List<Lading>, Reloading) {
+  proved require is_sound(bays, aboard) and is_queue_for(bays, aboard, waiting)
+  proved require is_new_cargo(bays, aboard, planned) and is_new_cargo(bays, waiting, planned)
+  proved require every box in waiting { is_reachable(opened, box.slot) }
+  proved require every box in planned { is_reachable(opened, box.slot) }
+  claim is_sound(bays, aboard)
+  claim is_loaded_up(
+    bays,
+    opened,
+    old aboard,
+    waiting,
+    planned,
+    result.0,
+    result.1,
+    result.2,
+    aboard,
+  )
+  claim have_no_room(bays, opened, aboard, result.2.stranded)
+  claim can_be_put_back(opened, result.0) and can_be_put_back(opened, result.2)
+  claim every it in result.1 { is_reachable(opened, it.box.slot) }
+  claim every box in result.2.stranded { waiting.has(box) }
+  claim every port: Mark {
+    if has_none_for(old aboard, port)
+        and has_none_for(waiting, port)
+        and has_none_for(planned, port) {
+      has_none_for(aboard, port)
+    }
+  }
+
+  claim count_put_back(result.0) + count_put_back(result.2) + result.2.stranded.size == waiting.size
+  claim every box: Container {
+    times_in(aboard, box) + times_in(result.2.stranded, box) + times_shut_out(result.1, box)
+      == times_in(old aboard, box) + times_in(waiting, box) + times_in(planned, box)
+  }
+
+  done = reloading.reload(bays, opened, edit aboard, waiting)
+  ladings = lading.lade(bays, edit aboard, planned)
+  proof each_is_loaded_or_shut_out(ladings)
+  ashore = done.stranded.sorted_by(box => box.slot.tier)
+  proof stranded_ones_form_a_queue(bays, aboard, done.stranded, ashore)
+  retry = reloading.reload(bays, opened, edit aboard, ashore)
+  prove every box in done.put_back() { is_among(waiting, box) }
+  prove every box in retry.put_back() { is_among(waiting, box) }
+  prove every it in ladings { is_among(planned, it.box) }
+  prove every box in those_loaded(ladings) { is_among(planned, box) }
+  (done, ladings, retry)
 }
 
 fn holds_to_open(bays: [Bay], aboard: [Container], port: Mark, planned: [Container]) -> List<Hold> {
   proved require every box in aboard { box.slot.is_within(bays) }
+  proved require every box in planned { box.slot.is_within(bays) }
   claim every hold: Hold {
     result.count(it => it == hold)
       == Int(is_hold_of(bays, hold) and has_work(aboard, port, planned, hold))
   }
 
   claim are_lids_for(bays, aboard, port, planned, result)
+  claim every box in planned { is_reachable(result, box.slot) }
 
   due = aboard.filter(box => box.port == port)
   ship.holds(bays).filter(hold => has_any_of(hold, due) or has_any_of(hold, planned))

@@ -60,24 +60,69 @@ spec fn counts_every_extra_lift(bays: [Bay], call: Call) -> Bool {
 spec fn reloads_by_the_rules(bays: [Bay], call: Call) -> Bool {
   opaque
 
-  (shifted, done) = (call.shifts().map(it => it.box).reversed(), call.reloading)
+  shifted = call.shifts().map(it => it.box).reversed()
   left = call.arriving.filter(
     box => not must_lift(bays, call.arriving, call.port.mark, call.planned, box)
   )
-  call.departing == left + done.restowed + done.moved
-    and keeps_to_own_stacks(bays, call.departing, shifted, done)
-    and keeps_order(shifted, done.restowed)
-    and fills_places_in_turn(bays, call.opened, call.departing, done.moved, done.stranded)
+  is_loaded_up(
+    bays, call.opened, left, shifted, call.planned, call.reloading, call.ladings, call.retry,
+    call.departing,
+  )
 }
 
-// She never sails without a container that could have stood on deck, or in a hold that was open.
-spec fn strands_only_for_want_of_room(bays: [Bay], call: Call) -> Bool {
+// Each of the three steps is judged on the ship as that step leaves her. Nothing goes aboard under
+// a container that's already there.
+spec fn is_loaded_up(
+  bays: [Bay],
+  opened: [Hold],
+  left: [Container],
+  shifted: [Container],
+  planned: [Container],
+  first: Reloading,
+  ladings: [Lading],
+  retry: Reloading,
+  departing: [Container],
+) -> Bool {
   opaque
 
-  every box in call.stranded() {
+  settled = left + first.restowed + first.moved
+  departing == settled + those_loaded(ladings) + retry.restowed + retry.moved
+    and is_put_back(bays, opened, settled, shifted, first)
+    and is_loaded_in_turn(bays, settled, planned, ladings)
+    and is_put_back(bays, opened, departing, first.stranded, retry)
+    and is_bottom_up(departing, left.size)
+}
+
+spec fn is_put_back(
+  bays: [Bay],
+  opened: [Hold],
+  after: [Container],
+  waiting: [Container],
+  done: Reloading,
+) -> Bool {
+  keeps_to_own_stacks(bays, after, waiting, done)
+    and keeps_order(waiting, done.restowed)
+    and fills_places_in_turn(bays, opened, after, done.moved, done.stranded)
+}
+
+// She never sails without a shifted container that could have stood on deck, or in a hold that was
+// open.
+spec fn strands_only_for_want_of_room(bays: [Bay], call: Call) -> Bool {
+  have_no_room(bays, call.opened, call.departing, call.retry.stranded)
+}
+
+spec fn have_no_room(
+  bays: [Bay],
+  opened: [Hold],
+  departing: [Container],
+  stranded: [Container],
+) -> Bool {
+  opaque
+
+  every box in stranded {
     every slot: Slot {
-      if slot.span.length == box.length() and is_open(slot, bays, call.departing) {
-        slot.level == :hold and every hold in call.opened { not hold.serves(slot) }
+      if slot.span.length == box.length() and is_open(slot, bays, departing) {
+        slot.level == :hold and every hold in opened { not hold.serves(slot) }
       }
     }
   }
@@ -85,12 +130,118 @@ spec fn strands_only_for_want_of_room(bays: [Bay], call: Call) -> Bool {
 
 spec fn loses_nothing(call: Call) -> Bool {
   every box: Container {
-    times_ashore(call, box) + times_in(call.departing, box) == times_in(call.arriving, box)
+    times_ashore(call, box) + times_in(call.departing, box)
+      == times_in(call.arriving, box) + times_in(call.planned, box)
   }
 }
 
 pub spec fn times_ashore(call: Call, box: Container) -> Int {
-  times_in(call.discharged(), box) + times_in(call.stranded(), box)
+  times_in(call.discharged(), box)
+    + times_in(call.stranded(), box)
+    + times_shut_out(call.ladings, box)
+}
+
+spec fn times_shut_out(tried: [Lading], box: Container) -> Int {
+  tried.count(it => it.fate != :loaded and is_same(it.box, box))
+}
+
+spec fn is_among(boxes: [Container], box: Container) -> Bool {
+  any other in boxes { is_same(other, box) }
+}
+
+spec fn has_none_for(boxes: [Container], port: Mark) -> Bool {
+  every box in boxes { box.port != port }
+}
+
+spec fn count_put_back(done: Reloading) -> Int { done.restowed.size + done.moved.size }
+
+spec fn can_be_put_back(opened: [Hold], done: Reloading) -> Bool {
+  (every box in done.restowed { is_reachable(opened, box.slot) })
+    and every box in done.moved { is_reachable(opened, box.slot) }
+}
+
+pub spec fn calls_at(route: [Port], mark: Mark) -> Bool {
+  any port in route { port.mark == mark }
+}
+
+// She calls at each port once, and loads nothing for one that she has already reached.
+pub spec fn loads_in_time(route: [Port], later: [Booking]) -> Bool {
+  every i in 0..route.size {
+    not calls_at(route[..i], route[i].mark) and every it in later {
+      if it.from == route[i].mark { not calls_at(route[..i + 1], it.port) }
+    }
+  }
+}
+
+spec fn has_own_cargo(later: [Booking], call: Call) -> Bool {
+  opaque
+
+  is_permutation(
+    call.planned,
+    later.filter(it => it.from == call.port.mark).map(it => it.container()),
+  )
+}
+
+spec fn has_none_early(later: [Booking], passed: [Port], aboard: [Container]) -> Bool {
+  every it in later {
+    calls_at(passed, it.from) or every box in aboard { box.number != it.number }
+  }
+}
+
+spec fn times_booked(later: [Booking], passed: [Port], box: Container) -> Int {
+  later.count(it => calls_at(passed, it.from) and is_same(it.container(), box))
+}
+
+proof fn nothing_comes_from_nowhere(call: Call) {
+  require loses_nothing(call)
+  claim every box in call.departing {
+    is_among(call.arriving, box) or is_among(call.planned, box)
+  } by {
+    prove times_in(call.departing, box) > 0
+    prove times_in(call.arriving, box) > 0 or times_in(call.planned, box) > 0
+  }
+}
+
+proof fn each_is_loaded_or_shut_out(tried: [Lading]) {
+  claim every box: Container {
+    times_in(those_loaded(tried), box) + times_shut_out(tried, box)
+      == times_in(tried.map(it => it.box), box)
+  }
+}
+
+proof fn is_booked_once(later: [Booking], route: [Port], one: Booking) {
+  require later.has(one) and later.count(it => it.number == one.number) == 1
+  claim if calls_at(route, one.from) { times_booked(later, route, one.container()) == 1 }
+}
+
+proof fn adds_own_cargo(later: [Booking], route: [Port], at: Size, planned: [Container]) {
+  require at < route.size and not calls_at(route[..at], route[at].mark)
+  require is_permutation(
+    planned,
+    later.filter(it => it.from == route[at].mark).map(it => it.container()),
+  )
+  claim every box in planned {
+    any it in later { it.from == route[at].mark and it.container() == box }
+  }
+
+  claim every box: Container {
+    times_booked(later, route[..at + 1], box)
+      == times_booked(later, route[..at], box) + times_in(planned, box)
+  }
+}
+
+proof fn stranded_ones_form_a_queue(
+  bays: [Bay],
+  aboard: [Container],
+  stranded: [Container],
+  queue: [Container],
+) {
+  require can_try_again(bays, aboard, stranded) and is_permutation(queue, stranded)
+  require every later in 0..queue.size {
+    every earlier in 0..later { queue[earlier].slot.tier <= queue[later].slot.tier }
+  }
+
+  claim is_queue_for(bays, aboard, queue)
 }
 
 proof fn shifted_ones_form_a_queue(

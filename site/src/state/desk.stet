@@ -5,7 +5,6 @@ import extra/undo
 import ../rules/lesson { Lesson }
 import ../rules/samples
 import ../rules/stow { Stow }
-import ../rules/voyage
 import ./unread
 
 var history = undo.History<Lesson>.new(max_steps: 200)
@@ -30,7 +29,7 @@ pub live current = if @has_moved { @saved.value } else { @earlier.value }
 pub live bays = @current.stow.bays
 pub live boxes = @current.stow.boxes
 pub live containers = @current.stow.containers()
-pub live calls = voyage.sail(@current.stow, @current.route)
+pub live calls = @current.sail()
 pub live can_undo = @history.can_undo()
 pub live can_redo = @history.can_redo()
 
