@@ -19,6 +19,9 @@ Booking is Json
 
 // The container as it's printed, and as it waits on the quay. Its tier means nothing yet.
 pub fn Booking.container(self) -> Container {
+  claim (result.number, result.port, result.tonnes) == (@number, @port, @tonnes)
+  claim result.slot.place() == @place
+
   Container { number: @number, port: @port, tonnes: @tonnes, slot: @place.floor() }
 }
 

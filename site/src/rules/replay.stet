@@ -31,6 +31,10 @@ pub fn lifts(call: Call) -> List<Lift> {
   claim result.filter_map(taken_off) == call.removals
   claim is_in_stages(result)
 
+  // The holds and then the deck are filled in the order that `sail` proves to be from the bottom
+  // up.
+  claim result.filter_map(put_on) == settled_on(call, :hold) + settled_on(call, :deck)
+
   // No lid comes off twice.
   claim every hold: Hold { times_opened(result, hold) <= 1 }
 
@@ -63,6 +67,7 @@ pub fn lifts(call: Call) -> List<Lift> {
   }
 
   proof deck_then_holds(call.removals)
+  proof puts_join(call, deck, opening, below, into_holds, shutting, onto_deck)
   proof stages_join(call, deck, opening, below, into_holds, shutting, onto_deck)
   deck + opening + below + into_holds + shutting + onto_deck
 }
@@ -78,6 +83,7 @@ fn lifts_off(removals: [Removal], level: Level) -> List<Lift> {
 
 // They go aboard in the order that their places were settled.
 fn lifts_on(call: Call, level: Level) -> List<Lift> {
+  claim result.filter_map(put_on) == settled_on(call, level)
   claim is_stage(call, result, if level == :hold { 3 } else { 5 })
   claim result.size
     == count_back(call.reloading, level)
@@ -89,6 +95,7 @@ fn lifts_on(call: Call, level: Level) -> List<Lift> {
 }
 
 fn lifts_in(loaded: [Container], level: Level) -> List<Lift> {
+  claim result.filter_map(put_on) == those_on(loaded, level)
   claim extras(result) == 0 and result.size == count_on(loaded, level)
   claim every lift: Lift {
     result.has(lift) == (lift is :load(box) and box.slot.level == level and loaded.has(box))
@@ -98,6 +105,7 @@ fn lifts_in(loaded: [Container], level: Level) -> List<Lift> {
 }
 
 fn lifts_back(done: Reloading, level: Level) -> List<Lift> {
+  claim result.filter_map(put_on) == back_on(done, level)
   claim extras(result) == result.size and result.size == count_back(done, level)
   claim every lift: Lift {
     result.has(lift) == match lift {

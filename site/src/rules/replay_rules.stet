@@ -23,6 +23,22 @@ spec fn taken_off(lift: Lift) -> Removal? {
   }
 }
 
+spec fn put_on(lift: Lift) -> Container? {
+  if lift is :restow(box) | :move(box) | :load(box) { box } else { none }
+}
+
+spec fn those_on(boxes: [Container], level: Level) -> [Container] {
+  boxes.filter(box => box.slot.level == level)
+}
+
+spec fn back_on(done: Reloading, level: Level) -> [Container] {
+  those_on(done.restowed, level) + those_on(done.moved, level)
+}
+
+spec fn settled_on(call: Call, level: Level) -> [Container] {
+  back_on(call.reloading, level) + those_on(call.loaded(), level) + back_on(call.retry, level)
+}
+
 spec fn is_called_for(call: Call, lift: Lift) -> Bool {
   match lift {
     :land(box) => call.removals.has(Removal { box, reason: :due })
@@ -114,6 +130,26 @@ proof fn takes_nothing_off(call: Call, before: [Lift], next: [Lift], number: Int
   claim (before + next).filter_map(taken_off) == before.filter_map(taken_off)
 
   prove every lift in next { taken_off(lift) is none }
+}
+
+proof fn puts_nothing_on(call: Call, listed: [Lift], number: Int) {
+  require is_stage(call, listed, number) and number != 3 and number != 5
+  claim listed.filter_map(put_on).is_empty()
+
+  prove every lift in listed { put_on(lift) is none }
+}
+
+proof fn puts_join(call: Call, a: [Lift], b: [Lift], c: [Lift], d: [Lift], e: [Lift], f: [Lift]) {
+  require is_stage(call, a, 0)
+    and is_stage(call, b, 1)
+    and is_stage(call, c, 2)
+    and is_stage(call, e, 4)
+  claim (a + b + c + d + e + f).filter_map(put_on) == d.filter_map(put_on) + f.filter_map(put_on)
+
+  puts_nothing_on(call, a, 0)
+  puts_nothing_on(call, b, 1)
+  puts_nothing_on(call, c, 2)
+  puts_nothing_on(call, e, 4)
 }
 
 proof fn stages_join(call: Call, a: [Lift], b: [Lift], c: [Lift], d: [Lift], e: [Lift], f: [Lift]) {

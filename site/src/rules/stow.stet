@@ -56,17 +56,34 @@ pub fn Stow.rearrange(
 pub fn Stow.has_later_cargo(self) -> Bool { not @later.is_empty() }
 
 // Every container of the lesson, wherever it's loaded.
-pub fn Stow.containers(self) -> List<Container> { @boxes + @later.map(it => it.container()) }
+pub fn Stow.containers(self) -> List<Container> {
+  claim every box: Container {
+    result.has(box) == (@boxes.has(box) or any it in @later { it.container() == box })
+  }
+
+  @boxes + @later.map(it => it.container())
+}
 
 // The port of call that loads this container, or none if it comes from home.
 pub fn Stow.loading_port(self, number: Int) -> Mark? {
   @later.first_where(it => it.number == number)?.from
 }
 
+spec fn is_in_turn(later: [Booking], first: Container, second: Container) -> Bool {
+  any a in later {
+    a.number == first.number and any b in later {
+      b.number == second.number and (a.turn <= b.turn or not first.slot.shares_stack(second.slot))
+    }
+  }
+}
+
 // What a port of call has for her, in loading order.
 pub fn Stow.cargo_from(self, port: Mark) -> List<Container> {
   claim is_permutation(result, @later.filter(it => it.from == port).map(it => it.container()))
   claim is_new_cargo(@bays, [], result)
+  claim every i in 0..result.size {
+    every earlier in 0..i { is_in_turn(@later, result[earlier], result[i]) }
+  }
 
   queue = in_loading_order(@later.filter(it => it.from == port))
   prove every a in queue { queue.count(b => b.number == a.number) <= 1 }
