@@ -131,7 +131,7 @@ pub fn describe(call: Call, lift: Lift) -> Text {
     :shut(hold) => "Put lid {hold.name()} back."
     :restow(box) => "Put No. {box.number} back, in {box.slot.describe()}."
     :move(box) =>
-      "Move No. {box.number} to {box.slot.describe()}, as its own stack is no longer level."
+      "Move No. {box.number} to {box.slot.describe()}, as {wording.why_moved(call, box)}."
     :load(box) => "Load No. {box.number}, in {box.slot.describe()}."
   }
 }

@@ -1,6 +1,7 @@
 import crc
 import ./helpers {
-  buried_at_oslo, busy_oslo, crowded_stow, levelled_at_oslo, random_stow, with_later_cargo,
+  baltic, one_row, oslo, riga, stack, tilting_cargo, buried_at_oslo, busy_oslo, crowded_stow,
+  levelled_at_oslo, random_stow, with_later_cargo,
 }
 import ./lesson { Lesson }
 import ./ports { Mark, Port }
@@ -66,6 +67,15 @@ test "a long container's second try is made before the lid goes back" {
     "Put No. 3 back, in bay 1, row 1, hold tier 2.",
     "Put lid 1 back.",
     "Put No. 4 back, in bay 1, row 1, deck tier 1.",
+  ]
+}
+
+test "a stack that new cargo has levelled isn't said to be uneven" {
+  shown = baltic([one_row], tilting_cargo[..3], [(oslo, stack(:hold, 0, :fore), riga)])
+  expect lifts_at_oslo(shown)[3..] == [
+    "Load No. 4, in bay 1, row 1, hold tier 1, fore.",
+    "Put lid 1 back.",
+    "Move No. 3 to bay 1, row 1, deck tier 1, as its own stack had no level place when its turn came.",
   ]
 }
 

@@ -17,6 +17,16 @@ pub fn why_lifted(call: Call, removal: Removal) -> Text {
   }
 }
 
+// New cargo may have levelled or filled its stack by the time that it's moved.
+pub fn why_moved(call: Call, box: Container) -> Str {
+  lifted = call.removals.first_where(it => it.box.number == box.number) else panic("it's aboard")
+  if call.loaded().any(new => new.slot.shares_stack(lifted.box.slot)) {
+    "its own stack had no level place when its turn came"
+  } else {
+    "its own stack is no longer level"
+  }
+}
+
 table describe(fate: Fate) -> Str {
   :loaded  => "it has a place"
   :full    => "its stack is full"
