@@ -327,3 +327,13 @@ test "the largest lesson prints its 300 containers once each, and says why it ta
   expect tab.texts(css(".sheets [data-face=cover] text:first-child")).sorted()
     == List.filled_by(300, i => "Base of No. {i + 1}").sorted()
 }
+
+test "a container whose own lid lets a shifted one take its place is kept, and shown as shut out" {
+  var shown = shut_out_at_oslo()
+  shown.change_stow(it => it.remove(7))
+  tab = open_at_oslo(shown)
+  tab.click("Load bay 1, row 2, hold tier 2")
+  expect tab.texts(css(".shut-out b")) == ["7"]
+  tab.press("ctrl+z")
+  expect tab.count(css(".shut-out")) == 0
+}
