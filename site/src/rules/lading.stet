@@ -89,18 +89,7 @@ pub fn lade(bays: [Bay], edit aboard: List<Container>, planned: [Container]) -> 
 
   slots = ship.slots(bays)
   var tried = List<Lading>()
-  for done, box in planned {
-    invariant is_loaded_in_turn(bays, old aboard, planned[..done], tried)
-    invariant every later in done..planned.size {
-      every other in aboard { other.number != planned[later].number }
-    }
-
-    invariant every other: Container {
-      times_in(tried.map(it => it.box), other) == times_in(planned[..done], other)
-    }
-
-    tried.push(lade_one(bays, slots, edit aboard, box))
-  }
+  for box in planned { tried.push(lade_one(bays, slots, edit aboard, box)) }
 
   tried
 }

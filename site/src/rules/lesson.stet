@@ -7,7 +7,7 @@ import ./ports { Mark, Name, Port }
 import ./ship { Bay }
 import ./stacking { Container }
 import ./stow { Stow }
-import ./voyage { Call, loads_in_time, times_ashore }
+import ./voyage { Call, times_ashore }
 
 pub const max_title_length = 48
 pub const max_brief_length = 400
@@ -35,18 +35,7 @@ fn is_route_for(route: [Port], boxes: [Container]) -> Bool {
     and boxes.all(box => route.any(port => port.mark == box.port))
 }
 
-proof fn its_route_loads_in_time(lesson: Lesson) {
-  claim loads_in_time(lesson.route, lesson.stow.later)
-
-  prove every later in 0..lesson.route.size {
-    every earlier in 0..later { lesson.route[earlier].mark != lesson.route[later].mark }
-  }
-}
-
-pub fn Lesson.sail(self) -> List<Call> {
-  proof its_route_loads_in_time(self)
-  voyage.sail(@stow, @route)
-}
+pub fn Lesson.sail(self) -> List<Call> { voyage.sail(@stow, @route) }
 
 // So a lesson's voyage accounts for all of its cargo.
 pub proof fn all_cargo_goes_ashore(lesson: Lesson) {

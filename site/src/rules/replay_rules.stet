@@ -135,8 +135,6 @@ proof fn takes_nothing_off(call: Call, before: [Lift], next: [Lift], number: Int
 proof fn puts_nothing_on(call: Call, listed: [Lift], number: Int) {
   require is_stage(call, listed, number) and number != 3 and number != 5
   claim listed.filter_map(put_on).is_empty()
-
-  prove every lift in listed { put_on(lift) is none }
 }
 
 proof fn puts_join(call: Call, a: [Lift], b: [Lift], c: [Lift], d: [Lift], e: [Lift], f: [Lift]) {
@@ -146,6 +144,7 @@ proof fn puts_join(call: Call, a: [Lift], b: [Lift], c: [Lift], d: [Lift], e: [L
     and is_stage(call, e, 4)
   claim (a + b + c + d + e + f).filter_map(put_on) == d.filter_map(put_on) + f.filter_map(put_on)
 
+  // The other four stages only take containers off, or move lids.
   puts_nothing_on(call, a, 0)
   puts_nothing_on(call, b, 1)
   puts_nothing_on(call, c, 2)
@@ -166,8 +165,6 @@ proof fn stages_join(call: Call, a: [Lift], b: [Lift], c: [Lift], d: [Lift], e: 
   claim (a + b + c + d + e + f).filter_map(taken_off)
       == a.filter_map(taken_off) + c.filter_map(taken_off) by {
     takes_nothing_off(call, a + b + c, d, 3)
-    takes_nothing_off(call, a + b + c + d, e, 4)
-    takes_nothing_off(call, a + b + c + d + e, f, 5)
   }
 }
 

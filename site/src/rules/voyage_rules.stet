@@ -160,7 +160,7 @@ spec fn can_be_put_back(opened: [Hold], done: Reloading) -> Bool {
     and every box in done.moved { is_reachable(opened, box.slot) }
 }
 
-pub spec fn calls_at(route: [Port], mark: Mark) -> Bool {
+spec fn calls_at(route: [Port], mark: Mark) -> Bool {
   any port in route { port.mark == mark }
 }
 
@@ -194,12 +194,7 @@ spec fn times_booked(later: [Booking], passed: [Port], box: Container) -> Int {
 
 proof fn nothing_comes_from_nowhere(call: Call) {
   require loses_nothing(call)
-  claim every box in call.departing {
-    is_among(call.arriving, box) or is_among(call.planned, box)
-  } by {
-    prove times_in(call.departing, box) > 0
-    prove times_in(call.arriving, box) > 0 or times_in(call.planned, box) > 0
-  }
+  claim every box in call.departing { is_among(call.arriving, box) or is_among(call.planned, box) }
 }
 
 proof fn each_is_loaded_or_shut_out(tried: [Lading]) {
