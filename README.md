@@ -19,10 +19,6 @@ If a stored lesson can't be read, the page shows a sample, and a notice offers t
 
 It's written in Stet, whose pages are experimental. It has been tried only in Chromium, and printed only to PDF. Nobody has yet built it in real card, so the clearances, of a millimetre or two, are a judgement. A lid may jam on thicker card, and a container in a full middle row may be hard to grip. Build Hold 3 of Under the Hatch, with its lid and a tier of cargo, before printing for a class.
 
-## A question for the owner
-
-When a shifted long container tries again "by the same rule", does its own stack come first? The page says yes: its own stack, then the deck, then an opened hold. The other reading goes straight to the deck. They differ only where new cargo levels that container's own stack.
-
 ## Where the brief was open
 
 These rules are printed on the loading plan, apart from the first.
@@ -44,7 +40,9 @@ Cargo can be loaded at any call but the last, for a port after it. A later conta
 - Shifted containers get their places first, and a hold opened for loading counts as opened.
 - New cargo then goes in its stacks, in turn, as low as it will go, and at no extra lift. The holds are listed before the deck, each by bay and then by row.
 - One whose stack is full or uneven, or that's short and would stand on a long, is shut out. The rest are still tried.
-- A shifted long container that found no place then tries again, beginning with its own stack.
+- A shifted long container that found no place then tries again: its own stack, then the deck, then an opened hold.
+
+Its tally has a blank "Shut out" column, whether or not any container is.
 
 The plan offers a + wherever she has room as she sails, and a container that's placed or moved takes the last turn in that stack. It can still be shut out at once, if opening its lid lets a shifted container in first. Those shut out are shown under the plan. Only a port's own cargo stops one of its containers being moved or taken off.
 
@@ -55,6 +53,19 @@ These must always hold.
 - No container is aboard before its loading port. Each prints exactly once, and is landed at its port, left ashore or shut out, exactly once.
 - She leaves every port properly stacked, and every listed lift can be done by hand in that order.
 - A lesson with no later cargo keeps its edition code, card and answers.
+
+## High cubes
+
+A long container can be a high cube, 2,896 mm tall where the others are 2,591 mm. The choice is offered at every loading port, for the next container and for a selected one, even if that's buried or shut out. A high cube takes one tier, and is placed, moved, swapped and shifted like any long one. Its card says "HC" on its top and both sides, and so does its tile. The pictures show it taller, and the lists call it "long, HC".
+
+Once a lesson has a high cube, every hold is printed deep enough for a full load of them, since a shift or a student may put one in any hold. So a hold that fitted the paper at 1:100 or 1:125 may now need a larger sheet. The deeper holds have half a millimetre to spare for each tier, where others have one, so that any ship still fits A4 at 1:150.
+
+These must always hold.
+
+- A high cube's card is a real one at the chosen scale, to a tenth of a millimetre.
+- A short container is never a high cube, and a file that says otherwise is refused.
+- Making a container a high cube changes no lift and no count in the answers.
+- A lesson with no high cube keeps its edition code, card and answers.
 
 ## What's proved
 
