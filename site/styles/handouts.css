@@ -17,6 +17,9 @@
 .handout .worksheet td { height: 2.2em; }
 .worksheet th:nth-child(3) { width: 45%; }
 
+/* With a fifth column, what's shifted shares its room with what's shut out. */
+.worksheet:has(th:nth-child(5)) th:is(:nth-child(3), :nth-child(4)) { width: 26%; }
+
 .brief { font-style: italic; white-space: pre-line; }
 .verdict { font-size: 1.25em; }
 .handout .answers { columns: 19em; padding: 0; font-size: 0.92em; }

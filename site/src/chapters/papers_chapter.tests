@@ -343,3 +343,15 @@ test "the loading plan gives the rules for new cargo" {
     "Settle all these places first, and finish each hold before its lid goes back.",
   ]
 }
+
+fn tally(shown: lesson.Lesson, columns: Size) -> List<Text> {
+  open_papers(shown).texts(css(".worksheet :is(th, td)")).chunks(columns).map(row => row.join("|"))
+}
+
+test "with later cargo, the tally has a blank column for what's shut out, even if nothing is" {
+  heading: Text = "Port|Lids opened|Containers shifted|Shut out|Extra lifts"
+  expect tally(samples.new_over_old, 5) == [heading, "Antwerp||||", "Bilbao||||", "Porto||||"]
+  expect tally(shut_out_at_oslo(), 5) == [heading, "Oslo||||", "Riga||||", "Kiel||||"]
+  expect tally(samples.under_the_hatch, 4)[..2]
+    == ["Port|Lids opened|Containers shifted|Extra lifts", "Rotterdam|||"]
+}

@@ -97,17 +97,29 @@ view NewCargoRules() {
 }
 
 view Worksheet(lesson: Lesson) {
+  has_later_cargo = lesson.stow.has_later_cargo()
+
   <section class="unbroken">
     <h3>"Your Tally"</h3>
     <table class="worksheet">
       <thead>
         <tr>
-          <th>"Port"</th><th>"Lids opened"</th><th>"Containers shifted"</th><th>"Extra lifts"</th>
+          <th>"Port"</th>
+          <th>"Lids opened"</th>
+          <th>"Containers shifted"</th>
+          if has_later_cargo { <th>"Shut out"</th> }
+          <th>"Extra lifts"</th>
         </tr>
       </thead>
       <tbody>
         for port in lesson.route {
-          <tr><td><PortName port={port}/></td><td></td><td></td><td></td></tr>
+          <tr>
+            <td><PortName port={port}/></td>
+            <td></td>
+            <td></td>
+            if has_later_cargo { <td></td> }
+            <td></td>
+          </tr>
         }
       </tbody>
     </table>
