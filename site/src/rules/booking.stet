@@ -2,7 +2,7 @@
 import json { Json }
 import ./ports { Mark, Port }
 import ./ship { Place }
-import ./stacking { Container, Number, Tonnes }
+import ./stacking { Container, Height, Number, Tonnes }
 
 // It's loaded at `from`, for `port`. Of those that a port has for one stack, the lowest `turn` goes
 // first.
@@ -13,16 +13,19 @@ pub data Booking {
   tonnes: Tonnes,
   place: Place,
   turn: Int,
-}
+  height: Height = :ordinary,
+} where height == :ordinary or place.span == :whole
 
-Booking is Json
+// As for a container, an ordinary height is left out of the edition code.
+Booking is Json { omits_defaults = true }
 
 // The container as it's printed, and as it waits on the quay. Its tier means nothing yet.
 pub fn Booking.container(self) -> Container {
-  claim (result.number, result.port, result.tonnes) == (@number, @port, @tonnes)
+  claim (result.number, result.port, result.tonnes, result.height)
+    == (@number, @port, @tonnes, @height)
   claim result.slot.place() == @place
 
-  Container { number: @number, port: @port, tonnes: @tonnes, slot: @place.floor() }
+  Container { number: @number, port: @port, tonnes: @tonnes, slot: @place.floor(), height: @height }
 }
 
 // Whether she calls at its loading port, and at its own port after that.

@@ -81,6 +81,29 @@ pub fn with_later_cargo(take built: Stow, seed: u32) -> Stow {
   built
 }
 
+// Makes about half of the long containers high cubes, wherever they're loaded.
+pub fn with_high_cubes(take built: Stow, seed: u32) -> Stow {
+  var rng = random.new(seed)
+  for box in built.containers() {
+    if box.length() == :long and rng.below(2) == 0 {
+      expect built.set_height(box.number, :high_cube)
+    }
+  }
+
+  built
+}
+
+// The same lesson, with these containers as high cubes.
+pub fn heightened(take shown: Lesson, numbers: [Int]) -> Lesson {
+  for number in numbers { shown.change_stow(it => it.set_height(number, :high_cube)) }
+  expect high_cubes(shown.stow) == numbers
+  shown
+}
+
+pub fn high_cubes(cargo: Stow) -> List<Int> {
+  cargo.containers().filter(box => box.height == :high_cube).map(box => Int(box.number)).sorted()
+}
+
 // Its ports are named after their marks, as in "disc town", and come in any order.
 pub fn random_lesson(seed: u32, attempts: Int) -> Lesson {
   var rng = random.new(seed)

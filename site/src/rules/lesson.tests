@@ -118,6 +118,7 @@ test "changing any one thing about a bay, a container or a port of call changes 
     Container { ..box, number: 2 },
     Container { ..box, port: :star },
     Container { ..box, tonnes: 11 },
+    Container { ..box, height: :high_cube },
     Container { ..box, slot: Slot { ..box.slot, bay: 1 } },
     Container { ..box, slot: Slot { ..box.slot, row: 1 } },
     Container { ..box, slot: Slot { ..box.slot, level: :deck } },
@@ -170,6 +171,7 @@ test "changing any one thing about a later container changes the edition" {
     (`"hold"`, `"deck"`),
     (`"fore"`, `"aft"`),
     (`"fore"`, `"whole"`),
+    (`"fore"}`, `"whole"},"height":"high_cube"`),
   ] {
     expect codes.add(json.decode<Lesson>(json.encode(original).replace(before, after)).edition())
   }

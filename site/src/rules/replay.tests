@@ -1,11 +1,12 @@
 import crc
 import ./helpers {
   baltic, one_row, oslo, riga, stack, tilting_cargo, buried_at_oslo, busy_oslo, crowded_stow,
-  levelled_at_oslo, random_stow, with_later_cargo,
+  levelled_at_oslo, random_stow, with_high_cubes, with_later_cargo,
 }
 import ./lesson { Lesson }
 import ./ports { Mark, Port }
 import ./ship { Slot }
+import ./stow { Stow }
 
 fn expect_reachable(scene: Scene, slot: Slot) {
   expect scene.open.any(hold => hold.serves(slot)) == (slot.level == :hold)
@@ -108,4 +109,20 @@ test "any voyage with no later cargo keeps its answers, and leaves the same cont
   }
 
   expect printed.size == 4193 and crc.crc32(0, printed.join("\n")) == 3301582232
+}
+
+// For each port, its extra lifts and then all that the answers say of it.
+fn answers(cargo: Stow) -> List<(Int, List<Text>)> {
+  voyage.sail(cargo, Mark.all[..4].map(mark => Port { mark, name: "" })).map(
+    call => (
+      call.extra_lifts(),
+      lifts(call).map(lift => describe(call, lift)) + wording.left_behind(call),
+    )
+  )
+}
+
+test "making containers high cubes changes no lift and no count" (seed: u32) {
+  from_home = each(random_stow(seed, 10 + seed % 20), crowded_stow(seed))
+  cargo = each(from_home, with_later_cargo(from_home, seed))
+  expect answers(with_high_cubes(cargo, seed)) == answers(cargo)
 }

@@ -11,15 +11,32 @@ pub type Tonnes = Int where min_tonnes <= it <= max_tonnes
 // The end of a printed container has room for three digits.
 pub type Number = Int where 1 <= it <= 999
 
-pub data Container { key number: Number, port: Mark, tonnes: Tonnes, slot: Slot }
+// Whichever its height, a container takes one tier.
+pub table Height | millimetres: Int {
+  ordinary       | 2591
+  high_cube      | 2896
+}
 
-Container is Json
+pub data Container {
+  key number: Number,
+  port: Mark,
+  tonnes: Tonnes,
+  slot: Slot,
+  height: Height = :ordinary,
+} where height == :ordinary or slot.span == :whole
+
+// An ordinary height isn't written, so a lesson with no high cube keeps its edition code.
+Container is Json { omits_defaults = true }
 
 pub fn Container.length(self) -> Length { @slot.span.length }
 
 // Whether these are one container, wherever each is stowed. It keeps to its own end of a bay.
 pub spec fn is_same(a: Container, b: Container) -> Bool {
-  a.number == b.number and a.port == b.port and a.tonnes == b.tonnes and a.slot.span == b.slot.span
+  a.number == b.number
+    and a.port == b.port
+    and a.tonnes == b.tonnes
+    and a.height == b.height
+    and a.slot.span == b.slot.span
 }
 
 pub spec fn times_in(boxes: [Container], box: Container) -> Int {

@@ -4,7 +4,7 @@ import ./booking { Booking, in_loading_order, with_turns }
 import ./lading { is_new_cargo }
 import ./ports { Mark }
 import ./ship { Bay, Length, Place, Slot }
-import ./stacking { Container, Tonnes, is_open, is_over, is_sound }
+import ./stacking { Container, Height, Tonnes, is_open, is_over, is_sound }
 
 pub const max_containers = 300
 
@@ -107,10 +107,16 @@ fn Stow.lowest_free_number(self) -> Int {
 
 // The new container is listed by its number, so that the answer sheet doesn't depend on the order
 // of loading.
-pub fn Stow.place(edit self, slot: Slot, port: Mark, tonnes: Tonnes) -> ignorable Bool {
-  number = @lowest_free_number()
+pub fn Stow.place(
+  edit self,
+  slot: Slot,
+  port: Mark,
+  tonnes: Tonnes,
+  height: Height = :ordinary,
+) -> ignorable Bool {
+  new = Container { number: @lowest_free_number(), port, tonnes, slot, height }
   var boxes = @boxes
-  boxes.insert(@boxes.count(box => box.number < number), Container { number, port, tonnes, slot })
+  boxes.insert(@boxes.count(box => box.number < new.number), new)
   @rearrange(@bays, boxes, @later)
 }
 
@@ -121,8 +127,9 @@ pub fn Stow.book(
   place: Place,
   port: Mark,
   tonnes: Tonnes,
+  height: Height = :ordinary,
 ) -> ignorable Bool {
-  new = Booking { number: @lowest_free_number(), from, port, tonnes, place, turn: 0 }
+  new = Booking { number: @lowest_free_number(), from, port, tonnes, place, turn: 0, height }
   @rearrange(@bays, @boxes, with_turns(in_loading_order(@later) + [new]))
 }
 
@@ -137,6 +144,14 @@ pub fn Stow.remove(edit self, number: Int) -> ignorable Bool {
 pub fn Stow.relabel(edit self, number: Int, port: Mark, tonnes: Tonnes) -> ignorable Bool {
   boxes = @boxes.map(it => if it.number == number { Container { ..it, port, tonnes } } else { it })
   later = @later.map(it => if it.number == number { Booking { ..it, port, tonnes } } else { it })
+  @rearrange(@bays, boxes, later)
+}
+
+// A short container has no choice of height.
+pub fn Stow.set_height(edit self, number: Int, height: Height) -> ignorable Bool {
+  if @containers().any(box => box.number == number and box.length() == :short) { return false }
+  boxes = @boxes.map(it => if it.number == number { Container { ..it, height } } else { it })
+  later = @later.map(it => if it.number == number { Booking { ..it, height } } else { it })
   @rearrange(@bays, boxes, later)
 }
 

@@ -1,5 +1,5 @@
 import ./departure { Departure }
-import ./helpers { at, kiel, oslo, riga, roomy, stack, stow_of }
+import ./helpers { at, high_cubes, kiel, oslo, riga, roomy, stack, stow_of }
 
 test "a long container needs two short ones under it" {
   var cargo = stow_of([roomy], [(at(:hold, 0, 0, :fore), :disc)])
@@ -126,4 +126,36 @@ test "saved later cargo isn't read if it's outside the ship, or shares a number"
     (`"number":3`, `"number":2`),
   )
   expect json.try_decode<Stow>(json.encode(cargo).replace(sound, damaged)) is none
+}
+
+test "a high cube stays one as it's relabelled, swapped and moved, at home or at a port of call" {
+  var cargo = stow_of([roomy], [])
+  is_later = each(false, true)
+  for tier, height in [Height.high_cube, Height.ordinary] {
+    slot = at(:hold, 0, tier, :whole)
+    expect if is_later {
+      cargo.book(oslo, slot.place(), riga, 10, height)
+    } else {
+      cargo.place(slot, riga, 10, height)
+    }
+  }
+
+  [lower, upper] = cargo.containers() else panic("there are two")
+  expect cargo.relabel(1, kiel, 20) and cargo.swap(lower, upper)
+  expect cargo.move(1, at(:deck, 2, 0, :whole)) and high_cubes(cargo) == [1]
+  expect cargo.set_height(1, :ordinary) and high_cubes(cargo).is_empty()
+}
+
+test "a short container can't be made a high cube, and isn't read as one" {
+  var cargo = stow_of([roomy], [(at(:hold, 0, 0, :whole), oslo), (at(:hold, 1, 0, :fore), oslo)])
+  for span in [ship.Span.whole, ship.Span.aft] {
+    expect cargo.book(oslo, stack(:deck, 0, span), riga, 10)
+  }
+
+  (number, is_long) = each((1, true), (2, false), (3, true), (4, false))
+  file = json.encode(cargo)
+    .replace(`"number":` + "{number},", `"height":"high_cube","number":` + "{number},")
+  expect cargo.set_height(number, :high_cube) == is_long
+  expect high_cubes(cargo).size == Int(is_long)
+  expect json.try_decode<Stow>(file) == (if is_long { some(cargo) } else { none })
 }

@@ -53,7 +53,13 @@ fn Stack.new_cargo(self, later: [Booking], port: Mark) -> List<Container> {
   for it in later.sorted_by(other => other.turn) {
     if it.from == port and (it.place.bay, it.place.row, it.place.level) == (@bay, @row, @level) {
       slot = Slot { bay: @bay, row: @row, level: @level, tier: 0, span: it.place.span }
-      found.push(Container { number: it.number, port: it.port, tonnes: it.tonnes, slot })
+      found.push(Container {
+        number: it.number,
+        port: it.port,
+        tonnes: it.tonnes,
+        slot,
+        height: it.height,
+      })
     }
   }
 

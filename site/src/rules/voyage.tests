@@ -1,6 +1,7 @@
 import ./helpers {
   at, baltic, buried_at_oslo, busy_oslo, crowded_stow, kiel, levelled_at_oslo, low_deck, one_row,
-  oslo, random_stow, riga, roomy, shut_out_at_oslo, stack, stow_of, tilting_cargo, with_later_cargo,
+  oslo, random_stow, riga, roomy, shut_out_at_oslo, stack, stow_of, tilting_cargo, with_high_cubes,
+  with_later_cargo,
 }
 import ./lesson { Lesson }
 import ./tabletop { Tabletop }
@@ -195,7 +196,7 @@ test "on the second try too, their own stack comes first, in its order, and then
 
 test "the voyage agrees with a student who unloads the model by hand" (seed: u32) {
   from_home = each(random_stow(seed, 10 + seed % 40), crowded_stow(seed))
-  cargo = each(from_home, with_later_cargo(from_home, seed))
+  cargo = with_high_cubes(each(from_home, with_later_cargo(from_home, seed)), seed)
   var model = Tabletop(cargo)
   for call in sail(cargo, route) {
     worked = model.work(call.port.mark)
