@@ -1,5 +1,6 @@
 import ../rules/samples
 import ../rules/ship { Hold, Length }
+import ../rules/stacking { Height }
 import ./folding
 import ./pieces { pieces_of }
 import ./scale { Scale }
@@ -86,10 +87,10 @@ test "in Under the Hatch, every glue tab is narrower at its free edge than at it
   }
 }
 
-test "every net folds into its solid" (at: Scale, hold: Hold, length: Length) {
+test "every net folds into its solid" (at: Scale, hold: Hold, length: Length, height: Height) {
   pieces = [
-    (at.container(length), Form.closed),
-    (at.hold(hold), Form.notched),
+    (at.container(length, height), Form.closed),
+    (at.hold(hold, height), Form.notched),
     (at.lid(hold), Form.open),
   ]
   for (solid, form) in pieces {

@@ -1,6 +1,6 @@
 // Lays the pieces out on sheets. The largest go first, each in the first gap that takes it.
 import ../rules/ship { Hold, is_hold_of }
-import ../rules/stacking { Container }
+import ../rules/stacking { Container, Height }
 import ../rules/stow { Stow }
 import ./paper { Paper }
 import ./pieces { Piece, pieces_of }
@@ -44,7 +44,8 @@ spec fn would_fit(piece: Piece, scale: Scale, paper: Paper) -> Bool {
 
 spec fn is_piece_of(stow: Stow, piece: Piece) -> Bool {
   match piece {
-    :hold(hold) | :lid(hold) => is_hold_of(stow.bays, hold)
+    :hold(hold, height) => is_hold_of(stow.bays, hold) and height == stow.tallest()
+    :lid(hold) => is_hold_of(stow.bays, hold)
     :container(box) => stow.containers().has(box)
   }
 }
@@ -66,16 +67,21 @@ pub fn pack(stow: Stow, scale: Scale, paper: Paper) -> List<Sheet> {
     }
   }
 
-  // Each of the ship's holds is printed exactly once, and no other is.
+  // Each of the ship's holds is printed exactly once, for the tallest container. No other is.
   claim if succeeds {
     every hold: Hold {
-      copies(result, :hold(hold)) == Int(is_hold_of(stow.bays, hold))
+      every height: Height {
+        copies(result, :hold(hold, height))
+          == Int(is_hold_of(stow.bays, hold) and height == stow.tallest())
+      }
     }
   }
 
   // Each hold comes with its lid.
   claim if succeeds {
-    every hold: Hold { copies(result, :lid(hold)) == copies(result, :hold(hold)) }
+    every hold: Hold {
+      copies(result, :lid(hold)) == copies(result, :hold(hold, stow.tallest()))
+    }
   }
 
   // Printing is refused only for a piece of this ship that's really too large.

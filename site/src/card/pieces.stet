@@ -1,12 +1,13 @@
 // The things that have to be cut out to build a ship and its cargo.
 import ../rules/ship { Hold, is_hold_of }
-import ../rules/stacking { Container }
+import ../rules/stacking { Container, Height }
 import ../rules/stow { Stow }
 import ./net { Form, Net, is_laid_flat, is_net_of }
 import ./scale { Scale, Solid }
 import ./shapes { Area, is_within }
 
-pub type Piece = hold(Hold) | lid(Hold) | container(Container)
+// Any container may come to stand in any hold, so each hold is made for the lesson's tallest.
+pub type Piece = hold(Hold, Height) | lid(Hold) | container(Container)
 
 pub fn pieces_of(stow: Stow) -> List<Piece> {
   claim every box: Container {
@@ -14,21 +15,24 @@ pub fn pieces_of(stow: Stow) -> List<Piece> {
   }
 
   claim every hold: Hold {
-    result.count(it => it == :hold(hold)) == Int(is_hold_of(stow.bays, hold))
+    every height: Height {
+      result.count(it => it == :hold(hold, height))
+        == Int(is_hold_of(stow.bays, hold) and height == stow.tallest())
+    }
   }
 
   claim every hold: Hold {
-    result.count(it => it == :lid(hold)) == result.count(it => it == :hold(hold))
+    result.count(it => it == :lid(hold)) == result.count(it => it == :hold(hold, stow.tallest()))
   }
 
   var found = List<Piece>()
-  holds = ship.holds(stow.bays)
+  (holds, tallest) = (ship.holds(stow.bays), stow.tallest())
   for done, hold in holds {
     invariant every other: Hold {
-      found.count(it => it == :hold(other)) == holds[..done].count(it => it == other)
+      found.count(it => it == :hold(other, tallest)) == holds[..done].count(it => it == other)
     }
 
-    found.push(:hold(hold))
+    found.push(:hold(hold, tallest))
     found.push(:lid(hold))
   }
 
@@ -49,15 +53,15 @@ pub fn Piece.solid(self, scale: Scale) -> Solid {
   claim never panics
 
   match self {
-    :hold(hold) => scale.hold(hold)
+    :hold(hold, tallest) => scale.hold(hold, tallest)
     :lid(hold) => scale.lid(hold)
-    :container(box) => scale.container(box.length())
+    :container(box) => scale.container(box.length(), box.height)
   }
 }
 
 fn Piece.form(self) -> Form {
   match self {
-    :hold(_) => :notched
+    :hold(_, _) => :notched
     :lid(_) => :open
     :container(_) => :closed
   }
@@ -78,7 +82,7 @@ pub fn Piece.net(self, scale: Scale) -> Net {
 
 pub fn Piece.label(self) -> Text {
   match self {
-    :hold(hold) => "Hold {hold.name()}"
+    :hold(hold, _) => "Hold {hold.name()}"
     :lid(hold) => "Lid {hold.name()}"
     :container(box) => "No. {box.number}"
   }
@@ -94,7 +98,8 @@ spec fn is_to_scale(tenths: Int, real_millimetres: Int, scale: Scale) -> Bool {
 pub proof fn a_container_is_to_scale(scale: Scale, box: Container) {
   spec solid = Piece.container(box).solid(scale)
   claim is_to_scale(solid.length, if box.slot.span == :whole { 12_192 } else { 6058 }, scale)
-  claim is_to_scale(solid.width, 2438, scale) and is_to_scale(solid.height, 2591, scale)
+  claim is_to_scale(solid.width, 2438, scale)
+  claim is_to_scale(solid.height, if box.height == :high_cube { 2896 } else { 2591 }, scale)
 }
 
 // End to end, two short containers are within a millimetre of a long one, and never longer.
@@ -104,7 +109,8 @@ pub proof fn two_short_fit_under_a_long(scale: Scale, lower: Container, upper: C
   spec short = Piece.container(lower).solid(scale)
   spec long = Piece.container(upper).solid(scale)
   claim long.length - 10 <= 2 * short.length <= long.length
-  claim short.width == long.width and short.height == long.height
+  claim short.width == long.width
+  claim (short.height == long.height) == (upper.height == :ordinary)
 }
 
 // A hold has room for a full load, with one to five millimetres to spare each way.
@@ -112,15 +118,28 @@ pub proof fn a_full_hold_takes_its_cargo(scale: Scale, hold: Hold, long: Contain
   require long.slot.span == :whole
 
   spec box = Piece.container(long).solid(scale)
-  spec tray = Piece.hold(hold).solid(scale)
+  spec tray = Piece.hold(hold, long.height).solid(scale)
   claim 10 <= tray.length - box.length <= 50
   claim 10 <= tray.width - hold.rows * box.width <= 50
   claim 10 <= tray.height - hold.tiers * box.height <= 50
 }
 
+// No stack of a lesson's containers keeps a lid from shutting, whichever hold they're put in.
+pub proof fn any_container_fits_under_any_lid(
+  scale: Scale,
+  stow: Stow,
+  hold: Hold,
+  box: Container,
+) {
+  require stow.containers().has(box)
+
+  spec tray = Piece.hold(hold, stow.tallest()).solid(scale)
+  claim hold.tiers * Piece.container(box).solid(scale).height + 10 <= tray.height
+}
+
 // A lid is larger than its hold by one to two millimetres, and its skirt clears the table.
-pub proof fn a_lid_covers_its_hold(scale: Scale, hold: Hold) {
-  spec tray = Piece.hold(hold).solid(scale)
+pub proof fn a_lid_covers_its_hold(scale: Scale, hold: Hold, tallest: Height) {
+  spec tray = Piece.hold(hold, tallest).solid(scale)
   spec lid = Piece.lid(hold).solid(scale)
   claim 10 <= lid.length - tray.length <= 20 and 10 <= lid.width - tray.width <= 20
   claim lid.height < tray.height

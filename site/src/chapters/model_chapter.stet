@@ -69,15 +69,21 @@ view ScaleChoice() {
   </label>
 }
 
+fn whole_millimetres(tenths: Int) -> Text { "{(tenths + 5) / 10}" }
+
 view Measurements() {
-  box = press.setup.scale.container(:long)
-  millimetres = [box.length, box.width, box.height].map(tenths => "{(tenths + 5) / 10}")
+  box = press.setup.scale.container(:long, :ordinary)
+  millimetres = [box.length, box.width, box.height].map(tenths => whole_millimetres(tenths))
   holds = ship.holds(desk.bays).size
 
   <p>
     "{holds.with_noun("hold", "holds")}, {holds.with_noun("lid", "lids")} and "
     "{desk.containers.size.with_noun("container", "containers")}. "
     "A long one folds to {millimetres.join(" × ")} mm."
+    if desk.current.stow.tallest() == :high_cube {
+      high_cube = press.setup.scale.container(:long, :high_cube)
+      " A high cube is {whole_millimetres(high_cube.height)} mm tall, so every hold is made deeper."
+    }
   </p>
 }
 

@@ -22,10 +22,10 @@ fn camera_for(piece: Piece, scale: Scale, flat: Net, amount: F64) -> Camera {
   }
 
   // A hold is folded upside down, so it's turned over on the way.
-  tilt = if piece is :hold(_) { 1.05 - 2.0 * right_angle } else { 1.05 }
+  tilt = if piece is :hold(_, _) { 1.05 - 2.0 * right_angle } else { 1.05 }
   Camera {
     centre,
-    spin: (if piece is :hold(_) { 0.6 } else { -0.6 }) * amount,
+    spin: (if piece is :hold(_, _) { 0.6 } else { -0.6 }) * amount,
     tilt: tilt * amount,
   }
 }

@@ -1,7 +1,11 @@
 import json
 import test_tabs { BoundingBox, BrowserTab, css, open_tab }
-import ../rules/helpers { buried_at_oslo, levelled_at_oslo, oslo, random_lesson, shut_out_at_oslo }
+import ../rules/helpers {
+  at, buried_at_oslo, heightened, levelled_at_oslo, oslo, oslo_then_riga, random_lesson,
+  shut_out_at_oslo,
+}
 import ../rules/samples
+import ../rules/ship { Bay }
 
 with test_tabs
 
@@ -62,6 +66,32 @@ test "at each scale, every kind of piece is printed at its size, and the bar at 
   for bar in tab.bounding_boxes(css(".sheets .ruler")) { expect tenths(bar.width) == 500 }
 }
 
+test "at each scale, a high cube is printed taller, and every hold is deep enough for them" {
+  // In tenths of a millimetre, worked by hand. Hold 1 has two rows and two tiers.
+  (ratio, long, high_cube, hold, lid) = each(
+    (100, (1219, 243, 259), (1219, 243, 289), (1239, 516, 593), (1249, 526, 60)),
+    (125, (975, 195, 207), (975, 195, 231), (995, 420, 477), (1005, 430, 60)),
+    (150, (812, 162, 172), (812, 162, 193), (832, 354, 401), (842, 364, 60)),
+    (200, (609, 121, 129), (609, 121, 144), (629, 272, 303), (639, 282, 60)),
+  )
+  tab = print_card(heightened(samples.under_the_hatch, [8]), ratio, "A3")
+  expect_size(tab, "No. 7", long)
+  expect_size(tab, "No. 8", high_cube)
+  expect_size(tab, "Hold 1", hold)
+  expect_size(tab, "Lid 1", lid)
+}
+
+test "even a high cube that's loaded later and shut out is printed, and deepens the holds" {
+  shown = heightened(shut_out_at_oslo(), [7])
+  expect open_card(shown).has_text(
+    css(".margin"),
+    "A long one folds to 81 × 16 × 17 mm. A high cube is 19 mm tall, so every hold is made deeper.",
+  )
+  tab = print_card(shown, 150, "A4")
+  expect_size(tab, "No. 7", (812, 162, 193))
+  expect_size(tab, "Hold 1P", (832, 182, 401))
+}
+
 // Everything is at least 10 mm from the edges of paper of this size. The pieces and the bar are
 // clear of each other and of the heading.
 fn expect_tidy(tab: BrowserTab, width: Int, height: Int) {
@@ -86,6 +116,14 @@ test "at each scale and on each paper, nothing overlaps or crosses a margin" {
   tab = print_card(samples.clean_stow, each(100, 125, 150, 200), name)
   expect tab.count(css(".sheets [data-piece]")) == 12 + 3 + 3
   expect_tidy(tab, width, height)
+}
+
+test "the largest hold for high cubes keeps inside the margins of A4 at 1:150" {
+  largest = Bay { rows: 4, hold_tiers: 3, deck_tiers: 1 }
+  shown = heightened(oslo_then_riga([largest], [(at(:hold, 0, 0, :whole), oslo)]), [1])
+  tab = print_card(shown, 150, "A4")
+  expect_size(tab, "Hold 1", (832, 698, 599))
+  expect_tidy(tab, 2100, 2970)
 }
 
 test "the widest title keeps clear of the bar" {

@@ -16,8 +16,8 @@ table colour_of(piece: Piece, face: Face) -> Literal {
   _               | :tab or :cover => "#fff"
   :container(box) | _              => box.port.tint
   :lid(_)         | _              => "#dfc9a2"
-  :hold(_)        | :middle        => "#fff"
-  :hold(_)        | _              => "#dcdfdc"
+  :hold(_, _)     | :middle        => "#fff"
+  :hold(_, _)     | _              => "#dcdfdc"
 }
 
 fn path_of(lines: [Line]) -> Text {
@@ -37,7 +37,7 @@ pub view Panel(piece: Piece, flat: Net, part: Part, ports: PortNames) {
   turn = if part.face == :tab {
     if is_sideways { 90 } else { 0 }
   } else {
-    turn_of(part.face) + (if piece is :hold(_) and part.face != :middle { 180 } else { 0 })
+    turn_of(part.face) + (if piece is :hold(_, _) and part.face != :middle { 180 } else { 0 })
   }
 
   <polygon points={points_of(flat, part)} fill={colour_of(piece, part.face)}/>
@@ -54,7 +54,7 @@ pub view Panel(piece: Piece, flat: Net, part: Part, ports: PortNames) {
           height={height}
         />
         :lid(hold) => <LidArt hold={hold} face={part.face} width={width} height={height}/>
-        :hold(hold) => <HoldArt hold={hold} face={part.face} width={width} height={height}/>
+        :hold(hold, _) => <HoldArt hold={hold} face={part.face} width={width} height={height}/>
       }
     }
   </g>

@@ -64,6 +64,12 @@ pub fn Stow.containers(self) -> List<Container> {
   @boxes + @later.map(it => it.container())
 }
 
+pub fn Stow.tallest(self) -> Height {
+  claim (result == :high_cube) == any box in @containers() { box.height == :high_cube }
+
+  if @containers().any(box => box.height == :high_cube) { :high_cube } else { :ordinary }
+}
+
 // The port of call that loads this container, or none if it comes from home.
 pub fn Stow.loading_port(self, number: Int) -> Mark? {
   @later.first_where(it => it.number == number)?.from
