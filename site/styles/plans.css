@@ -55,6 +55,7 @@
 }
 
 .tile b { font-size: 0.95em; }
+.tile .high-cube { margin-left: 0.3em; padding: 0.05em 0.15em; border: 1px solid; font-size: 0.7em; font-weight: bold; }
 .tile svg { width: 0.75em; height: 0.75em; }
 .tile small { flex-basis: 100%; color: inherit; font-size: 0.75em; line-height: 1; text-align: center; }
 

@@ -2,6 +2,7 @@
 import fields
 import extra/data_table
 import ../rules/stacking { Container }
+import ../rules/wording
 import ../state/desk
 
 pub data Entry {
@@ -24,7 +25,7 @@ fn entry_for(box: Container) -> Entry {
   Entry {
     number: box.number,
     port: desk.current.port_name(box.port),
-    length: box.length().name,
+    length: wording.length_of(box),
     tonnes: box.tonnes,
     from: desk.current.loading_port_name(from) + (if is_shut_out { " (shut out)" } else { "" }),
     place: if from is none { box.slot.describe() } else { box.slot.place().describe() },

@@ -1,8 +1,8 @@
 import json
 import test_tabs { BrowserTab, css, open_tab }
 import ../rules/helpers {
-  at, baltic, buried_at_oslo, busy_oslo, kiel, low_deck, oslo, oslo_then_riga, random_lesson, riga,
-  roomy, shut_out_at_oslo, stack, stow_of, tilting_cargo,
+  at, baltic, buried_at_oslo, busy_oslo, heightened, kiel, low_deck, oslo, oslo_then_riga,
+  random_lesson, riga, roomy, shut_out_at_oslo, stack, stow_of, tilting_cargo,
 }
 import ../rules/samples
 import ../rules/ship { Bay, Span }
@@ -354,4 +354,16 @@ test "with later cargo, the tally has a blank column for what's shut out, even i
   expect tally(shut_out_at_oslo(), 5) == [heading, "Oslo||||", "Riga||||", "Kiel||||"]
   expect tally(samples.under_the_hatch, 4)[..2]
     == ["Port|Lids opened|Containers shifted|Extra lifts", "Rotterdam|||"]
+}
+
+test "the plans and the lists say which containers are high cubes, wherever they're loaded" {
+  tab = open_papers(heightened(busy_oslo(), [2, 5]))
+  expect tab.texts(css(".cargo-list td:nth-child(3)"))
+    == ["long", "long, HC", "long", "long", "long, HC"]
+  expect tab.texts(css(".tile :is(b, .high-cube)")) == ["3", "2", "HC", "1"]
+  tab.click("II. The Cargo")
+  tab.type("Loading at", "Oslo")
+  expect tab.texts(css(".manifest td")).filter(it => it.starts_with("long"))
+    == ["long", "long, HC", "long", "long", "long, HC"]
+  expect tab.texts(css(".tile :is(b, .high-cube)")) == ["5", "HC", "3", "4", "2", "HC"]
 }

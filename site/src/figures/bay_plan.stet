@@ -68,5 +68,6 @@ pub view TileFace(box: Container) {
     <Symbol mark={box.port} x={0} y={0} size={20}/>
   </svg>
   <b>{box.number}</b>
+  if box.height == :high_cube { <span class="high-cube">"HC"</span> }
   <small>"{box.tonnes} t"</small>
 }

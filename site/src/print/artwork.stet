@@ -28,8 +28,10 @@ pub view ContainerArt(box: Container, ports: PortNames, face: Face, width: Int, 
       </text>
       if ports.from is some(name) { <FittedName name="Loaded at {name}" room={room - 20}/> }
     } else {
+      // The ribs make way for a high cube's lettering.
+      ribs_from = if box.height == :high_cube { 184 } else { 112 }
       <path
-        d="M-112-16H{8 - room / 2}M112-16H{room / 2 - 8}"
+        d="M-112-16H{8 - room / 2}M{ribs_from}-16H{room / 2 - 8}"
         stroke={box.port.ink}
         stroke-width="46"
         stroke-dasharray="1.5 12"
@@ -37,6 +39,9 @@ pub view ContainerArt(box: Container, ports: PortNames, face: Face, width: Int, 
       <Symbol mark={box.port} x={-82} y={-16} size={42}/>
       <text x="-14" y="2" font-size="52" font-weight="bold">{number}</text>
       <text x="68" y="-2" font-size="38">"{box.tonnes} t"</text>
+      if box.height == :high_cube {
+        <text x="144" y="-2" font-size="38" font-weight="bold" textLength="56" lengthAdjust="spacingAndGlyphs">"HC"</text>
+      }
       <FittedName name={ports.to} room={room - 20}/>
     }
   </g>

@@ -1,7 +1,7 @@
 import json
 import test_tabs { BoundingBox, BrowserTab, css, open_tab }
 import ../rules/helpers {
-  at, buried_at_oslo, heightened, levelled_at_oslo, oslo, oslo_then_riga, random_lesson,
+  at, buried_at_oslo, heightened, levelled_at_oslo, low_deck, oslo, oslo_then_riga, random_lesson,
   shut_out_at_oslo,
 }
 import ../rules/samples
@@ -169,6 +169,32 @@ test "each container bears its own number, port and weight, on every side" {
     expect tab.texts(css("{piece} > :not([data-face=tab]) text"))
       == side + side + side + [number, number, "Base of No. {box.number}"]
     expect tab.count(css("{piece} [data-mark={box.port.name}]")) == 5
+  }
+}
+
+test "a high cube prints once, and only its top and its sides say HC" {
+  tab = open_card(heightened(samples.under_the_hatch, [8]))
+  side: List<Text> = ["8.", "7 t", "HC", "Rotterdam"]
+  expect tab.texts(css(".sheets [data-piece='No. 8'] > :not([data-face=tab]) text"))
+    == side + side + side + ["8.", "8.", "Base of No. 8"]
+  expect tab.texts(css(".sheets text")).count(it => it.contains("HC")) == 3
+}
+
+test "HC is on its panel and clear of the widest lettering, at any scale" {
+  set_time_limit(2m)
+  var widest = heightened(oslo_then_riga([low_deck], [(at(:hold, 0, 0, :whole), oslo)]), [1])
+  widest.rename_port(oslo, "W".repeat(18))
+  widest.change_stow(it => it.relabel(1, oslo, 32))
+  file = json.encode(widest).replace(`"number":1,`, `"number":888,`)
+  tab = print_card(json.decode<Lesson>(file), each(100, 125, 150, 200), "A3")
+  for face in ["middle", "upper", "lower"] {
+    piece = ".sheets [data-piece='No. 888']"
+    panel = tab.bounding_box(css("{piece} > :has(+ [data-face={face}])"))
+    letters = tab.bounding_box(css("{piece} > [data-face={face}] text", text: "HC"))
+    printed = tab.bounding_boxes(css("{piece} > [data-face={face}] :is(text, [data-mark])"))
+    expect printed.size == 5 and printed.filter(it => it.overlaps(letters)) == [letters]
+    expect panel.x < letters.x and letters.x + letters.width < panel.x + panel.width
+    expect panel.y < letters.y and letters.y + letters.height < panel.y + panel.height
   }
 }
 

@@ -6,6 +6,7 @@ import ../rules/lesson { Lesson }
 import ../rules/ports { Mark }
 import ../rules/stacking { Container }
 import ../rules/stow { Stow }
+import ../rules/wording
 import ./handout { Handout }
 
 pub view LoadingPlan(lesson: Lesson) {
@@ -152,7 +153,7 @@ view CargoList(lesson: Lesson, from: Mark?, boxes: [Container]) {
           <tr>
             <td>{box.number}</td>
             <td><Flag mark={box.port}/>" {lesson.port_name(box.port)}"</td>
-            <td>{box.length().name}</td>
+            <td>{wording.length_of(box)}</td>
             <td>"{box.tonnes} t"</td>
             <td>
               {if from is none { box.slot.describe() } else { box.slot.place().describe() }}

@@ -103,6 +103,10 @@ fn say(take names: List<Text>, one: Str, several: Str) -> Text? {
   "{names.join(", ")} and {last} {several}"
 }
 
+pub fn length_of(box: Container) -> Text {
+  if box.height == :high_cube { "{box.length().name}, HC" } else { box.length().name }
+}
+
 pub fn number_list(boxes: [Container]) -> Text {
   if boxes.is_empty() { return "none" }
   boxes.map(box => box.number).sorted().map(number => "{number}").join(", ")
