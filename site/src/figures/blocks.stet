@@ -2,7 +2,7 @@
 import ../rules/ship { Hold }
 import ../rules/stacking { Container }
 import ./marks { Symbol }
-import ./projection { drawn_length, lid_height, long_length, row_rise, row_run, tier_height }
+import ./projection { drawn_height, drawn_length, lid_height, long_length, row_rise, row_run }
 
 pub view Block(length: Int, height: Int, run: Int, rise: Int, colour: Literal) {
   <path d="M0 0v{-height}l{run} {-rise}h{length}v{height}l{-run} {rise}z" fill={colour}/>
@@ -11,18 +11,18 @@ pub view Block(length: Int, height: Int, run: Int, rise: Int, colour: Literal) {
 }
 
 pub view BoxBlock(box: Container) {
-  length = drawn_length(box.length())
+  (length, height) = (drawn_length(box.length()), drawn_height(box.height))
 
-  <Block length={length} height={tier_height} run={row_run} rise={row_rise} colour={box.port.tint}/>
+  <Block length={length} height={height} run={row_run} rise={row_rise} colour={box.port.tint}/>
   <path
-    d="M56 -14.5H{length - 4}"
+    d="M56 {F64(-height) / 2.0}H{length - 4}"
     stroke={box.port.ink}
-    stroke-width="21"
+    stroke-width={height - 8}
     stroke-dasharray="0.6 4"
     stroke-linecap="butt"
   />
-  <Symbol mark={box.port} x={14} y={-14} size={15}/>
-  <text x="38" y="-9" font-size="16" font-weight="bold" text-anchor="middle">{box.number}</text>
+  <Symbol mark={box.port} x={14} y={-height / 2} size={15}/>
+  <text x="38" y={5 - height / 2} font-size="16" font-weight="bold" text-anchor="middle">{box.number}</text>
 }
 
 pub view LidBlock(hold: Hold) {

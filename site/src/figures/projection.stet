@@ -2,10 +2,11 @@
 // with her bow to the left. The origin is on the near edge of the deck, at the first bay.
 import ../card/shapes { Point }
 import ../rules/ship { Bay, Hold, Length, Slot }
+import ../rules/stacking { Container, Height, is_over }
 
 pub const picture_width = 1000
 pub const long_length = 132
-pub const tier_height = 29
+const tier_height = 29
 pub const lid_height = 7
 pub const bay_pitch = 148
 
@@ -20,11 +21,16 @@ pub fn drawn_length(length: Length) -> Int {
   if length == :long { long_length } else { long_length / 2 }
 }
 
+pub fn drawn_height(height: Height) -> Int {
+  tier_height * height.millimetres / Height.ordinary.millimetres
+}
+
 // `run` and `rise` lead from the near edge of the deck to the far one.
 pub data Hull { length: Int, depth: Int, run: Int, rise: Int }
 
 fn beam(bays: [Bay]) -> Int { bays.map(bay => Int(bay.rows)).max() else 1 }
 
+// This has room for a full stack of high cubes too.
 pub fn hold_depth(bay: Bay) -> Int { bay.hold_tiers * tier_height + 14 }
 
 pub fn hull_of(bays: [Bay]) -> Hull {
@@ -47,13 +53,14 @@ fn row_corner(bays: [Bay], bay: Int, row: Int) -> Point {
 
 pub fn lid_corner(bays: [Bay], hold: Hold) -> Point { row_corner(bays, hold.bay, hold.first_row) }
 
-// The near bottom fore corner of a container.
-pub fn slot_corner(bays: [Bay], slot: Slot) -> Point {
+// The near bottom fore corner of a container, which any high cubes under it will raise.
+pub fn slot_corner(bays: [Bay], aboard: [Container], slot: Slot) -> Point {
   corner = row_corner(bays, slot.bay, slot.row)
   floor = if slot.level == :deck { -lid_height } else { hold_depth(bays[slot.bay]) }
+  raised = aboard.filter(box => is_over(slot, box.slot)).sum(box => drawn_height(box.height) - tier_height)
   Point {
     x: corner.x + (if slot.span == :aft { long_length / 2 } else { 0 }),
-    y: corner.y + floor - slot.tier * tier_height,
+    y: corner.y + floor - slot.tier * tier_height - raised,
   }
 }
 

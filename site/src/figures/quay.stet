@@ -4,7 +4,7 @@ import ../rules/replay { Lift, Scene }
 import ../rules/ship { Bay, Hold }
 import ../rules/stacking { Container }
 import ./blocks { BoxBlock, LidBlock }
-import ./projection { Hull, drawn_length, hull_of, lid_corner, picture_width, slot_corner }
+import ./projection { Hull, drawn_height, drawn_length, hull_of, lid_corner, picture_width, slot_corner }
 
 const strip_height = 72
 
@@ -25,15 +25,21 @@ data Pose { x: F64, y: F64, scale: F64 }
 
 fn aboard(corner: Point) -> Pose { Pose { x: F64(corner.x), y: F64(corner.y), scale: 1.0 } }
 
-fn ashore(hull: Hull, x: Int, height: Int) -> Pose {
-  Pose { x: F64(hull.picture_left() + x), y: F64(hull.depth + 76 - height), scale: ashore_scale }
+fn stowed(bays: [Bay], scene: Scene, box: Container) -> Pose {
+  aboard(slot_corner(bays, scene.aboard, box.slot))
+}
+
+fn ashore(hull: Hull, x: Int, height: F64) -> Pose {
+  Pose { x: F64(hull.picture_left() + x), y: F64(hull.depth + 76) - height, scale: ashore_scale }
 }
 
 // Piles close up, like a hand of cards, when there are many.
 fn in_yard(hull: Hull, left: Int, yard: [Container], box: Container) -> Pose {
   index = yard.find_where(it => it.number == box.number) else panic("the container isn't ashore")
   piles = max(4, yard.size.ceil_div(pile_height))
-  ashore(hull, left + index % piles * yard_width / (piles - 1), index / piles * 18)
+  var under = 0
+  for lower in index % piles..index by piles { under += drawn_height(yard[lower].height) }
+  ashore(hull, left + index % piles * yard_width / (piles - 1), F64(under) * ashore_scale)
 }
 
 fn in_front(hull: Hull, yard: [Container], box: Container) -> Pose {
@@ -43,7 +49,7 @@ fn in_front(hull: Hull, yard: [Container], box: Container) -> Pose {
 }
 
 fn on_lid_pile(hull: Hull, pile: [Hold], hold: Hold) -> Pose {
-  ashore(hull, lids_left, 5 * (pile.find(hold) else panic("the lid isn't ashore")))
+  ashore(hull, lids_left, 5.0 * F64(pile.find(hold) else panic("the lid isn't ashore")))
 }
 
 fn Pose.transform(self) -> Text { "translate({@x} {@y}) scale({@scale})" }
@@ -94,12 +100,12 @@ fn journey(bays: [Bay], before: Scene, lift: Lift) -> (Pose, Pose) {
   after.apply(lift)
   match lift {
     :land(box) =>
-      (aboard(slot_corner(bays, box.slot)), in_yard(hull, landed_left, after.landed, box))
+      (stowed(bays, before, box), in_yard(hull, landed_left, after.landed, box))
     :shift(it) =>
-      (aboard(slot_corner(bays, it.box.slot)), in_yard(hull, waiting_left, after.waiting, it.box))
+      (stowed(bays, before, it.box), in_yard(hull, waiting_left, after.waiting, it.box))
     :restow(box) | :move(box) =>
-      (in_yard(hull, waiting_left, before.waiting, box), aboard(slot_corner(bays, box.slot)))
-    :load(box) => (in_front(hull, before.new_cargo, box), aboard(slot_corner(bays, box.slot)))
+      (in_yard(hull, waiting_left, before.waiting, box), stowed(bays, before, box))
+    :load(box) => (in_front(hull, before.new_cargo, box), stowed(bays, before, box))
     :open(hold) => (aboard(lid_corner(bays, hold)), on_lid_pile(hull, after.lids, hold))
     :shut(hold) => (on_lid_pile(hull, before.lids, hold), aboard(lid_corner(bays, hold)))
   }
@@ -140,7 +146,7 @@ pub view Crane(bays: [Bay], before: Scene, lift: Lift, progress: F64) {
 
 view SlungBox(box: Container) {
   <BoxBlock box={box}/>
-  <Sling length={drawn_length(box.length())} height={projection.tier_height}/>
+  <Sling length={drawn_length(box.length())} height={drawn_height(box.height)}/>
 }
 
 view Sling(length: Int, height: Int) {

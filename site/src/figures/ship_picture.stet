@@ -49,7 +49,7 @@ pub view ShipPicture(
 
 view Cargo(bays: [Bay], faded: [Container], boxes: [Container]) {
   for box in boxes {
-    corner = slot_corner(bays, box.slot)
+    corner = slot_corner(bays, boxes, box.slot)
     <g class="aboard" class.earlier={faded.has(box)} transform="translate({corner.x} {corner.y})">
       <BoxBlock box={box}/>
     </g>

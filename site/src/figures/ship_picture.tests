@@ -1,0 +1,72 @@
+import json
+import test_tabs { BrowserTab, css, open_tab, wait }
+import ../rules/helpers { at, heightened, oslo, oslo_then_riga, riga, roomy }
+import ../rules/lesson { Lesson }
+import ../rules/samples
+import ../rules/ship { Level }
+
+with test_tabs
+
+fn open_lesson(shown: Lesson, chapter: Str) -> BrowserTab {
+  tab = open_tab("/")
+  tab.resize(1360, 1200)
+  tab.set_frame_rate(4)
+  tab.store(:unsent, "lesson", json.encode(shown))
+  tab.click(chapter)
+  tab
+}
+
+// How far down the screen a container's near side begins and ends, in pixels.
+data Wall { top: F64, foot: F64 }
+
+fn Wall.height(self) -> F64 { @foot - @top }
+
+fn is_near(a: F64, b: F64) -> Bool { (a - b).abs() < 0.1 }
+
+// A block is drawn as its outline and then its top.
+fn wall_of(tab: BrowserTab, among: Str, number: Int) -> Wall {
+  index = tab.texts(css(among)).find("{number}") else panic("it isn't drawn there")
+  outline = tab.bounding_boxes(css("{among} > :first-child"))[index]
+  top = tab.bounding_boxes(css("{among} > :nth-child(2)"))[index]
+  Wall { top: top.y + top.height, foot: outline.y + outline.height }
+}
+
+test "a high cube is drawn taller, and what stands on it rests on its top" {
+  tab = open_lesson(
+    heightened(samples.under_the_hatch, [7]),
+    each("II. The Cargo", "V. The Papers"),
+  )
+  (lower, upper) = (wall_of(tab, ".aboard", 7), wall_of(tab, ".aboard", 8))
+  expect 1.09 < lower.height() / upper.height() < 1.13
+  expect is_near(upper.foot, lower.top)
+}
+
+test "the crane lifts a container from the top of high cubes, and it comes to rest on them again" {
+  set_time_limit(2m)
+  level = each(Level.hold, Level.deck)
+  cargo = [
+    (at(level, 0, 0, :whole), riga),
+    (at(level, 0, 1, :whole), oslo),
+    (at(level, 0, 2, :whole), riga),
+  ]
+  tab = open_lesson(heightened(oslo_then_riga([roomy], cargo), [1, 2, 3]), "III. The Voyage")
+  if level == :hold { tab.click("Take off lid 1.") }
+  tab.click("Next lift")
+  expect is_near(wall_of(tab, ".crane", 3).foot, wall_of(tab, ".aboard", 2).top)
+  tab.click("Put No. 3 back, in bay 1, row 1, {level.name} tier 2.")
+  wait(2s)
+  expect is_near(wall_of(tab, ".aboard", 3).foot, wall_of(tab, ".aboard", 1).top)
+}
+
+test "on the quay, a container rests on the top of a high cube too" {
+  cargo = [0, 1, 2].flat_map(row => [0, 1].map(tier => (at(:deck, row, tier, :whole), oslo)))
+  tab = open_lesson(heightened(oslo_then_riga([roomy], cargo), [2]), "III. The Voyage")
+  tab.click("Land No. 5, from bay 1, row 3, deck tier 1.")
+  wait(2s)
+
+  // They make four piles, so the fifth stands on the first, and the sixth on the second.
+  expect tab.texts(css(".ashore")) == ["2", "4", "6", "1", "3", "5"]
+  expect wall_of(tab, ".ashore", 2).height() > wall_of(tab, ".ashore", 4).height() + 1.0
+  expect is_near(wall_of(tab, ".ashore", 3).foot, wall_of(tab, ".ashore", 2).top)
+  expect is_near(wall_of(tab, ".ashore", 5).foot, wall_of(tab, ".ashore", 4).top)
+}
