@@ -5,6 +5,7 @@ import ../rules/helpers {
   stack, at,
 }
 import ../rules/lesson { Lesson }
+import ../rules/samples
 import ../rules/ship { Bay }
 
 with test_tabs
@@ -336,4 +337,101 @@ test "a container whose own lid lets a shifted one take its place is kept, and s
   expect tab.texts(css(".shut-out b")) == ["7"]
   tab.press("ctrl+z")
   expect tab.count(css(".shut-out")) == 0
+}
+
+// The numbers on the tiles that say "HC".
+fn high_cube_tiles(tab: BrowserTab) -> List<Text> { tab.texts(css(".tile:has(.high-cube) b")) }
+
+test "a high cube changes the edition but not the cost, and is kept by a reload and in a file" {
+  tab = open_cargo()
+  before = printed(tab)
+  tab.click("II. The Cargo")
+  tab.click("No. 8, for Rotterdam")
+  tab.click("High cube")
+  after = printed(tab)
+  expect after.0 == ["10 extra lifts"] and after.1 != before.1
+
+  tab.click("Save a copy")
+  college = open_tab("/", browser: "college")
+  college.add_file("copy.json", "application/json", tab.downloads()[0].body)
+  college.type(css("input[type=file]"), "copy.json")
+  tab.reload()
+  for it in [tab, college] {
+    expect printed(it) == after and high_cube_tiles(it) == ["8"]
+    expect it.texts(css(".cargo-list tr:nth-child(8) td"))
+      == ["8", "Rotterdam", "long, HC", "7 t", "bay 1, row 2, deck tier 2"]
+  }
+}
+
+test "one Undo, or turning the choice off, gives back the edition and the card" {
+  tab = open_cargo()
+  tab.click("No. 8, for Rotterdam")
+  tab.click("High cube")
+  expect tab.is_checked("High cube") and high_cube_tiles(tab) == ["8"]
+  way = each("Undo", "High cube", "ctrl+z")
+  if way == "ctrl+z" { tab.press(way) } else { tab.click(way) }
+  expect not tab.is_checked("High cube") and high_cube_tiles(tab).is_empty()
+  tab.click("IV. The Model")
+  expect tab.has_text(css(".sheets"), "Sheet 7 of 7 · Scale 1:150 · A4 · Edition 7296EF")
+}
+
+test "a buried container can be made a high cube, and is still the only one after a swap" {
+  tab = open_cargo()
+  tab.click("No. 7, for Lisbon")
+  tab.click("High cube")
+  tab.type("Swap with", "No. 8, for Rotterdam")
+  tab.click("Swap")
+  expect tab.attribute("No. 7, for Lisbon", "title") == "16 tonnes, in bay 1, row 2, deck tier 2"
+  expect high_cube_tiles(tab) == ["7"]
+  tab.click("No. 8, for Rotterdam")
+  expect not tab.is_checked("High cube")
+  tab.click("Done")
+  expect not tab.is_checked("High cube")
+}
+
+test "a container that's shut out can be made a high cube" {
+  tab = open_at_oslo(shut_out_at_oslo())
+  tab.click("No. 7, for Riga")
+  tab.click("High cube")
+  expect tab.texts(css(".shut-out :is(b, .high-cube)")) == ["7", "HC"]
+}
+
+test "at home, the next container is a high cube just while that's chosen" {
+  tab = open_lesson(baltic([one_row], [], []))
+  for place in ["hold tier 1", "hold tier 2", "deck tier 1"] {
+    tab.click("Load bay 1, row 1, {place}")
+    tab.click("High cube")
+  }
+
+  expect high_cube_tiles(tab) == ["2"]
+}
+
+test "a port of call can load a high cube, but a short container is never one" {
+  set_time_limit(2m)
+  tab = open_lesson(samples.new_over_old)
+  tab.type("Loading at", "Bilbao")
+  tab.click("High cube")
+  tab.click("Load bay 1, row 1, deck tier 1")
+  tab.click("Short, 20 ft")
+  expect not tab.is_visible("High cube")
+  tab.click("Load bay 1, row 2, deck tier 1, fore")
+  expect high_cube_tiles(tab) == ["12"] and tab.is_visible("The voyage costs 4 extra lifts.")
+  tab.click("No. 12, for Porto")
+  expect tab.is_visible("High cube") and tab.is_checked("High cube")
+  tab.click("No. 13, for Porto")
+  expect not tab.is_visible("High cube")
+
+  tab.click("IV. The Model")
+  for number in [12, 13] {
+    expect tab.texts(css(".sheets [data-piece='No. {number}'] [data-face=cover] text"))
+      == ["Base of No. {number}", "Loaded at Bilbao"]
+  }
+
+  tab.click("Save a copy")
+  hers = tab.downloads()[0].text()
+  edited = hers.replace(`"number":13,`, `"number":13,"height":"high_cube",`)
+  tab.add_file("edited.json", "application/json", edited)
+  tab.type(css("input[type=file]"), "edited.json")
+  expect tab.is_visible("That file isn’t a lesson that this page can build.")
+  expect tab.stored(:unsent, "lesson") == hers and not tab.is_visible("Replace")
 }

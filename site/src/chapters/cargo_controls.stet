@@ -2,7 +2,7 @@
 import ../figures/marks { PortName }
 import ../rules/ports { Mark }
 import ../rules/ship { Length }
-import ../rules/stacking { Container, Tonnes, max_tonnes, min_tonnes }
+import ../rules/stacking { Container, Height, Tonnes, max_tonnes, min_tonnes }
 import ../rules/stow { max_containers }
 import ../rules/wording
 import ../state/desk
@@ -30,6 +30,9 @@ pub view NextContainer() {
         </button>
       }
     </div>
+    if loading.length == :long {
+      <HeightChoice chosen={loading.height} on.choose={loading.choose_height(value)}/>
+    }
     <PortChoice chosen={loading.port} on.choose={loading.choose_port(value)}/>
     <Weight tonnes={loading.tonnes} on.choose={loading.choose_tonnes(value)}/>
     <p class="hint">
@@ -53,6 +56,9 @@ pub view SelectedContainer(box: Container) {
     <ul class="story">
       for i, line in wording.story(desk.current, desk.calls, box.number) key i { <li>{line}</li> }
     </ul>
+    if box.length() == :long {
+      <HeightChoice chosen={box.height} on.choose={loading.set_height(box.number, value)}/>
+    }
     <PortChoice chosen={box.port} on.choose={loading.revise(Container { ..box, port: value })}/>
     <Weight
       tonnes={box.tonnes}
@@ -98,6 +104,17 @@ view Swap(box: Container) {
       "Swap"
     </button>
   </div>
+}
+
+view HeightChoice(chosen: Height, on.choose: Height) {
+  <label>
+    <input
+      type="checkbox"
+      checked={chosen == :high_cube}
+      on.change={on.choose(if checked { :high_cube } else { :ordinary })}
+    />
+    "High cube"
+  </label>
 }
 
 view PortChoice(chosen: Mark, on.choose: Mark) {

@@ -2,15 +2,19 @@
 import ../rules/departure { Departure }
 import ../rules/ports { Mark, Port }
 import ../rules/ship { Length, Slot }
-import ../rules/stacking { Container, Tonnes }
+import ../rules/stacking { Container, Height, Tonnes }
 import ../rules/stow { max_containers }
 import ./desk
 
 pub var length = Length.long
 pub var tonnes: Tonnes = 18
+var wanted_height = Height.ordinary
 var wanted_from: Mark? = none
 var wanted_port = Mark.disc
 var selected_number: Int? = none
+
+// A short container is never a high cube.
+pub live height = if @length == :long { @wanted_height } else { Height.ordinary }
 
 // She can load at home, or at any call but the last.
 pub live loading_ports = desk.current.route[..desk.current.route.size - 1].map(it => it.mark)
@@ -35,6 +39,7 @@ pub live open_slots: List<Slot> = match @selected {
 pub fn load_after(calls: Int) { @wanted_from = @loading_ports[..calls].last() }
 pub fn choose_port(mark: Mark) { @wanted_port = mark }
 pub fn choose_length(chosen: Length) { @length = chosen }
+pub fn choose_height(chosen: Height) { @wanted_height = chosen }
 pub fn choose_tonnes(chosen: Tonnes) { @tonnes = chosen }
 pub fn select(number: Int?) { @selected_number = number }
 
@@ -43,8 +48,8 @@ pub fn fill(slot: Slot) {
   match @selected {
     some(box) => desk.change_stow(it => it.move(box.number, slot))
     none => match @from {
-      some(mark) => desk.change_stow(it => it.book(mark, slot.place(), @port, @tonnes))
-      none => desk.change_stow(it => it.place(slot, @port, @tonnes))
+      some(mark) => desk.change_stow(it => it.book(mark, slot.place(), @port, @tonnes, @height))
+      none => desk.change_stow(it => it.place(slot, @port, @tonnes, @height))
     }
   }
 
@@ -53,6 +58,10 @@ pub fn fill(slot: Slot) {
 
 pub fn revise(box: Container, field: Text? = none) {
   desk.change_stow(it => it.relabel(box.number, box.port, box.tonnes), field)
+}
+
+pub fn set_height(number: Int, chosen: Height) {
+  desk.change_stow(it => it.set_height(number, chosen))
 }
 
 pub fn swap_with(number: Int) {
