@@ -26,6 +26,7 @@ pub view CargoChapter() {
       <figure>
         <ShipPicture
           bays={desk.bays}
+          tallest={desk.tallest}
           aboard={loading.sailing.aboard}
           faded={loading.sailing.earlier_cargo()}
         />

@@ -80,7 +80,7 @@ view Measurements() {
     "{holds.with_noun("hold", "holds")}, {holds.with_noun("lid", "lids")} and "
     "{desk.containers.size.with_noun("container", "containers")}. "
     "A long one folds to {millimetres.join(" × ")} mm."
-    if desk.current.stow.tallest() == :high_cube {
+    if desk.tallest == :high_cube {
       high_cube = press.setup.scale.container(:long, :high_cube)
       " A high cube is {whole_millimetres(high_cube.height)} mm tall, so every hold is made deeper."
     }

@@ -20,7 +20,7 @@ pub view ShipChapter() {
     </div>
     <div class="plates">
       <figure>
-        <ShipPicture bays={desk.bays} aboard={desk.boxes}/>
+        <ShipPicture bays={desk.bays} tallest={desk.tallest} aboard={desk.boxes}/>
         <figcaption><b>"Fig. 1. "</b>"The ship, with her port side cut away."</figcaption>
       </figure>
       <figure>

@@ -101,13 +101,20 @@ view Berth(run: player) {
   <figure>
     <ShipPicture
       bays={desk.bays}
+      tallest={desk.tallest}
       aboard={@still.aboard}
       open={@still.open}
       room_below={quay_height(@has_new_cargo)}
     >
-      <Quay bays={desk.bays} scene={@still} has_new_cargo={@has_new_cargo}/>
+      <Quay bays={desk.bays} tallest={desk.tallest} scene={@still} has_new_cargo={@has_new_cargo}/>
       if @hoisted is some(lift) {
-        <Crane bays={desk.bays} before={@before} lift={lift} progress={run.progress}/>
+        <Crane
+          bays={desk.bays}
+          tallest={desk.tallest}
+          before={@before}
+          lift={lift}
+          progress={run.progress}
+        />
       }
     </ShipPicture>
     <figcaption class="narration" role="status">

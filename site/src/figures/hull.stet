@@ -35,7 +35,7 @@ pub view Sea(hull: Hull) {
 
 // The floor and far walls of a bay, which show through her side and through an open hatch.
 pub view Interior(hull: Hull, index: Int, bay: Bay) {
-  (left, floor) = (index * bay_pitch, hold_depth(bay))
+  (left, floor) = (index * bay_pitch, hold_depth(bay, hull.tallest))
   (run, rise) = (hull.run, hull.rise)
 
   <path d="M{left} {floor}V0l{run} {-rise}h{bay_pitch}v{floor}l{-run} {rise}z" fill="#cbb98f"/>
@@ -53,10 +53,10 @@ fn hatchways(bays: [Bay]) -> Text {
   path
 }
 
-fn cutaways(bays: [Bay]) -> Text {
+fn cutaways(hull: Hull, bays: [Bay]) -> Text {
   var path = ""
   for index, bay in bays {
-    path.add("M{index * bay_pitch + 5} 4h138v{hold_depth(bay) - 4}h-138z")
+    path.add("M{index * bay_pitch + 5} 4h138v{hold_depth(bay, hull.tallest) - 4}h-138z")
   }
 
   path
@@ -64,7 +64,7 @@ fn cutaways(bays: [Bay]) -> Text {
 
 // The deck and the near side, with holes for the hatches and to show the holds.
 pub view Plating(hull: Hull, bays: [Bay]) {
-  Hull { length, depth, run, rise } = hull
+  Hull { length, depth, run, rise, .. } = hull
   stern = length + stern_length
   stem = "{run / 2 - 150} {-rise / 2 - 14}"
 
@@ -74,7 +74,7 @@ pub view Plating(hull: Hull, bays: [Bay]) {
     fill-rule="evenodd"
   />
   <path
-    d="M{stem}Q-80 0 0 0H{stern}v26q-6 {depth - 36} -50 {depth - 36}H-62Q-78 10 {stem}z{cutaways(bays)}"
+    d="M{stem}Q-80 0 0 0H{stern}v26q-6 {depth - 36} -50 {depth - 36}H-62Q-78 10 {stem}z{cutaways(hull, bays)}"
     fill="#39403f"
     fill-rule="evenodd"
   />

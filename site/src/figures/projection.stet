@@ -25,18 +25,18 @@ pub fn drawn_height(height: Height) -> Int {
   tier_height * height.millimetres / Height.ordinary.millimetres
 }
 
-// `run` and `rise` lead from the near edge of the deck to the far one.
-pub data Hull { length: Int, depth: Int, run: Int, rise: Int }
+// `run` and `rise` lead from the near edge of the deck to the far one. As on card, her holds are
+// deep enough for the lesson's `tallest` container.
+pub data Hull { length: Int, depth: Int, run: Int, rise: Int, tallest: Height }
 
 fn beam(bays: [Bay]) -> Int { bays.map(bay => Int(bay.rows)).max() else 1 }
 
-// This has room for a full stack of high cubes too.
-pub fn hold_depth(bay: Bay) -> Int { bay.hold_tiers * tier_height + 14 }
+pub fn hold_depth(bay: Bay, tallest: Height) -> Int { bay.hold_tiers * drawn_height(tallest) + 14 }
 
-pub fn hull_of(bays: [Bay]) -> Hull {
-  deepest = bays.map(hold_depth).max() else 0
+pub fn hull_of(bays: [Bay], tallest: Height) -> Hull {
+  deepest = bays.map(bay => hold_depth(bay, tallest)).max() else 0
   far = away(Point { x: 0, y: 0 }, 10 * beam(bays) + 2 * side_deck)
-  Hull { length: bays.size * bay_pitch, depth: deepest + double_bottom, run: far.x, rise: -far.y }
+  Hull { length: bays.size * bay_pitch, depth: deepest + double_bottom, run: far.x, rise: -far.y, tallest }
 }
 
 // The left edge of a picture that has the ship in its middle.
@@ -54,9 +54,9 @@ fn row_corner(bays: [Bay], bay: Int, row: Int) -> Point {
 pub fn lid_corner(bays: [Bay], hold: Hold) -> Point { row_corner(bays, hold.bay, hold.first_row) }
 
 // The near bottom fore corner of a container, which any high cubes under it will raise.
-pub fn slot_corner(bays: [Bay], aboard: [Container], slot: Slot) -> Point {
+pub fn slot_corner(hull: Hull, bays: [Bay], aboard: [Container], slot: Slot) -> Point {
   corner = row_corner(bays, slot.bay, slot.row)
-  floor = if slot.level == :deck { -lid_height } else { hold_depth(bays[slot.bay]) }
+  floor = if slot.level == :deck { -lid_height } else { hold_depth(bays[slot.bay], hull.tallest) }
   raised = aboard.filter(box => is_over(slot, box.slot)).sum(box => drawn_height(box.height) - tier_height)
   Point {
     x: corner.x + (if slot.span == :aft { long_length / 2 } else { 0 }),

@@ -1,20 +1,21 @@
 // The ship with her side cut away, and whatever she has aboard.
 import ../rules/ship { Bay, Hold }
-import ../rules/stacking { Container }
+import ../rules/stacking { Container, Height }
 import ./blocks { BoxBlock, LidBlock }
 import ./hull { Deckhouse, Interior, Patterns, Plating, Sea }
-import ./projection { hull_of, lid_corner, painting_order, picture_width, slot_corner }
+import ./projection { Hull, hull_of, lid_corner, painting_order, picture_width, slot_corner }
 
 // `children` are drawn in front of the ship, with `room_below` added to the picture for them.
 pub view ShipPicture(
   bays: [Bay],
+  tallest: Height,
   aboard: [Container],
   open: [Hold] = [],
   faded: [Container] = [],
   room_below: Int = 0,
   children: view(),
 ) {
-  live shape = hull_of(bays)
+  live shape = hull_of(bays, tallest)
   live boxes = aboard.sorted_by(box => painting_order(box.slot))
   live shut =
     ship.holds(bays).filter(it => not open.has(it)).sorted_by(it => (it.bay, -it.first_row))
@@ -31,6 +32,7 @@ pub view ShipPicture(
     for index, bay in bays key index {
       <Interior hull={@shape} index={index} bay={bay}/>
       <Cargo
+        hull={@shape}
         bays={bays}
         faded={faded}
         boxes={@boxes.filter(box => box.slot.level == :hold and box.slot.bay == index)}
@@ -41,15 +43,20 @@ pub view ShipPicture(
       corner = lid_corner(bays, hold)
       <g class="shut-lid" transform="translate({corner.x} {corner.y})"><LidBlock hold={hold}/></g>
     }
-    <Cargo bays={bays} faded={faded} boxes={@boxes.filter(box => box.slot.level == :deck)}/>
+    <Cargo
+      hull={@shape}
+      bays={bays}
+      faded={faded}
+      boxes={@boxes.filter(box => box.slot.level == :deck)}
+    />
     <Deckhouse hull={@shape}/>
     children()
   </svg>
 }
 
-view Cargo(bays: [Bay], faded: [Container], boxes: [Container]) {
+view Cargo(hull: Hull, bays: [Bay], faded: [Container], boxes: [Container]) {
   for box in boxes {
-    corner = slot_corner(bays, boxes, box.slot)
+    corner = slot_corner(hull, bays, boxes, box.slot)
     <g class="aboard" class.earlier={faded.has(box)} transform="translate({corner.x} {corner.y})">
       <BoxBlock box={box}/>
     </g>

@@ -70,3 +70,14 @@ test "on the quay, a container rests on the top of a high cube too" {
   expect is_near(wall_of(tab, ".ashore", 3).foot, wall_of(tab, ".ashore", 2).top)
   expect is_near(wall_of(tab, ".ashore", 5).foot, wall_of(tab, ".ashore", 4).top)
 }
+
+test "a hold that's full of high cubes has as much room over them as one with none" {
+  plain = oslo_then_riga([roomy], [0, 1, 2].map(tier => (at(:hold, 0, tier, :whole), oslo)))
+  var headroom = List<F64>()
+  for shown in [plain, heightened(plain, [1, 2, 3])] {
+    tab = open_lesson(shown, "I. The Ship")
+    headroom.push(wall_of(tab, ".aboard", 3).top - tab.bounding_box(css(".shut-lid")).y)
+  }
+
+  expect is_near(headroom[0], headroom[1])
+}

@@ -29,6 +29,7 @@ pub live current = if @has_moved { @saved.value } else { @earlier.value }
 pub live bays = @current.stow.bays
 pub live boxes = @current.stow.boxes
 pub live containers = @current.stow.containers()
+pub live tallest = @current.stow.tallest()
 pub live calls = @current.sail()
 pub live can_undo = @history.can_undo()
 pub live can_redo = @history.can_redo()
