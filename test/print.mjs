@@ -35,6 +35,12 @@ function largestLesson() {
   return { title: "The Largest Ship", brief: "", home: "Leith", route, stow: { bays, boxes, later } };
 }
 
+// Its later containers are all high cubes. Its holds are then so deep that they only just fit A4.
+function withHighCubes(lesson) {
+  const later = lesson.stow.later.map((it) => ({ ...it, place: { ...it.place, span: "whole" }, height: "high_cube" }));
+  return { ...lesson, stow: { ...lesson.stow, later } };
+}
+
 const { send, poll, openChapter, quit } = await startChromium(newProfile());
 
 const store = (key, value) => poll(`localStorage.${key} = ${JSON.stringify(JSON.stringify(value))}`);
@@ -92,13 +98,18 @@ function checkedOutlines(drawing, [width, height]) {
 
 try {
   await openChapter(0);
-  await store("lesson", largestLesson());
-  for (const [paper, exactSize] of Object.entries(papersInMm)) {
+  const jobs = Object.keys(papersInMm).map((paper) => [paper, largestLesson()]);
+  jobs.push(["a4", withHighCubes(largestLesson())]);
+  for (const [paper, lesson] of jobs) {
+    const exactSize = papersInMm[paper];
     const size = exactSize.map(Math.round);
+    await store("lesson", lesson);
     await store("press", { paper });
     await openChapter(3);
     const sheets = await poll(`document.querySelectorAll(".sheets svg").length`);
     assert.equal(await poll(`document.querySelectorAll(".sheets [data-piece]").length`), 300 + 8);
+    const marks = `[...document.querySelectorAll(".sheets text")].filter((it) => it.textContent === "HC")`;
+    assert.equal(await poll(`String(${marks}.length)`), String(3 * lesson.stow.later.filter((it) => it.height).length));
     const card = await printToPdf();
     assert.deepEqual(pagesInMm(card), Array(sheets).fill(size));
     const drawings = drawingsOf(card);
