@@ -19,6 +19,10 @@ If a stored lesson can't be read, the page shows a sample, and a notice offers t
 
 It's written in Stet, whose pages are experimental. It has been tried only in Chromium, and printed only to PDF. Nobody has yet built it in real card, so the clearances, of a millimetre or two, are a judgement. A lid may jam on thicker card, and a container in a full middle row may be hard to grip. Build Hold 3 of Under the Hatch, with its lid and a tier of cargo, before printing for a class.
 
+## A question for the owner
+
+Should one high cube deepen every hold? The ticket doesn't mention the holds, but two high cubes would stand above an ordinary one, and keep its lid from shutting. So the page deepens them all, even if the high cube stays on deck. The other way is to deepen only those that the voyage puts one in. That would let more holds be used again, but their depth would hint at the answers, and a student couldn't try another stow.
+
 ## Where the brief was open
 
 These rules are printed on the loading plan, apart from the first.
@@ -58,7 +62,7 @@ These must always hold.
 
 A long container can be a high cube, 2,896 mm tall where the others are 2,591 mm. The choice is offered at every loading port, for the next container and for a selected one, even if that's buried or shut out. A high cube takes one tier, and is placed, moved, swapped and shifted like any long one. Its card says "HC" on its top and both sides, and so does its tile. The pictures show it taller, and the lists call it "long, HC".
 
-Once a lesson has a high cube, every hold is printed deep enough for a full load of them, since a shift or a student may put one in any hold. So a hold that fitted the paper at 1:100 or 1:125 may now need a larger sheet. The deeper holds have half a millimetre to spare for each tier, where others have one, so that any ship still fits A4 at 1:150.
+Once a lesson has a high cube, every hold is printed deep enough for a full load of them, since a shift or a student may put one in any hold. The pictures show them deeper too. A hold that fitted the paper at 1:100 or 1:125 may then need larger paper or a smaller scale. The deeper holds have half a millimetre to spare for each tier, where others have one, so that any ship still fits A4 at 1:150.
 
 These must always hold.
 
@@ -71,11 +75,11 @@ These must always hold.
 
 These are about the values that the page draws from: what `sail`, `lifts`, `pack` and `Piece.net` return. The proofs stop there. They don't cover what a view passes to those functions, what it draws or says, or a call that panics.
 
-- **One scale.** A container is a real one at the chosen scale, to a tenth of a millimetre. Two short ones are as long as a long one, or up to a millimetre less. A hold is larger than a full load by one to five millimetres, and its lid is larger than it by one to two. Each piece's net has panels of just those sizes.
-- **Each piece prints exactly once:** every container, with its number, port and weight, even one that's shut out, and every hold and its lid. No other does.
+- **One scale.** A container, whether a high cube or not, is a real one at the chosen scale, to a tenth of a millimetre. Two short ones are as long as a long one, or up to a millimetre less. A hold is larger than a full load of the lesson's tallest containers by one to five millimetres, and its lid is larger than it by one to two. Each piece's net has panels of just those sizes.
+- **Each piece prints exactly once:** every container, with its number, port, weight and height, even one that's shut out, and every hold and its lid. No other does.
 - **No piece overlaps another or crosses the 10 mm margin.** Each gets a rectangle the size of its net. The rectangles of its panels and tabs are inside that and apart, and their outlines keep to them. Any ship fits any of the papers at 1:150 and 1:200. At the other scales, printing is refused only for a piece that doesn't fit under the heading either way round, with a millimetre to spare.
 - **The answers match the cargo.** The voyage starts with the home port's containers, and each port gets what the last one left. At a port, just those come off that are due, over one that's due, or on a lid that must come off. Each comes off once, for a true reason, and never from under another. Just those lids come off that have cargo for the port under them, or new cargo planned there.
-- **No container is lost or changed.** Over the voyage, each is landed at its own port, reported ashore at an earlier one or shut out, exactly once, with its number, port, weight and length. None is aboard before its loading port, or carried past its own.
+- **No container is lost or changed.** Over the voyage, each is landed at its own port, reported ashore at an earlier one or shut out, exactly once, with its number, port, weight, length and height. None is aboard before its loading port, or carried past its own.
 - **Shifted containers go back by the rules above.** Each returns to its own stack, at the same end and in the same order, unless it's long and has no level place there. Those take the first level stacks that have room, on deck and then in the holds opened at that port, lowest number first. That holds before the new cargo goes in, and again for the second try. None stays ashore while the deck or one of those holds has a level place for it.
 - **New cargo goes in by its rules.** Each port tries just its own, in turn, in the planned stack and at the planned end. One is shut out only if it has no proper place when its turn comes, and the reason is true. She leaves every port properly stacked, and nothing is given a place under a container that already has one.
 - **Every extra lift is counted and listed:** two for each container that's in the way, less one for each that stays ashore. The listed lifts are all of the port's work and nothing else, and fill the holds and then the deck in the order that the places were settled. No lid comes off twice at one port. A lid moves only when it's clear, a hold is worked only while its lid is off, and the deck only while the lid is on.
@@ -85,14 +89,18 @@ These are about the values that the page draws from: what `sail`, `lifts`, `pack
 
 That last rule holds because it's checked on every change, and whenever a lesson is read. One that fails is refused. That an accepted change is the one the instructor asked for is only tested.
 
+That a short container is never a high cube is checked in the same way, whenever a container is made or read.
+
 ## What's only tested
 
 - **The card as it's drawn.** In Chromium, each kind of piece and the 50 mm bar are measured at every scale, and margins and overlaps at every scale on every paper. Sheets with the same heading have the same pieces. Each container's lettering is read back, and so are the lines to cut and fold.
-- **The printout.** test/print.mjs prints the largest lesson, of 300 containers, to PDF at 1:150 on each size of paper. In the PDF it checks the pages, the bar, the margins and the number of outlines.
+- **The printout.** test/print.mjs prints the largest lesson, of 300 containers, to PDF at 1:150 on each size of paper, and on A4 with 108 high cubes. In the PDF it checks the pages, the bar, the margins and the number of outlines.
 - **Folding.** Nets, folded in space, make their solids, with a tab for each seam. Every tab tapers at both ends.
 - **The words.** The loading plan's rules are compared word for word, beside the answers to a lesson that needs them all. Page tests read back the plans, tallies and answers.
 - **What the ship and the quay hold between lifts.** Random voyages, with later cargo and without, are replayed lift by lift. They also agree with a separate model of a student with piles of card, and so does the answer sheet for home cargo.
 - **Lessons with no later cargo are as they were.** The answers to 60 random voyages are pinned word for word, and so are the edition code and the text of the card and papers for an older file of Under the Hatch.
+- **High cubes change no answer.** Random voyages give the same lifts and counts with them as without. The edition code, card and answers are pinned for a file of New over Old from before there were any.
+- **How a high cube is shown.** Its "HC" is read back from the card, the tiles and the lists, and measured clear of the other lettering at every scale. In the pictures, its height and what rests on it are measured aboard, on the quay and as the crane takes hold.
 - **Changing later cargo,** and what becomes of it as the ship, the route or earlier cargo changes.
 - **The edition code** changes with each part of a bay, a container or a port of call, and stays the same for a saved lesson. It follows a later container's turn in its stack. Otherwise it doesn't depend on the order in which containers were placed, or in which a file lists them. Nor do the tallies. A file's order can only break a tie on the answer sheet: which of two lifts is listed first, or which of two blocked containers is named. It leaves out the title, the brief, the home port's name, the scale and the paper. It's a checksum, so about one pair of designs in 17 million shares a code.
 - **Keeping her work.** test/crash.mjs kills the browser and finds the last change again. Page tests cover Undo in each kind of field, replacing a lesson, full storage and a second tab. Unread texts are downloaded and discarded in random sessions of two tabs, and test/unread.mjs discards one with Chromium's storage really full.
