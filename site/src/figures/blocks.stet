@@ -22,7 +22,9 @@ pub view BoxBlock(box: Container) {
     stroke-linecap="butt"
   />
   <Symbol mark={box.port} x={14} y={-height / 2} size={15}/>
-  <text x="38" y={5 - height / 2} font-size="16" font-weight="bold" text-anchor="middle">{box.number}</text>
+  <text x="38" y={5 - height / 2} font-size="16" font-weight="bold" text-anchor="middle">
+    {box.number}
+  </text>
 }
 
 pub view LidBlock(hold: Hold) {

@@ -36,7 +36,13 @@ pub fn hold_depth(bay: Bay, tallest: Height) -> Int { bay.hold_tiers * drawn_hei
 pub fn hull_of(bays: [Bay], tallest: Height) -> Hull {
   deepest = bays.map(bay => hold_depth(bay, tallest)).max() else 0
   far = away(Point { x: 0, y: 0 }, 10 * beam(bays) + 2 * side_deck)
-  Hull { length: bays.size * bay_pitch, depth: deepest + double_bottom, run: far.x, rise: -far.y, tallest }
+  Hull {
+    length: bays.size * bay_pitch,
+    depth: deepest + double_bottom,
+    run: far.x,
+    rise: -far.y,
+    tallest,
+  }
 }
 
 // The left edge of a picture that has the ship in its middle.
@@ -57,7 +63,8 @@ pub fn lid_corner(bays: [Bay], hold: Hold) -> Point { row_corner(bays, hold.bay,
 pub fn slot_corner(hull: Hull, bays: [Bay], aboard: [Container], slot: Slot) -> Point {
   corner = row_corner(bays, slot.bay, slot.row)
   floor = if slot.level == :deck { -lid_height } else { hold_depth(bays[slot.bay], hull.tallest) }
-  raised = aboard.filter(box => is_over(slot, box.slot)).sum(box => drawn_height(box.height) - tier_height)
+  raised =
+    aboard.filter(box => is_over(slot, box.slot)).sum(box => drawn_height(box.height) - tier_height)
   Point {
     x: corner.x + (if slot.span == :aft { long_length / 2 } else { 0 }),
     y: corner.y + floor - slot.tier * tier_height - raised,

@@ -4,7 +4,9 @@ import ../rules/replay { Lift, Scene }
 import ../rules/ship { Bay, Hold }
 import ../rules/stacking { Container, Height }
 import ./blocks { BoxBlock, LidBlock }
-import ./projection { Hull, drawn_height, drawn_length, hull_of, lid_corner, picture_width, slot_corner }
+import ./projection {
+  Hull, drawn_height, drawn_length, hull_of, lid_corner, picture_width, slot_corner,
+}
 
 const strip_height = 72
 
@@ -98,8 +100,7 @@ fn journey(hull: Hull, bays: [Bay], before: Scene, lift: Lift) -> (Pose, Pose) {
   var after = copy before
   after.apply(lift)
   match lift {
-    :land(box) =>
-      (stowed(hull, bays, before, box), in_yard(hull, landed_left, after.landed, box))
+    :land(box) => (stowed(hull, bays, before, box), in_yard(hull, landed_left, after.landed, box))
     :shift(it) =>
       (stowed(hull, bays, before, it.box), in_yard(hull, waiting_left, after.waiting, it.box))
     :restow(box) | :move(box) =>

@@ -40,7 +40,16 @@ pub view ContainerArt(box: Container, ports: PortNames, face: Face, width: Int, 
       <text x="-14" y="2" font-size="52" font-weight="bold">{number}</text>
       <text x="68" y="-2" font-size="38">"{box.tonnes} t"</text>
       if box.height == :high_cube {
-        <text x="144" y="-2" font-size="38" font-weight="bold" textLength="56" lengthAdjust="spacingAndGlyphs">"HC"</text>
+        <text
+          x="144"
+          y="-2"
+          font-size="38"
+          font-weight="bold"
+          textLength="56"
+          lengthAdjust="spacingAndGlyphs"
+        >
+          "HC"
+        </text>
       }
       <FittedName name={ports.to} room={room - 20}/>
     }

@@ -12,7 +12,11 @@ import ./handout { Handout }
 pub view LoadingPlan(lesson: Lesson) {
   <Handout lesson={lesson} kind="Loading plan">
     if not lesson.brief.is_blank() { <p class="brief">"{lesson.brief}"</p> }
-    <ShipPicture bays={lesson.stow.bays} tallest={lesson.stow.tallest()} aboard={lesson.stow.boxes}/>
+    <ShipPicture
+      bays={lesson.stow.bays}
+      tallest={lesson.stow.tallest()}
+      aboard={lesson.stow.boxes}
+    />
     <p class="rotation">
       "From {lesson.home_name()}"
       for port in lesson.route { " → " <PortName port={port}/> }
