@@ -10,9 +10,12 @@ import ./projection {
 
 const strip_height = 72
 
-// New cargo has a strip of its own, in front of the rest.
+// New cargo has a strip of its own, in front of the rest. A pile of high cubes there mustn't hide
+// the words behind it.
+const front_strip_height = 90
+
 pub fn quay_height(has_new_cargo: Bool) -> Int {
-  if has_new_cargo { 2 * strip_height } else { strip_height }
+  if has_new_cargo { strip_height + front_strip_height } else { strip_height }
 }
 
 // Things ashore are drawn smaller, so that a whole port's cargo fits.
@@ -47,7 +50,7 @@ fn in_yard(hull: Hull, left: Int, yard: [Container], box: Container) -> Pose {
 fn in_front(hull: Hull, yard: [Container], box: Container) -> Pose {
   // The first to be loaded are on top.
   behind = in_yard(hull, landed_left, yard.reversed(), box)
-  Pose { ..behind, y: behind.y + F64(strip_height) }
+  Pose { ..behind, y: behind.y + F64(front_strip_height) }
 }
 
 fn on_lid_pile(hull: Hull, pile: [Hold], hold: Hold) -> Pose {
@@ -70,7 +73,7 @@ pub view Quay(bays: [Bay], tallest: Height, scene: Scene, has_new_cargo: Bool) {
     <text x={waiting_left} y="65">"Set aside: {scene.waiting.size}"</text>
     <text x={lids_left} y="65">"Lids off: {scene.lids.size}"</text>
     if has_new_cargo {
-      <text x={landed_left} y={65 + strip_height}>
+      <text x={landed_left} y={65 + front_strip_height}>
         "New cargo on the quay: {scene.new_cargo.size}"
       </text>
     }

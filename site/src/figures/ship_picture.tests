@@ -1,6 +1,6 @@
 import json
 import test_tabs { BrowserTab, css, open_tab, wait }
-import ../rules/helpers { at, heightened, oslo, oslo_then_riga, riga, roomy }
+import ../rules/helpers { at, baltic, heightened, oslo, oslo_then_riga, riga, roomy, stack }
 import ../rules/lesson { Lesson }
 import ../rules/samples
 import ../rules/ship { Level }
@@ -80,4 +80,12 @@ test "a hold that's full of high cubes has as much room over them as one with no
   }
 
   expect is_near(headroom[0], headroom[1])
+}
+
+test "piles of new high cubes don't hide the count of what's landed" {
+  shown = baltic([roomy], [], [(oslo, stack(:hold, 0, :whole), riga); 12])
+  tab = open_lesson(heightened(shown, List.filled_by(12, i => i + 1)), "III. The Voyage")
+  words = tab.bounding_box(css(".ship-picture text", text: "Landed: 0"))
+  piled = tab.bounding_boxes(css(".new-cargo"))
+  expect piled.size == 12 and not piled.any(it => it.overlaps(words))
 }
