@@ -21,7 +21,7 @@ It's written in Stet, whose pages are experimental. It has been tried only in Ch
 
 ## A question for the owner
 
-Should one high cube deepen every hold? The ticket doesn't mention the holds, but two high cubes would stand above an ordinary one, and keep its lid from shutting. So the page deepens them all, even if the high cube stays on deck. The other way is to deepen only those that the voyage puts one in. That would let more holds be used again, but their depth would hint at the answers, and a student couldn't try another stow.
+Should one high cube deepen every hold? The ticket doesn't mention the holds, but a stack of high cubes can stand above the rim of an ordinary hold, and keep its lid from shutting. So the page deepens them all, even if the high cube stays on deck. The other way is to deepen only those that the voyage puts one in. That would let more holds be used again, but their depth would hint at the answers, and a student couldn't try another stow.
 
 ## Where the brief was open
 
