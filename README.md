@@ -73,23 +73,28 @@ These must always hold.
 
 ## What's proved
 
-These are about the values that the page draws from: what `sail`, `lifts`, `pack` and `Piece.net` return. The proofs stop there. They don't cover what a view passes to those functions, what it draws or says, or a call that panics.
+The proofs cover how the page works out the voyage, its lifts, the flat shape of each piece (its net) and the layout of the sheets. In the code, those are `sail`, `lifts`, `Piece.net` and `pack`. That the screens and printouts use the right lesson, and show those results truly, is only tested. Nor is it proved that the page never stops with an error.
 
-- **One scale.** A container, whether a high cube or not, is a real one at the chosen scale, to a tenth of a millimetre. Two short ones are as long as a long one, or up to a millimetre less. A hold is larger than a full load of the lesson's tallest containers by one to five millimetres, and its lid is larger than it by one to two. Each piece's net has panels of just those sizes.
+- **One scale.** A container, whether a high cube or not, is a real one at the chosen scale, to a tenth of a millimetre. Two short ones are as long as a long one, or up to a millimetre less. A hold has one to five millimetres to spare each way, when it's full of the lesson's tallest containers. Its lid is one to two millimetres longer and wider than the hold. Each piece's net has panels of just those sizes.
 - **Each piece prints exactly once:** every container, with its number, port, weight and height, even one that's shut out, and every hold and its lid. No other does.
-- **No piece overlaps another or crosses the 10 mm margin.** Each gets a rectangle the size of its net. The rectangles of its panels and tabs are inside that and apart, and their outlines keep to them. Any ship fits any of the papers at 1:150 and 1:200. At the other scales, printing is refused only for a piece that doesn't fit under the heading either way round, with a millimetre to spare.
-- **The answers match the cargo.** The voyage starts with the home port's containers, and each port gets what the last one left. At a port, just those come off that are due, over one that's due, or on a lid that must come off. Each comes off once, for a true reason, and never from under another. Just those lids come off that have cargo for the port under them, or new cargo planned there.
-- **No container is lost or changed.** Over the voyage, each is landed at its own port, reported ashore at an earlier one or shut out, exactly once, with its number, port, weight, length and height. None is aboard before its loading port, or carried past its own.
+- **No piece overlaps another or crosses the 10 mm margin.** Nor do a piece's own panels and tabs overlap. Any ship fits any of the papers at 1:150 and 1:200. At the other scales, printing is refused only for a piece that doesn't fit under the heading either way round, with a millimetre to spare.
+- **The answers match the cargo.** The voyage starts with the home port's containers, and each port gets what the last one left. At a port, a lid comes off just when its hold has cargo for that port, or is to get new cargo there. A container comes off just when it's for that port, stands over one that is, or is on such a lid. Each comes off once, for a true reason, and never from under another.
+- **No container is lost or changed.** Over the voyage, each is landed at its own port, left ashore at an earlier one or shut out, exactly once, with its number, port, weight, length and height. None is aboard before its loading port, or carried past its own.
 - **Shifted containers go back by the rules above.** Each returns to its own stack, at the same end and in the same order, unless it's long and has no level place there. Those take the first level stacks that have room, on deck and then in the holds opened at that port, lowest number first. That holds before the new cargo goes in, and again for the second try. None stays ashore while the deck or one of those holds has a level place for it.
-- **New cargo goes in by its rules.** Each port tries just its own, in turn, in the planned stack and at the planned end. One is shut out only if it has no proper place when its turn comes, and the reason is true. She leaves every port properly stacked, and nothing is given a place under a container that already has one.
-- **Every extra lift is counted and listed:** two for each container that's in the way, less one for each that stays ashore. The listed lifts are all of the port's work and nothing else, and fill the holds and then the deck in the order that the places were settled. No lid comes off twice at one port. A lid moves only when it's clear, a hold is worked only while its lid is off, and the deck only while the lid is on.
-- **No code makes a lesson that can't be built or sailed.** Its home cargo is bound for ports on the route, and is properly stacked: inside the ship, with no shared place or number, nothing unsupported, and no short container on a long one. Each later container has a row of the ship, a number of its own and a later port, and there are at most 300 in all.
+- **New cargo goes in by its rules.** Each port tries each of its own containers once, in the planned stack and at the planned end. One is shut out only if it has no proper place when it's tried, and the reason is true. Nothing is put under a container that's already aboard, and she leaves every port properly stacked. That a port tries its containers in the loading plan's order is only tested.
+- **Every extra lift is counted and listed:** two for each container that's in the way, less one for each that stays ashore. A port's list of lifts has every container and lid that comes off or goes back, and no others. It fills the holds and then the deck, from the bottom up. No lid comes off twice at one port. A lid moves only when it's clear, a hold is worked only while its lid is off, and the deck only while the lid is on. That the list loads just the new containers that found a place, and that the answers name the rest as shut out, is only tested.
 
 ## What's checked as it runs
 
-That last rule holds because it's checked on every change, and whenever a lesson is read. One that fails is refused. That an accepted change is the one the instructor asked for is only tested.
+**Every lesson can be stacked and sailed.** These rules are checked on every change, and whenever a lesson is read. A change or a file that breaks one is refused, and it's proved that nothing gets round the check.
 
-That a short container is never a high cube is checked in the same way, whenever a container is made or read.
+- The home cargo is bound for ports on the route, and is properly stacked: inside the ship, with no shared place or number, nothing unsupported, and no short container on a long one.
+- Each later container has a row of the ship, a number of its own and a later port.
+- There are at most 300 containers in all.
+
+That an accepted change is the one the instructor asked for is only tested.
+
+That a short container is never a high cube is checked whenever a container is made or read.
 
 ## What's only tested
 
