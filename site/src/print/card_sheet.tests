@@ -4,6 +4,7 @@ import ../rules/helpers {
   at, buried_at_oslo, heightened, levelled_at_oslo, low_deck, oslo, oslo_then_riga, random_lesson,
   shut_out_at_oslo,
 }
+import ../rules/ports { Mark, Name }
 import ../rules/samples
 import ../rules/ship { Bay }
 
@@ -207,14 +208,26 @@ test "a later container prints once, even if it's shut out, and its base names i
   expect tab.has_text(css(".margin"), "and {count} containers.")
 }
 
+fn expect_on_base(tab: BrowserTab, piece: Str) {
+  base = tab.bounding_box(css(".sheets [data-piece='{piece}'] > :has(+ [data-face=cover])"))
+  words = tab.bounding_box(css(".sheets [data-piece='{piece}'] > [data-face=cover]"))
+  expect base.x < words.x and words.x + words.width < base.x + base.width
+  expect base.y < words.y and words.y + words.height < base.y + base.height
+}
+
 test "the widest loading port stays on a short container's base" {
   var shown = levelled_at_oslo()
   shown.rename_port(oslo, "W".repeat(18))
+  expect_on_base(print_card(shown, 200, "A4"), "No. 5")
+}
+
+test "a long name and its mark in words stay on a short container's base" {
+  var shown = copy samples.new_over_old
+  name: Name = each("Wilhelmshaven West", "WWWWWWWWWWWWWWWWWW")
+  for mark in [Mark.disc, Mark.triangle] { shown.rename_port(mark, name) }
   tab = print_card(shown, 200, "A4")
-  base = tab.bounding_box(css(".sheets [data-piece='No. 5'] > :has(+ [data-face=cover])"))
-  words = tab.bounding_box(css(".sheets [data-piece='No. 5'] > [data-face=cover]"))
-  expect base.x < words.x and words.x + words.width < base.x + base.width
-  expect base.y < words.y and words.y + words.height < base.y + base.height
+  expect tab.has_text(css(".sheets [data-piece='No. 9']"), "Loaded at {name} (disc)")
+  expect_on_base(tab, "No. 9")
 }
 
 // A line is written as its two ends, such as "0,60 60,60", whichever way it was drawn.
