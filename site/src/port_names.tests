@@ -1,7 +1,9 @@
 // How the ports are named, on every screen and printout.
 import json
 import test_tabs { BrowserTab, css, open_tab }
+import ./rules/helpers { shut_out_at_oslo }
 import ./rules/lesson { Lesson }
+import ./rules/ports { Mark }
 import ./rules/samples
 
 with test_tabs
@@ -68,4 +70,48 @@ test "a call back at the home port has its mark in words, and the home port does
   tab.type("Name of the triangle port", "Bilbao")
   expect base_of(tab, 11) == ["Base of No. 11", "Loaded at Bilbao"]
   expect tab.has_text(css(".sheets"), "Edition 9A4AFA")
+}
+
+// How often these say "Bergen" with no mark in words after it.
+fn bare_names(texts: [Text]) -> Int {
+  texts.sum(it => it.split_text("Bergen").list()[1..].count(rest => not rest.starts_with(" (")))
+}
+
+fn expect_marks(tab: BrowserTab) {
+  beside_marks = tab.texts(css(":has(> .flag, > [data-mark])"))
+  expect tab.has_text(css("main"), "Bergen")
+  expect bare_names(tab.texts(css("main"))) == bare_names(beside_marks)
+  expect bare_names(tab.texts(css("option"))) == 0
+  expect beside_marks.all(it => not it.contains("Bergen ("))
+  for name in ["title", "aria-label"] {
+    expect tab.count(css("[{name}*=Bergen]:not([{name}*='Bergen ('])")) == 0
+  }
+}
+
+test "wherever a port that's called at again is named, its mark is beside it or in words" {
+  set_time_limit(2m)
+  var shown = each(samples.new_over_old, shut_out_at_oslo())
+  for mark in Mark.all { shown.rename_port(mark, "Bergen") }
+  tab = open_lesson(shown)
+  tab.click("II. The Cargo")
+  for calls_made in ["0", "1", "2"] {
+    tab.type("Loading at", calls_made)
+    expect_marks(tab)
+    for number in tab.texts(css("button.tile b")) {
+      tab.click(css("[aria-label^='No. {number},']"))
+      expect_marks(tab)
+    }
+  }
+
+  for place in ["III. The Voyage", "IV. The Model", "V. The Papers", "Answer sheet"] {
+    tab.click(place)
+    expect_marks(tab)
+  }
+
+  tab.click("I. The Ship")
+  for _ in 0..2 {
+    tab.click(css(".route li:last-child .port-row button"))
+    expect tab.has_text(css(".toasts"), "Bergen")
+    expect_marks(tab)
+  }
 }
