@@ -56,7 +56,7 @@ These must always hold.
 
 - No container is aboard before its loading port. Each prints exactly once, and is landed at its port, left ashore or shut out, exactly once.
 - She leaves every port properly stacked, and every listed lift can be done by hand in that order.
-- A lesson with no later cargo keeps its edition code, card and answers.
+- A lesson with no later cargo keeps its edition code, card and answers, apart from how its ports are named, as below.
 
 ## High cubes
 
@@ -69,7 +69,17 @@ These must always hold.
 - A high cube's card is a real one at the chosen scale, to a tenth of a millimetre.
 - A short container is never a high cube, and a file that says otherwise is refused.
 - Making a container a high cube changes no lift and no count in the answers.
-- A lesson with no high cube keeps its edition code, card and answers.
+- A lesson with no high cube keeps its edition code, card and answers, apart from how its ports are named, as below.
+
+## The names of ports
+
+Where a call is spelt the same as another call or the home port, its mark is added in words wherever it's named with no mark beside it: "Bergen (square)". A base never has a drawn mark, since that says where to land. The home port keeps its plain name, and no edition code changes.
+
+Capitals count as spelling. What doesn't show in print is ignored: spaces at the ends, doubled spaces, invisible characters and how an accent was typed. A call that she herself names "Bergen (square)" gets its own mark too, if another call is already shown by that name.
+
+This must always hold.
+
+- From their plan and card alone, students can tell the order of the calls, and which call loads each container.
 
 ## What's proved
 

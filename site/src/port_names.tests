@@ -109,9 +109,10 @@ test "wherever a port that's called at again is named, its mark is beside it or 
   }
 
   tab.click("I. The Ship")
-  for _ in 0..2 {
-    tab.click(css(".route li:last-child .port-row button"))
+  for row in ["first-child", "last-child"] {
+    tab.click(css(".route li:{row} .port-row button"))
     expect tab.has_text(css(".toasts"), "Bergen")
     expect_marks(tab)
+    tab.click("Undo")
   }
 }

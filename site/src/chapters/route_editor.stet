@@ -27,16 +27,17 @@ fn add_port() {
 fn remove_port(port: Port) {
   heir = desk.current.heir_to(port.mark) else return
   before = copy desk.current.stow
+  (name, heir_name) = (desk.current.port_name(port.mark), desk.current.port_name(heir.mark))
   desk.change(it => it.remove_port(port.mark))
 
   kept = Set.of(desk.containers.map(box => box.number))
   if before.containers().any(box => box.port == port.mark and kept.has(box.number)) {
-    toasts.show("The cargo for {port.label()} now goes to {heir.label()}.")
+    toasts.show("The cargo for {name} now goes to {heir_name}.")
   }
 
   gone = before.later.filter(it => not kept.has(it.number))
-  report_taken_off(gone.filter(it => it.from == port.mark), "she no longer loads at {port.label()}")
-  report_taken_off(gone.filter(it => it.from != port.mark), "no port is left after {heir.label()}")
+  report_taken_off(gone.filter(it => it.from == port.mark), "she no longer loads at {name}")
+  report_taken_off(gone.filter(it => it.from != port.mark), "no port is left after {heir_name}")
 }
 
 fn report_taken_off(gone: [Booking], why: Str) {
@@ -72,7 +73,7 @@ pub view RouteEditor() {
       class="route"
       items={@route}
       id={port => port.mark}
-      name={port => port.label()}
+      name={port => desk.current.port_name(port.mark)}
       label="Ports of call"
       by_handle_only
       on.move={reorder(value)}
@@ -96,7 +97,7 @@ view PortRow(port: Port) {
     />
     <button
       class="ghost icon small"
-      aria-label="Remove {port.label()}"
+      aria-label="Remove {desk.current.port_name(port.mark)}"
       disabled={desk.current.route.size == 1}
       on.click={remove_port(port)}
     >

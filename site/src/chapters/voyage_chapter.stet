@@ -59,7 +59,7 @@ view Itinerary(run: player, calls: [Call]) {
     for index, call in calls key call.port.mark {
       <button
         class="plain call"
-        aria-label="Go to {call.port.label()}"
+        aria-label="Go to {desk.current.port_name(call.port.mark)}"
         aria-pressed={index == run.port}
         on.click={run.go_to(index, 0)}
       >
@@ -67,7 +67,7 @@ view Itinerary(run: player, calls: [Call]) {
         <small>{wording.extra_lifts(call.extra_lifts())}</small>
       </button>
     }
-    <h2>"Lifts at {run.call.port.label()}"</h2>
+    <h2>"Lifts at {desk.current.port_name(run.call.port.mark)}"</h2>
     <LiftList run={run}/>
   </section>
 }
@@ -118,7 +118,7 @@ view Berth(run: player) {
       }
     </ShipPicture>
     <figcaption class="narration" role="status">
-      <b>"Fig. 5. {run.call.port.label()}. "</b>
+      <b>"Fig. 5. {desk.current.port_name(run.call.port.mark)}. "</b>
       if run.latest is some(lift) {
         {replay.describe(run.call, lift)}
       } else {

@@ -4,7 +4,8 @@ import ../figures/marks { Symbol }
 import ../rules/ship { Hold }
 import ../rules/stacking { Container }
 
-// Only a later container says where it's from.
+// Only a later container says where it's from. That's in words alone, since a drawn mark says where
+// to land.
 pub data PortNames { to: Text, from: Text? }
 
 // This is drawn for a container that's 100 high, and then scaled.

@@ -11,7 +11,7 @@ import ./panels { FlatPiece }
 pub fn port_names_on(piece: Piece, lesson: Lesson) -> PortNames {
   :container(box) = piece else return PortNames { to: "", from: none }
   PortNames {
-    to: lesson.port_name(box.port),
+    to: lesson.port(box.port).label(),
     from: lesson.stow.loading_port(box.number).map(mark => lesson.port_name(mark)),
   }
 }

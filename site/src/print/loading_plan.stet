@@ -156,7 +156,7 @@ view CargoList(lesson: Lesson, from: Mark?, boxes: [Container]) {
         for box in boxes {
           <tr>
             <td>{box.number}</td>
-            <td><Flag mark={box.port}/>" {lesson.port_name(box.port)}"</td>
+            <td><Flag mark={box.port}/>" {lesson.port(box.port).label()}"</td>
             <td>{wording.length_of(box)}</td>
             <td>"{box.tonnes} t"</td>
             <td>

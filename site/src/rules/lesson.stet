@@ -3,7 +3,7 @@ import crc
 import json { Json }
 import unicode
 import ./booking { Booking, in_loading_order, with_turns }
-import ./ports { Mark, Name, Port }
+import ./ports { Mark, Name, Port, read_alike }
 import ./ship { Bay }
 import ./stacking { Container }
 import ./stow { Stow }
@@ -113,8 +113,27 @@ pub fn misrouted_in(file: Str) -> List<Container> {
   misrouted(draft.stow.later, draft.route)
 }
 
+pub fn Lesson.port(self, mark: Mark) -> Port {
+  @route.first_where(port => port.mark == mark) else Port { mark, name: "" }
+}
+
+// Names a call where its mark isn't drawn, as "Bergen (square)" if there's another Bergen.
 pub fn Lesson.port_name(self, mark: Mark) -> Text {
-  (@route.first_where(port => port.mark == mark) else Port { mark, name: "" }).label()
+  port = @port(mark)
+  if @has_namesake(port) { port.label_and_mark() } else { port.label() }
+}
+
+fn Lesson.has_namesake(self, port: Port) -> Bool {
+  label = port.label()
+  for other in @route {
+    if other.mark == port.mark { continue }
+    if read_alike(label, other.label()) { return true }
+
+    // She may have typed "Bergen (square)" herself.
+    if read_alike(label, other.label_and_mark()) and @has_namesake(other) { return true }
+  }
+
+  read_alike(label, @home_name())
 }
 
 pub fn Lesson.heading(self) -> Text { or_else(@title, "An Untitled Lesson") }

@@ -22,10 +22,25 @@ pub data Port { key mark: Mark, name: Name }
 Mark is Json
 Port is Json
 
-// A port whose name was left blank is called after its mark.
+// What's written beside a port's mark. With no mark beside it, use `Lesson.port_name`, since two
+// calls may have the same label. A port whose name was left blank is called after its mark.
 pub fn Port.label(self) -> Text {
   name = unicode.trim(@name)
   if name.is_empty() { "Port {@mark.label}" } else { name }
+}
+
+pub fn Port.label_and_mark(self) -> Text { "{@label()} ({@mark.name})" }
+
+// Whether two names look the same once they're printed.
+pub fn read_alike(a: Str, b: Str) -> Bool { as_printed(a) == as_printed(b) }
+
+fn as_printed(name: Str) -> Text {
+  var visible = ""
+  for letter in name.chars {
+    if not unicode.is_default_ignorable(letter) { visible.push_char(letter) }
+  }
+
+  unicode.nfc(unicode.words(visible).join(" "))
 }
 
 expect Port { mark: :star, name: " Oban " }.label() == "Oban"

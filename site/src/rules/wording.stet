@@ -7,7 +7,7 @@ import ./voyage { Call }
 
 pub fn why_lifted(call: Call, removal: Removal) -> Text {
   match removal.reason {
-    :due => "is for {call.port.label()}"
+    :due => "is for this port"
     :overstow(blocked) => "stands over No. {blocked}"
     :hatch(blocked) => {
       lid = call.opened.first_where(hold => hold.serves(removal.box.slot))
@@ -39,17 +39,18 @@ pub fn story(lesson: Lesson, calls: [Call], number: Int) -> List<Text> {
   var lines = List<Text>()
   if lesson.stow.loading_port(number) is none { lines.push("Loaded at {lesson.home_name()}.") }
   for call in calls {
+    name = lesson.port_name(call.port.mark)
     if call.ladings.first_where(it => it.box.number == number) is some(tried) {
       lines.push(match tried.fate {
-        :loaded => "Loaded at {call.port.label()}."
-        else => "To be loaded at {call.port.label()}, but shut out: {describe(tried.fate)}."
+        :loaded => "Loaded at {name}."
+        else => "To be loaded at {name}, but shut out: {describe(tried.fate)}."
       })
     }
 
     removal = call.removals.first_where(it => it.box.number == number) else continue
     lines.push(match removal.reason {
-      :due => "Landed at {call.port.label()}."
-      else => "Shifted at {call.port.label()}: it {why_lifted(call, removal)}."
+      :due => "Landed at {name}."
+      else => "Shifted at {name}: it {why_lifted(call, removal)}."
     })
 
     if call.stranded().any(box => box.number == number) {
