@@ -34,15 +34,58 @@ const seenIn = (selector) => poll(`{
   line && (${glyphsIn})(line).sort((a, b) => a.box.x - b.box.x).map((it) => it.text).join("")
 }`);
 
+// This runs in the page too. The names that it's given are made of Hebrew, Arabic and "!", and so
+// have to run leftwards. All else on a line has to run rightwards, with each name as one piece.
+function linesOutOfOrder(glyphsIn) {
+  // What's turned, folded away or shown by the browser itself is measured in a plain copy.
+  const copies = document.body.appendChild(document.createElement("div"));
+  const addCopy = (text) => copies.appendChild(document.createElement("p")).append(text);
+  for (const it of document.querySelectorAll("option, svg text")) addCopy(it.textContent);
+  for (const it of document.querySelectorAll("[title]")) addCopy(it.title);
+
+  const lineOf = (node) => {
+    const parent = node.parentElement;
+    return getComputedStyle(parent).display === "inline" ? lineOf(parent) : parent;
+  };
+
+  const isName = (glyph) => /[\u0590-\u06ff!]/.test(glyph.text);
+  const isLevel = (a, b) => Math.abs(a.box.y + a.box.height / 2 - b.box.y - b.box.height / 2) < 7;
+  const glyphs = glyphsIn(document.body).filter((it) => !it.node.parentElement.closest("svg"));
+  const wrong = new Set();
+  for (const [line, inLine] of Map.groupBy(glyphs, (it) => lineOf(it.node))) {
+    let piece = 0;
+    inLine.forEach((glyph, i) => {
+      glyph.piece = i > 0 && isName(glyph) && isName(inLine[i - 1]) ? piece : ++piece;
+      for (const earlier of inLine.slice(0, i).filter((it) => isLevel(it, glyph))) {
+        if (earlier.box.x < glyph.box.x === (earlier.piece === glyph.piece)) wrong.add(line.textContent);
+      }
+    });
+  }
+
+  copies.remove();
+  return { wrong: [...wrong], hasNames: glyphs.some(isName) };
+}
+
+async function checkScreen(awaited) {
+  await poll(`document.querySelectorAll("${awaited}").length`);
+  const found = await poll(`JSON.stringify((${linesOutOfOrder})(${glyphsIn}))`);
+  assert.deepEqual(JSON.parse(found), { wrong: [], hasNames: true });
+}
+
 const press = (label) => poll(`{
   const button = [...document.querySelectorAll("button")].find((it) => it.textContent === "${label}");
   button?.click(), Boolean(button)
 }`);
 
-async function storeRenamed(file, home, names) {
+const click = (selector) => poll(`{
+  const button = document.querySelector("${selector}");
+  button?.click(), Boolean(button)
+}`);
+
+async function storeRenamed(file, home, names, title = "Week 3") {
   const lesson = JSON.parse(readFileSync(new URL(`../site/src/${file}`, import.meta.url)));
   const route = lesson.route.map((port, i) => ({ ...port, name: names[i] }));
-  await poll(`localStorage.lesson = ${JSON.stringify(JSON.stringify({ ...lesson, home, route }))}`);
+  await poll(`localStorage.lesson = ${JSON.stringify(JSON.stringify({ ...lesson, title, home, route }))}`);
 }
 
 async function checkPapers(home, names) {
@@ -60,6 +103,37 @@ async function checkPapers(home, names) {
   await send("Emulation.setEmulatedMedia", { media: "" });
 }
 
+async function checkEveryScreen(home, ...names) {
+  await storeRenamed("later_lesson.json", home, names);
+  await openChapter(1);
+  await click("button.tile[aria-pressed=false]");
+  await checkScreen(".story");
+  await poll(`{
+    const list = document.querySelector(".margin select");
+    list.value = 1, list.dispatchEvent(new Event("change", { bubbles: true }))
+  }`);
+  await poll(`document.querySelectorAll(".tile.earlier").length`);
+  await click("button.tile[aria-pressed=false]");
+  await checkScreen(".story");
+  const places = { "III. The Voyage": ".lifts", "IV. The Model": ".sheets", "V. The Papers": ".rotation", "Answer sheet": ".verdict" };
+  for (const [place, awaited] of Object.entries(places)) {
+    await press(place);
+    await checkScreen(awaited);
+  }
+}
+
+// This changes the lesson, and a changed one outranks any that `storeRenamed` stores later.
+async function checkNotices() {
+  await storeRenamed("later_lesson.json", "دبي", ["חיפה!", "جدة", "جدة"], "שיעור!");
+  await openChapter(0);
+  await click(".route li:last-child .port-row button");
+  await click(".route li:first-child .port-row button");
+  await poll(`document.querySelector(".toasts")?.textContent.includes("no longer loads")`);
+  await press("Lessons");
+  await press("An Empty Ship");
+  await checkScreen("dialog[open]");
+}
+
 try {
   await send("Emulation.setDeviceMetricsOverride", { width: 1360, height: 900, deviceScaleFactor: 1, mobile: false });
   await openChapter(0);
@@ -67,6 +141,14 @@ try {
   await checkPapers("Felixstowe", ["חיפה", "אשדוד", "Genoa", "Piraeus"]);
   await checkPapers("Felixstowe", arabic);
   await checkPapers("دبي", arabic);
+
+  await checkEveryScreen("دبي", "חיפה!", "!جدة", "אשדוד");
+  await checkEveryScreen("חיפה", "חיפה", "جدة", "جدة");
+  await checkEveryScreen("٣", "٤", "٥", "٦");
+
+  // A pasted name may bring the invisible characters that steer text, with no end to match them.
+  await checkEveryScreen("\u202e!!", "\u2067חיפה", "א\u2069\u202eב", "جدة\u2029جدة");
+  await checkNotices();
 } finally {
   await quit();
 }
