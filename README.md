@@ -77,6 +77,8 @@ Where a call is spelt the same as another call or the home port, its mark is add
 
 Capitals count as spelling. What doesn't show in print is ignored: spaces at the ends, doubled spaces, invisible characters and how an accent was typed. A call that she herself names "Bergen (square)" gets its own mark too, if another call is already shown by that name.
 
+A name in Hebrew, Arabic or another right-to-left script reads in its own direction, on every screen and printout. The marks, arrows, numbers and words around it keep their usual order.
+
 This must always hold.
 
 - From their plan and card alone, students can tell the order of the calls, and which call loads each container.

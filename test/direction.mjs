@@ -72,15 +72,21 @@ async function checkScreen(awaited) {
   assert.deepEqual(JSON.parse(found), { wrong: [], hasNames: true });
 }
 
-const press = (label) => poll(`{
-  const button = [...document.querySelectorAll("button")].find((it) => it.textContent === "${label}");
-  button?.click(), Boolean(button)
-}`);
+// The Replace question is only asked after a press of the real mouse.
+async function click(selector, label = "") {
+  const middle = await poll(`{
+    const found = [...document.querySelectorAll("${selector}")].find((it) => it.textContent.includes("${label}"));
+    found?.scrollIntoView({ block: "nearest" });
+    const box = found?.getBoundingClientRect() ?? new DOMRect();
+    const [x, y] = [box.x + box.width / 2, box.y + box.height / 2];
+    found?.contains(document.elementFromPoint(x, y)) && JSON.stringify({ x, y })
+  }`);
+  for (const type of ["mousePressed", "mouseReleased"]) {
+    await send("Input.dispatchMouseEvent", { type, ...JSON.parse(middle), button: "left", clickCount: 1 });
+  }
+}
 
-const click = (selector) => poll(`{
-  const button = document.querySelector("${selector}");
-  button?.click(), Boolean(button)
-}`);
+const press = (label) => click("button", label);
 
 async function storeRenamed(file, home, names, title = "Week 3") {
   const lesson = JSON.parse(readFileSync(new URL(`../site/src/${file}`, import.meta.url)));
@@ -88,19 +94,21 @@ async function storeRenamed(file, home, names, title = "Week 3") {
   await poll(`localStorage.lesson = ${JSON.stringify(JSON.stringify({ ...lesson, title, home, route }))}`);
 }
 
+async function checkLine(selector, expected) {
+  for (const media of ["print", "screen"]) {
+    await send("Emulation.setEmulatedMedia", { media });
+    assert.equal(await seenIn(selector), expected);
+  }
+}
+
 async function checkPapers(home, names) {
   const seen = (name) => (/[a-z]/.test(name) ? name : [...name].reverse().join(""));
   const calls = ["disc", "triangle", "square", "diamond"].map((mark, i) => `[${mark}]${seen(names[i])}`);
   await storeRenamed("older_lesson.json", home, names);
-  for (const media of ["screen", "print"]) {
-    await send("Emulation.setEmulatedMedia", { media });
-    await openChapter(4);
-    assert.equal(await seenIn(".rotation"), `From${seen(home)}→${calls.join("→")}`);
-    await press("Answer sheet");
-    assert.equal(await seenIn(".summary ~ section h3"), `${calls[0]}:8extralifts`);
-  }
-
-  await send("Emulation.setEmulatedMedia", { media: "" });
+  await openChapter(4);
+  await checkLine(".rotation", `From${seen(home)}→${calls.join("→")}`);
+  await press("Answer sheet");
+  await checkLine(".summary ~ section h3", `${calls[0]}:8extralifts`);
 }
 
 async function checkEveryScreen(home, ...names) {

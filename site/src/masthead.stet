@@ -6,6 +6,7 @@ import uploads
 import widgets/dialog
 import widgets/menus
 import widgets/toasts
+import ./rules/direction
 import ./rules/lesson { Lesson }
 import ./rules/samples
 import ./rules/wording
@@ -16,9 +17,9 @@ import ./state/unread
 action switch_to(next: Lesson) {
   skip if running
 
+  question = "Replace “{direction.isolated(desk.current.heading())}”?"
   detail = "Check that you’ve saved a copy. Undo brings it back only until you leave this page."
-  if samples.all.has(desk.current)
-      or await dialog.confirm("Replace “{desk.current.heading()}”?", detail, accept: "Replace") {
+  if samples.all.has(desk.current) or await dialog.confirm(question, detail, accept: "Replace") {
     desk.change(it => it = copy next)
   }
 }

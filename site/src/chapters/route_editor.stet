@@ -66,7 +66,12 @@ pub view RouteEditor() {
     <h2>"Her Ports"</h2>
     <label>
       "She is loaded at"
-      <input value="{desk.current.home}" maxlength={max_name_length} on.input={rename_home(value)}/>
+      <input
+        dir="auto"
+        value="{desk.current.home}"
+        maxlength={max_name_length}
+        on.input={rename_home(value)}
+      />
     </label>
     <p>"She then calls at these, in order."</p>
     <Sortable
@@ -90,6 +95,7 @@ view PortRow(port: Port) {
     <input
       id="port-{port.mark.name}"
       aria-label="Name of the {port.mark.name} port"
+      dir="auto"
       placeholder={port.label()}
       value="{port.name}"
       maxlength={max_name_length}

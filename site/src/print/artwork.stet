@@ -1,6 +1,7 @@
 // What's printed on each panel. Every panel is drawn upright, and centred on the origin.
 import ../card/net { Face, sill }
 import ../figures/marks { Symbol }
+import ../rules/direction
 import ../rules/ship { Hold }
 import ../rules/stacking { Container }
 
@@ -59,7 +60,8 @@ pub view ContainerArt(box: Container, ports: PortNames, face: Face, width: Int, 
 
 // The name is given an exact length, so that it stays on its panel whatever its letters or font.
 view FittedName(name: Str, room: Int) {
-  natural = name.chars.list().sum(letter => if Int(letter) < 0x1100 { 16 } else { 30 })
+  letters = name.chars.list().filter(it => not direction.is_isolate(it))
+  natural = letters.sum(letter => if Int(letter) < 0x1100 { 16 } else { 30 })
 
   <text y="36" font-size="30" textLength={min(natural, room)} lengthAdjust="spacingAndGlyphs">
     {name}

@@ -3,6 +3,7 @@ import crc
 import json { Json }
 import unicode
 import ./booking { Booking, in_loading_order, with_turns }
+import ./direction
 import ./ports { Mark, Name, Port, read_alike }
 import ./ship { Bay }
 import ./stacking { Container }
@@ -138,7 +139,7 @@ fn Lesson.has_namesake(self, port: Port) -> Bool {
 
 pub fn Lesson.heading(self) -> Text { or_else(@title, "An Untitled Lesson") }
 
-pub fn Lesson.home_name(self) -> Text { or_else(@home, "the home port") }
+pub fn Lesson.home_name(self) -> Text { direction.isolated(or_else(@home, "the home port")) }
 
 // Names a port of call, or the home port for none.
 pub fn Lesson.loading_port_name(self, from: Mark?) -> Text {

@@ -1,6 +1,7 @@
 // The ports of a voyage.
 import json { Json }
 import unicode
+import ./direction
 
 // A port is known by its mark, so that it can be renamed or moved without touching its cargo. Each
 // mark has a shape as well as a colour, for printers that have only black ink.
@@ -26,7 +27,7 @@ Port is Json
 // calls may have the same label. A port whose name was left blank is called after its mark.
 pub fn Port.label(self) -> Text {
   name = unicode.trim(@name)
-  if name.is_empty() { "Port {@mark.label}" } else { name }
+  if name.is_empty() { "Port {@mark.label}" } else { direction.isolated(name) }
 }
 
 pub fn Port.label_and_mark(self) -> Text { "{@label()} ({@mark.name})" }
