@@ -1,4 +1,4 @@
-import test_tabs { open_tab }
+import test_tabs { css, open_tab }
 
 with test_tabs
 
@@ -37,4 +37,24 @@ test "each visit to a field is one step, for Undo and for Redo" {
     tab.click("Redo")
     expect tab.value(field) == version
   }
+}
+
+test "Ctrl+Z in a text field takes back the last step, and not a letter" {
+  tab = open_tab("/")
+  for button in ["Lessons", "The Odd Pair"] { tab.click(button) }
+  first_call = "Name of the disc port"
+  tab.type(first_call, "Galle")
+  tab.press("ctrl+z")
+  expect tab.value(first_call) == "Colombo"
+  tab.press("ctrl+shift+z")
+  expect tab.value(first_call) == "Galle"
+
+  tab.click("Remove bay 2")
+  tab.click("Name of the square port")
+  tab.press("ctrl+z")
+  expect tab.count(css("[aria-label='Bay 2'] .tile")) == 6 and tab.value(first_call) == "Galle"
+
+  tab.click("Add a port")
+  tab.press("ctrl+z")
+  expect tab.count(css(".port-row")) == 3
 }
