@@ -54,6 +54,39 @@ test "the keys act on a selected container only while it can be seen" {
   expect tab.is_visible("The Next Container")
 }
 
+test "wherever the focus is, the keys give the same lesson as the Undo and Redo buttons" {
+  set_time_limit(2m)
+  tab = open_tab("/")
+  for button in ["Lessons", "The Buried Box"] { tab.click(button) }
+  tab.type("Title", "Week 3")
+  tab.click("Undo")
+  undone = tab.stored(:unsent, "lesson")
+  tab.click("Redo")
+  redone = tab.stored(:unsent, "lesson")
+  expect undone != redone
+
+  tab.click(Chapter.all[each(0..5)].title)
+  stops = tab.count(css(".spread :is(button, input, select, textarea, [tabindex='0'])"))
+  for _ in 0..=stops {
+    tab.press("tab")
+    tab.press("ctrl+z")
+    expect tab.stored(:unsent, "lesson") == undone
+    tab.press("ctrl+shift+z")
+    expect tab.stored(:unsent, "lesson") == redone
+  }
+}
+
+test "behind an open question, the keys neither undo nor redo" {
+  tab = open_tab("/")
+  tab.type("Title", "Week 3")
+  for button in ["Add a bay", "Undo", "Lessons", "An Empty Ship"] { tab.click(button) }
+  hers = tab.stored(:unsent, "lesson")
+  for key in ["ctrl+z", "ctrl+shift+z"] {
+    tab.press(key)
+    expect tab.is_visible("Replace “Week 3”?") and tab.stored(:unsent, "lesson") == hers
+  }
+}
+
 test "any list can be looked through by its arrow keys, and leaves its chapter as it was" {
   set_time_limit(2m)
   tab = open_tab("/")

@@ -11,7 +11,9 @@ test "Undo brings back a brief that was written earlier, and then typed over" {
   expect tab.value("A word to the students") == "Mind the hatch."
 }
 
-test "each visit to a field is one step, for Undo and for Redo" {
+test "each visit to a field is one step, for Undo and for Redo, by button or by key" {
+  set_time_limit(2m)
+  is_by_key = each(false, true)
   (chapter, field) = each(
     ("I. The Ship", "Title"),
     ("I. The Ship", "She is loaded at"),
@@ -29,12 +31,12 @@ test "each visit to a field is one step, for Undo and for Redo" {
   }
 
   for version in reverse versions[..3] {
-    tab.click("Undo")
+    if is_by_key { tab.press_in(field, "ctrl+z") } else { tab.click("Undo") }
     expect tab.value(field) == version
   }
 
   for version in versions[1..] {
-    tab.click("Redo")
+    if is_by_key { tab.press_in(field, "ctrl+shift+z") } else { tab.click("Redo") }
     expect tab.value(field) == version
   }
 }
