@@ -48,12 +48,15 @@ fn obey(command: Command) {
   }
 }
 
+// The listener would leave Ctrl+Z to a text field. The browser's own undo goes a letter at a time,
+// and knows nothing of the lesson.
+fn hear(key: KeyEvent) {
+  is_typing = key.in_text_field and not (key.ctrl or key.meta)
+  obey(@listener.press(KeyEvent { ..key, in_text_field: is_typing }, commands()) else return)
+}
+
 view Page() {
-  <main
-    class="book light"
-    on.keydown={obey(@listener.press(event, commands()) else return)}
-    on.focusin={desk.end_step()}
-  >
+  <main class="book light" on.keydown={hear(event)} on.focusin={desk.end_step()}>
     <Masthead/>
     <tabs.Tabs
       id="chapters"
