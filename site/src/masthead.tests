@@ -22,6 +22,21 @@ test "a sample replaces another at once, but asks before it replaces new work" {
   expect tab.value("Title") == "Week 3"
 }
 
+// Her lesson, "Mine", is about to be replaced.
+fn ask_to_replace() -> BrowserTab {
+  tab = open_tab("/")
+  tab.type("Title", "Mine")
+  for button in ["Lessons", "An Empty Ship"] { tab.click(button) }
+  tab
+}
+
+test "the Replace question gives all three limits of Undo" {
+  expect ask_to_replace().is_visible(
+    "Check that you’ve saved a copy. Undo can’t bring it back once you leave this page, "
+      + "change the lesson in another tab, or make 200 more changes."
+  )
+}
+
 // A page isn't told when its download is cancelled or blocked.
 test "pressing Save a copy doesn't let a lesson be replaced unasked" {
   tab = open_tab("/")
