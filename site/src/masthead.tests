@@ -37,6 +37,49 @@ test "the Replace question gives all three limits of Undo" {
   )
 }
 
+// What she might do after replacing a lesson, and the words that would warn her of it.
+table Sequel          | warning: Str {
+  reload              | "leave this page"
+  change_in_other_tab | "in another tab"
+  print_in_other_tab  | "print"
+  make_199_changes    | "199 more changes"
+  make_200_changes    | "200 more changes"
+}
+
+fn make_changes(tab: BrowserTab, count: Int) {
+  for i in 0..count {
+    tab.click("{if i % 2 == 0 { "More" } else { "Fewer" }} rows in bay 1")
+  }
+}
+
+test "Undo brings back a replaced lesson, unless she does what the question warned of" {
+  set_time_limit(5m)
+  sequel = Sequel.all[each(0..5)]
+  tab = ask_to_replace()
+  was_warned = tab.has_text(css("dialog"), sequel.warning)
+  tab.click("Replace")
+  match sequel {
+    :reload => tab.reload()
+    :change_in_other_tab => open_tab("/").click("Add a bay")
+    :print_in_other_tab => {
+      other = open_tab("/")
+      other.click("V. The Papers")
+      other.type("Paper", "A3")
+      other.click("Print the loading plan")
+    }
+    :make_199_changes => make_changes(tab, 199)
+    :make_200_changes => make_changes(tab, 200)
+  }
+
+  for _ in 0..200 {
+    if tab.is_disabled("Undo") or tab.value("Title") == "Mine" { break }
+    tab.click("Undo")
+  }
+
+  expect (tab.value("Title") == "Mine") == not was_warned
+  if was_warned { expect tab.is_disabled("Undo") }
+}
+
 // A page isn't told when its download is cancelled or blocked.
 test "pressing Save a copy doesn't let a lesson be replaced unasked" {
   tab = open_tab("/")
