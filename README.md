@@ -8,7 +8,11 @@ A page for designing card models of a small container ship, so that stowage stud
 4. **The Model.** Print the holds, lids and containers on card, and see how each one folds.
 5. **The Papers.** Print the students' loading plan and, separately, the answer sheet.
 
-The lesson is kept in the browser. **Lessons** has samples, and **Save a copy** writes a file. Undo takes each visit to a field as one step. Wherever the cursor is, Ctrl+Z always gives the same lesson as the Undo button, and Ctrl+Shift+Z as Redo. Neither does anything behind an open question. The page asks before it replaces any lesson but a sample, and before it's left with work that the browser couldn't store. Print at 100% on card no thicker than 0.25 mm, and measure the 50 mm bar on the first sheet. All three printouts bear an edition code, by which answers can be matched to card.
+The lesson is kept in the browser. **Lessons** has samples, and **Save a copy** writes a file. Undo takes each visit to a field as one step. Wherever the cursor is, Ctrl+Z always gives the same lesson as the Undo button, and Ctrl+Shift+Z as Redo. Neither does anything behind an open question.
+
+The page asks before it replaces any lesson but a sample, and before it's left with work that the browser couldn't store. Undo can't bring back a replaced lesson once you leave the page, change the lesson in another tab, or make 200 more changes.
+
+Print at 100% on card no thicker than 0.25 mm, and measure the 50 mm bar on the first sheet. All three printouts bear an edition code, by which answers can be matched to card.
 
 If a stored lesson can't be read, the page shows a sample, and a notice offers the stored text for download, exactly as it was. The notice stays through changes, reloads and downloads, until the instructor discards the text and confirms that. Each such text has a notice of its own.
 

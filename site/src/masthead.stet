@@ -18,7 +18,8 @@ action switch_to(next: Lesson) {
   skip if running
 
   question = "Replace “{direction.isolated(desk.current.heading())}”?"
-  detail = "Check that you’ve saved a copy. Undo brings it back only until you leave this page."
+  detail = "Check that you’ve saved a copy. Undo can’t bring it back once you leave this page, "
+    + "change the lesson in another tab, or make {desk.max_undo_steps} more changes."
   if samples.all.has(desk.current) or await dialog.confirm(question, detail, accept: "Replace") {
     desk.change(it => it = copy next)
   }

@@ -7,7 +7,9 @@ import ../rules/samples
 import ../rules/stow { Stow }
 import ./unread
 
-var history = undo.History<Lesson>.new(max_steps: 200)
+pub const max_undo_steps = 200
+
+var history = undo.History<Lesson>.new(max_steps: max_undo_steps)
 
 // The field that made the last change, so that a run of typing is undone as one step.
 var last_field: Text? = none
