@@ -241,3 +241,32 @@ test "a lesson from before there were high cubes keeps its edition, card and ans
   expect tab.is_visible("The voyage costs 4 extra lifts.")
   expect crc.crc32(0, printed.join("").words().list().join("")) == 1539023208
 }
+
+fn open_text(tab: BrowserTab, file: Str) {
+  tab.add_file("edited.json", "application/json", file)
+  tab.type(css("input[type=file]"), "edited.json")
+}
+
+fn refusal_for(field: Str) -> Text {
+  "That file isn’t a lesson that this page can build. It has an unknown field, “{field}”."
+}
+
+test "a file with a misspelt field is refused by a notice that names it, and her lesson stays" {
+  (sound, edited, field) = each(
+    (`"later"`, `"Later"`, "Later"),
+    (`"number":7,`, `"number":7,"heigth":"high_cube",`, "heigth"),
+    (`"number":8,`, `"number":8,"heigth":"high_cube",`, "heigth"),
+    (`"tonnes"`, `"tons"`, "tons"),
+  )
+  tab = open_tab("/")
+  for button in ["Lessons", "New over Old", "Save a copy", "Lessons", "Under the Hatch"] {
+    tab.click(button)
+  }
+
+  tab.click("V. The Papers")
+  saved = tab.downloads()[0].text()
+  open_text(tab, saved.replace(sound, edited))
+  expect tab.is_visible(refusal_for(field)) and tab.has_text(css(".handout"), "Edition 7296EF")
+  open_text(tab, saved)
+  expect tab.has_text(css(".handout"), "Edition 9A4AFA")
+}
