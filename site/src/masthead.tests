@@ -1,7 +1,7 @@
 import crc
-import test_tabs { BrowserTab, TabStorageArea, css, open_tab, role }
+import test_tabs { BrowserTab, TabStorageArea, css, open_tab, role, wait }
 import ./card/pieces
-import ./rules/helpers { buried_at_oslo, low_deck, oslo_then_riga, tilting_cargo }
+import ./rules/helpers { buried_at_oslo, heightened, low_deck, oslo_then_riga, tilting_cargo }
 
 with test_tabs
 
@@ -269,4 +269,62 @@ test "a file with a misspelt field is refused by a notice that names it, and her
   expect tab.is_visible(refusal_for(field)) and tab.has_text(css(".handout"), "Edition 7296EF")
   open_text(tab, saved)
   expect tab.has_text(css(".handout"), "Edition 9A4AFA")
+}
+
+// It has ten objects, and between them every field that a file can have.
+fn fullest_file() -> Text { json.encode(heightened(buried_at_oslo(), [1, 2])) }
+
+test "no field is passed over, whatever it's called and wherever it is in a file" {
+  set_time_limit(5m)
+  file = fullest_file()
+  pieces = file.split('\{').list()
+  at = each(1..=10)
+  expect pieces.size == 11
+  (before, after) = (pieces[..at].join("\{"), pieces[at..].join("\{"))
+  known = file.split_text(`":`).list().filter_map(it => it.cut_last('"').1).map(it => Text(it))
+  tab = open_tab("/")
+  for field in Set.of(known + ["Later", "stow.later", ""]) {
+    edited = "{before}\{\"{field}\":null,{after}"
+    open_text(tab, edited)
+    expect tab.is_disabled("Undo")
+
+    // A field that belongs here is refused for being given twice.
+    if not tab.is_visible(refusal_for(field)) {
+      expect json.parse(edited) fails json.Error { cause: :duplicate_name, .. }
+    }
+
+    wait(1m)
+  }
+}
+
+test "an unknown field is named even if it's repeated, deep, or after another fault" {
+  deep = "[".repeat(500) + "]".repeat(500)
+  (sound, edited) = each(
+    (`"turn":`, Text(`"extra":1,"extra":2,"turn":`)),
+    (`"turn":`, "\"extra\":{deep},\"turn\":"),
+    (`"turn":0`, Text(`"turn":"first","extra":1`)),
+  )
+  tab = open_tab("/")
+  open_text(tab, fullest_file().replace(sound, edited))
+  expect tab.is_visible(refusal_for("extra")) and tab.is_disabled("Undo")
+}
+
+test "a file that says nothing unknown still opens, however it's written" {
+  (plain, edited) = each(
+    (`"title"`, `"\u0074itle"`),
+    (`"tonnes":27`, `"tonnes":27.0`),
+    (`"tonnes":27`, `"tonnes":27,"height":"ordinary"`),
+    (`"later":[]`, `"later":null`),
+    (`"brief":"`, `"brief":"\ud83d`),
+  )
+  file = json.encode(samples.under_the_hatch)
+  expect file.contains(plain)
+  tab = open_older(file.replace(plain, edited), false)
+  tab.click("V. The Papers")
+  expect tab.has_text(css(".handout"), "Edition 7296EF")
+}
+
+test "a lesson that's stored in the browser is still read if it has an unknown field" {
+  tab = open_older(json.encode(samples.odd_pair).replace(`"home"`, `"extra":1,"home"`), true)
+  expect tab.value("Title") == "The Odd Pair" and tab.count(css(".unread")) == 0
 }
