@@ -14,6 +14,8 @@ The page asks before it replaces any lesson but a sample, and before it's left w
 
 Print at 100% on card no thicker than 0.25 mm, and measure the 50 mm bar on the first sheet. All three printouts bear an edition code, by which answers can be matched to card.
 
+A file opens with all that it says, or is refused. So one with a field that the page doesn't know, at any depth, is refused by a notice that names such a field, and the lesson stays. A lesson that's stored in the browser is read even if it has one.
+
 If a stored lesson can't be read, the page shows a sample, and a notice offers the stored text for download, exactly as it was. The notice stays through changes, reloads and downloads, until the instructor discards the text and confirms that. Each such text has a notice of its own.
 
     stet run --watch                 # serves it at http://127.0.0.1:8080
