@@ -109,3 +109,31 @@ test "once folded, a hold and its lid both have row 1 on the port side" {
     expect rows[0].y > rows[1].y
   }
 }
+
+test "larger paper is suggested for a hold that fits A3, but not for one that doesn't" {
+  tab = open_tab("/")
+  for button in ["More rows in bay 3", "More hold tiers in bay 3", "IV. The Model"] {
+    tab.click(button)
+  }
+
+  tab.type("Scale", "1:100")
+  expect tab.texts(role(:alert)) == [
+    "Hold 3 is too large for A4 at 1:100. Choose a smaller scale or larger paper. Any ship fits at 1:150.",
+  ]
+  tab.type("Paper", "A3")
+  expect tab.is_visible("Print 10 sheets of card")
+
+  for button in ["II. The Cargo", "No. 8, for Rotterdam", "High cube", "IV. The Model"] {
+    tab.click(button)
+  }
+
+  for size in ["A4", "A3"] {
+    tab.type("Paper", size)
+    expect tab.texts(role(:alert)) == [
+      "Hold 3 is too large for {size} at 1:100. Choose a smaller scale. Any ship fits at 1:150.",
+    ]
+  }
+
+  tab.type("Scale", "1:125")
+  expect tab.is_visible("Print 6 sheets of card")
+}
