@@ -1,4 +1,7 @@
+import json
 import test_tabs { BoundingBox, BrowserTab, css, open_tab, role }
+import ../rules/helpers { at, heightened, one_row, oslo, oslo_then_riga }
+import ../rules/ship { Bay }
 
 with test_tabs
 
@@ -136,4 +139,26 @@ test "larger paper is suggested for a hold that fits A3, but not for one that do
 
   tab.type("Scale", "1:125")
   expect tab.is_visible("Print 6 sheets of card")
+}
+
+test "for a hold of any shape, larger paper is suggested just when some paper then prints" {
+  set_time_limit(5m)
+  (rows, high_cubes) = (each(1..=4), each(List<Int>(), [1]))
+  tab = open_model()
+  for hold_tiers in 1..=3 {
+    bays = [one_row, Bay { rows, hold_tiers, deck_tiers: 1 }]
+    shown = heightened(oslo_then_riga(bays, [(at(:hold, 0, 0, :whole), oslo)]), high_cubes)
+    tab.store(:unsent, "lesson", json.encode(shown))
+    for ratio in [100, 125] {
+      tab.type("Scale", "1:{ratio}")
+      var notices = List<Text>()
+      for size in Paper.all {
+        tab.type("Paper", size.label)
+        notices.append(tab.texts(role(:alert)))
+      }
+
+      some_paper_prints = notices.size < Paper.all.size
+      expect notices.all(it => it.contains("larger paper") == some_paper_prints)
+    }
+  }
 }
