@@ -38,7 +38,7 @@ These rules are printed on the loading plan, apart from the first.
 - A shifted container goes back in its own stack, as low as it will go.
 - If a long one would no longer sit level there, it goes on the first level deck stack that has room, or else in the first such stack of a hold opened at that port, before its lid goes back. Stacks are tried by bay and then by row, and the lowest number goes first. No lid comes off just to make room. If there's no such place, it stays ashore.
 
-The sentence that gives the voyage's cost, in The Cargo and on the answer sheet, names every container that stays ashore or is shut out. Weights are printed and added up, but don't limit the stacking. A piece that's too large for the paper is named, and no card is printed until the scale or the paper changes.
+The sentence that gives the voyage's cost, in The Cargo and on the answer sheet, names every container that stays ashore or is shut out. Weights are printed and added up, but don't limit the stacking. A piece that's too large for the paper is named, and no card is printed until the scale or the paper changes. Larger paper is suggested only if some paper on offer takes every piece at that scale.
 
 The scale and the paper stay with the browser, and aren't saved with a lesson. To reprint one sheet on another computer, set both from that sheet's heading, since the edition code leaves them out.
 

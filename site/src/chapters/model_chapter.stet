@@ -42,13 +42,22 @@ pub view ModelChapter() {
     <div class="plates">
       match @layout {
         :packed(sheets) => <Sheets sheets={sheets}/>
-        :too_large(piece) => <p class="alert warning" role="alert">
-          "{piece.label()} is too large for {press.setup.paper.label} at 1:{press.setup.scale.ratio}. "
-          "Choose a smaller scale or larger paper. Any ship fits at 1:150."
-        </p>
+        :too_large(piece) => <TooLargeNotice piece={piece}/>
       }
     </div>
   </div>
+}
+
+view TooLargeNotice(piece: Piece) {
+  live fits_other_paper =
+    Paper.all.any(paper => lay_out(desk.current.stow, Setup { ..press.setup, paper }) is :packed(_))
+
+  <p class="alert warning" role="alert">
+    "{piece.label()} is too large for {press.setup.paper.label} at 1:{press.setup.scale.ratio}. "
+    "Choose a smaller scale"
+    if @fits_other_paper { " or larger paper" }
+    ". Any ship fits at 1:150."
+  </p>
 }
 
 pub view PaperChoice() {
