@@ -309,6 +309,16 @@ test "an unknown field is named even if it's repeated, deep, or after another fa
   expect tab.is_visible(refusal_for("extra")) and tab.is_disabled("Undo")
 }
 
+test "the notice of an unknown field stays on a phone's screen, however long the name" {
+  tab = open_tab("/")
+  tab.resize(390, 800)
+  open_text(tab, fullest_file().replace("later", "W".repeat(5000)))
+  expect tab.has_text(css(".toasts"), "unknown field, “WWW")
+  for it in tab.bounding_boxes(css(".toasts *")) {
+    expect it.x >= 0.0 and it.x + it.width <= 390.0 and it.y >= 0.0
+  }
+}
+
 test "a file that says nothing unknown still opens, however it's written" {
   (plain, edited) = each(
     (`"title"`, `"\u0074itle"`),

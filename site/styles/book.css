@@ -57,3 +57,6 @@ figcaption b { font-style: normal; font-variant: small-caps; }
 
 .flag { display: inline-block; flex: none; width: 1.3em; height: 0.95em; vertical-align: -0.12em; }
 .port-name .flag { margin-right: 0.4em; }
+
+/* A notice may quote a long word from a file. */
+.toasts { overflow-wrap: anywhere; }
