@@ -25,10 +25,6 @@ If a stored lesson can't be read, the page shows a sample, and a notice offers t
 
 It's written in Stet, whose pages are experimental. It has been tried only in Chromium, and printed only to PDF. Nobody has yet built it in real card, so the clearances, of a millimetre or two, are a judgement. A lid may jam on thicker card, and a container in a full middle row may be hard to grip. Build Hold 3 of Under the Hatch, with its lid and a tier of cargo, before printing for a class.
 
-## A question for the owner
-
-Should one high cube deepen every hold? The ticket doesn't mention the holds, but a stack of high cubes can stand above the rim of an ordinary hold, and keep its lid from shutting. So the page deepens them all, even if the high cube stays on deck. The other way is to deepen only those that the voyage puts one in. That would let more holds be used again, but their depth would hint at the answers, and a student couldn't try another stow.
-
 ## Where the brief was open
 
 These rules are printed on the loading plan, apart from the first.
@@ -54,7 +50,7 @@ Cargo can be loaded at any call but the last, for a port after it. A later conta
 
 Its tally has a blank "Shut out" column, whether or not any container is.
 
-The plan offers a + wherever she has room as she sails, and a container that's placed or moved takes the last turn in that stack. It can still be shut out at once, if opening its lid lets a shifted container in first. Those shut out are shown under the plan. Only a port's own cargo stops one of its containers being moved or taken off.
+The plan offers a + wherever she has room as she sails, and a container that's placed or moved takes the last turn in that stack. It can still be shut out at once, and the page then says so. Opening its lid may let a shifted container in first. It can also happen with no lid involved, as when moving it lets in one that was shut out, which then takes its place. Those shut out are shown under the plan. Only a port's own cargo stops one of its containers being moved or taken off.
 
 A change to earlier cargo, tiers or lids is never refused for later cargo's sake, and what it shuts out stays in the lesson. Later cargo goes with its row, its bay or its loading port, or when no port is left after that. An order of ports, or a file, that leaves a container bound for no later port is refused, and the container is named. A notice names up to 20, and counts the rest.
 
@@ -68,7 +64,7 @@ These must always hold.
 
 A long container can be a high cube, 2,896 mm tall where the others are 2,591 mm. The choice is offered at every loading port, for the next container and for a selected one, even if that's buried or shut out. A high cube takes one tier, and is placed, moved, swapped and shifted like any long one. Its card says "HC" on its top and both sides, and so does its tile. The pictures show it taller, and the lists call it "long, HC".
 
-Once a lesson has a high cube, every hold is printed deep enough for a full load of them, since a shift or a student may put one in any hold. The pictures show them deeper too. A hold that fitted the paper at 1:100 or 1:125 may then need larger paper or a smaller scale. The deeper holds have half a millimetre to spare for each tier, where others have one, so that any ship still fits A4 at 1:150.
+Once a lesson has a high cube, even on deck, every hold is printed deep enough for a full load of them, since a shift or a student may put one in any hold. The pictures show them deeper too. A hold that fitted the paper at 1:100 or 1:125 may then need larger paper or a smaller scale. The deeper holds have half a millimetre to spare for each tier, where others have one, so that any ship still fits A4 at 1:150.
 
 These must always hold.
 
