@@ -116,17 +116,20 @@ That a short container is never a high cube is checked whenever a container is m
 - **The printout.** test/print.mjs prints the largest lesson, of 300 containers, to PDF at 1:150 on each size of paper, and on A4 with 108 high cubes. In the PDF it checks the pages, the bar, the margins and the number of outlines.
 - **Folding.** Nets, folded in space, make their solids, with a tab for each seam. Every tab tapers at both ends.
 - **The words.** The loading plan's rules are compared word for word, beside the answers to a lesson that needs them all. Page tests read back the plans, tallies and answers.
+- **The names of ports.** No two calls read alike, in random routes of names that could be mistaken for each other. Every chapter is searched for a repeated name that has no mark. test/direction.mjs measures the order of the letters with right-to-left names, in every chapter, and the route and the answers' first heading with the print styles too.
+- **The advice on paper** is followed for a hold of every shape, with high cubes and without.
+- **Opening a file.** Every field is tried in every kind of object, and random lessons are saved and opened again.
 - **What the ship and the quay hold between lifts.** Random voyages, with later cargo and without, are replayed lift by lift. They also agree with a separate model of a student with piles of card, and so does the answer sheet for home cargo.
 - **Lessons with no later cargo are as they were.** The answers to 60 random voyages are pinned word for word, and so are the edition code and the text of the card and papers for an older file of Under the Hatch.
 - **High cubes change no answer.** Random voyages give the same lifts and counts with them as without. The edition code, card and answers are pinned for a file of New over Old from before there were any.
 - **How a high cube is shown.** Its "HC" is read back from the card, the tiles and the lists, and measured clear of the other lettering at every scale. In the pictures, its height and what rests on it are measured aboard, on the quay and as the crane takes hold.
 - **Changing later cargo,** and what becomes of it as the ship, the route or earlier cargo changes.
 - **The edition code** changes with each part of a bay, a container or a port of call, and stays the same for a saved lesson. It follows a later container's turn in its stack. Otherwise it doesn't depend on the order in which containers were placed, or in which a file lists them. Nor do the tallies. A file's order can only break a tie on the answer sheet: which of two lifts is listed first, or which of two blocked containers is named. It leaves out the title, the brief, the home port's name, the scale and the paper. It's a checksum, so about one pair of designs in 17 million shares a code.
-- **Keeping her work.** test/crash.mjs kills the browser and finds the last change again. Page tests cover Undo in each kind of field, replacing a lesson, full storage and a second tab. Unread texts are downloaded and discarded in random sessions of two tabs, and test/unread.mjs discards one with Chromium's storage really full.
+- **Keeping her work.** test/crash.mjs kills the browser and finds the last change again. Page tests cover Undo in each kind of field, by button and by key, and its keys with the focus on each control. They also cover replacing a lesson, each limit on bringing it back, full storage and a second tab. Unread texts are downloaded and discarded in random sessions of two tabs, and test/unread.mjs discards one with Chromium's storage really full.
 - **The keyboard and dragging.** Each list can be looked through by its arrow keys, test/focus.mjs sees that controls show the focus, and the plan keeps still during a drag at three widths.
 
 ## The code
 
-In site/src, rules/ has the ship and the voyage, and card/ has the sizes, nets and packing. Neither has vars or views. The files named `*_rules.stet` define what the claims say, and are never run. state/ has what the page remembers, figures/ and print/ draw, and chapters/ has the screens.
+In site/src, rules/ has the ship and the voyage, and card/ has the sizes, nets and packing. Neither has vars or views. The files named `*_rules.stet` define what the claims say, and are never run. A field that's added to a saved lesson has to be listed in rules/lesson_file.stet too. state/ has what the page remembers, figures/ and print/ draw, and chapters/ has the screens.
 
 The page uses Stet's look, tabs, menus, dialog, toasts, shortcuts, uploads, icons, undo, sortable, zoomable and data_table. It leaves two parts that might have fitted. The printed tables are plain ones, since paper needs every row and blank cells to write in, and has no use for data_table's sort buttons or scrolling. The few hover texts are `title`s, since widgets/tooltips also opens on the keyboard's focus, where it would cover the next containers on the plan.
