@@ -1,6 +1,7 @@
 import crc
 import test_tabs { BrowserTab, TabStorageArea, css, open_tab, role, wait }
 import ./card/pieces
+import ./page_helpers { choose_file, open_copy_elsewhere, open_lesson }
 import ./rules/helpers { buried_at_oslo, heightened, low_deck, oslo_then_riga, tilting_cargo }
 
 with test_tabs
@@ -95,7 +96,6 @@ type Errand = save | reload | edit_and_undo | decline_sample | decline_file
 test "whatever else she does, her own lesson stays until she agrees to replace it" {
   set_time_limit(2m)
   tab = open_tab("/")
-  tab.add_file("other.json", "application/json", json.encode(samples.odd_pair))
   tab.type("Title", "Week 3")
   first = Errand.all[each(0..5)]
   for errand in Errand.all.flat_map(next => [first, next]) {
@@ -104,7 +104,7 @@ test "whatever else she does, her own lesson stays until she agrees to replace i
       :reload => tab.reload()
       :edit_and_undo => for button in ["Add a bay", "Undo"] { tab.click(button) }
       :decline_sample => for button in ["Lessons", "An Empty Ship"] { tab.click(button) }
-      :decline_file => tab.type(css("input[type=file]"), "other.json")
+      :decline_file => choose_file(tab, json.encode(samples.odd_pair))
     }
 
     if tab.is_visible("Cancel") { tab.click("Cancel") }
@@ -115,12 +115,8 @@ test "whatever else she does, her own lesson stays until she agrees to replace i
 test "a saved copy opens on another computer" {
   home = open_tab("/")
   home.click("Remove bay 1")
-  home.click("Save a copy")
-  file = home.downloads()[0]
-  college = open_tab("/", browser: "college")
-  college.add_file(file.name, "application/json", file.body)
-  college.type(css("input[type=file]"), "Under the Hatch.json")
-  expect college.count(css(".aboard")) == 17
+  expect open_copy_elsewhere(home).count(css(".aboard")) == 17
+  expect home.downloads()[0].name == "Under the Hatch.json"
 }
 
 test "a file whose cargo couldn't be built is refused" {
@@ -131,22 +127,15 @@ test "a file whose cargo couldn't be built is refused" {
     (`"number":2`, `"number":12345`),
   )
   tab = open_tab("/")
-  tab.add_file(
-    "bad.json",
-    "application/json",
-    json.encode(samples.buried_box).replace(sound, damaged),
-  )
-  tab.type(css("input[type=file]"), "bad.json")
+  choose_file(tab, json.encode(samples.buried_box).replace(sound, damaged))
   expect tab.is_visible("That file isn’t a lesson that this page can build.")
     and tab.is_disabled("Undo")
 }
 
 test "a file with cargo bound for no later port is refused, and her lesson stays" {
   hers = json.encode(buried_at_oslo())
-  tab = open_tab("/")
-  tab.store(:unsent, "lesson", hers)
-  tab.add_file("bad.json", "application/json", hers.replace(`"port":"square"`, `"port":"disc"`))
-  tab.type(css("input[type=file]"), "bad.json")
+  tab = open_lesson(buried_at_oslo())
+  choose_file(tab, hers.replace(`"port":"square"`, `"port":"disc"`))
   expect tab.is_visible(
     "That file isn’t a lesson that this page can build. No. 2 is bound for no later port."
   )
@@ -190,14 +179,12 @@ test "a lesson that an earlier version of the page kept is carried on" {
 }
 
 fn open_older(file: [u8], is_stored: Bool) -> BrowserTab {
-  tab = open_tab("/")
-  tab.store(:unsent, "lesson", json.encode(samples.empty_ship))
+  tab = open_lesson(samples.empty_ship)
   if is_stored {
     tab.store(:unsent, "lesson", file.utf8() else panic("it isn't text"))
     tab.reload()
   } else {
-    tab.add_file("older.json", "application/json", file)
-    tab.type(css("input[type=file]"), "older.json")
+    choose_file(tab, file)
   }
 
   tab
@@ -242,11 +229,6 @@ test "a lesson from before there were high cubes keeps its edition, card and ans
   expect crc.crc32(0, printed.join("").words().list().join("")) == 1539023208
 }
 
-fn open_text(tab: BrowserTab, file: Str) {
-  tab.add_file("edited.json", "application/json", file)
-  tab.type(css("input[type=file]"), "edited.json")
-}
-
 fn refusal_for(field: Str) -> Text {
   "That file isn’t a lesson that this page can build. It has an unknown field, “{field}”."
 }
@@ -265,9 +247,9 @@ test "a file with a misspelt field is refused by a notice that names it, and her
 
   tab.click("V. The Papers")
   saved = tab.downloads()[0].text()
-  open_text(tab, saved.replace(sound, edited))
+  choose_file(tab, saved.replace(sound, edited))
   expect tab.is_visible(refusal_for(field)) and tab.has_text(css(".handout"), "Edition 7296EF")
-  open_text(tab, saved)
+  choose_file(tab, saved)
   expect tab.has_text(css(".handout"), "Edition 9A4AFA")
 }
 
@@ -285,7 +267,7 @@ test "no field is passed over, whatever it's called and wherever it is in a file
   tab = open_tab("/")
   for field in Set.of(known + ["Later", "stow.later", ""]) {
     edited = "{before}\{\"{field}\":null,{after}"
-    open_text(tab, edited)
+    choose_file(tab, edited)
     expect tab.is_disabled("Undo")
 
     // A field that belongs here is refused for being given twice.
@@ -305,14 +287,14 @@ test "an unknown field is named even if it's repeated, deep, or after another fa
     (`"turn":0`, Text(`"turn":"first","extra":1`)),
   )
   tab = open_tab("/")
-  open_text(tab, fullest_file().replace(sound, edited))
+  choose_file(tab, fullest_file().replace(sound, edited))
   expect tab.is_visible(refusal_for("extra")) and tab.is_disabled("Undo")
 }
 
 test "the notice of an unknown field stays on a phone's screen, however long the name" {
   tab = open_tab("/")
   tab.resize(390, 800)
-  open_text(tab, fullest_file().replace("later", "W".repeat(5000)))
+  choose_file(tab, fullest_file().replace("later", "W".repeat(5000)))
   expect tab.has_text(css(".toasts"), "unknown field, “WWW")
   for it in tab.bounding_boxes(css(".toasts *")) {
     expect it.x >= 0.0 and it.x + it.width <= 390.0 and it.y >= 0.0

@@ -1,18 +1,11 @@
 // How the ports are named, on every screen and printout.
-import json
-import test_tabs { BrowserTab, css, open_tab }
+import test_tabs { BrowserTab, css }
+import ./page_helpers { open_lesson }
 import ./rules/helpers { shut_out_at_oslo }
-import ./rules/lesson { Lesson }
 import ./rules/ports { Mark }
 import ./rules/samples
 
 with test_tabs
-
-fn open_lesson(shown: Lesson) -> BrowserTab {
-  tab = open_tab("/")
-  tab.store(:unsent, "lesson", json.encode(shown))
-  tab
-}
 
 // The ports that the loading plan lists cargo from, and how much each has.
 fn cargo_lists(tab: BrowserTab) -> List<Text> {

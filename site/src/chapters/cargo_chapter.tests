@@ -1,5 +1,5 @@
-import json
 import test_tabs { BrowserTab, css, open_tab }
+import ../page_helpers { choose_file, open_copy_elsewhere, open_lesson }
 import ../rules/helpers {
   baltic, buried_at_oslo, busy_oslo, levelled_at_oslo, shut_out_at_oslo, kiel, one_row, oslo, riga,
   stack, at,
@@ -147,19 +147,14 @@ test "the manifest can be sorted by weight" {
   ]
 }
 
-fn open_lesson(shown: Lesson) -> BrowserTab {
-  tab = open_cargo()
-  tab.store(:unsent, "lesson", json.encode(shown))
-  tab
-}
-
 test "the manifest lists later cargo with its loading port, even if it's shut out" {
   tab = open_lesson(
     baltic(
       [one_row],
       [(at(:hold, 0, 0, :whole), riga)],
       [(oslo, stack(:hold, 0, :aft), kiel), (riga, stack(:deck, 0, :whole), kiel)],
-    )
+    ),
+    "II. The Cargo",
   )
   expect tab.texts(css(".manifest td")).filter(it => it != "").chunks(7).map(row => row.join(" | "))
     == [
@@ -170,7 +165,7 @@ test "the manifest lists later cargo with its loading port, even if it's shut ou
 }
 
 fn open_at_oslo(shown: Lesson) -> BrowserTab {
-  tab = open_lesson(shown)
+  tab = open_lesson(shown, "II. The Cargo")
   tab.type("Loading at", "Oslo")
   tab
 }
@@ -229,10 +224,7 @@ test "a swap changes the loading order, the cost and the edition, and all three 
   after = printed(tab)
   expect after.0 == ["no extra lifts"] and after.1 != before.1 and after.2 == ["2", "1"]
 
-  tab.click("Save a copy")
-  college = open_tab("/", browser: "college")
-  college.add_file("copy.json", "application/json", tab.downloads()[0].body)
-  college.type(css("input[type=file]"), "copy.json")
+  college = open_copy_elsewhere(tab)
   tab.reload()
   expect printed(tab) == after and printed(college) == after
 }
@@ -240,7 +232,7 @@ test "a swap changes the loading order, the cost and the edition, and all three 
 test "a change to earlier cargo can shut a container out, and changing it back loads it again" {
   var shown = shut_out_at_oslo()
   shown.change_stow(it => it.relabel(1, riga, 10))
-  tab = open_lesson(shown)
+  tab = open_lesson(shown, "II. The Cargo")
   expect tab.is_visible("The voyage costs 2 extra lifts.")
   for (port, cost, story) in [
     (
@@ -291,7 +283,7 @@ test "a short container can be loaded under a long one that's ashore, and taken 
 }
 
 test "if the loading port is removed or becomes the last, she's loaded at home" {
-  tab = open_lesson(buried_at_oslo())
+  tab = open_lesson(buried_at_oslo(), "II. The Cargo")
   tab.type("Loading at", "Riga")
   for button in ["I. The Ship", each("Remove Riga", "Remove Kiel"), "II. The Cargo"] {
     tab.click(button)
@@ -313,7 +305,8 @@ test "the largest lesson prints its 300 containers once each, and says why it ta
       bays,
       shorts.map(slot => (slot, oslo)),
       shorts[..107].map(slot => (oslo, slot.place(), riga)),
-    )
+    ),
+    "II. The Cargo",
   )
   tab.type("Loading at", "Oslo")
   tab.click("Short, 20 ft")
@@ -351,10 +344,7 @@ test "a high cube changes the edition but not the cost, and is kept by a reload 
   after = printed(tab)
   expect after.0 == ["10 extra lifts"] and after.1 != before.1
 
-  tab.click("Save a copy")
-  college = open_tab("/", browser: "college")
-  college.add_file("copy.json", "application/json", tab.downloads()[0].body)
-  college.type(css("input[type=file]"), "copy.json")
+  college = open_copy_elsewhere(tab)
   tab.reload()
   for it in [tab, college] {
     expect printed(it) == after and high_cube_tiles(it) == ["8"]
@@ -397,7 +387,7 @@ test "a container that's shut out can be made a high cube" {
 }
 
 test "at home, the next container is a high cube just while that's chosen" {
-  tab = open_lesson(baltic([one_row], [], []))
+  tab = open_lesson(baltic([one_row], [], []), "II. The Cargo")
   for place in ["hold tier 1", "hold tier 2", "deck tier 1"] {
     tab.click("Load bay 1, row 1, {place}")
     tab.click("High cube")
@@ -408,7 +398,7 @@ test "at home, the next container is a high cube just while that's chosen" {
 
 test "a port of call can load a high cube, but a short container is never one" {
   set_time_limit(2m)
-  tab = open_lesson(samples.new_over_old)
+  tab = open_lesson(samples.new_over_old, "II. The Cargo")
   tab.type("Loading at", "Bilbao")
   tab.click("High cube")
   tab.click("Load bay 1, row 1, deck tier 1")
@@ -430,8 +420,7 @@ test "a port of call can load a high cube, but a short container is never one" {
   tab.click("Save a copy")
   hers = tab.downloads()[0].text()
   edited = hers.replace(`"number":13,`, `"number":13,"height":"high_cube",`)
-  tab.add_file("edited.json", "application/json", edited)
-  tab.type(css("input[type=file]"), "edited.json")
+  choose_file(tab, edited)
   expect tab.is_visible("That file isn’t a lesson that this page can build.")
   expect tab.stored(:unsent, "lesson") == hers and not tab.is_visible("Replace")
 }

@@ -1,5 +1,5 @@
-import json
 import test_tabs { BoundingBox, BrowserTab, css, open_tab, role }
+import ../page_helpers { store_lesson }
 import ../rules/helpers { at, heightened, one_row, oslo, oslo_then_riga }
 import ../rules/ship { Bay }
 
@@ -148,7 +148,7 @@ test "for a hold of any shape, larger paper is suggested just when some paper th
   for hold_tiers in 1..=3 {
     bays = [one_row, Bay { rows, hold_tiers, deck_tiers: 1 }]
     shown = heightened(oslo_then_riga(bays, [(at(:hold, 0, 0, :whole), oslo)]), high_cubes)
-    tab.store(:unsent, "lesson", json.encode(shown))
+    store_lesson(tab, shown)
     for ratio in [100, 125] {
       tab.type("Scale", "1:{ratio}")
       var notices = List<Text>()

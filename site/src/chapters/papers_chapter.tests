@@ -1,5 +1,5 @@
-import json
-import test_tabs { BrowserTab, css, open_tab }
+import test_tabs { BrowserTab, css }
+import ../page_helpers { open_lesson }
 import ../rules/helpers {
   at, baltic, buried_at_oslo, busy_oslo, heightened, kiel, low_deck, oslo, oslo_then_riga,
   random_lesson, riga, roomy, shut_out_at_oslo, stack, stow_of, tilting_cargo,
@@ -11,15 +11,8 @@ import ../rules/tabletop { Tabletop }
 
 with test_tabs
 
-fn open_papers(shown: lesson.Lesson) -> BrowserTab {
-  tab = open_tab("/")
-  tab.store(:unsent, "lesson", json.encode(shown))
-  tab.click("V. The Papers")
-  tab
-}
-
 test "the loading plan lists the cargo, and gives nothing away" {
-  tab = open_papers(samples.buried_box)
+  tab = open_lesson(samples.buried_box, "V. The Papers")
   expect tab.is_visible("From Aberdeen → Kirkwall → Lerwick")
   expect tab.is_visible("Cargo: 7 containers, 121 tonnes")
   expect tab.texts(css(".cargo-list tr:nth-child(5) td"))
@@ -29,7 +22,7 @@ test "the loading plan lists the cargo, and gives nothing away" {
 }
 
 test "the answer sheet tells overstows from containers moved just for a lid" {
-  tab = open_papers(samples.under_the_hatch)
+  tab = open_lesson(samples.under_the_hatch, "V. The Papers")
   tab.click("Answer sheet")
   expect tab.texts(css(".summary td")).chunks(6).map(row => row.join(" | ")) == [
     "Rotterdam | 8, 11, 24, 25 | 2P | none | 15, 16, 17, 18 | 8",
@@ -42,7 +35,7 @@ test "the answer sheet tells overstows from containers moved just for a lid" {
 }
 
 test "the answer sheet follows a long container to its new place" {
-  tab = open_papers(samples.odd_pair)
+  tab = open_lesson(samples.odd_pair, "V. The Papers")
   tab.click("Answer sheet")
   expect tab.texts(css(".extra")) == [
     "Lift No. 8 off: it stands over No. 6.",
@@ -53,7 +46,7 @@ test "the answer sheet follows a long container to its new place" {
 }
 
 test "the answer sheet and the voyage load an open hold before its lid goes back" {
-  tab = open_papers(oslo_then_riga([low_deck], tilting_cargo))
+  tab = open_lesson(oslo_then_riga([low_deck], tilting_cargo), "V. The Papers")
   reloading: List<Text> = [
     "Move No. 3 to bay 1, row 2, hold tier 1, as its own stack is no longer level.",
     "Put lid 1 back.",
@@ -80,7 +73,7 @@ test "a container that's left ashore is reported, both in the answers and while 
   )
   var stranding = copy samples.buried_box
   stranding.change_stow(it => it = copy cargo)
-  tab = open_papers(stranding)
+  tab = open_lesson(stranding, "V. The Papers")
   for place in ["Answer sheet", "II. The Cargo"] {
     tab.click(place)
     expect tab.is_visible("The voyage costs 1 extra lift, and No. 3 never reaches its port.")
@@ -89,7 +82,7 @@ test "a container that's left ashore is reported, both in the answers and while 
 }
 
 fn expect_cost(shown: lesson.Lesson, sentence: Str) {
-  tab = open_papers(shown)
+  tab = open_lesson(shown, "V. The Papers")
   tab.click("Answer sheet")
   expect tab.texts(css(".verdict")) == [sentence]
   tab.click("II. The Cargo")
@@ -126,7 +119,7 @@ test "the voyage's cost names those left ashore at every port, by number" {
 }
 
 test "the title and the edition are the same on all three printouts" {
-  tab = open_papers(samples.buried_box)
+  tab = open_lesson(samples.buried_box, "V. The Papers")
   tab.type("Title", "Week 3")
   for place in ["Loading plan", "Answer sheet", "IV. The Model"] {
     tab.click(place)
@@ -175,7 +168,7 @@ fn every_rule() -> lesson.Lesson {
 
 // No proof can read English. So if you reword a rule, work this lesson again by the new words.
 test "the printed rules, followed by hand, give the printed answers" {
-  tab = open_papers(every_rule())
+  tab = open_lesson(every_rule(), "V. The Papers")
   expect tab.texts(css(".handout ol > li")) == [
     "Land every container that bears the port’s mark. Nothing can be lifted from under another.",
     "To reach a hold, first clear everything from its lid. Move nothing that you needn’t.",
@@ -230,7 +223,7 @@ fn numbers_in(cell: Str) -> List<Int> {
 
 test "the plan lists all of the cargo, and the answer sheet agrees with a student who unloads it" {
   shown = random_lesson(each(1, 2, 3, 4, 5, 6), 30)
-  tab = open_papers(shown)
+  tab = open_lesson(shown, "V. The Papers")
   expect tab.texts(css(".rotation .port-name")) == shown.route.map(port => "{port.name}")
   listed = tab.texts(css(".cargo-list tbody tr"))
   expect listed.size == shown.stow.boxes.size
@@ -261,7 +254,7 @@ fn summary(tab: BrowserTab) -> List<Text> {
 }
 
 test "the answer sheet adds what's loaded at each port" {
-  tab = open_papers(busy_oslo())
+  tab = open_lesson(busy_oslo(), "V. The Papers")
   tab.click("Answer sheet")
   expect summary(tab) == [
     "Port | Landed | Lids opened | Shifted from on top | Shifted just to open a lid | Loaded | Shut out | Extra lifts",
@@ -274,7 +267,10 @@ test "the answer sheet adds what's loaded at each port" {
 
 test "the answers, the traps and the voyage say why each container is shut out" {
   spans: List<Span> = [:fore, :whole, :aft, :whole, :aft, :whole, :whole]
-  tab = open_papers(baltic([roomy], [], spans.map(span => (oslo, stack(:deck, 0, span), kiel))))
+  tab = open_lesson(
+    baltic([roomy], [], spans.map(span => (oslo, stack(:deck, 0, span), kiel))),
+    "V. The Papers",
+  )
   tab.click("Answer sheet")
   expect summary(tab)[1] == "Oslo | none | none | none | none | 1, 3, 4, 6 | 2, 5, 7 | 0"
   for place in ["Answer sheet", "II. The Cargo", "III. The Voyage"] {
@@ -297,7 +293,7 @@ test "the loading plan gives a later container's stack, but no tier, picture or 
     (buried_at_oslo(), 1, "2 Kiel long 10 t bay 1, row 1, hold"),
     (shut_out_at_oslo(), 6, "7 Riga long 10 t bay 1, row 2, hold"),
   )
-  tab = open_papers(shown)
+  tab = open_lesson(shown, "V. The Papers")
   expect tab.texts(css(".cargo-list tbody tr"))[at_home..] == [row]
   expect tab.count(css(".aboard")) == at_home and tab.count(css(".tile")) == at_home
   expect tab.count(css(".flagged, .extra, .verdict")) == 0
@@ -305,7 +301,7 @@ test "the loading plan gives a later container's stack, but no tier, picture or 
 }
 
 test "the loading plan lists each port's cargo in loading order" {
-  tab = open_papers(
+  tab = open_lesson(
     baltic(
       [roomy],
       [(at(:deck, 0, 0, :whole), oslo), (at(:hold, 1, 0, :whole), oslo)],
@@ -315,7 +311,8 @@ test "the loading plan lists each port's cargo in loading order" {
         (oslo, stack(:hold, 2, :aft), kiel),
         (oslo, stack(:hold, 2, :fore), kiel),
       ],
-    )
+    ),
+    "V. The Papers",
   )
   expect tab.texts(css(".cargo-list :is(h3, tbody tr)")) == [
     "Cargo from Leith, in loading order: 2 containers, 20 tonnes",
@@ -331,7 +328,7 @@ test "the loading plan lists each port's cargo in loading order" {
 }
 
 test "the loading plan gives the rules for new cargo" {
-  expect open_papers(buried_at_oslo()).texts(css(".new-cargo-rules li")) == [
+  expect open_lesson(buried_at_oslo(), "V. The Papers").texts(css(".new-cargo-rules li")) == [
     "Unload as above. A lid also comes off if this port has cargo listed for its hold, so clear that lid too.",
     "Shifted containers get their places first, by the rules above. A hold opened for loading counts as opened.",
     "Put the new cargo in its stacks, in the order listed, each as low as it will go. That is never an extra lift.",
@@ -345,7 +342,10 @@ test "the loading plan gives the rules for new cargo" {
 }
 
 fn tally(shown: lesson.Lesson, columns: Size) -> List<Text> {
-  open_papers(shown).texts(css(".worksheet :is(th, td)")).chunks(columns).map(row => row.join("|"))
+  open_lesson(shown, "V. The Papers")
+    .texts(css(".worksheet :is(th, td)"))
+    .chunks(columns)
+    .map(row => row.join("|"))
 }
 
 test "with later cargo, the tally has a blank column for what's shut out, even if nothing is" {
@@ -357,7 +357,7 @@ test "with later cargo, the tally has a blank column for what's shut out, even i
 }
 
 test "the plans and the lists say which containers are high cubes, wherever they're loaded" {
-  tab = open_papers(heightened(busy_oslo(), [2, 5]))
+  tab = open_lesson(heightened(busy_oslo(), [2, 5]), "V. The Papers")
   expect tab.texts(css(".cargo-list td:nth-child(3)"))
     == ["long", "long, HC", "long", "long", "long, HC"]
   expect tab.texts(css(".tile :is(b, .high-cube)")) == ["3", "2", "HC", "1"]

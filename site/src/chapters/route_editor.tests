@@ -1,5 +1,6 @@
 import json
 import test_tabs { BrowserTab, css, open_tab }
+import ../page_helpers { open_lesson }
 import ../rules/helpers { baltic, buried_at_oslo, kiel, one_row, oslo, riga, stack }
 
 with test_tabs
@@ -30,12 +31,6 @@ test "the ports can be put in another order" {
   expect tab.value(css(".route li:first-child input")) == "Lisbon"
 }
 
-fn open_route(shown: lesson.Lesson) -> BrowserTab {
-  tab = open_tab("/")
-  tab.store(:unsent, "lesson", json.encode(shown))
-  tab
-}
-
 fn on_desk(tab: BrowserTab) -> lesson.Lesson {
   json.decode<lesson.Lesson>(tab.stored(:unsent, "lesson") else panic("nothing is stored"))
 }
@@ -45,7 +40,7 @@ fn destinations(tab: BrowserTab) -> List<(Int, Mark)> {
 }
 
 test "an order that puts a container's port before its loading is refused, and names it" {
-  tab = open_route(buried_at_oslo())
+  tab = open_lesson(buried_at_oslo())
   tab.press_in(css(".route li:last-child > button"), "space")
   for key in ["up", "up", "space"] { tab.press(key) }
   expect tab.is_visible("She can’t call in that order: No. 2 would be loaded after its port.")
@@ -56,7 +51,7 @@ test "an order that puts a container's port before its loading is refused, and n
 }
 
 test "removing a port takes off what's loaded there, and one Undo brings both back" {
-  tab = open_route(buried_at_oslo())
+  tab = open_lesson(buried_at_oslo())
   tab.click("Remove Oslo")
   expect tab.is_visible("No. 2 was taken off, as she no longer loads at Oslo. You can undo it.")
   expect destinations(tab) == [(1, riga)]
@@ -65,7 +60,7 @@ test "removing a port takes off what's loaded there, and one Undo brings both ba
 }
 
 test "removing the last port passes later cargo back, until it has no later port" {
-  tab = open_route(buried_at_oslo())
+  tab = open_lesson(buried_at_oslo())
   tab.click("Remove Kiel")
   expect tab.is_visible("The cargo for Kiel now goes to Riga.")
   expect destinations(tab) == [(1, riga), (2, riga)]
@@ -79,7 +74,7 @@ test "removing the last port passes later cargo back, until it has no later port
 }
 
 test "cargo isn't said to be passed on if all of it was taken off" {
-  tab = open_route(baltic([one_row], [], [(riga, stack(:hold, 0, :whole), kiel); 2]))
+  tab = open_lesson(baltic([one_row], [], [(riga, stack(:hold, 0, :whole), kiel); 2]))
   tab.click("Remove Kiel")
   expect tab.is_visible(
     "No. 1 and No. 2 were taken off, as no port is left after Riga. You can undo it."
@@ -88,7 +83,7 @@ test "cargo isn't said to be passed on if all of it was taken off" {
 }
 
 test "the notice of a great deal of cargo taken off still fits the screen" {
-  tab = open_route(baltic([one_row], [], [(oslo, stack(:hold, 0, :whole), kiel); 108]))
+  tab = open_lesson(baltic([one_row], [], [(oslo, stack(:hold, 0, :whole), kiel); 108]))
   tab.click("Remove Oslo")
   expect tab.has_text(
     css("body"),

@@ -1,5 +1,5 @@
-import json
 import test_tabs { css, open_tab }
+import ../page_helpers { open_lesson }
 import ../rules/helpers { at, baltic, low_deck, oslo, riga, stack }
 
 with test_tabs
@@ -45,8 +45,7 @@ test "both figures draw a long container across the two short ones under it" {
 test "losing a row counts its later cargo too" {
   shown =
     baltic([low_deck], [(at(:hold, 1, 0, :whole), riga)], [(oslo, stack(:deck, 1, :aft), riga)])
-  tab = open_tab("/")
-  tab.store(:unsent, "lesson", json.encode(shown))
+  tab = open_lesson(shown)
   tab.click("Fewer rows in bay 1")
   expect tab.is_visible("That took 2 containers off the ship. You can undo it.")
 }

@@ -1,5 +1,5 @@
-import json
 import test_tabs { BrowserTab, css, open_tab, wait }
+import ../page_helpers { store_lesson }
 import ../rules/helpers { busy_oslo }
 
 with test_tabs
@@ -80,7 +80,7 @@ test "redoing a bay's removal while the crane swings starts the voyage again" {
 
 test "new cargo waits on the quay until the crane loads it" {
   tab = open_voyage()
-  tab.store(:unsent, "lesson", json.encode(busy_oslo()))
+  store_lesson(tab, busy_oslo())
   expect tab.is_visible(
     "Fig. 5. Oslo. She has 1 container to land, and 2 in the way. The port has 2 for her to load."
   )

@@ -1,5 +1,5 @@
-import json
-import test_tabs { BrowserTab, css, open_tab, wait }
+import test_tabs { BrowserTab, css, wait }
+import ../page_helpers { open_lesson }
 import ../rules/helpers { at, baltic, heightened, oslo, oslo_then_riga, riga, roomy, stack }
 import ../rules/lesson { Lesson }
 import ../rules/samples
@@ -7,12 +7,11 @@ import ../rules/ship { Level }
 
 with test_tabs
 
-fn open_lesson(shown: Lesson, chapter: Str) -> BrowserTab {
-  tab = open_tab("/")
+// The picture is large enough to measure, and the crane swings in few frames.
+fn open_wide(shown: Lesson, chapter: Str) -> BrowserTab {
+  tab = open_lesson(shown, chapter)
   tab.resize(1360, 1200)
   tab.set_frame_rate(4)
-  tab.store(:unsent, "lesson", json.encode(shown))
-  tab.click(chapter)
   tab
 }
 
@@ -32,10 +31,7 @@ fn wall_of(tab: BrowserTab, among: Str, number: Int) -> Wall {
 }
 
 test "a high cube is drawn taller, and what stands on it rests on its top" {
-  tab = open_lesson(
-    heightened(samples.under_the_hatch, [7]),
-    each("II. The Cargo", "V. The Papers"),
-  )
+  tab = open_wide(heightened(samples.under_the_hatch, [7]), each("II. The Cargo", "V. The Papers"))
   (lower, upper) = (wall_of(tab, ".aboard", 7), wall_of(tab, ".aboard", 8))
   expect 1.09 < lower.height() / upper.height() < 1.13
   expect is_near(upper.foot, lower.top)
@@ -49,7 +45,7 @@ test "the crane lifts a container from the top of high cubes, and it comes to re
     (at(level, 0, 1, :whole), oslo),
     (at(level, 0, 2, :whole), riga),
   ]
-  tab = open_lesson(heightened(oslo_then_riga([roomy], cargo), [1, 2, 3]), "III. The Voyage")
+  tab = open_wide(heightened(oslo_then_riga([roomy], cargo), [1, 2, 3]), "III. The Voyage")
   if level == :hold { tab.click("Take off lid 1.") }
   tab.click("Next lift")
   expect is_near(wall_of(tab, ".crane", 3).foot, wall_of(tab, ".aboard", 2).top)
@@ -60,7 +56,7 @@ test "the crane lifts a container from the top of high cubes, and it comes to re
 
 test "on the quay, a container rests on the top of a high cube too" {
   cargo = [0, 1, 2].flat_map(row => [0, 1].map(tier => (at(:deck, row, tier, :whole), oslo)))
-  tab = open_lesson(heightened(oslo_then_riga([roomy], cargo), [2]), "III. The Voyage")
+  tab = open_wide(heightened(oslo_then_riga([roomy], cargo), [2]), "III. The Voyage")
   tab.click("Land No. 5, from bay 1, row 3, deck tier 1.")
   wait(2s)
 
@@ -75,7 +71,7 @@ test "a hold that's full of high cubes has as much room over them as one with no
   plain = oslo_then_riga([roomy], [0, 1, 2].map(tier => (at(:hold, 0, tier, :whole), oslo)))
   var headroom = List<F64>()
   for shown in [plain, heightened(plain, [1, 2, 3])] {
-    tab = open_lesson(shown, "I. The Ship")
+    tab = open_wide(shown, "I. The Ship")
     headroom.push(wall_of(tab, ".aboard", 3).top - tab.bounding_box(css(".shut-lid")).y)
   }
 
@@ -84,7 +80,7 @@ test "a hold that's full of high cubes has as much room over them as one with no
 
 test "piles of new high cubes don't hide the count of what's landed" {
   shown = baltic([roomy], [], [(oslo, stack(:hold, 0, :whole), riga); 12])
-  tab = open_lesson(heightened(shown, List.filled_by(12, i => i + 1)), "III. The Voyage")
+  tab = open_wide(heightened(shown, List.filled_by(12, i => i + 1)), "III. The Voyage")
   words = tab.bounding_box(css(".ship-picture text", text: "Landed: 0"))
   piled = tab.bounding_boxes(css(".new-cargo"))
   expect piled.size == 12 and not piled.any(it => it.overlaps(words))

@@ -1,5 +1,6 @@
 import json
-import test_tabs { BoundingBox, BrowserTab, css, open_tab }
+import test_tabs { BoundingBox, BrowserTab, css }
+import ../page_helpers { open_lesson }
 import ../rules/helpers {
   at, buried_at_oslo, heightened, levelled_at_oslo, low_deck, oslo, oslo_then_riga, random_lesson,
   shut_out_at_oslo,
@@ -12,15 +13,8 @@ with test_tabs
 
 const pixels_per_mm = 96.0 / 25.4
 
-fn open_card(shown: Lesson) -> BrowserTab {
-  tab = open_tab("/")
-  tab.store(:unsent, "lesson", json.encode(shown))
-  tab.click("IV. The Model")
-  tab
-}
-
 fn print_card(shown: Lesson, ratio: Int, paper_name: Str) -> BrowserTab {
-  tab = open_card(shown)
+  tab = open_lesson(shown, "IV. The Model")
   tab.resize(1360, 900)
   tab.type("Scale", "1:{ratio}")
   tab.type("Paper", paper_name)
@@ -84,7 +78,7 @@ test "at each scale, a high cube is printed taller, and every hold is deep enoug
 
 test "even a high cube that's loaded later and shut out is printed, and deepens the holds" {
   shown = heightened(shut_out_at_oslo(), [7])
-  expect open_card(shown).has_text(
+  expect open_lesson(shown, "IV. The Model").has_text(
     css(".margin"),
     "A long one folds to 81 × 16 × 17 mm. A high cube is 19 mm tall, so every hold is made deeper.",
   )
@@ -134,14 +128,14 @@ test "the widest title keeps clear of the bar" {
 }
 
 test "a sheet says which paper it was laid out for" {
-  tab = open_card(samples.buried_box)
+  tab = open_lesson(samples.buried_box, "IV. The Model")
   tab.type("Paper", "US Letter")
   expect tab.has_text(css(".sheets > :nth-child(3)"), "Sheet 3 of 3 · Scale 1:150 · US Letter")
 }
 
 test "sheets that have the same heading have the same pieces, at any scale and on any paper" {
   set_time_limit(2m)
-  tab = open_card(samples.buried_box)
+  tab = open_lesson(samples.buried_box, "IV. The Model")
   var printed = Map<List<Text>, List<Text>>()
   for scale in Scale.all {
     for size in Paper.all {
@@ -161,7 +155,7 @@ test "sheets that have the same heading have the same pieces, at any scale and o
 
 test "each container bears its own number, port and weight, on every side" {
   shown = random_lesson(each(1, 2, 3, 4), 12)
-  tab = open_card(shown)
+  tab = open_lesson(shown, "IV. The Model")
   expect tab.count(css(".sheets [data-piece^='No.']")) == shown.stow.boxes.size
   for box in shown.stow.boxes {
     piece = ".sheets [data-piece='No. {box.number}']"
@@ -174,7 +168,7 @@ test "each container bears its own number, port and weight, on every side" {
 }
 
 test "a high cube prints once, and only its top and its sides say HC" {
-  tab = open_card(heightened(samples.under_the_hatch, [8]))
+  tab = open_lesson(heightened(samples.under_the_hatch, [8]), "IV. The Model")
   side: List<Text> = ["8.", "7 t", "HC", "Rotterdam"]
   expect tab.texts(css(".sheets [data-piece='No. 8'] > :not([data-face=tab]) text"))
     == side + side + side + ["8.", "8.", "Base of No. 8"]
@@ -201,7 +195,7 @@ test "HC is on its panel and clear of the widest lettering, at any scale" {
 
 test "a later container prints once, even if it's shut out, and its base names its loading port" {
   (shown, count) = each((buried_at_oslo(), 2), (shut_out_at_oslo(), 7))
-  tab = open_card(shown)
+  tab = open_lesson(shown, "IV. The Model")
   expect tab.texts(css(".sheets [data-face=cover] text")).sorted()
     == List.filled_by(count, i => "Base of No. {i + 1}") + ["Loaded at Oslo"]
   expect tab.has_text(css(".sheets [data-piece='No. {count}'] [data-face=cover]"), "Loaded at Oslo")
@@ -244,7 +238,7 @@ fn lines_of(tab: BrowserTab, path: Str) -> List<Text> {
 }
 
 test "a piece is folded where two parts meet, and cut along every other side" {
-  tab = open_card(samples.buried_box)
+  tab = open_lesson(samples.buried_box, "IV. The Model")
   piece = ".sheets [data-piece='{each("No. 1", "No. 4", "Hold 1", "Lid 1")}']"
   var edges = List<Text>()
   for part in 1..=tab.count(css("{piece} > polygon")) {
