@@ -20,6 +20,9 @@ pub fn stow_of(bays: [Bay], cargo: [(Slot, Mark)]) -> Stow {
   built
 }
 
+// A route through the first four marks, which are all that the random cargoes use.
+pub const four_ports: List<Port> = Mark.all[..4].map(mark => Port { mark, name: "" })
+
 fn random_bays(edit rng: random.Rng) -> List<Bay> {
   var bays = List<Bay>()
   for _ in 0..=rng.below(3) {
@@ -62,8 +65,8 @@ pub fn crowded_stow(seed: u32) -> Stow {
   built
 }
 
-// Adds later cargo for a route through the first four marks, with no regard for whether it will
-// fit. Half of it takes the place of a container that's landed there, as she'd plan it.
+// Adds later cargo for `four_ports`, with no regard for whether it will fit. Half of it takes
+// the place of a container that's landed there, as she'd plan it.
 pub fn with_later_cargo(take built: Stow, seed: u32) -> Stow {
   var rng = random.new(seed)
   slots = ship.slots(built.bays)

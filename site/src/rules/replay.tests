@@ -1,10 +1,9 @@
 import crc
 import ./helpers {
   baltic, one_row, oslo, riga, stack, tilting_cargo, buried_at_oslo, busy_oslo, crowded_stow,
-  levelled_at_oslo, random_stow, with_high_cubes, with_later_cargo,
+  four_ports, levelled_at_oslo, random_stow, with_high_cubes, with_later_cargo,
 }
 import ./lesson { Lesson }
-import ./ports { Mark, Port }
 import ./ship { Slot }
 import ./stow { Stow }
 
@@ -16,7 +15,7 @@ fn expect_reachable(scene: Scene, slot: Slot) {
 test "every lift could be made by hand, and together they do the port's work" (seed: u32) {
   from_home = each(random_stow(seed, 10 + seed % 20), crowded_stow(seed))
   cargo = each(from_home, with_later_cargo(from_home, seed))
-  for call in voyage.sail(cargo, Mark.all[..4].map(mark => Port { mark, name: "" })) {
+  for call in voyage.sail(cargo, four_ports) {
     var scene = scene_after(call, [])
     for lift in lifts(call) {
       match lift {
@@ -81,28 +80,10 @@ test "a stack that new cargo has levelled isn't said to be uneven" {
 }
 
 // If this fails, an answer sheet that's already been printed no longer matches a new one.
-test "a voyage that finds room enough on deck keeps its answers, word for word" {
-  var printed = List<Text>()
-  for seed in 0..60 {
-    calls = voyage.sail(crowded_stow(u32(seed)), Mark.all[..4].map(mark => Port { mark, name: "" }))
-    is_deck_enough = calls.all(
-      call => call.stranded().is_empty()
-        and call.reloading.moved.all(box => box.slot.level == :deck)
-    )
-    if not is_deck_enough { continue }
-    for call in calls {
-      printed.append(lifts(call).map(lift => describe(call, lift)))
-    }
-  }
-
-  expect printed.size == 2425 and crc.crc32(0, printed.join("\n")) == 4016863370
-}
-
 test "any voyage with no later cargo keeps its answers, and leaves the same containers ashore" {
   var printed = List<Text>()
   for seed in 0..60 {
-    route = Mark.all[..4].map(mark => Port { mark, name: "" })
-    for call in voyage.sail(crowded_stow(u32(seed)), route) {
+    for call in voyage.sail(crowded_stow(u32(seed)), four_ports) {
       printed.append(lifts(call).map(lift => describe(call, lift)))
       printed.append(call.stranded().map(wording.stranded))
     }
@@ -113,7 +94,7 @@ test "any voyage with no later cargo keeps its answers, and leaves the same cont
 
 // For each port, its extra lifts and then all that the answers say of it.
 fn answers(cargo: Stow) -> List<(Int, List<Text>)> {
-  voyage.sail(cargo, Mark.all[..4].map(mark => Port { mark, name: "" })).map(
+  voyage.sail(cargo, four_ports).map(
     call => (
       call.extra_lifts(),
       lifts(call).map(lift => describe(call, lift)) + wording.left_behind(call),

@@ -1,12 +1,10 @@
 import ./helpers {
-  at, baltic, buried_at_oslo, busy_oslo, crowded_stow, kiel, levelled_at_oslo, low_deck, one_row,
-  oslo, random_stow, riga, roomy, shut_out_at_oslo, stack, stow_of, tilting_cargo, with_high_cubes,
-  with_later_cargo,
+  at, baltic, buried_at_oslo, busy_oslo, crowded_stow, four_ports, kiel, levelled_at_oslo, low_deck,
+  one_row, oslo, random_stow, riga, roomy, shut_out_at_oslo, stack, stow_of, tilting_cargo,
+  with_high_cubes, with_later_cargo,
 }
 import ./lesson { Lesson }
 import ./tabletop { Tabletop }
-
-const route: List<Port> = Mark.all[..4].map(mark => Port { mark, name: "" })
 
 test "a container on a lid is shifted each time that the lid is opened" {
   calls = sail(
@@ -18,7 +16,7 @@ test "a container on a lid is shifted each time that the lid is opened" {
         (at(:deck, 2, 0, :whole), :square),
       ],
     ),
-    route,
+    four_ports,
   )
   expect calls.map(call => call.extra_lifts()) == [2, 2, 0, 0]
   expect calls.map(call => Int(call.opened.size)) == [1, 1, 0, 0]
@@ -34,7 +32,7 @@ test "shifted containers settle in their own stack, in the same order" {
         (at(:hold, 1, 2, :whole), :square),
       ],
     ),
-    route,
+    four_ports,
   )
   expect calls[0].departing.map(box => box.slot)
     == [at(:hold, 1, 0, :whole), at(:hold, 1, 1, :whole)]
@@ -53,7 +51,7 @@ test "a long container that would tilt goes on deck, or stays ashore if that's f
         (at(:hold, 0, 2, :whole), :square),
       ],
     ),
-    route,
+    four_ports,
   )
   expect calls[0].reloading.moved.map(box => (box.number, box.slot))
     == [(3, at(:deck, 0, 0, :whole))]
@@ -68,20 +66,20 @@ fn moves(call: Call) -> List<(Int, Slot)> {
 }
 
 test "with the deck full, a long container that would tilt goes in the open hold" {
-  calls = sail(stow_of([low_deck], tilting_cargo), route[..2])
+  calls = sail(stow_of([low_deck], tilting_cargo), four_ports[..2])
   expect moves(calls[0]) == [(3, at(:hold, 1, 0, :whole))]
   expect calls.map(call => call.extra_lifts()) == [6, 0]
   expect numbers(calls[1].discharged()) == [2, 3, 4, 5]
 }
 
 test "the deck comes before an open hold" {
-  calls = sail(stow_of([low_deck], tilting_cargo[..4]), route[..2])
+  calls = sail(stow_of([low_deck], tilting_cargo[..4]), four_ports[..2])
   expect moves(calls[0]) == [(3, at(:deck, 1, 0, :whole))]
   expect calls.map(call => call.extra_lifts()) == [4, 0]
 }
 
 test "no lid comes off just to make room" {
-  calls = sail(stow_of([Bay { ..low_deck, split: 1 }], tilting_cargo), route[..2])
+  calls = sail(stow_of([Bay { ..low_deck, split: 1 }], tilting_cargo), four_ports[..2])
   expect calls[0].opened.map(hold => hold.name()) == ["1P"]
   expect numbers(calls[0].stranded()) == [3]
   expect calls.map(call => call.extra_lifts()) == [3, 0]
@@ -90,7 +88,7 @@ test "no lid comes off just to make room" {
 test "the lowest number gets the last place in a hold" {
   more = [at(:hold, 0, 2, :whole), at(:hold, 1, 0, :whole), at(:hold, 1, 1, :whole)]
   cargo = tilting_cargo + more.map(slot => (slot, Mark.triangle))
-  calls = sail(stow_of([Bay { ..low_deck, hold_tiers: 3 }], cargo), route[..2])
+  calls = sail(stow_of([Bay { ..low_deck, hold_tiers: 3 }], cargo), four_ports[..2])
   expect moves(calls[0]) == [(3, at(:hold, 1, 2, :whole))]
   expect numbers(calls[0].stranded()) == [6]
   expect calls.map(call => call.extra_lifts()) == [7, 0]
@@ -103,7 +101,7 @@ test "a long container from the deck can go down into the hold" {
     (at(:deck, 0, 1, :whole), :triangle),
     (at(:hold, 0, 0, :whole), :disc),
   ]
-  calls = sail(stow_of([Bay { rows: 1, hold_tiers: 1, deck_tiers: 2 }], cargo), route[..2])
+  calls = sail(stow_of([Bay { rows: 1, hold_tiers: 1, deck_tiers: 2 }], cargo), four_ports[..2])
   expect moves(calls[0]) == [(3, at(:hold, 0, 0, :whole))]
   expect calls.map(call => call.extra_lifts()) == [4, 0]
   expect calls[1].opened.map(hold => hold.name()) == ["1"]
@@ -198,7 +196,7 @@ test "the voyage agrees with a student who unloads the model by hand" (seed: u32
   from_home = each(random_stow(seed, 10 + seed % 40), crowded_stow(seed))
   cargo = with_high_cubes(each(from_home, with_later_cargo(from_home, seed)), seed)
   var model = Tabletop(cargo)
-  for call in sail(cargo, route) {
+  for call in sail(cargo, four_ports) {
     worked = model.work(call.port.mark)
     expect numbers(call.discharged()) == worked.discharged.sorted()
     expect numbers(call.shifts().map(it => it.box)) == worked.shifted.sorted()
