@@ -1,11 +1,9 @@
-import test_tabs { BoundingBox, BrowserTab, css, open_tab, role }
+import test_tabs { BrowserTab, css, open_tab, role }
 import ../page_helpers { store_lesson }
 import ../rules/helpers { at, heightened, one_row, oslo, oslo_then_riga }
 import ../rules/ship { Bay }
 
 with test_tabs
-
-const pixels_per_mm = 96.0 / 25.4
 
 fn open_model() -> BrowserTab {
   tab = open_tab("/")
@@ -49,33 +47,6 @@ test "the chosen sheet is kept within the sheets that there are" {
   expect count < 7 and tab.has_text(css(".enlarged"), "Sheet {count} of {count}")
 }
 
-// A bounding box includes the thickness of its lines, so this measures the panels, which have none.
-fn long_side_in_mm(tab: BrowserTab, piece: Str) -> F64 {
-  top = tab.bounding_box(css(".sheets [data-piece='{piece}'] > polygon:first-child"))
-  (max(top.width, top.height) / pixels_per_mm * 10.0).round() / 10.0
-}
-
-test "in print, the pieces are true to scale, apart, and inside the margins" {
-  tab = open_model()
-  tab.resize(1360, 900)
-  tab.type("Paper", each("A4", "US Letter"))
-  tab.set_printing(true)
-  expect ["No. 1", "No. 3", "Hold 1", "Lid 1"].map(it => long_side_in_mm(tab, it))
-    == [40.3, 81.2, 83.2, 84.2]
-
-  margin = 9.99 * pixels_per_mm
-  for index, page in tab.bounding_boxes(css(".sheets svg")) {
-    on_page = ".sheets > :nth-child({index + 1})"
-    for it in tab.bounding_boxes(css("{on_page} polygon")) {
-      expect it.x >= page.x + margin and it.x + it.width <= page.x + page.width - margin
-      expect it.y >= page.y + margin and it.y + it.height <= page.y + page.height - margin / 2.0
-    }
-
-    drawn = tab.bounding_boxes(css("{on_page} [data-piece]"))
-    expect not drawn.is_empty() and drawn.all(a => drawn.count(b => a.overlaps(b)) == 1)
-  }
-}
-
 test "a folded piece shows its fore end and its port side" {
   tab = open_model()
   tab.type("Fold it", "0")
@@ -90,16 +61,6 @@ test "a folded piece shows its fore end and its port side" {
 test "a number that could be read upside down has a full stop" {
   tab = open_model()
   expect tab.texts(css(".sheets [data-piece='No. 9'] [data-face=left]")) == ["9."]
-}
-
-test "the widest name stays on its panel at the smallest scale" {
-  tab = open_tab("/")
-  tab.type("Name of the diamond port", "W".repeat(18))
-  tab.click("IV. The Model")
-  tab.type("Scale", "1:200")
-  tab.set_printing(true)
-  name = tab.bounding_box(css(".sheets [data-piece='No. 1'] [data-face=middle] text:last-child"))
-  expect max(name.width, name.height) / pixels_per_mm < long_side_in_mm(tab, "No. 1")
 }
 
 // The port side is the nearer one, which is lower on the screen.

@@ -1,5 +1,5 @@
 import json
-import test_tabs { BoundingBox, BrowserTab, css }
+import test_tabs { BrowserTab, css }
 import ../page_helpers { open_lesson }
 import ../rules/helpers {
   at, buried_at_oslo, heightened, levelled_at_oslo, low_deck, oslo, oslo_then_riga, random_lesson,
@@ -92,6 +92,7 @@ test "even a high cube that's loaded later and shut out is printed, and deepens 
 fn expect_tidy(tab: BrowserTab, width: Int, height: Int) {
   for index, page in tab.bounding_boxes(css(".sheets svg")) {
     on_page = ".sheets > :nth-child({index + 1})"
+    expect tab.count(css("{on_page} [data-piece]")) > 0
     heading = tab.bounding_boxes(css("{on_page} svg > :not([data-piece]) text"))
     drawn = tab.bounding_boxes(css("{on_page} :is([data-piece], .ruler)"))
     for it in drawn + heading {
@@ -110,6 +111,16 @@ test "at each scale and on each paper, nothing overlaps or crosses a margin" {
   (name, width, height) = each(("A4", 2100, 2970), ("US Letter", 2159, 2794), ("A3", 2970, 4200))
   tab = print_card(samples.clean_stow, each(100, 125, 150, 200), name)
   expect tab.count(css(".sheets [data-piece]")) == 12 + 3 + 3
+  expect_tidy(tab, width, height)
+}
+
+test "in print, the pieces are true to scale, apart, and inside the margins" {
+  (name, width, height) = each(("A4", 2100, 2970), ("US Letter", 2159, 2794))
+  tab = print_card(samples.under_the_hatch, 150, name)
+  expect_size(tab, "No. 1", (403, 162, 172))
+  expect_size(tab, "No. 3", (812, 162, 172))
+  expect_size(tab, "Hold 1", (832, 354, 374))
+  expect_size(tab, "Lid 1", (842, 364, 60))
   expect_tidy(tab, width, height)
 }
 
@@ -191,6 +202,15 @@ test "HC is on its panel and clear of the widest lettering, at any scale" {
     expect panel.x < letters.x and letters.x + letters.width < panel.x + panel.width
     expect panel.y < letters.y and letters.y + letters.height < panel.y + panel.height
   }
+}
+
+test "the widest name stays on its panel at the smallest scale" {
+  var shown = copy samples.under_the_hatch
+  shown.rename_port(:diamond, "W".repeat(18))
+  tab = print_card(shown, 200, "A4")
+  name = tab.bounding_box(css(".sheets [data-piece='No. 1'] [data-face=middle] text:last-child"))
+  expect_size(tab, "No. 1", (302, 121, 129))
+  expect tenths(max(name.width, name.height)) < 302
 }
 
 test "a later container prints once, even if it's shut out, and its base names its loading port" {
