@@ -1,3 +1,4 @@
+import json
 import test_tabs { css, open_tab }
 
 with test_tabs
@@ -59,4 +60,21 @@ test "Ctrl+Z in a text field takes back the last step, and not a letter" {
   tab.click("Add a port")
   tab.press("ctrl+z")
   expect tab.count(css(".port-row")) == 3
+}
+
+test "a lesson that an earlier version of the page kept is carried on" {
+  tab = open_tab("/")
+  tab.store(:local, "lesson", json.encode(samples.odd_pair))
+  tab.reload()
+  expect tab.value("Title") == "The Odd Pair"
+  tab.click("Add a bay")
+  tab.reload()
+  expect tab.value("Title") == "The Odd Pair" and tab.count(css(".bay")) == 3
+}
+
+test "a lesson that's stored in the browser is still read if it has an unknown field" {
+  tab = open_tab("/")
+  tab.store(:unsent, "lesson", json.encode(samples.odd_pair).replace(`"home"`, `"extra":1,"home"`))
+  tab.reload()
+  expect tab.value("Title") == "The Odd Pair" and tab.count(css(".unread")) == 0
 }

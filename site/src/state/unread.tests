@@ -1,8 +1,35 @@
 import random
-import test_tabs { BrowserTab, TabStorageArea, css, open_tab, wait }
+import test_tabs { BrowserTab, TabStorageArea, css, open_tab, role, wait }
+import ../rules/helpers { low_deck, oslo_then_riga, tilting_cargo }
 import ../rules/samples
 
 with test_tabs
+
+test "a lesson that can't be read from storage is reported" {
+  tab = open_tab("/")
+  tab.store(each(TabStorageArea.unsent, TabStorageArea.local), "lesson", "[]")
+  tab.reload()
+  expect tab.has_text(role(:alert), "couldn’t be read") and tab.count(css(".aboard")) == 25
+}
+
+test "a lesson that can't be read can be downloaded, until she discards it" {
+  hers = oslo_then_riga([low_deck], tilting_cargo)
+  text = json.encode(hers).replace(json.encode(hers.stow.boxes[0]) + ",", "")
+  tab = open_tab("/")
+  tab.store(each(TabStorageArea.unsent, TabStorageArea.local), "lesson", text)
+  tab.reload()
+  tab.type("Title", "Week 4")
+  tab.click("Undo")
+  tab.reload()
+  expect tab.has_text(css(".masthead"), "couldn’t be read")
+  tab.click("Download its text")
+  expect tab.downloads()[0].body == text.bytes
+  tab.click("Discard it…")
+  tab.click("Discard")
+  expect not tab.has_text(css(".masthead"), "couldn’t be read")
+  tab.reload()
+  expect not tab.has_text(css(".masthead"), "couldn’t be read")
+}
 
 const damaged: List<Text> = [
   "",
