@@ -68,6 +68,29 @@ export async function startChromium(profile) {
     await poll(`document.querySelectorAll("[role=tab]")[${index}].click(), true`);
   }
 
+  // Clicks the first match, or the first with this label, once nothing covers it. It uses the real
+  // mouse, since the Replace question is only asked after that.
+  async function click(selector, label) {
+    const middle = await poll(`{
+      const label = ${JSON.stringify(label)};
+      const matches = [...document.querySelectorAll(${JSON.stringify(selector)})];
+      const found = matches.find((it) => label === undefined || it.textContent.trim() === label);
+      found?.scrollIntoView({ block: "nearest" });
+      const box = found?.getBoundingClientRect() ?? new DOMRect();
+      const [x, y] = [box.x + box.width / 2, box.y + box.height / 2];
+      found?.contains(document.elementFromPoint(x, y)) && JSON.stringify({ x, y })
+    }`);
+    for (const type of ["mousePressed", "mouseReleased"]) {
+      await send("Input.dispatchMouseEvent", { type, ...JSON.parse(middle), button: "left", clickCount: 1 });
+    }
+  }
+
+  const press = (label) => click("button", label);
+
+  // Stores the "lesson" or the "press" for the page's next visit. A lesson that has been changed in
+  // the page outranks one that's stored here.
+  const store = (key, value) => poll(`localStorage.${key} = ${JSON.stringify(JSON.stringify(value))}`);
+
   async function quit() {
     send("Browser.close");
     await closed;
@@ -81,5 +104,5 @@ export async function startChromium(profile) {
 
   const { targetId } = await send("Target.createTarget", { url: "about:blank" });
   ({ sessionId } = await send("Target.attachToTarget", { targetId, flatten: true }));
-  return { send, poll, openChapter, quit, kill };
+  return { send, poll, openChapter, click, press, store, quit, kill };
 }

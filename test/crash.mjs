@@ -12,7 +12,7 @@ const before = await startChromium(profile);
 try {
   await before.openChapter(0);
   assert.equal(await before.poll(bays), 3);
-  await before.poll(`document.querySelector("figcaption button").click(), true`);
+  await before.press("Add a bay");
   await before.poll(`${bays} === 4`);
 
   // Chromium waits at least five seconds before it writes localStorage to disk.

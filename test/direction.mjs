@@ -5,7 +5,7 @@ import assert from "node:assert/strict";
 import { readFileSync } from "node:fs";
 import { newProfile, startChromium } from "./chromium.mjs";
 
-const { send, poll, openChapter, quit } = await startChromium(newProfile());
+const { send, poll, openChapter, click, press, store, quit } = await startChromium(newProfile());
 
 // This runs in the page. It finds each letter and each mark that shows, in the document's order.
 function glyphsIn(root) {
@@ -72,26 +72,10 @@ async function checkScreen(awaited) {
   assert.deepEqual(JSON.parse(found), { wrong: [], hasNames: true });
 }
 
-// The Replace question is only asked after a press of the real mouse.
-async function click(selector, label = "") {
-  const middle = await poll(`{
-    const found = [...document.querySelectorAll("${selector}")].find((it) => it.textContent.includes("${label}"));
-    found?.scrollIntoView({ block: "nearest" });
-    const box = found?.getBoundingClientRect() ?? new DOMRect();
-    const [x, y] = [box.x + box.width / 2, box.y + box.height / 2];
-    found?.contains(document.elementFromPoint(x, y)) && JSON.stringify({ x, y })
-  }`);
-  for (const type of ["mousePressed", "mouseReleased"]) {
-    await send("Input.dispatchMouseEvent", { type, ...JSON.parse(middle), button: "left", clickCount: 1 });
-  }
-}
-
-const press = (label) => click("button", label);
-
 async function storeRenamed(file, home, names, title = "Week 3") {
   const lesson = JSON.parse(readFileSync(new URL(`../site/src/${file}`, import.meta.url)));
   const route = lesson.route.map((port, i) => ({ ...port, name: names[i] }));
-  await poll(`localStorage.lesson = ${JSON.stringify(JSON.stringify({ ...lesson, title, home, route }))}`);
+  await store("lesson", { ...lesson, title, home, route });
 }
 
 async function checkLine(selector, expected) {

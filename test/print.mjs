@@ -41,9 +41,7 @@ function withHighCubes(lesson) {
   return { ...lesson, stow: { ...lesson.stow, later } };
 }
 
-const { send, poll, openChapter, quit } = await startChromium(newProfile());
-
-const store = (key, value) => poll(`localStorage.${key} = ${JSON.stringify(JSON.stringify(value))}`);
+const { send, poll, openChapter, store, quit } = await startChromium(newProfile());
 
 const printToPdf = async () => atob((await send("Page.printToPDF", { preferCSSPageSize: true })).data);
 

@@ -8,14 +8,6 @@ import { newProfile, startChromium } from "./chromium.mjs";
 const damaged = `"x".repeat(9000)`;
 const browser = await startChromium(newProfile());
 
-const run = (code) => browser.poll(`{ ${code} }; true`);
-
-async function press(label) {
-  const button = `[...document.querySelectorAll("button")].find((it) => it.innerText.trim() === "${label}")`;
-  await browser.poll(`${button} !== undefined`);
-  await run(`${button}.click()`);
-}
-
 // The backup is written a moment after a change, and is read a moment after the page opens.
 async function expectState(expected) {
   await sleep(2000);
@@ -29,22 +21,23 @@ async function expectState(expected) {
 
 try {
   await browser.openChapter(0);
-  await press("Add a bay");
+  await browser.press("Add a bay");
   await expectState({ notices: 0, copies: 0, bays: 4 });
-  await run(`
+  await browser.poll(`
     localStorage.setItem(Object.keys(localStorage).find((key) => key.endsWith("lesson")), ${damaged});
     for (let size = 1 << 23; size > 0; size >>= 1) {
       try { localStorage.setItem(size, "y".repeat(size)); } catch {}
     }
+    true
   `);
 
   await browser.openChapter(0);
-  await press("Add a bay");
+  await browser.press("Add a bay");
   await expectState({ notices: 1, copies: 1, bays: 4 });
 
   // That makes room for the added bay to be saved.
-  await press("Discard it…");
-  await press("Discard");
+  await browser.press("Discard it…");
+  await browser.press("Discard");
   await expectState({ notices: 0, copies: 0, bays: 4 });
   await browser.openChapter(0);
   await expectState({ notices: 0, copies: 0, bays: 4 });
