@@ -1,4 +1,5 @@
 import test_tabs { css, open_tab }
+import ./page_helpers { choose_sample }
 
 with test_tabs
 
@@ -57,7 +58,7 @@ test "the keys act on a selected container only while it can be seen" {
 test "wherever the focus is, the keys give the same lesson as the Undo and Redo buttons" {
   set_time_limit(2m)
   tab = open_tab("/")
-  for button in ["Lessons", "The Buried Box"] { tab.click(button) }
+  choose_sample(tab, "The Buried Box")
   tab.type("Title", "Week 3")
   tab.click("Undo")
   undone = tab.stored(:unsent, "lesson")
@@ -115,8 +116,7 @@ test "any list can be looked through by its arrow keys, and leaves its chapter a
 test "every chapter fits a phone, with cargo or without" {
   tab = open_tab("/")
   tab.resize(390, 800)
-  tab.click("Lessons")
-  tab.click(css("[role=menuitem]", text: each("Under the Hatch", "New over Old", "An Empty Ship")))
+  choose_sample(tab, each("Under the Hatch", "New over Old", "An Empty Ship"))
   tab.click("More rows in bay 2")
   for shown in Chapter.all {
     tab.click(shown.title)

@@ -61,6 +61,18 @@ test "a file with a misspelt field is refused by a notice that names it, and her
   expect tab.has_text(css(".handout"), "Edition 9A4AFA")
 }
 
+test "one notice gives both an unknown field and the cargo that's bound for no later port" {
+  tab = open_lesson(samples.new_over_old)
+  tab.click("Save a copy")
+  edited = tab.downloads()[0]
+    .text()
+    .replace(`"number":8,"from":"disc","port":"square"`, `"number":8,"from":"disc","port":"disc"`)
+    .replace(`"number":9,`, `"number":9,"colour":"red",`)
+  choose_file(tab, edited)
+  expect tab.is_visible(refusal_for("colour") + " No. 8 is bound for no later port.")
+  expect tab.count(css(".toasts button")) == 1 and tab.is_disabled("Undo")
+}
+
 // It has ten objects, and between them every field that a file can have.
 fn fullest_file() -> Text { json.encode(heightened(buried_at_oslo(), [1, 2])) }
 

@@ -1,18 +1,16 @@
 // Replacing the lesson. files.tests has Save a copy and Open.
 import test_tabs { BrowserTab, css, open_tab }
-import ./page_helpers { choose_file }
+import ./page_helpers { choose_file, choose_sample }
 
 with test_tabs
 
 test "a sample replaces another at once, but asks before it replaces new work" {
   tab = open_tab("/")
-  tab.click("Lessons")
-  tab.click("The Buried Box")
+  choose_sample(tab, "The Buried Box")
   expect tab.count(css(".aboard")) == 7
   tab.type("Title", "Week 3")
   for (answer, title) in [("Cancel", "Week 3"), ("Replace", "An Empty Ship")] {
-    tab.click("Lessons")
-    tab.click("An Empty Ship")
+    choose_sample(tab, "An Empty Ship")
     tab.click(answer)
     expect tab.value("Title") == title
   }
@@ -25,7 +23,7 @@ test "a sample replaces another at once, but asks before it replaces new work" {
 fn ask_to_replace() -> BrowserTab {
   tab = open_tab("/")
   tab.type("Title", "Mine")
-  for button in ["Lessons", "An Empty Ship"] { tab.click(button) }
+  choose_sample(tab, "An Empty Ship")
   tab
 }
 
@@ -84,8 +82,7 @@ test "pressing Save a copy doesn't let a lesson be replaced unasked" {
   tab = open_tab("/")
   tab.type("Title", "Week 3")
   tab.click("Save a copy")
-  tab.click("Lessons")
-  tab.click("An Empty Ship")
+  choose_sample(tab, "An Empty Ship")
   expect tab.is_visible("Replace “Week 3”?")
 }
 
@@ -101,7 +98,7 @@ test "whatever else she does, her own lesson stays until she agrees to replace i
       :save => tab.click("Save a copy")
       :reload => tab.reload()
       :edit_and_undo => for button in ["Add a bay", "Undo"] { tab.click(button) }
-      :decline_sample => for button in ["Lessons", "An Empty Ship"] { tab.click(button) }
+      :decline_sample => choose_sample(tab, "An Empty Ship")
       :decline_file => choose_file(tab, json.encode(samples.odd_pair))
     }
 

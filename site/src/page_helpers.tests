@@ -29,3 +29,8 @@ pub fn open_copy_elsewhere(tab: BrowserTab) -> BrowserTab {
   choose_file(college, tab.downloads()[0].body)
   college
 }
+
+pub fn choose_sample(tab: BrowserTab, title: Str) {
+  tab.click("Lessons")
+  tab.click(css("[role=menuitem]", text: title))
+}

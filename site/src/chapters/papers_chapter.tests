@@ -131,6 +131,21 @@ test "the title and the edition are the same on all three printouts" {
   }
 }
 
+test "a blank title and a blank home port have stand-ins, and don't change the edition" {
+  tab = open_lesson(samples.buried_box)
+  tab.type("Title", "  ")
+  tab.type("She is loaded at", "")
+  tab.click("V. The Papers")
+  expect tab.texts(css(".handout header > *"))
+    == ["An Untitled Lesson", "Loading plan · Edition B934B6"]
+  expect tab.texts(css(".rotation")) == ["From the home port → Kirkwall → Lerwick"]
+  tab.click("IV. The Model")
+  heading = tab.texts(css(".sheets > :first-child svg > :not([data-piece]) > text"))
+  expect heading[0] == "An Untitled Lesson" and heading[1].contains("Edition B934B6")
+  tab.click("Save a copy")
+  expect tab.downloads()[0].name == "An Untitled Lesson.json"
+}
+
 // At its first port this needs every rule. Five long containers lose their footing, in an order
 // that isn't that of their numbers. The deck has room for three, and the open holds for one. Hold
 // 3P is empty, but shut.

@@ -2,6 +2,7 @@ import json
 import test_tabs { BrowserTab, css, open_tab }
 import ../page_helpers { open_lesson }
 import ../rules/helpers { baltic, buried_at_oslo, kiel, one_row, oslo, riga, stack }
+import ../rules/samples
 
 with test_tabs
 
@@ -71,6 +72,27 @@ test "removing the last port passes later cargo back, until it has no later port
   expect tab.is_visible("The cargo for Riga now goes to Oslo.")
   expect tab.is_visible("No. 2 was taken off, as no port is left after Oslo. You can undo it.")
   expect destinations(tab) == [(1, oslo)]
+}
+
+test "home cargo and later cargo both keep their height and place when their port is removed" {
+  tab = open_lesson(samples.new_over_old, "II. The Cargo")
+  for (from, number) in [("Hull", 5), ("Antwerp", 8)] {
+    tab.type("Loading at", from)
+    tab.click("No. {number}, for Porto")
+    tab.click("High cube")
+  }
+
+  for button in ["I. The Ship", "Remove Porto"] { tab.click(button) }
+  expect tab.is_visible("The cargo for Porto now goes to Bilbao.")
+  expect tab.is_visible("No. 11 was taken off, as no port is left after Bilbao. You can undo it.")
+  tab.click("V. The Papers")
+  expect tab.texts(css(".cargo-list tbody tr")).filter(row => row.contains("HC")) == [
+    "5 Bilbao long, HC 29 t bay 2, row 1, hold tier 1",
+    "8 Bilbao long, HC 20 t bay 1, row 1, hold",
+  ]
+  tab.click("II. The Cargo")
+  expect tab.is_visible("The voyage costs 2 extra lifts.")
+  expect tab.texts(css(".traps li")) == ["No. 7 is on lid 2, which must come off for No. 9."]
 }
 
 test "cargo isn't said to be passed on if all of it was taken off" {

@@ -1,6 +1,7 @@
 import test_tabs { BrowserTab, css, open_tab, wait }
-import ../page_helpers { store_lesson }
+import ../page_helpers { choose_sample, open_lesson, store_lesson }
 import ../rules/helpers { busy_oslo }
+import ../rules/samples
 
 with test_tabs
 
@@ -58,6 +59,24 @@ test "the voyage plays to an empty ship, and stops" {
   expect tab.is_visible("Play") and tab.is_disabled("Next lift")
 }
 
+test "Play starts a finished voyage again" {
+  tab = open_voyage()
+  choose_sample(tab, "The Buried Box")
+  tab.click("Play")
+  wait(2m)
+  expect tab.is_visible("Extra lifts in all: 4")
+  tab.click("Play")
+  expect tab.is_visible("Fig. 5. Kirkwall. Land No. 7, from bay 1, row 2, deck tier 1.")
+  expect tab.is_visible("Extra lifts so far: 0")
+}
+
+test "on a device that asks for reduced motion, a lift is over at once, with no crane" {
+  tab = open_lesson(samples.buried_box, "III. The Voyage")
+  tab.set_reduced_motion(true)
+  tab.click("Next lift")
+  expect tab.texts(css(".ashore")) == ["7"] and tab.count(css(".crane")) == 0
+}
+
 test "undoing the port that she's in starts the voyage again" {
   tab = open_tab("/")
   tab.click("Add a port")
@@ -91,4 +110,21 @@ test "new cargo waits on the quay until the crane loads it" {
   wait(2s)
   expect tab.texts(css(".aboard")) == ["2", "4"] and tab.is_visible("New cargo on the quay: 1")
   expect tab.is_visible("Extra lifts so far: 3")
+}
+
+test "at a port that only loads, the answers say there's nothing to land, and the voyage doesn't" {
+  tab = open_lesson(samples.empty_ship, "II. The Cargo")
+  tab.type("Loading at", "Bergen")
+  tab.click("Load bay 1, row 1, hold tier 1")
+  lifts: List<Text> = [
+    "Take off lid 1.",
+    "Load No. 1, in bay 1, row 1, hold tier 1.",
+    "Put lid 1 back.",
+  ]
+  for button in ["V. The Papers", "Answer sheet"] { tab.click(button) }
+  expect tab.texts(css(".handout section:first-of-type :is(h3, p)"))
+    == ["Bergen: no extra lifts", "She has nothing to land here."]
+  expect tab.texts(css(".handout section:first-of-type p + ol li")) == lifts
+  tab.click("III. The Voyage")
+  expect tab.texts(css(".itinerary :is(p, li)")) == lifts
 }

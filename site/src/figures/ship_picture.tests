@@ -78,6 +78,32 @@ test "a hold that's full of high cubes has as much room over them as one with no
   expect is_near(headroom[0], headroom[1])
 }
 
+// In Under the Hatch, No. 1 is on the floor of hold 1, and No. 6 is on its lid. Each picture has a
+// scale of its own, so this measures by the height of No. 1.
+fn depths_of_hold(tab: BrowserTab) -> List<F64> {
+  var depths = List<F64>()
+  for chapter in ["I. The Ship", "II. The Cargo", "III. The Voyage", "V. The Papers"] {
+    tab.click(chapter)
+    (on_floor, on_lid) = (wall_of(tab, ".aboard", 1), wall_of(tab, ".aboard", 6))
+    depths.push((on_floor.foot - on_lid.foot) / on_floor.height())
+  }
+
+  depths
+}
+
+test "one high cube on deck deepens the holds, and equally so in all four pictures" {
+  set_time_limit(2m)
+  tab = open_wide(samples.under_the_hatch, "I. The Ship")
+  ordinary = depths_of_hold(tab)
+  for button in ["II. The Cargo", "No. 8, for Rotterdam", "High cube"] { tab.click(button) }
+  deepened = depths_of_hold(tab)
+
+  // The hold has two tiers, and a high cube is about a tenth taller.
+  for index, depth in deepened {
+    expect 0.18 < depth - ordinary[index] < 0.26 and (depth - deepened[0]).abs() < 0.01
+  }
+}
+
 test "piles of new high cubes don't hide the count of what's landed" {
   shown = baltic([roomy], [], [(oslo, stack(:hold, 0, :whole), riga); 12])
   tab = open_wide(heightened(shown, List.filled_by(12, i => i + 1)), "III. The Voyage")

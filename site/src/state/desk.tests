@@ -1,5 +1,6 @@
 import json
 import test_tabs { css, open_tab }
+import ../page_helpers { choose_sample }
 
 with test_tabs
 
@@ -44,7 +45,7 @@ test "each visit to a field is one step, for Undo and for Redo, by button or by 
 
 test "Ctrl+Z in a text field takes back the last step, and not a letter" {
   tab = open_tab("/")
-  for button in ["Lessons", "The Odd Pair"] { tab.click(button) }
+  choose_sample(tab, "The Odd Pair")
   first_call = "Name of the disc port"
   tab.type(first_call, "Galle")
   tab.press("ctrl+z")
