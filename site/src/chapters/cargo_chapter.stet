@@ -1,5 +1,6 @@
 // Chapter II, where the ship is loaded and the traps are set.
 import ../figures/marks { PortName }
+import ../figures/projection { Hull }
 import ../figures/ship_picture { ShipPicture }
 import ../figures/voyage_cost { VoyageCost }
 import ../rules/wording
@@ -25,8 +26,7 @@ pub view CargoChapter() {
     <div class="plates">
       <figure>
         <ShipPicture
-          bays={desk.bays}
-          tallest={desk.tallest}
+          hull={Hull(desk.current.stow)}
           aboard={loading.sailing.aboard}
           faded={loading.sailing.earlier_cargo()}
         />

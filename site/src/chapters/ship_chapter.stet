@@ -1,6 +1,7 @@
 // Chapter I, where the bays are shaped and the ports are named.
 import widgets/toasts
 import ../figures/bay_plan { BayPlans, Tile }
+import ../figures/projection { Hull }
 import ../figures/ship_picture { ShipPicture }
 import ../rules/ship { Bay, max_bays, max_rows, max_tiers }
 import ../rules/stow { Stow }
@@ -20,7 +21,7 @@ pub view ShipChapter() {
     </div>
     <div class="plates">
       <figure>
-        <ShipPicture bays={desk.bays} tallest={desk.tallest} aboard={desk.boxes}/>
+        <ShipPicture hull={Hull(desk.current.stow)} aboard={desk.boxes}/>
         <figcaption><b>"Fig. 1. "</b>"The ship, with her port side cut away."</figcaption>
       </figure>
       <figure>

@@ -2,6 +2,7 @@
 import icons { Icon }
 import ../figures/bay_plan { BayPlans, Tile }
 import ../figures/marks { PortName }
+import ../figures/projection { Hull }
 import ../figures/quay { Crane, Quay, quay_height }
 import ../figures/ship_picture { ShipPicture }
 import ../rules/replay { Lift, Scene }
@@ -92,6 +93,7 @@ fn without_load(take scene: Scene, lift: Lift?) -> Scene {
 }
 
 view Berth(run: player) {
+  live hull = Hull(desk.current.stow)
   live hoisted = if run.progress < 1.0 { run.latest } else { none }
   live finished = if @hoisted is none { run.done } else { run.done - 1 }
   live before = replay.scene_after(run.call, run.lifts[..@finished])
@@ -100,21 +102,14 @@ view Berth(run: player) {
 
   <figure>
     <ShipPicture
-      bays={desk.bays}
-      tallest={desk.tallest}
+      hull={@hull}
       aboard={@still.aboard}
       open={@still.open}
       room_below={quay_height(@has_new_cargo)}
     >
-      <Quay bays={desk.bays} tallest={desk.tallest} scene={@still} has_new_cargo={@has_new_cargo}/>
+      <Quay hull={@hull} scene={@still} has_new_cargo={@has_new_cargo}/>
       if @hoisted is some(lift) {
-        <Crane
-          bays={desk.bays}
-          tallest={desk.tallest}
-          before={@before}
-          lift={lift}
-          progress={run.progress}
-        />
+        <Crane hull={@hull} before={@before} lift={lift} progress={run.progress}/>
       }
     </ShipPicture>
     <figcaption class="narration" role="status">

@@ -1,7 +1,7 @@
 // The ship herself and the sea, in the manner of an engraving.
-import ../rules/ship { Bay }
+import ../rules/ship
 import ./blocks { Block }
-import ./projection { Hull, bay_pitch, hold_depth, lid_corner, long_length, row_rise, row_run }
+import ./projection { Hull, bay_pitch, long_length, row_rise, row_run }
 
 const stern_length = 130
 
@@ -34,8 +34,8 @@ pub view Sea(hull: Hull) {
 }
 
 // The floor and far walls of a bay, which show through her side and through an open hatch.
-pub view Interior(hull: Hull, index: Int, bay: Bay) {
-  (left, floor) = (index * bay_pitch, hold_depth(bay, hull.tallest))
+pub view Interior(hull: Hull, bay: Int) {
+  (left, floor) = (bay * bay_pitch, hull.hold_depth(bay))
   (run, rise) = (hull.run, hull.rise)
 
   <path d="M{left} {floor}V0l{run} {-rise}h{bay_pitch}v{floor}l{-run} {rise}z" fill="#cbb98f"/>
@@ -43,38 +43,38 @@ pub view Interior(hull: Hull, index: Int, bay: Bay) {
   <path d="M{left} {floor}l{run} {-rise}h{bay_pitch}l{-run} {rise}z" fill="#e4d6b0"/>
 }
 
-fn hatchways(bays: [Bay]) -> Text {
+fn hatchways(hull: Hull) -> Text {
   var path = ""
-  for hold in ship.holds(bays) {
-    (corner, run, rise) = (lid_corner(bays, hold), hold.rows * row_run, hold.rows * row_rise)
+  for hold in ship.holds(hull.bays) {
+    (corner, run, rise) = (hull.lid_corner(hold), hold.rows * row_run, hold.rows * row_rise)
     path.add("M{corner.x} {corner.y}l{run} {-rise}h{long_length}l{-run} {rise}z")
   }
 
   path
 }
 
-fn cutaways(hull: Hull, bays: [Bay]) -> Text {
+fn cutaways(hull: Hull) -> Text {
   var path = ""
-  for index, bay in bays {
-    path.add("M{index * bay_pitch + 5} 4h138v{hold_depth(bay, hull.tallest) - 4}h-138z")
+  for bay in 0..hull.bays.size {
+    path.add("M{bay * bay_pitch + 5} 4h138v{hull.hold_depth(bay) - 4}h-138z")
   }
 
   path
 }
 
 // The deck and the near side, with holes for the hatches and to show the holds.
-pub view Plating(hull: Hull, bays: [Bay]) {
+pub view Plating(hull: Hull) {
   Hull { length, depth, run, rise, .. } = hull
   stern = length + stern_length
   stem = "{run / 2 - 150} {-rise / 2 - 14}"
 
   <path
-    d="M{stem}Q-80 0 0 0H{stern}l{run} {-rise}H{run}Q{run - 90} {-rise} {stem}z{hatchways(bays)}"
+    d="M{stem}Q-80 0 0 0H{stern}l{run} {-rise}H{run}Q{run - 90} {-rise} {stem}z{hatchways(hull)}"
     fill="#e9dab2"
     fill-rule="evenodd"
   />
   <path
-    d="M{stem}Q-80 0 0 0H{stern}v26q-6 {depth - 36} -50 {depth - 36}H-62Q-78 10 {stem}z{cutaways(hull, bays)}"
+    d="M{stem}Q-80 0 0 0H{stern}v26q-6 {depth - 36} -50 {depth - 36}H-62Q-78 10 {stem}z{cutaways(hull)}"
     fill="#39403f"
     fill-rule="evenodd"
   />

@@ -3,6 +3,7 @@
 import ../card/shapes { Point }
 import ../rules/ship { Bay, Hold, Length, Slot }
 import ../rules/stacking { Container, Height, is_over }
+import ../rules/stow { Stow }
 
 pub const picture_width = 1000
 pub const long_length = 132
@@ -25,25 +26,38 @@ pub fn drawn_height(height: Height) -> Int {
   tier_height * height.millimetres / Height.ordinary.millimetres
 }
 
-// `run` and `rise` lead from the near edge of the deck to the far one. As on card, her holds are
-// deep enough for the lesson's `tallest` container.
-pub data Hull { length: Int, depth: Int, run: Int, rise: Int, tallest: Height }
+// All that a picture needs to know of the ship. As on card, her holds are deep enough for the
+// lesson's `tallest` container. `run` and `rise` lead from the near edge of the deck to the far
+// one.
+pub type Hull {
+  pub readonly bays: List<Bay>,
+  tallest: Height,
+  pub readonly length: Int,
+  pub readonly depth: Int,
+  pub readonly run: Int,
+  pub readonly rise: Int,
+}
 
 fn beam(bays: [Bay]) -> Int { bays.map(bay => Int(bay.rows)).max() else 1 }
 
-pub fn hold_depth(bay: Bay, tallest: Height) -> Int { bay.hold_tiers * drawn_height(tallest) + 14 }
+fn depth_for(bay: Bay, tallest: Height) -> Int { bay.hold_tiers * drawn_height(tallest) + 14 }
 
-pub fn hull_of(bays: [Bay], tallest: Height) -> Hull {
-  deepest = bays.map(bay => hold_depth(bay, tallest)).max() else 0
+// This is the only way to make one, so no picture can be given the wrong depth.
+pub fn Hull.new(stow: Stow) -> Hull {
+  (bays, tallest) = (stow.bays, stow.tallest())
+  deepest = bays.map(bay => depth_for(bay, tallest)).max() else 0
   far = away(Point { x: 0, y: 0 }, 10 * beam(bays) + 2 * side_deck)
   Hull {
+    bays,
+    tallest,
     length: bays.size * bay_pitch,
     depth: deepest + double_bottom,
     run: far.x,
     rise: -far.y,
-    tallest,
   }
 }
+
+pub fn Hull.hold_depth(self, bay: Int) -> Int { depth_for(@bays[bay], @tallest) }
 
 // The left edge of a picture that has the ship in its middle.
 pub fn Hull.picture_left(self) -> Int { (@length + @run - picture_width) / 2 + 12 }
@@ -53,16 +67,17 @@ fn away(from: Point, tenths_of_a_row: Int) -> Point {
 }
 
 // The near fore corner of a row, at the level of the deck. A narrow bay is kept amidships.
-fn row_corner(bays: [Bay], bay: Int, row: Int) -> Point {
-  away(Point { x: bay * bay_pitch, y: 0 }, side_deck + 5 * (beam(bays) - bays[bay].rows) + 10 * row)
+fn Hull.row_corner(self, bay: Int, row: Int) -> Point {
+  spare_rows = beam(@bays) - @bays[bay].rows
+  away(Point { x: bay * bay_pitch, y: 0 }, side_deck + 5 * spare_rows + 10 * row)
 }
 
-pub fn lid_corner(bays: [Bay], hold: Hold) -> Point { row_corner(bays, hold.bay, hold.first_row) }
+pub fn Hull.lid_corner(self, hold: Hold) -> Point { @row_corner(hold.bay, hold.first_row) }
 
 // The near bottom fore corner of a container, which any high cubes under it will raise.
-pub fn slot_corner(hull: Hull, bays: [Bay], aboard: [Container], slot: Slot) -> Point {
-  corner = row_corner(bays, slot.bay, slot.row)
-  floor = if slot.level == :deck { -lid_height } else { hold_depth(bays[slot.bay], hull.tallest) }
+pub fn Hull.slot_corner(self, aboard: [Container], slot: Slot) -> Point {
+  corner = @row_corner(slot.bay, slot.row)
+  floor = if slot.level == :deck { -lid_height } else { @hold_depth(slot.bay) }
   raised =
     aboard.filter(box => is_over(slot, box.slot)).sum(box => drawn_height(box.height) - tier_height)
   Point {

@@ -1,12 +1,10 @@
 // The quay in front of the ship, and the crane that works her.
 import ../card/shapes { Point }
 import ../rules/replay { Lift, Scene }
-import ../rules/ship { Bay, Hold }
-import ../rules/stacking { Container, Height }
+import ../rules/ship { Hold }
+import ../rules/stacking { Container }
 import ./blocks { BoxBlock, LidBlock }
-import ./projection {
-  Hull, drawn_height, drawn_length, hull_of, lid_corner, picture_width, slot_corner,
-}
+import ./projection { Hull, drawn_height, drawn_length, picture_width }
 
 const strip_height = 72
 
@@ -30,8 +28,8 @@ data Pose { x: F64, y: F64, scale: F64 }
 
 fn aboard(corner: Point) -> Pose { Pose { x: F64(corner.x), y: F64(corner.y), scale: 1.0 } }
 
-fn stowed(hull: Hull, bays: [Bay], scene: Scene, box: Container) -> Pose {
-  aboard(slot_corner(hull, bays, scene.aboard, box.slot))
+fn stowed(hull: Hull, scene: Scene, box: Container) -> Pose {
+  aboard(hull.slot_corner(scene.aboard, box.slot))
 }
 
 fn ashore(hull: Hull, x: Int, height: F64) -> Pose {
@@ -59,9 +57,7 @@ fn on_lid_pile(hull: Hull, pile: [Hold], hold: Hold) -> Pose {
 
 fn Pose.transform(self) -> Text { "translate({@x} {@y}) scale({@scale})" }
 
-pub view Quay(bays: [Bay], tallest: Height, scene: Scene, has_new_cargo: Bool) {
-  hull = hull_of(bays, tallest)
-
+pub view Quay(hull: Hull, scene: Scene, has_new_cargo: Bool) {
   <g
     transform="translate({hull.picture_left()} {hull.depth + 28})"
     font-size="15"
@@ -99,18 +95,17 @@ view Yard(hull: Hull, left: Int, yard: [Container]) {
 }
 
 // Where a lift starts and ends.
-fn journey(hull: Hull, bays: [Bay], before: Scene, lift: Lift) -> (Pose, Pose) {
+fn journey(hull: Hull, before: Scene, lift: Lift) -> (Pose, Pose) {
   var after = copy before
   after.apply(lift)
   match lift {
-    :land(box) => (stowed(hull, bays, before, box), in_yard(hull, landed_left, after.landed, box))
-    :shift(it) =>
-      (stowed(hull, bays, before, it.box), in_yard(hull, waiting_left, after.waiting, it.box))
+    :land(box) => (stowed(hull, before, box), in_yard(hull, landed_left, after.landed, box))
+    :shift(it) => (stowed(hull, before, it.box), in_yard(hull, waiting_left, after.waiting, it.box))
     :restow(box) | :move(box) =>
-      (in_yard(hull, waiting_left, before.waiting, box), stowed(hull, bays, before, box))
-    :load(box) => (in_front(hull, before.new_cargo, box), stowed(hull, bays, before, box))
-    :open(hold) => (aboard(lid_corner(bays, hold)), on_lid_pile(hull, after.lids, hold))
-    :shut(hold) => (on_lid_pile(hull, before.lids, hold), aboard(lid_corner(bays, hold)))
+      (in_yard(hull, waiting_left, before.waiting, box), stowed(hull, before, box))
+    :load(box) => (in_front(hull, before.new_cargo, box), stowed(hull, before, box))
+    :open(hold) => (aboard(hull.lid_corner(hold)), on_lid_pile(hull, after.lids, hold))
+    :shut(hold) => (on_lid_pile(hull, before.lids, hold), aboard(hull.lid_corner(hold)))
   }
 }
 
@@ -131,10 +126,9 @@ fn hanging(from: Pose, to: Pose, top: F64, progress: F64) -> Pose {
   }
 }
 
-pub view Crane(bays: [Bay], tallest: Height, before: Scene, lift: Lift, progress: F64) {
-  live hull = hull_of(bays, tallest)
-  live ends = journey(@hull, bays, before, lift)
-  live top = -F64(@hull.rise + 70)
+pub view Crane(hull: Hull, before: Scene, lift: Lift, progress: F64) {
+  live ends = journey(hull, before, lift)
+  live top = -F64(hull.rise + 70)
 
   <g class="crane" transform={hanging(@ends.0, @ends.1, @top, progress).transform()}>
     match lift {

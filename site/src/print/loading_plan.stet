@@ -1,6 +1,7 @@
 // What the students are given. Nothing here comes from the voyage, so it can't give an answer away.
 import ../figures/bay_plan { BayPlans, Tile }
 import ../figures/marks { Flag, PortName }
+import ../figures/projection { Hull }
 import ../figures/ship_picture { ShipPicture }
 import ../rules/lesson { Lesson }
 import ../rules/ports { Mark }
@@ -12,11 +13,7 @@ import ./handout { Handout }
 pub view LoadingPlan(lesson: Lesson) {
   <Handout lesson={lesson} kind="Loading plan">
     if not lesson.brief.is_blank() { <p class="brief">"{lesson.brief}"</p> }
-    <ShipPicture
-      bays={lesson.stow.bays}
-      tallest={lesson.stow.tallest()}
-      aboard={lesson.stow.boxes}
-    />
+    <ShipPicture hull={Hull(lesson.stow)} aboard={lesson.stow.boxes}/>
     <p class="rotation">
       "From {lesson.home_name()}"
       for port in lesson.route { " → " <PortName port={port}/> }
