@@ -10,7 +10,6 @@ import ./rules/direction
 import ./rules/lesson { Lesson }
 import ./rules/lesson_file
 import ./rules/samples
-import ./rules/wording
 import ./state/desk
 import ./state/unread
 
@@ -34,17 +33,8 @@ action open_file(file: File) {
   queue if running
 
   text = await Files.read_text(file) else ""
-  opened = lesson_file.read(text) else {
-    var refusal = "That file isn’t a lesson that this page can build."
-    if lesson_file.unknown_field(text) is some(name) {
-      refusal.add(" It has an unknown field, “{direction.isolated(name.first_bytes(100))}”.")
-    }
-
-    if wording.say_of(lesson.misrouted_in(text), "is", "are") is some(subject) {
-      refusal.add(" {subject} bound for no later port.")
-    }
-
-    toasts.show(refusal, kind: :error)
+  opened = lesson_file.read(text) catch refusal {
+    toasts.show(refusal.describe(), kind: :error)
     return
   }
 

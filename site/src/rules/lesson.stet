@@ -102,18 +102,6 @@ pub fn misrouted(later: [Booking], route: [Port]) -> List<Container> {
   later.filter(it => not it.suits(route)).map(it => it.container())
 }
 
-// Just enough of a file to say which containers it was refused for.
-data Draft { route: List<Port>, stow: DraftStow }
-data DraftStow { later: List<Booking> }
-
-Draft is Json
-DraftStow is Json
-
-pub fn misrouted_in(file: Str) -> List<Container> {
-  draft = json.try_decode<Draft>(file) else return []
-  misrouted(draft.stow.later, draft.route)
-}
-
 pub fn Lesson.port(self, mark: Mark) -> Port {
   @route.first_where(port => port.mark == mark) else Port { mark, name: "" }
 }

@@ -1,16 +1,37 @@
 // Reads a lesson from a file, which may have been edited by hand.
-import json
+import json { Json }
+import ./booking { Booking }
+import ./direction
 import ./lesson { Lesson }
+import ./ports { Port }
+import ./stacking { Container }
+import ./wording
+
+// What can be said of why a file won't open. For most faults, that's nothing.
+pub data Refusal { unknown_field: Text?, misrouted: List<Container> }
 
 // The file opens with all that it says, or not at all.
-pub fn read(file: Str) -> Lesson? {
-  doc = try parse(file)
-  if unknown_under("", doc.root()) is not none { return none }
-  json.try_decode<Lesson>(file)
+pub fn read(file: Str) -> Lesson {
+  doc = parse(file) else fail Refusal { unknown_field: none, misrouted: misrouted_in(file) }
+
+  // `json.decode_strict` would stop at some other fault first, and refuse a weight of 27.0.
+  unknown_field = unknown_under("", doc.root())
+  if unknown_field is none and json.try_decode<Lesson>(file) is some(opened) { return opened }
+  fail Refusal { unknown_field, misrouted: misrouted_in(file) }
 }
 
-// `json.decode_strict` would stop at some other fault first, and refuse a weight of 27.0.
-pub fn unknown_field(file: Str) -> Text? { unknown_under("", (try parse(file)).root()) }
+pub fn Refusal.describe(self) -> Text {
+  var notice = "That file isn’t a lesson that this page can build."
+  if @unknown_field is some(name) {
+    notice.add(" It has an unknown field, “{direction.isolated(name.first_bytes(100))}”.")
+  }
+
+  if wording.say_of(@misrouted, "is", "are") is some(subject) {
+    notice.add(" {subject} bound for no later port.")
+  }
+
+  notice
+}
 
 fn parse(file: Str) -> json.Doc? {
   options = json.Options { allow_duplicates: true, keep_deeper_raw: true }
@@ -43,4 +64,16 @@ fn unknown_under(name: Str, node: json.Node) -> Text? {
   }
 
   none
+}
+
+// Just enough of a file to say which containers it was refused for.
+data Draft { route: List<Port>, stow: DraftStow }
+data DraftStow { later: List<Booking> }
+
+Draft is Json
+DraftStow is Json
+
+fn misrouted_in(file: Str) -> List<Container> {
+  draft = json.try_decode<Draft>(file) else return []
+  lesson.misrouted(draft.stow.later, draft.route)
 }
