@@ -1,5 +1,6 @@
 import test_tabs { BrowserTab, css }
 import ../page_helpers { open_lesson }
+import ../rules/edition { edition_of }
 import ../rules/helpers {
   at, baltic, buried_at_oslo, busy_oslo, heightened, kiel, low_deck, oslo, oslo_then_riga,
   random_lesson, riga, roomy, shut_out_at_oslo, stack, stow_of, tilting_cargo,
@@ -126,7 +127,7 @@ test "the title and the edition are the same on all three printouts" {
     printed = tab.texts(css(".handout header, .card-sheet"))
     expect not printed.is_empty()
     expect printed.all(
-      it => it.contains("Week 3") and it.contains("Edition {samples.buried_box.edition()}")
+      it => it.contains("Week 3") and it.contains("Edition {edition_of(samples.buried_box)}")
     )
   }
 }

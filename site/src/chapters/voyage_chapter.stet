@@ -5,6 +5,7 @@ import ../figures/marks { PortName }
 import ../figures/projection { Hull }
 import ../figures/quay { Crane, Quay, quay_height }
 import ../figures/ship_picture { ShipPicture }
+import ../rules/edition { edition_of }
 import ../rules/replay { Lift, Scene }
 import ../rules/voyage { Call }
 import ../rules/wording
@@ -13,7 +14,7 @@ import ../state/playing { player }
 
 // A change to the design starts the voyage again.
 pub view VoyageChapter() {
-  <Voyage key={desk.current.edition()} calls={desk.calls}/>
+  <Voyage key={edition_of(desk.current)} calls={desk.calls}/>
 }
 
 view Voyage(calls: [Call]) {

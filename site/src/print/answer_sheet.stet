@@ -1,6 +1,7 @@
 // What the instructor keeps: a tally for each port, and then every lift.
 import ../figures/marks { PortName }
 import ../figures/voyage_cost { VoyageCost }
+import ../rules/edition { edition_of }
 import ../rules/lesson { Lesson }
 import ../rules/replay
 import ../rules/voyage { Call }
@@ -14,7 +15,7 @@ pub view AnswerSheet(lesson: Lesson) {
     <p class="verdict"><VoyageCost calls={@calls}/></p>
     <Summary calls={@calls} has_later_cargo={lesson.stow.has_later_cargo()}/>
     <p class="hint">
-      "These answers are for card marked Edition {lesson.edition()}. "
+      "These answers are for card marked Edition {edition_of(lesson)}. "
       "Below, each extra lift is in bold, with a dagger. Students may work in another order."
     </p>
     for call in @calls key call.port.mark { <PortAnswers call={call}/> }

@@ -4,6 +4,7 @@ import ../card/packing { Placement, Sheet }
 import ../card/paper { Paper, margin }
 import ../card/pieces { Piece }
 import ../card/scale { Scale }
+import ../rules/edition { edition_of }
 import ../rules/lesson { Lesson }
 import ./artwork { PortNames }
 import ./panels { FlatPiece }
@@ -46,7 +47,7 @@ pub view CardSheet(lesson: Lesson, sheet: Sheet, title: Str, scale: Scale, paper
         {lesson.heading()}
       </text>
       <text x="6" y="92">
-        "{title} · Scale 1:{scale.ratio} · {paper.label} · Edition {lesson.edition()} · Cut solid lines, fold dashed ones back"
+        "{title} · Scale 1:{scale.ratio} · {paper.label} · Edition {edition_of(lesson)} · Cut solid lines, fold dashed ones back"
       </text>
       <g transform="translate({paper.room().width - 502} 0)">
         <path class="ruler" d="M0 10v30h500v-30M100 20v20M200 20v20M300 20v20M400 20v20"/>

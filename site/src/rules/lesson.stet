@@ -1,11 +1,9 @@
 // Everything that the instructor designs.
-import crc
 import json { Json }
 import unicode
-import ./booking { Booking, in_loading_order, with_turns }
+import ./booking { Booking }
 import ./direction
 import ./ports { Mark, Name, Port, read_alike }
-import ./ship { Bay }
 import ./stacking { Container }
 import ./stow { Stow }
 import ./voyage { Call, times_ashore }
@@ -137,18 +135,4 @@ pub fn Lesson.loading_port_name(self, from: Mark?) -> Text {
 fn or_else(typed: Str, fallback: Str) -> Text {
   text = unicode.trim(typed)
   if text.is_empty() { fallback } else { text }
-}
-
-// A stow as the edition code sees it, with its containers in numerical order.
-data SortedStow { bays: List<Bay>, boxes: List<Container> }
-
-SortedStow is Json
-
-// A checksum of the ship, her cargo and her route. It's printed on every sheet, so that an answer
-// sheet can be matched to card that was printed on another day.
-pub fn Lesson.edition(self) -> Text {
-  stow = SortedStow { bays: @stow.bays, boxes: @stow.boxes.sorted_by(box => box.number) }
-  var design = json.encode(@route) + json.encode(stow)
-  for it in with_turns(in_loading_order(@stow.later)) { design.add(json.encode(it)) }
-  (crc.crc32(0, design) & 0xff_ffff).hex(6).upper_ascii()
 }
