@@ -1,8 +1,9 @@
 // Chapter II, where the ship is loaded and the traps are set.
-import ../figures/marks { PortName }
+import ../figures/marks { MarkAndName }
 import ../figures/projection { Hull }
 import ../figures/ship_picture { ShipPicture }
 import ../figures/voyage_cost { VoyageCost }
+import ../rules/naming
 import ../rules/wording
 import ../state/desk
 import ../state/loading
@@ -32,7 +33,7 @@ pub view CargoChapter() {
         />
         <figcaption>
           <b>"Fig. 3. "</b>
-          "She leaves {desk.current.loading_port_name(loading.from)} with {loading.sailing.aboard.size.with_noun("container", "containers")}, "
+          "She leaves {naming.in_words(desk.current, loading.from)} with {loading.sailing.aboard.size.with_noun("container", "containers")}, "
           "weighing {loading.sailing.tonnes().with_commas()} tonnes."
         </figcaption>
       </figure>
@@ -65,7 +66,7 @@ view Traps() {
     for call in desk.calls.filter(it => it.extra_lifts() > 0 or not it.shut_out().is_empty())
         key call.port.mark {
       <div>
-        <h3><PortName port={call.port}/></h3>
+        <h3><MarkAndName port={call.port}/></h3>
         <ul>
           for shift in call.shifts() key shift.box.number {
             <li>"No. {shift.box.number} {wording.why_lifted(call, shift)}."</li>

@@ -1,5 +1,6 @@
 // The controls for the next container to load, and for one that's selected.
-import ../figures/marks { PortName }
+import ../figures/marks { MarkAndName }
+import ../rules/naming
 import ../rules/ports { Mark }
 import ../rules/ship { Length }
 import ../rules/stacking { Container, Height, Tonnes, max_tonnes, min_tonnes }
@@ -12,9 +13,9 @@ pub view LoadingPortChoice() {
   <label>
     "Loading at"
     <select value={loading.calls_made} on.change={loading.load_after(value)}>
-      <option value="0">{desk.current.home_name()}</option>
+      <option value="0">{naming.in_words(desk.current, none)}</option>
       for index, mark in loading.loading_ports key index {
-        <option value={index + 1}>{desk.current.port_name(mark)}</option>
+        <option value={index + 1}>{naming.in_words(desk.current, mark)}</option>
       }
     </select>
   </label>
@@ -96,7 +97,7 @@ view Swap(box: Container) {
       <option value="">"Swap it with…"</option>
       for other in @partners {
         <option value={other.number}>
-          "No. {other.number}, for {desk.current.port_name(other.port)}"
+          "No. {other.number}, for {naming.in_words(desk.current, other.port)}"
         </option>
       }
     </select>
@@ -121,7 +122,7 @@ view PortChoice(chosen: Mark, on.choose: Mark) {
   <div class="choices" role="group" aria-label="Port">
     for port in loading.ports_ahead {
       <button aria-pressed={port.mark == chosen} on.click={on.choose(port.mark)}>
-        <PortName port={port}/>
+        <MarkAndName port={port}/>
       </button>
     }
   </div>

@@ -2,6 +2,7 @@
 import page
 import extra/sortable/dragging
 import ../figures/bay_plan { BayPlans, Tile, TileFace }
+import ../rules/naming
 import ../rules/ship { Slot }
 import ../rules/stacking { Container }
 import ../state/desk
@@ -113,7 +114,7 @@ view BoxButton(box: Container, is_selected: Bool, ...button) {
     class="plain tile span-{box.slot.span.name}"
     class.flagged={@shifted.has(box.number)}
     style.background-color={box.port.tint}
-    aria-label="No. {box.number}, for {desk.current.port_name(box.port)}"
+    aria-label="No. {box.number}, for {naming.in_words(desk.current, box.port)}"
     title="{box.tonnes} tonnes, {place}"
     aria-pressed={is_selected}
     on.click={loading.select(if is_selected { none } else { box.number })}
@@ -124,7 +125,7 @@ view BoxButton(box: Container, is_selected: Bool, ...button) {
 }
 
 view EarlierBox(box: Container) {
-  from = desk.current.loading_port_name(desk.current.stow.loading_port(box.number))
+  from = naming.in_words(desk.current, desk.current.stow.loading_port(box.number))
 
   <Tile
     boxes={[box]}
@@ -132,7 +133,7 @@ view EarlierBox(box: Container) {
     flagged={@shifted}
     class="earlier"
     role="img"
-    title="No. {box.number}, for {desk.current.port_name(box.port)}, loaded at {from}"
+    title="No. {box.number}, for {naming.in_words(desk.current, box.port)}, loaded at {from}"
   />
 }
 

@@ -1,6 +1,7 @@
 // The cargo as a table that can be sorted, as by weight or by how often each container is shifted.
 import fields
 import extra/data_table
+import ../rules/naming
 import ../rules/stacking { Container }
 import ../rules/wording
 import ../state/desk
@@ -24,10 +25,10 @@ fn entry_for(box: Container) -> Entry {
   is_shut_out = @shut_out.has(box)
   Entry {
     number: box.number,
-    port: desk.current.port_name(box.port),
+    port: naming.in_words(desk.current, box.port),
     length: wording.length_of(box),
     tonnes: box.tonnes,
-    from: desk.current.loading_port_name(from) + (if is_shut_out { " (shut out)" } else { "" }),
+    from: naming.in_words(desk.current, from) + (if is_shut_out { " (shut out)" } else { "" }),
     place: if from is none { box.slot.describe() } else { box.slot.place().describe() },
     shifts: desk.calls.count(call => call.shifts().any(it => it.box.number == box.number)),
   }

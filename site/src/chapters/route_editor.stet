@@ -5,6 +5,7 @@ import widgets/toasts
 import ../figures/marks { Flag }
 import ../rules/booking { Booking }
 import ../rules/lesson
+import ../rules/naming
 import ../rules/ports { Mark, Name, Port, max_name_length }
 import ../rules/wording
 import ../state/desk
@@ -27,7 +28,8 @@ fn add_port() {
 fn remove_port(port: Port) {
   heir = desk.current.heir_to(port.mark) else return
   before = copy desk.current.stow
-  (name, heir_name) = (desk.current.port_name(port.mark), desk.current.port_name(heir.mark))
+  name = naming.in_words(desk.current, port.mark)
+  heir_name = naming.in_words(desk.current, heir.mark)
   desk.change(it => it.remove_port(port.mark))
 
   kept = Set.of(desk.containers.map(box => box.number))
@@ -78,7 +80,7 @@ pub view RouteEditor() {
       class="route"
       items={@route}
       id={port => port.mark}
-      name={port => desk.current.port_name(port.mark)}
+      name={port => naming.in_words(desk.current, port.mark)}
       label="Ports of call"
       by_handle_only
       on.move={reorder(value)}
@@ -96,14 +98,14 @@ view PortRow(port: Port) {
       id="port-{port.mark.name}"
       aria-label="Name of the {port.mark.name} port"
       dir="auto"
-      placeholder={port.label()}
+      placeholder={naming.beside_mark(port)}
       value="{port.name}"
       maxlength={max_name_length}
       on.input={rename(port.mark, value)}
     />
     <button
       class="ghost icon small"
-      aria-label="Remove {desk.current.port_name(port.mark)}"
+      aria-label="Remove {naming.in_words(desk.current, port.mark)}"
       disabled={desk.current.route.size == 1}
       on.click={remove_port(port)}
     >

@@ -1,11 +1,12 @@
 // Chapter III, where the voyage is worked one lift at a time.
 import icons { Icon }
 import ../figures/bay_plan { BayPlans, Tile }
-import ../figures/marks { PortName }
+import ../figures/marks { MarkAndName }
 import ../figures/projection { Hull }
 import ../figures/quay { Crane, Quay, quay_height }
 import ../figures/ship_picture { ShipPicture }
 import ../rules/edition { edition_of }
+import ../rules/naming
 import ../rules/replay { Lift, Scene }
 import ../rules/voyage { Call }
 import ../rules/wording
@@ -61,15 +62,15 @@ view Itinerary(run: player, calls: [Call]) {
     for index, call in calls key call.port.mark {
       <button
         class="plain call"
-        aria-label="Go to {desk.current.port_name(call.port.mark)}"
+        aria-label="Go to {naming.in_words(desk.current, call.port.mark)}"
         aria-pressed={index == run.port}
         on.click={run.go_to(index, 0)}
       >
-        <PortName port={call.port}/>
+        <MarkAndName port={call.port}/>
         <small>{wording.extra_lifts(call.extra_lifts())}</small>
       </button>
     }
-    <h2>"Lifts at {desk.current.port_name(run.call.port.mark)}"</h2>
+    <h2>"Lifts at {naming.in_words(desk.current, run.call.port.mark)}"</h2>
     <LiftList run={run}/>
   </section>
 }
@@ -114,7 +115,7 @@ view Berth(run: player) {
       }
     </ShipPicture>
     <figcaption class="narration" role="status">
-      <b>"Fig. 5. {desk.current.port_name(run.call.port.mark)}. "</b>
+      <b>"Fig. 5. {naming.in_words(desk.current, run.call.port.mark)}. "</b>
       if run.latest is some(lift) {
         {replay.describe(run.call, lift)}
       } else {

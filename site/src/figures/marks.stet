@@ -1,4 +1,5 @@
 // The shapes that stand for ports.
+import ../rules/naming
 import ../rules/ports { Mark, Port }
 
 // Each is about 20 across, and centred on the origin.
@@ -30,6 +31,6 @@ pub view Flag(mark: Mark) {
   </svg>
 }
 
-pub view PortName(port: Port) {
-  <span class="port-name"><Flag mark={port.mark}/>{port.label()}</span>
+pub view MarkAndName(port: Port) {
+  <span class="port-name"><Flag mark={port.mark}/>{naming.beside_mark(port)}</span>
 }

@@ -1,5 +1,5 @@
 // What the instructor keeps: a tally for each port, and then every lift.
-import ../figures/marks { PortName }
+import ../figures/marks { MarkAndName }
 import ../figures/voyage_cost { VoyageCost }
 import ../rules/edition { edition_of }
 import ../rules/lesson { Lesson }
@@ -39,7 +39,7 @@ view Summary(calls: [Call], has_later_cargo: Bool) {
       for call in calls key call.port.mark {
         lids = call.opened.map(hold => hold.name()).join(", ")
         <tr>
-          <td><PortName port={call.port}/></td>
+          <td><MarkAndName port={call.port}/></td>
           <td>{number_list(call.discharged())}</td>
           <td>
             if lids.is_empty() { "none" } else { {lids} }
@@ -63,7 +63,7 @@ view Summary(calls: [Call], has_later_cargo: Bool) {
 
 view PortAnswers(call: Call) {
   <section>
-    <h3><PortName port={call.port}/>": {wording.extra_lifts(call.extra_lifts())}"</h3>
+    <h3><MarkAndName port={call.port}/>": {wording.extra_lifts(call.extra_lifts())}"</h3>
     if call.discharged().is_empty() { <p>"She has nothing to land here."</p> }
     <ol class="answers">
       for index, lift in replay.lifts(call) key index {

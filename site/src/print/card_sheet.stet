@@ -6,14 +6,15 @@ import ../card/pieces { Piece }
 import ../card/scale { Scale }
 import ../rules/edition { edition_of }
 import ../rules/lesson { Lesson }
+import ../rules/naming
 import ./artwork { PortNames }
 import ./panels { FlatPiece }
 
 pub fn port_names_on(piece: Piece, lesson: Lesson) -> PortNames {
   :container(box) = piece else return PortNames { to: "", from: none }
   PortNames {
-    to: lesson.port(box.port).label(),
-    from: lesson.stow.loading_port(box.number).map(mark => lesson.port_name(mark)),
+    to: naming.beside_mark(lesson.port(box.port)),
+    from: lesson.stow.loading_port(box.number).map(mark => naming.in_words(lesson, mark)),
   }
 }
 

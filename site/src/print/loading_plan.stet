@@ -1,9 +1,10 @@
 // What the students are given. Nothing here comes from the voyage, so it can't give an answer away.
 import ../figures/bay_plan { BayPlans, Tile }
-import ../figures/marks { Flag, PortName }
+import ../figures/marks { MarkAndName }
 import ../figures/projection { Hull }
 import ../figures/ship_picture { ShipPicture }
 import ../rules/lesson { Lesson }
+import ../rules/naming
 import ../rules/ports { Mark }
 import ../rules/stacking { Container }
 import ../rules/stow { Stow }
@@ -15,8 +16,8 @@ pub view LoadingPlan(lesson: Lesson) {
     if not lesson.brief.is_blank() { <p class="brief">"{lesson.brief}"</p> }
     <ShipPicture hull={Hull(lesson.stow)} aboard={lesson.stow.boxes}/>
     <p class="rotation">
-      "From {lesson.home_name()}"
-      for port in lesson.route { " → " <PortName port={port}/> }
+      "From {naming.in_words(lesson, none)}"
+      for port in lesson.route { " → " <MarkAndName port={port}/> }
     </p>
     <BayPlans bays={lesson.stow.bays}>
       view cell(slot) { <Tile boxes={lesson.stow.boxes} slot={slot}/> }
@@ -116,7 +117,7 @@ view Worksheet(lesson: Lesson) {
       <tbody>
         for port in lesson.route {
           <tr>
-            <td><PortName port={port}/></td>
+            <td><MarkAndName port={port}/></td>
             <td></td>
             <td></td>
             if has_later_cargo { <td></td> }
@@ -140,9 +141,7 @@ view CargoList(lesson: Lesson, from: Mark?, boxes: [Container]) {
   <section class="cargo-list">
     <h3>
       "Cargo"
-      if lesson.stow.has_later_cargo() {
-        " from {lesson.loading_port_name(from)}, in loading order"
-      }
+      if lesson.stow.has_later_cargo() { " from {naming.in_words(lesson, from)}, in loading order" }
       ": {boxes.size.with_noun("container", "containers")}, {boxes.sum(box => box.tonnes).with_commas()} tonnes"
     </h3>
     <table>
@@ -153,7 +152,7 @@ view CargoList(lesson: Lesson, from: Mark?, boxes: [Container]) {
         for box in boxes {
           <tr>
             <td>{box.number}</td>
-            <td><Flag mark={box.port}/>" {lesson.port(box.port).label()}"</td>
+            <td><MarkAndName port={lesson.port(box.port)}/></td>
             <td>{wording.length_of(box)}</td>
             <td>"{box.tonnes} t"</td>
             <td>

@@ -2,8 +2,7 @@
 import json { Json }
 import unicode
 import ./booking { Booking }
-import ./direction
-import ./ports { Mark, Name, Port, read_alike }
+import ./ports { Mark, Name, Port }
 import ./stacking { Container }
 import ./stow { Stow }
 import ./voyage { Call, times_ashore }
@@ -104,35 +103,7 @@ pub fn Lesson.port(self, mark: Mark) -> Port {
   @route.first_where(port => port.mark == mark) else Port { mark, name: "" }
 }
 
-// Names a call where its mark isn't drawn, as "Bergen (square)" if there's another Bergen.
-pub fn Lesson.port_name(self, mark: Mark) -> Text {
-  port = @port(mark)
-  if @has_namesake(port) { port.label_and_mark() } else { port.label() }
-}
-
-fn Lesson.has_namesake(self, port: Port) -> Bool {
-  label = port.label()
-  for other in @route {
-    if other.mark == port.mark { continue }
-    if read_alike(label, other.label()) { return true }
-
-    // She may have typed "Bergen (square)" herself.
-    if read_alike(label, other.label_and_mark()) and @has_namesake(other) { return true }
-  }
-
-  read_alike(label, @home_name())
-}
-
-pub fn Lesson.heading(self) -> Text { or_else(@title, "An Untitled Lesson") }
-
-pub fn Lesson.home_name(self) -> Text { direction.isolated(or_else(@home, "the home port")) }
-
-// Names a port of call, or the home port for none.
-pub fn Lesson.loading_port_name(self, from: Mark?) -> Text {
-  if from is some(mark) { @port_name(mark) } else { @home_name() }
-}
-
-fn or_else(typed: Str, fallback: Str) -> Text {
-  text = unicode.trim(typed)
-  if text.is_empty() { fallback } else { text }
+pub fn Lesson.heading(self) -> Text {
+  title = unicode.trim(@title)
+  if title.is_empty() { "An Untitled Lesson" } else { title }
 }

@@ -1,6 +1,7 @@
 // Puts a voyage into words, in the same way on the screen and on paper.
 import ./lading { Fate, Lading }
 import ./lesson { Lesson }
+import ./naming
 import ./stacking { Container }
 import ./unloading { Removal }
 import ./voyage { Call }
@@ -37,9 +38,12 @@ table describe(fate: Fate) -> Str {
 // A sentence for each thing that happens to one container.
 pub fn story(lesson: Lesson, calls: [Call], number: Int) -> List<Text> {
   var lines = List<Text>()
-  if lesson.stow.loading_port(number) is none { lines.push("Loaded at {lesson.home_name()}.") }
+  if lesson.stow.loading_port(number) is none {
+    lines.push("Loaded at {naming.in_words(lesson, none)}.")
+  }
+
   for call in calls {
-    name = lesson.port_name(call.port.mark)
+    name = naming.in_words(lesson, call.port.mark)
     if call.ladings.first_where(it => it.box.number == number) is some(tried) {
       lines.push(match tried.fate {
         :loaded => "Loaded at {name}."
