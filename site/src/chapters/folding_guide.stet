@@ -1,7 +1,7 @@
 // Shows how each kind of piece folds up.
 import ../card/pieces { pieces_of }
 import ../figures/folding_piece { FoldingPiece }
-import ../print/card_sheet { port_names_on }
+import ../print/artwork { artwork_for }
 import ../state/desk
 import ../state/press
 
@@ -16,7 +16,7 @@ pub view FoldingGuide() {
     <FoldingPiece
       piece={@piece}
       scale={press.setup.scale}
-      ports={port_names_on(@piece, desk.current)}
+      artwork={artwork_for(@piece, desk.current)}
       amount={F64(@percent) / 100.0}
     />
     <div class="choices">

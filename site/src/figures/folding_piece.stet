@@ -4,7 +4,7 @@ import ../card/net { Net, Part }
 import ../card/pieces { Piece }
 import ../card/scale { Scale }
 import ../card/shapes { Point }
-import ../print/artwork { PortNames }
+import ../print/artwork { Artwork }
 import ../print/panels { Panel, points_of }
 
 // The piece is spun about its `centre`, and then tilted toward the reader.
@@ -58,7 +58,7 @@ fn Facet.layer(self) -> Int {
 }
 
 // `amount` is 0 when the piece is flat, and 1 when it's finished.
-pub view FoldingPiece(piece: Piece, scale: Scale, ports: PortNames, amount: F64) {
+pub view FoldingPiece(piece: Piece, scale: Scale, artwork: Artwork, amount: F64) {
   live flat = piece.net(scale)
   live side = max(@flat.bounds.width, @flat.bounds.height) + 40
 
@@ -71,7 +71,7 @@ pub view FoldingPiece(piece: Piece, scale: Scale, ports: PortNames, amount: F64)
     for facet in facets(@flat, camera_for(piece, scale, @flat, amount), amount) {
       <g transform="matrix({facet.matrix})">
         if facet.shows_print {
-          <Panel piece={piece} flat={@flat} part={facet.part} ports={ports}/>
+          <Panel artwork={artwork} flat={@flat} part={facet.part}/>
         }
         <polygon
           class="edge"

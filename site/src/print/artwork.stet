@@ -1,16 +1,35 @@
 // What's printed on each panel. Every panel is drawn upright, and centred on the origin.
 import ../card/net { Face, sill }
+import ../card/pieces { Piece }
 import ../figures/marks { Symbol }
 import ../rules/direction
+import ../rules/lesson { Lesson }
+import ../rules/naming
 import ../rules/ship { Hold }
 import ../rules/stacking { Container }
 
+// A piece, with all that's needed to letter it.
+pub type Artwork = hold(Hold) | lid(Hold) | container(Addressed)
+
 // Only a later container says where it's from. That's in words alone, since a drawn mark says where
 // to land.
-pub data PortNames { to: Text, from: Text? }
+pub data Addressed { box: Container, to: Text, from: Text? }
+
+pub fn artwork_for(piece: Piece, lesson: Lesson) -> Artwork {
+  match piece {
+    :hold(hold, _) => :hold(hold)
+    :lid(hold) => :lid(hold)
+    :container(box) => :container(Addressed {
+      box,
+      to: naming.beside_mark(lesson.port(box.port)),
+      from: lesson.stow.loading_port(box.number).map(mark => naming.in_words(lesson, mark)),
+    })
+  }
+}
 
 // This is drawn for a container that's 100 high, and then scaled.
-pub view ContainerArt(box: Container, ports: PortNames, face: Face, width: Int, height: Int) {
+pub view ContainerArt(addressed: Addressed, face: Face, width: Int, height: Int) {
+  Addressed { box, to, from } = addressed
   room = 100 * width / height
 
   // A full stop tells 6 from 9 on a container that's lying loose on the table.
@@ -25,10 +44,10 @@ pub view ContainerArt(box: Container, ports: PortNames, face: Face, width: Int, 
       <Symbol mark={box.port} x={0} y={-21} size={38}/>
       <text y="38" font-size="42" font-weight="bold">{number}</text>
     } else if face == :cover {
-      <text y={if ports.from is none { 8 } else { -8 }} font-size="24" font-style="italic">
+      <text y={if from is none { 8 } else { -8 }} font-size="24" font-style="italic">
         "Base of No. {box.number}"
       </text>
-      if ports.from is some(name) { <FittedName name="Loaded at {name}" room={room - 20}/> }
+      if from is some(name) { <FittedName name="Loaded at {name}" room={room - 20}/> }
     } else {
       // The ribs make way for a high cube's lettering.
       ribs_from = if box.height == :high_cube { 184 } else { 112 }
@@ -53,17 +72,33 @@ pub view ContainerArt(box: Container, ports: PortNames, face: Face, width: Int, 
           "HC"
         </text>
       }
-      <FittedName name={ports.to} room={room - 20}/>
+      <FittedName name={to} room={room - 20}/>
     }
   </g>
 }
 
+const name_size = 30
+
+// Text can't be measured before it's drawn, so a name's width is a guess. A Chinese, Japanese or
+// Korean letter is as wide as it's tall, and most others are a little over half as wide.
+const wide_letter = name_size
+const narrow_letter = 16
+
+// Unicode has no wide letter before the Korean ones that start here. All that come after count as
+// wide, which at worst stretches a name.
+const first_wide_code = 0x1100
+
 // The name is given an exact length, so that it stays on its panel whatever its letters or font.
 view FittedName(name: Str, room: Int) {
   letters = name.chars.list().filter(it => not direction.is_isolate(it))
-  natural = letters.sum(letter => if Int(letter) < 0x1100 { 16 } else { 30 })
+  natural = letters.sum(it => if Int(it) < first_wide_code { narrow_letter } else { wide_letter })
 
-  <text y="36" font-size="30" textLength={min(natural, room)} lengthAdjust="spacingAndGlyphs">
+  <text
+    y="36"
+    font-size={name_size}
+    textLength={min(natural, room)}
+    lengthAdjust="spacingAndGlyphs"
+  >
     {name}
   </text>
 }

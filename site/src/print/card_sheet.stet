@@ -2,21 +2,11 @@
 import markup
 import ../card/packing { Placement, Sheet }
 import ../card/paper { Paper, margin }
-import ../card/pieces { Piece }
 import ../card/scale { Scale }
 import ../rules/edition { edition_of }
 import ../rules/lesson { Lesson }
-import ../rules/naming
-import ./artwork { PortNames }
+import ./artwork { artwork_for }
 import ./panels { FlatPiece }
-
-pub fn port_names_on(piece: Piece, lesson: Lesson) -> PortNames {
-  :container(box) = piece else return PortNames { to: "", from: none }
-  PortNames {
-    to: naming.beside_mark(lesson.port(box.port)),
-    from: lesson.stow.loading_port(box.number).map(mark => naming.in_words(lesson, mark)),
-  }
-}
 
 fn transform_of(placed: Placement) -> Text {
   if placed.is_turned {
@@ -57,11 +47,7 @@ pub view CardSheet(lesson: Lesson, sheet: Sheet, title: Str, scale: Scale, paper
     </g>
     for placed in sheet.placements key placed.piece.label() {
       <g data-piece={markup.attribute_text(placed.piece.label())} transform={transform_of(placed)}>
-        <FlatPiece
-          piece={placed.piece}
-          flat={placed.piece.net(scale)}
-          ports={port_names_on(placed.piece, lesson)}
-        />
+        <FlatPiece artwork={artwork_for(placed.piece, lesson)} flat={placed.piece.net(scale)}/>
       </g>
     }
   </svg>
