@@ -16,6 +16,7 @@
 .handout th { font-style: italic; font-weight: normal; }
 .handout .worksheet td { height: 2.2em; }
 .worksheet th:nth-child(3) { width: 45%; }
+.cargo-list .port-name .flag { margin-right: 0.25em; }
 
 /* With a fifth column, what's shifted shares its room with what's shut out. */
 .worksheet:has(th:nth-child(5)) th:is(:nth-child(3), :nth-child(4)) { width: 26%; }
