@@ -9,7 +9,7 @@ fn labels(sheets: [Sheet]) -> List<Text> {
 test "each bay gets its holds and lids, and no sheet is blank" (seed: u32, paper: Paper) {
   cargo = random_stow(seed, 12)
   sheets = pack(cargo, :standard, paper)
-  var expected = cargo.boxes.map(box => "No. {box.number}")
+  var expected = cargo.home_cargo.map(box => "No. {box.number}")
   for index, bay in cargo.bays {
     sides: List<Text> = if bay.split == 0 { [""] } else { ["P", "S"] }
     for side in sides {

@@ -242,8 +242,8 @@ test "the plan lists all of the cargo, and the answer sheet agrees with a studen
   tab = open_lesson(shown, "V. The Papers")
   expect tab.texts(css(".rotation .port-name")) == shown.route.map(port => "{port.name}")
   listed = tab.texts(css(".cargo-list tbody tr"))
-  expect listed.size == shown.stow.boxes.size
-  for box in shown.stow.boxes {
+  expect listed.size == shown.stow.home_cargo.size
+  for box in shown.stow.home_cargo {
     slot = box.slot
     (length, end) = if slot.span == :whole { ("long", "") } else { ("short", ", {slot.span.name}") }
     place = "bay {slot.bay + 1}, row {slot.row + 1}, {slot.level.name} tier {slot.tier + 1}{end}"

@@ -37,7 +37,7 @@ fn remove_port(port: Port) {
     toasts.show("The cargo for {name} now goes to {heir_name}.")
   }
 
-  gone = before.later.filter(it => not kept.has(it.number))
+  gone = before.later_cargo.filter(it => not kept.has(it.number))
   report_taken_off(gone.filter(it => it.from == port.mark), "she no longer loads at {name}")
   report_taken_off(gone.filter(it => it.from != port.mark), "no port is left after {heir_name}")
 }
@@ -50,7 +50,7 @@ fn report_taken_off(gone: [Booking], why: Str) {
 fn reorder(move: sortable.Move<Mark>) {
   var route = copy desk.current.route
   move.apply(edit route, port => port.mark)
-  misrouted = lesson.misrouted(desk.current.stow.later, route)
+  misrouted = lesson.misrouted(desk.current.stow.later_cargo, route)
   match wording.say_of(
     misrouted,
     "would be loaded after its port",

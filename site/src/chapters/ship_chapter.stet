@@ -21,12 +21,12 @@ pub view ShipChapter() {
     </div>
     <div class="plates">
       <figure>
-        <ShipPicture hull={Hull(desk.current.stow)} aboard={desk.boxes}/>
+        <ShipPicture hull={Hull(desk.current.stow)} aboard={desk.home_cargo}/>
         <figcaption><b>"Fig. 1. "</b>"The ship, with her port side cut away."</figcaption>
       </figure>
       <figure>
         <BayPlans bays={desk.bays}>
-          view cell(slot) { <Tile boxes={desk.boxes} slot={slot}/> }
+          view cell(slot) { <Tile boxes={desk.home_cargo} slot={slot}/> }
           view footer(index) { <BayControls index={index}/> }
         </BayPlans>
         <figcaption>

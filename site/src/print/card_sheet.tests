@@ -167,8 +167,8 @@ test "sheets that have the same heading have the same pieces, at any scale and o
 test "each container bears its own number, port and weight, on every side" {
   shown = random_lesson(each(1, 2, 3, 4), 12)
   tab = open_lesson(shown, "IV. The Model")
-  expect tab.count(css(".sheets [data-piece^='No.']")) == shown.stow.boxes.size
-  for box in shown.stow.boxes {
+  expect tab.count(css(".sheets [data-piece^='No.']")) == shown.stow.home_cargo.size
+  for box in shown.stow.home_cargo {
     piece = ".sheets [data-piece='No. {box.number}']"
     number = if box.number is 6 | 8 | 9 { "{box.number}." } else { "{box.number}" }
     side: List<Text> = [number, "{box.tonnes} t", "{box.port.name} town"]

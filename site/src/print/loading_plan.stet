@@ -14,13 +14,13 @@ import ./handout { Handout }
 pub view LoadingPlan(lesson: Lesson) {
   <Handout lesson={lesson} kind="Loading plan">
     if not lesson.brief.is_blank() { <p class="brief">"{lesson.brief}"</p> }
-    <ShipPicture hull={Hull(lesson.stow)} aboard={lesson.stow.boxes}/>
+    <ShipPicture hull={Hull(lesson.stow)} aboard={lesson.stow.home_cargo}/>
     <p class="rotation">
       "From {naming.in_words(lesson, none)}"
       for port in lesson.route { " → " <MarkAndName port={port}/> }
     </p>
     <BayPlans bays={lesson.stow.bays}>
-      view cell(slot) { <Tile boxes={lesson.stow.boxes} slot={slot}/> }
+      view cell(slot) { <Tile boxes={lesson.stow.home_cargo} slot={slot}/> }
     </BayPlans>
     <p class="hint">
       "Each stack is seen from the side, fore end to the left. Bays count from the bow, rows from "
@@ -29,7 +29,7 @@ pub view LoadingPlan(lesson: Lesson) {
     <Rules/>
     if lesson.stow.has_later_cargo() { <NewCargoRules/> }
     <Worksheet lesson={lesson}/>
-    <CargoList lesson={lesson} from={none} boxes={home_cargo(lesson.stow)}/>
+    <CargoList lesson={lesson} from={none} boxes={home_list(lesson.stow)}/>
     for port in lesson.route {
       boxes = lesson.stow.cargo_from(port.mark)
       if not boxes.is_empty() {
@@ -130,8 +130,8 @@ view Worksheet(lesson: Lesson) {
 }
 
 // It goes by number, unless there are other ports' lists for it to match.
-fn home_cargo(stow: Stow) -> List<Container> {
-  by_number = stow.boxes.sorted_by(it => it.number)
+fn home_list(stow: Stow) -> List<Container> {
+  by_number = stow.home_cargo.sorted_by(it => it.number)
   if not stow.has_later_cargo() { return by_number }
   by_number.sorted_by(it => (it.slot.level == :deck, it.slot.bay, it.slot.row, it.slot.tier))
 }

@@ -16,7 +16,7 @@ pub data Departure {
 pub fn Departure.new(stow: Stow, made: [Call]) -> Departure {
   bays = stow.bays
   call = made.last()
-    else return Departure { bays, aboard: stow.boxes, loaded: stow.boxes, shut_out: [] }
+    else return Departure { bays, aboard: stow.home_cargo, loaded: stow.home_cargo, shut_out: [] }
   shut_out = call.shut_out().map(it => it.box)
   Departure { bays, aboard: call.departing, loaded: call.loaded(), shut_out }
 }

@@ -16,10 +16,10 @@ SortedStow is Json
 pub fn edition_of(lesson: Lesson) -> Text {
   stow = SortedStow {
     bays: lesson.stow.bays,
-    boxes: lesson.stow.boxes.sorted_by(box => box.number),
+    boxes: lesson.stow.home_cargo.sorted_by(box => box.number),
   }
 
   var design = json.encode(lesson.route) + json.encode(stow)
-  for it in with_turns(in_loading_order(lesson.stow.later)) { design.add(json.encode(it)) }
+  for it in with_turns(in_loading_order(lesson.stow.later_cargo)) { design.add(json.encode(it)) }
   (crc.crc32(0, design) & 0xff_ffff).hex(6).upper_ascii()
 }

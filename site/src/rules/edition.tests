@@ -27,23 +27,23 @@ test "a container that's taken off and loaded again leaves the edition as it was
 
 test "the edition is the same for the same cargo, whichever stack was loaded last" (seed: u32) {
   original = random_lesson(seed, 12)
-  for chosen in original.stow.boxes {
-    stack = original.stow.boxes.filter(box => box.slot.shares_stack(chosen.slot))
+  for chosen in original.stow.home_cargo {
+    stack = original.stow.home_cargo.filter(box => box.slot.shares_stack(chosen.slot))
     var changed = copy original
     for box in reverse stack { changed.change_stow(stow => stow.remove(box.number)) }
-    expect changed.stow.boxes.size == original.stow.boxes.size - stack.size
+    expect changed.stow.home_cargo.size == original.stow.home_cargo.size - stack.size
     for box in stack {
       changed.change_stow(stow => stow.place(box.slot, box.port, box.tonnes))
     }
 
-    expect Set.of(changed.stow.boxes) == Set.of(original.stow.boxes)
+    expect Set.of(changed.stow.home_cargo) == Set.of(original.stow.home_cargo)
     expect edition_of(changed) == edition_of(original)
   }
 }
 
 // Opens a saved copy whose containers are listed like this.
 fn relisted(original: Lesson, boxes: List<Container>) -> Lesson {
-  file = json.encode(original).replace(json.encode(original.stow.boxes), json.encode(boxes))
+  file = json.encode(original).replace(json.encode(original.stow.home_cargo), json.encode(boxes))
   expect file.contains(json.encode(boxes))
   json.decode<Lesson>(file)
 }
@@ -51,12 +51,12 @@ fn relisted(original: Lesson, boxes: List<Container>) -> Lesson {
 test "a file that lists its containers backwards has the same edition" {
   original = oslo_then_riga([low_deck], tilting_cargo)
   expect edition_of(original) == "83F5DC"
-  expect edition_of(relisted(original, original.stow.boxes.reversed())) == "83F5DC"
+  expect edition_of(relisted(original, original.stow.home_cargo.reversed())) == "83F5DC"
 }
 
 test "however a file lists its containers, it has the same edition and tallies" (seed: u32) {
   original = random_lesson(seed, 20)
-  var rng = random.new(seed), boxes = copy original.stow.boxes
+  var rng = random.new(seed), boxes = copy original.stow.home_cargo
   rng.shuffle(edit boxes)
   opened = relisted(original, boxes)
   expect edition_of(opened) == edition_of(original)
@@ -149,7 +149,7 @@ test "changing any one thing about a later container changes the edition" {
 
 test "the edition follows the order of turns in a stack, but not how a file lists or numbers them" {
   original = baltic([roomy], [], [(oslo, stack(:hold, 0, :whole), kiel); 3])
-  (text, later) = (json.encode(original), original.stow.later)
+  (text, later) = (json.encode(original), original.stow.later_cargo)
   backwards = text.replace(json.encode(later), json.encode(later.reversed()))
   for file in [
     backwards,

@@ -58,7 +58,7 @@ pub fn crowded_stow(seed: u32) -> Stow {
     }
   }
 
-  var numbers = built.boxes.map(box => box.number), boxes = copy built.boxes
+  var numbers = built.home_cargo.map(box => box.number), boxes = copy built.home_cargo
   rng.shuffle(edit numbers)
   for index, number in numbers { boxes[index].number = number }
   expect built.rearrange(built.bays, boxes, [])
@@ -72,15 +72,15 @@ pub fn with_later_cargo(take built: Stow, seed: u32) -> Stow {
   slots = ship.slots(built.bays)
   for _ in 0..rng.below(24) {
     from = rng.below(3)
-    vacated = built.boxes.filter(box => box.port == Mark.all[from]).map(box => box.slot)
+    vacated = built.home_cargo.filter(box => box.port == Mark.all[from]).map(box => box.slot)
     choices = if vacated.is_empty() or rng.below(2) == 0 { slots } else { vacated }
     (place, port) = (choices[rng.below(choices.size)].place(), from + 1 + rng.below(3 - from))
     expect built.book(Mark.all[from], place, Mark.all[port], 2 + rng.below(31))
   }
 
-  var queue = copy built.later
+  var queue = copy built.later_cargo
   rng.shuffle(edit queue)
-  expect built.rearrange(built.bays, built.boxes, booking.with_turns(queue))
+  expect built.rearrange(built.bays, built.home_cargo, booking.with_turns(queue))
   built
 }
 

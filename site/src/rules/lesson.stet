@@ -21,8 +21,8 @@ pub type Lesson {
   pub readonly route: List<Port>,
   pub readonly stow: Stow,
 }
-  claim is_route_for(@route, @stow.boxes)
-  claim @stow.later.all(it => it.suits(@route))
+  claim is_route_for(@route, @stow.home_cargo)
+  claim @stow.later_cargo.all(it => it.suits(@route))
 
 pub Lesson is Json
 
@@ -38,16 +38,16 @@ pub fn Lesson.sail(self) -> List<Call> { voyage.sail(@stow, @route) }
 // So a lesson's voyage accounts for all of its cargo.
 pub proof fn all_cargo_goes_ashore(lesson: Lesson) {
   claim if voyage.sail(lesson.stow, lesson.route) returns calls {
-    (every box in lesson.stow.boxes { calls.sum(call => times_ashore(call, box)) == 1 })
-      and every it in lesson.stow.later {
+    (every box in lesson.stow.home_cargo { calls.sum(call => times_ashore(call, box)) == 1 })
+      and every it in lesson.stow.later_cargo {
         calls.sum(call => times_ashore(call, it.container())) == 1
       }
   }
 }
 
 pub fn Lesson.of(title: Title, brief: Brief, home: Name, route: [Port], stow: Stow) -> Lesson? {
-  if not is_route_for(route, stow.boxes) { return none }
-  if not stow.later.all(it => it.suits(route)) { return none }
+  if not is_route_for(route, stow.home_cargo) { return none }
+  if not stow.later_cargo.all(it => it.suits(route)) { return none }
   Lesson { title, brief, home, route, stow }
 }
 
@@ -87,16 +87,18 @@ pub fn Lesson.heir_to(self, mark: Mark) -> Port? {
 pub fn Lesson.remove_port(edit self, mark: Mark) {
   heir = (@heir_to(mark) else return).mark
   route = @route.filter(port => port.mark != mark)
-  boxes = @stow.boxes.map(it => if it.port == mark { Container { ..it, port: heir } } else { it })
-  later = @stow.later.map(it => if it.port == mark { Booking { ..it, port: heir } } else { it })
+  boxes =
+    @stow.home_cargo.map(it => if it.port == mark { Container { ..it, port: heir } } else { it })
+  bookings =
+    @stow.later_cargo.map(it => if it.port == mark { Booking { ..it, port: heir } } else { it })
   var stow = @stow
-  stow.rearrange(@stow.bays, boxes, later.filter(it => it.suits(route)))
+  stow.rearrange(@stow.bays, boxes, bookings.filter(it => it.suits(route)))
   @replan(route, stow)
 }
 
 // The later containers that this route would leave with no later port.
-pub fn misrouted(later: [Booking], route: [Port]) -> List<Container> {
-  later.filter(it => not it.suits(route)).map(it => it.container())
+pub fn misrouted(bookings: [Booking], route: [Port]) -> List<Container> {
+  bookings.filter(it => not it.suits(route)).map(it => it.container())
 }
 
 pub fn Lesson.port(self, mark: Mark) -> Port {

@@ -4,9 +4,9 @@ import ./samples
 test "a removed port's cargo goes to the next port, or to the one before the last" {
   var changed = copy samples.odd_pair
   changed.remove_port(:disc)
-  expect changed.stow.boxes.count(box => box.port == :triangle) == 4 + 3
+  expect changed.stow.home_cargo.count(box => box.port == :triangle) == 4 + 3
   changed.remove_port(:square)
-  expect changed.stow.boxes.count(box => box.port == :triangle) == 11
+  expect changed.stow.home_cargo.count(box => box.port == :triangle) == 11
   changed.remove_port(:triangle)
   expect changed.route.map(port => Text(port.name)) == ["Mombasa"]
 }

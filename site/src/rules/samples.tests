@@ -15,6 +15,6 @@ test "each sample has the trap that its brief describes" {
 test "the only traps of New over Old come from its later cargo" {
   expect extra_lifts(new_over_old) == [2, 2, 0]
   var from_home = copy new_over_old
-  for it in new_over_old.stow.later { from_home.change_stow(stow => stow.remove(it.number)) }
+  for it in new_over_old.stow.later_cargo { from_home.change_stow(stow => stow.remove(it.number)) }
   expect extra_lifts(from_home) == [0, 0, 0]
 }

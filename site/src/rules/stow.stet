@@ -8,60 +8,64 @@ import ./stacking { Container, Height, Tonnes, is_open, is_over, is_sound }
 
 pub const max_containers = 300
 
-// `boxes` are aboard as she leaves home, and `later` are for the ports of call to load.
+// `home_cargo` is aboard as she leaves home, and `later_cargo` is for the ports of call to load.
 pub type Stow {
   pub readonly bays: List<Bay>,
-  pub readonly boxes: List<Container>,
-  pub readonly later: List<Booking> = [],
+  pub readonly home_cargo: List<Container>,
+  pub readonly later_cargo: List<Booking> = [],
 } where 1 <= bays.size <= ship.max_bays
-  claim is_sound(@bays, @boxes)
-  claim can_follow(@bays, @boxes, @later)
+  claim is_sound(@bays, @home_cargo)
+  claim can_follow(@bays, @home_cargo, @later_cargo)
 
-pub Stow is Json
+// These are their names in every saved lesson.
+pub Stow is Json {
+  home_cargo as "boxes"
+  later_cargo as "later"
+}
 
 // A later container needs only a row, and a number of its own. Whether it finds room is for the
 // voyage to say, so it never holds up a change to the tiers, the lids or where other cargo stands.
-fn can_follow(bays: [Bay], boxes: [Container], later: [Booking]) -> Bool {
-  boxes.size + later.size <= max_containers
-    and later.all(it => it.place.bay < bays.size and it.place.row < bays[it.place.bay].rows)
-    and later.all(a => later.count(b => b.number == a.number) == 1)
-    and later.all(it => boxes.all(box => box.number != it.number))
+fn can_follow(bays: [Bay], boxes: [Container], bookings: [Booking]) -> Bool {
+  boxes.size + bookings.size <= max_containers
+    and bookings.all(it => it.place.bay < bays.size and it.place.row < bays[it.place.bay].rows)
+    and bookings.all(a => bookings.count(b => b.number == a.number) == 1)
+    and bookings.all(it => boxes.all(box => box.number != it.number))
 }
 
-pub fn Stow.new(bay: Bay) -> Stow { Stow { bays: [bay], boxes: [], later: [] } }
+pub fn Stow.new(bay: Bay) -> Stow { Stow { bays: [bay], home_cargo: [] } }
 
 // Every change is proposed here. One that couldn't be built is refused, and changes nothing.
 pub fn Stow.rearrange(
   edit self,
   take bays: List<Bay>,
   take boxes: List<Container>,
-  take later: List<Booking>,
+  take bookings: List<Booking>,
 ) -> ignorable Bool {
   claim result
     == (1 <= bays.size <= ship.max_bays
       and is_sound(bays, boxes)
-      and can_follow(bays, boxes, later))
+      and can_follow(bays, boxes, bookings))
   claim if result {
-    @bays == bays and @boxes == boxes and @later == later
+    @bays == bays and @home_cargo == boxes and @later_cargo == bookings
   } else {
     identical(self, old self)
   }
 
   if not (1 <= bays.size <= ship.max_bays and is_sound(bays, boxes)) { return false }
-  if not can_follow(bays, boxes, later) { return false }
-  self = Stow { bays, boxes, later }
+  if not can_follow(bays, boxes, bookings) { return false }
+  self = Stow { bays, home_cargo: boxes, later_cargo: bookings }
   true
 }
 
-pub fn Stow.has_later_cargo(self) -> Bool { not @later.is_empty() }
+pub fn Stow.has_later_cargo(self) -> Bool { not @later_cargo.is_empty() }
 
 // Every container of the lesson, wherever it's loaded.
 pub fn Stow.containers(self) -> List<Container> {
   claim every box: Container {
-    result.has(box) == (@boxes.has(box) or any it in @later { it.container() == box })
+    result.has(box) == (@home_cargo.has(box) or any it in @later_cargo { it.container() == box })
   }
 
-  @boxes + @later.map(it => it.container())
+  @home_cargo + @later_cargo.map(it => it.container())
 }
 
 pub fn Stow.tallest(self) -> Height {
@@ -72,12 +76,12 @@ pub fn Stow.tallest(self) -> Height {
 
 // The port of call that loads this container, or none if it comes from home.
 pub fn Stow.loading_port(self, number: Int) -> Mark? {
-  @later.first_where(it => it.number == number)?.from
+  @later_cargo.first_where(it => it.number == number)?.from
 }
 
-spec fn is_in_turn(later: [Booking], first: Container, second: Container) -> Bool {
-  any a in later {
-    a.number == first.number and any b in later {
+spec fn is_in_turn(bookings: [Booking], first: Container, second: Container) -> Bool {
+  any a in bookings {
+    a.number == first.number and any b in bookings {
       b.number == second.number and (a.turn <= b.turn or not first.slot.shares_stack(second.slot))
     }
   }
@@ -85,13 +89,13 @@ spec fn is_in_turn(later: [Booking], first: Container, second: Container) -> Boo
 
 // What a port of call has for her, in loading order.
 pub fn Stow.cargo_from(self, port: Mark) -> List<Container> {
-  claim is_permutation(result, @later.filter(it => it.from == port).map(it => it.container()))
+  claim is_permutation(result, @later_cargo.filter(it => it.from == port).map(it => it.container()))
   claim is_new_cargo(@bays, [], result)
   claim every i in 0..result.size {
-    every earlier in 0..i { is_in_turn(@later, result[earlier], result[i]) }
+    every earlier in 0..i { is_in_turn(@later_cargo, result[earlier], result[i]) }
   }
 
-  queue = in_loading_order(@later.filter(it => it.from == port))
+  queue = in_loading_order(@later_cargo.filter(it => it.from == port))
   prove every a in queue { queue.count(b => b.number == a.number) <= 1 }
   prove every i in 0..queue.size {
     every earlier in 0..i { queue[i].number != queue[earlier].number }
@@ -101,7 +105,7 @@ pub fn Stow.cargo_from(self, port: Mark) -> List<Container> {
 }
 
 pub fn Stow.open_slots(self, length: Length) -> List<Slot> {
-  stacking.open_slots(@bays, @boxes, length)
+  stacking.open_slots(@bays, @home_cargo, length)
 }
 
 fn Stow.lowest_free_number(self) -> Int {
@@ -121,9 +125,9 @@ pub fn Stow.place(
   height: Height = :ordinary,
 ) -> ignorable Bool {
   new = Container { number: @lowest_free_number(), port, tonnes, slot, height }
-  var boxes = @boxes
-  boxes.insert(@boxes.count(box => box.number < new.number), new)
-  @rearrange(@bays, boxes, @later)
+  var boxes = @home_cargo
+  boxes.insert(@home_cargo.count(box => box.number < new.number), new)
+  @rearrange(@bays, boxes, @later_cargo)
 }
 
 // The new container takes the last turn in its stack.
@@ -136,35 +140,37 @@ pub fn Stow.book(
   height: Height = :ordinary,
 ) -> ignorable Bool {
   new = Booking { number: @lowest_free_number(), from, port, tonnes, place, turn: 0, height }
-  @rearrange(@bays, @boxes, with_turns(in_loading_order(@later) + [new]))
+  @rearrange(@bays, @home_cargo, with_turns(in_loading_order(@later_cargo) + [new]))
 }
 
 pub fn Stow.remove(edit self, number: Int) -> ignorable Bool {
   @rearrange(
     @bays,
-    @boxes.filter(box => box.number != number),
-    @later.filter(it => it.number != number),
+    @home_cargo.filter(box => box.number != number),
+    @later_cargo.filter(it => it.number != number),
   )
 }
 
 pub fn Stow.relabel(edit self, number: Int, port: Mark, tonnes: Tonnes) -> ignorable Bool {
-  boxes = @boxes.map(it => if it.number == number { Container { ..it, port, tonnes } } else { it })
-  later = @later.map(it => if it.number == number { Booking { ..it, port, tonnes } } else { it })
-  @rearrange(@bays, boxes, later)
+  boxes =
+    @home_cargo.map(it => if it.number == number { Container { ..it, port, tonnes } } else { it })
+  bookings =
+    @later_cargo.map(it => if it.number == number { Booking { ..it, port, tonnes } } else { it })
+  @rearrange(@bays, boxes, bookings)
 }
 
 // A short container has no choice of height.
 pub fn Stow.set_height(edit self, number: Int, height: Height) -> ignorable Bool {
   if @containers().any(box => box.number == number and box.length() == :short) { return false }
-  boxes = @boxes.map(it => if it.number == number { Container { ..it, height } } else { it })
-  later = @later.map(it => if it.number == number { Booking { ..it, height } } else { it })
-  @rearrange(@bays, boxes, later)
+  boxes = @home_cargo.map(it => if it.number == number { Container { ..it, height } } else { it })
+  bookings = @later_cargo.map(it => if it.number == number { Booking { ..it, height } } else { it })
+  @rearrange(@bays, boxes, bookings)
 }
 
 // A later container takes the last turn in the slot's stack.
 pub fn Stow.move(edit self, number: Int, slot: Slot) -> ignorable Bool {
-  boxes = @boxes.map(it => if it.number == number { Container { ..it, slot } } else { it })
-  var queue = in_loading_order(@later)
+  boxes = @home_cargo.map(it => if it.number == number { Container { ..it, slot } } else { it })
+  var queue = in_loading_order(@later_cargo)
   if queue.find_where(it => it.number == number) is some(at) {
     moved = queue.remove(at)
     queue.push(Booking { ..moved, place: slot.place() })
@@ -176,7 +182,7 @@ pub fn Stow.move(edit self, number: Int, slot: Slot) -> ignorable Bool {
 // Two containers of the same length and loading port change places, however deep they're buried.
 pub fn Stow.swap(edit self, a: Container, b: Container) -> ignorable Bool {
   if a.length() != b.length() or @loading_port(a.number) != @loading_port(b.number) { return false }
-  var boxes = @boxes, queue = in_loading_order(@later)
+  var boxes = @home_cargo, queue = in_loading_order(@later_cargo)
   for edit box in boxes {
     if box.number == a.number { box.slot = b.slot }
     if box.number == b.number { box.slot = a.slot }
@@ -194,7 +200,7 @@ pub fn Stow.swap(edit self, a: Container, b: Container) -> ignorable Bool {
 
 // The new bay goes at the stern, and is shaped like its neighbour.
 pub fn Stow.add_bay(edit self) -> ignorable Bool {
-  @rearrange(@bays + [@bays[@bays.size - 1]], @boxes, @later)
+  @rearrange(@bays + [@bays[@bays.size - 1]], @home_cargo, @later_cargo)
 }
 
 // Containers that no longer fit are taken off. A later one goes only if its row does.
@@ -202,23 +208,23 @@ pub fn Stow.reshape_bay(edit self, index: Size, bay: Bay) -> ignorable Bool {
   if index >= @bays.size { return false }
   var bays = @bays
   bays[index] = bay
-  kept = @boxes.filter(box => box.slot.is_within(bays))
-  @rearrange(bays, kept, @later.filter(it => it.place.floor().is_within(bays)))
+  kept = @home_cargo.filter(box => box.slot.is_within(bays))
+  @rearrange(bays, kept, @later_cargo.filter(it => it.place.floor().is_within(bays)))
 }
 
 // The bay's containers go with it, and the bays behind it move up with theirs.
 pub fn Stow.remove_bay(edit self, index: Size) -> ignorable Bool {
   if index >= @bays.size { return false }
-  var bays = @bays, boxes = @boxes.filter(box => box.slot.bay != index)
+  var bays = @bays, boxes = @home_cargo.filter(box => box.slot.bay != index)
   bays.remove(index)
   for edit box in boxes {
     if box.slot.bay > index { box.slot.bay -= 1 }
   }
 
-  var later = @later.filter(it => it.place.bay != index)
-  for edit it in later {
+  var bookings = @later_cargo.filter(it => it.place.bay != index)
+  for edit it in bookings {
     if it.place.bay > index { it.place.bay -= 1 }
   }
 
-  @rearrange(bays, boxes, later)
+  @rearrange(bays, boxes, bookings)
 }

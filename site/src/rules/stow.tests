@@ -20,7 +20,7 @@ test "a container can't stand on a longer one, in the air or outside the ship" {
 
 test "a buried container can be swapped, but not moved or removed" {
   var cargo = stow_of([roomy], [(at(:hold, 0, 0, :whole), :disc), (at(:hold, 0, 1, :whole), :star)])
-  (lower, upper) = (cargo.boxes[0], cargo.boxes[1])
+  (lower, upper) = (cargo.home_cargo[0], cargo.home_cargo[1])
   home = Departure(cargo, [])
   expect home.topmost_over(lower) == upper and home.topmost_over(upper) is none
   expect home.moves_for(lower).is_empty() and home.moves_for(upper).size == 5
@@ -30,21 +30,21 @@ test "a buried container can be swapped, but not moved or removed" {
 
 test "containers of different lengths can't be swapped" {
   var cargo = stow_of([roomy], [(at(:hold, 0, 0, :whole), :disc), (at(:hold, 1, 0, :aft), :star)])
-  (long, short) = (cargo.boxes[0], cargo.boxes[1])
+  (long, short) = (cargo.home_cargo[0], cargo.home_cargo[1])
   expect not cargo.swap(long, short)
 }
 
 test "a number that has been freed is used again" {
   var cargo = stow_of([roomy], [(at(:hold, 0, 0, :fore), :disc), (at(:hold, 0, 0, :aft), :disc)])
   expect cargo.remove(1) and cargo.place(at(:deck, 0, 0, :whole), :star, 10)
-  expect cargo.boxes.map(box => (box.number, box.port)) == [(1, :star), (2, :disc)]
+  expect cargo.home_cargo.map(box => (box.number, box.port)) == [(1, :star), (2, :disc)]
 }
 
 test "any reshaping is accepted, and keeps just the containers that still fit" (bay: Bay) {
   full = ship.slots([roomy]).filter(slot => slot.span == :whole)
   var cargo = stow_of([roomy], full.map(slot => (slot, Mark.disc)))
   expect cargo.reshape_bay(0, bay)
-  expect cargo.boxes.size == min(bay.rows, 3) * (bay.hold_tiers + bay.deck_tiers)
+  expect cargo.home_cargo.size == min(bay.rows, 3) * (bay.hold_tiers + bay.deck_tiers)
 }
 
 test "removing a bay moves the later ones up, but the last bay stays" {
@@ -53,7 +53,7 @@ test "removing a bay moves the later ones up, but the last bay stays" {
     [(at(:hold, 0, 0, :whole), :disc), (at(:deck, 2, 0, :aft, bay: 1), :star)],
   )
   expect cargo.remove_bay(0)
-  expect cargo.boxes.map(box => (box.number, box.slot)) == [(2, at(:deck, 2, 0, :aft))]
+  expect cargo.home_cargo.map(box => (box.number, box.slot)) == [(2, at(:deck, 2, 0, :aft))]
   expect not cargo.remove_bay(0)
 }
 
@@ -91,8 +91,8 @@ test "a port loads the holds before the deck, and each stack in turn whatever th
 test "later cargo goes with its row, but outlasts any change to the tiers or lids" (bay: Bay) {
   var cargo = stow_of([roomy], [])
   for slot in ship.slots([roomy]) { expect cargo.book(oslo, slot.place(), riga, 10) }
-  kept = cargo.later.filter(it => it.place.row < bay.rows)
-  expect cargo.reshape_bay(0, bay) and cargo.later == kept
+  kept = cargo.later_cargo.filter(it => it.place.row < bay.rows)
+  expect cargo.reshape_bay(0, bay) and cargo.later_cargo == kept
 }
 
 test "later cargo goes with its bay, or moves up with it" {
@@ -102,7 +102,7 @@ test "later cargo goes with its bay, or moves up with it" {
   }
 
   expect cargo.remove_bay(1) and cargo.add_bay()
-  expect cargo.later.map(it => (it.number, it.place.bay)) == [(1, 0), (3, 1)]
+  expect cargo.later_cargo.map(it => (it.number, it.place.bay)) == [(1, 0), (3, 1)]
 }
 
 test "no port takes a container past the three hundredth, and nor does a file" {
@@ -111,7 +111,7 @@ test "no port takes a container past the three hundredth, and nor does a file" {
   expect not cargo.book(riga, stack(:hold, 1, :whole), kiel, 10)
   expect not cargo.place(at(:hold, 1, 0, :whole), riga, 10)
 
-  (text, extra) = (json.encode(cargo), json.encode(Booking { ..cargo.later[0], number: 301 }))
+  (text, extra) = (json.encode(cargo), json.encode(Booking { ..cargo.later_cargo[0], number: 301 }))
   expect json.try_decode<Stow>(text) == cargo
   expect json.try_decode<Stow>(text.replace(`"later":[`, `"later":[` + extra + ",")) is none
 }

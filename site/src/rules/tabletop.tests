@@ -80,7 +80,7 @@ fn Stack.dig_for(edit self, is_wanted: fn(Container) -> Bool) -> List<Container>
 }
 
 pub fn Tabletop.new(cargo: Stow) -> Tabletop {
-  var model = Tabletop { stacks: [], later: cargo.later }
+  var model = Tabletop { stacks: [], later: cargo.later_cargo }
   for bay, shape in cargo.bays {
     for row in 0..shape.rows {
       lid = 2 * bay + (if row < shape.split { 0 } else { 1 })
@@ -90,7 +90,7 @@ pub fn Tabletop.new(cargo: Stow) -> Tabletop {
     }
   }
 
-  for box in cargo.boxes.sorted_by(it => it.slot.tier) { expect model.put_back(box) }
+  for box in cargo.home_cargo.sorted_by(it => it.slot.tier) { expect model.put_back(box) }
   model
 }
 

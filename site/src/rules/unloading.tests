@@ -1,7 +1,7 @@
 import ./helpers { at, roomy, stow_of }
 
 fn lifted_for_disc(bays: [Bay], cargo: [(Slot, Mark)]) -> List<(Int, Reason)> {
-  removals(bays, stow_of(bays, cargo).boxes, :disc, []).map(it => (it.box.number, it.reason))
+  removals(bays, stow_of(bays, cargo).home_cargo, :disc, []).map(it => (it.box.number, it.reason))
 }
 
 test "a long container is in the way of either short one under it, but its neighbour isn't" {

@@ -37,16 +37,18 @@ pub type Call {
   claim every it in @ladings { is_reachable(@opened, it.box.slot) }
 
 pub fn sail(stow: Stow, route: [Port]) -> List<Call> {
-  proved require loads_in_time(route, stow.later)
+  proved require loads_in_time(route, stow.later_cargo)
   claim result.map(call => call.port) == route
 
   // The voyage starts with the instructor's cargo, and each port gets what the last one left.
-  claim if not result.is_empty() { result[0].arriving == stow.boxes }
+  claim if not result.is_empty() { result[0].arriving == stow.home_cargo }
   claim every i in 1..result.size { result[i].arriving == result[i - 1].departing }
 
   // Each port has just its own new cargo, and none is aboard before its loading port.
-  claim every call in result { has_own_cargo(stow.later, call) }
-  claim every i in 0..result.size { has_none_early(stow.later, route[..i], result[i].arriving) }
+  claim every call in result { has_own_cargo(stow.later_cargo, call) }
+  claim every i in 0..result.size {
+    has_none_early(stow.later_cargo, route[..i], result[i].arriving)
+  }
 
   claim every call in result { unloads_rightly(stow.bays, call) }
   claim every call in result { lands_what_is_due(call) }
@@ -59,13 +61,13 @@ pub fn sail(stow: Stow, route: [Port]) -> List<Call> {
 
   // Over the voyage, each container is landed, left ashore or shut out exactly once, just as it
   // was planned.
-  claim every box in stow.boxes {
+  claim every box in stow.home_cargo {
     if any port in route { port.mark == box.port } {
       result.sum(call => times_ashore(call, box)) == 1
     }
   }
 
-  claim every it in stow.later {
+  claim every it in stow.later_cargo {
     if calls_at(route, it.from) and calls_at(route, it.port) {
       result.sum(call => times_ashore(call, it.container())) == 1
     }
@@ -74,41 +76,42 @@ pub fn sail(stow: Stow, route: [Port]) -> List<Call> {
   // No other container ever is.
   claim every box: Container {
     result.sum(call => times_ashore(call, box))
-      <= times_in(stow.boxes, box) + times_booked(stow.later, route, box)
+      <= times_in(stow.home_cargo, box) + times_booked(stow.later_cargo, route, box)
   }
 
-  var calls = List<Call>(), aboard = copy stow.boxes
+  var calls = List<Call>(), aboard = copy stow.home_cargo
   for index, port in route {
-    invariant aboard == if calls.is_empty() { stow.boxes } else { calls[calls.size - 1].departing }
+    invariant aboard
+      == if calls.is_empty() { stow.home_cargo } else { calls[calls.size - 1].departing }
     invariant every box: Container {
       calls.sum(call => times_ashore(call, box)) + times_in(aboard, box)
-        == times_in(stow.boxes, box) + times_booked(stow.later, route[..index], box)
+        == times_in(stow.home_cargo, box) + times_booked(stow.later_cargo, route[..index], box)
     }
 
-    invariant has_none_early(stow.later, route[..index], aboard)
+    invariant has_none_early(stow.later_cargo, route[..index], aboard)
 
     invariant every box in aboard {
       every passed in route[..index] { box.port != passed.mark }
     }
 
     planned = stow.cargo_from(port.mark)
-    proof adds_own_cargo(stow.later, route, index, planned)
+    proof adds_own_cargo(stow.later_cargo, route, index, planned)
     call = work(stow.bays, aboard, port, planned)
     proof nothing_comes_from_nowhere(call)
     aboard = call.departing
     calls.push(call)
   }
 
-  prove every box in stow.boxes { times_in(stow.boxes, box) == 1 }
-  prove every box in stow.boxes { times_booked(stow.later, route, box) == 0 }
-  prove every it in stow.later {
-    if calls_at(route, it.from) { times_booked(stow.later, route, it.container()) == 1 }
+  prove every box in stow.home_cargo { times_in(stow.home_cargo, box) == 1 }
+  prove every box in stow.home_cargo { times_booked(stow.later_cargo, route, box) == 0 }
+  prove every it in stow.later_cargo {
+    if calls_at(route, it.from) { times_booked(stow.later_cargo, route, it.container()) == 1 }
   } by {
-    is_booked_once(stow.later, route, it)
+    is_booked_once(stow.later_cargo, route, it)
   }
 
-  prove every it in stow.later { times_in(stow.boxes, it.container()) == 0 }
-  prove every it in stow.later {
+  prove every it in stow.later_cargo { times_in(stow.home_cargo, it.container()) == 0 }
+  prove every it in stow.later_cargo {
     if calls_at(route, it.port) { times_in(aboard, it.container()) == 0 }
   }
 

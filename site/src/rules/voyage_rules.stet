@@ -165,31 +165,31 @@ spec fn calls_at(route: [Port], mark: Mark) -> Bool {
 }
 
 // She calls at each port once, and loads nothing for one that she has already reached.
-pub spec fn loads_in_time(route: [Port], later: [Booking]) -> Bool {
+pub spec fn loads_in_time(route: [Port], bookings: [Booking]) -> Bool {
   every i in 0..route.size {
-    not calls_at(route[..i], route[i].mark) and every it in later {
+    not calls_at(route[..i], route[i].mark) and every it in bookings {
       if it.from == route[i].mark { not calls_at(route[..i + 1], it.port) }
     }
   }
 }
 
-spec fn has_own_cargo(later: [Booking], call: Call) -> Bool {
+spec fn has_own_cargo(bookings: [Booking], call: Call) -> Bool {
   opaque
 
   is_permutation(
     call.planned,
-    later.filter(it => it.from == call.port.mark).map(it => it.container()),
+    bookings.filter(it => it.from == call.port.mark).map(it => it.container()),
   )
 }
 
-spec fn has_none_early(later: [Booking], passed: [Port], aboard: [Container]) -> Bool {
-  every it in later {
+spec fn has_none_early(bookings: [Booking], passed: [Port], aboard: [Container]) -> Bool {
+  every it in bookings {
     calls_at(passed, it.from) or every box in aboard { box.number != it.number }
   }
 }
 
-spec fn times_booked(later: [Booking], passed: [Port], box: Container) -> Int {
-  later.count(it => calls_at(passed, it.from) and is_same(it.container(), box))
+spec fn times_booked(bookings: [Booking], passed: [Port], box: Container) -> Int {
+  bookings.count(it => calls_at(passed, it.from) and is_same(it.container(), box))
 }
 
 proof fn nothing_comes_from_nowhere(call: Call) {
@@ -204,24 +204,24 @@ proof fn each_is_loaded_or_shut_out(tried: [Lading]) {
   }
 }
 
-proof fn is_booked_once(later: [Booking], route: [Port], one: Booking) {
-  require later.has(one) and later.count(it => it.number == one.number) == 1
-  claim if calls_at(route, one.from) { times_booked(later, route, one.container()) == 1 }
+proof fn is_booked_once(bookings: [Booking], route: [Port], one: Booking) {
+  require bookings.has(one) and bookings.count(it => it.number == one.number) == 1
+  claim if calls_at(route, one.from) { times_booked(bookings, route, one.container()) == 1 }
 }
 
-proof fn adds_own_cargo(later: [Booking], route: [Port], at: Size, planned: [Container]) {
+proof fn adds_own_cargo(bookings: [Booking], route: [Port], at: Size, planned: [Container]) {
   require at < route.size and not calls_at(route[..at], route[at].mark)
   require is_permutation(
     planned,
-    later.filter(it => it.from == route[at].mark).map(it => it.container()),
+    bookings.filter(it => it.from == route[at].mark).map(it => it.container()),
   )
   claim every box in planned {
-    any it in later { it.from == route[at].mark and it.container() == box }
+    any it in bookings { it.from == route[at].mark and it.container() == box }
   }
 
   claim every box: Container {
-    times_booked(later, route[..at + 1], box)
-      == times_booked(later, route[..at], box) + times_in(planned, box)
+    times_booked(bookings, route[..at + 1], box)
+      == times_booked(bookings, route[..at], box) + times_in(planned, box)
   }
 }
 

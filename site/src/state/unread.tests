@@ -14,7 +14,7 @@ test "a lesson that can't be read from storage is reported" {
 
 test "a lesson that can't be read can be downloaded, until she discards it" {
   hers = oslo_then_riga([low_deck], tilting_cargo)
-  text = json.encode(hers).replace(json.encode(hers.stow.boxes[0]) + ",", "")
+  text = json.encode(hers).replace(json.encode(hers.stow.home_cargo[0]) + ",", "")
   tab = open_tab("/")
   tab.store(each(TabStorageArea.unsent, TabStorageArea.local), "lesson", text)
   tab.reload()
