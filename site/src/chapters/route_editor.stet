@@ -43,7 +43,7 @@ fn remove_port(port: Port) {
 }
 
 fn report_taken_off(gone: [Booking], why: Str) {
-  subject = wording.say_of(gone.map(it => it.container()), "was", "were") else return
+  subject = wording.say_of(gone.map(it => it.on_quay()), "was", "were") else return
   toasts.show("{subject} taken off, as {why}. You can undo it.")
 }
 

@@ -100,16 +100,16 @@ view Berth(run: player) {
   live finished = if @hoisted is none { run.done } else { run.done - 1 }
   live before = replay.scene_after(run.call, run.lifts[..@finished])
   live still = without_load(@before, @hoisted)
-  live has_new_cargo = desk.current.stow.has_later_cargo()
+  live has_later_cargo = desk.current.stow.has_later_cargo()
 
   <figure>
     <ShipPicture
       hull={@hull}
       aboard={@still.aboard}
       open={@still.open}
-      room_below={quay_height(@has_new_cargo)}
+      room_below={quay_height(@has_later_cargo)}
     >
-      <Quay hull={@hull} scene={@still} has_new_cargo={@has_new_cargo}/>
+      <Quay hull={@hull} scene={@still} has_later_cargo={@has_later_cargo}/>
       if @hoisted is some(lift) {
         <Crane hull={@hull} before={@before} lift={lift} progress={run.progress}/>
       }
@@ -121,8 +121,8 @@ view Berth(run: player) {
       } else {
         "She has {run.call.discharged().size.with_noun("container", "containers")} to land, "
         "and {run.call.shifts().size} in the way."
-        if not run.call.planned.is_empty() {
-          " The port has {run.call.planned.size} for her to load."
+        if not run.call.new_cargo.is_empty() {
+          " The port has {run.call.new_cargo.size} for her to load."
         }
       }
     </figcaption>

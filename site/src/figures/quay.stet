@@ -12,8 +12,8 @@ const strip_height = 72
 // the words behind it.
 const front_strip_height = 90
 
-pub fn quay_height(has_new_cargo: Bool) -> Int {
-  if has_new_cargo { strip_height + front_strip_height } else { strip_height }
+pub fn quay_height(has_later_cargo: Bool) -> Int {
+  if has_later_cargo { strip_height + front_strip_height } else { strip_height }
 }
 
 // Things ashore are drawn smaller, so that a whole port's cargo fits.
@@ -57,20 +57,25 @@ fn on_lid_pile(hull: Hull, pile: [Hold], hold: Hold) -> Pose {
 
 fn Pose.transform(self) -> Text { "translate({@x} {@y}) scale({@scale})" }
 
-pub view Quay(hull: Hull, scene: Scene, has_new_cargo: Bool) {
+pub view Quay(hull: Hull, scene: Scene, has_later_cargo: Bool) {
   <g
     transform="translate({hull.picture_left()} {hull.depth + 28})"
     font-size="15"
     font-style="italic"
   >
-    <rect x="-1" width={picture_width + 2} height={quay_height(has_new_cargo) + 1} fill="#e6d8b4"/>
+    <rect
+      x="-1"
+      width={picture_width + 2}
+      height={quay_height(has_later_cargo) + 1}
+      fill="#e6d8b4"
+    />
     <path d="M0 3h{picture_width}" stroke="#b39f72" stroke-width="5" stroke-dasharray="30 2"/>
     <text x={landed_left} y="65">"Landed: {scene.landed.size}"</text>
     <text x={waiting_left} y="65">"Set aside: {scene.waiting.size}"</text>
     <text x={lids_left} y="65">"Lids off: {scene.lids.size}"</text>
-    if has_new_cargo {
+    if has_later_cargo {
       <text x={landed_left} y={65 + front_strip_height}>
-        "New cargo on the quay: {scene.new_cargo.size}"
+        "New cargo on the quay: {scene.to_load.size}"
       </text>
     }
   </g>
@@ -79,8 +84,8 @@ pub view Quay(hull: Hull, scene: Scene, has_new_cargo: Bool) {
   for hold in scene.lids key hold.name() {
     <g transform={on_lid_pile(hull, scene.lids, hold).transform()}><LidBlock hold={hold}/></g>
   }
-  for box in scene.new_cargo.reversed() {
-    <g class="new-cargo" transform={in_front(hull, scene.new_cargo, box).transform()}>
+  for box in scene.to_load.reversed() {
+    <g class="new-cargo" transform={in_front(hull, scene.to_load, box).transform()}>
       <BoxBlock box={box}/>
     </g>
   }
@@ -103,7 +108,7 @@ fn journey(hull: Hull, before: Scene, lift: Lift) -> (Pose, Pose) {
     :shift(it) => (stowed(hull, before, it.box), in_yard(hull, waiting_left, after.waiting, it.box))
     :restow(box) | :move(box) =>
       (in_yard(hull, waiting_left, before.waiting, box), stowed(hull, before, box))
-    :load(box) => (in_front(hull, before.new_cargo, box), stowed(hull, before, box))
+    :load(box) => (in_front(hull, before.to_load, box), stowed(hull, before, box))
     :open(hold) => (aboard(hull.lid_corner(hold)), on_lid_pile(hull, after.lids, hold))
     :shut(hold) => (on_lid_pile(hull, before.lids, hold), aboard(hull.lid_corner(hold)))
   }

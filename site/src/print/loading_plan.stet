@@ -31,7 +31,7 @@ pub view LoadingPlan(lesson: Lesson) {
     <Worksheet lesson={lesson}/>
     <CargoList lesson={lesson} from={none} boxes={home_list(lesson.stow)}/>
     for port in lesson.route {
-      boxes = lesson.stow.cargo_from(port.mark)
+      boxes = lesson.stow.new_cargo_at(port.mark)
       if not boxes.is_empty() {
         <CargoList lesson={lesson} from={port.mark} boxes={boxes}/>
       }

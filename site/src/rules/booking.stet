@@ -1,4 +1,8 @@
-// Cargo that's loaded at a port of call. Its tier depends on what's aboard by then.
+// Later cargo, which is loaded at the ports of call. One such container goes through three forms.
+// - The lesson saves it as a `Booking`, in `Stow.later_cargo`. That has a stack but no tier, since
+//   its tier depends on what's aboard by then.
+// - At its loading port, the voyage has it as a `Container` on the quay, in `Call.new_cargo`.
+// - Once that port has tried it, its `Outcome` gives the slot that it got, or why it was shut out.
 import json { Json }
 import ./ports { Mark, Port }
 import ./ship { Place }
@@ -20,7 +24,7 @@ pub data Booking {
 Booking is Json { omits_defaults = true }
 
 // The container as it's printed, and as it waits on the quay. Its tier means nothing yet.
-pub fn Booking.container(self) -> Container {
+pub fn Booking.on_quay(self) -> Container {
   claim (result.number, result.port, result.tonnes, result.height)
     == (@number, @port, @tonnes, @height)
   claim result.slot.place() == @place

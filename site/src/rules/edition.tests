@@ -158,7 +158,7 @@ test "the edition follows the order of turns in a stack, but not how a file list
   ] {
     opened = json.decode<Lesson>(file)
     expect opened != original and edition_of(opened) == edition_of(original)
-    expect opened.stow.cargo_from(oslo) == original.stow.cargo_from(oslo)
+    expect opened.stow.new_cargo_at(oslo) == original.stow.new_cargo_at(oslo)
   }
 
   expect edition_of(json.decode<Lesson>(text.replace(`"turn":1`, `"turn":9`)))

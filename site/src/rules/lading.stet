@@ -6,23 +6,23 @@ import ./stacking { Container, is_open, is_same, is_sound, times_in }
 // A new container is loaded, or else it's shut out for one of the other three reasons.
 pub type Fate = loaded | full | uneven | on_long
 
-// One that's loaded has its new slot.
-pub data Lading { box: Container, fate: Fate }
+// What became of one new container. If it's loaded, it has its new slot.
+pub data Outcome { box: Container, fate: Fate }
 
-pub fn loaded(tried: [Lading]) -> List<Container> {
+pub fn loaded(tried: [Outcome]) -> List<Container> {
   tried.filter(it => it.fate == :loaded).map(it => it.box)
 }
 
-pub spec fn those_loaded(tried: [Lading]) -> [Container] {
+pub spec fn those_loaded(tried: [Outcome]) -> [Container] {
   tried.filter(it => it.fate == :loaded).map(it => it.box)
 }
 
 // Each is for a stack that the ship has, and has a number that none of the others has.
-pub spec fn is_new_cargo(bays: [Bay], others: [Container], planned: [Container]) -> Bool {
-  every later in 0..planned.size {
-    planned[later].slot.is_within(bays)
-      and (every box in others { box.number != planned[later].number })
-      and every earlier in 0..later { planned[earlier].number != planned[later].number }
+pub spec fn is_new_cargo(bays: [Bay], others: [Container], new_cargo: [Container]) -> Bool {
+  every later in 0..new_cargo.size {
+    new_cargo[later].slot.is_within(bays)
+      and (every box in others { box.number != new_cargo[later].number })
+      and every earlier in 0..later { new_cargo[earlier].number != new_cargo[later].number }
   }
 }
 
@@ -57,7 +57,12 @@ spec fn has_no_place(bays: [Bay], aboard: [Container], wanted: Slot) -> Bool {
 
 // It goes in its own stack, at its own end. It's shut out only if it has no proper place there, and
 // then for a true reason.
-spec fn is_treated_rightly(bays: [Bay], aboard: [Container], box: Container, done: Lading) -> Bool {
+spec fn is_treated_rightly(
+  bays: [Bay],
+  aboard: [Container],
+  box: Container,
+  done: Outcome,
+) -> Bool {
   opaque
 
   is_true_fate(bays, aboard, done.box.slot, done.fate)
@@ -68,33 +73,33 @@ spec fn is_treated_rightly(bays: [Bay], aboard: [Container], box: Container, don
 pub spec fn is_loaded_in_turn(
   bays: [Bay],
   before: [Container],
-  planned: [Container],
-  tried: [Lading],
+  new_cargo: [Container],
+  tried: [Outcome],
 ) -> Bool {
-  tried.size == planned.size and every i in 0..tried.size {
-    is_same(tried[i].box, planned[i])
-      and tried[i].box.slot.shares_stack(planned[i].slot)
-      and is_treated_rightly(bays, before + those_loaded(tried[..i]), planned[i], tried[i])
+  tried.size == new_cargo.size and every i in 0..tried.size {
+    is_same(tried[i].box, new_cargo[i])
+      and tried[i].box.slot.shares_stack(new_cargo[i].slot)
+      and is_treated_rightly(bays, before + those_loaded(tried[..i]), new_cargo[i], tried[i])
   }
 }
 
-pub fn lade(bays: [Bay], edit aboard: List<Container>, planned: [Container]) -> List<Lading> {
-  proved require is_sound(bays, aboard) and is_new_cargo(bays, aboard, planned)
+pub fn lade(bays: [Bay], edit aboard: List<Container>, new_cargo: [Container]) -> List<Outcome> {
+  proved require is_sound(bays, aboard) and is_new_cargo(bays, aboard, new_cargo)
   claim is_sound(bays, aboard) and aboard == old aboard + those_loaded(result)
   claim is_bottom_up(aboard, old aboard.size)
-  claim is_loaded_in_turn(bays, old aboard, planned, result)
+  claim is_loaded_in_turn(bays, old aboard, new_cargo, result)
   claim every box: Container {
-    times_in(result.map(it => it.box), box) == times_in(planned, box)
+    times_in(result.map(it => it.box), box) == times_in(new_cargo, box)
   }
 
   slots = ship.slots(bays)
-  var tried = List<Lading>()
-  for box in planned { tried.push(lade_one(bays, slots, edit aboard, box)) }
+  var tried = List<Outcome>()
+  for box in new_cargo { tried.push(lade_one(bays, slots, edit aboard, box)) }
 
   tried
 }
 
-fn lade_one(bays: [Bay], slots: [Slot], edit aboard: List<Container>, box: Container) -> Lading {
+fn lade_one(bays: [Bay], slots: [Slot], edit aboard: List<Container>, box: Container) -> Outcome {
   proved require every slot: Slot {
     if slot.is_within(bays) { slots.has(slot) }
   }
@@ -113,8 +118,8 @@ fn lade_one(bays: [Bay], slots: [Slot], edit aboard: List<Container>, box: Conta
   claim is_treated_rightly(bays, old aboard, box, result)
 
   match lowest_place(bays, slots, aboard, box) {
-    some(slot) => Lading { box: load(bays, edit aboard, box, slot), fate: :loaded }
-    none => Lading { box, fate: why_shut_out(bays, aboard, box.slot) }
+    some(slot) => Outcome { box: load(bays, edit aboard, box, slot), fate: :loaded }
+    none => Outcome { box, fate: why_shut_out(bays, aboard, box.slot) }
   }
 }
 

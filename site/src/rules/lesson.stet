@@ -40,7 +40,7 @@ pub proof fn all_cargo_goes_ashore(lesson: Lesson) {
   claim if voyage.sail(lesson.stow, lesson.route) returns calls {
     (every box in lesson.stow.home_cargo { calls.sum(call => times_ashore(call, box)) == 1 })
       and every it in lesson.stow.later_cargo {
-        calls.sum(call => times_ashore(call, it.container())) == 1
+        calls.sum(call => times_ashore(call, it.on_quay())) == 1
       }
   }
 }
@@ -98,7 +98,7 @@ pub fn Lesson.remove_port(edit self, mark: Mark) {
 
 // The later containers that this route would leave with no later port.
 pub fn misrouted(bookings: [Booking], route: [Port]) -> List<Container> {
-  bookings.filter(it => not it.suits(route)).map(it => it.container())
+  bookings.filter(it => not it.suits(route)).map(it => it.on_quay())
 }
 
 pub fn Lesson.port(self, mark: Mark) -> Port {

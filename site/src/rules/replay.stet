@@ -137,17 +137,18 @@ pub fn describe(call: Call, lift: Lift) -> Text {
 }
 
 // A hold is `open` from when its lid is hoisted until that's back, and `lids` are on the quay.
+// `to_load` is the part of the port's new cargo that's still there too.
 pub data Scene {
   aboard: List<Container>,
   landed: List<Container> = [],
   waiting: List<Container> = [],
-  new_cargo: List<Container>,
+  to_load: List<Container>,
   open: List<Hold> = [],
   lids: List<Hold> = [],
 }
 
 pub fn scene_after(call: Call, done: [Lift]) -> Scene {
-  var scene = Scene { aboard: call.arriving, new_cargo: call.planned }
+  var scene = Scene { aboard: call.arriving, to_load: call.new_cargo }
   for lift in done { scene.apply(lift) }
   scene
 }
@@ -171,6 +172,6 @@ pub fn Scene.pick_up(edit self, lift: Lift) {
     :open(hold) => @open.push(hold)
     :shut(hold) => @lids.retain(it => it != hold)
     :restow(box) | :move(box) => @waiting.retain(it => it.number != box.number)
-    :load(box) => @new_cargo.retain(it => it.number != box.number)
+    :load(box) => @to_load.retain(it => it.number != box.number)
   }
 }

@@ -33,7 +33,7 @@ test "every lift could be made by hand, and together they do the port's work" (s
     expect Set.of(scene.aboard) == Set.of(call.departing) and scene.open.is_empty()
     expect Set.of(scene.waiting) == Set.of(call.stranded())
     expect scene.landed == call.discharged()
-    expect scene.new_cargo == call.shut_out().map(it => it.box)
+    expect scene.to_load == call.shut_out().map(it => it.box)
   }
 }
 

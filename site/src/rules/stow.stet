@@ -62,10 +62,10 @@ pub fn Stow.has_later_cargo(self) -> Bool { not @later_cargo.is_empty() }
 // Every container of the lesson, wherever it's loaded.
 pub fn Stow.containers(self) -> List<Container> {
   claim every box: Container {
-    result.has(box) == (@home_cargo.has(box) or any it in @later_cargo { it.container() == box })
+    result.has(box) == (@home_cargo.has(box) or any it in @later_cargo { it.on_quay() == box })
   }
 
-  @home_cargo + @later_cargo.map(it => it.container())
+  @home_cargo + @later_cargo.map(it => it.on_quay())
 }
 
 pub fn Stow.tallest(self) -> Height {
@@ -87,9 +87,9 @@ spec fn is_in_turn(bookings: [Booking], first: Container, second: Container) -> 
   }
 }
 
-// What a port of call has for her, in loading order.
-pub fn Stow.cargo_from(self, port: Mark) -> List<Container> {
-  claim is_permutation(result, @later_cargo.filter(it => it.from == port).map(it => it.container()))
+// The later cargo that this port of call has for her, in loading order.
+pub fn Stow.new_cargo_at(self, port: Mark) -> List<Container> {
+  claim is_permutation(result, @later_cargo.filter(it => it.from == port).map(it => it.on_quay()))
   claim is_new_cargo(@bays, [], result)
   claim every i in 0..result.size {
     every earlier in 0..i { is_in_turn(@later_cargo, result[earlier], result[i]) }
@@ -101,7 +101,7 @@ pub fn Stow.cargo_from(self, port: Mark) -> List<Container> {
     every earlier in 0..i { queue[i].number != queue[earlier].number }
   }
 
-  queue.map(it => it.container())
+  queue.map(it => it.on_quay())
 }
 
 pub fn Stow.open_slots(self, length: Length) -> List<Slot> {

@@ -85,7 +85,7 @@ test "a port loads the holds before the deck, and each stack in turn whatever th
 
   expect cargo.book(riga, stack(:hold, 0, :whole), kiel, 10)
   expect cargo.remove(1) and cargo.book(oslo, stack(:hold, 2, :fore), riga, 10)
-  expect cargo.cargo_from(oslo).map(box => box.number) == [5, 4, 1, 3, 2]
+  expect cargo.new_cargo_at(oslo).map(box => box.number) == [5, 4, 1, 3, 2]
 }
 
 test "later cargo goes with its row, but outlasts any change to the tiers or lids" (bay: Bay) {

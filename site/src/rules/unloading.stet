@@ -1,5 +1,5 @@
 // Which containers have to come off the ship at a port, why, and in what order. Throughout,
-// `planned` is the cargo that the port has to load.
+// `new_cargo` is the cargo that the port has to load.
 import ./ports { Mark }
 import ./ship { Bay, Slot }
 import ./stacking { Container, is_over, is_sound, times_in }
@@ -30,12 +30,12 @@ pub spec fn must_lift(
   bays: [Bay],
   aboard: [Container],
   port: Mark,
-  planned: [Container],
+  new_cargo: [Container],
   box: Container,
 ) -> Bool {
   box.port == port
     or (any due in aboard { due.port == port and is_in_way(bays, box.slot, due.slot) })
-    or any new in planned { shuts_in(bays, box.slot, new.slot) }
+    or any new in new_cargo { shuts_in(bays, box.slot, new.slot) }
 }
 
 // Each container that's due or in the way is lifted once, and no other is.
@@ -43,12 +43,12 @@ pub spec fn are_just_those_needed(
   bays: [Bay],
   aboard: [Container],
   port: Mark,
-  planned: [Container],
+  new_cargo: [Container],
   lifted: [Removal],
 ) -> Bool {
   is_permutation(
     lifted.map(it => it.box),
-    aboard.filter(box => must_lift(bays, aboard, port, planned, box)),
+    aboard.filter(box => must_lift(bays, aboard, port, new_cargo, box)),
   )
 }
 
@@ -58,7 +58,7 @@ pub spec fn is_true_reason(
   bays: [Bay],
   aboard: [Container],
   port: Mark,
-  planned: [Container],
+  new_cargo: [Container],
   box: Container,
   reason: Reason,
 ) -> Bool {
@@ -74,7 +74,7 @@ pub spec fn is_true_reason(
           due.number == number and due.port == port and shuts_in(bays, box.slot, due.slot)
         }
       } else {
-        any new in planned { new.number == number and shuts_in(bays, box.slot, new.slot) }
+        any new in new_cargo { new.number == number and shuts_in(bays, box.slot, new.slot) }
       }
   }
 }
@@ -107,12 +107,12 @@ pub fn reason_to_lift(
   bays: [Bay],
   aboard: [Container],
   port: Mark,
-  planned: [Container],
+  new_cargo: [Container],
   box: Container,
 ) -> Reason? {
   require box.slot.bay < bays.size
-  claim (result is not none) == must_lift(bays, aboard, port, planned, box)
-  claim if result is some(reason) { is_true_reason(bays, aboard, port, planned, box, reason) }
+  claim (result is not none) == must_lift(bays, aboard, port, new_cargo, box)
+  claim if result is some(reason) { is_true_reason(bays, aboard, port, new_cargo, box, reason) }
 
   if box.port == port { return :due }
   if aboard.first_where(due => due.port == port and is_over(box.slot, due.slot)) is some(buried) {
@@ -120,7 +120,7 @@ pub fn reason_to_lift(
   }
 
   below = aboard.first_where(due => due.port == port and is_on_lid_over(bays, box.slot, due.slot))
-    else try planned.first_where(new => is_on_lid_over(bays, box.slot, new.slot))
+    else try new_cargo.first_where(new => is_on_lid_over(bays, box.slot, new.slot))
   :hatch(below.number)
 }
 
@@ -134,12 +134,12 @@ pub fn removals(
   bays: [Bay],
   aboard: [Container],
   port: Mark,
-  planned: [Container],
+  new_cargo: [Container],
 ) -> List<Removal> {
   proved require is_sound(bays, aboard)
-  claim are_just_those_needed(bays, aboard, port, planned, result)
+  claim are_just_those_needed(bays, aboard, port, new_cargo, result)
   claim every it in result {
-    is_true_reason(bays, aboard, port, planned, it.box, it.reason)
+    is_true_reason(bays, aboard, port, new_cargo, it.box, it.reason)
   }
 
   claim is_top_down(bays, result) and is_deck_first(result)
@@ -147,9 +147,9 @@ pub fn removals(
   var found = List<Removal>()
   for done, box in aboard {
     invariant found.map(it => it.box)
-      == aboard[..done].filter(it => must_lift(bays, aboard, port, planned, it))
+      == aboard[..done].filter(it => must_lift(bays, aboard, port, new_cargo, it))
 
-    if reason_to_lift(bays, aboard, port, planned, box) is some(reason) {
+    if reason_to_lift(bays, aboard, port, new_cargo, box) is some(reason) {
       found.push(Removal { box, reason })
     }
   }
@@ -163,13 +163,13 @@ pub fn left_aboard(
   bays: [Bay],
   aboard: [Container],
   port: Mark,
-  planned: [Container],
+  new_cargo: [Container],
 ) -> List<Container> {
   proved require is_sound(bays, aboard)
-  claim result == aboard.filter(box => not must_lift(bays, aboard, port, planned, box))
+  claim result == aboard.filter(box => not must_lift(bays, aboard, port, new_cargo, box))
   claim is_sound(bays, result)
 
-  left = aboard.filter(box => reason_to_lift(bays, aboard, port, planned, box) is none)
+  left = aboard.filter(box => reason_to_lift(bays, aboard, port, new_cargo, box) is none)
   prove every upper in left {
     every lower in aboard {
       if stands_over(upper.slot, lower.slot) { left.has(lower) }
@@ -186,29 +186,29 @@ pub proof fn nothing_is_left_in_the_way(
   bays: [Bay],
   aboard: [Container],
   port: Mark,
-  planned: [Container],
+  new_cargo: [Container],
   lifted: Container,
   other: Container,
 ) {
   require is_sound(bays, aboard) and aboard.has(lifted) and aboard.has(other)
-  require must_lift(bays, aboard, port, planned, lifted)
+  require must_lift(bays, aboard, port, new_cargo, lifted)
     and is_in_way(bays, other.slot, lifted.slot)
-  claim must_lift(bays, aboard, port, planned, other)
+  claim must_lift(bays, aboard, port, new_cargo, other)
 }
 
 pub proof fn each_is_landed_shifted_or_left(
   bays: [Bay],
   aboard: [Container],
   port: Mark,
-  planned: [Container],
+  new_cargo: [Container],
   lifted: [Removal],
 ) {
-  require are_just_those_needed(bays, aboard, port, planned, lifted)
+  require are_just_those_needed(bays, aboard, port, new_cargo, lifted)
 
   spec landed = lifted.filter(it => it.reason == :due).map(it => it.box)
   spec shifted = lifted.filter(it => it.reason != :due).map(it => it.box)
-  spec left = aboard.filter(box => not must_lift(bays, aboard, port, planned, box))
-  spec needed = aboard.filter(box => must_lift(bays, aboard, port, planned, box))
+  spec left = aboard.filter(box => not must_lift(bays, aboard, port, new_cargo, box))
+  spec needed = aboard.filter(box => must_lift(bays, aboard, port, new_cargo, box))
   claim every box: Container {
     times_in(landed, box) + times_in(shifted, box) + times_in(left, box) == times_in(aboard, box)
   } by {

@@ -1,6 +1,6 @@
 // Works the ship's cargo at each port in turn.
 import ./booking { Booking }
-import ./lading { Lading, is_loaded_in_turn, is_new_cargo, those_loaded }
+import ./lading { Outcome, is_loaded_in_turn, is_new_cargo, those_loaded }
 import ./ports { Mark, Port }
 import ./reloading {
   Reloading, can_try_again, is_bottom_up, leaves_room_for, fills_places_in_turn, goes_before,
@@ -15,16 +15,16 @@ import ./unloading {
 
 part voyage_rules
 
-// All that happens at one port. `planned` is the new cargo that's waiting there, in loading order.
-// Those that `reloading` strands have a `retry` once that's aboard.
+// All that happens at one port. `new_cargo` is the new cargo that's waiting there, in loading
+// order. Those that `reloading` strands have a `retry` once that's aboard.
 pub type Call {
   pub readonly port: Port,
   pub readonly arriving: List<Container>,
-  pub readonly planned: List<Container>,
+  pub readonly new_cargo: List<Container>,
   pub readonly removals: List<Removal>,
   pub readonly opened: List<Hold>,
   pub readonly reloading: Reloading,
-  pub readonly ladings: List<Lading>,
+  pub readonly outcomes: List<Outcome>,
   pub readonly retry: Reloading,
   pub readonly departing: List<Container>,
 }
@@ -34,7 +34,7 @@ pub type Call {
   claim clears_lids(@arriving, @removals, @opened)
   claim every it in @removals { is_reachable(@opened, it.box.slot) }
   claim can_be_put_back(@opened, @reloading) and can_be_put_back(@opened, @retry)
-  claim every it in @ladings { is_reachable(@opened, it.box.slot) }
+  claim every it in @outcomes { is_reachable(@opened, it.box.slot) }
 
 pub fn sail(stow: Stow, route: [Port]) -> List<Call> {
   proved require loads_in_time(route, stow.later_cargo)
@@ -69,7 +69,7 @@ pub fn sail(stow: Stow, route: [Port]) -> List<Call> {
 
   claim every it in stow.later_cargo {
     if calls_at(route, it.from) and calls_at(route, it.port) {
-      result.sum(call => times_ashore(call, it.container())) == 1
+      result.sum(call => times_ashore(call, it.on_quay())) == 1
     }
   }
 
@@ -94,9 +94,9 @@ pub fn sail(stow: Stow, route: [Port]) -> List<Call> {
       every passed in route[..index] { box.port != passed.mark }
     }
 
-    planned = stow.cargo_from(port.mark)
-    proof adds_own_cargo(stow.later_cargo, route, index, planned)
-    call = work(stow.bays, aboard, port, planned)
+    new_cargo = stow.new_cargo_at(port.mark)
+    proof adds_own_cargo(stow.later_cargo, route, index, new_cargo)
+    call = work(stow.bays, aboard, port, new_cargo)
     proof nothing_comes_from_nowhere(call)
     aboard = call.departing
     calls.push(call)
@@ -105,23 +105,23 @@ pub fn sail(stow: Stow, route: [Port]) -> List<Call> {
   prove every box in stow.home_cargo { times_in(stow.home_cargo, box) == 1 }
   prove every box in stow.home_cargo { times_booked(stow.later_cargo, route, box) == 0 }
   prove every it in stow.later_cargo {
-    if calls_at(route, it.from) { times_booked(stow.later_cargo, route, it.container()) == 1 }
+    if calls_at(route, it.from) { times_booked(stow.later_cargo, route, it.on_quay()) == 1 }
   } by {
     is_booked_once(stow.later_cargo, route, it)
   }
 
-  prove every it in stow.later_cargo { times_in(stow.home_cargo, it.container()) == 0 }
+  prove every it in stow.later_cargo { times_in(stow.home_cargo, it.on_quay()) == 0 }
   prove every it in stow.later_cargo {
-    if calls_at(route, it.port) { times_in(aboard, it.container()) == 0 }
+    if calls_at(route, it.port) { times_in(aboard, it.on_quay()) == 0 }
   }
 
   calls
 }
 
-fn work(bays: [Bay], arriving: [Container], port: Port, planned: [Container]) -> Call {
-  proved require is_sound(bays, arriving) and is_new_cargo(bays, arriving, planned)
-  proved require every box in planned { box.port != port.mark }
-  claim result.port == port and result.arriving == arriving and result.planned == planned
+fn work(bays: [Bay], arriving: [Container], port: Port, new_cargo: [Container]) -> Call {
+  proved require is_sound(bays, arriving) and is_new_cargo(bays, arriving, new_cargo)
+  proved require every box in new_cargo { box.port != port.mark }
+  claim result.port == port and result.arriving == arriving and result.new_cargo == new_cargo
   claim is_sound(bays, result.departing)
   claim unloads_rightly(bays, result)
   claim lands_what_is_due(result)
@@ -131,21 +131,23 @@ fn work(bays: [Bay], arriving: [Container], port: Port, planned: [Container]) ->
   claim reloads_by_the_rules(bays, result)
   claim strands_only_for_want_of_room(bays, result)
 
-  removals = unloading.removals(bays, arriving, port.mark, planned)
+  removals = unloading.removals(bays, arriving, port.mark, new_cargo)
   waiting = removals.filter(it => it.reason != :due).map(it => it.box).reversed()
   prove every removal in removals { (removal.reason == :due) == (removal.box.port == port.mark) }
   prove every box in waiting { box.port != port.mark }
   prove waiting.size == removals.map(it => it.box).count(box => box.port != port.mark)
 
-  opened = holds_to_open(bays, arriving, port.mark, planned)
-  proof lids_match_removals(bays, arriving, port.mark, planned, removals, opened)
+  opened = holds_to_open(bays, arriving, port.mark, new_cargo)
+  proof lids_match_removals(bays, arriving, port.mark, new_cargo, removals, opened)
   prove every box in waiting { is_reachable(opened, box.slot) }
-  var departing = unloading.left_aboard(bays, arriving, port.mark, planned)
+  var departing = unloading.left_aboard(bays, arriving, port.mark, new_cargo)
   prove every box in departing { box.port != port.mark }
-  proof unloading.each_is_landed_shifted_or_left(bays, arriving, port.mark, planned, removals)
-  proof shifted_ones_form_a_queue(bays, arriving, port.mark, planned, removals, departing, waiting)
-  (done, ladings, retry) = load_up(bays, opened, edit departing, waiting, planned)
-  Call { port, arriving, planned, removals, opened, reloading: done, ladings, retry, departing }
+  proof unloading.each_is_landed_shifted_or_left(bays, arriving, port.mark, new_cargo, removals)
+  proof shifted_ones_form_a_queue(
+    bays, arriving, port.mark, new_cargo, removals, departing, waiting,
+  )
+  (done, outcomes, retry) = load_up(bays, opened, edit departing, waiting, new_cargo)
+  Call { port, arriving, new_cargo, removals, opened, reloading: done, outcomes, retry, departing }
 }
 
 // The shifted containers go first, then the new cargo, and then any that had found no place.
@@ -154,19 +156,19 @@ fn load_up(
   opened: [Hold],
   edit aboard: List<Container>,
   waiting: [Container],
-  planned: [Container],
-) -> (Reloading, List<Lading>, Reloading) {
+  new_cargo: [Container],
+) -> (Reloading, List<Outcome>, Reloading) {
   proved require is_sound(bays, aboard) and is_queue_for(bays, aboard, waiting)
-  proved require is_new_cargo(bays, aboard, planned) and is_new_cargo(bays, waiting, planned)
+  proved require is_new_cargo(bays, aboard, new_cargo) and is_new_cargo(bays, waiting, new_cargo)
   proved require every box in waiting { is_reachable(opened, box.slot) }
-  proved require every box in planned { is_reachable(opened, box.slot) }
+  proved require every box in new_cargo { is_reachable(opened, box.slot) }
   claim is_sound(bays, aboard)
   claim is_loaded_up(
     bays,
     opened,
     old aboard,
     waiting,
-    planned,
+    new_cargo,
     result.0,
     result.1,
     result.2,
@@ -179,7 +181,7 @@ fn load_up(
   claim every port: Mark {
     if has_none_for(old aboard, port)
         and has_none_for(waiting, port)
-        and has_none_for(planned, port) {
+        and has_none_for(new_cargo, port) {
       has_none_for(aboard, port)
     }
   }
@@ -187,35 +189,40 @@ fn load_up(
   claim count_put_back(result.0) + count_put_back(result.2) + result.2.stranded.size == waiting.size
   claim every box: Container {
     times_in(aboard, box) + times_in(result.2.stranded, box) + times_shut_out(result.1, box)
-      == times_in(old aboard, box) + times_in(waiting, box) + times_in(planned, box)
+      == times_in(old aboard, box) + times_in(waiting, box) + times_in(new_cargo, box)
   }
 
   done = reloading.reload(bays, opened, edit aboard, waiting)
-  ladings = lading.lade(bays, edit aboard, planned)
-  proof each_is_loaded_or_shut_out(ladings)
+  outcomes = lading.lade(bays, edit aboard, new_cargo)
+  proof each_is_loaded_or_shut_out(outcomes)
   ashore = done.stranded.sorted_by(box => box.slot.tier)
   proof stranded_ones_form_a_queue(bays, aboard, done.stranded, ashore)
   retry = reloading.reload(bays, opened, edit aboard, ashore)
   prove every box in done.put_back() { is_among(waiting, box) }
   prove every box in retry.put_back() { is_among(waiting, box) }
-  prove every it in ladings { is_among(planned, it.box) }
-  prove every box in those_loaded(ladings) { is_among(planned, box) }
-  (done, ladings, retry)
+  prove every it in outcomes { is_among(new_cargo, it.box) }
+  prove every box in those_loaded(outcomes) { is_among(new_cargo, box) }
+  (done, outcomes, retry)
 }
 
-fn holds_to_open(bays: [Bay], aboard: [Container], port: Mark, planned: [Container]) -> List<Hold> {
+fn holds_to_open(
+  bays: [Bay],
+  aboard: [Container],
+  port: Mark,
+  new_cargo: [Container],
+) -> List<Hold> {
   proved require every box in aboard { box.slot.is_within(bays) }
-  proved require every box in planned { box.slot.is_within(bays) }
+  proved require every box in new_cargo { box.slot.is_within(bays) }
   claim every hold: Hold {
     result.count(it => it == hold)
-      == Int(is_hold_of(bays, hold) and has_work(aboard, port, planned, hold))
+      == Int(is_hold_of(bays, hold) and has_work(aboard, port, new_cargo, hold))
   }
 
-  claim are_lids_for(bays, aboard, port, planned, result)
-  claim every box in planned { is_reachable(result, box.slot) }
+  claim are_lids_for(bays, aboard, port, new_cargo, result)
+  claim every box in new_cargo { is_reachable(result, box.slot) }
 
   due = aboard.filter(box => box.port == port)
-  ship.holds(bays).filter(hold => has_any_of(hold, due) or has_any_of(hold, planned))
+  ship.holds(bays).filter(hold => has_any_of(hold, due) or has_any_of(hold, new_cargo))
 }
 
 fn has_any_of(hold: Hold, boxes: [Container]) -> Bool {
@@ -230,9 +237,9 @@ pub fn Call.shifts(self) -> List<Removal> { @removals.filter(it => it.reason != 
 
 pub fn Call.stranded(self) -> List<Container> { @retry.stranded }
 
-pub fn Call.loaded(self) -> List<Container> { lading.loaded(@ladings) }
+pub fn Call.loaded(self) -> List<Container> { lading.loaded(@outcomes) }
 
-pub fn Call.shut_out(self) -> List<Lading> { @ladings.filter(it => it.fate != :loaded) }
+pub fn Call.shut_out(self) -> List<Outcome> { @outcomes.filter(it => it.fate != :loaded) }
 
 // All that goes aboard here, in the order that its places are settled.
 pub fn Call.put_aboard(self) -> List<Container> {

@@ -115,7 +115,7 @@ fn reasons(call: Call) -> List<(Int, unloading.Reason)> {
 }
 
 fn fates(call: Call) -> List<(Int, lading.Fate)> {
-  call.ladings.map(it => (it.box.number, it.fate))
+  call.outcomes.map(it => (it.box.number, it.fate))
 }
 
 test "new cargo opens its lid and goes in at no cost, but buries what's there" {

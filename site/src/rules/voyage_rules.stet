@@ -14,10 +14,10 @@ spec fn clears_lids(aboard: [Container], lifted: [Removal], opened: [Hold]) -> B
 spec fn unloads_rightly(bays: [Bay], call: Call) -> Bool {
   opaque
 
-  are_just_those_needed(bays, call.arriving, call.port.mark, call.planned, call.removals)
+  are_just_those_needed(bays, call.arriving, call.port.mark, call.new_cargo, call.removals)
     and is_top_down(bays, call.removals)
     and every it in call.removals {
-      is_true_reason(bays, call.arriving, call.port.mark, call.planned, it.box, it.reason)
+      is_true_reason(bays, call.arriving, call.port.mark, call.new_cargo, it.box, it.reason)
     }
 }
 
@@ -32,9 +32,9 @@ spec fn is_in_hold(slot: Slot, hold: Hold) -> Bool {
   slot.level == :hold and slot.bay == hold.bay and 0 <= slot.row - hold.first_row < hold.rows
 }
 
-spec fn has_work(aboard: [Container], port: Mark, planned: [Container], hold: Hold) -> Bool {
+spec fn has_work(aboard: [Container], port: Mark, new_cargo: [Container], hold: Hold) -> Bool {
   (any box in aboard { box.port == port and is_in_hold(box.slot, hold) })
-    or any box in planned { is_in_hold(box.slot, hold) }
+    or any box in new_cargo { is_in_hold(box.slot, hold) }
 }
 
 // Each hold that has cargo for this port, or is to get some here, is opened once, and no other is.
@@ -42,8 +42,9 @@ spec fn opens_just_what_it_must(bays: [Bay], call: Call) -> Bool {
   opaque
 
   every hold: Hold {
-    call.opened.count(it => it == hold)
-      == Int(is_hold_of(bays, hold) and has_work(call.arriving, call.port.mark, call.planned, hold))
+    call.opened.count(it => it == hold) == Int(
+      is_hold_of(bays, hold) and has_work(call.arriving, call.port.mark, call.new_cargo, hold)
+    )
   }
 }
 
@@ -53,7 +54,7 @@ spec fn counts_every_extra_lift(bays: [Bay], call: Call) -> Bool {
 
   (aboard, here) = (call.arriving, call.port.mark)
   in_the_way =
-    aboard.count(box => box.port != here and must_lift(bays, aboard, here, call.planned, box))
+    aboard.count(box => box.port != here and must_lift(bays, aboard, here, call.new_cargo, box))
   call.extra_lifts() == 2 * in_the_way - call.stranded().size
 }
 
@@ -62,10 +63,10 @@ spec fn reloads_by_the_rules(bays: [Bay], call: Call) -> Bool {
 
   shifted = call.shifts().map(it => it.box).reversed()
   left = call.arriving.filter(
-    box => not must_lift(bays, call.arriving, call.port.mark, call.planned, box)
+    box => not must_lift(bays, call.arriving, call.port.mark, call.new_cargo, box)
   )
   is_loaded_up(
-    bays, call.opened, left, shifted, call.planned, call.reloading, call.ladings, call.retry,
+    bays, call.opened, left, shifted, call.new_cargo, call.reloading, call.outcomes, call.retry,
     call.departing,
   )
 }
@@ -77,18 +78,18 @@ spec fn is_loaded_up(
   opened: [Hold],
   left: [Container],
   shifted: [Container],
-  planned: [Container],
+  new_cargo: [Container],
   first: Reloading,
-  ladings: [Lading],
+  outcomes: [Outcome],
   retry: Reloading,
   departing: [Container],
 ) -> Bool {
   opaque
 
   settled = left + first.restowed + first.moved
-  departing == settled + those_loaded(ladings) + retry.restowed + retry.moved
+  departing == settled + those_loaded(outcomes) + retry.restowed + retry.moved
     and is_put_back(bays, opened, settled, shifted, first)
-    and is_loaded_in_turn(bays, settled, planned, ladings)
+    and is_loaded_in_turn(bays, settled, new_cargo, outcomes)
     and is_put_back(bays, opened, departing, first.stranded, retry)
     and is_bottom_up(departing, left.size)
 }
@@ -131,17 +132,17 @@ spec fn have_no_room(
 spec fn loses_nothing(call: Call) -> Bool {
   every box: Container {
     times_ashore(call, box) + times_in(call.departing, box)
-      == times_in(call.arriving, box) + times_in(call.planned, box)
+      == times_in(call.arriving, box) + times_in(call.new_cargo, box)
   }
 }
 
 pub spec fn times_ashore(call: Call, box: Container) -> Int {
   times_in(call.discharged(), box)
     + times_in(call.stranded(), box)
-    + times_shut_out(call.ladings, box)
+    + times_shut_out(call.outcomes, box)
 }
 
-spec fn times_shut_out(tried: [Lading], box: Container) -> Int {
+spec fn times_shut_out(tried: [Outcome], box: Container) -> Int {
   tried.count(it => it.fate != :loaded and is_same(it.box, box))
 }
 
@@ -177,8 +178,8 @@ spec fn has_own_cargo(bookings: [Booking], call: Call) -> Bool {
   opaque
 
   is_permutation(
-    call.planned,
-    bookings.filter(it => it.from == call.port.mark).map(it => it.container()),
+    call.new_cargo,
+    bookings.filter(it => it.from == call.port.mark).map(it => it.on_quay()),
   )
 }
 
@@ -189,15 +190,17 @@ spec fn has_none_early(bookings: [Booking], passed: [Port], aboard: [Container])
 }
 
 spec fn times_booked(bookings: [Booking], passed: [Port], box: Container) -> Int {
-  bookings.count(it => calls_at(passed, it.from) and is_same(it.container(), box))
+  bookings.count(it => calls_at(passed, it.from) and is_same(it.on_quay(), box))
 }
 
 proof fn nothing_comes_from_nowhere(call: Call) {
   require loses_nothing(call)
-  claim every box in call.departing { is_among(call.arriving, box) or is_among(call.planned, box) }
+  claim every box in call.departing {
+    is_among(call.arriving, box) or is_among(call.new_cargo, box)
+  }
 }
 
-proof fn each_is_loaded_or_shut_out(tried: [Lading]) {
+proof fn each_is_loaded_or_shut_out(tried: [Outcome]) {
   claim every box: Container {
     times_in(those_loaded(tried), box) + times_shut_out(tried, box)
       == times_in(tried.map(it => it.box), box)
@@ -206,22 +209,22 @@ proof fn each_is_loaded_or_shut_out(tried: [Lading]) {
 
 proof fn is_booked_once(bookings: [Booking], route: [Port], one: Booking) {
   require bookings.has(one) and bookings.count(it => it.number == one.number) == 1
-  claim if calls_at(route, one.from) { times_booked(bookings, route, one.container()) == 1 }
+  claim if calls_at(route, one.from) { times_booked(bookings, route, one.on_quay()) == 1 }
 }
 
-proof fn adds_own_cargo(bookings: [Booking], route: [Port], at: Size, planned: [Container]) {
+proof fn adds_own_cargo(bookings: [Booking], route: [Port], at: Size, new_cargo: [Container]) {
   require at < route.size and not calls_at(route[..at], route[at].mark)
   require is_permutation(
-    planned,
-    bookings.filter(it => it.from == route[at].mark).map(it => it.container()),
+    new_cargo,
+    bookings.filter(it => it.from == route[at].mark).map(it => it.on_quay()),
   )
-  claim every box in planned {
-    any it in bookings { it.from == route[at].mark and it.container() == box }
+  claim every box in new_cargo {
+    any it in bookings { it.from == route[at].mark and it.on_quay() == box }
   }
 
   claim every box: Container {
     times_booked(bookings, route[..at + 1], box)
-      == times_booked(bookings, route[..at], box) + times_in(planned, box)
+      == times_booked(bookings, route[..at], box) + times_in(new_cargo, box)
   }
 }
 
@@ -243,20 +246,20 @@ proof fn shifted_ones_form_a_queue(
   bays: [Bay],
   aboard: [Container],
   port: Mark,
-  planned: [Container],
+  new_cargo: [Container],
   lifted: [Removal],
   left: [Container],
   waiting: [Container],
 ) {
   require is_sound(bays, aboard)
-  require are_just_those_needed(bays, aboard, port, planned, lifted) and is_top_down(bays, lifted)
-  require left == aboard.filter(box => not must_lift(bays, aboard, port, planned, box))
+  require are_just_those_needed(bays, aboard, port, new_cargo, lifted) and is_top_down(bays, lifted)
+  require left == aboard.filter(box => not must_lift(bays, aboard, port, new_cargo, box))
   require waiting == lifted.filter(it => it.reason != :due).map(it => it.box).reversed()
   claim is_queue_for(bays, left, waiting)
 
   spec boxes = lifted.map(it => it.box)
   prove every box in boxes {
-    aboard.has(box) and must_lift(bays, aboard, port, planned, box)
+    aboard.has(box) and must_lift(bays, aboard, port, new_cargo, box)
   }
 
   prove every box in boxes { boxes.count(it => it.number == box.number) <= 1 }
@@ -283,13 +286,13 @@ spec fn are_lids_for(
   bays: [Bay],
   aboard: [Container],
   port: Mark,
-  planned: [Container],
+  new_cargo: [Container],
   opened: [Hold],
 ) -> Bool {
   opaque
 
   every box in aboard {
-    if must_lift(bays, aboard, port, planned, box) {
+    if must_lift(bays, aboard, port, new_cargo, box) {
       is_reachable(opened, box.slot)
     } else {
       box.slot.level == :hold or every hold in opened { not hold.serves(box.slot) }
@@ -301,12 +304,12 @@ proof fn lids_match_removals(
   bays: [Bay],
   aboard: [Container],
   port: Mark,
-  planned: [Container],
+  new_cargo: [Container],
   lifted: [Removal],
   opened: [Hold],
 ) {
-  require are_just_those_needed(bays, aboard, port, planned, lifted)
-    and are_lids_for(bays, aboard, port, planned, opened)
+  require are_just_those_needed(bays, aboard, port, new_cargo, lifted)
+    and are_lids_for(bays, aboard, port, new_cargo, opened)
   claim clears_lids(aboard, lifted, opened)
   claim every it in lifted { is_reachable(opened, it.box.slot) }
 }

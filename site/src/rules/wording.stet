@@ -1,5 +1,5 @@
 // Puts a voyage into words, in the same way on the screen and on paper.
-import ./lading { Fate, Lading }
+import ./lading { Fate, Outcome }
 import ./lesson { Lesson }
 import ./naming
 import ./stacking { Container }
@@ -44,7 +44,7 @@ pub fn story(lesson: Lesson, calls: [Call], number: Int) -> List<Text> {
 
   for call in calls {
     name = naming.in_words(lesson, call.port.mark)
-    if call.ladings.first_where(it => it.box.number == number) is some(tried) {
+    if call.outcomes.first_where(it => it.box.number == number) is some(tried) {
       lines.push(match tried.fate {
         :loaded => "Loaded at {name}."
         else => "To be loaded at {name}, but shut out: {describe(tried.fate)}."
@@ -69,7 +69,7 @@ pub fn stranded(box: Container) -> Text {
   "No. {box.number} then has no level place, and is left on the quay."
 }
 
-pub fn shut_out(tried: Lading) -> Text {
+pub fn shut_out(tried: Outcome) -> Text {
   "No. {tried.box.number} is shut out: {describe(tried.fate)}."
 }
 
