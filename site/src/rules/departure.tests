@@ -33,8 +33,8 @@ test "a container that was shut out can be moved to the last turn of its own sta
 test "containers from different ports can't be swapped" {
   later = [oslo, riga].map(from => (from, stack(:deck, 0, :whole), kiel))
   var cargo = baltic([one_row], [(at(:hold, 0, 0, :whole), kiel)], later).stow
-  [a, b, c] = cargo.containers() else panic("there are three")
-  expect not cargo.swap(a, b) and not cargo.swap(b, c)
+  expect cargo.consignments().map(it => it.number) == [1, 2, 3]
+  expect not cargo.swap(1, 2) and not cargo.swap(2, 3)
 }
 
 test "a swap changes two containers' places aboard or ashore, and no other's" (seed: u32) {
@@ -43,7 +43,7 @@ test "a swap changes two containers' places aboard or ashore, and no other's" (s
   before = Departure(cargo, voyage.sail(cargo, route))
   a = before.own_cargo().first() else return
   b = before.own_cargo().last_where(it => it.length() == a.length()) else panic("a is one")
-  expect cargo.swap(a, b)
+  expect cargo.swap(a.number, b.number)
   after = Departure(cargo, voyage.sail(cargo, route))
   expect after.aboard == before.aboard.map(box => {
     other = if box == a { b } else if box == b { a } else { box }

@@ -87,12 +87,12 @@ pub fn Lesson.heir_to(self, mark: Mark) -> Port? {
 pub fn Lesson.remove_port(edit self, mark: Mark) {
   heir = (@heir_to(mark) else return).mark
   route = @route.filter(port => port.mark != mark)
-  boxes =
-    @stow.home_cargo.map(it => if it.port == mark { Container { ..it, port: heir } } else { it })
-  bookings =
-    @stow.later_cargo.map(it => if it.port == mark { Booking { ..it, port: heir } } else { it })
-  var stow = @stow
-  stow.rearrange(@stow.bays, boxes, bookings.filter(it => it.suits(route)))
+  var stow = @stow, cargo = @stow.consignments()
+  for edit it in cargo {
+    if it.port == mark { it.port = heir }
+  }
+
+  stow.revise(@stow.bays, cargo.filter(it => not it.is_misrouted(route)))
   @replan(route, stow)
 }
 

@@ -139,9 +139,11 @@ pub fn Slot.describe(self) -> Text {
 
 pub fn Slot.place(self) -> Place { Place { bay: @bay, row: @row, level: @level, span: @span } }
 
-pub fn Place.floor(self) -> Slot {
-  Slot { bay: @bay, row: @row, level: @level, tier: 0, span: @span }
+pub fn Place.at(self, tier: TierIndex) -> Slot {
+  Slot { bay: @bay, row: @row, level: @level, tier, span: @span }
 }
+
+pub fn Place.floor(self) -> Slot { @at(0) }
 
 pub fn Place.describe(self) -> Text {
   end = if @span == :whole { "" } else { ", {@span.name}" }

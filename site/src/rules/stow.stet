@@ -1,10 +1,11 @@
 // A ship with its cargo, and the changes that the instructor can make to it.
 import json { Json }
 import ./booking { Booking, in_loading_order, with_turns }
+import ./consignment { Consignment, of_booking, of_home_cargo, with_fresh_turns }
 import ./lading { is_new_cargo }
 import ./ports { Mark }
 import ./ship { Bay, Length, Place, Slot }
-import ./stacking { Container, Height, Tonnes, is_open, is_over, is_sound }
+import ./stacking { Container, Height, Tonnes, is_sound }
 
 pub const max_containers = 300
 
@@ -66,6 +67,17 @@ pub fn Stow.containers(self) -> List<Container> {
   }
 
   @home_cargo + @later_cargo.map(it => it.on_quay())
+}
+
+// Every container of the lesson, wherever it's loaded.
+pub fn Stow.consignments(self) -> List<Consignment> {
+  claim every it: Consignment {
+    result.has(it)
+      == ((any box in @home_cargo { of_home_cargo(box) == it })
+        or any booked in @later_cargo { of_booking(booked) == it })
+  }
+
+  @home_cargo.map(of_home_cargo) + @later_cargo.map(of_booking)
 }
 
 pub fn Stow.tallest(self) -> Height {
@@ -143,59 +155,57 @@ pub fn Stow.book(
   @rearrange(@bays, @home_cargo, with_turns(in_loading_order(@later_cargo) + [new]))
 }
 
-pub fn Stow.remove(edit self, number: Int) -> ignorable Bool {
+// Proposes a whole new cargo, and sorts it into home cargo and later cargo.
+pub fn Stow.revise(edit self, take bays: List<Bay>, cargo: [Consignment]) -> ignorable Bool {
   @rearrange(
-    @bays,
-    @home_cargo.filter(box => box.number != number),
-    @later_cargo.filter(it => it.number != number),
+    bays,
+    cargo.filter_map(it => it.as_home_cargo()),
+    cargo.filter_map(it => it.as_booking()),
   )
 }
 
+pub fn Stow.remove(edit self, number: Int) -> ignorable Bool {
+  @revise(@bays, @consignments().filter(it => it.number != number))
+}
+
 pub fn Stow.relabel(edit self, number: Int, port: Mark, tonnes: Tonnes) -> ignorable Bool {
-  boxes =
-    @home_cargo.map(it => if it.number == number { Container { ..it, port, tonnes } } else { it })
-  bookings =
-    @later_cargo.map(it => if it.number == number { Booking { ..it, port, tonnes } } else { it })
-  @rearrange(@bays, boxes, bookings)
+  var cargo = @consignments()
+  at = position_of(number, cargo) else return false
+  cargo[at] = Consignment { ..cargo[at], port, tonnes }
+  @revise(@bays, cargo)
 }
 
 // A short container has no choice of height.
 pub fn Stow.set_height(edit self, number: Int, height: Height) -> ignorable Bool {
-  if @containers().any(box => box.number == number and box.length() == :short) { return false }
-  boxes = @home_cargo.map(it => if it.number == number { Container { ..it, height } } else { it })
-  bookings = @later_cargo.map(it => if it.number == number { Booking { ..it, height } } else { it })
-  @rearrange(@bays, boxes, bookings)
+  var cargo = @consignments()
+  at = position_of(number, cargo) else return false
+  if cargo[at].length() == :short { return false }
+  cargo[at] = Consignment { ..cargo[at], height }
+  @revise(@bays, cargo)
 }
 
 // A later container takes the last turn in the slot's stack.
 pub fn Stow.move(edit self, number: Int, slot: Slot) -> ignorable Bool {
-  boxes = @home_cargo.map(it => if it.number == number { Container { ..it, slot } } else { it })
-  var queue = in_loading_order(@later_cargo)
-  if queue.find_where(it => it.number == number) is some(at) {
-    moved = queue.remove(at)
-    queue.push(Booking { ..moved, place: slot.place() })
-  }
-
-  @rearrange(@bays, boxes, with_turns(queue))
+  var cargo = with_fresh_turns(@consignments())
+  at = position_of(number, cargo) else return false
+  cargo[at] = cargo[at].moved_to(slot, cargo.size)
+  @revise(@bays, with_fresh_turns(cargo))
 }
 
 // Two containers of the same length and loading port change places, however deep they're buried.
-pub fn Stow.swap(edit self, a: Container, b: Container) -> ignorable Bool {
-  if a.length() != b.length() or @loading_port(a.number) != @loading_port(b.number) { return false }
-  var boxes = @home_cargo, queue = in_loading_order(@later_cargo)
-  for edit box in boxes {
-    if box.number == a.number { box.slot = b.slot }
-    if box.number == b.number { box.slot = a.slot }
-  }
+pub fn Stow.swap(edit self, first: Int, second: Int) -> ignorable Bool {
+  var cargo = with_fresh_turns(@consignments())
+  i = position_of(first, cargo) else return false
+  j = position_of(second, cargo) else return false
+  (a, b) = (cargo[i], cargo[j])
+  if a.length() != b.length() or a.loading_port() != b.loading_port() { return false }
+  cargo[i] = Consignment { ..a, place: b.place, loading: b.loading }
+  cargo[j] = Consignment { ..b, place: a.place, loading: a.loading }
+  @revise(@bays, cargo)
+}
 
-  if queue.find_where(it => it.number == a.number) is some(i)
-      and queue.find_where(it => it.number == b.number) is some(j) {
-    queue[i].place = b.slot.place()
-    queue[j].place = a.slot.place()
-    queue.swap(i, j)
-  }
-
-  @rearrange(@bays, boxes, with_turns(queue))
+fn position_of(number: Int, cargo: [Consignment]) -> Size? {
+  cargo.find_where(it => it.number == number)
 }
 
 // The new bay goes at the stern, and is shaped like its neighbour.
@@ -208,23 +218,17 @@ pub fn Stow.reshape_bay(edit self, index: Size, bay: Bay) -> ignorable Bool {
   if index >= @bays.size { return false }
   var bays = @bays
   bays[index] = bay
-  kept = @home_cargo.filter(box => box.slot.is_within(bays))
-  @rearrange(bays, kept, @later_cargo.filter(it => it.place.floor().is_within(bays)))
+  @revise(bays, @consignments().filter(it => it.is_within(bays)))
 }
 
 // The bay's containers go with it, and the bays behind it move up with theirs.
 pub fn Stow.remove_bay(edit self, index: Size) -> ignorable Bool {
   if index >= @bays.size { return false }
-  var bays = @bays, boxes = @home_cargo.filter(box => box.slot.bay != index)
+  var bays = @bays, cargo = @consignments().filter(it => it.place.bay != index)
   bays.remove(index)
-  for edit box in boxes {
-    if box.slot.bay > index { box.slot.bay -= 1 }
-  }
-
-  var bookings = @later_cargo.filter(it => it.place.bay != index)
-  for edit it in bookings {
+  for edit it in cargo {
     if it.place.bay > index { it.place.bay -= 1 }
   }
 
-  @rearrange(bays, boxes, bookings)
+  @revise(bays, cargo)
 }

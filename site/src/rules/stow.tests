@@ -25,13 +25,12 @@ test "a buried container can be swapped, but not moved or removed" {
   expect home.topmost_over(lower) == upper and home.topmost_over(upper) is none
   expect home.moves_for(lower).is_empty() and home.moves_for(upper).size == 5
   expect not cargo.remove(1)
-  expect cargo.swap(lower, upper) and cargo.remove(1)
+  expect cargo.swap(1, 2) and cargo.remove(1)
 }
 
 test "containers of different lengths can't be swapped" {
   var cargo = stow_of([roomy], [(at(:hold, 0, 0, :whole), :disc), (at(:hold, 1, 0, :aft), :star)])
-  (long, short) = (cargo.home_cargo[0], cargo.home_cargo[1])
-  expect not cargo.swap(long, short)
+  expect not cargo.swap(1, 2)
 }
 
 test "a number that has been freed is used again" {
@@ -88,6 +87,17 @@ test "a port loads the holds before the deck, and each stack in turn whatever th
   expect cargo.new_cargo_at(oslo).map(box => box.number) == [5, 4, 1, 3, 2]
 }
 
+test "a move or a swap keeps the other turns in order, even if a file's are tied or huge" {
+  var cargo = stow_of([roomy], [])
+  for _ in 0..3 { expect cargo.book(oslo, stack(:hold, 0, :whole), riga, 10) }
+  turn = each(0, -5, Int.max_value())
+  expect cargo.rearrange(cargo.bays, [], cargo.later_cargo.map(it => Booking { ..it, turn }))
+  var moved = copy cargo
+  expect moved.move(1, at(:hold, 0, 0, :whole)) and cargo.swap(1, 3)
+  expect moved.later_cargo.map(it => (it.number, it.turn)) == [(1, 2), (2, 0), (3, 1)]
+  expect cargo.later_cargo.map(it => (it.number, it.turn)) == [(1, 2), (2, 1), (3, 0)]
+}
+
 test "later cargo goes with its row, but outlasts any change to the tiers or lids" (bay: Bay) {
   var cargo = stow_of([roomy], [])
   for slot in ship.slots([roomy]) { expect cargo.book(oslo, slot.place(), riga, 10) }
@@ -140,8 +150,7 @@ test "a high cube stays one as it's relabelled, swapped and moved, at home or at
     }
   }
 
-  [lower, upper] = cargo.containers() else panic("there are two")
-  expect cargo.relabel(1, kiel, 20) and cargo.swap(lower, upper)
+  expect cargo.relabel(1, kiel, 20) and cargo.swap(1, 2)
   expect cargo.move(1, at(:deck, 2, 0, :whole)) and high_cubes(cargo) == [1]
   expect cargo.set_height(1, :ordinary) and high_cubes(cargo).is_empty()
 }

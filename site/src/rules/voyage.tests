@@ -183,8 +183,7 @@ test "on the second try too, their own stack comes first, in its order, and then
     tilting_cargo[..3] + [(at(:hold, 0, 2, :whole), riga), (at(:deck, 0, 0, :aft), riga)],
     [(oslo, stack(:deck, 0, :fore), riga), (oslo, stack(:hold, 0, :fore), riga)],
   )
-  (third, fourth) = (copy shown.stow.home_cargo[2], copy shown.stow.home_cargo[3])
-  shown.change_stow(stow => stow.swap(third, fourth))
+  shown.change_stow(stow => stow.swap(3, 4))
   expect calls_of(shown)[0].retry.put_back().map(box => (box.number, box.slot))
     == [(4, at(:hold, 0, 1, :whole)), (3, at(:hold, 0, 2, :whole))]
   shown.change_stow(stow => stow.remove(7))

@@ -66,8 +66,7 @@ pub fn set_height(number: Int, chosen: Height) {
 
 pub fn swap_with(number: Int) {
   box = @selected else return
-  other = @sailing.find(number) else return
-  desk.change_stow(it => it.swap(box, other))
+  desk.change_stow(it => it.swap(box.number, number))
 }
 
 pub fn remove_selected() {
