@@ -1,6 +1,7 @@
 // Lays the pieces out on sheets. The largest go first, each in the first gap that takes it.
+import ../rules/consignment { Consignment }
 import ../rules/ship { Hold, is_hold_of }
-import ../rules/stacking { Container, Height }
+import ../rules/stacking { Height }
 import ../rules/stow { Stow }
 import ./paper { Paper }
 import ./pieces { Piece, pieces_of }
@@ -46,7 +47,7 @@ spec fn is_piece_of(stow: Stow, piece: Piece) -> Bool {
   match piece {
     :hold(hold, height) => is_hold_of(stow.bays, hold) and height == stow.tallest()
     :lid(hold) => is_hold_of(stow.bays, hold)
-    :container(box) => stow.containers().has(box)
+    :container(box) => stow.consignments().has(box)
   }
 }
 
@@ -62,8 +63,8 @@ pub fn pack(stow: Stow, scale: Scale, paper: Paper) -> List<Sheet> {
   // Each container is printed exactly once, with its port and weight, wherever it's loaded and even
   // if it's shut out. No other is.
   claim if succeeds {
-    every box: Container {
-      copies(result, :container(box)) == (if stow.containers().has(box) { 1 } else { 0 })
+    every box: Consignment {
+      copies(result, :container(box)) == (if stow.consignments().has(box) { 1 } else { 0 })
     }
   }
 

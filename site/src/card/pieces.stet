@@ -1,17 +1,18 @@
 // The things that have to be cut out to build a ship and its cargo.
+import ../rules/consignment { Consignment }
 import ../rules/ship { Hold, is_hold_of }
-import ../rules/stacking { Container, Height }
+import ../rules/stacking { Height }
 import ../rules/stow { Stow }
 import ./net { Form, Net, is_laid_flat, is_net_of }
 import ./scale { Scale, Solid }
 import ./shapes { Area, is_within }
 
 // Any container may come to stand in any hold, so each hold is made for the lesson's tallest.
-pub type Piece = hold(Hold, Height) | lid(Hold) | container(Container)
+pub type Piece = hold(Hold, Height) | lid(Hold) | container(Consignment)
 
 pub fn pieces_of(stow: Stow) -> List<Piece> {
-  claim every box: Container {
-    result.count(it => it == :container(box)) == (if stow.containers().has(box) { 1 } else { 0 })
+  claim every box: Consignment {
+    result.count(it => it == :container(box)) == (if stow.consignments().has(box) { 1 } else { 0 })
   }
 
   claim every hold: Hold {
@@ -36,9 +37,9 @@ pub fn pieces_of(stow: Stow) -> List<Piece> {
     found.push(:lid(hold))
   }
 
-  boxes = stow.containers()
+  boxes = stow.consignments()
   for done, box in boxes {
-    invariant every other: Container {
+    invariant every other: Consignment {
       found.count(it => it == :container(other)) == boxes[..done].count(it => it == other)
     }
 
@@ -95,16 +96,16 @@ spec fn is_to_scale(tenths: Int, real_millimetres: Int, scale: Scale) -> Bool {
 }
 
 // Every container is a real one at the chosen scale, to within a tenth of a millimetre.
-pub proof fn a_container_is_to_scale(scale: Scale, box: Container) {
+pub proof fn a_container_is_to_scale(scale: Scale, box: Consignment) {
   spec solid = Piece.container(box).solid(scale)
-  claim is_to_scale(solid.length, if box.slot.span == :whole { 12_192 } else { 6058 }, scale)
+  claim is_to_scale(solid.length, if box.place.span == :whole { 12_192 } else { 6058 }, scale)
   claim is_to_scale(solid.width, 2438, scale)
   claim is_to_scale(solid.height, if box.height == :high_cube { 2896 } else { 2591 }, scale)
 }
 
 // End to end, two short containers are within a millimetre of a long one, and never longer.
-pub proof fn two_short_fit_under_a_long(scale: Scale, lower: Container, upper: Container) {
-  require lower.slot.span != :whole and upper.slot.span == :whole
+pub proof fn two_short_fit_under_a_long(scale: Scale, lower: Consignment, upper: Consignment) {
+  require lower.place.span != :whole and upper.place.span == :whole
 
   spec short = Piece.container(lower).solid(scale)
   spec long = Piece.container(upper).solid(scale)
@@ -114,8 +115,8 @@ pub proof fn two_short_fit_under_a_long(scale: Scale, lower: Container, upper: C
 }
 
 // A hold has room for a full load, with one to five millimetres to spare each way.
-pub proof fn a_full_hold_takes_its_cargo(scale: Scale, hold: Hold, long: Container) {
-  require long.slot.span == :whole
+pub proof fn a_full_hold_takes_its_cargo(scale: Scale, hold: Hold, long: Consignment) {
+  require long.place.span == :whole
 
   spec box = Piece.container(long).solid(scale)
   spec tray = Piece.hold(hold, long.height).solid(scale)
@@ -129,9 +130,9 @@ pub proof fn any_container_fits_under_any_lid(
   scale: Scale,
   stow: Stow,
   hold: Hold,
-  box: Container,
+  box: Consignment,
 ) {
-  require stow.containers().has(box)
+  require stow.consignments().has(box)
 
   spec tray = Piece.hold(hold, stow.tallest()).solid(scale)
   claim hold.tiers * Piece.container(box).solid(scale).height + 10 <= tray.height

@@ -1,8 +1,8 @@
 // The cargo as a table that can be sorted, as by weight or by how often each container is shifted.
 import fields
 import extra/data_table
+import ../rules/consignment { Consignment }
 import ../rules/naming
-import ../rules/stacking { Container }
 import ../rules/wording
 import ../state/desk
 
@@ -18,18 +18,17 @@ pub data Entry {
 
 pub Entry is fields.Fields
 
-live shut_out = desk.calls.flat_map(call => call.shut_out().map(it => it.box))
+live shut_out = desk.calls.flat_map(call => call.shut_out().map(it => it.box.number))
 
-fn entry_for(box: Container) -> Entry {
-  from = desk.current.stow.loading_port(box.number)
-  is_shut_out = @shut_out.has(box)
+fn entry_for(box: Consignment) -> Entry {
+  from = naming.in_words(desk.current, box.loading_port())
   Entry {
     number: box.number,
     port: naming.in_words(desk.current, box.port),
     length: wording.length_of(box),
     tonnes: box.tonnes,
-    from: naming.in_words(desk.current, from) + (if is_shut_out { " (shut out)" } else { "" }),
-    place: if from is none { box.slot.describe() } else { box.slot.place().describe() },
+    from: if @shut_out.has(box.number) { "{from} (shut out)" } else { from },
+    place: box.describe_place(),
     shifts: desk.calls.count(call => call.shifts().any(it => it.box.number == box.number)),
   }
 }
@@ -44,7 +43,7 @@ pub view Manifest() {
     data_table.column("place", "Loaded in", width: 230, cell_class: "wrap"),
     data_table.column("shifts", "Times shifted", width: 140),
   ]
-  live entries = desk.containers.map(box => entry_for(box))
+  live entries = desk.consignments.map(box => entry_for(box))
   live table = data_table.table(
     @entries,
     it => "{it.number}",

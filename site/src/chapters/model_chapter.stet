@@ -87,7 +87,7 @@ view Measurements() {
 
   <p>
     "{holds.with_noun("hold", "holds")}, {holds.with_noun("lid", "lids")} and "
-    "{desk.containers.size.with_noun("container", "containers")}. "
+    "{desk.consignments.size.with_noun("container", "containers")}. "
     "A long one folds to {millimetres.join(" × ")} mm."
     if desk.tallest == :high_cube {
       high_cube = press.setup.scale.container(:long, :high_cube)

@@ -3,7 +3,7 @@ import icons { Icon }
 import extra/sortable { Sortable }
 import widgets/toasts
 import ../figures/marks { Flag }
-import ../rules/booking { Booking }
+import ../rules/consignment { Consignment }
 import ../rules/lesson
 import ../rules/naming
 import ../rules/ports { Mark, Name, Port, max_name_length }
@@ -27,23 +27,25 @@ fn add_port() {
 
 fn remove_port(port: Port) {
   heir = desk.current.heir_to(port.mark) else return
-  before = copy desk.current.stow
+  before = copy desk.consignments
   name = naming.in_words(desk.current, port.mark)
   heir_name = naming.in_words(desk.current, heir.mark)
   desk.change(it => it.remove_port(port.mark))
 
-  kept = Set.of(desk.containers.map(box => box.number))
-  if before.containers().any(box => box.port == port.mark and kept.has(box.number)) {
+  kept = Set.of(desk.consignments.map(it => it.number))
+  if before.any(it => it.port == port.mark and kept.has(it.number)) {
     toasts.show("The cargo for {name} now goes to {heir_name}.")
   }
 
-  gone = before.later_cargo.filter(it => not kept.has(it.number))
-  report_taken_off(gone.filter(it => it.from == port.mark), "she no longer loads at {name}")
-  report_taken_off(gone.filter(it => it.from != port.mark), "no port is left after {heir_name}")
+  gone = before.filter(it => not kept.has(it.number))
+  loaded_there = gone.filter(it => it.loading_port() == port.mark)
+  misrouted = gone.filter(it => it.loading_port() != port.mark)
+  report_taken_off(loaded_there, "she no longer loads at {name}")
+  report_taken_off(misrouted, "no port is left after {heir_name}")
 }
 
-fn report_taken_off(gone: [Booking], why: Str) {
-  subject = wording.say_of(gone.map(it => it.on_quay()), "was", "were") else return
+fn report_taken_off(gone: [Consignment], why: Str) {
+  subject = wording.say_of(gone.map(it => it.number), "was", "were") else return
   toasts.show("{subject} taken off, as {why}. You can undo it.")
 }
 

@@ -37,7 +37,7 @@ fn on_desk(tab: BrowserTab) -> lesson.Lesson {
 }
 
 fn destinations(tab: BrowserTab) -> List<(Int, Mark)> {
-  on_desk(tab).stow.containers().map(box => (box.number, box.port))
+  on_desk(tab).stow.consignments().map(box => (box.number, box.port))
 }
 
 test "an order that puts a container's port before its loading is refused, and names it" {

@@ -46,9 +46,9 @@ pub view ShipChapter() {
 
 // Changes the ship, and says so if that cost her any cargo.
 fn refit(change: fn(edit Stow)) {
-  before = desk.containers.size
+  before = desk.consignments.size
   desk.change_stow(change)
-  lost = before - desk.containers.size
+  lost = before - desk.consignments.size
   if lost > 0 {
     toasts.show(
       "That took {lost.with_noun("container", "containers")} off the ship. You can undo it."

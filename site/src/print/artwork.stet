@@ -2,18 +2,18 @@
 import ../card/net { Face, sill }
 import ../card/pieces { Piece }
 import ../figures/marks { Symbol }
+import ../rules/consignment { Consignment }
 import ../rules/direction
 import ../rules/lesson { Lesson }
 import ../rules/naming
 import ../rules/ship { Hold }
-import ../rules/stacking { Container }
 
 // A piece, with all that's needed to letter it.
 pub type Artwork = hold(Hold) | lid(Hold) | container(Addressed)
 
 // Only a later container says where it's from. That's in words alone, since a drawn mark says where
 // to land.
-pub data Addressed { box: Container, to: Text, from: Text? }
+pub data Addressed { box: Consignment, to: Text, from: Text? }
 
 pub fn artwork_for(piece: Piece, lesson: Lesson) -> Artwork {
   match piece {
@@ -22,7 +22,7 @@ pub fn artwork_for(piece: Piece, lesson: Lesson) -> Artwork {
     :container(box) => :container(Addressed {
       box,
       to: naming.beside_mark(lesson.port(box.port)),
-      from: lesson.stow.loading_port(box.number).map(mark => naming.in_words(lesson, mark)),
+      from: box.loading_port().map(mark => naming.in_words(lesson, mark)),
     })
   }
 }

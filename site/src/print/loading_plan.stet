@@ -3,10 +3,10 @@ import ../figures/bay_plan { BayPlans, Tile }
 import ../figures/marks { MarkAndName }
 import ../figures/projection { Hull }
 import ../figures/ship_picture { ShipPicture }
+import ../rules/consignment { Consignment, of_booking, of_home_cargo }
 import ../rules/lesson { Lesson }
 import ../rules/naming
 import ../rules/ports { Mark }
-import ../rules/stacking { Container }
 import ../rules/stow { Stow }
 import ../rules/wording
 import ./handout { Handout }
@@ -31,7 +31,7 @@ pub view LoadingPlan(lesson: Lesson) {
     <Worksheet lesson={lesson}/>
     <CargoList lesson={lesson} from={none} boxes={home_list(lesson.stow)}/>
     for port in lesson.route {
-      boxes = lesson.stow.new_cargo_at(port.mark)
+      boxes = lesson.stow.bookings_at(port.mark).map(of_booking)
       if not boxes.is_empty() {
         <CargoList lesson={lesson} from={port.mark} boxes={boxes}/>
       }
@@ -130,14 +130,17 @@ view Worksheet(lesson: Lesson) {
 }
 
 // It goes by number, unless there are other ports' lists for it to match.
-fn home_list(stow: Stow) -> List<Container> {
-  by_number = stow.home_cargo.sorted_by(it => it.number)
-  if not stow.has_later_cargo() { return by_number }
-  by_number.sorted_by(it => (it.slot.level == :deck, it.slot.bay, it.slot.row, it.slot.tier))
+fn home_list(stow: Stow) -> List<Consignment> {
+  var boxes = stow.home_cargo.sorted_by(it => it.number)
+  if stow.has_later_cargo() {
+    boxes.sort_by(it => (it.slot.level == :deck, it.slot.bay, it.slot.row, it.slot.tier))
+  }
+
+  boxes.map(of_home_cargo)
 }
 
 // The cargo that's loaded at a port of call, or at home for none.
-view CargoList(lesson: Lesson, from: Mark?, boxes: [Container]) {
+view CargoList(lesson: Lesson, from: Mark?, boxes: [Consignment]) {
   <section class="cargo-list">
     <h3>
       "Cargo"
@@ -155,9 +158,7 @@ view CargoList(lesson: Lesson, from: Mark?, boxes: [Container]) {
             <td><MarkAndName port={lesson.port(box.port)}/></td>
             <td>{wording.length_of(box)}</td>
             <td>"{box.tonnes} t"</td>
-            <td>
-              {if from is none { box.slot.describe() } else { box.slot.place().describe() }}
-            </td>
+            <td>{box.describe_place()}</td>
           </tr>
         }
       </tbody>

@@ -23,7 +23,8 @@ pub data Booking {
 // As for a container, an ordinary height is left out of the edition code.
 Booking is Json { omits_defaults = true }
 
-// The container as it's printed, and as it waits on the quay. Its tier means nothing yet.
+// The container as the voyage has it on the quay. It's marked for the floor of its stack, and gets
+// its true tier as it's loaded. What's listed or printed is a `Consignment`, which has none.
 pub fn Booking.on_quay(self) -> Container {
   claim (result.number, result.port, result.tonnes, result.height)
     == (@number, @port, @tonnes, @height)

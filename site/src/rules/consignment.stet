@@ -37,12 +37,26 @@ pub fn of_booking(booked: Booking) -> Consignment {
 
 pub fn Consignment.as_home_cargo(self) -> Container? {
   :at_home(tier) = @loading else return none
-  Container { number: @number, port: @port, tonnes: @tonnes, slot: @place.at(tier), height: @height }
+  Container {
+    number: @number,
+    port: @port,
+    tonnes: @tonnes,
+    slot: @place.at(tier),
+    height: @height,
+  }
 }
 
 pub fn Consignment.as_booking(self) -> Booking? {
   :at_call(from, turn) = @loading else return none
-  Booking { number: @number, from, port: @port, tonnes: @tonnes, place: @place, turn, height: @height }
+  Booking {
+    number: @number,
+    from,
+    port: @port,
+    tonnes: @tonnes,
+    place: @place,
+    turn,
+    height: @height,
+  }
 }
 
 // So a change to one container leaves the others just as they were saved.
@@ -58,10 +72,16 @@ pub fn Consignment.loading_port(self) -> Mark? {
   if @loading is :at_call(from, _) { from } else { none }
 }
 
-fn Consignment.tier(self) -> TierIndex? { if @loading is :at_home(tier) { tier } else { none } }
+fn Consignment.tier(self) -> TierIndex? {
+  if @loading is :at_home(tier) { tier } else { none }
+}
+
+pub fn Consignment.describe_place(self) -> Text { @place.describe(@tier()) }
 
 // A later container needs only its row.
-pub fn Consignment.is_within(self, bays: [Bay]) -> Bool { @place.at(@tier() else 0).is_within(bays) }
+pub fn Consignment.is_within(self, bays: [Bay]) -> Bool {
+  @place.at(@tier() else 0).is_within(bays)
+}
 
 // Whether it's a later container that this route would leave with no later port.
 pub fn Consignment.is_misrouted(self, route: [Port]) -> Bool {

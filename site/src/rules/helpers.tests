@@ -87,7 +87,7 @@ pub fn with_later_cargo(take built: Stow, seed: u32) -> Stow {
 // Makes about half of the long containers high cubes, wherever they're loaded.
 pub fn with_high_cubes(take built: Stow, seed: u32) -> Stow {
   var rng = random.new(seed)
-  for box in built.containers() {
+  for box in built.consignments() {
     if box.length() == :long and rng.below(2) == 0 {
       expect built.set_height(box.number, :high_cube)
     }
@@ -104,7 +104,7 @@ pub fn heightened(take shown: Lesson, numbers: [Int]) -> Lesson {
 }
 
 pub fn high_cubes(cargo: Stow) -> List<Int> {
-  cargo.containers().filter(box => box.height == :high_cube).map(box => Int(box.number)).sorted()
+  cargo.consignments().filter(box => box.height == :high_cube).map(box => Int(box.number)).sorted()
 }
 
 // Its ports are named after their marks, as in "disc town", and come in any order.

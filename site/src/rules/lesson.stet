@@ -96,9 +96,9 @@ pub fn Lesson.remove_port(edit self, mark: Mark) {
   @replan(route, stow)
 }
 
-// The later containers that this route would leave with no later port.
-pub fn misrouted(bookings: [Booking], route: [Port]) -> List<Container> {
-  bookings.filter(it => not it.suits(route)).map(it => it.on_quay())
+// The numbers of the later containers that this route would leave with no later port.
+pub fn misrouted(bookings: [Booking], route: [Port]) -> List<Int> {
+  bookings.filter(it => not it.suits(route)).map(it => it.number)
 }
 
 pub fn Lesson.port(self, mark: Mark) -> Port {

@@ -4,11 +4,11 @@ import ./booking { Booking }
 import ./direction
 import ./lesson { Lesson }
 import ./ports { Port }
-import ./stacking { Container }
 import ./wording
 
-// What can be said of why a file won't open. For most faults, that's nothing.
-pub data Refusal { unknown_field: Text?, misrouted: List<Container> }
+// What can be said of why a file won't open. For most faults, that's nothing. `misrouted` has the
+// numbers of the containers that are bound for no later port.
+pub data Refusal { unknown_field: Text?, misrouted: List<Int> }
 
 // The file opens with all that it says, or not at all.
 pub fn read(file: Str) -> Lesson {
@@ -73,7 +73,7 @@ data DraftStow { later: List<Booking> }
 Draft is Json
 DraftStow is Json
 
-fn misrouted_in(file: Str) -> List<Container> {
+fn misrouted_in(file: Str) -> List<Int> {
   draft = json.try_decode<Draft>(file) else return []
   lesson.misrouted(draft.stow.later, draft.route)
 }

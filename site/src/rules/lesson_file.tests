@@ -15,11 +15,8 @@ test "every file that the page saves opens again" (
   expect read(json.encode(saved)) == saved
 }
 
-// The unknown field, and the numbers of the containers that are bound for no later port.
 fn faults_of(file: Str) -> (Text?, List<Int>) {
-  _ = read(file) catch it {
-    return (it.unknown_field, it.misrouted.map(box => box.number))
-  }
+  _ = read(file) catch it { return (it.unknown_field, it.misrouted) }
 
   panic("the file opened")
 }

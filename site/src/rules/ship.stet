@@ -132,11 +132,6 @@ pub fn Slot.is_in_line(self, other: Slot) -> Bool {
   @shares_stack(other) and (@span == other.span or @span == :whole or other.span == :whole)
 }
 
-pub fn Slot.describe(self) -> Text {
-  end = if @span == :whole { "" } else { ", {@span.name}" }
-  "bay {@bay + 1}, row {@row + 1}, {@level.name} tier {@tier + 1}{end}"
-}
-
 pub fn Slot.place(self) -> Place { Place { bay: @bay, row: @row, level: @level, span: @span } }
 
 pub fn Place.at(self, tier: TierIndex) -> Slot {
@@ -145,10 +140,13 @@ pub fn Place.at(self, tier: TierIndex) -> Slot {
 
 pub fn Place.floor(self) -> Slot { @at(0) }
 
-pub fn Place.describe(self) -> Text {
+pub fn Place.describe(self, tier: TierIndex? = none) -> Text {
+  at_tier = if tier is some(index) { " tier {index + 1}" } else { "" }
   end = if @span == :whole { "" } else { ", {@span.name}" }
-  "bay {@bay + 1}, row {@row + 1}, {@level.name}{end}"
+  "bay {@bay + 1}, row {@row + 1}, {@level.name}{at_tier}{end}"
 }
+
+pub fn Slot.describe(self) -> Text { @place().describe(@tier) }
 
 // Whether the slot comes before this row, going by bay and then by row.
 pub spec fn is_ahead(slot: Slot, bay: Int, row: Int) -> Bool {

@@ -61,15 +61,6 @@ pub fn Stow.rearrange(
 pub fn Stow.has_later_cargo(self) -> Bool { not @later_cargo.is_empty() }
 
 // Every container of the lesson, wherever it's loaded.
-pub fn Stow.containers(self) -> List<Container> {
-  claim every box: Container {
-    result.has(box) == (@home_cargo.has(box) or any it in @later_cargo { it.on_quay() == box })
-  }
-
-  @home_cargo + @later_cargo.map(it => it.on_quay())
-}
-
-// Every container of the lesson, wherever it's loaded.
 pub fn Stow.consignments(self) -> List<Consignment> {
   claim every it: Consignment {
     result.has(it)
@@ -81,9 +72,9 @@ pub fn Stow.consignments(self) -> List<Consignment> {
 }
 
 pub fn Stow.tallest(self) -> Height {
-  claim (result == :high_cube) == any box in @containers() { box.height == :high_cube }
+  claim (result == :high_cube) == any it in @consignments() { it.height == :high_cube }
 
-  if @containers().any(box => box.height == :high_cube) { :high_cube } else { :ordinary }
+  if @consignments().any(it => it.height == :high_cube) { :high_cube } else { :ordinary }
 }
 
 // The port of call that loads this container, or none if it comes from home.
@@ -100,6 +91,11 @@ spec fn is_in_turn(bookings: [Booking], first: Container, second: Container) -> 
 }
 
 // The later cargo that this port of call has for her, in loading order.
+pub fn Stow.bookings_at(self, port: Mark) -> List<Booking> {
+  in_loading_order(@later_cargo.filter(it => it.from == port))
+}
+
+// The same, as the voyage has it on the quay.
 pub fn Stow.new_cargo_at(self, port: Mark) -> List<Container> {
   claim is_permutation(result, @later_cargo.filter(it => it.from == port).map(it => it.on_quay()))
   claim is_new_cargo(@bays, [], result)
@@ -107,7 +103,7 @@ pub fn Stow.new_cargo_at(self, port: Mark) -> List<Container> {
     every earlier in 0..i { is_in_turn(@later_cargo, result[earlier], result[i]) }
   }
 
-  queue = in_loading_order(@later_cargo.filter(it => it.from == port))
+  queue = @bookings_at(port)
   prove every a in queue { queue.count(b => b.number == a.number) <= 1 }
   prove every i in 0..queue.size {
     every earlier in 0..i { queue[i].number != queue[earlier].number }
@@ -121,9 +117,9 @@ pub fn Stow.open_slots(self, length: Length) -> List<Slot> {
 }
 
 fn Stow.lowest_free_number(self) -> Int {
-  taken = @containers()
+  taken = @consignments()
   var number = 1
-  while taken.any(box => box.number == number) { number += 1 }
+  while taken.any(it => it.number == number) { number += 1 }
   number
 }
 

@@ -68,7 +68,7 @@ test "home cargo and later cargo share one run of numbers" {
   expect cargo.place(at(:hold, 0, 0, :whole), riga, 10)
   expect cargo.remove(1) and cargo.place(at(:hold, 1, 0, :whole), riga, 10)
   expect cargo.book(oslo, stack(:deck, 0, :whole), riga, 10)
-  expect cargo.containers().map(box => box.number) == [1, 3, 2, 4]
+  expect cargo.consignments().map(box => box.number) == [1, 3, 2, 4]
 }
 
 test "a port loads the holds before the deck, and each stack in turn whatever the numbers" {

@@ -1,4 +1,5 @@
 // Puts a voyage into words, in the same way on the screen and on paper.
+import ./consignment { Consignment }
 import ./lading { Fate, Outcome }
 import ./lesson { Lesson }
 import ./naming
@@ -81,25 +82,23 @@ pub fn left_behind(call: Call) -> List<Text> {
 // Names all that the voyage leaves ashore or shuts out, or gives none if it delivers everything.
 pub fn undelivered(calls: [Call]) -> Text? {
   ashore = calls.flat_map(call => call.stranded() + call.shut_out().map(it => it.box))
-  say(names_of(ashore), "never reaches its port", "never reach their ports")
+  say(names_of(ashore.map(box => box.number)), "never reaches its port", "never reach their ports")
 }
 
 // A notice has room for only so many, and counts the rest.
 const most_named = 20
 
-pub fn say_of(boxes: [Container], one: Str, several: Str) -> Text? {
-  var names = names_of(boxes)
+pub fn say_of(numbers: [Int], one: Str, several: Str) -> Text? {
+  var names = names_of(numbers)
   if names.size > most_named {
     names.truncate(most_named)
-    names.push("{boxes.size - most_named} more")
+    names.push("{numbers.size - most_named} more")
   }
 
   say(names, one, several)
 }
 
-fn names_of(boxes: [Container]) -> List<Text> {
-  boxes.sorted_by(box => box.number).map(box => "No. {box.number}")
-}
+fn names_of(numbers: [Int]) -> List<Text> { numbers.sorted().map(number => "No. {number}") }
 
 // Joins the names, and goes on with the words for one or for several.
 fn say(take names: List<Text>, one: Str, several: Str) -> Text? {
@@ -108,7 +107,7 @@ fn say(take names: List<Text>, one: Str, several: Str) -> Text? {
   "{names.join(", ")} and {last} {several}"
 }
 
-pub fn length_of(box: Container) -> Text {
+pub fn length_of(box: Consignment) -> Text {
   if box.height == :high_cube { "{box.length().name}, HC" } else { box.length().name }
 }
 

@@ -30,7 +30,7 @@ live has_moved = @saved.found is not none or @saved.is_unreadable
 pub live current = if @has_moved { @saved.value } else { @earlier.value }
 pub live bays = @current.stow.bays
 pub live home_cargo = @current.stow.home_cargo
-pub live containers = @current.stow.containers()
+pub live consignments = @current.stow.consignments()
 pub live tallest = @current.stow.tallest()
 pub live calls = @current.sail()
 pub live can_undo = @history.can_undo()

@@ -29,7 +29,7 @@ pub live port = (@ports_ahead.first_where(it => it.mark == @wanted_port) else @p
 
 pub live sailing = Departure(desk.current.stow, desk.calls[..@calls_made])
 pub live selected = @sailing.own_cargo().first_where(box => @selected_number == box.number)
-pub live is_at_limit = desk.containers.size == max_containers
+pub live is_at_limit = desk.consignments.size == max_containers
 
 pub live open_slots: List<Slot> = match @selected {
   some(box) => @sailing.moves_for(box)
