@@ -1,6 +1,6 @@
 // The ship as she sails from a loading port, and what the instructor can do with her there.
 import ./ship { Bay, Length, Slot }
-import ./stacking { Container, is_open, is_over }
+import ./stacking { Container, is_over }
 import ./stow { Stow }
 import ./voyage { Call }
 

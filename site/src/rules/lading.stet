@@ -49,7 +49,7 @@ spec fn is_true_fate(bays: [Bay], aboard: [Container], slot: Slot, fate: Fate) -
   }
 }
 
-spec fn has_no_place(bays: [Bay], aboard: [Container], wanted: Slot) -> Bool {
+spec fn has_no_place_in_stack(bays: [Bay], aboard: [Container], wanted: Slot) -> Bool {
   every slot: Slot {
     if slot.shares_stack(wanted) and slot.span == wanted.span { not is_open(slot, bays, aboard) }
   }
@@ -66,7 +66,7 @@ spec fn is_treated_rightly(
   opaque
 
   is_true_fate(bays, aboard, done.box.slot, done.fate)
-    and (done.fate == :loaded or has_no_place(bays, aboard, box.slot))
+    and (done.fate == :loaded or has_no_place_in_stack(bays, aboard, box.slot))
 }
 
 // Each is judged in its turn, with those before it aboard.
@@ -126,7 +126,7 @@ fn lade_one(bays: [Bay], slots: [Slot], edit aboard: List<Container>, box: Conta
 fn why_shut_out(bays: [Bay], aboard: [Container], wanted: Slot) -> Fate {
   proved require is_sound(bays, aboard)
     and wanted.is_within(bays)
-    and has_no_place(bays, aboard, wanted)
+    and has_no_place_in_stack(bays, aboard, wanted)
   claim result != :loaded and is_true_fate(bays, aboard, wanted, result)
 
   prove not is_open(Slot { ..wanted, tier: 0 }, bays, aboard)

@@ -7,12 +7,12 @@ import ./unloading { stands_over }
 part reloading_rules
 
 // A long container can't go back if only one of the two short ones under it has left. It's moved
-// to the deck or else to an open hold, or stranded ashore if neither has room. Those that are
-// loaded have their new slots.
+// to the deck or else to an open hold. If neither has room it's `unplaced`, though it may yet sail
+// after a second try. Those that are loaded have their new slots.
 pub data Reloading {
   restowed: List<Container> = [],
   moved: List<Container> = [],
-  stranded: List<Container> = [],
+  unplaced: List<Container> = [],
 }
 
 pub fn Reloading.put_back(self) -> List<Container> { @restowed + @moved }
@@ -46,9 +46,9 @@ pub spec fn is_queue_for(bays: [Bay], aboard: [Container], waiting: [Container])
 }
 
 // They're long ones that are ashore, and each remembers a slot of its own.
-pub spec fn can_try_again(bays: [Bay], aboard: [Container], stranded: [Container]) -> Bool {
-  are_long_and_ashore(aboard, stranded) and every a in stranded {
-    a.slot.is_within(bays) and every b in stranded { a.number == b.number or a.slot != b.slot }
+pub spec fn can_try_again(bays: [Bay], aboard: [Container], unplaced: [Container]) -> Bool {
+  are_long_and_ashore(aboard, unplaced) and every a in unplaced {
+    a.slot.is_within(bays) and every b in unplaced { a.number == b.number or a.slot != b.slot }
   }
 }
 
@@ -64,21 +64,21 @@ pub fn reload(
   claim is_bottom_up(aboard, old aboard.size)
   claim keeps_to_own_stacks(bays, aboard, waiting, result)
   claim keeps_order(waiting, result.restowed)
-  claim fills_places_in_turn(bays, opened, aboard, result.moved, result.stranded)
-  claim can_try_again(bays, aboard, result.stranded)
-  claim every box in result.stranded { waiting.has(box) }
+  claim fills_places_in_turn(bays, opened, aboard, result.moved, result.unplaced)
+  claim can_try_again(bays, aboard, result.unplaced)
+  claim every box in result.unplaced { waiting.has(box) }
 
   // No container is lost, doubled or changed, and none comes from nowhere.
-  claim result.restowed.size + result.moved.size + result.stranded.size == waiting.size
+  claim result.restowed.size + result.moved.size + result.unplaced.size == waiting.size
   claim every box: Container {
-    times_in(result.restowed, box) + times_in(result.moved, box) + times_in(result.stranded, box)
+    times_in(result.restowed, box) + times_in(result.moved, box) + times_in(result.unplaced, box)
       == times_in(waiting, box)
   }
 
   (restowed, displaced) = restow(bays, edit aboard, waiting)
-  (moved, stranded) =
+  (moved, unplaced) =
     move_elsewhere(bays, opened, edit aboard, displaced.sorted_by(box => box.number))
-  Reloading { restowed, moved, stranded }
+  Reloading { restowed, moved, unplaced }
 }
 
 // Returns the containers that went back in their own stacks, and then those that couldn't.
@@ -140,7 +140,7 @@ spec fn has_rising_numbers(boxes: [Container]) -> Bool {
   }
 }
 
-// Returns the containers that went in other stacks, and then those that stay ashore.
+// Returns the containers that went in other stacks, and then those that found no place.
 fn move_elsewhere(
   bays: [Bay],
   opened: [Hold],
@@ -164,20 +164,20 @@ fn move_elsewhere(
   }
 
   slots = ship.slots(bays)
-  var moved = List<Container>(), stranded = List<Container>()
+  var moved = List<Container>(), unplaced = List<Container>()
   for tried, box in displaced {
-    invariant is_shared_out(displaced[..tried], moved, stranded)
+    invariant is_shared_out(displaced[..tried], moved, unplaced)
 
     // A stack that one long container passed over won't take a later one either.
-    invariant fills_places_in_turn(bays, opened, aboard, moved, stranded)
+    invariant fills_places_in_turn(bays, opened, aboard, moved, unplaced)
 
     match place_elsewhere(bays, opened, slots, aboard) {
       some(slot) => moved.push(load(bays, edit aboard, box, slot))
-      none => stranded.push(box)
+      none => unplaced.push(box)
     }
   }
 
-  (moved, stranded)
+  (moved, unplaced)
 }
 
 fn place_in_own_stack(bays: [Bay], slots: [Slot], aboard: [Container], box: Container) -> Slot? {
@@ -225,7 +225,7 @@ fn place_elsewhere(bays: [Bay], opened: [Hold], slots: [Slot], aboard: [Containe
       and is_first_place(bays, opened, aboard, slot)
       and not takes_no_long(bays, aboard, slot)
   } else {
-    has_no_place(bays, opened, aboard)
+    has_no_room_for_a_long(bays, opened, aboard)
   }
 
   free = slots.filter(it => it.span == :whole and is_open(it, bays, aboard))

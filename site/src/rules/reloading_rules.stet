@@ -1,5 +1,5 @@
-// Rules 3 and 4 of the loading plan, as `reload` claims them. Each is judged on the ship as she
-// sails.
+// Rules 3 and 4 of the loading plan, as `reload` claims them. Each is judged on what's `aboard`
+// once that try is over. After the first try, the port's new cargo has still to go in.
 part of reloading
 
 // The stack that this slot is in is full, or isn't level.
@@ -30,13 +30,13 @@ spec fn cannot_go_back(
 // place there.
 pub spec fn keeps_to_own_stacks(
   bays: [Bay],
-  departing: [Container],
+  aboard: [Container],
   waiting: [Container],
   done: Reloading,
 ) -> Bool {
   (every box in done.restowed { is_in_own_stack(waiting, box) })
-    and (every box in done.moved { cannot_go_back(bays, departing, waiting, box) })
-    and every box in done.stranded { cannot_go_back(bays, departing, waiting, box) }
+    and (every box in done.moved { cannot_go_back(bays, aboard, waiting, box) })
+    and every box in done.unplaced { cannot_go_back(bays, aboard, waiting, box) }
 }
 
 // Of two that go back, the one that's on top was on top before.
@@ -71,24 +71,24 @@ spec fn is_first_place(bays: [Bay], opened: [Hold], aboard: [Container], slot: S
   }
 }
 
-spec fn has_no_place(bays: [Bay], opened: [Hold], aboard: [Container]) -> Bool {
+spec fn has_no_room_for_a_long(bays: [Bay], opened: [Hold], aboard: [Container]) -> Bool {
   every slot: Slot {
     if is_reachable(opened, slot) { takes_no_long(bays, aboard, slot) }
   }
 }
 
 // Rule 4. Lowest number first, the rest take the first stack that's level and has room, on deck or
-// else in a hold that was opened. They stay ashore only if there's none.
+// else in a hold that was opened. They're unplaced only if there's none.
 pub spec fn fills_places_in_turn(
   bays: [Bay],
   opened: [Hold],
-  departing: [Container],
+  aboard: [Container],
   moved: [Container],
-  stranded: [Container],
+  unplaced: [Container],
 ) -> Bool {
-  (stranded.is_empty() or has_no_place(bays, opened, departing)) and every box in moved {
-    is_first_place(bays, opened, departing, box.slot)
-      and (every other in stranded { box.number < other.number })
+  (unplaced.is_empty() or has_no_room_for_a_long(bays, opened, aboard)) and every box in moved {
+    is_first_place(bays, opened, aboard, box.slot)
+      and (every other in unplaced { box.number < other.number })
       and every other in moved {
         if is_tried_before(box.slot, other.slot) or stands_over(other.slot, box.slot) {
           box.number < other.number

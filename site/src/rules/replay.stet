@@ -56,10 +56,10 @@ pub fn lifts(call: Call) -> List<Lift> {
   prove is_stage(call, shutting, 4)
   prove extras(deck) + extras(below) == call.shifts().size
   prove deck.size + below.size == call.removals.size
-  proof levels_add_up(call.reloading.restowed)
-  proof levels_add_up(call.reloading.moved)
-  proof levels_add_up(call.retry.restowed)
-  proof levels_add_up(call.retry.moved)
+  proof levels_add_up(call.loading.first_try.restowed)
+  proof levels_add_up(call.loading.first_try.moved)
+  proof levels_add_up(call.loading.second_try.restowed)
+  proof levels_add_up(call.loading.second_try.moved)
   proof levels_add_up(call.loaded())
   prove extras(opening) == 0 and extras(shutting) == 0
   prove every hold: Hold {
@@ -86,12 +86,15 @@ fn lifts_on(call: Call, level: Level) -> List<Lift> {
   claim result.filter_map(put_on) == settled_on(call, level)
   claim is_stage(call, result, if level == :hold { 3 } else { 5 })
   claim result.size
-    == count_back(call.reloading, level)
+    == count_back(call.loading.first_try, level)
       + count_on(call.loaded(), level)
-      + count_back(call.retry, level)
-  claim extras(result) == count_back(call.reloading, level) + count_back(call.retry, level)
+      + count_back(call.loading.second_try, level)
+  claim extras(result)
+    == count_back(call.loading.first_try, level) + count_back(call.loading.second_try, level)
 
-  lifts_back(call.reloading, level) + lifts_in(call.loaded(), level) + lifts_back(call.retry, level)
+  lifts_back(call.loading.first_try, level)
+    + lifts_in(call.loaded(), level)
+    + lifts_back(call.loading.second_try, level)
 }
 
 fn lifts_in(loaded: [Container], level: Level) -> List<Lift> {

@@ -36,7 +36,9 @@ spec fn back_on(done: Reloading, level: Level) -> [Container] {
 }
 
 spec fn settled_on(call: Call, level: Level) -> [Container] {
-  back_on(call.reloading, level) + those_on(call.loaded(), level) + back_on(call.retry, level)
+  back_on(call.loading.first_try, level)
+    + those_on(call.loaded(), level)
+    + back_on(call.loading.second_try, level)
 }
 
 spec fn is_called_for(call: Call, lift: Lift) -> Bool {
@@ -44,8 +46,9 @@ spec fn is_called_for(call: Call, lift: Lift) -> Bool {
     :land(box) => call.removals.has(Removal { box, reason: :due })
     :shift(removal) => removal.reason != :due and call.removals.has(removal)
     :open(hold) | :shut(hold) => call.opened.has(hold)
-    :restow(box) => call.reloading.restowed.has(box) or call.retry.restowed.has(box)
-    :move(box) => call.reloading.moved.has(box) or call.retry.moved.has(box)
+    :restow(box) =>
+      call.loading.first_try.restowed.has(box) or call.loading.second_try.restowed.has(box)
+    :move(box) => call.loading.first_try.moved.has(box) or call.loading.second_try.moved.has(box)
     :load(box) => call.loaded().has(box)
   }
 }

@@ -15,17 +15,19 @@ import ./unloading {
 
 part voyage_rules
 
-// All that happens at one port. `new_cargo` is the new cargo that's waiting there, in loading
-// order. Those that `reloading` strands have a `retry` once that's aboard.
+// A port loads her in three steps. The shifted containers have a first try at getting places, the
+// new cargo goes in, and then any that were unplaced have a second try.
+pub data LoadingUp { first_try: Reloading, outcomes: List<Outcome>, second_try: Reloading }
+
+// All that happens at one port. `new_cargo` is the later cargo that's waiting there, in loading
+// order.
 pub type Call {
   pub readonly port: Port,
   pub readonly arriving: List<Container>,
   pub readonly new_cargo: List<Container>,
   pub readonly removals: List<Removal>,
   pub readonly opened: List<Hold>,
-  pub readonly reloading: Reloading,
-  pub readonly outcomes: List<Outcome>,
-  pub readonly retry: Reloading,
+  pub readonly loading: LoadingUp,
   pub readonly departing: List<Container>,
 }
   // `replay.lifts` relies on these to put the lids' lifts in the right places.
@@ -33,8 +35,7 @@ pub type Call {
   claim every hold: Hold { @opened.count(it => it == hold) <= 1 }
   claim clears_lids(@arriving, @removals, @opened)
   claim every it in @removals { is_reachable(@opened, it.box.slot) }
-  claim can_be_put_back(@opened, @reloading) and can_be_put_back(@opened, @retry)
-  claim every it in @outcomes { is_reachable(@opened, it.box.slot) }
+  claim reaches_every_slot(@opened, @loading)
 
 pub fn sail(stow: Stow, route: [Port]) -> List<Call> {
   proved require loads_in_time(route, stow.later_cargo)
@@ -146,38 +147,29 @@ fn work(bays: [Bay], arriving: [Container], port: Port, new_cargo: [Container]) 
   proof shifted_ones_form_a_queue(
     bays, arriving, port.mark, new_cargo, removals, departing, waiting,
   )
-  (done, outcomes, retry) = load_up(bays, opened, edit departing, waiting, new_cargo)
-  Call { port, arriving, new_cargo, removals, opened, reloading: done, outcomes, retry, departing }
+  loading = load_up(bays, opened, edit departing, waiting, new_cargo)
+  Call { port, arriving, new_cargo, removals, opened, loading, departing }
 }
 
-// The shifted containers go first, then the new cargo, and then any that had found no place.
 fn load_up(
   bays: [Bay],
   opened: [Hold],
   edit aboard: List<Container>,
   waiting: [Container],
   new_cargo: [Container],
-) -> (Reloading, List<Outcome>, Reloading) {
+) -> LoadingUp {
   proved require is_sound(bays, aboard) and is_queue_for(bays, aboard, waiting)
   proved require is_new_cargo(bays, aboard, new_cargo) and is_new_cargo(bays, waiting, new_cargo)
   proved require every box in waiting { is_reachable(opened, box.slot) }
   proved require every box in new_cargo { is_reachable(opened, box.slot) }
+
+  spec unloaded = Unloaded { opened, left: old aboard, shifted: waiting, new_cargo }
+  spec stranded = result.second_try.unplaced
   claim is_sound(bays, aboard)
-  claim is_loaded_up(
-    bays,
-    opened,
-    old aboard,
-    waiting,
-    new_cargo,
-    result.0,
-    result.1,
-    result.2,
-    aboard,
-  )
-  claim have_no_room(bays, opened, aboard, result.2.stranded)
-  claim can_be_put_back(opened, result.0) and can_be_put_back(opened, result.2)
-  claim every it in result.1 { is_reachable(opened, it.box.slot) }
-  claim every box in result.2.stranded { waiting.has(box) }
+  claim is_loaded_up(bays, unloaded, result, aboard)
+  claim have_no_room(bays, opened, aboard, stranded)
+  claim reaches_every_slot(opened, result)
+  claim every box in stranded { waiting.has(box) }
   claim every port: Mark {
     if has_none_for(old aboard, port)
         and has_none_for(waiting, port)
@@ -186,23 +178,24 @@ fn load_up(
     }
   }
 
-  claim count_put_back(result.0) + count_put_back(result.2) + result.2.stranded.size == waiting.size
+  claim count_put_back(result.first_try) + count_put_back(result.second_try) + stranded.size
+    == waiting.size
   claim every box: Container {
-    times_in(aboard, box) + times_in(result.2.stranded, box) + times_shut_out(result.1, box)
+    times_in(aboard, box) + times_in(stranded, box) + times_shut_out(result.outcomes, box)
       == times_in(old aboard, box) + times_in(waiting, box) + times_in(new_cargo, box)
   }
 
-  done = reloading.reload(bays, opened, edit aboard, waiting)
+  first_try = reloading.reload(bays, opened, edit aboard, waiting)
   outcomes = lading.lade(bays, edit aboard, new_cargo)
   proof each_is_loaded_or_shut_out(outcomes)
-  ashore = done.stranded.sorted_by(box => box.slot.tier)
-  proof stranded_ones_form_a_queue(bays, aboard, done.stranded, ashore)
-  retry = reloading.reload(bays, opened, edit aboard, ashore)
-  prove every box in done.put_back() { is_among(waiting, box) }
-  prove every box in retry.put_back() { is_among(waiting, box) }
+  ashore = first_try.unplaced.sorted_by(box => box.slot.tier)
+  proof unplaced_ones_form_a_queue(bays, aboard, first_try.unplaced, ashore)
+  second_try = reloading.reload(bays, opened, edit aboard, ashore)
+  prove every box in first_try.put_back() { is_among(waiting, box) }
+  prove every box in second_try.put_back() { is_among(waiting, box) }
   prove every it in outcomes { is_among(new_cargo, it.box) }
   prove every box in those_loaded(outcomes) { is_among(new_cargo, box) }
-  (done, outcomes, retry)
+  LoadingUp { first_try, outcomes, second_try }
 }
 
 fn holds_to_open(
@@ -235,18 +228,19 @@ pub fn Call.discharged(self) -> List<Container> {
 
 pub fn Call.shifts(self) -> List<Removal> { @removals.filter(it => it.reason != :due) }
 
-pub fn Call.stranded(self) -> List<Container> { @retry.stranded }
+// The shifted containers that she sails without.
+pub fn Call.stranded(self) -> List<Container> { @loading.second_try.unplaced }
 
-pub fn Call.loaded(self) -> List<Container> { lading.loaded(@outcomes) }
+pub fn Call.loaded(self) -> List<Container> { lading.loaded(@loading.outcomes) }
 
-pub fn Call.shut_out(self) -> List<Outcome> { @outcomes.filter(it => it.fate != :loaded) }
+pub fn Call.shut_out(self) -> List<Outcome> { @loading.outcomes.filter(it => it.fate != :loaded) }
 
 // All that goes aboard here, in the order that its places are settled.
 pub fn Call.put_aboard(self) -> List<Container> {
-  @reloading.put_back() + @loaded() + @retry.put_back()
+  @loading.first_try.put_back() + @loaded() + @loading.second_try.put_back()
 }
 
 // Every lift of a container that arrived for another port, whether off the ship or back on.
 pub fn Call.extra_lifts(self) -> Int {
-  @shifts().size + @reloading.put_back().size + @retry.put_back().size
+  @shifts().size + @loading.first_try.put_back().size + @loading.second_try.put_back().size
 }

@@ -53,7 +53,7 @@ test "a long container that would tilt goes on deck, or stays ashore if that's f
     ),
     four_ports,
   )
-  expect calls[0].reloading.moved.map(box => (box.number, box.slot))
+  expect calls[0].loading.first_try.moved.map(box => (box.number, box.slot))
     == [(3, at(:deck, 0, 0, :whole))]
   expect calls[0].stranded().map(box => box.number) == [4]
   expect calls.map(call => call.extra_lifts()) == [3, 2, 0, 0]
@@ -62,7 +62,7 @@ test "a long container that would tilt goes on deck, or stays ashore if that's f
 fn numbers(boxes: [Container]) -> List<Int> { boxes.map(box => box.number).sorted() }
 
 fn moves(call: Call) -> List<(Int, Slot)> {
-  call.reloading.moved.map(box => (box.number, box.slot))
+  call.loading.first_try.moved.map(box => (box.number, box.slot))
 }
 
 test "with the deck full, a long container that would tilt goes in the open hold" {
@@ -115,7 +115,7 @@ fn reasons(call: Call) -> List<(Int, unloading.Reason)> {
 }
 
 fn fates(call: Call) -> List<(Int, lading.Fate)> {
-  call.outcomes.map(it => (it.box.number, it.fate))
+  call.loading.outcomes.map(it => (it.box.number, it.fate))
 }
 
 test "new cargo opens its lid and goes in at no cost, but buries what's there" {
@@ -166,7 +166,7 @@ test "a lid comes off even for cargo that's then shut out" {
 test "a long container tries again once a new short one has levelled its stack" {
   var shown = levelled_at_oslo()
   calls = calls_of(shown)
-  expect calls[0].retry.restowed.map(box => (box.number, box.slot))
+  expect calls[0].loading.second_try.restowed.map(box => (box.number, box.slot))
     == [(3, at(:hold, 0, 1, :whole))]
   expect calls.map(call => call.extra_lifts()) == [4, 0, 0]
   expect numbers(calls[1].discharged()) == [2, 3, 4, 5]
@@ -184,10 +184,10 @@ test "on the second try too, their own stack comes first, in its order, and then
     [(oslo, stack(:deck, 0, :fore), riga), (oslo, stack(:hold, 0, :fore), riga)],
   )
   shown.change_stow(stow => stow.swap(3, 4))
-  expect calls_of(shown)[0].retry.put_back().map(box => (box.number, box.slot))
+  expect calls_of(shown)[0].loading.second_try.put_back().map(box => (box.number, box.slot))
     == [(4, at(:hold, 0, 1, :whole)), (3, at(:hold, 0, 2, :whole))]
   shown.change_stow(stow => stow.remove(7))
-  expect calls_of(shown)[0].retry.put_back().map(box => (box.number, box.slot))
+  expect calls_of(shown)[0].loading.second_try.put_back().map(box => (box.number, box.slot))
     == [(3, at(:deck, 0, 1, :whole)), (4, at(:deck, 0, 2, :whole))]
 }
 

@@ -65,33 +65,36 @@ spec fn reloads_by_the_rules(bays: [Bay], call: Call) -> Bool {
   left = call.arriving.filter(
     box => not must_lift(bays, call.arriving, call.port.mark, call.new_cargo, box)
   )
-  is_loaded_up(
-    bays, call.opened, left, shifted, call.new_cargo, call.reloading, call.outcomes, call.retry,
-    call.departing,
-  )
+  unloaded = Unloaded { opened: call.opened, left, shifted, new_cargo: call.new_cargo }
+  is_loaded_up(bays, unloaded, call.loading, call.departing)
+}
+
+// How things stand once the port's cargo is out. Some containers are `left` aboard, and those that
+// were `shifted` are on the quay with the new cargo.
+spec data Unloaded {
+  opened: [Hold],
+  left: [Container],
+  shifted: [Container],
+  new_cargo: [Container],
 }
 
 // Each of the three steps is judged on the ship as that step leaves her. Nothing goes aboard under
 // a container that's already there.
 spec fn is_loaded_up(
   bays: [Bay],
-  opened: [Hold],
-  left: [Container],
-  shifted: [Container],
-  new_cargo: [Container],
-  first: Reloading,
-  outcomes: [Outcome],
-  retry: Reloading,
+  before: Unloaded,
+  done: LoadingUp,
   departing: [Container],
 ) -> Bool {
   opaque
 
-  settled = left + first.restowed + first.moved
-  departing == settled + those_loaded(outcomes) + retry.restowed + retry.moved
-    and is_put_back(bays, opened, settled, shifted, first)
-    and is_loaded_in_turn(bays, settled, new_cargo, outcomes)
-    and is_put_back(bays, opened, departing, first.stranded, retry)
-    and is_bottom_up(departing, left.size)
+  LoadingUp { first_try, outcomes, second_try } = done
+  settled = before.left + first_try.restowed + first_try.moved
+  departing == settled + those_loaded(outcomes) + second_try.restowed + second_try.moved
+    and is_put_back(bays, before.opened, settled, before.shifted, first_try)
+    and is_loaded_in_turn(bays, settled, before.new_cargo, outcomes)
+    and is_put_back(bays, before.opened, departing, first_try.unplaced, second_try)
+    and is_bottom_up(departing, before.left.size)
 }
 
 spec fn is_put_back(
@@ -103,13 +106,13 @@ spec fn is_put_back(
 ) -> Bool {
   keeps_to_own_stacks(bays, after, waiting, done)
     and keeps_order(waiting, done.restowed)
-    and fills_places_in_turn(bays, opened, after, done.moved, done.stranded)
+    and fills_places_in_turn(bays, opened, after, done.moved, done.unplaced)
 }
 
 // She never sails without a shifted container that could have stood on deck, or in a hold that was
 // open.
 spec fn strands_only_for_want_of_room(bays: [Bay], call: Call) -> Bool {
-  have_no_room(bays, call.opened, call.departing, call.retry.stranded)
+  have_no_room(bays, call.opened, call.departing, call.stranded())
 }
 
 spec fn have_no_room(
@@ -139,7 +142,7 @@ spec fn loses_nothing(call: Call) -> Bool {
 pub spec fn times_ashore(call: Call, box: Container) -> Int {
   times_in(call.discharged(), box)
     + times_in(call.stranded(), box)
-    + times_shut_out(call.outcomes, box)
+    + times_shut_out(call.loading.outcomes, box)
 }
 
 spec fn times_shut_out(tried: [Outcome], box: Container) -> Int {
@@ -159,6 +162,13 @@ spec fn count_put_back(done: Reloading) -> Int { done.restowed.size + done.moved
 spec fn can_be_put_back(opened: [Hold], done: Reloading) -> Bool {
   (every box in done.restowed { is_reachable(opened, box.slot) })
     and every box in done.moved { is_reachable(opened, box.slot) }
+}
+
+// Nothing is loaded, or tried, in a hold whose lid is on.
+spec fn reaches_every_slot(opened: [Hold], done: LoadingUp) -> Bool {
+  can_be_put_back(opened, done.first_try)
+    and can_be_put_back(opened, done.second_try)
+    and every it in done.outcomes { is_reachable(opened, it.box.slot) }
 }
 
 spec fn calls_at(route: [Port], mark: Mark) -> Bool {
@@ -228,13 +238,13 @@ proof fn adds_own_cargo(bookings: [Booking], route: [Port], at: Size, new_cargo:
   }
 }
 
-proof fn stranded_ones_form_a_queue(
+proof fn unplaced_ones_form_a_queue(
   bays: [Bay],
   aboard: [Container],
-  stranded: [Container],
+  unplaced: [Container],
   queue: [Container],
 ) {
-  require can_try_again(bays, aboard, stranded) and is_permutation(queue, stranded)
+  require can_try_again(bays, aboard, unplaced) and is_permutation(queue, unplaced)
   require every later in 0..queue.size {
     every earlier in 0..later { queue[earlier].slot.tier <= queue[later].slot.tier }
   }

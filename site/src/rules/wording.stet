@@ -45,7 +45,7 @@ pub fn story(lesson: Lesson, calls: [Call], number: Int) -> List<Text> {
 
   for call in calls {
     name = naming.in_words(lesson, call.port.mark)
-    if call.outcomes.first_where(it => it.box.number == number) is some(tried) {
+    if call.loading.outcomes.first_where(it => it.box.number == number) is some(tried) {
       lines.push(match tried.fate {
         :loaded => "Loaded at {name}."
         else => "To be loaded at {name}, but shut out: {describe(tried.fate)}."
