@@ -1,9 +1,9 @@
 import ./helpers {
-  at, baltic, busy_oslo, crowded_stow, kiel, levelled_at_oslo, one_row, oslo, random_stow, riga,
-  stack, with_later_cargo,
+  at, baltic, busy_oslo, crowded_stow, kiel, levelled_at_oslo, one_row, oslo, riga, stack,
+  with_later_cargo,
 }
 import ./lesson { Lesson }
-import ./ports { Mark, Port }
+import ./ports { Port }
 
 fn from_oslo(shown: Lesson) -> Departure {
   Departure(shown.stow, voyage.sail(shown.stow, shown.route[..1]))

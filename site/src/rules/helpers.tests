@@ -3,7 +3,7 @@ import random
 import ./booking
 import ./lesson { Lesson }
 import ./ports { Mark, Port }
-import ./ship { Bay, Length, Level, Place, Slot, Span }
+import ./ship { Bay, Level, Place, Slot, Span }
 import ./stow { Stow }
 
 pub const roomy = Bay { rows: 3, hold_tiers: 3, deck_tiers: 3 }

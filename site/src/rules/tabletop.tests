@@ -2,7 +2,7 @@
 // blocks what: it has piles of card, and can only take the top off one or add to it.
 import ./booking { Booking }
 import ./ports { Mark }
-import ./ship { Bay, Level, Slot, Span }
+import ./ship { Level, Slot }
 import ./stacking { Container }
 import ./stow { Stow }
 

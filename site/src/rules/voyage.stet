@@ -3,8 +3,8 @@ import ./booking { Booking }
 import ./lading { Outcome, is_loaded_in_turn, is_new_cargo, those_loaded }
 import ./ports { Mark, Port }
 import ./reloading {
-  Reloading, can_try_again, is_bottom_up, leaves_room_for, fills_places_in_turn, goes_before,
-  is_queue_for, is_reachable, keeps_order, keeps_to_own_stacks,
+  Reloading, can_try_again, is_bottom_up, fills_places_in_turn, goes_before, is_queue_for,
+  is_reachable, keeps_order, keeps_to_own_stacks,
 }
 import ./ship { Bay, Hold, Slot, is_hold_of }
 import ./stacking { Container, is_open, is_same, is_sound, times_in }
