@@ -132,7 +132,12 @@ pub fn Slot.is_in_line(self, other: Slot) -> Bool {
   @shares_stack(other) and (@span == other.span or @span == :whole or other.span == :whole)
 }
 
-pub fn Slot.place(self) -> Place { Place { bay: @bay, row: @row, level: @level, span: @span } }
+pub fn Slot.place(self) -> Place {
+  // The card goes by a container's place and the voyage by its slot, so the two have to agree.
+  claim (result.bay, result.row, result.level, result.span) == (@bay, @row, @level, @span)
+
+  Place { bay: @bay, row: @row, level: @level, span: @span }
+}
 
 pub fn Place.at(self, tier: TierIndex) -> Slot {
   Slot { bay: @bay, row: @row, level: @level, tier, span: @span }
