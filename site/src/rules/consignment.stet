@@ -6,7 +6,7 @@ import ./ship { Bay, Length, Place, Slot, TierIndex }
 import ./stacking { Container, Height, Number, Tonnes }
 
 // Home cargo has a tier in its stack, where later cargo has only a turn.
-pub type Loading = at_home(tier: TierIndex) | at_call(from: Mark, turn: Int)
+pub type Origin = home(tier: TierIndex) | call(from: Mark, turn: Int)
 
 pub data Consignment {
   key number: Number,
@@ -14,29 +14,29 @@ pub data Consignment {
   tonnes: Tonnes,
   height: Height,
   place: Place,
-  loading: Loading,
+  origin: Origin,
 } where height == :ordinary or place.span == :whole
 
 pub fn of_home_cargo(box: Container) -> Consignment {
   claim (result.number, result.port, result.tonnes, result.height)
     == (box.number, box.port, box.tonnes, box.height)
-  claim result.place == box.slot.place() and result.loading == :at_home(box.slot.tier)
+  claim result.place == box.slot.place() and result.origin == :home(box.slot.tier)
 
   Container { number, port, tonnes, slot, height } = box
-  Consignment { number, port, tonnes, height, place: slot.place(), loading: :at_home(slot.tier) }
+  Consignment { number, port, tonnes, height, place: slot.place(), origin: :home(slot.tier) }
 }
 
 pub fn of_booking(booked: Booking) -> Consignment {
   claim (result.number, result.port, result.tonnes, result.height)
     == (booked.number, booked.port, booked.tonnes, booked.height)
-  claim result.place == booked.place and result.loading == :at_call(booked.from, booked.turn)
+  claim result.place == booked.place and result.origin == :call(booked.from, booked.turn)
 
   Booking { number, from, port, tonnes, place, turn, height } = booked
-  Consignment { number, port, tonnes, height, place, loading: :at_call(from, turn) }
+  Consignment { number, port, tonnes, height, place, origin: :call(from, turn) }
 }
 
 pub fn Consignment.as_home_cargo(self) -> Container? {
-  :at_home(tier) = @loading else return none
+  :home(tier) = @origin else return none
   Container {
     number: @number,
     port: @port,
@@ -47,7 +47,7 @@ pub fn Consignment.as_home_cargo(self) -> Container? {
 }
 
 pub fn Consignment.as_booking(self) -> Booking? {
-  :at_call(from, turn) = @loading else return none
+  :call(from, turn) = @origin else return none
   Booking {
     number: @number,
     from,
@@ -69,11 +69,11 @@ pub fn Consignment.length(self) -> Length { @place.span.length }
 
 // The port of call that loads it, or none if it comes from home.
 pub fn Consignment.loading_port(self) -> Mark? {
-  if @loading is :at_call(from, _) { from } else { none }
+  if @origin is :call(from, _) { from } else { none }
 }
 
 fn Consignment.tier(self) -> TierIndex? {
-  if @loading is :at_home(tier) { tier } else { none }
+  if @origin is :home(tier) { tier } else { none }
 }
 
 pub fn Consignment.describe_place(self) -> Text { @place.describe(@tier()) }
@@ -90,16 +90,16 @@ pub fn Consignment.is_misrouted(self, route: [Port]) -> Bool {
 
 // It takes the slot's tier if it's loaded at home, and otherwise this turn.
 pub fn Consignment.moved_to(self, slot: Slot, turn: Int) -> Consignment {
-  loading: Loading = match @loading {
-    :at_home(_) => :at_home(slot.tier)
-    :at_call(from, _) => :at_call(from, turn)
+  origin: Origin = match @origin {
+    :home(_) => :home(slot.tier)
+    :call(from, _) => :call(from, turn)
   }
 
-  Consignment { ..self, place: slot.place(), loading }
+  Consignment { ..self, place: slot.place(), origin }
 }
 
 // Counts each stack's turns from 0 again. They may have gaps, and a file's may be tied or huge.
 pub fn with_fresh_turns(cargo: [Consignment]) -> List<Consignment> {
   bookings = with_turns(in_loading_order(cargo.filter_map(it => it.as_booking())))
-  cargo.filter(it => it.loading is :at_home(_)) + bookings.map(of_booking)
+  cargo.filter(it => it.origin is :home(_)) + bookings.map(of_booking)
 }

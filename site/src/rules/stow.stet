@@ -195,8 +195,8 @@ pub fn Stow.swap(edit self, first: Int, second: Int) -> ignorable Bool {
   j = position_of(second, cargo) else return false
   (a, b) = (cargo[i], cargo[j])
   if a.length() != b.length() or a.loading_port() != b.loading_port() { return false }
-  cargo[i] = Consignment { ..a, place: b.place, loading: b.loading }
-  cargo[j] = Consignment { ..b, place: a.place, loading: a.loading }
+  cargo[i] = Consignment { ..a, place: b.place, origin: b.origin }
+  cargo[j] = Consignment { ..b, place: a.place, origin: a.origin }
   @revise(@bays, cargo)
 }
 
