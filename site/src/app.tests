@@ -1,4 +1,4 @@
-import test_tabs { css, open_tab }
+import test_tabs { css, open_tab, wait }
 import ./page_helpers { choose_sample }
 
 with test_tabs
@@ -6,6 +6,55 @@ with test_tabs
 test "the first screen shows a loaded ship" {
   tab = open_tab("/")
   expect tab.count(css(".ship-picture .aboard")) == 25 and tab.count(css(".shut-lid")) == 4
+}
+
+// If this changes, change README.md too.
+test "README's first lesson runs as shown" {
+  tab = open_tab("/")
+  choose_sample(tab, "An Empty Ship")
+  tab.type("Title", "Week 1")
+
+  tab.click("II. The Cargo")
+  tab.click("Load bay 1, row 1, hold tier 1")
+  tab.click(css("button", text: "Reykjavik"))
+  tab.click("Load bay 1, row 1, hold tier 2")
+  tab.click("Load bay 1, row 1, deck tier 1")
+  expect tab.texts(css(".traps :is([role=status], li)")) == [
+    "The voyage costs 4 extra lifts.",
+    "No. 3 is on lid 1, which must come off for No. 1.",
+    "No. 2 stands over No. 1.",
+  ]
+
+  tab.set_frame_rate(4)
+  for button in ["III. The Voyage", "Play"] { tab.click(button) }
+  wait(1m)
+  expect tab.is_visible("Extra lifts in all: 4")
+
+  tab.click("IV. The Model")
+  expect tab.is_visible("2 holds, 2 lids and 3 containers. A long one folds to 81 × 16 × 17 mm.")
+  expect tab.texts(css(".margin .primary")) == ["Print 2 sheets of card"]
+  expect tab.texts(css(".sheets svg"))[0]
+    .contains("Sheet 1 of 2 · Scale 1:150 · A4 · Edition 196438")
+
+  tab.click("V. The Papers")
+  expect tab.is_visible("Cargo: 3 containers, 54 tonnes")
+  for button in ["Print the loading plan", "Answer sheet", "Print the answer sheet"] {
+    tab.click(button)
+  }
+
+  expect tab.texts(css(".handout h3")) == ["Bergen: 4 extra lifts", "Reykjavik: no extra lifts"]
+  expect tab.texts(css(".handout section:first-of-type li")) == [
+    "Lift No. 3 off: it is on lid 1, which must come off for No. 1.",
+    "Take off lid 1.",
+    "Lift No. 2 off: it stands over No. 1.",
+    "Land No. 1, from bay 1, row 1, hold tier 1.",
+    "Put No. 2 back, in bay 1, row 1, hold tier 1.",
+    "Put lid 1 back.",
+    "Put No. 3 back, in bay 1, row 1, deck tier 1.",
+  ]
+
+  tab.click("Save a copy")
+  expect tab.downloads()[0].name == "Week 1.json"
 }
 
 test "Undo can't erase what another tab has done" {
