@@ -104,6 +104,7 @@ pub fn pack(stow: Stow, scale: Scale, paper: Paper) -> List<Sheet> {
     add(edit sheets, piece, scale, paper)
   }
 
+  prove every piece: Piece { copies(sheets, piece) == queue.count(it => it == piece) }
   sheets
 }
 
